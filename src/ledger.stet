@@ -1,0 +1,88 @@
+// The books of one job. The budget has two parts: the reserve, which only savers may use, and the
+// common time, which anyone may.
+import ./units { Millis, ProcessId }
+
+pub data Terms { budget: Millis, reserve: Millis, savers: List<Text> } where reserve <= budget
+
+pub type Payer =
+  | process(ProcessId, Text)  // a process, under the name that it had when it was sampled
+  | children_of(Text)         // time that no sample saw until it was in this parent's totals
+
+pub data Charge { payer: Payer, amount: Millis }
+
+// What one payer has used, by where it came from.
+pub data Account { common: Millis = 0, reserve: Millis = 0, overrun: Millis = 0 }
+
+pub fn Account.total(self) -> Millis { @common + @reserve + @overrun }
+
+pub type Ledger {
+  pub readonly terms: Terms,
+  pub readonly accounts: Map<Payer, Account> = Map(),
+  pub readonly spent: Millis = 0,
+  pub readonly overrun: Millis = 0,
+  pub readonly reserve_spent: Millis = 0,
+  pub readonly common_free: Millis,
+  pub readonly reserve_free: Millis,
+}
+  // The books balance.
+  claim @spent + @common_free + @reserve_free == @terms.budget + @overrun
+
+  // The totals are those of the accounts.
+  claim @spent == @accounts.values().sum(each => each.common + each.reserve + each.overrun)
+  claim @overrun == @accounts.values().sum(each => each.overrun)
+  claim @reserve_spent == @accounts.values().sum(each => each.reserve)
+
+  // All of the reserve is either still there or with a process that was named as a saver.
+  claim @reserve_spent + @reserve_free == @terms.reserve
+  claim every payer, account in @accounts {
+    account.reserve == 0 or (payer is :process(_, name) and @terms.savers.has(name))
+  }
+
+pub fn Ledger.new(terms: Terms) -> Ledger {
+  claim result.terms == terms and result.spent == 0 and result.overrun == 0
+
+  Ledger { terms, common_free: terms.budget - terms.reserve, reserve_free: terms.reserve }
+}
+
+pub fn Terms.is_saver(self, payer: Payer) -> Bool {
+  payer is :process(_, name) and @savers.has(name)
+}
+
+pub fn Ledger.free(self) -> Millis { @common_free + @reserve_free }
+
+// Books the time that was used since the last sample.
+pub fn Ledger.settle(edit self, charges: [Charge]) {
+  claim @terms == old @terms
+  claim @spent == old @spent + charges.sum(charge => charge.amount)
+
+  // An overrun is never reported while there's common time to pay with.
+  claim @overrun == old @overrun or @common_free == 0
+
+  // Savers come last, since they can fall back on the reserve where the others would overrun.
+  in_order = charges.sorted_by(charge => @terms.is_saver(charge.payer))
+  for at, charge in in_order {
+    invariant @spent == old @spent + in_order[..at].sum(each => each.amount)
+    invariant @overrun == old @overrun or @common_free == 0
+
+    @book(charge)
+  }
+}
+
+fn Ledger.book(edit self, charge: Charge) {
+  // Savers use the common time first too, so that early checkpoints leave the reserve whole.
+  common = min(charge.amount, @common_free)
+  usable_reserve = if @terms.is_saver(charge.payer) { @reserve_free } else { 0 }
+  reserve = min(charge.amount - common, usable_reserve)
+  overrun = charge.amount - common - reserve
+
+  edit account = @accounts.get_or_insert(charge.payer, Account {})
+  account.common += common
+  account.reserve += reserve
+  account.overrun += overrun
+
+  @common_free -= common
+  @reserve_free -= reserve
+  @reserve_spent += reserve
+  @overrun += overrun
+  @spent += charge.amount
+}
