@@ -1,5 +1,6 @@
 // The books of one job. The budget has two parts: the reserve, which only savers may use, and the
 // common time, which anyone may.
+import ./shares { share }
 import ./units { Millis, ProcessId }
 
 pub data Terms { budget: Millis, reserve: Millis, savers: List<Text> } where reserve <= budget
@@ -15,9 +16,18 @@ pub data Account { common: Millis = 0, reserve: Millis = 0, overrun: Millis = 0 
 
 pub fn Account.total(self) -> Millis { @common + @reserve + @overrun }
 
+// A process's wish for a slice of time.
+pub data Request { payer: Payer, amount: Millis }
+
+// Time that's set aside for one process until the next sample, by where it came from.
+pub data Grant { payer: Payer, common: Millis, reserve: Millis }
+
+pub fn Grant.total(self) -> Millis { @common + @reserve }
+
 pub type Ledger {
   pub readonly terms: Terms,
   pub readonly accounts: Map<Payer, Account> = Map(),
+  pub readonly grants: List<Grant> = [],
   pub readonly spent: Millis = 0,
   pub readonly overrun: Millis = 0,
   pub readonly reserve_spent: Millis = 0,
@@ -25,7 +35,8 @@ pub type Ledger {
   pub readonly reserve_free: Millis,
 }
   // The books balance.
-  claim @spent + @common_free + @reserve_free == @terms.budget + @overrun
+  claim @spent + @grants.sum(each => each.common + each.reserve) + @common_free + @reserve_free
+    == @terms.budget + @overrun
 
   // The totals are those of the accounts.
   claim @spent == @accounts.values().sum(each => each.common + each.reserve + each.overrun)
@@ -33,7 +44,10 @@ pub type Ledger {
   claim @reserve_spent == @accounts.values().sum(each => each.reserve)
 
   // All of the reserve is either still there or with a process that was named as a saver.
-  claim @reserve_spent + @reserve_free == @terms.reserve
+  claim @reserve_spent + @grants.sum(each => each.reserve) + @reserve_free == @terms.reserve
+  claim every grant in @grants {
+    grant.reserve == 0 or (grant.payer is :process(_, name) and @terms.savers.has(name))
+  }
   claim every payer, account in @accounts {
     account.reserve == 0 or (payer is :process(_, name) and @terms.savers.has(name))
   }
@@ -48,15 +62,19 @@ pub fn Terms.is_saver(self, payer: Payer) -> Bool {
   payer is :process(_, name) and @savers.has(name)
 }
 
+pub fn Ledger.granted(self) -> Millis { @grants.sum(grant => grant.total()) }
 pub fn Ledger.free(self) -> Millis { @common_free + @reserve_free }
 
-// Books the time that was used since the last sample.
+// Takes back every grant, and books the time that was used since the last sample. So a process that
+// went past its own grant is paid for out of what the others left unused.
 pub fn Ledger.settle(edit self, charges: [Charge]) {
-  claim @terms == old @terms
+  claim @terms == old @terms and @grants.is_empty()
   claim @spent == old @spent + charges.sum(charge => charge.amount)
 
   // An overrun is never reported while there's common time to pay with.
   claim @overrun == old @overrun or @common_free == 0
+
+  @take_back_grants()
 
   // Savers come last, since they can fall back on the reserve where the others would overrun.
   in_order = charges.sorted_by(charge => @terms.is_saver(charge.payer))
@@ -66,6 +84,55 @@ pub fn Ledger.settle(edit self, charges: [Charge]) {
 
     @book(charge)
   }
+}
+
+// Replaces the grants with one for each request. If time is short, each gets the same part of what
+// it asked for, and savers make up the rest from the reserve.
+pub fn Ledger.grant(edit self, requests: [Request]) {
+  claim @terms == old @terms and @spent == old @spent and @overrun == old @overrun
+  claim @grants.size == requests.size
+  claim every i in 0..requests.size {
+    @grants[i].payer == requests[i].payer
+      and @grants[i].common + @grants[i].reserve <= requests[i].amount
+  }
+
+  @take_back_grants()
+  common = share(@common_free, requests.map(request => request.amount))
+  shortfalls = List.filled_by(requests.size, i => {
+    shortfall: Millis = if @terms.is_saver(requests[i].payer) {
+      requests[i].amount - common[i]
+    } else {
+      0
+    }
+
+    shortfall
+  })
+
+  reserve = share(@reserve_free, shortfalls)
+
+  var grants = List<Grant>()
+  for at, request in requests {
+    invariant grants.size == at
+    invariant every i in 0..at {
+      grants[i] == Grant { payer: requests[i].payer, common: common[i], reserve: reserve[i] }
+    }
+
+    invariant grants.sum(each => each.reserve) == reserve[..at].sum()
+    invariant grants.sum(each => each.common + each.reserve)
+      == common[..at].sum() + reserve[..at].sum()
+
+    grants.push(Grant { payer: request.payer, common: common[at], reserve: reserve[at] })
+  }
+
+  @grants = grants
+  @common_free -= common.sum()
+  @reserve_free -= reserve.sum()
+}
+
+fn Ledger.take_back_grants(edit self) {
+  @common_free += @grants.sum(grant => grant.common)
+  @reserve_free += @grants.sum(grant => grant.reserve)
+  @grants.clear()
 }
 
 fn Ledger.book(edit self, charge: Charge) {

@@ -36,3 +36,29 @@ test "the last of the common time goes to the worker, in either order" {
   ledger.settle(charges)
   expect (ledger.overrun, ledger.reserve_spent) == (0, 500)
 }
+
+fn Ledger.grant_both(edit self, amount: Millis) -> List<(Int, Int)> {
+  @grant([Request { payer: sim, amount }, Request { payer: save, amount }])
+  @grants.map(grant => (Int(grant.common), Int(grant.reserve)))
+}
+
+test "requests are met in full while there's time" {
+  var ledger = new_ledger()
+  expect ledger.grant_both(3000) == [(3000, 0), (3000, 0)]
+  expect (ledger.granted(), ledger.free()) == (6000, 4000)
+}
+
+test "when time is short, only the saver is granted the reserve" {
+  var ledger = new_ledger()
+  ledger.spend(sim, 7000)
+  expect ledger.grant_both(1500) == [(500, 0), (500, 1000)]
+  ledger.spend(sim, 1000)
+  expect ledger.grant_both(3000) == [(0, 0), (0, 2000)]
+}
+
+test "one process's unused grant pays for another's excess" {
+  var ledger = new_ledger()
+  _ = ledger.grant_both(4000)
+  ledger.spend(sim, 7000)
+  expect (ledger.granted(), ledger.free(), ledger.overrun) == (0, 3000, 0)
+}
