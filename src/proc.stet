@@ -1,0 +1,112 @@
+// What /proc says about the machine's processes.
+import io
+import system
+import unix { FileInfo }
+import ./units { Millis, ProcessId }
+
+// /proc counts processor time in hundredths of a second (USER_HZ), whatever the kernel's own rate.
+pub const tick = 10
+
+pub type State =
+  | running       // on a processor, or waiting for one
+  | waiting       // asleep or paused
+  | finished      // a zombie, whose times are final
+  | being_reaped  // its time may or may not be in its parent's totals yet
+
+// The parts of /proc/PID/stat that matter here.
+pub data Stat {
+  id: ProcessId,
+  name: Text,
+  parent: Int,
+  state: State = :waiting,
+  own: Millis = 0,     // used by all of its threads
+  reaped: Millis = 0,  // used by the finished children that it has waited for, and by theirs
+}
+
+pub fn Stat.total(self) -> Millis { @own + @reaped }
+
+pub port Proc {
+  pids() readonly within forever -> ok(List<Int>) | failed(io.Error)
+  stat(pid: Int) readonly within forever -> ok(Stat?) | failed(io.Error)
+}
+
+// Lists every process, in no particular order.
+pub fn pids() -> List<Int> {
+  match Proc.pids() {
+    :ok(found) => found
+    :failed(e) => fail e
+    :timed_out | :canceled | :malformed => fail io.error("/proc", :busy)
+  }
+}
+
+// Returns none if there's no such process, or if it's hidden from this user.
+pub fn stat(pid: Int) -> Stat? {
+  match Proc.stat(pid) {
+    :ok(found) => found
+    :failed(e) => fail e
+    :timed_out | :canceled | :malformed => fail io.error("/proc/{pid}/stat", :busy)
+  }
+}
+
+// Returns none if the line isn't in the format of proc_pid_stat(5).
+pub fn parse_stat(line: [u8]) -> Stat? {
+  // A process chooses its own name, which may hold spaces and parentheses.
+  (pid, from_name) = line.cut('(')
+  (name, after_name) = (try from_name).cut_last(')')
+  fields = (try after_name).words().list()
+  if fields.size < 20 { return none }
+
+  Stat {
+    id: ProcessId { pid: try pid.trim().to_int(), start_time: try fields[19].to_int() },
+    name: system.decode_file_name(name),
+    parent: try fields[1].to_int(),
+    state: state_of(fields[0][0], threads: try fields[17].to_int()),
+    own: try parse_time(user: fields[11], kernel: fields[12]),
+    reaped: try parse_time(user: fields[13], kernel: fields[14]),
+  }
+}
+
+fn state_of(letter: u8, threads: Int) -> State {
+  if letter == 'X' or threads == 0 { return :being_reaped }
+  if letter == 'R' { return :running }
+
+  // A process also shows as a zombie if its first thread has exited and the others carry on.
+  if letter == 'Z' and threads == 1 { :finished } else { :waiting }
+}
+
+fn parse_time(user: [u8], kernel: [u8]) -> Millis? {
+  ticks = try (try user.to_int()).checked_add(try kernel.to_int())
+  Millis.of(try ticks.checked_mul(tick))
+}
+
+type ProcFolder {}
+
+default Proc = ProcFolder {}
+
+ProcFolder is Proc {
+  fn pids(self) -> Proc.pids {
+    names = io.list_names("/proc") catch e { return :failed(e) }
+    :ok(names.filter_map(name => name.to_int()))
+  }
+
+  fn stat(self, pid: Int) -> Proc.stat {
+    // A live process can seem to be gone for an instant, when one of its later threads calls exec.
+    // So anything but a plain answer gets a second look.
+    first_look = look_up(pid)
+    is_plain = first_look is :ok(some(found)) and found.state is not :being_reaped
+    if is_plain { first_look } else { look_up(pid) }
+  }
+}
+
+fn look_up(pid: Int) -> Proc.stat {
+  path: Path = "/proc/{pid}/stat"
+  FileInfo.forget_causes()
+  line = io.read(path) catch e {
+    // ESRCH means that the process went away after its file was found.
+    went_away = FileInfo.take_cause(e.reason)?.name() == "ESRCH"
+    return if went_away or e.reason is :missing | :denied { :ok(none) } else { :failed(e) }
+  }
+
+  found = parse_stat(line) else return :failed(io.error(path, :invalid))
+  :ok(found)
+}

@@ -1,0 +1,50 @@
+import system { FakeDisk }
+
+fn line(name: Str, state: Str = "S", threads: Int = 1) -> Text {
+  "42 ({name}) {state} 7 42 7 0 -1 4194304 101 0 0 0 150 25 300 4 20 0 {threads} 0 3575 3133440 387\n"
+}
+
+expect parse_stat(line("sim", "R")) == Stat {
+  id: ProcessId { pid: 42, start_time: 3575 },
+  name: "sim",
+  parent: 7,
+  state: :running,
+  own: 1750,
+  reaped: 3040,
+}
+
+test "a name can't pass for other fields" {
+  name = each("", "a b", ") R 1 1 1 (", "((", "two\nlines")
+  found = parse_stat(line(name)) else panic("the line is valid")
+  expect (found.name, found.parent, found.own) == (name, 7, 1750)
+}
+
+test "a zombie is only finished when its last thread is" {
+  expect parse_stat(line("a", "Z"))?.state == :finished
+  expect parse_stat(line("a", "Z", threads: 3))?.state == :waiting
+  expect parse_stat(line("a", "Z", threads: 0))?.state == :being_reaped
+  expect parse_stat(line("a", "X"))?.state == :being_reaped
+}
+
+test "a damaged line doesn't crash the parser" (position: u8, new_byte: u8?) {
+  var damaged = line("sim").into_bytes()
+  index = Int(position) % damaged.size
+  if new_byte is some(byte) { damaged[index] = byte } else { damaged.truncate(index) }
+  _ = parse_stat(damaged)
+}
+
+fn disk_with_processes() -> FakeDisk {
+  var disk = FakeDisk.new()
+  disk.files["/proc/42/stat"] = line("sim").into_bytes()
+  disk.files["/proc/43/stat"] = copy "43 (cut short) S".bytes
+  disk.files["/proc/uptime"] = []
+  disk
+}
+
+test "a missing process is none, and an unreadable one is a failure"
+    with Fs, Disk, FileInfo, FileControl = disk_with_processes() {
+  expect pids().sorted() == [42, 43]
+  expect stat(42)?.name == "sim"
+  expect stat(44) is none
+  expect stat(43) fails io.Error { reason: :invalid, .. }
+}
