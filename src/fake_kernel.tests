@@ -14,16 +14,16 @@ pub type Event =
   | finish_reaping(u8)
   | become_subreaper(u8)
 
-pub data FakeKernel {
-  job: List<Stat> = [],
-  others: List<Stat> = [stat_of(1, parent: 0)],
-  supervisor: Stat = stat_of(supervisor_pid, parent: 1),
+pub shared type FakeKernel {
+  pub job: List<Stat> = [],
+  pub others: List<Stat> = [stat_of(1, parent: 0)],
+  pub supervisor: Stat = stat_of(supervisor_pid, parent: 1),
   subreapers: Set<Int> = Set(),
   forks: Int = 0,
-  computed: Millis = 0,  // all the time that the job has really used
+  pub computed: Millis = 0,  // all the time that the job has really used
 
   // Each read of /proc is preceded by the next of these.
-  upcoming: Deque<List<Event>> = Deque(),
+  pub upcoming: Deque<List<Event>> = Deque(),
 }
 
 pub fn stat_of(pid: Int, parent: Int, start_time: Int = 0) -> Stat {

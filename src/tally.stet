@@ -1,0 +1,92 @@
+// Works out who has used how much time between one sample and the next.
+//
+// When a parent waits for a finished child, Linux adds the child's whole time to the parent's
+// totals, though most of it was charged while the child ran. So a parent's totals are only charged
+// for as far as the whole family's totals go beyond what has been counted.
+import ./census { Sample }
+import ./ledger { Charge }
+import ./proc { Stat }
+import ./units { Millis, ProcessId }
+
+pub type Tally {
+  members: Map<ProcessId, Stat> = Map(),  // as of the last sample
+
+  // How much of the time in the family's totals has been charged, or dates from before the job.
+  pub readonly counted: Millis,
+}
+
+pub fn Tally.new(supervisor: Stat) -> Tally { Tally { counted: supervisor.reaped } }
+
+pub fn Tally.charges(edit self, sample: Sample) -> List<Charge> {
+  // The charges bring the count up to the family's totals. They only go past those for time that
+  // live processes were seen to use themselves, so moving time into a parent's totals costs
+  // nothing.
+  claim result.sum(charge => charge.amount) == max(
+    sample.supervisor.reaped + sample.members.sum(stat => stat.own + stat.reaped) - old @counted,
+    sample.members.sum(stat => stat.own - (old self).last_own(stat.id)),
+  )
+
+  claim @counted
+    == if sample.is_exact {
+      sample.supervisor.reaped + sample.members.sum(stat => stat.own + stat.reaped)
+    } else {
+      old @counted + result.sum(charge => charge.amount)
+    }
+
+  own = sample.members.map(stat => Charge {
+    payer: :process(stat.id, stat.name),
+    amount: stat.own - @last_own(stat.id),
+  })
+
+  totals = sample.supervisor.reaped + sample.members.sum(stat => stat.own + stat.reaped)
+  counted = @counted + own.sum(charge => charge.amount)
+  unseen = divide_unseen(max(totals - counted, 0), @surpluses(sample), sample.supervisor.name)
+
+  // If an exact sample's totals are short of the count, a child has left without being added to
+  // them, as when its parent ignores SIGCHLD. Its time stays charged, but waiting for it to turn up
+  // would hide that much of other children's time.
+  @counted = if sample.is_exact { totals } else { max(totals, counted) }
+  @members = Map.of(sample.members, stat => (stat.id, stat))
+  own + unseen
+}
+
+fn Tally.last_own(self, id: ProcessId) -> Millis { @members.get(id)?.own else 0 }
+
+// Returns how far each parent's totals have grown beyond what its departed children were seen with.
+fn Tally.surpluses(self, sample: Sample) -> List<Charge> {
+  present = Set.of(sample.members.map(stat => stat.id))
+
+  // A departed member's time should be with its nearest ancestor that's still here. Ancestors come
+  // first, so a departed parent's heir is known before its children's.
+  var heirs = Map<Int, Int>(), expected = Map<Int, Int>()
+  for id, stat in @members {
+    if present.has(id) { continue }
+    heir = heirs.get(stat.parent) else stat.parent
+    heirs[id.pid] = heir
+    expected.get_or_insert(heir, 0) += stat.total()
+  }
+
+  sample.members.filter_map(stat => {
+    growth = stat.reaped - (@members.get(stat.id)?.reaped else 0)
+    surplus = growth - (expected.get(stat.id.pid) else 0)
+    if surplus > 0 { Charge { payer: :children_of(stat.name), amount: surplus } } else { none }
+  })
+}
+
+// Charges the time that no sample saw to the parents with a surplus. The rest came from the
+// supervisor's own children.
+fn divide_unseen(unseen: Millis, surpluses: [Charge], supervisor: Str) -> List<Charge> {
+  claim result.sum(charge => charge.amount) == unseen
+
+  var charges = List<Charge>(), left = unseen
+  for surplus in surpluses {
+    invariant charges.sum(charge => charge.amount) + left == unseen
+
+    amount = min(surplus.amount, left)
+    charges.push(Charge { ..surplus, amount })
+    left -= amount
+  }
+
+  charges.push(Charge { payer: :children_of(supervisor), amount: left })
+  charges
+}

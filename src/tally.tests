@@ -1,0 +1,106 @@
+import ./census { Census }
+import ./fake_kernel { Event, kernel_with_job, supervisor_pid }
+import ./proc { Proc }
+
+with Proc = kernel_with_job()
+
+// Samples the fake kernel as the supervisor does, and adds up the charges by name.
+type Observer { census: Census, tally: Tally, charged: Map<Text, Int> = Map() }
+
+fn Observer.new() -> Observer {
+  job = Proc.job.take()
+  observer = Observer { census: Census(supervisor_pid), tally: Tally(Proc.supervisor) }
+  Proc.job = job
+  observer
+}
+
+fn Observer.sample_after(edit self, events: [Event]) {
+  for event in events { Proc.apply(event) }
+  for charge in @tally.charges(@census.sample()) {
+    name = match charge.payer {
+      :process(_, own_name) => "{own_name}"
+      :children_of(parent) => "children of {parent}"
+    }
+
+    if charge.amount > 0 { @charged.get_or_insert(name, 0) += charge.amount }
+  }
+
+  Proc.reap_orphans()
+}
+
+fn Observer.total(self) -> Int { @charged.values().sum() }
+
+test "a finished child is counted once, and only its last moments go under its parent" {
+  var observer = Observer()
+  observer.sample_after([:fork(0), :compute(1, 200)])
+  observer.sample_after([:compute(1, 3), :exit(1), :finish_reaping(1)])
+  observer.sample_after([:exit(0)])
+  observer.sample_after([])
+  expect observer.charged == Map.of_pairs([("p90", 2000), ("children of p100", 30)])
+}
+
+test "unseen time goes to the parent that has it, when two generations leave at once" {
+  var observer = Observer()
+  observer.sample_after([:fork(0), :fork(1), :fork(0), :compute(2, 200)])
+  observer.sample_after([
+    :fork(3),
+    :compute(4, 7),
+    :exit(4),
+    :finish_reaping(4),
+    :exit(2),
+    :finish_reaping(2),
+    :exit(1),
+    :finish_reaping(1),
+  ])
+
+  expect observer.charged == Map.of_pairs([("p91", 2000), ("children of p92", 70)])
+}
+
+test "a child that nobody waits for stays charged, and doesn't hide later children" {
+  var observer = Observer()
+  observer.sample_after([:fork(0), :compute(1, 200)])
+  Proc.job.remove(1)
+  observer.sample_after([])
+  observer.sample_after([:fork(0), :compute(1, 5), :exit(1), :finish_reaping(1)])
+  expect observer.total() == 2050
+}
+
+test "what the supervisor had reaped before the job isn't charged" {
+  Proc.supervisor.reaped = 9000
+  var observer = Observer()
+  observer.sample_after([:compute(0, 4)])
+  expect observer.total() == 40
+}
+
+test "a child and then its parent are counted once, between whichever reads they're reaped" {
+  var observer = Observer()
+  observer.sample_after([:fork(0), :fork(1), :compute(1, 20), :compute(2, 100)])
+  for departure in [[Event.exit(2), :finish_reaping(2)], [:exit(1), :finish_reaping(1)]] {
+    for _ in 0..each(0..14) { Proc.upcoming.push_back([]) }
+    Proc.upcoming.push_back(copy departure)
+  }
+
+  for _ in 0..5 {
+    observer.sample_after([])
+    expect observer.total() == 1200
+  }
+}
+
+test "whatever happens between reads, the charges come to exactly the time that was used" (
+  events: List<List<Event>>,
+) {
+  var observer = Observer()
+  observer.sample_after([:fork(0), :fork(1), :compute(1, 7), :compute(2, 5)])
+  for batch in events { Proc.upcoming.push_back(batch) }
+  while Proc.upcoming.size > 0 {
+    observer.sample_after([])
+    expect observer.total() <= Proc.computed
+  }
+
+  for at in reverse 0..Proc.job.size {
+    if Proc.job[at].state is :being_reaped { Proc.finish_reaping(at) }
+  }
+
+  observer.sample_after([])
+  expect observer.total() == Proc.computed
+}
