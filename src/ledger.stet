@@ -136,6 +136,8 @@ fn Ledger.take_back_grants(edit self) {
 }
 
 fn Ledger.book(edit self, charge: Charge) {
+  if charge.amount == 0 { return }  // Only those who used something get an account.
+
   // Savers use the common time first too, so that early checkpoints leave the reserve whole.
   common = min(charge.amount, @common_free)
   usable_reserve = if @terms.is_saver(charge.payer) { @reserve_free } else { 0 }
