@@ -1,0 +1,90 @@
+// Starts the job, and samples it until its last process has gone.
+import exec { Child, Exec }
+import system
+import tasks
+import unix { Process }
+import ./census { Census, Sample }
+import ./ledger { Terms }
+import ./supervisor { Supervisor }
+
+// How the job's first process ended.
+pub type Status = exited(Int) | killed(Int)
+
+pub type Failure = not_found | not_runnable(Text) | cannot_adopt(system.FsError)
+
+pub type Job {
+  pub readonly supervisor: Supervisor,
+  census: Census,
+  interval: Duration,
+  first: Child,
+  status: Status? = none,  // set once `first` has been reaped
+}
+
+pub fn Job.start(program: Setting, arguments: [Text], terms: Terms, interval: Duration) -> Job {
+  // Otherwise an orphan would go to init, and leave the family and its budget.
+  if Exec.adopt_orphans() is :failed(reason) { fail Failure.cannot_adopt(reason) }
+  var census = Census(Process.pid())
+  supervisor = Supervisor(terms, census.sample().supervisor)
+
+  // The job shares this program's process group, so that it can use the terminal, and Ctrl-Z
+  // pauses the two together.
+  options = exec.Start {
+    input: :inherit,
+    output: :inherit,
+    error: :inherit,
+    group: :inherit,
+    passes_inherited_fds: true,
+  }
+
+  match take exec.start(exec.any_program(program, arguments), options) {
+    :started(first) => Job { supervisor, census, interval, first }
+    :failed(:missing) => fail Failure.not_found
+    :failed(reason) => fail Failure.not_runnable("{reason}")
+    :not_runnable => fail Failure.not_runnable("it's neither a binary nor a script with a #! line")
+  }
+}
+
+pub fn Job.supervise(edit self) -> Status {
+  loop {
+    // A child of this program is only reaped after a sample has read its final times.
+    has_first_ended = @status is none and Exec.has_ended(@first)
+    sample = @census.sample()
+    @supervisor.step(sample)
+
+    // Any descendant would have an ancestor among this program's children, which can't be missed.
+    if sample.members.is_empty() and @status is some(status) { return status }
+
+    @reap_orphans(sample)
+    if has_first_ended { @status = reap(@first) }
+    is_ending = @status is not none and sample.members.all(stat => stat.state is :finished)
+    if not is_ending { @pause() }
+  }
+}
+
+fn Job.pause(self) {
+  if @status is none {
+    _ = tasks.limit_waits(@interval, () => Exec.wait_without_reaping(@first))
+  } else {
+    _ = tasks.sleep(@interval)
+  }
+}
+
+fn Job.reap_orphans(self, sample: Sample) {
+  for stat in sample.members {
+    is_orphan = stat.parent == sample.supervisor.id.pid and stat.id.pid != Exec.pid(@first)
+    if not is_orphan or stat.state is not :finished { continue }
+    match take Exec.take_adopted(stat.id.pid) {
+      :ok(orphan) => _ = reap(orphan)
+      :failed(:missing | :busy) => {}  // It's still a member, so the next sample tries again.
+      :failed(reason) => fail Failure.cannot_adopt(reason)
+    }
+  }
+}
+
+fn reap(child: Child) -> Status {
+  match exec.wait_for_end(child) {
+    :exited(code) => :exited(code)
+    :killed(signal) => :killed(signal)
+    :gone | :timed_out => panic("the child has ended, and is only waited for once")
+  }
+}

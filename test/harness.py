@@ -1,0 +1,72 @@
+"""Helpers for the scripts that run the built program on real processes."""
+import os
+import re
+import resource
+import subprocess
+from decimal import Decimal
+
+PROGRAM = os.environ["PROGRAM"]
+BALANCE = re.compile(
+    r"^Spent (\S+) \+ granted (\S+) \+ free (\S+) = budget (\S+) \+ overrun (\S+)$", re.M)
+ROW = re.compile(r"^(\S.*?) +([\d.]+) +([\d.]+|-) +([\d.]+|-)$", re.M)
+
+# The jobs go by processor time and not by the clock, so a busy machine doesn't change the results.
+subprocess.run(
+    ["cc", "-pthread", "-o", "sim", os.path.join(os.path.dirname(__file__), "burn.c")], check=True)
+os.link("sim", "save")
+
+
+class Outcome:
+    """A finished run. Making one checks that its statement balances."""
+
+    def __init__(self, code, output, errors):
+        self.code, self.output, self.errors = code, output, errors
+        balance = BALANCE.search(errors)
+        assert balance, errors
+        spent, granted, free, budget, overrun = map(Decimal, balance.groups())
+        assert spent + granted + free == budget + overrun and granted == 0, errors
+        self.spent, self.free, self.overrun = float(spent), float(free), float(overrun)
+
+        self.rows = [
+            (label, *(Decimal(cell.replace("-", "0")) for cell in cells))
+            for label, *cells in ROW.findall(errors)]
+        assert sum(row[1] for row in self.rows) == spent, errors
+        assert sum(row[3] for row in self.rows) == overrun, errors
+
+    def used_by(self, name):
+        return float(sum(row[1] for row in self.rows if row[0].startswith(name + ",")))
+
+    def reserve_users(self):
+        return [row[0].split(",")[0] for row in self.rows if row[2] > 0]
+
+    def expect(self, condition):
+        assert condition, f"exit code {self.code}\n{self.output}{self.errors}"
+
+
+def start(options, script, **more):
+    return subprocess.Popen(
+        [PROGRAM, *options.split(), "sh", "-c", script], text=True, stdin=subprocess.PIPE,
+        stdout=subprocess.PIPE, stderr=subprocess.PIPE, **more)
+
+
+def finish(process, typed=None):
+    try:
+        output, errors = process.communicate(typed, timeout=90)
+    finally:
+        process.kill()
+    return Outcome(process.returncode, output, errors)
+
+
+def run(options, script, typed=None):
+    return finish(start(options, script), typed)
+
+
+def children_time():
+    """The kernel's own count for all that this script has waited for."""
+    usage = resource.getrusage(resource.RUSAGE_CHILDREN)
+    return usage.ru_utime + usage.ru_stime
+
+
+def case(test):
+    print(test.__name__, flush=True)
+    test()
