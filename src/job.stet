@@ -5,6 +5,7 @@ import tasks
 import unix { Process }
 import ./census { Census, Sample }
 import ./ledger { Terms }
+import ./slices { Sampling }
 import ./supervisor { Supervisor }
 
 // How the job's first process ended.
@@ -24,7 +25,8 @@ pub fn Job.start(program: Setting, arguments: [Text], terms: Terms, interval: Du
   // Otherwise an orphan would go to init, and leave the family and its budget.
   if Exec.adopt_orphans() is :failed(reason) { fail Failure.cannot_adopt(reason) }
   var census = Census(Process.pid())
-  supervisor = Supervisor(terms, census.sample().supervisor)
+  sampling = Sampling { interval: interval.ms(), processors: Process.cpu_count() }
+  supervisor = Supervisor(terms, sampling, census.sample().supervisor)
 
   // The job shares this program's process group, so that it can use the terminal, and Ctrl-Z
   // pauses the two together.
@@ -45,11 +47,14 @@ pub fn Job.start(program: Setting, arguments: [Text], terms: Terms, interval: Du
 }
 
 pub fn Job.supervise(edit self) -> Status {
+  var last_sampled = Clock.monotonic()
   loop {
     // A child of this program is only reaped after a sample has read its final times.
     has_first_ended = @status is none and Exec.has_ended(@first)
     sample = @census.sample()
-    @supervisor.step(sample)
+    now = Clock.monotonic()
+    _ = @supervisor.step(sample, (now - last_sampled).ms())
+    last_sampled = now
 
     // Any descendant would have an ancestor among this program's children, which can't be missed.
     if sample.members.is_empty() and @status is some(status) { return status }

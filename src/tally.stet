@@ -6,6 +6,7 @@
 import ./census { Sample }
 import ./ledger { Charge }
 import ./proc { Stat }
+import ./slices { Activity }
 import ./units { Millis, ProcessId }
 
 pub type Tally {
@@ -48,6 +49,11 @@ pub fn Tally.charges(edit self, sample: Sample) -> List<Charge> {
   @counted = if sample.is_exact { totals } else { max(totals, counted) }
   @members = Map.of(sample.members, stat => (stat.id, stat))
   own + unseen
+}
+
+// Ask this before the sample that `stat` is from has been charged.
+pub fn Tally.activity(self, stat: Stat) -> Activity {
+  Activity { is_new: not @members.has(stat.id), used: stat.own - @last_own(stat.id) }
 }
 
 fn Tally.last_own(self, id: ProcessId) -> Millis { @members.get(id)?.own else 0 }
