@@ -5,3 +5,7 @@ limits src/main.stet
   may read /proc
   may run anything
   only src/job may use exec.any_program
+  only src/control may use src/cpu_limit.CpuLimit
+
+// A sandboxed library can't reach other processes' limits, which is all that this one is for.
+foreign src/cpu_limit trusted

@@ -4,17 +4,25 @@ import system
 import tasks
 import unix { Process }
 import ./census { Census, Sample }
+import ./control
+import ./cpu_limit
 import ./ledger { Terms }
-import ./slices { Sampling }
-import ./supervisor { Supervisor }
+import ./slices { Sampling, limit_seconds }
+import ./supervisor { Order, Supervisor }
+import ./units { ProcessId }
 
 // How the job's first process ended.
 pub type Status = exited(Int) | killed(Int)
 
-pub type Failure = not_found | not_runnable(Text) | cannot_adopt(system.FsError)
+pub type Failure =
+  | not_found
+  | not_runnable(Text)
+  | cannot_adopt(system.FsError)
+  | cannot_limit(system.FsError)
 
 pub type Job {
   pub readonly supervisor: Supervisor,
+  pub readonly out_of_reach: Map<ProcessId, Text> = Map(),  // as when they run as another user
   census: Census,
   interval: Duration,
   first: Child,
@@ -36,6 +44,7 @@ pub fn Job.start(program: Setting, arguments: [Text], terms: Terms, interval: Du
     error: :inherit,
     group: :inherit,
     passes_inherited_fds: true,
+    limits: [first_limit(sampling)],
   }
 
   match take exec.start(exec.any_program(program, arguments), options) {
@@ -46,6 +55,17 @@ pub fn Job.start(program: Setting, arguments: [Text], terms: Terms, interval: Du
   }
 }
 
+// The first process starts with a limit, so that even the children that it forks at once have one.
+fn first_limit(sampling: Sampling) -> exec.ResourceLimit {
+  hard = match Process.resource_limit(:cpu) {
+    :ok(_, inherited) => inherited
+    :failed(reason) => fail Failure.cannot_limit(reason)
+  }
+
+  soft = min(limit_seconds(used: 0, headroom: sampling.margin()), hard)
+  exec.ResourceLimit { resource: :cpu, soft, hard }
+}
+
 pub fn Job.supervise(edit self) -> Status {
   var last_sampled = Clock.monotonic()
   loop {
@@ -53,7 +73,7 @@ pub fn Job.supervise(edit self) -> Status {
     has_first_ended = @status is none and Exec.has_ended(@first)
     sample = @census.sample()
     now = Clock.monotonic()
-    _ = @supervisor.step(sample, (now - last_sampled).ms())
+    for order in @supervisor.step(sample, (now - last_sampled).ms()) { @carry_out(order) }
     last_sampled = now
 
     // Any descendant would have an ancestor among this program's children, which can't be missed.
@@ -63,6 +83,12 @@ pub fn Job.supervise(edit self) -> Status {
     if has_first_ended { @status = reap(@first) }
     is_ending = @status is not none and sample.members.all(stat => stat.state is :finished)
     if not is_ending { @pause() }
+  }
+}
+
+fn Job.carry_out(edit self, order: Order) {
+  control.allow(order.id, order.headroom) catch cpu_limit.Refusal(refusal) {
+    if refusal is :denied { @out_of_reach[order.id] = order.name }
   }
 }
 

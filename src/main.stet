@@ -3,7 +3,7 @@ import io
 import system
 import ./job { Job, Status }
 import ./ledger { Terms }
-import ./statement { statement }
+import ./statement { name_list, statement }
 
 // Runs PROGRAM, and shares one budget of processor time among it and all of its descendants.
 data Options {
@@ -38,6 +38,7 @@ fn main() -> u8 {
       job.Failure(:not_runnable(why)) => complain(not_runnable, "{program} can't be run: {why}")
       job.Failure(:cannot_adopt(why)) =>
         complain(supervisor_failed, "can't adopt the job's orphans: {why}")
+      job.Failure(:cannot_limit(why)) => complain(supervisor_failed, "can't limit the job: {why}")
       io.Error(why) => complain(supervisor_failed, "can't follow the job: {why}")
     }
   }
@@ -46,8 +47,14 @@ fn main() -> u8 {
 fn run(program: Setting, arguments: [Text], terms: Terms, interval: Duration) -> u8 {
   var running = Job.start(program, arguments, terms, interval)
   status = running.supervise()
-  io.print_error("allowance: {describe(status)}\n{statement(running.supervisor.ledger)}")
+  io.print_error("allowance: {describe(status)}")
+  print_names("not allowed to control", running.out_of_reach.values())
+  io.print_error(statement(running.supervisor.ledger))
   exit_code(status)
+}
+
+fn print_names(what: Str, names: [Text]) {
+  if not names.is_empty() { io.print_error("allowance: {what}: {name_list(names)}") }
 }
 
 fn describe(status: Status) -> Text {

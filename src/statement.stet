@@ -1,4 +1,5 @@
 // The final statement: who used the budget, and how the books balance.
+import printf
 import unicode
 import ./ledger { Account, Ledger }
 import ./units { Millis }
@@ -18,6 +19,13 @@ pub fn statement(ledger: Ledger) -> Text {
   }
 
   unicode.format_table(rows, [:left, :right, :right, :right]) + balance(ledger)
+}
+
+// Lists each name once, as in "sim (3), gzip".
+pub fn name_list(names: [Text]) -> Text {
+  var counts = Map<Text, Int>()
+  for name in names { counts.increment(printf.replace_control_chars(name)) }
+  counts.map((name, count) => if count == 1 { "{name}" } else { "{name} ({count})" }).join(", ")
 }
 
 fn balance(ledger: Ledger) -> Text {

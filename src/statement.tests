@@ -38,3 +38,5 @@ test "a process's name can't add a line or control the terminal" {
   expect text.lines().size == 3
   expect not text.contains("\u{1b}")
 }
+
+expect name_list(["sim", "gzip", "sim", "a\nb"]) == "sim (2), gzip, a\u{fffd}b"
