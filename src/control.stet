@@ -1,4 +1,5 @@
 // The only code that acts on the job's processes.
+import unix { ProcessControl, SignalKind }
 import ./cpu_limit { CpuLimit, Refusal }
 import ./proc
 import ./slices { limit_seconds }
@@ -13,4 +14,12 @@ pub fn allow(id: ProcessId, headroom: Millis) {
   // prlimit only takes a process ID, which may have passed to a stranger since the sample.
   if proc.stat(id.pid)?.id != id { fail Refusal.gone }
   CpuLimit.set_soft(id.pid, seconds)
+}
+
+pub fn signal(id: ProcessId, kind: SignalKind) {
+  match ProcessControl.signal_exact(id.pid, id.start_time, kind) {
+    :done => {}
+    :failed(:missing) => fail Refusal.gone
+    :failed(_) => fail Refusal.denied
+  }
 }

@@ -2,7 +2,7 @@
 import exec { Child, Exec }
 import system
 import tasks
-import unix { Process }
+import unix { Process, SignalKind }
 import ./census { Census, Sample }
 import ./control
 import ./cpu_limit
@@ -22,6 +22,7 @@ pub type Failure =
 
 pub type Job {
   pub readonly supervisor: Supervisor,
+  pub readonly stopped: Map<ProcessId, Text> = Map(),       // for lack of time
   pub readonly out_of_reach: Map<ProcessId, Text> = Map(),  // as when they run as another user
   census: Census,
   interval: Duration,
@@ -90,6 +91,24 @@ fn Job.carry_out(edit self, order: Order) {
   control.allow(order.id, order.headroom) catch cpu_limit.Refusal(refusal) {
     if refusal is :denied { @out_of_reach[order.id] = order.name }
   }
+
+  kind: SignalKind = match order.verdict {
+    :leave => return
+    :warn => :xcpu
+    :kill => :kill
+  }
+
+  if @send(kind, order.id, order.name) { @stopped[order.id] = order.name }
+}
+
+// Returns whether the signal was delivered.
+fn Job.send(edit self, kind: SignalKind, id: ProcessId, name: Str) -> Bool {
+  control.signal(id, kind) catch refusal {
+    if refusal is :denied { @out_of_reach[id] = name }
+    return false
+  }
+
+  true
 }
 
 fn Job.pause(self) {

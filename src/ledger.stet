@@ -65,6 +65,19 @@ pub fn Terms.is_saver(self, payer: Payer) -> Bool {
 pub fn Ledger.granted(self) -> Millis { @grants.sum(grant => grant.total()) }
 pub fn Ledger.free(self) -> Millis { @common_free + @reserve_free }
 
+// Granted time counts as left, since it can be taken back.
+pub fn Ledger.has_time_for(self, payer: Payer) -> Bool {
+  claim result
+    == (@common_free + @grants.sum(grant => grant.common) > 0
+      or (payer is :process(_, name)
+        and @terms.savers.has(name)
+        and @reserve_spent < @terms.reserve))
+
+  common_spent = @spent - @overrun - @reserve_spent
+  common_spent < @terms.budget - @terms.reserve
+    or (@terms.is_saver(payer) and @reserve_spent < @terms.reserve)
+}
+
 // Takes back every grant, and books the time that was used since the last sample. So a process that
 // went past its own grant is paid for out of what the others left unused.
 pub fn Ledger.settle(edit self, charges: [Charge]) {

@@ -24,6 +24,7 @@ type Budget = Duration where it >= 1ms, "has to be at least 1ms"
 type Interval = Duration where 10ms <= it <= 1s, "has to be from 10ms to 1s"
 
 // These are the exit codes of timeout(1).
+const out_of_time: u8 = 124
 const supervisor_failed: u8 = 125
 const not_runnable: u8 = 126
 const not_found: u8 = 127
@@ -48,9 +49,11 @@ fn run(program: Setting, arguments: [Text], terms: Terms, interval: Duration) ->
   var running = Job.start(program, arguments, terms, interval)
   status = running.supervise()
   io.print_error("allowance: {describe(status)}")
+  print_names("stopped for lack of time", running.stopped.values())
   print_names("not allowed to control", running.out_of_reach.values())
   io.print_error(statement(running.supervisor.ledger))
-  exit_code(status)
+  ran_out = running.supervisor.ledger.overrun > 0 or not running.stopped.is_empty()
+  if ran_out { out_of_time } else { exit_code(status) }
 }
 
 fn print_names(what: Str, names: [Text]) {

@@ -23,6 +23,9 @@ pub fn Sampling.slice(self, activity: Activity, elapsed: Millis) -> Millis {
 
 pub fn Sampling.headroom(self, granted: Millis) -> Millis { max(granted, @margin()) }
 
+// How many samples a process gets to tidy up after its warning, which is about half a second's.
+pub fn Sampling.grace(self) -> Int { 500.ceil_div(@interval) }
+
 // RLIMIT_CPU counts whole seconds from the process's start.
 pub fn limit_seconds(used: Millis, headroom: Millis) -> Int {
   claim used + headroom <= result * 1000 < used + headroom + 1000

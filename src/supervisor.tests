@@ -37,3 +37,24 @@ test "the last of the budget is shared by pace" {
   _ = supervisor.see([member(10, "a", 150), member(11, "b", 50)])
   expect supervisor.grants() == [600, 200]
 }
+
+fn Supervisor.verdicts(edit self, members: [Stat]) -> List<Verdict> {
+  @see(members).map(order => order.verdict)
+}
+
+test "the worker is stopped when the common time is spent, and the saver when the reserve is" {
+  var supervisor = supervisor_with(budget: 3000, reserve: 1000)
+  shell = member(10, "sh", 0)
+  expect supervisor.verdicts([shell, member(11, "sim", 1990)]) == [:leave, :leave]
+  expect supervisor.verdicts([shell, member(11, "sim", 2090)]) == [:leave, :warn]
+  expect supervisor.verdicts([shell, member(12, "save", 990)]) == [:leave, :leave]
+  expect supervisor.verdicts([shell, member(12, "save", 1000)]) == [:leave, :warn]
+}
+
+test "a warned process that becomes a saver is left alone" {
+  var supervisor = supervisor_with(budget: 3000, reserve: 2000)
+  expect supervisor.verdicts([member(11, "sim", 1000)]) == [:warn]
+  for i in 1..20 {
+    expect supervisor.verdicts([member(11, "save", 1000 + i * 100)]) == [:leave]
+  }
+}

@@ -1,0 +1,47 @@
+// When to stop a process that has no time left. One that only waits is spared, because it may be
+// the script that starts the saver once the simulation has been stopped.
+import ./proc { tick }
+import ./units { Millis }
+
+pub type Verdict = leave | warn | kill
+
+// User and system time are each rounded to a tick, so a shell that only wakes to start its next
+// command can seem to use two.
+const busy_threshold = 3 * tick
+
+// What's remembered about one process.
+pub type Watch {
+  streak: Millis = 0,  // used since it last rested while it had time, or since it was warned
+  samples_since_warning: Int? = none,
+}
+
+pub data Observation { has_time: Bool, used: Millis, is_running: Bool }
+
+pub fn Watch.new() -> Watch { Watch {} }
+
+// `grace` is how many samples a process has between SIGXCPU and SIGKILL.
+pub fn Watch.judge(edit self, seen: Observation, grace: Int) -> Verdict {
+  claim if seen.has_time or (seen.used == 0 and not seen.is_running) { result is :leave }
+  claim if result is :kill {
+    old @samples_since_warning is some(waited) and waited + 1 >= grace
+  }
+
+  is_active = seen.is_running or seen.used > 0
+  @streak += seen.used
+  if seen.has_time {
+    if not is_active { @streak = 0 }
+    @samples_since_warning = none
+    return :leave
+  }
+
+  is_busy = is_active and @streak >= busy_threshold
+  if @samples_since_warning is some(waited) {
+    @samples_since_warning = waited + 1
+    return if is_busy and waited + 1 >= grace { :kill } else { :leave }
+  }
+
+  if not is_busy { return :leave }
+  @streak = 0
+  @samples_since_warning = 0
+  :warn
+}

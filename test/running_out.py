@@ -1,0 +1,28 @@
+#!/usr/bin/env python3
+"""Runs jobs that want more than their budgets."""
+from harness import case, run
+
+
+@case
+def workers_share_one_budget_and_use_all_of_it():
+    job = run("-b 2s", "./sim 60 & ./sim 60 & ./sim 60 & wait")
+    job.expect(job.code == 124 and job.free == 0 and job.overrun < 1.5)
+    job.expect("stopped for lack of time: sim (3)\n" in job.errors)
+
+
+@case
+def a_crowd_of_sleepers_does_not_hold_up_the_budget():
+    job = run("-b 3s", "for i in $(seq 100); do sleep 2 & done; ./sim 2; wait")
+    job.expect(job.code == 0 and job.overrun == 0)
+
+
+@case
+def a_worker_that_ignores_the_warning_is_killed():
+    job = run("-b 500ms", "trap '' XCPU; exec ./sim 60")
+    job.expect(job.code == 124 and "ended by signal 9" in job.errors and job.overrun < 2)
+
+
+@case
+def an_orphan_in_its_own_session_is_stopped():
+    job = run("-b 500ms", "setsid ./sim 60 &")
+    job.expect(job.code == 124 and job.overrun < 1)
