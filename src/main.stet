@@ -7,21 +7,33 @@ import ./statement { name_list, statement }
 
 // Runs PROGRAM, and shares one budget of processor time among it and all of its descendants.
 data Options {
-  budget: Budget,              // processor time for the whole job, such as 90s or 2h
+  budget: Amount,              // processor time for the whole job, such as 90s or 2h
+  reserve: Amount?,            // the part of the budget that only savers may use
+  savers: List<SaverName>,     // a process that saves results, as `ps -o comm` names it
   interval: Interval = 100ms,  // time between samples
   program: cli.Setting,
   arguments: cli.Rest,
 }
+  where (reserve else 0s).ms() < budget.ms(), "--reserve has to be less than --budget",
+    (reserve is none) == savers.is_empty(), "--reserve and --saver have to be given together"
 
 Options is cli.Cli {
   budget as "-b --budget TIME",
+  reserve as "-r --reserve TIME",
+  savers as "-s --saver NAME",
   interval as "--interval TIME",
   program as "PROGRAM",
   arguments as "ARGUMENT"
 }
 
-type Budget = Duration where it >= 1ms, "has to be at least 1ms"
+type Amount = Duration where it >= 1ms, "has to be at least 1ms"
 type Interval = Duration where 10ms <= it <= 1s, "has to be from 10ms to 1s"
+
+// Any other name would never match, and its results would be lost at the end of a long job.
+type SaverName = Text
+  where not it.is_empty() and not it.has('/'), "has to be a name, without its folder",
+    system.raw_name_bytes(it).size <= 15,
+    "is too long: Linux only keeps a name's first 15 bytes, so give those"
 
 // These are the exit codes of timeout(1).
 const out_of_time: u8 = 124
@@ -31,7 +43,12 @@ const not_found: u8 = 127
 
 fn main() -> u8 {
   options = cli.read<Options>("allowance") catch e { return cli.report(e) }
-  terms = Terms { budget: options.budget.ms(), reserve: 0, savers: [] }
+  terms = Terms {
+    budget: options.budget.ms(),
+    reserve: options.reserve?.ms() else 0,
+    savers: options.savers.map(name => "{name}"),
+  }
+
   program = options.program.setting()
   run(program, options.arguments.texts(), terms, options.interval) catch e {
     match e {

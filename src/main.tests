@@ -1,12 +1,17 @@
 // A simulated machine has no /proc, so the scripts in test/ run the real jobs.
 import server/scenarios { run_command }
 
-table Mistake  | arguments: Str              | message: Str {
-  no_budget    | "true"                      | "--budget is needed"
-  no_unit      | "-b 10 true"                | "has to be a length of time"
-  empty_budget | "-b 0s true"                | "has to be at least 1ms"
-  no_program   | "-b 1s"                     | "too few arguments"
-  too_often    | "-b 1s --interval 1ms true" | "has to be from 10ms to 1s"
+table Mistake  | arguments: Str                         | message: Str {
+  no_budget    | "true"                                 | "--budget is needed"
+  no_unit      | "-b 10 true"                           | "has to be a length of time"
+  empty_budget | "-b 0s true"                           | "has to be at least 1ms"
+  no_program   | "-b 1s"                                | "too few arguments"
+  too_often    | "-b 1s --interval 1ms true"            | "has to be from 10ms to 1s"
+  all_reserved | "-b 1s -r 1s -s save true"             | "--reserve has to be less than --budget"
+  no_saver     | "-b 2s -r 1s true"                     | "have to be given together"
+  no_reserve   | "-b 2s -s save true"                   | "have to be given together"
+  saver_path   | "-b 2s -r 1s -s ./save true"           | "without its folder"
+  long_saver   | "-b 2s -r 1s -s save_all_results true" | "first 15 bytes"
 }
 
 test "a wrong command line is refused" with scenarios {

@@ -1,0 +1,43 @@
+#!/usr/bin/env python3
+"""Checks who gets the reserve."""
+import os
+
+from harness import case, run
+
+with open("save.sh", "w") as script:
+    script.write('#!/bin/sh\n"$@"\n')
+os.chmod("save.sh", 0o755)
+
+
+@case
+def results_are_saved_after_the_workers_are_stopped():
+    job = run("-b 3s -r 1.5s -s save", "./sim 60 & ./sim 60; wait; ./save 1 && echo saved")
+    job.expect(job.code == 124 and job.output == "saved\n" and job.reserve_users() == ["save"])
+    job.expect(job.free >= 0.49)
+
+
+@case
+def a_stubborn_workers_overrun_does_not_shrink_the_reserve():
+    job = run("-b 1.5s -r 1s -s save", "(trap '' XCPU; exec ./sim 60); ./save 0.9 && echo saved")
+    job.expect(job.output == "saved\n" and job.reserve_users() == ["save"])
+
+
+@case
+def a_saver_is_stopped_at_the_end_of_the_reserve():
+    job = run("-b 1s -r 500ms -s save", "./sim 60; ./save 60")
+    job.expect(job.code == 124 and job.free == 0 and "lack of time: sim, save\n" in job.errors)
+
+
+@case
+def an_early_checkpoint_leaves_the_reserve_whole():
+    job = run("-b 2s -r 1s -s save", "./save 0.5; ./sim 60")
+    job.expect(job.free == 1 and job.reserve_users() == [])
+
+
+@case
+def a_savers_helper_only_gets_the_reserve_if_it_is_named():
+    script = "./sim 60; ./save.sh ./save 0.6 && echo saved"
+    job = run("-b 1.5s -r 1s -s save.sh", script)
+    job.expect(job.output == "" and "save" not in job.reserve_users())
+    job = run("-b 1.5s -r 1s -s save.sh -s save", script)
+    job.expect(job.output == "saved\n")
