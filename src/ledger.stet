@@ -66,6 +66,13 @@ pub fn Ledger.granted(self) -> Millis { @grants.sum(grant => grant.total()) }
 pub fn Ledger.free(self) -> Millis { @common_free + @reserve_free }
 
 // Granted time counts as left, since it can be taken back.
+pub fn Ledger.common_left(self) -> Int {
+  claim result == @common_free + @grants.sum(grant => grant.common)
+
+  common_spent = @spent - @overrun - @reserve_spent
+  @terms.budget - @terms.reserve - common_spent
+}
+
 pub fn Ledger.has_time_for(self, payer: Payer) -> Bool {
   claim result
     == (@common_free + @grants.sum(grant => grant.common) > 0
@@ -73,9 +80,7 @@ pub fn Ledger.has_time_for(self, payer: Payer) -> Bool {
         and @terms.savers.has(name)
         and @reserve_spent < @terms.reserve))
 
-  common_spent = @spent - @overrun - @reserve_spent
-  common_spent < @terms.budget - @terms.reserve
-    or (@terms.is_saver(payer) and @reserve_spent < @terms.reserve)
+  @common_left() > 0 or (@terms.is_saver(payer) and @reserve_spent < @terms.reserve)
 }
 
 // Takes back every grant, and books the time that was used since the last sample. So a process that

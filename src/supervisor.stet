@@ -1,11 +1,12 @@
 // Decides what to do about each sample. It uses no ports, so tests can run whole jobs through it.
 import ./census { Sample }
-import ./ledger { Ledger, Request, Terms }
+import ./ledger { Ledger, Payer, Request, Terms }
 import ./proc { Stat }
 import ./slices { Activity, Sampling }
 import ./stopping { Observation, Verdict, Watch }
 import ./tally { Tally }
 import ./units { Millis, ProcessId }
+import ./wind_down { Standing, WindDown }
 
 // What to do to one live process.
 pub data Order {
@@ -20,7 +21,10 @@ pub type Supervisor {
   tally: Tally,
   sampling: Sampling,
   watches: Map<ProcessId, Watch> = Map(),
+  wind_down: WindDown = WindDown(),
 }
+  // Nobody is killed wholesale while there's common time left.
+  claim @wind_down.stage is :everyone or @ledger.common_left() == 0
 
 // `own_stat` is this program's, from before the job started.
 pub fn Supervisor.new(terms: Terms, sampling: Sampling, own_stat: Stat) -> Supervisor {
@@ -29,14 +33,21 @@ pub fn Supervisor.new(terms: Terms, sampling: Sampling, own_stat: Stat) -> Super
 
 // `elapsed` is the time on the clock since the last sample.
 pub fn Supervisor.step(edit self, sample: Sample, elapsed: Millis) -> List<Order> {
-  // No process is stopped while there's time that it may use.
+  // No process is stopped while there's time that it may use, unless the whole job is being ended.
   claim every order in result {
-    order.verdict is :leave or not @ledger.has_time_for(:process(order.id, order.name))
+    order.verdict is :leave
+      or not @ledger.has_time_for(:process(order.id, order.name))
+      or @wind_down.stage is :nobody
   }
+
+  // That's never before the common time has gone.
+  claim @ledger.common_left() == 0 or every order in result { order.verdict is :leave }
 
   live = sample.members.filter(stat => stat.state is not :finished)
   activities = live.map(stat => @tally.activity(stat))
+  overrun_before = @ledger.overrun
   @ledger.settle(@tally.charges(sample))
+  @wind_down.advance(standing(@ledger, overrun_before), patience: 2 * @sampling.grace())
 
   requests = List.filled_by(live.size, i => Request {
     payer: :process(live[i].id, live[i].name),
@@ -47,14 +58,16 @@ pub fn Supervisor.step(edit self, sample: Sample, elapsed: Millis) -> List<Order
 
   var orders = List<Order>(), watches = Map<ProcessId, Watch>()
   for at, stat in live {
+    payer: Payer = :process(stat.id, stat.name)
     seen = Observation {
-      has_time: @ledger.has_time_for(:process(stat.id, stat.name)),
+      has_time: @ledger.has_time_for(payer),
       used: activities[at].used,
       is_running: stat.state is :running,
     }
 
     var watch = @watches.get(stat.id) else Watch()
-    verdict = watch.judge(seen, @sampling.grace())
+    is_admitted = @wind_down.stage.admits(@ledger.terms.is_saver(payer))
+    verdict: Verdict = if is_admitted { watch.judge(seen, @sampling.grace()) } else { :kill }
     watches[stat.id] = watch
     headroom = @sampling.headroom(@ledger.grants[at].total())
     orders.push(Order { id: stat.id, name: stat.name, headroom, verdict })
@@ -62,4 +75,13 @@ pub fn Supervisor.step(edit self, sample: Sample, elapsed: Millis) -> List<Order
 
   @watches = watches
   orders
+}
+
+fn standing(ledger: Ledger, overrun_before: Millis) -> Standing {
+  Standing {
+    new_overrun: ledger.overrun - overrun_before,
+    reserve: ledger.terms.reserve,
+    has_used_reserve: ledger.reserve_spent > 0,
+    is_empty: ledger.spent - ledger.overrun == ledger.terms.budget,
+  }
 }

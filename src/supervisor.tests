@@ -58,3 +58,77 @@ test "a warned process that becomes a saver is left alone" {
     expect supervisor.verdicts([member(11, "save", 1000 + i * 100)]) == [:leave]
   }
 }
+
+// Has `parent` run a series of children with this name, each of which lives for one sample and
+// uses 100ms, and returns how many it had started when it was killed.
+fn children_until_killed(edit supervisor: Supervisor, parent: Str, name: Str, count: Int) -> Int? {
+  for i in 0..count {
+    script = Stat { ..member(10, parent, 0), reaped: i * 100 }
+    child = Stat { ..member(20 + i, name, 60), parent: 10 }
+    if supervisor.verdicts([script, child])[0] is :kill { return i + 1 }
+  }
+
+  none
+}
+
+test "a script that keeps starting workers is killed after a second of overrun" {
+  var supervisor = supervisor_with(budget: 61_000, reserve: 60_000)
+  expect children_until_killed(edit supervisor, "sh", "sim", count: 1000) == 21
+  expect supervisor.ledger.overrun == 1060
+}
+
+test "a script may run a long series of savers" {
+  var supervisor = supervisor_with(budget: 61_000, reserve: 60_000)
+  expect children_until_killed(edit supervisor, "sh", "save", count: 900) is none
+}
+
+test "a saver that keeps starting workers is killed once they've overrun by the reserve" {
+  var supervisor = supervisor_with(budget: 6000, reserve: 5000)
+  expect children_until_killed(edit supervisor, "save", "sim", count: 1000) == 82
+}
+
+test "those that only wait are killed once the whole budget has been gone for a second" {
+  var supervisor = supervisor_with(budget: 1000)
+  family = [member(10, "sh", 0), Stat { ..member(11, "sim", 1000), state: :finished }]
+  for _ in 0..10 { expect supervisor.verdicts(family) == [:leave] }
+  expect supervisor.verdicts(family) == [:kill]
+}
+
+test "they may wait for as long as some of the reserve is left" {
+  var supervisor = supervisor_with(budget: 2000, reserve: 1000)
+  family = [member(10, "sh", 0), Stat { ..member(11, "sim", 1100), state: :finished }]
+  for _ in 0..100 { expect supervisor.verdicts(family) == [:leave] }
+}
+
+type Name = sim | save
+type Burst = Int where 1 <= it <= 10
+
+// Ignores warnings. If it's killed or has used its `lifetime`, another takes its place.
+data Hydra { name: Name, ticks_per_sample: Burst, lifetime: u8 }
+
+test "whatever a script keeps starting, the job ends with a bounded overrun" (
+  first: Hydra,
+  second: Hydra,
+) {
+  var supervisor = supervisor_with(budget: 3000, reserve: 1000)
+  hydras = [first, second]
+  var script = member(10, each("sh", "save"), 0)
+  var children =
+    List.filled_by(2, i => Stat { ..member(20 + i, hydras[i].name.name, 0), parent: 10 })
+  loop {
+    for i, hydra in hydras { children[i].own += hydra.ticks_per_sample * 10 }
+    verdicts = supervisor.verdicts([script] + children)
+
+    // That's two stages, each with the reserve and 11 samples of up to 200ms.
+    expect supervisor.ledger.overrun <= 2 * (1000 + 11 * 200)
+    if verdicts[0] is :kill { break }
+
+    for i, hydra in hydras {
+      if verdicts[i + 1] is :kill or children[i].own >= Int(hydra.lifetime) * 10 {
+        script.reaped += children[i].own
+        children[i].own = 0
+        children[i].id.start_time += 1
+      }
+    }
+  }
+}

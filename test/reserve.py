@@ -41,3 +41,9 @@ def a_savers_helper_only_gets_the_reserve_if_it_is_named():
     job.expect(job.output == "" and "save" not in job.reserve_users())
     job = run("-b 1.5s -r 1s -s save.sh -s save", script)
     job.expect(job.output == "saved\n")
+
+
+@case
+def a_script_can_run_many_savers_in_turn():
+    job = run("-b 4s -r 3.7s -s save", "./sim 60; for i in $(seq 15); do ./save 0.15; done; echo saved")
+    job.expect(job.output == "saved\n")

@@ -26,3 +26,16 @@ def a_worker_that_ignores_the_warning_is_killed():
 def an_orphan_in_its_own_session_is_stopped():
     job = run("-b 500ms", "setsid ./sim 60 &")
     job.expect(job.code == 124 and job.overrun < 1)
+
+
+@case
+def a_script_that_keeps_starting_workers_is_ended():
+    for worker in ["./sim 60", "./sim 0.002", "(trap '' XCPU; exec ./sim 60)"]:
+        job = run("-b 1h -r 59m59.5s -s save", f"while :; do {worker}; done")
+        job.expect(job.code == 124 and job.overrun < 3 and job.free == 3599.5)
+
+
+@case
+def a_job_that_hangs_after_its_worker_is_stopped_is_ended():
+    job = run("-b 300ms", "./sim 60; sleep 1000")
+    job.expect(job.code == 124 and "sleep" in job.errors)

@@ -1,0 +1,49 @@
+// Stopping busy processes one by one doesn't end every job. A script may start a new worker for
+// each one that's stopped, or wait forever for one. This decides when patience runs out.
+import ./units { Millis }
+
+// Who may still exist. The others are killed, busy or not.
+pub type Stage = everyone | only_savers | nobody
+
+pub type WindDown {
+  pub readonly stage: Stage = :everyone,
+  overrun_samples: Int = 0,  // those in this stage that had an overrun
+  excess: Millis = 0,        // this stage's overrun, apart from that of its first few samples
+  empty_samples: Int = 0,    // those in which all of the budget was gone
+}
+
+// The books after a sample.
+pub data Standing { new_overrun: Millis, reserve: Millis, has_used_reserve: Bool, is_empty: Bool }
+
+pub fn WindDown.new() -> WindDown { WindDown {} }
+
+// `patience` is how many samples an orderly stop may take.
+pub fn WindDown.advance(edit self, standing: Standing, patience: Int) {
+  claim if standing.new_overrun == 0 and not standing.is_empty { @stage == old @stage }
+
+  if standing.is_empty {
+    @empty_samples += 1
+    if @empty_samples > patience { @stage = :nobody }
+  }
+
+  if standing.new_overrun == 0 { return }
+  @overrun_samples += 1
+  if @overrun_samples <= patience { return }
+  @excess += standing.new_overrun
+
+  // A script that runs one saver after another overruns a little at each one's end, so saving gets
+  // more room. But a saver whose helpers keep overrunning has to be stopped in the end too.
+  is_saving = standing.has_used_reserve or @stage is :only_savers
+  tolerated = if is_saving { standing.reserve } else { 0 }
+  if @excess <= tolerated { return }
+
+  @stage = if @stage is :everyone { :only_savers } else { :nobody }
+  @overrun_samples = 0
+  @excess = 0
+}
+
+pub table Stage.admits(self, is_saver: Bool) -> Bool {
+  :everyone    | _    => true
+  :only_savers | true => true
+  _            | _    => false
+}
