@@ -1,5 +1,6 @@
 // Starts the job, and samples it until its last process has gone.
 import exec { Child, Exec }
+import sockets { SignalQueue }
 import system
 import tasks
 import unix { Process, SignalKind }
@@ -7,6 +8,7 @@ import ./census { Census, Sample }
 import ./control
 import ./cpu_limit
 import ./ledger { Terms }
+import ./relay { Relay, has_had_it }
 import ./slices { Sampling, limit_seconds }
 import ./supervisor { Order, Supervisor }
 import ./units { ProcessId }
@@ -26,6 +28,7 @@ pub type Job {
   pub readonly out_of_reach: Map<ProcessId, Text> = Map(),  // as when they run as another user
   census: Census,
   interval: Duration,
+  relay: Relay = Relay(),
   first: Child,
   status: Status? = none,  // set once `first` has been reaped
 }
@@ -67,7 +70,7 @@ fn first_limit(sampling: Sampling) -> exec.ResourceLimit {
   exec.ResourceLimit { resource: :cpu, soft, hard }
 }
 
-pub fn Job.supervise(edit self) -> Status {
+pub fn Job.supervise(edit self, signals: SignalQueue) -> Status {
   var last_sampled = Clock.monotonic()
   loop {
     // A child of this program is only reaped after a sample has read its final times.
@@ -76,6 +79,7 @@ pub fn Job.supervise(edit self) -> Status {
     now = Clock.monotonic()
     for order in @supervisor.step(sample, (now - last_sampled).ms()) { @carry_out(order) }
     last_sampled = now
+    while signals.next(wait: 0s) is some(received) { @pass_on(received, sample) }
 
     // Any descendant would have an ancestor among this program's children, which can't be missed.
     if sample.members.is_empty() and @status is some(status) { return status }
@@ -99,6 +103,13 @@ fn Job.carry_out(edit self, order: Order) {
   }
 
   if @send(kind, order.id, order.name) { @stopped[order.id] = order.name }
+}
+
+fn Job.pass_on(edit self, received: SignalKind, sample: Sample) {
+  kind = @relay.answer(received, has_first_ended: @status is not none)
+  for member in sample.members {
+    if not has_had_it(member, kind, sample.supervisor) { _ = @send(kind, member.id, member.name) }
+  }
 }
 
 // Returns whether the signal was delivered.

@@ -1,8 +1,10 @@
 import cli
 import io
+import sockets { SignalQueue }
 import system
 import ./job { Job, Status }
 import ./ledger { Terms }
+import ./relay
 import ./statement { name_list, statement }
 
 // Runs PROGRAM, and shares one budget of processor time among it and all of its descendants.
@@ -50,7 +52,9 @@ fn main() -> u8 {
   }
 
   program = options.program.setting()
-  run(program, options.arguments.texts(), terms, options.interval) catch e {
+  sockets.receive_signals(relay.requests, signals => {
+    run(program, options.arguments.texts(), terms, options.interval, signals)
+  }) catch e {
     match e {
       job.Failure(:not_found) => complain(not_found, "{program}: no such program")
       job.Failure(:not_runnable(why)) => complain(not_runnable, "{program} can't be run: {why}")
@@ -62,9 +66,15 @@ fn main() -> u8 {
   }
 }
 
-fn run(program: Setting, arguments: [Text], terms: Terms, interval: Duration) -> u8 {
+fn run(
+  program: Setting,
+  arguments: [Text],
+  terms: Terms,
+  interval: Duration,
+  signals: SignalQueue,
+) -> u8 {
   var running = Job.start(program, arguments, terms, interval)
-  status = running.supervise()
+  status = running.supervise(signals)
   io.print_error("allowance: {describe(status)}")
   print_names("stopped for lack of time", running.stopped.values())
   print_names("not allowed to control", running.out_of_reach.values())

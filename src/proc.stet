@@ -18,6 +18,8 @@ pub data Stat {
   id: ProcessId,
   name: Text,
   parent: Int,
+  group: Int = 0,
+  foreground_group: Int = -1,  // of its terminal, or -1 if it has none
   state: State = :waiting,
   own: Millis = 0,     // used by all of its threads
   reaped: Millis = 0,  // used by the finished children that it has waited for, and by theirs
@@ -60,6 +62,8 @@ pub fn parse_stat(line: [u8]) -> Stat? {
     id: ProcessId { pid: try pid.trim().to_int(), start_time: try fields[19].to_int() },
     name: system.decode_file_name(name),
     parent: try fields[1].to_int(),
+    group: try fields[2].to_int(),
+    foreground_group: try fields[5].to_int(),
     state: state_of(fields[0][0], threads: try fields[17].to_int()),
     own: try parse_time(user: fields[11], kernel: fields[12]),
     reaped: try parse_time(user: fields[13], kernel: fields[14]),

@@ -8,6 +8,8 @@ expect parse_stat(line("sim", "R")) == Stat {
   id: ProcessId { pid: 42, start_time: 3575 },
   name: "sim",
   parent: 7,
+  group: 42,
+  foreground_group: -1,
   state: :running,
   own: 1750,
   reaped: 3040,
