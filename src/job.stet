@@ -77,7 +77,7 @@ pub fn Job.supervise(edit self, signals: SignalQueue) -> Status {
     has_first_ended = @status is none and Exec.has_ended(@first)
     sample = @census.sample()
     now = Clock.monotonic()
-    for order in @supervisor.step(sample, (now - last_sampled).ms()) { @carry_out(order) }
+    @carry_out(@supervisor.step(sample, (now - last_sampled).ms()))
     last_sampled = now
     while signals.next(wait: 0s) is some(received) { @pass_on(received, sample) }
 
@@ -91,11 +91,17 @@ pub fn Job.supervise(edit self, signals: SignalQueue) -> Status {
   }
 }
 
-fn Job.carry_out(edit self, order: Order) {
-  control.allow(order.id, order.headroom) catch cpu_limit.Refusal(refusal) {
-    if refusal is :denied { @out_of_reach[order.id] = order.name }
+fn Job.carry_out(edit self, orders: [Order]) {
+  // The signals go first, since the overrun grows until they arrive.
+  for order in orders { @enforce(order) }
+  for order in orders {
+    control.allow(order.id, order.headroom) catch cpu_limit.Refusal(refusal) {
+      if refusal is :denied { @out_of_reach[order.id] = order.name }
+    }
   }
+}
 
+fn Job.enforce(edit self, order: Order) {
   kind: SignalKind = match order.verdict {
     :leave => return
     :warn => :xcpu

@@ -9,13 +9,17 @@ pub type Verdict = leave | warn | kill
 // command can seem to use two.
 const busy_threshold = 3 * tick
 
+// A script also needs a moment to reap each of the workers that were stopped.
+const reaping_time = 1
+
 // What's remembered about one process.
 pub type Watch {
   streak: Millis = 0,  // used since it last rested while it had time, or since it was warned
+  most_children: Size = 0,
   samples_since_warning: Int? = none,
 }
 
-pub data Observation { has_time: Bool, used: Millis, is_running: Bool }
+pub data Observation { has_time: Bool, used: Millis, is_running: Bool, children: Size = 0 }
 
 pub fn Watch.new() -> Watch { Watch {} }
 
@@ -28,13 +32,14 @@ pub fn Watch.judge(edit self, seen: Observation, grace: Int) -> Verdict {
 
   is_active = seen.is_running or seen.used > 0
   @streak += seen.used
+  @most_children = max(@most_children, seen.children)
   if seen.has_time {
     if not is_active { @streak = 0 }
     @samples_since_warning = none
     return :leave
   }
 
-  is_busy = is_active and @streak >= busy_threshold
+  is_busy = is_active and @streak >= busy_threshold + @most_children * reaping_time
   if @samples_since_warning is some(waited) {
     @samples_since_warning = waited + 1
     return if is_busy and waited + 1 >= grace { :kill } else { :leave }

@@ -30,3 +30,10 @@ test "a worker that's queuing for a processor is warned with the rest" {
   _ = watch.judge(Observation { has_time: true, used: 50, is_running: true }, grace: 2)
   expect watch.judge(Observation { has_time: false, used: 0, is_running: true }, grace: 2) == :warn
 }
+
+test "a script isn't stopped for reaping a crowd of workers" {
+  var watch = Watch()
+  waiting = Observation { has_time: true, used: 0, is_running: false, children: 2000 }
+  reaping = Observation { has_time: false, used: 100, is_running: true }
+  expect [waiting, reaping].all(seen => watch.judge(seen, grace: 2) is :leave)
+}

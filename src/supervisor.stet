@@ -56,6 +56,7 @@ pub fn Supervisor.step(edit self, sample: Sample, elapsed: Millis) -> List<Order
 
   @ledger.grant(requests)
 
+  by_parent = sample.members.group_by(stat => stat.parent)
   var orders = List<Order>(), watches = Map<ProcessId, Watch>()
   for at, stat in live {
     payer: Payer = :process(stat.id, stat.name)
@@ -63,6 +64,7 @@ pub fn Supervisor.step(edit self, sample: Sample, elapsed: Millis) -> List<Order
       has_time: @ledger.has_time_for(payer),
       used: activities[at].used,
       is_running: stat.state is :running,
+      children: by_parent.get(stat.id.pid)?.size else 0,
     }
 
     var watch = @watches.get(stat.id) else Watch()
