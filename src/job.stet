@@ -73,13 +73,17 @@ fn first_limit(sampling: Sampling) -> exec.ResourceLimit {
 pub fn Job.supervise(edit self, signals: SignalQueue) -> Status {
   var last_sampled = Clock.monotonic()
   loop {
+    // These are collected first, so that the sample has every process that's older than they are.
+    var requests = List<SignalKind>()
+    while signals.next(wait: 0s) is some(received) { requests.push(received) }
+
     // A child of this program is only reaped after a sample has read its final times.
     has_first_ended = @status is none and Exec.has_ended(@first)
     sample = @census.sample()
     now = Clock.monotonic()
     @carry_out(@supervisor.step(sample, (now - last_sampled).ms()))
     last_sampled = now
-    while signals.next(wait: 0s) is some(received) { @pass_on(received, sample) }
+    for received in requests { @pass_on(received, sample) }
 
     // Any descendant would have an ancestor among this program's children, which can't be missed.
     if sample.members.is_empty() and @status is some(status) { return status }

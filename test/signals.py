@@ -36,8 +36,9 @@ class Terminal:
 
 @case
 def a_request_to_stop_reaches_the_whole_family_and_only_the_family():
+    # It's repeated because the request races with the first sample, which may be older than sim.
     with subprocess.Popen(["sleep", "100"]) as stranger:
-        for number in [signal.SIGTERM, signal.SIGHUP]:
+        for number in [signal.SIGTERM, signal.SIGHUP] * 10:
             process = start("-b 30s", "setsid ./sim 60 & echo ready; wait", preexec_fn=default_signals)
             process.stdout.readline()
             process.send_signal(number)
