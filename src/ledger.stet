@@ -89,6 +89,9 @@ pub fn Ledger.settle(edit self, charges: [Charge]) {
   claim @terms == old @terms and @grants.is_empty()
   claim @spent == old @spent + charges.sum(charge => charge.amount)
 
+  // Spent time never comes back.
+  claim @common_left() <= (old self).common_left() and @overrun >= old @overrun
+
   // An overrun is never reported while there's common time to pay with.
   claim @overrun == old @overrun or @common_free == 0
 
@@ -98,6 +101,7 @@ pub fn Ledger.settle(edit self, charges: [Charge]) {
   in_order = charges.sorted_by(charge => @terms.is_saver(charge.payer))
   for at, charge in in_order {
     invariant @spent == old @spent + in_order[..at].sum(each => each.amount)
+    invariant @common_left() <= (old self).common_left() and @overrun >= old @overrun
     invariant @overrun == old @overrun or @common_free == 0
 
     @book(charge)
@@ -108,11 +112,15 @@ pub fn Ledger.settle(edit self, charges: [Charge]) {
 // it asked for, and savers make up the rest from the reserve.
 pub fn Ledger.grant(edit self, requests: [Request]) {
   claim @terms == old @terms and @spent == old @spent and @overrun == old @overrun
+  claim @reserve_spent == old @reserve_spent and @common_left() == (old self).common_left()
   claim @grants.size == requests.size
   claim every i in 0..requests.size {
     @grants[i].payer == requests[i].payer
       and @grants[i].common + @grants[i].reserve <= requests[i].amount
   }
+
+  // Common time is only left free if every request has been met.
+  claim @grants.sum(grant => grant.common) == min(@common_left(), requests.sum(each => each.amount))
 
   @take_back_grants()
   common = share(@common_free, requests.map(request => request.amount))
@@ -135,6 +143,7 @@ pub fn Ledger.grant(edit self, requests: [Request]) {
       grants[i] == Grant { payer: requests[i].payer, common: common[i], reserve: reserve[i] }
     }
 
+    invariant grants.sum(each => each.common) == common[..at].sum()
     invariant grants.sum(each => each.reserve) == reserve[..at].sum()
     invariant grants.sum(each => each.common + each.reserve)
       == common[..at].sum() + reserve[..at].sum()

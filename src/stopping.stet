@@ -30,6 +30,14 @@ pub fn Watch.judge(edit self, seen: Observation, grace: Int) -> Verdict {
     old @samples_since_warning is some(waited) and waited + 1 >= grace
   }
 
+  // One that goes on computing without time is warned, and then killed.
+  claim if not seen.has_time and seen.used >= busy_threshold + @most_children * reaping_time {
+    match old @samples_since_warning {
+      none => result is :warn
+      some(waited) => result is :kill or waited + 1 < grace
+    }
+  }
+
   is_active = seen.is_running or seen.used > 0
   @streak += seen.used
   @most_children = max(@most_children, seen.children)

@@ -59,6 +59,14 @@ pub fn Supervisor.step(edit self, sample: Sample, elapsed: Millis) -> List<Order
   by_parent = sample.members.group_by(stat => stat.parent)
   var orders = List<Order>(), watches = Map<ProcessId, Watch>()
   for at, stat in live {
+    invariant every order in orders {
+      order.verdict is :leave
+        or not @ledger.has_time_for(:process(order.id, order.name))
+        or @wind_down.stage is :nobody
+    }
+
+    invariant @ledger.common_left() == 0 or every order in orders { order.verdict is :leave }
+
     payer: Payer = :process(stat.id, stat.name)
     seen = Observation {
       has_time: @ledger.has_time_for(payer),
