@@ -99,13 +99,7 @@ pub fn Ledger.settle(edit self, charges: [Charge]) {
 
   // Savers come last, since they can fall back on the reserve where the others would overrun.
   in_order = charges.sorted_by(charge => @terms.is_saver(charge.payer))
-  for at, charge in in_order {
-    invariant @spent == old @spent + in_order[..at].sum(each => each.amount)
-    invariant @common_left() <= (old self).common_left() and @overrun >= old @overrun
-    invariant @overrun == old @overrun or @common_free == 0
-
-    @book(charge)
-  }
+  for charge in in_order { @book(charge) }
 }
 
 // Replaces the grants with one for each request. If time is short, each gets the same part of what

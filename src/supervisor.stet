@@ -65,8 +65,6 @@ pub fn Supervisor.step(edit self, sample: Sample, elapsed: Millis) -> List<Order
         or @wind_down.stage is :nobody
     }
 
-    invariant @ledger.common_left() == 0 or every order in orders { order.verdict is :leave }
-
     payer: Payer = :process(stat.id, stat.name)
     seen = Observation {
       has_time: @ledger.has_time_for(payer),

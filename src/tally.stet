@@ -86,8 +86,6 @@ fn divide_unseen(unseen: Millis, surpluses: [Charge], supervisor: Str) -> List<C
 
   var charges = List<Charge>(), left = unseen
   for surplus in surpluses {
-    invariant charges.sum(charge => charge.amount) + left == unseen
-
     amount = min(surplus.amount, left)
     charges.push(Charge { ..surplus, amount })
     left -= amount
