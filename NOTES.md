@@ -7,6 +7,10 @@
 - **Who pays for time whose owner no sample saw?** That's a child that lived between two samples, or
   a child's last moments. It never comes from the reserve, since its owner can't be shown to be a
   saver. So a saver's last moments can show as overrun while some of the reserve is still free.
+- **Is a soft limit exactly the grant?** It can't be. Limits are whole seconds, and reaching one is
+  fatal, so a limit is rounded up, and is never closer than two intervals on every processor (or
+  half a second). That slack isn't on the books, or a hundred sleepers would tie up a hundred
+  seconds. Whatever is used of it is charged at the next sample.
 
 ## Rules that must always hold
 
@@ -14,6 +18,35 @@
 2. A finished child's time is counted once, even after it appears in its parent's totals.
 3. The reserve goes only to the processes that I named for saving results, and an overrun by the
    others doesn't shrink it.
-4. No process is stopped while there's time left that it may use.
+4. No process is stopped while there's time left that it may use. The one exception is a saver in a
+   job that keeps overrunning, where the next rule wins.
 5. A job that has run out of time doesn't get to keep computing.
 6. Processes outside my job are never charged, limited or signaled.
+
+## Other rules
+
+- Savers use the common time first, and the reserve only after it's gone.
+- A process's time since the last sample goes under the name that it has now, so a worker can become
+  a saver by `exec`. A script is named after its file, unless it's started through `env` or as
+  `python3 save.py`, when it's named after its interpreter.
+- A process without time counts as busy once it has used 30 ms, plus 1 ms for each child it has had
+  at once.
+- The first second of samples with an overrun is excused. If the overrun goes on, all but the savers
+  are killed. Once saving has drawn on the reserve, that waits until the further overrun is more than
+  the reserve. If it goes on for another second and another reserve's worth, the savers are killed.
+- A second after the whole budget is gone, whatever is left is killed. While some of the reserve
+  remains, an idle job may wait for as long as it likes.
+- The supervisor waits for every descendant, daemons included. Its own time isn't charged.
+- Children that the supervisor had before the job started aren't the job's. But an orphan of theirs
+  can't be told from the job's own, and is taken for one.
+- Hard limits are left alone, and a soft limit that a process sets for itself is replaced.
+- A process that belongs to another user, as under sudo, is charged. If it can't be limited or
+  signaled, the statement names it.
+- If a parent ignores SIGCHLD, Linux discards its children's times, so they're only charged for what
+  the samples saw.
+- SIGTERM, SIGHUP, SIGINT and SIGQUIT are passed on to each process in the next sample, and the
+  statement is still printed. In a terminal's foreground, the last two are taken to have reached the
+  supervisor's own process group already. Once the first process has gone, a repeated SIGINT kills
+  the rest.
+- If the supervisor is killed, or can no longer read /proc, there's no statement. The job's first
+  process is killed, and each of the others gets SIGXCPU at the limit that it last had.
