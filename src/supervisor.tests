@@ -82,6 +82,24 @@ test "a script may run a long series of savers" {
   expect children_until_killed(edit supervisor, "sh", "save", count: 900) is none
 }
 
+test "savers that are too short to draw on the reserve may run in turn too" {
+  var supervisor = supervisor_with(budget: 31_000, reserve: 30_000)
+  for i in 0..50 {
+    script = Stat { ..member(10, "sh", 0), reaped: 1000 + i * 100 }
+    saver = Stat { ..member(20 + i, "save", 0), parent: 10 }
+    expect supervisor.verdicts([script, saver]) == [:leave, :leave]
+  }
+}
+
+test "a script isn't stopped for the time that it takes to start its savers" {
+  var supervisor = supervisor_with(budget: 31_000, reserve: 30_000)
+  for i in 0..50 {
+    script = Stat { ..member(10, "sh", i * 10), reaped: 1000 + i * 90 }
+    saver = Stat { ..member(20 + i, "save", 10), parent: 10 }
+    expect supervisor.verdicts([script, saver]) == [:leave, :leave]
+  }
+}
+
 test "a saver that keeps starting workers is killed once they've overrun by the reserve" {
   var supervisor = supervisor_with(budget: 6000, reserve: 5000)
   expect children_until_killed(edit supervisor, "save", "sim", count: 1000) == 82

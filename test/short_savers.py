@@ -1,0 +1,63 @@
+#!/usr/bin/env python3
+"""Runs scripts that save one file at a time, and scripts that only look as if they do."""
+import tempfile
+
+from harness import case, finish, start
+
+AMPLE = "-b 31s -r 30s -s gzip"
+OUT_OF_TIME = "seq 20000 > data; yes > /dev/null"
+
+
+def run(options, script):
+    with tempfile.TemporaryDirectory(dir=".") as folder:
+        return finish(start(options, script, cwd=folder))
+
+
+def series(count):
+    save = "gzip -c data > data.gz || exit 1"
+    return f"i=0; while [ $i -lt {count} ]; do {save}; i=$((i+1)); done; echo saved $i"
+
+
+def expect_saved(job, count):
+    job.expect(job.code == 124 and job.output == f"saved {count}\n")
+    job.expect("stopped for lack of time: yes\n" in job.errors)
+    job.expect(set(job.reserve_users()) <= {"gzip"})
+
+
+@case
+def a_loop_of_short_savers_runs_to_its_end():
+    expect_saved(run(AMPLE, f"{OUT_OF_TIME}; {series(400)}"), 400)
+
+
+@case
+def find_runs_a_saver_for_every_file():
+    job = run(AMPLE, "seq 8000000 | split -a 3 -l 20000 - part; yes > /dev/null; "
+              "find . -name 'part???' -exec gzip {} ';'; set -- *.gz; echo saved $#")
+    expect_saved(job, 400)
+
+
+@case
+def endless_saving_is_stopped_once_it_has_overrun_by_the_reserve():
+    job = run("-b 1500ms -r 1s -s gzip", f"{OUT_OF_TIME}; {series(100000)}")
+    job.expect(job.code == 124 and job.output == "" and "stopped for lack of time" in job.errors)
+    job.expect(1 < job.overrun < 3)
+
+
+@case
+def a_loop_of_programs_that_were_not_named_is_ended():
+    job = run("-b 31s -r 30s -s xz", f"{OUT_OF_TIME}; {series(2000)}")
+    job.expect(job.code == 124 and job.output == "" and job.free == 30 and job.overrun < 2)
+
+
+@case
+def a_script_that_computes_between_savers_is_stopped():
+    compute = "i=0; while [ $i -lt 20000 ]; do i=$((i+1)); done"
+    job = run(AMPLE, f"seq 20000 > data; while :; do {compute}; gzip -c data > data.gz; done")
+    job.expect(job.code == 124 and job.output == "" and "stopped for lack of time" in job.errors)
+    job.expect(job.overrun < 0.5)
+
+
+@case
+def saving_within_the_common_time_has_no_overrun():
+    job = run("-b 60s -r 30s -s gzip", f"seq 20000 > data; {series(300)}")
+    job.expect(job.code == 0 and job.output == "saved 300\n" and job.overrun == 0)
