@@ -1,0 +1,133 @@
+// Whole jobs in which a script starts one child after another, as /proc would show them.
+import ./census { Sample }
+import ./fake_kernel { stat_of, supervisor_pid }
+import ./ledger { Terms }
+import ./proc { Stat, tick }
+import ./slices { Sampling }
+import ./supervisor { Supervisor }
+import ./units { Millis }
+
+type Interval = Int where 10 <= it <= 1000
+type Amount = Int where 10 <= it <= 8000
+type Micros = Int where 50 <= it <= 5000
+type Factor = Int where 3 <= it <= 400
+
+data Setup { interval: Interval, common: Amount, reserve: Amount }
+
+fn Setup.supervisor(self) -> Supervisor {
+  terms = Terms { budget: @common + @reserve, reserve: @reserve, savers: ["save", "save.sh"] }
+  sampling = Sampling { interval: @interval, processors: 4 }
+  Supervisor(terms, sampling, stat_of(supervisor_pid, parent: 1))
+}
+
+// The most that a job on one processor can overrun by in the second that's excused, and in a sample
+// at each end. That second is counted in samples with an overrun, so it can stretch to two when the
+// interval is near a tick.
+fn Setup.excused(self) -> Millis {
+  second = 2 * 500.round_up(@interval)
+  stretch = if @interval < 4 * tick { 2 } else { 1 }
+  stretch * second + 2 * (@interval + 4 * tick)
+}
+
+// The script uses `own` microseconds and then its child uses `child`, over and over.
+data Script {
+  name: Text = "sh",
+  child_name: Text = "save",
+  own: Int,
+  child: Int,
+  caught_every: Int = 1,  // if children are shorter than an interval, the other samples miss them
+}
+
+// A script that does little but start savers, which take from 150us to 2s each. Samples catch them
+// as seldom as README.md allows, or more often.
+data Saves { own: Micros, factor: Factor, misses: u8 }
+
+fn Saves.script(self, setup: Setup) -> Script {
+  caught_every = 1 + Int(@misses) % (1000 / setup.interval)
+  Script { own: @own, child: @own * @factor, caught_every }
+}
+
+// /proc rounds user and system time down separately.
+fn shown(micros: Int) -> Millis {
+  user = micros / 3
+  (user / 1000 / tick + (micros - user) / 1000 / tick) * tick
+}
+
+// The job's processes at a sample, which is counted from 1.
+fn Script.members(self, interval: Interval, sample: Int) -> List<Stat> {
+  clock = sample * interval * 1000
+  round = @own + @child
+  done = clock / round
+  starting = min(clock % round, @own)
+  script = Stat {
+    ..stat_of(10, parent: supervisor_pid),
+    name: @name,
+    own: shown(done * @own + starting),
+    reaped: shown(done * @child),
+  }
+
+  if round < interval * 1000 and (sample - 1) % @caught_every != 0 { return [script] }
+  child = stat_of(20, parent: 10, start_time: done)
+  [script, Stat { ..child, name: @child_name, own: shown(clock % round - starting) }]
+}
+
+// Returns whether the first of these members is left alone.
+fn spares(edit supervisor: Supervisor, members: List<Stat>, interval: Interval) -> Bool {
+  sample = Sample { supervisor: stat_of(supervisor_pid, parent: 1), members }
+  supervisor.step(sample, interval)[0].verdict is :leave
+}
+
+// Returns the books as they stand when the script is first signaled.
+fn run_until_stopped(setup: Setup, script: Script) -> Supervisor {
+  var supervisor = setup.supervisor(), sample = 1
+  while spares(edit supervisor, script.members(setup.interval, sample), setup.interval) {
+    sample += 1
+  }
+
+  supervisor
+}
+
+test "saving that fits isn't cut short, however it's split" (setup: Setup, saves: Saves) {
+  books = run_until_stopped(setup, saves.script(setup)).ledger
+  expect books.spent >= setup.common + setup.reserve
+}
+
+test "endless saving is stopped once it has overrun by about the reserve" (
+  setup: Setup,
+  saves: Saves,
+) {
+  books = run_until_stopped(setup, saves.script(setup)).ledger
+  expect books.overrun <= setup.reserve + setup.excused()
+}
+
+test "a script that only starts workers gets about a second" (setup: Setup, saves: Saves) {
+  script = Script { ..saves.script(setup), child_name: "sim" }
+  books = run_until_stopped(setup, script).ledger
+  expect books.reserve_spent == 0
+  expect books.overrun <= setup.excused()
+}
+
+test "a script that computes is stopped at once, whatever savers it starts" (
+  setup: Setup,
+  saver: Micros,
+  factor: Factor,
+) {
+  books = run_until_stopped(setup, Script { own: saver * factor, child: saver }).ledger
+  expect books.spent <= setup.common + setup.interval + 10 * tick
+}
+
+test "a saver that only waits earns a script's workers nothing" (setup: Setup, saves: Saves) {
+  script = Script { ..saves.script(setup), child_name: "sim" }
+  waiting = Stat { ..stat_of(30, parent: 10), name: "save" }
+
+  // The saver starts two seconds before the common time runs out.
+  late = Setup { ..setup, common: 2000 + 2 * setup.interval }
+  var with_saver = late.supervisor(), without = late.supervisor(), sample = 1
+  loop {
+    members = script.members(late.interval, sample)
+    is_spared = spares(edit without, members, late.interval)
+    expect spares(edit with_saver, members + [waiting], late.interval) == is_spared
+    if not is_spared { break }
+    sample += 1
+  }
+}
