@@ -20,14 +20,9 @@ fn Setup.supervisor(self) -> Supervisor {
   Supervisor(terms, sampling, stat_of(supervisor_pid, parent: 1))
 }
 
-// The most that a job on one processor can overrun by in the second that's excused, and in a sample
-// at each end. That second is counted in samples with an overrun, so it can stretch to two when the
-// interval is near a tick.
-fn Setup.excused(self) -> Millis {
-  second = 2 * 500.round_up(@interval)
-  stretch = if @interval < 4 * tick { 2 } else { 1 }
-  stretch * second + 2 * (@interval + 4 * tick)
-}
+// The most that a job on one processor can overrun by in the second's worth of samples that's
+// excused, and in one at each end. Each may also hold the two ticks that /proc rounded off earlier.
+fn Setup.excused(self) -> Millis { (2 * 500.ceil_div(@interval) + 2) * (@interval + 2 * tick) }
 
 // The script uses `own` microseconds and then its child uses `child`, over and over.
 data Script {

@@ -4,7 +4,11 @@ import ./units { Millis }
 pub data Sampling { interval: Millis, processors: Int } where interval > 0, processors > 0
 
 // How a process has behaved since the last sample.
-pub data Activity { is_new: Bool, used: Millis }
+pub data Activity {
+  is_new: Bool,
+  used: Millis,
+  reaped: Millis = 0,  // the whole time of the children that it has waited for since then
+}
 
 // A limit is never closer than this. SIGXCPU is fatal by default, so a process that wakes up and
 // takes every processor has to reach the next sample, even if that's late.

@@ -1,5 +1,6 @@
 // When to stop a process that has no time left. One that only waits is spared, because it may be
-// the script that starts the saver once the simulation has been stopped.
+// the script that starts the saver once the simulation has been stopped. So is one that does little
+// but start savers.
 import ./proc { tick }
 import ./units { Millis }
 
@@ -14,32 +15,48 @@ const reaping_time = 1
 
 // What's remembered about one process.
 pub type Watch {
-  streak: Millis = 0,  // used since it last rested while it had time, or since it was warned
+  // Used and not excused since it last rested while it had time, or since it was warned.
+  streak: Millis = 0,
   most_children: Size = 0,
   samples_since_warning: Int? = none,
 }
 
-pub data Observation { has_time: Bool, used: Millis, is_running: Bool, children: Size = 0 }
+pub data Observation {
+  has_time: Bool,
+  used: Millis,
+  is_running: Bool,
+  children: Size = 0,
+
+  // If it's starting savers, the time of the children that it has reaped since the last sample.
+  saved: Millis = 0,
+}
 
 pub fn Watch.new() -> Watch { Watch {} }
 
 // `grace` is how many samples a process has between SIGXCPU and SIGKILL.
 pub fn Watch.judge(edit self, seen: Observation, grace: Int) -> Verdict {
   claim if seen.has_time or (seen.used == 0 and not seen.is_running) { result is :leave }
+
+  // Starting savers may cost half as much as they use.
+  claim if seen.saved > 0 and 2 * seen.used <= seen.saved { result is :leave }
   claim if result is :kill {
     old @samples_since_warning is some(waited) and waited + 1 >= grace
   }
 
   // One that goes on computing without time is warned, and then killed.
-  claim if not seen.has_time and seen.used >= busy_threshold + @most_children * reaping_time {
+  claim if not seen.has_time
+      and seen.used >= seen.saved / 2 + busy_threshold + @most_children * reaping_time {
     match old @samples_since_warning {
       none => result is :warn
       some(waited) => result is :kill or waited + 1 < grace
     }
   }
 
-  is_active = seen.is_running or seen.used > 0
-  @streak += seen.used
+  // What's excused makes up for earlier samples too, as the two times are rounded separately. But
+  // none of it is kept for later.
+  excused = seen.saved / 2
+  is_active = seen.used > excused or (seen.is_running and seen.saved == 0)
+  @streak = max(@streak + seen.used - excused, 0)
   @most_children = max(@most_children, seen.children)
   if seen.has_time {
     if not is_active { @streak = 0 }

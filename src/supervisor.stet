@@ -2,6 +2,7 @@
 import ./census { Sample }
 import ./ledger { Ledger, Payer, Request, Terms }
 import ./proc { Stat }
+import ./saving { Saving }
 import ./slices { Activity, Sampling }
 import ./stopping { Observation, Verdict, Watch }
 import ./tally { Tally }
@@ -21,6 +22,7 @@ pub type Supervisor {
   tally: Tally,
   sampling: Sampling,
   watches: Map<ProcessId, Watch> = Map(),
+  saving: Saving = Saving(),
   wind_down: WindDown = WindDown(),
 }
   // Nobody is killed wholesale while there's common time left.
@@ -45,9 +47,15 @@ pub fn Supervisor.step(edit self, sample: Sample, elapsed: Millis) -> List<Order
 
   live = sample.members.filter(stat => stat.state is not :finished)
   activities = live.map(stat => @tally.activity(stat))
+  new_savers = sample.members.filter(stat => @is_new_saver(stat))
+  spent_before = @ledger.spent
   overrun_before = @ledger.overrun
   @ledger.settle(@tally.charges(sample))
-  @wind_down.advance(standing(@ledger, overrun_before), patience: 2 * @sampling.grace())
+
+  patience = 2 * @sampling.grace()
+  @saving.advance(sample, new_savers, is_idle: @ledger.spent == spent_before, patience)
+  is_starting_savers = @saving.is_starting_savers(sample.supervisor.id)
+  @wind_down.advance(standing(@ledger, overrun_before, is_starting_savers), patience)
 
   requests = List.filled_by(live.size, i => Request {
     payer: :process(live[i].id, live[i].name),
@@ -71,6 +79,7 @@ pub fn Supervisor.step(edit self, sample: Sample, elapsed: Millis) -> List<Order
       used: activities[at].used,
       is_running: stat.state is :running,
       children: by_parent.get(stat.id.pid)?.size else 0,
+      saved: if @saving.is_starting_savers(stat.id) { activities[at].reaped } else { 0 },
     }
 
     var watch = @watches.get(stat.id) else Watch()
@@ -85,11 +94,15 @@ pub fn Supervisor.step(edit self, sample: Sample, elapsed: Millis) -> List<Order
   orders
 }
 
-fn standing(ledger: Ledger, overrun_before: Millis) -> Standing {
+fn Supervisor.is_new_saver(self, stat: Stat) -> Bool {
+  @ledger.terms.is_saver(:process(stat.id, stat.name)) and @tally.activity(stat).is_new
+}
+
+fn standing(ledger: Ledger, overrun_before: Millis, is_starting_savers: Bool) -> Standing {
   Standing {
     new_overrun: ledger.overrun - overrun_before,
     reserve: ledger.terms.reserve,
-    has_used_reserve: ledger.reserve_spent > 0,
+    is_saving: is_starting_savers or ledger.reserve_spent > 0,
     is_empty: ledger.spent - ledger.overrun == ledger.terms.budget,
   }
 }

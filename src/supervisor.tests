@@ -100,6 +100,53 @@ test "a script isn't stopped for the time that it takes to start its savers" {
   }
 }
 
+// A script that has used `own`, and a new child of its that's too young to have used anything.
+fn script_with(child: Str, sample: Int, own: Millis = 0) -> List<Stat> {
+  script = Stat { ..member(10, "sh", own), reaped: 1000 + sample * 100 }
+  [script, Stat { ..member(20 + sample, child, 0), parent: 10 }]
+}
+
+test "a script that turns from savers to workers has a second more" {
+  var supervisor = supervisor_with(budget: 31_000, reserve: 30_000)
+  for i in 0..59 {
+    name = if i < 50 { "save" } else { "sim" }
+    expect supervisor.verdicts(script_with(name, i))[0] is :leave
+  }
+
+  expect supervisor.verdicts(script_with("sim", 59))[0] is :kill
+}
+
+test "a script may wait between two series of savers" {
+  var supervisor = supervisor_with(budget: 31_000, reserve: 30_000)
+  for i in 0..50 { _ = supervisor.see(script_with("save", i)) }
+  for _ in 0..100 { _ = supervisor.see(script_with("sleep", 50)) }
+  expect supervisor.verdicts(script_with("sh", 51)) == [:leave, :leave]
+}
+
+test "a script that has been saving is stopped as soon as it computes" {
+  var supervisor = supervisor_with(budget: 31_000, reserve: 30_000)
+  for i in 0..50 { _ = supervisor.see(script_with("save", i)) }
+  expect supervisor.verdicts(script_with("save", 50, own: 100))[0] is :warn
+}
+
+test "one script's savers don't excuse another script's own time" {
+  var supervisor = supervisor_with(budget: 31_000, reserve: 30_000)
+  for i in 0..=3 {
+    other = Stat { ..member(11, "sh", i * 10), reaped: i * 90 }
+    expected: Verdict = if i < 3 { :leave } else { :warn }
+    expect supervisor.verdicts([other] + script_with("save", i)) == [expected, :leave, :leave]
+  }
+}
+
+test "a script may start its savers through another program" {
+  var supervisor = supervisor_with(budget: 31_000, reserve: 30_000)
+  for i in 0..50 {
+    saver = Stat { ..member(200 + i, "save", 0), parent: 20 + i }
+    family = script_with("timeout", i, own: i * 10) + [saver]
+    expect supervisor.verdicts(family) == [:leave, :leave, :leave]
+  }
+}
+
 test "a saver that keeps starting workers is killed once they've overrun by the reserve" {
   var supervisor = supervisor_with(budget: 6000, reserve: 5000)
   expect children_until_killed(edit supervisor, "save", "sim", count: 1000) == 82

@@ -53,10 +53,15 @@ pub fn Tally.charges(edit self, sample: Sample) -> List<Charge> {
 
 // Ask this before the sample that `stat` is from has been charged.
 pub fn Tally.activity(self, stat: Stat) -> Activity {
-  Activity { is_new: not @members.has(stat.id), used: stat.own - @last_own(stat.id) }
+  Activity {
+    is_new: not @members.has(stat.id),
+    used: stat.own - @last_own(stat.id),
+    reaped: stat.reaped - @last_reaped(stat.id),
+  }
 }
 
 fn Tally.last_own(self, id: ProcessId) -> Millis { @members.get(id)?.own else 0 }
+fn Tally.last_reaped(self, id: ProcessId) -> Millis { @members.get(id)?.reaped else 0 }
 
 // Returns how far each parent's totals have grown beyond what its departed children were seen with.
 fn Tally.surpluses(self, sample: Sample) -> List<Charge> {
@@ -73,7 +78,7 @@ fn Tally.surpluses(self, sample: Sample) -> List<Charge> {
   }
 
   sample.members.filter_map(stat => {
-    growth = stat.reaped - (@members.get(stat.id)?.reaped else 0)
+    growth = stat.reaped - @last_reaped(stat.id)
     surplus = growth - (expected.get(stat.id.pid) else 0)
     if surplus > 0 { Charge { payer: :children_of(stat.name), amount: surplus } } else { none }
   })

@@ -13,7 +13,7 @@ pub type WindDown {
 }
 
 // The books after a sample.
-pub data Standing { new_overrun: Millis, reserve: Millis, has_used_reserve: Bool, is_empty: Bool }
+pub data Standing { new_overrun: Millis, reserve: Millis, is_saving: Bool, is_empty: Bool }
 
 pub fn WindDown.new() -> WindDown { WindDown {} }
 
@@ -31,9 +31,9 @@ pub fn WindDown.advance(edit self, standing: Standing, patience: Int) {
   if @overrun_samples <= patience { return }
   @excess += standing.new_overrun
 
-  // A script that runs one saver after another overruns a little at each one's end, so saving gets
+  // What savers use between samples is overrun, and for short ones that's all of it. So saving gets
   // more room. But a saver whose helpers keep overrunning has to be stopped in the end too.
-  is_saving = standing.has_used_reserve or @stage is :only_savers
+  is_saving = standing.is_saving or @stage is :only_savers
   tolerated = if is_saving { standing.reserve } else { 0 }
   if @excess <= tolerated { return }
 
