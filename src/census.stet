@@ -12,12 +12,17 @@ pub data Sample {
   // False if a member was reaped in the middle of the sample. Its time may then be in nobody's
   // totals until a later one.
   is_exact: Bool = true,
+
+  // What the glances since the last sample found, strangers included. Their times aren't used.
+  glimpsed: List<Stat> = [],
 }
 
 pub type Census {
   supervisor: Int,
   outsiders: Set<ProcessId>,
   known: List<ProcessId> = [],  // the members in the last sample, ancestors first
+  listed: Set<Int> = Set(),     // all that the last sample looked for
+  glimpsed: List<Stat> = [],
 }
 
 // Call this before the job starts. A shell can leave the supervisor with children that aren't the
@@ -46,7 +51,14 @@ pub fn Census.sample(edit self) -> Sample {
   }
 
   @known = members.map(stat => stat.id)
-  Sample { supervisor, members, is_exact }
+  @listed = pids
+  Sample { supervisor, members, is_exact, glimpsed: replace(edit @glimpsed, []) }
+}
+
+// A sample reads the whole machine before it reads a member, which takes longer than some savers
+// live. This reads only the processes that are new since the last one.
+pub fn Census.glance(edit self) {
+  @glimpsed += read_each(proc.pids().filter(pid => not @listed.has(pid)))
 }
 
 // Returns the known members that remain, and then the new ones. An orphan is only ever adopted by

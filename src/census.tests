@@ -35,6 +35,17 @@ test "a stranger that takes a member's process ID isn't a member" {
   expect census.sample().pids() == []
 }
 
+test "a glance finds a child that's gone by the next sample" {
+  var census = new_census()
+  _ = census.sample()
+  Proc.apply(:fork(0))
+  census.glance()
+  for event in [Event.exit(1), :finish_reaping(1)] { Proc.apply(event) }
+  sample = census.sample()
+  expect sample.pids() == [100] and sample.glimpsed.map(stat => stat.id.pid) == [90]
+  expect census.sample().glimpsed == []
+}
+
 test "a sample has no time twice, and an exact one has all that the last one had" (
   events: List<List<Event>>,
 ) {

@@ -13,6 +13,9 @@ import ./slices { Sampling, limit_seconds }
 import ./supervisor { Order, Supervisor }
 import ./units { ProcessId }
 
+const glancing_time = 4ms
+const glance_interval = 500us
+
 // How the job's first process ended.
 pub type Status = exited(Int) | killed(Int)
 
@@ -132,11 +135,24 @@ fn Job.send(edit self, kind: SignalKind, id: ProcessId, name: Str) -> Bool {
   true
 }
 
-fn Job.pause(self) {
+// One look at /proc often falls between two short savers, or before one has taken its name. So when
+// that matters, the pause ends with several glances.
+fn Job.pause(edit self) {
+  if not @supervisor.is_saving_due() { return @wait(@interval) }
+
+  @wait(@interval - glancing_time)
+  end = Clock.monotonic() + glancing_time
+  while Clock.monotonic() < end {
+    @census.glance()
+    _ = tasks.sleep(glance_interval)
+  }
+}
+
+fn Job.wait(self, limit: Duration) {
   if @status is none {
-    _ = tasks.limit_waits(@interval, () => Exec.wait_without_reaping(@first))
+    _ = tasks.limit_waits(limit, () => Exec.wait_without_reaping(@first))
   } else {
-    _ = tasks.sleep(@interval)
+    _ = tasks.sleep(limit)
   }
 }
 

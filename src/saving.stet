@@ -17,7 +17,7 @@ pub fn Saving.is_starting_savers(self, id: ProcessId) -> Bool { @samples_left.ha
 // A new saver counts for `patience` samples. Those in which the job used no time are left out, so
 // that it may wait between savers.
 pub fn Saving.advance(edit self, sample: Sample, new_savers: [Stat], is_idle: Bool, patience: Int) {
-  starters = ancestors(new_savers, sample.members)
+  starters = ancestors(new_savers, sample.glimpsed + sample.members)
   var samples_left = Map<ProcessId, Int>()
   for stat in [sample.supervisor] + sample.members {
     remaining = (@samples_left.get(stat.id) else 0) - if is_idle { 0 } else { 1 }

@@ -47,7 +47,7 @@ pub fn Supervisor.step(edit self, sample: Sample, elapsed: Millis) -> List<Order
 
   live = sample.members.filter(stat => stat.state is not :finished)
   activities = live.map(stat => @tally.activity(stat))
-  new_savers = sample.members.filter(stat => @is_new_saver(stat))
+  new_savers = (sample.glimpsed + sample.members).filter(stat => @is_new_saver(stat))
   spent_before = @ledger.spent
   overrun_before = @ledger.overrun
   @ledger.settle(@tally.charges(sample))
@@ -96,6 +96,12 @@ pub fn Supervisor.step(edit self, sample: Sample, elapsed: Millis) -> List<Order
 
 fn Supervisor.is_new_saver(self, stat: Stat) -> Bool {
   @ledger.terms.is_saver(:process(stat.id, stat.name)) and @tally.activity(stat).is_new
+}
+
+// Whether the common time has gone or may go within two samples, while there's reserve to save
+// with.
+pub fn Supervisor.is_saving_due(self) -> Bool {
+  @ledger.common_left() <= @sampling.margin() and @ledger.reserve_spent < @ledger.terms.reserve
 }
 
 fn standing(ledger: Ledger, overrun_before: Millis, is_starting_savers: Bool) -> Standing {

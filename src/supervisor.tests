@@ -147,6 +147,33 @@ test "a script may start its savers through another program" {
   }
 }
 
+test "a saver that was only glimpsed counts, unless it's a stranger's" {
+  var supervisor = supervisor_with(budget: 31_000, reserve: 30_000)
+  is_ours = each(true, false)
+  var verdict: Verdict = :leave
+  for i in 0..50 {
+    helper = Stat { ..member(100 + i, "timeout", 0), parent: if is_ours { 10 } else { 1 } }
+    sample = Sample {
+      supervisor: stat_of(supervisor_pid, parent: 1),
+      members: [Stat { ..member(10, "sh", i * 10), reaped: 1000 + i * 90 }],
+      glimpsed: [Stat { ..member(200 + i, "save", 0), parent: 100 + i }, helper],
+    }
+
+    verdict = supervisor.step(sample, 100)[0].verdict
+    if verdict is not :leave { break }
+  }
+
+  expect verdict == if is_ours { Verdict.leave } else { :warn }
+}
+
+test "saving is due from shortly before the common time has gone, until the reserve has" {
+  var supervisor = supervisor_with(budget: 3000, reserve: 1000)
+  for (used, is_due) in [(1190, false), (1200, true), (2990, true), (3000, false)] {
+    _ = supervisor.see([member(10, "save", used)])
+    expect supervisor.is_saving_due() == is_due
+  }
+}
+
 test "a saver that keeps starting workers is killed once they've overrun by the reserve" {
   var supervisor = supervisor_with(budget: 6000, reserve: 5000)
   expect children_until_killed(edit supervisor, "save", "sim", count: 1000) == 82

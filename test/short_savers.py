@@ -1,5 +1,6 @@
 #!/usr/bin/env python3
 """Runs scripts that save one file at a time, and scripts that only look as if they do."""
+import re
 import tempfile
 
 from harness import case, finish, start
@@ -34,6 +35,28 @@ def find_runs_a_saver_for_every_file():
     job = run(AMPLE, "seq 8000000 | split -a 3 -l 20000 - part; yes > /dev/null; "
               "find . -name 'part???' -exec gzip {} ';'; set -- *.gz; echo saved $#")
     expect_saved(job, 400)
+
+
+@case
+def savers_that_are_over_before_a_sample_could_read_them_are_noticed():
+    crowd = "for i in $(seq 500); do sleep 1000 & crowd=\"$crowd $!\"; done"
+    job = run("-b 32s -r 30s -s gzip", f"{crowd}; {OUT_OF_TIME}; {series(400)}; kill $crowd")
+    expect_saved(job, 400)
+
+
+@case
+def saving_goes_on_when_the_common_time_runs_out_halfway():
+    job = run("-b 30.5s -r 30s -s gzip", f"seq 20000 > data; {series(600)}")
+    job.expect(job.output == "saved 600\n" and "stopped" not in job.errors)
+
+
+@case
+def a_script_that_turns_from_savers_to_workers_is_ended():
+    workers = "while :; do cksum data > sum; done"
+    job = run(AMPLE, f"{OUT_OF_TIME}; {series(300)}; times; {workers}")
+    job.expect(job.code == 124 and job.output.startswith("saved 300\n"))
+    by_then = sum(map(float, re.findall(r"0m([\d.]+)s", job.output)))
+    job.expect(job.spent - by_then < 2)
 
 
 @case
