@@ -23,6 +23,7 @@ pub type Supervisor {
   sampling: Sampling,
   watches: Map<ProcessId, Watch> = Map(),
   saving: Saving = Saving(),
+  has_stopped_starter: Bool = false,  // the last sample signaled a process that starts savers
   wind_down: WindDown = WindDown(),
 }
   // Nobody is killed wholesale while there's common time left.
@@ -47,15 +48,16 @@ pub fn Supervisor.step(edit self, sample: Sample, elapsed: Millis) -> List<Order
 
   live = sample.members.filter(stat => stat.state is not :finished)
   activities = live.map(stat => @tally.activity(stat))
-  new_savers = (sample.glimpsed + sample.members).filter(stat => @is_new_saver(stat))
+  busy = live.filter(stat => @tally.activity(stat).used > 0)
+  newcomers = sample.glimpsed + sample.members.filter(stat => @tally.activity(stat).is_new)
+  new_savers = newcomers.filter(stat => @is_saver(stat))
   spent_before = @ledger.spent
   overrun_before = @ledger.overrun
   @ledger.settle(@tally.charges(sample))
 
   patience = 2 * @sampling.grace()
   @saving.advance(sample, new_savers, is_idle: @ledger.spent == spent_before, patience)
-  is_starting_savers = @saving.is_starting_savers(sample.supervisor.id)
-  @wind_down.advance(standing(@ledger, overrun_before, is_starting_savers), patience)
+  @wind_down.advance(@standing(sample.supervisor.id, busy, overrun_before), patience)
 
   requests = List.filled_by(live.size, i => Request {
     payer: :process(live[i].id, live[i].name),
@@ -91,11 +93,9 @@ pub fn Supervisor.step(edit self, sample: Sample, elapsed: Millis) -> List<Order
   }
 
   @watches = watches
+  @has_stopped_starter =
+    orders.any(order => order.verdict is not :leave and @saving.is_starting_savers(order.id))
   orders
-}
-
-fn Supervisor.is_new_saver(self, stat: Stat) -> Bool {
-  @ledger.terms.is_saver(:process(stat.id, stat.name)) and @tally.activity(stat).is_new
 }
 
 // Whether the common time has gone or may go within two samples, while there's reserve to save
@@ -104,11 +104,21 @@ pub fn Supervisor.is_saving_due(self) -> Bool {
   @ledger.common_left() <= @sampling.margin() and @ledger.reserve_spent < @ledger.terms.reserve
 }
 
-fn standing(ledger: Ledger, overrun_before: Millis, is_starting_savers: Bool) -> Standing {
+fn Supervisor.is_saver(self, stat: Stat) -> Bool {
+  @ledger.terms.is_saver(:process(stat.id, stat.name))
+}
+
+// `job` is the supervisor's own ID, and `busy` has the members that used time in this sample.
+fn Supervisor.standing(self, job: ProcessId, busy: [Stat], overrun_before: Millis) -> Standing {
   Standing {
-    new_overrun: ledger.overrun - overrun_before,
-    reserve: ledger.terms.reserve,
-    is_saving: is_starting_savers or ledger.reserve_spent > 0,
-    is_empty: ledger.spent - ledger.overrun == ledger.terms.budget,
+    new_overrun: @ledger.overrun - overrun_before,
+    reserve: @ledger.terms.reserve,
+    has_used_reserve: @ledger.reserve_spent > 0,
+    is_empty: @ledger.spent - @ledger.overrun == @ledger.terms.budget,
+    is_starting_savers: @saving.is_starting_savers(job),
+
+    // A worker may start a saver too, and then it only shows by having to be stopped.
+    has_busy_worker: @has_stopped_starter
+      or busy.any(stat => not @is_saver(stat) and not @saving.is_starting_savers(stat.id)),
   }
 }

@@ -116,6 +116,34 @@ test "a script that turns from savers to workers has a second more" {
   expect supervisor.verdicts(script_with("sim", 59))[0] is :kill
 }
 
+test "a script that keeps starting workers gains nothing by starting savers too" {
+  var supervisor = supervisor_with(budget: 31_000, reserve: 30_000)
+  for i in 0..=10 {
+    worker = Stat { ..member(100 + i, "sim", 10), parent: 10 }
+    expected: Verdict = if i < 10 { :leave } else { :kill }
+    expect supervisor.verdicts(script_with("save", i) + [worker])[0] == expected
+  }
+}
+
+test "nor does one whose workers each start a saver" {
+  var supervisor = supervisor_with(budget: 31_000, reserve: 30_000)
+  for i in 0..=11 {
+    saver = Stat { ..member(200 + i, "save", 0), parent: 100 + i }
+    worker = Stat { ..member(100 + i, "sim", 100), parent: 10 }
+    script = Stat { ..member(10, "sh", 0), reaped: 1000 + i * 100 }
+    expected: Verdict = if i < 11 { :leave } else { :kill }
+    expect supervisor.verdicts([script, worker, saver])[0] == expected
+  }
+}
+
+test "saving outlasts a worker that's slow to stop" {
+  var supervisor = supervisor_with(budget: 31_000, reserve: 30_000)
+  for i in 0..50 {
+    workers = if i < 10 { [member(11, "sim", (i + 1) * 100)] } else { List<Stat>() }
+    expect supervisor.verdicts(script_with("save", i) + workers)[0] is :leave
+  }
+}
+
 test "a script may wait between two series of savers" {
   var supervisor = supervisor_with(budget: 31_000, reserve: 30_000)
   for i in 0..50 { _ = supervisor.see(script_with("save", i)) }

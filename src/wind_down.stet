@@ -9,11 +9,19 @@ pub type WindDown {
   pub readonly stage: Stage = :everyone,
   overrun_samples: Int = 0,  // those in this stage that had an overrun
   excess: Millis = 0,        // this stage's overrun, apart from that of its first few samples
+  worker_samples: Int = 0,   // those in any stage that had an overrun and a busy worker
   empty_samples: Int = 0,    // those in which all of the budget was gone
 }
 
-// The books after a sample.
-pub data Standing { new_overrun: Millis, reserve: Millis, is_saving: Bool, is_empty: Bool }
+// The books after a sample, and what the job is doing.
+pub data Standing {
+  new_overrun: Millis,
+  reserve: Millis,
+  has_used_reserve: Bool,
+  is_empty: Bool,
+  is_starting_savers: Bool,
+  has_busy_worker: Bool,  // a process was seen to compute, and not to save or start savers
+}
 
 pub fn WindDown.new() -> WindDown { WindDown {} }
 
@@ -28,12 +36,14 @@ pub fn WindDown.advance(edit self, standing: Standing, patience: Int) {
 
   if standing.new_overrun == 0 { return }
   @overrun_samples += 1
+  if standing.has_busy_worker { @worker_samples += 1 }
   if @overrun_samples <= patience { return }
   @excess += standing.new_overrun
 
   // What savers use between samples is overrun, and for short ones that's all of it. So saving gets
   // more room. But a saver whose helpers keep overrunning has to be stopped in the end too.
-  is_saving = standing.is_saving or @stage is :only_savers
+  is_only_saving = standing.is_starting_savers and @worker_samples <= patience
+  is_saving = is_only_saving or standing.has_used_reserve or @stage is :only_savers
   tolerated = if is_saving { standing.reserve } else { 0 }
   if @excess <= tolerated { return }
 

@@ -81,6 +81,13 @@ def a_script_that_computes_between_savers_is_stopped():
 
 
 @case
+def a_script_that_runs_a_saver_after_each_worker_is_ended():
+    script = f"{OUT_OF_TIME}; while :; do ../sim 0.04; gzip -c data > data.gz; done"
+    job = run(f"{AMPLE} --interval 20ms", script)
+    job.expect(job.code == 124 and job.overrun < 5)
+
+
+@case
 def saving_within_the_common_time_has_no_overrun():
     job = run("-b 60s -r 30s -s gzip", f"seq 20000 > data; {series(300)}")
     job.expect(job.code == 0 and job.output == "saved 300\n" and job.overrun == 0)
