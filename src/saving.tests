@@ -95,6 +95,11 @@ test "endless saving is stopped once it has overrun by about the reserve" (
   expect books.overrun <= setup.reserve + setup.excused()
 }
 
+test "naming the script doesn't double that" (setup: Setup, saves: Saves) {
+  books = run_until_stopped(setup, Script { ..saves.script(setup), name: "save.sh" }).ledger
+  expect books.overrun <= setup.reserve + 2 * setup.excused()
+}
+
 test "a script that only starts workers gets about a second" (setup: Setup, saves: Saves) {
   script = Script { ..saves.script(setup), child_name: "sim" }
   books = run_until_stopped(setup, script).ledger
