@@ -8,7 +8,7 @@ pub type Stage = everyone | only_savers | nobody
 pub type WindDown {
   pub readonly stage: Stage = :everyone,
   overrun_samples: Int = 0,  // those in this stage that had an overrun
-  excess: Millis = 0,        // this stage's overrun, apart from that of its first few samples
+  excess: Millis = 0,        // the overrun, apart from that of each stage's first few samples
   worker_samples: Int = 0,   // those in any stage that had an overrun and a busy worker
   empty_samples: Int = 0,    // those in which all of the budget was gone
 }
@@ -49,7 +49,9 @@ pub fn WindDown.advance(edit self, standing: Standing, patience: Int) {
 
   @stage = if @stage is :everyone { :only_savers } else { :nobody }
   @overrun_samples = 0
-  @excess = 0
+
+  // The savers start afresh if the overrun may have been the workers', but not if it was their own.
+  if not is_only_saving { @excess = 0 }
 }
 
 pub table Stage.admits(self, is_saver: Bool) -> Bool {
