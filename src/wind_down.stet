@@ -9,7 +9,7 @@ pub type WindDown {
   pub readonly stage: Stage = :everyone,
   overrun_samples: Int = 0,  // those in this stage that had an overrun
   excess: Millis = 0,        // the overrun, apart from that of each stage's first few samples
-  worker_samples: Int = 0,   // those in any stage that had an overrun and a busy worker
+  worker_samples: Int = 0,   // the samples in any stage that had an overrun and a busy worker
   empty_samples: Int = 0,    // those in which all of the budget was gone
 }
 
@@ -28,6 +28,18 @@ pub fn WindDown.new() -> WindDown { WindDown {} }
 // `patience` is how many samples an orderly stop may take.
 pub fn WindDown.advance(edit self, standing: Standing, patience: Int) {
   claim if standing.new_overrun == 0 and not standing.is_empty { @stage == old @stage }
+
+  // A job that only starts savers isn't ended while their overrun fits in the reserve.
+  claim if standing.is_starting_savers and @worker_samples <= patience and not standing.is_empty {
+    @stage == old @stage or old @excess + standing.new_overrun > standing.reserve
+  }
+
+  // Whatever a job starts, it can't overrun by more than that without moving to a later stage.
+  claim if standing.new_overrun > 0 and old @overrun_samples >= patience {
+    old @excess + standing.new_overrun <= standing.reserve
+      or @stage is :nobody
+      or @stage != old @stage
+  }
 
   if standing.is_empty {
     @empty_samples += 1
