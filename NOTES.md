@@ -2,15 +2,11 @@
 
 ## Open questions about the spec
 
-- **May a saver's helpers use the reserve?** The spec says that it goes only to the processes named,
-  so they may not. If `save.sh` runs `gzip`, both have to be named.
-- **Who pays for time whose owner no sample saw?** That's a child that lived between two samples, or
-  a child's last moments. It never comes from the reserve, since its owner can't be shown to be a
-  saver. So a saver's last moments can show as overrun while some of the reserve is still free.
-- **Is a soft limit exactly the grant?** It can't be. Limits are whole seconds, and reaching one is
-  fatal, so a limit is rounded up, and is never closer than two intervals on every processor (or
-  half a second). That slack isn't on the books, or a hundred sleepers would tie up a hundred
-  seconds. Whatever is used of it is charged at the next sample.
+- **How close is "about the size of the reserve"?** The first second of overrun is excused on top of
+  it, so that stopping the workers doesn't eat into the saving. Endless saving therefore overruns by
+  the reserve plus about a second on each busy processor, or two if the script is itself a saver.
+- **What if one script starts short savers while another keeps starting workers?** Ending the
+  workers promptly wins, and the saving script is killed with them unless it's named.
 
 ## Rules that must always hold
 
@@ -22,18 +18,29 @@
    job that keeps overrunning, where the next rule wins.
 5. A job that has run out of time doesn't get to keep computing.
 6. Processes outside my job are never charged, limited or signaled.
+7. Saving that fits in the reserve isn't cut short because it's split among many short savers,
+   within the limit that README.md gives.
 
 ## Other rules
 
+- A saver's helpers get the reserve only if they're named. If `save.sh` runs `gzip`, name both.
+- Time whose owner no sample saw never comes from the reserve. That's a child that lived between two
+  samples, or a child's last moments. So it can show as overrun while the reserve is still free.
+- A soft limit is the grant rounded up to a whole second, and is never closer than two intervals on
+  every processor (or half a second). That margin isn't on the books. Whatever is used of it is
+  charged at the next sample.
 - Savers use the common time first, and the reserve only after it's gone.
 - A process's time since the last sample goes under the name that it has now, so a worker can become
   a saver by `exec`. A script is named after its file, unless it's started through `env` or as
   `python3 save.py`, when it's named after its interpreter.
 - A process without time counts as busy once it has used 30 ms, plus 1 ms for each child it has had
-  at once.
+  at once. If it's starting savers, half of its finished children's time is taken off that count,
+  but can't be saved up for computing later.
 - The first second of samples with an overrun is excused. If the overrun goes on, all but the savers
-  are killed. Once saving has drawn on the reserve, that waits until the further overrun is more than
-  the reserve. If it goes on for another second and another reserve's worth, the savers are killed.
+  are killed. While the job counts as saving, or once a saver has drawn on the reserve, that waits
+  until the further overrun is more than the reserve. If it goes on for another second and another
+  reserve's worth, the savers are killed. If the job still counted as saving, the overrun was the
+  savers' own, so they get the second but not another reserve's worth.
 - A second after the whole budget is gone, whatever is left is killed. While some of the reserve
   remains, an idle job may wait for as long as it likes.
 - The supervisor waits for every descendant, daemons included. Its own time isn't charged.

@@ -48,6 +48,26 @@ the processors, expect up to some 50 ms for each, or less if the job is started 
 
 It's meant for jobs that cooperate, and isn't a sandbox: any process can take a saver's name.
 
+## Saving one file at a time
+
+A script may run many short savers in turn, as `for f in parts/*; do gzip $f; done` and `find -exec`
+do, and needn't be named. Samples can't show who owned such short processes, so their time is listed
+as overrun, and the reserve stays free. But a job that's saving may overrun by as much as the
+reserve, beyond the first second that any job gets. Then it's stopped.
+
+**A job counts as saving while samples keep catching new savers:** at least one in each second in
+which it uses any time. The limit is that it has to do little else:
+
+- **Savers should be running for at least half of the time,** or each last for an interval. Savers
+  of a few milliseconds are then all but sure to be caught. They can be missed if the script sleeps
+  between them, or if they take under a millisecond on a crowded machine. A long `--interval` gives
+  fewer chances.
+- **The script may use half as much time as its children do,** from when the first saver is caught.
+  Once it's 30 ms past that, it's stopped like any other busy process.
+- **Other processes may be seen computing in no more than a second's worth of samples,** in all,
+  after the common time has gone. Name any helper that takes 10 ms or more. A shorter one, such as
+  `mv`, can't be told from the savers around it, and shares their overrun.
+
 ## What's proved
 
 - Spent, granted and free time always add up to the budget plus the overrun, and the accounts add up
@@ -61,7 +81,12 @@ It's meant for jobs that cooperate, and isn't a sandbox: any process can take a 
 - The supervisor never decides to stop a process while there's common time. Nor does it stop a saver
   while there's reserve, unless it's ending the whole job.
 - The rule for one process warns it if it's busy without time, and kills it if it's still busy after
-  its grace. When a whole job is ended is only tested.
+  its grace. It leaves alone one that's starting savers, if it has just reaped some children's time
+  and used no more than half as much itself.
+- The rule for a whole job doesn't end one that counts as saving before its overrun is more than the
+  reserve or its budget is gone, and starts to end any job once the overrun is past that and the
+  excused second. Noticing who is starting savers, and how soon other jobs are ended, are only
+  tested.
 - No grant is more than was asked for, and common time is only left free if every request was met.
   Turning time into a limit rounds it up by less than a second.
 
@@ -70,9 +95,10 @@ It's meant for jobs that cooperate, and isn't a sandbox: any process can take a 
 - **Against a model of the kernel,** whose processes fork, exit and are reaped between any two reads
   of /proc: that the charges come to exactly the time used, and that strangers are left out.
 - **By examples and generated jobs:** reading /proc's format, the size of slices, whose row time goes
-  in, the statement, and that a job which keeps starting workers ends with a bounded overrun.
+  in, the statement, and that a job which keeps starting workers ends with a bounded overrun. Also
+  that a series of savers of any length runs for as long as it fits, and ends if it's endless.
 - **On real processes, by the scripts in test/** (which need Python 3 and `cc`): the limits that the
-  kernel holds, signals, the terminal, orphans, and families of up to 2,000.
+  kernel holds, signals, the terminal, orphans, short savers, and families of up to 2,000.
 
 Nothing is proved about src/cpu_limit.c, which calls `prlimit`. It runs inside the supervisor, so
 the proofs assume that it behaves. The report on processes that belong to another user isn't tested.
