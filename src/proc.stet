@@ -7,6 +7,9 @@ import ./units { Millis, ProcessId }
 // /proc counts processor time in hundredths of a second (USER_HZ), whatever the kernel's own rate.
 pub const tick = 10
 
+// SIGCHLD is signal 17.
+const sigchld_bit = 1 << 16
+
 pub type State =
   | running       // on a processor, or waiting for one
   | waiting       // asleep or paused
@@ -21,8 +24,9 @@ pub data Stat {
   group: Int = 0,
   foreground_group: Int = -1,  // of its terminal, or -1 if it has none
   state: State = :waiting,
-  own: Millis = 0,     // used by all of its threads
+  own: Millis = 0,  // used by all of its threads
   reaped: Millis = 0,  // used by the finished children that it has waited for, and by theirs
+  ignores_sigchld: Bool = false,  // so Linux discards its children's times as they finish
 }
 
 pub fn Stat.total(self) -> Millis { @own + @reaped }
@@ -56,7 +60,7 @@ pub fn parse_stat(line: [u8]) -> Stat? {
   (pid, from_name) = line.cut('(')
   (name, after_name) = (try from_name).cut_last(')')
   fields = (try after_name).words().list()
-  if fields.size < 20 { return none }
+  if fields.size < 31 { return none }
 
   Stat {
     id: ProcessId { pid: try pid.trim().to_int(), start_time: try fields[19].to_int() },
@@ -67,6 +71,7 @@ pub fn parse_stat(line: [u8]) -> Stat? {
     state: state_of(fields[0][0], threads: try fields[17].to_int()),
     own: try parse_time(user: fields[11], kernel: fields[12]),
     reaped: try parse_time(user: fields[13], kernel: fields[14]),
+    ignores_sigchld: ((try fields[30].to_int()) & sigchld_bit) != 0,
   }
 }
 

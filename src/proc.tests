@@ -1,7 +1,8 @@
 import system { FakeDisk }
 
-fn line(name: Str, state: Str = "S", threads: Int = 1) -> Text {
-  "42 ({name}) {state} 7 42 7 0 -1 4194304 101 0 0 0 150 25 300 4 20 0 {threads} 0 3575 3133440 387\n"
+fn line(name: Str, state: Str = "S", threads: Int = 1, ignored: Int = 0) -> Text {
+  "42 ({name}) {state} 7 42 7 0 -1 4194304 101 0 0 0 150 25 300 4 20 0 {threads} 0 3575 3133440 387"
+    + " 18446744073709551615 1 1 0 0 0 0 65536 {ignored} 65536 0 0 0 17 3 0 0 0 0 0\n"
 }
 
 expect parse_stat(line("sim", "R")) == Stat {
@@ -26,6 +27,11 @@ test "a zombie is only finished when its last thread is" {
   expect parse_stat(line("a", "Z", threads: 3))?.state == :waiting
   expect parse_stat(line("a", "Z", threads: 0))?.state == :being_reaped
   expect parse_stat(line("a", "X"))?.state == :being_reaped
+}
+
+test "ignoring SIGCHLD is told from blocking it, catching it and ignoring the others" {
+  expect parse_stat(line("a", ignored: 0x1_1000))?.ignores_sigchld == true
+  expect parse_stat(line("a", ignored: 0x7ffe_ffff))?.ignores_sigchld == false
 }
 
 test "a damaged line doesn't crash the parser" (position: u8, new_byte: u8?) {

@@ -19,7 +19,7 @@ pub data Order {
 
 pub type Supervisor {
   pub readonly ledger: Ledger,
-  tally: Tally,
+  pub readonly tally: Tally,
   sampling: Sampling,
   watches: Map<ProcessId, Watch> = Map(),
   saving: Saving = Saving(),

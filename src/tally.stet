@@ -14,6 +14,9 @@ pub type Tally {
 
   // How much of the time in the family's totals has been charged, or dates from before the job.
   pub readonly counted: Millis,
+
+  // The name of the first parent that was seen not to collect its children's times.
+  pub readonly discarder: Text? = none,
 }
 
 pub fn Tally.new(supervisor: Stat) -> Tally { Tally { counted: supervisor.reaped } }
@@ -41,6 +44,10 @@ pub fn Tally.charges(edit self, sample: Sample) -> List<Charge> {
 
   totals = sample.supervisor.reaped + sample.members.sum(stat => stat.own + stat.reaped)
   counted = @counted + own.sum(charge => charge.amount)
+  if @discarder is none {
+    @discarder = find_discarder(sample, is_short: totals < counted)
+  }
+
   unseen = divide_unseen(max(totals - counted, 0), @surpluses(sample), sample.supervisor.name)
 
   // If an exact sample's totals are short of the count, a child has left without being added to
@@ -62,6 +69,13 @@ pub fn Tally.activity(self, stat: Stat) -> Activity {
 
 fn Tally.last_own(self, id: ProcessId) -> Millis { @members.get(id)?.own else 0 }
 fn Tally.last_reaped(self, id: ProcessId) -> Millis { @members.get(id)?.reaped else 0 }
+
+// A parent can also discard by SA_NOCLDWAIT, which /proc doesn't show. That's only noticed when the
+// totals fall short of the count, and goes under the supervisor's name.
+fn find_discarder(sample: Sample, is_short: Bool) -> Text? {
+  if sample.members.first_where(stat => stat.ignores_sigchld) is some(parent) { return parent.name }
+  if sample.is_exact and is_short { sample.supervisor.name } else { none }
+}
 
 // Returns how far each parent's totals have grown beyond what its departed children were seen with.
 fn Tally.surpluses(self, sample: Sample) -> List<Charge> {

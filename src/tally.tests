@@ -65,6 +65,20 @@ test "a child that nobody waits for stays charged, and doesn't hide later childr
   expect observer.total() == 2050
 }
 
+test "a parent that discards its children's times is noticed, whether or not /proc says so" {
+  var observer = Observer()
+  observer.sample_after([:fork(0), :compute(1, 200)])
+  expect observer.tally.discarder is none
+
+  is_shown = each(true, false)
+  Proc.job[0].ignores_sigchld = is_shown
+  Proc.job.remove(1)
+  observer.sample_after([])
+  observer.sample_after([:exit(0)])
+  observer.sample_after([])
+  expect observer.tally.discarder == if is_shown { "p100" } else { "p5" }
+}
+
 test "what the supervisor had reaped before the job isn't charged" {
   Proc.supervisor.reaped = 9000
   var observer = Observer()
@@ -103,4 +117,5 @@ test "whatever happens between reads, the charges come to exactly the time that 
 
   observer.sample_after([])
   expect observer.total() == Proc.computed
+  expect observer.tally.discarder is none
 }
