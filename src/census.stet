@@ -20,7 +20,7 @@ pub data Sample {
 pub type Census {
   supervisor: Int,
   outsiders: Set<ProcessId>,
-  known: List<ProcessId> = [],  // the members in the last sample, ancestors first
+  known: List<ProcessId> = [],  // those that the last sample found, ancestors first
   listed: Set<Int> = Set(),     // all that the last sample looked for
   glimpsed: List<Stat> = [],
 }
@@ -41,16 +41,20 @@ pub fn Census.sample(edit self) -> Sample {
   // Now that the order is known, read them again. If a child were read before its parent, it could
   // be reaped in between, and its time would show in both.
   known = Set.of(@known)
-  var members = List<Stat>(), is_exact = true
+  var members = List<Stat>(), found = List<ProcessId>(), is_exact = true
   for id in family {
     match proc.stat(id.pid) {
-      some(stat) if stat.id == id and stat.state is :being_reaped => is_exact = false
-      some(stat) if stat.id == id => members.push(stat)
+      some(stat) if stat.id == id => {
+        // One that's being reaped stays known, since it may only go in the middle of a later
+        // sample.
+        found.push(id)
+        if stat.state is :being_reaped { is_exact = false } else { members.push(stat) }
+      }
       else => if known.has(id) { is_exact = false }
     }
   }
 
-  @known = members.map(stat => stat.id)
+  @known = found
   @listed = pids
   Sample { supervisor, members, is_exact, glimpsed: replace(edit @glimpsed, []) }
 }

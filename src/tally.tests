@@ -100,6 +100,17 @@ test "a child and then its parent are counted once, between whichever reads they
   }
 }
 
+test "a child is counted once when its parent is held up for a whole sample while reaping it" {
+  var observer = Observer()
+  observer.sample_after([:fork(0), :compute(1, 200)])
+  observer.sample_after([:exit(1), :start_reaping(1)])
+  for _ in 0..each(0..14) { Proc.upcoming.push_back([]) }
+  Proc.upcoming.push_back([:finish_reaping(1)])
+
+  for _ in 0..4 { observer.sample_after([]) }
+  expect observer.total() == 2000
+}
+
 test "whatever happens between reads, the charges come to exactly the time that was used" (
   events: List<List<Event>>,
 ) {
