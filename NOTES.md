@@ -2,6 +2,10 @@
 
 ## Open questions about the spec
 
+- **What should happen if a parent discards its children's times, and Linux refuses the job a
+  clock?** Rule 5 can then be broken, since short children are hardly charged. The job is run all the
+  same, and the statement warns of it. The alternative is to kill a job for ignoring SIGCHLD, which
+  would break rule 4. README.md says how to allow the clock.
 - **How close is "about the size of the reserve"?** The first second of overrun is excused on top of
   it, so that stopping the workers doesn't eat into the saving. Endless saving therefore overruns by
   the reserve plus about a second on each busy processor, or two if the script is itself a saver.
@@ -49,8 +53,10 @@
 - Hard limits are left alone, and a soft limit that a process sets for itself is replaced.
 - A process that belongs to another user, as under sudo, is charged. If it can't be limited or
   signaled, the statement names it.
-- If a parent ignores SIGCHLD, Linux discards its children's times, so they're only charged for what
-  the samples saw.
+- Once a parent has been seen to discard its children's times, the rest of the job is charged by its
+  clock wherever that's ahead of /proc. The difference goes under the first such parent's children,
+  or under the supervisor's if the parent used `SA_NOCLDWAIT`. It may be over by /proc's rounding of
+  20 ms for each live process, and by time that a hypervisor took from the job.
 - SIGTERM, SIGHUP, SIGINT and SIGQUIT are passed on to each process in the next sample, and the
   statement is still printed. In a terminal's foreground, the last two are taken to have reached the
   supervisor's own process group already. Once the first process has gone, a repeated SIGINT kills

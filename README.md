@@ -68,6 +68,19 @@ which it uses any time. The limit is that it has to do little else:
   after the common time has gone. Name any helper that takes 10 ms or more. A shorter one, such as
   `mv`, can't be told from the savers around it, and shares their overrun.
 
+## Parents that ignore SIGCHLD
+
+Linux discards the times of such a parent's children, so /proc only shows what a sample happens to
+catch. `allowance` makes up the rest from a clock for the whole job, by `perf_event_open`.
+
+**Without that clock, such a job can go far past its budget.** Linux refuses it in most containers,
+and to ordinary users if `sysctl kernel.perf_event_paranoid` is above 2, as it may be on Debian and
+Ubuntu. The statement then says so, as in `may have used more than is shown: children of python3`.
+Set that to 2, or have the parent wait for its children.
+
+A parent can also discard times by `SA_NOCLDWAIT`, which /proc doesn't show. That's only noticed
+once a sample has seen one of its children with 10 ms or more, so shorter ones can go uncharged.
+
 ## What's proved
 
 - Spent, granted and free time always add up to the budget plus the overrun, and the accounts add up

@@ -9,3 +9,6 @@ limits src/main.stet
 
 // A sandboxed library can't reach other processes' limits, which is all that this one is for.
 foreign src/cpu_limit trusted
+
+// Nor can it count the time of this program's children.
+foreign src/job_clock trusted

@@ -1,8 +1,9 @@
 // Finds the job's processes. /proc can only be read one process at a time, while they fork, exit
 // and reap each other, so the order of the reads matters.
 import io
+import ./job_clock { JobClock }
 import ./proc { Stat }
-import ./units { ProcessId }
+import ./units { Millis, ProcessId }
 
 // No time is in a sample twice: each member was read after all those that could have reaped it.
 pub data Sample {
@@ -15,6 +16,8 @@ pub data Sample {
 
   // What the glances since the last sample found, strangers included. Their times aren't used.
   glimpsed: List<Stat> = [],
+
+  clock: Millis? = none,  // the job's clock as the sample began, if it has one
 }
 
 pub type Census {
@@ -33,6 +36,7 @@ pub fn Census.new(supervisor: Int) -> Census {
 }
 
 pub fn Census.sample(edit self) -> Sample {
+  clock = JobClock.read()
   var pids = Set.of(proc.pids())
   pids.extend(@known.map(id => id.pid))
   supervisor = proc.stat(@supervisor) else fail io.error("/proc/{@supervisor}/stat", :missing)
@@ -56,7 +60,7 @@ pub fn Census.sample(edit self) -> Sample {
 
   @known = found
   @listed = pids
-  Sample { supervisor, members, is_exact, glimpsed: replace(edit @glimpsed, []) }
+  Sample { supervisor, members, is_exact, glimpsed: replace(edit @glimpsed, []), clock }
 }
 
 // A sample reads the whole machine before it reads a member, which takes longer than some savers

@@ -1,7 +1,7 @@
 import ./fake_kernel { Event, kernel_with_job, stat_of, supervisor_pid }
 import ./proc { Proc }
 
-with Proc = kernel_with_job()
+with Proc, JobClock = kernel_with_job()
 
 fn new_census() -> Census { Census { supervisor: supervisor_pid, outsiders: Set() } }
 fn Sample.pids(self) -> List<Int> { @members.map(stat => stat.id.pid) }

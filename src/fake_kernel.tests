@@ -1,5 +1,6 @@
 // A model of Linux's process table, written from proc(5) and wait(2). Its processes can act between
 // any two reads of /proc.
+import ./job_clock { JobClock }
 import ./proc { Proc, Stat }
 import ./units { Millis, ProcessId }
 
@@ -20,7 +21,8 @@ pub shared type FakeKernel {
   pub supervisor: Stat = stat_of(supervisor_pid, parent: 1),
   subreapers: Set<Int> = Set(),
   forks: Int = 0,
-  pub computed: Millis = 0,  // all the time that the job has really used
+  pub computed: Millis = 0,     // all the time that the job has really used
+  pub clock_lead: Millis? = 0,  // how far the job's clock is ahead of that, if it has one
 
   // Each read of /proc is preceded by the next of these.
   pub upcoming: Deque<List<Event>> = Deque(),
@@ -89,7 +91,8 @@ fn FakeKernel.start_reaping(edit self, at: Int) {
 pub fn FakeKernel.finish_reaping(edit self, at: Int) {
   if @job[at].state is :waiting or @job[at].parent == supervisor_pid { return }
   child = @job.remove(at)
-  @job[@position_of(child.parent)].reaped += child.own + child.reaped
+  edit parent = @job[@position_of(child.parent)]
+  if not parent.ignores_sigchld { parent.reaped += child.own + child.reaped }
 }
 
 // Has the supervisor wait for its finished children.
@@ -121,4 +124,9 @@ pub FakeKernel is Proc {
     machine = @next_read()
     :ok(copy machine.first_where(stat => stat.id.pid == pid))
   }
+}
+
+pub FakeKernel is JobClock {
+  fn start(self) {}
+  fn read(self) -> Size? { Size(@computed + try @clock_lead) }
 }

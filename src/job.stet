@@ -7,6 +7,7 @@ import unix { Process, SignalKind }
 import ./census { Census, Sample }
 import ./control
 import ./cpu_limit
+import ./job_clock { JobClock }
 import ./ledger { Terms }
 import ./relay { Relay, has_had_it }
 import ./slices { Sampling, limit_seconds }
@@ -54,6 +55,7 @@ pub fn Job.start(program: Setting, arguments: [Text], terms: Terms, interval: Du
     limits: [first_limit(sampling)],
   }
 
+  JobClock.start()
   match take exec.start(exec.any_program(program, arguments), options) {
     :started(first) => Job { supervisor, census, interval, first }
     :failed(:missing) => fail Failure.not_found

@@ -78,7 +78,7 @@ fn run(
   io.print_error("allowance: {describe(status)}")
   print_names("stopped for lack of time", running.stopped.values())
   print_names("not allowed to control", running.out_of_reach.values())
-  if running.supervisor.tally.discarder is some(parent) {
+  if running.supervisor.tally.undercounted() is some(parent) {
     print_names("may have used more than is shown", ["children of {parent}"])
   }
 

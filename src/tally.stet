@@ -3,8 +3,11 @@
 // When a parent waits for a finished child, Linux adds the child's whole time to the parent's
 // totals, though most of it was charged while the child ran. So a parent's totals are only charged
 // for as far as the whole family's totals go beyond what has been counted.
+//
+// A parent that ignores SIGCHLD gets no such totals. Then the job's clock makes up the difference.
 import ./census { Sample }
 import ./ledger { Charge }
+import ./meter { Meter }
 import ./proc { Stat }
 import ./slices { Activity }
 import ./units { Millis, ProcessId }
@@ -16,26 +19,41 @@ pub type Tally {
   pub readonly counted: Millis,
 
   // The name of the first parent that was seen not to collect its children's times.
-  pub readonly discarder: Text? = none,
+  discarder: Text? = none,
+  meter: Meter = Meter(),
+  has_clock: Bool = false,
 }
 
 pub fn Tally.new(supervisor: Stat) -> Tally { Tally { counted: supervisor.reaped } }
 
 pub fn Tally.charges(edit self, sample: Sample) -> List<Charge> {
+  spec in_totals = sample.supervisor.reaped + sample.members.sum(stat => stat.own + stat.reaped)
+  spec seen = sample.members.sum(stat => stat.own - (old self).last_own(stat.id))
+  spec shown = max(in_totals - old @counted, seen)
+  spec charged = result.sum(charge => charge.amount)
+
   // The charges bring the count up to the family's totals. They only go past those for time that
   // live processes were seen to use themselves, so moving time into a parent's totals costs
   // nothing.
-  claim result.sum(charge => charge.amount) == max(
-    sample.supervisor.reaped + sample.members.sum(stat => stat.own + stat.reaped) - old @counted,
-    sample.members.sum(stat => stat.own - (old self).last_own(stat.id)),
-  )
+  claim if @discarder is none or sample.clock is none { charged == shown }
+  claim @counted == if sample.is_exact { in_totals } else { old @counted + shown }
 
-  claim @counted
-    == if sample.is_exact {
-      sample.supervisor.reaped + sample.members.sum(stat => stat.own + stat.reaped)
-    } else {
-      old @counted + result.sum(charge => charge.amount)
-    }
+  // Once a parent discards times, they also keep up with the job's clock. What they've taken from
+  // the clock isn't charged again when /proc shows it in a parent's totals.
+  claim if @discarder is not none and sample.clock is some(reading) {
+    charged == max(max(shown - old @meter.ahead, reading - old @meter.reached), seen)
+      and @meter.reached == old @meter.reached + charged
+      and @meter.ahead == old @meter.ahead + charged - shown
+  }
+
+  claim if @discarder is none and sample.clock is some(reading) {
+    @meter.reached == reading and @meter.ahead == old @meter.ahead
+  }
+
+  claim (@discarder is not none)
+    == (old @discarder is not none
+      or sample.members.any(stat => stat.ignores_sigchld)
+      or (sample.is_exact and in_totals < old @counted + seen))
 
   own = sample.members.map(stat => Charge {
     payer: :process(stat.id, stat.name),
@@ -43,19 +61,31 @@ pub fn Tally.charges(edit self, sample: Sample) -> List<Charge> {
   })
 
   totals = sample.supervisor.reaped + sample.members.sum(stat => stat.own + stat.reaped)
-  counted = @counted + own.sum(charge => charge.amount)
+  own_time = own.sum(charge => charge.amount)
+  counted = @counted + own_time
   if @discarder is none {
     @discarder = find_discarder(sample, is_short: totals < counted)
   }
 
-  unseen = divide_unseen(max(totals - counted, 0), @surpluses(sample), sample.supervisor.name)
+  unseen = max(totals - counted, 0)
+  due = @by_clock(sample.clock, own_time, unseen)
+  var others = divide_unseen(min(unseen, due), @surpluses(sample), sample.supervisor.name)
+  if @discarder is some(parent) and due > unseen {
+    others.push(Charge { payer: :children_of(parent), amount: due - unseen })
+  }
 
   // If an exact sample's totals are short of the count, a child has left without being added to
   // them, as when its parent ignores SIGCHLD. Its time stays charged, but waiting for it to turn up
   // would hide that much of other children's time.
   @counted = if sample.is_exact { totals } else { max(totals, counted) }
   @members = Map.of(sample.members, stat => (stat.id, stat))
-  own + unseen
+  @has_clock = sample.clock is not none
+  own + others
+}
+
+// The parent whose children may have used more than has been charged, if there is one.
+pub fn Tally.undercounted(self) -> Text? {
+  if @has_clock { none } else { @discarder }
 }
 
 // Ask this before the sample that `stat` is from has been charged.
@@ -69,6 +99,14 @@ pub fn Tally.activity(self, stat: Stat) -> Activity {
 
 fn Tally.last_own(self, id: ProcessId) -> Millis { @members.get(id)?.own else 0 }
 fn Tally.last_reaped(self, id: ProcessId) -> Millis { @members.get(id)?.reaped else 0 }
+
+// Returns what to charge in place of the `unseen` time that /proc has in parents' totals.
+fn Tally.by_clock(edit self, clock: Millis?, own: Millis, unseen: Millis) -> Millis {
+  reading = clock else return unseen
+  if @discarder is not none { return @meter.correct(reading, own, unseen) }
+  @meter.skip_to(reading)
+  unseen
+}
 
 // A parent can also discard by SA_NOCLDWAIT, which /proc doesn't show. That's only noticed when the
 // totals fall short of the count, and goes under the supervisor's name.

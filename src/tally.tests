@@ -1,8 +1,9 @@
 import ./census { Census }
 import ./fake_kernel { Event, kernel_with_job, supervisor_pid }
+import ./job_clock { JobClock }
 import ./proc { Proc }
 
-with Proc = kernel_with_job()
+with Proc, JobClock = kernel_with_job()
 
 // Samples the fake kernel as the supervisor does, and adds up the charges by name.
 type Observer { census: Census, tally: Tally, charged: Map<Text, Int> = Map() }
@@ -57,6 +58,7 @@ test "unseen time goes to the parent that has it, when two generations leave at 
 }
 
 test "a child that nobody waits for stays charged, and doesn't hide later children" {
+  Proc.clock_lead = each(none, 0)
   var observer = Observer()
   observer.sample_after([:fork(0), :compute(1, 200)])
   Proc.job.remove(1)
@@ -77,6 +79,35 @@ test "a parent that discards its children's times is noticed, whether or not /pr
   observer.sample_after([:exit(0)])
   observer.sample_after([])
   expect observer.tally.discarder == if is_shown { "p100" } else { "p5" }
+}
+
+const short_worker: List<Event> = [:fork(0), :compute(1, 2), :exit(1), :finish_reaping(1)]
+
+test "children that no sample saw are charged by the clock if their times are discarded" {
+  Proc.job[0].ignores_sigchld = true
+  var observer = Observer()
+  for _ in 0..300 { observer.sample_after(short_worker) }
+  expect observer.charged == Map.of_pairs([("children of p100", 6000)])
+  expect observer.tally.undercounted() is none
+}
+
+test "without a clock, their parent is reported" {
+  Proc.job[0].ignores_sigchld = true
+  Proc.clock_lead = none
+  var observer = Observer()
+  observer.sample_after(short_worker)
+  expect observer.tally.undercounted() == "p100"
+}
+
+test "the clock's drift isn't charged while every parent collects its children's times" {
+  var observer = Observer()
+  Proc.clock_lead = 5000
+  observer.sample_after(short_worker)
+  expect observer.total() == 20
+
+  Proc.job[0].ignores_sigchld = true
+  observer.sample_after(short_worker)
+  expect observer.total() == 40
 }
 
 test "what the supervisor had reaped before the job isn't charged" {
@@ -129,4 +160,21 @@ test "whatever happens between reads, the charges come to exactly the time that 
   observer.sample_after([])
   expect observer.total() == Proc.computed
   expect observer.tally.discarder is none
+}
+
+test "they do so too if the first process discards its children's times" (
+  events: List<List<Event>>,
+) {
+  Proc.job[0].ignores_sigchld = true
+  var observer = Observer()
+  observer.sample_after([:fork(0), :fork(1), :compute(1, 7), :compute(2, 5)])
+  for batch in events { Proc.upcoming.push_back(batch) }
+  while Proc.upcoming.size > 0 {
+    used_before = Proc.computed
+    observer.sample_after([])
+    expect used_before <= observer.total() <= Proc.computed
+  }
+
+  observer.sample_after([])
+  expect observer.total() == Proc.computed
 }

@@ -48,7 +48,6 @@ def a_child_that_nobody_waits_for_is_counted():
     ignoring = "import signal, subprocess; signal.signal(17, signal.SIG_IGN)"
     job = run("-b 5s", f"python3 -c '{ignoring}; subprocess.run([\"./sim\", \"1\"])'")
     job.expect(0.8 <= job.used_by("sim") <= 1.01)
-    job.expect("may have used more than is shown: children of python3\n" in job.errors)
 
 
 @case

@@ -10,9 +10,14 @@ BALANCE = re.compile(
     r"^Spent (\S+) \+ granted (\S+) \+ free (\S+) = budget (\S+) \+ overrun (\S+)$", re.M)
 ROW = re.compile(r"^(\S.*?) +([\d.]+) +([\d.]+|-) +([\d.]+|-)$", re.M)
 
+
+def build(name, program=None):
+    source = os.path.join(os.path.dirname(__file__), name + ".c")
+    subprocess.run(["cc", "-pthread", "-o", program or name, source], check=True)
+
+
 # The jobs go by processor time and not by the clock, so a busy machine doesn't change the results.
-subprocess.run(
-    ["cc", "-pthread", "-o", "sim", os.path.join(os.path.dirname(__file__), "burn.c")], check=True)
+build("burn", "sim")
 os.link("sim", "save")
 
 
@@ -43,9 +48,9 @@ class Outcome:
         assert condition, f"exit code {self.code}\n{self.output}{self.errors}"
 
 
-def start(options, script, **more):
+def start(options, script, wrapper=(), **more):
     return subprocess.Popen(
-        [PROGRAM, *options.split(), "sh", "-c", script], text=True, stdin=subprocess.PIPE,
+        [*wrapper, PROGRAM, *options.split(), "sh", "-c", script], text=True, stdin=subprocess.PIPE,
         stdout=subprocess.PIPE, stderr=subprocess.PIPE, **more)
 
 

@@ -1,0 +1,54 @@
+#!/usr/bin/env python3
+"""Runs parents whose children's times never reach /proc."""
+import os
+import subprocess
+import sys
+
+from harness import build, case, finish, run, start
+
+build("discard")
+build("refuse")
+WARNING = "may have used more than is shown"
+
+
+def run_without_clock(options, script):
+    return finish(start(options, script, wrapper=["./refuse", "clock"]))
+
+
+@case
+def without_a_clock_the_statement_says_that_it_may_be_short():
+    job = run_without_clock("-b 5s", "./discard ignore 20 ./sim 0.02")
+    job.expect(job.output == "done\n" and f"{WARNING}: children of discard\n" in job.errors)
+
+
+@case
+def other_jobs_do_not_need_the_clock():
+    job = run_without_clock("-b 5s", "for i in $(seq 20); do ./sim 0.02; done")
+    job.expect(job.code == 0 and job.spent >= 0.38 and WARNING not in job.errors)
+
+
+if subprocess.run(["./discard", "can-count"]).returncode != 0:
+    with open(os.environ["SKIP_FILE"], "w") as reason:
+        reason.write("Linux refuses perf_event_open here, so a job has no clock")
+    sys.exit()
+
+
+@case
+def short_workers_are_ended_once_the_budget_has_gone():
+    for how, workers in [("ignore", "300 ./sim 0.02"), ("ignore", "6000 ./sim 0.001"),
+                         ("flag", "120 ./sim 0.05")]:
+        job = run("-b 2s", f"./discard {how} {workers}")
+        job.expect(job.code == 124 and job.output == "" and job.free == 0 and job.overrun < 2)
+
+
+@case
+def they_are_charged_once_and_nobody_else_is():
+    with subprocess.Popen(["./sim", "1"]):
+        job = run("-b 10s", "./sim 0.5; ./discard ignore 50 ./sim 0.02; ./sim 0.5; true")
+    job.expect(job.code == 0 and 1.95 <= job.spent <= 2.4 and WARNING not in job.errors)
+
+
+@case
+def results_are_still_saved_from_the_reserve():
+    job = run("-b 3s -r 2s -s save", "./discard ignore 55 ./sim 0.02; ./save 1 && echo saved")
+    job.expect(job.output.endswith("saved\n") and job.reserve_users() == ["save"])
