@@ -48,8 +48,9 @@
 - A second after the whole budget is gone, whatever is left is killed. While some of the reserve
   remains, an idle job may wait for as long as it likes.
 - The supervisor waits for every descendant, daemons included. Its own time isn't charged.
-- Children that the supervisor had before the job started aren't the job's. But an orphan of theirs
-  can't be told from the job's own, and is taken for one.
+- No process that's older than the job is the job's, even if it's the supervisor's child. But if such
+  a child starts a process later and orphans it, that can't be told from the job's own, and is taken
+  for one.
 - Hard limits are left alone, and a soft limit that a process sets for itself is replaced.
 - A process that belongs to another user, as under sudo, is charged. If it can't be limited or
   signaled, the statement names it.

@@ -29,10 +29,10 @@ pub type Census {
 }
 
 // Call this before the job starts. A shell can leave the supervisor with children that aren't the
-// job's, as in `allowance ... 2> >(tee log)`.
+// job's, as in `allowance ... 2> >(tee log)`, and it adopts their orphans too. So whatever is
+// running already is an outsider.
 pub fn Census.new(supervisor: Int) -> Census {
-  children = read_each(proc.pids()).filter(stat => stat.parent == supervisor)
-  Census { supervisor, outsiders: Set.of(children.map(stat => stat.id)) }
+  Census { supervisor, outsiders: Set.of(read_each(proc.pids()).map(stat => stat.id)) }
 }
 
 pub fn Census.sample(edit self) -> Sample {

@@ -24,6 +24,15 @@ test "strangers, and children from before the job, aren't members" {
   expect census.sample().pids() == [100]
 }
 
+test "nor is an older process that the supervisor adopts from one of those" {
+  job = Proc.job.take()
+  Proc.others += [stat_of(7, parent: supervisor_pid), stat_of(8, parent: 7)]
+  var census = Census(supervisor_pid)
+  Proc.job = job
+  Proc.others = [stat_of(8, parent: supervisor_pid), stat_of(9, parent: 8, start_time: 1)]
+  expect census.sample().pids() == [100]
+}
+
 test "a stranger that takes a member's process ID isn't a member" {
   var census = new_census()
   expect census.sample().pids() == [100]

@@ -57,3 +57,14 @@ def a_child_from_before_the_job_is_not_charged_or_waited_for():
     result = subprocess.run(["sh", "-c", script], capture_output=True, text=True, timeout=60)
     job = Outcome(result.returncode, result.stdout, result.stderr)
     job.expect(job.code == 0 and job.spent <= 0.02)
+
+
+@case
+def nor_is_its_orphan_which_is_not_stopped_either():
+    # The inner shell starts sim before the job, and exits once the job has begun.
+    inner = "(./sim 1 && echo spared) & touch ready; until [ -e begun ]; do sleep 0.05; done"
+    script = (f"sh -c '{inner}' & until [ -e ready ]; do sleep 0.05; done; "
+              f"exec '{PROGRAM}' -b 200ms sh -c 'touch begun; sleep 1'")
+    result = subprocess.run(["sh", "-c", script], capture_output=True, text=True, timeout=60)
+    job = Outcome(result.returncode, result.stdout, result.stderr)
+    job.expect(job.code == 0 and job.output == "spared\n" and job.spent <= 0.02)
