@@ -22,20 +22,36 @@ pub data Sample {
 
 pub type Census {
   supervisor: Int,
-  outsiders: Set<ProcessId>,
+  pub readonly outsiders: Set<ProcessId>,
   known: List<ProcessId> = [],  // those that the last sample found, ancestors first
   listed: Set<Int> = Set(),     // all that the last sample looked for
   glimpsed: List<Stat> = [],
 }
+  claim every id in @known { not @outsiders.has(id) }
 
 // Call this before the job starts. A shell can leave the supervisor with children that aren't the
 // job's, as in `allowance ... 2> >(tee log)`, and it adopts their orphans too. So whatever is
 // running already is an outsider.
 pub fn Census.new(supervisor: Int) -> Census {
+  claim if succeeds {
+    last read_each returned machine and every stat in machine { result.outsiders.has(stat.id) }
+  }
+
   Census { supervisor, outsiders: Set.of(read_each(proc.pids()).map(stat => stat.id)) }
 }
 
 pub fn Census.sample(edit self) -> Sample {
+  claim identical(@outsiders, old @outsiders)
+
+  // Only the family is in a sample, and only the family is remembered for the next one.
+  claim if succeeds {
+    every stat in result.members { @known.has(stat.id) }
+  }
+
+  claim if succeeds {
+    last Census.family_in returned family and every id in @known { family.has(id) }
+  }
+
   clock = JobClock.read()
   var pids = Set.of(proc.pids())
   pids.extend(@known.map(id => id.pid))
@@ -72,6 +88,23 @@ pub fn Census.glance(edit self) {
 // Returns the known members that remain, and then the new ones. An orphan is only ever adopted by
 // one of its ancestors, so ancestors stay first.
 fn Census.family_in(self, machine: [Stat], supervisor: ProcessId) -> List<ProcessId> {
+  spec line = [supervisor] + result
+
+  // No stranger gets in.
+  claim every id in result { not @outsiders.has(id) }
+  claim @is_descent(line, machine)
+
+  // No member is lost or listed twice, and no child of one is missed.
+  claim every stat in machine {
+    if @known.has(stat.id) { line.has(stat.id) }
+  }
+
+  claim every i in 0..line.size {
+    every j in 0..i { line[i] != line[j] }
+  }
+
+  claim every parent in line { @has_children(line, parent, machine) }
+
   present = Set.of(machine.map(stat => stat.id))
   by_parent = machine.group_by(stat => stat.parent)
 
@@ -79,20 +112,64 @@ fn Census.family_in(self, machine: [Stat], supervisor: ProcessId) -> List<Proces
   family.extend(@known.filter(id => present.has(id)))
   var queue = family.keys(), next = 0
   while next < queue.size {
+    invariant queue == family.keys() and queue.size > 0 and queue[0] == supervisor
+    invariant @is_descent(queue, machine)
+    invariant every stat in machine {
+      if @known.has(stat.id) { queue.has(stat.id) }
+    }
+
+    invariant every i in 0..next { @has_children(queue, queue[i], machine) }
+
     parent = queue[next]
     next += 1
     children = by_parent.get(parent.pid) else continue
-    for child in children {
+    for at, child in children {
+      invariant queue == family.keys() and next <= queue.size and queue[next - 1] == parent
+      invariant queue[0] == supervisor
+      invariant @is_descent(queue, machine)
+      invariant every stat in machine {
+        if @known.has(stat.id) { queue.has(stat.id) }
+      }
+
+      invariant every i in 0..next - 1 { @has_children(queue, queue[i], machine) }
+      invariant @has_children(queue, parent, children[..at])
+
       // An older process was the child of an earlier holder of the parent's process ID.
       is_member = child.id.start_time >= parent.start_time and not @outsiders.has(child.id)
       if is_member and not family.has(child.id) {
+        prove machine.has(child) and is_child(child, queue[next - 1])
         family.add(child.id)
         queue.push(child.id)
       }
     }
+
+    prove every stat in machine {
+      if stat.parent == parent.pid { children.has(stat) }
+    }
   }
 
+  prove [supervisor] + queue[1..] == queue
   queue.split_off(1)
+}
+
+spec fn is_child(stat: Stat, parent: ProcessId) -> Bool {
+  stat.parent == parent.pid and stat.id.start_time >= parent.start_time
+}
+
+// Each one after the first was a member already, or is the child of an earlier one.
+spec fn Census.is_descent(self, line: [ProcessId], machine: [Stat]) -> Bool {
+  every i in 1..line.size {
+    not @outsiders.has(line[i])
+      and (@known.has(line[i]) or any stat in machine {
+        stat.id == line[i] and any j in 0..i { is_child(stat, line[j]) }
+      })
+  }
+}
+
+spec fn Census.has_children(self, line: [ProcessId], parent: ProcessId, machine: [Stat]) -> Bool {
+  every stat in machine {
+    if is_child(stat, parent) and not @outsiders.has(stat.id) { line.has(stat.id) }
+  }
 }
 
 fn read_each(pids: [Int]) -> List<Stat> { pids.filter_map(pid => proc.stat(pid)) }
