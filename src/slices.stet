@@ -28,7 +28,18 @@ pub fn Sampling.slice(self, activity: Activity, elapsed: Millis) -> Millis {
 pub fn Sampling.headroom(self, granted: Millis) -> Millis { max(granted, @margin()) }
 
 // How many samples a process gets to tidy up after its warning, which is about half a second's.
-pub fn Sampling.grace(self) -> Int { 500.ceil_div(@interval) }
+pub fn Sampling.grace(self) -> Int {
+  claim 500 <= result * @interval < 500 + @interval
+
+  500.ceil_div(@interval)
+}
+
+// How many samples a whole job gets to stop in good order, which is about a second's.
+pub fn Sampling.patience(self) -> Int {
+  claim 1000 <= result * @interval < 1000 + 2 * @interval
+
+  2 * @grace()
+}
 
 // RLIMIT_CPU counts whole seconds from the process's start.
 pub fn limit_seconds(used: Millis, headroom: Millis) -> Int {

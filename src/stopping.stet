@@ -16,9 +16,9 @@ const reaping_time = 1
 // What's remembered about one process.
 pub type Watch {
   // Used and not excused since it last rested while it had time, or since it was warned.
-  streak: Millis = 0,
-  most_children: Size = 0,
-  samples_since_warning: Int? = none,
+  pub readonly streak: Millis = 0,
+  pub readonly most_children: Size = 0,
+  pub readonly samples_since_warning: Int? = none,
 }
 
 pub data Observation {
@@ -50,6 +50,29 @@ pub fn Watch.judge(edit self, seen: Observation, grace: Int) -> Verdict {
       none => result is :warn
       some(waited) => result is :kill or waited + 1 < grace
     }
+  }
+
+  // So is one that only trickles, since what it uses adds up until it's warned.
+  claim if not seen.has_time and seen.saved == 0 and seen.used > 0 {
+    if old @streak + seen.used >= busy_threshold + @most_children * reaping_time {
+      result is not :leave or (old @samples_since_warning is some(waited) and waited + 1 < grace)
+    }
+  }
+
+  claim if not seen.has_time and result is not :warn {
+    @streak >= old @streak + seen.used - seen.saved / 2
+  }
+
+  // Every sample counts against its grace, which only starts again if it gets time.
+  claim @most_children == max(old @most_children, seen.children)
+  claim if seen.has_time {
+    @samples_since_warning is none
+  } else if old @samples_since_warning is some(waited) {
+    @samples_since_warning is some(now) and now == waited + 1
+  } else if result is :warn {
+    @samples_since_warning == 0
+  } else {
+    @samples_since_warning is none
   }
 
   // What's excused makes up for earlier samples too, as the two times are rounded separately. But

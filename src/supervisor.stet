@@ -55,7 +55,7 @@ pub fn Supervisor.step(edit self, sample: Sample, elapsed: Millis) -> List<Order
   overrun_before = @ledger.overrun
   @ledger.settle(@tally.charges(sample))
 
-  patience = 2 * @sampling.grace()
+  patience = @sampling.patience()
   @saving.advance(sample, new_savers, is_idle: @ledger.spent == spent_before, patience)
   @wind_down.advance(@standing(sample.supervisor.id, busy, overrun_before), patience)
 

@@ -7,10 +7,10 @@ pub type Stage = everyone | only_savers | nobody
 
 pub type WindDown {
   pub readonly stage: Stage = :everyone,
-  overrun_samples: Int = 0,  // those in this stage that had an overrun
-  excess: Millis = 0,        // the overrun, apart from that of each stage's first few samples
-  worker_samples: Int = 0,   // the samples in any stage that had an overrun and a busy worker
-  empty_samples: Int = 0,    // those in which all of the budget was gone
+  pub readonly overrun_samples: Int = 0,  // those in this stage that had an overrun
+  pub readonly excess: Millis = 0,        // the overrun, apart from each stage's first few samples'
+  pub readonly worker_samples: Int = 0,   // those in any stage with an overrun and a busy worker
+  pub readonly empty_samples: Int = 0,    // those in which all of the budget was gone
 }
 
 // The books after a sample, and what the job is doing.
@@ -27,7 +27,37 @@ pub fn WindDown.new() -> WindDown { WindDown {} }
 
 // `patience` is how many samples an orderly stop may take.
 pub fn WindDown.advance(edit self, standing: Standing, patience: Int) {
-  claim if standing.new_overrun == 0 and not standing.is_empty { @stage == old @stage }
+  spec has_overrun = standing.new_overrun > 0
+  spec is_past_patience = has_overrun and old @overrun_samples >= patience
+
+  // The stage never goes back, and only an empty budget makes it skip one.
+  claim Int(@stage) >= Int(old @stage)
+  claim standing.is_empty or Int(@stage) <= Int(old @stage) + 1
+
+  // No sample is missed or counted twice, and the counts only start again with a new stage.
+  claim @empty_samples == old @empty_samples + if standing.is_empty { 1 } else { 0 }
+  claim @worker_samples
+    == old @worker_samples + if has_overrun and standing.has_busy_worker { 1 } else { 0 }
+  claim if @stage is not :nobody and @stage == old @stage {
+    @overrun_samples == old @overrun_samples + if has_overrun { 1 } else { 0 }
+      and @excess == old @excess + if is_past_patience { standing.new_overrun } else { 0 }
+  }
+
+  claim if @stage is not :nobody and @stage != old @stage { @overrun_samples == 0 }
+  claim @excess <= old @excess + standing.new_overrun
+
+  // Nothing is ended until patience has run out.
+  claim if not is_past_patience and not (standing.is_empty and @empty_samples > patience) {
+    @stage == old @stage
+  }
+
+  // Then a job without any budget is ended, and so is one that overruns and isn't saving.
+  claim if standing.is_empty and @empty_samples > patience { @stage is :nobody }
+  claim if is_past_patience
+      and not standing.has_used_reserve
+      and (not standing.is_starting_savers or @worker_samples > patience) {
+    @stage is not :everyone
+  }
 
   // A job that only starts savers isn't ended while their overrun fits in the reserve.
   claim if standing.is_starting_savers and @worker_samples <= patience and not standing.is_empty {
@@ -35,7 +65,7 @@ pub fn WindDown.advance(edit self, standing: Standing, patience: Int) {
   }
 
   // Whatever a job starts, it can't overrun by more than that without moving to a later stage.
-  claim if standing.new_overrun > 0 and old @overrun_samples >= patience {
+  claim if is_past_patience {
     old @excess + standing.new_overrun <= standing.reserve
       or @stage is :nobody
       or @stage != old @stage
