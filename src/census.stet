@@ -20,6 +20,12 @@ pub data Sample {
   clock: Millis? = none,  // the job's clock as the sample began, if it has one
 }
 
+pub spec fn Sample.has_no_repeats(self) -> Bool {
+  every i in 0..@members.size {
+    every j in 0..i { @members[i].id != @members[j].id }
+  }
+}
+
 pub type Census {
   supervisor: Int,
   pub readonly outsiders: Set<ProcessId>,
@@ -43,6 +49,8 @@ pub fn Census.new(supervisor: Int) -> Census {
 pub fn Census.sample(edit self) -> Sample {
   claim identical(@outsiders, old @outsiders)
 
+  claim if succeeds { result.has_no_repeats() }
+
   // Only the family is in a sample, and only the family is remembered for the next one.
   claim if succeeds {
     every stat in result.members { @known.has(stat.id) }
@@ -62,7 +70,19 @@ pub fn Census.sample(edit self) -> Sample {
   // be reaped in between, and its time would show in both.
   known = Set.of(@known)
   var members = List<Stat>(), found = List<ProcessId>(), is_exact = true
-  for id in family {
+  prove every i in 0..family.size {
+    every j in 0..i {
+      ([supervisor.id] + family)[i + 1] != ([supervisor.id] + family)[j + 1]
+    }
+  }
+
+  for at, id in family {
+    invariant every each in found { family[..at].has(each) }
+    invariant every stat in members { found.has(stat.id) }
+    invariant every i in 0..members.size {
+      every j in 0..i { members[i].id != members[j].id }
+    }
+
     match proc.stat(id.pid) {
       some(stat) if stat.id == id => {
         // One that's being reaped stays known, since it may only go in the middle of a later

@@ -9,15 +9,41 @@ pub type Saving {
   // The supervisor stands for the whole job.
   samples_left: Map<ProcessId, Int> = Map(),
 }
+  claim every _, left in @samples_left { left > 0 }
 
 pub fn Saving.new() -> Saving { Saving {} }
 
-pub fn Saving.is_starting_savers(self, id: ProcessId) -> Bool { @samples_left.has(id) }
+pub fn Saving.is_starting_savers(self, id: ProcessId) -> Bool {
+  claim result == (@credit(id) > 0)
+
+  @samples_left.has(id)
+}
+
+// For how many more samples of work a process counts as starting savers.
+pub spec fn Saving.credit(self, id: ProcessId) -> Int { @samples_left.get(id) else 0 }
 
 // A new saver counts for `patience` samples. Those in which the job used no time are left out, so
 // that it may wait between savers.
 pub fn Saving.advance(edit self, sample: Sample, new_savers: [Stat], is_idle: Bool, patience: Int) {
-  starters = ancestors(new_savers, sample.glimpsed + sample.members)
+  spec family = [sample.supervisor] + sample.members
+  spec above_savers = ancestors(new_savers, parents_in(sample))
+
+  // Everyone above a new saver starts afresh, and the others lose a sample if any time was used.
+  claim every stat in family {
+    @credit(stat.id)
+      == if above_savers.has(stat.id.pid) {
+        max(patience, 0)
+      } else {
+        max((old self).credit(stat.id) - if is_idle { 0 } else { 1 }, 0)
+      }
+  }
+
+  // Those that have left the job don't count.
+  claim every id: ProcessId {
+    @credit(id) == 0 or any stat in family { stat.id == id }
+  }
+
+  starters = ancestors(new_savers, parents_in(sample))
   var samples_left = Map<ProcessId, Int>()
   for stat in [sample.supervisor] + sample.members {
     remaining = (@samples_left.get(stat.id) else 0) - if is_idle { 0 } else { 1 }
@@ -28,17 +54,62 @@ pub fn Saving.advance(edit self, sample: Sample, new_savers: [Stat], is_idle: Bo
   @samples_left = samples_left
 }
 
-// Returns the process IDs of the children's parents, and of the ancestors that `known` leads to.
-fn ancestors(children: [Stat], known: [Stat]) -> Set<Int> {
-  parents = Map.of(known, stat => (stat.id.pid, stat.parent))
+// Returns the parent of each process that was seen, by process ID.
+fn parents_in(sample: Sample) -> Map<Int, Int> {
+  spec seen = sample.glimpsed + sample.members
+  claim every stat in seen { result.has(stat.id.pid) }
+  claim every pid, parent in result {
+    any stat in seen { stat.id.pid == pid and stat.parent == parent }
+  }
+
+  Map.of(sample.glimpsed + sample.members, stat => (stat.id.pid, stat.parent))
+}
+
+// Returns the process IDs of the children's parents, and of the ancestors that `parents` leads to.
+fn ancestors(children: [Stat], parents: Map<Int, Int>) -> Set<Int> {
+  // It has all of them, and no others.
+  claim has_ancestors(result, children, parents)
+  claim every others: Set<Int> {
+    if has_ancestors(others, children, parents) {
+      every pid in result { others.has(pid) }
+    }
+  }
+
   var found = Set<Int>()
-  for child in children {
+  for at, child in children {
+    invariant has_ancestors(found, children[..at], parents)
+    invariant every others: Set<Int> {
+      if has_ancestors(others, children, parents) {
+        every each in found { others.has(each) }
+      }
+    }
+
     var pid = child.parent
     while not found.has(pid) {
+      invariant every earlier in children[..=at] {
+        found.has(earlier.parent) or earlier.parent == pid
+      }
+
+      invariant every each in found {
+        if parents.get(each) is some(up) { found.has(up) or up == pid }
+      }
+
+      invariant every others: Set<Int> {
+        if has_ancestors(others, children, parents) {
+          others.has(pid) and every each in found { others.has(each) }
+        }
+      }
+
       found.add(pid)
       pid = parents.get(pid) else break
     }
   }
 
   found
+}
+
+spec fn has_ancestors(pids: Set<Int>, children: [Stat], parents: Map<Int, Int>) -> Bool {
+  (every child in children { pids.has(child.parent) }) and every pid in pids {
+    if parents.get(pid) is some(parent) { pids.has(parent) }
+  }
 }

@@ -55,6 +55,24 @@ pub fn Tally.charges(edit self, sample: Sample) -> List<Charge> {
       or sample.members.any(stat => stat.ignores_sigchld)
       or (sample.is_exact and in_totals < old @counted + seen))
 
+  // Each member pays for its own time under its own name, and no other process pays anything.
+  claim result.size >= sample.members.size
+  claim every i, charge in result {
+    if sample.members.get(i) is some(stat) {
+      charge.payer == :process(stat.id, stat.name)
+        and charge.amount == stat.own - (old self).last_own(stat.id)
+    } else {
+      charge.payer is :children_of(_)
+    }
+  }
+
+  // The next sample is measured from these readings, and from no others.
+  claim if sample.has_no_repeats() {
+    every stat in sample.members { @members.get(stat.id) == stat }
+  }
+
+  claim every id, stat in @members { stat.id == id and sample.members.has(stat) }
+
   own = sample.members.map(stat => Charge {
     payer: :process(stat.id, stat.name),
     amount: stat.own - @last_own(stat.id),
@@ -90,6 +108,13 @@ pub fn Tally.undercounted(self) -> Text? {
 
 // Ask this before the sample that `stat` is from has been charged.
 pub fn Tally.activity(self, stat: Stat) -> Activity {
+  claim match @members.get(stat.id) {
+    some(last) => not result.is_new
+      and result.used == stat.own - last.own
+      and result.reaped == stat.reaped - last.reaped
+    none => result.is_new and result.used == stat.own and result.reaped == stat.reaped
+  }
+
   Activity {
     is_new: not @members.has(stat.id),
     used: stat.own - @last_own(stat.id),
@@ -97,7 +122,12 @@ pub fn Tally.activity(self, stat: Stat) -> Activity {
   }
 }
 
-fn Tally.last_own(self, id: ProcessId) -> Millis { @members.get(id)?.own else 0 }
+fn Tally.last_own(self, id: ProcessId) -> Millis {
+  claim result == if @members.get(id) is some(last) { last.own } else { 0 }
+
+  @members.get(id)?.own else 0
+}
+
 fn Tally.last_reaped(self, id: ProcessId) -> Millis { @members.get(id)?.reaped else 0 }
 
 // Returns what to charge in place of the `unseen` time that /proc has in parents' totals.
@@ -117,6 +147,8 @@ fn find_discarder(sample: Sample, is_short: Bool) -> Text? {
 
 // Returns how far each parent's totals have grown beyond what its departed children were seen with.
 fn Tally.surpluses(self, sample: Sample) -> List<Charge> {
+  claim every charge in result { charge.payer is :children_of(_) }
+
   present = Set.of(sample.members.map(stat => stat.id))
 
   // A departed member's time should be with its nearest ancestor that's still here. Ancestors come
@@ -140,6 +172,9 @@ fn Tally.surpluses(self, sample: Sample) -> List<Charge> {
 // supervisor's own children.
 fn divide_unseen(unseen: Millis, surpluses: [Charge], supervisor: Str) -> List<Charge> {
   claim result.sum(charge => charge.amount) == unseen
+  claim if surpluses.all(each => each.payer is :children_of(_)) {
+    every charge in result { charge.payer is :children_of(_) }
+  }
 
   var charges = List<Charge>(), left = unseen
   for surplus in surpluses {
