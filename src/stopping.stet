@@ -8,10 +8,10 @@ pub type Verdict = leave | warn | kill
 
 // User and system time are each rounded to a tick, so a shell that only wakes to start its next
 // command can seem to use two.
-const busy_threshold = 3 * tick
+pub const busy_threshold = 3 * tick
 
 // A script also needs a moment to reap each of the workers that were stopped.
-const reaping_time = 1
+pub const reaping_time = 1
 
 // What's remembered about one process.
 pub type Watch {

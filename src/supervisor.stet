@@ -17,11 +17,13 @@ pub data Order {
   verdict: Verdict,
 }
 
+type Watches = Map<ProcessId, Watch>
+
 pub type Supervisor {
   pub readonly ledger: Ledger,
   pub readonly tally: Tally,
   sampling: Sampling,
-  watches: Map<ProcessId, Watch> = Map(),
+  watches: Watches = Map(),
   saving: Saving = Saving(),
   has_stopped_starter: Bool = false,  // the last sample signaled a process that starts savers
   wind_down: WindDown = WindDown(),
@@ -46,6 +48,18 @@ pub fn Supervisor.step(edit self, sample: Sample, elapsed: Millis) -> List<Order
   // That's never before the common time has gone.
   claim @ledger.common_left() == 0 or every order in result { order.verdict is :leave }
 
+  // Each live member gets one order, and nobody else gets any. A busy one without time is warned,
+  // and killed once its grace is over. If the job is being ended, it's killed whatever it does.
+  spec alive = sample.members.filter(stat => stat.state is not :finished)
+  claim result.size == alive.size
+  claim every i in 0..alive.size {
+    @is_right(result[i], alive[i], (old @tally).activity(alive[i]), old @watches, sample)
+  }
+
+  claim if sample.has_no_repeats() {
+    every order in result { @is_remembered(order, old @watches, @watches) }
+  }
+
   live = sample.members.filter(stat => stat.state is not :finished)
   activities = live.map(stat => @tally.activity(stat))
   busy = live.filter(stat => @tally.activity(stat).used > 0)
@@ -66,13 +80,40 @@ pub fn Supervisor.step(edit self, sample: Sample, elapsed: Millis) -> List<Order
 
   @ledger.grant(requests)
 
+  orders = @orders(sample, live, activities)
+  @has_stopped_starter =
+    orders.any(order => order.verdict is not :leave and @saving.is_starting_savers(order.id))
+  orders
+}
+
+// Call this once the books are up to date, with a grant for each live member.
+fn Supervisor.orders(
+  edit self,
+  sample: Sample,
+  live: [Stat],
+  activities: [Activity],
+) -> List<Order> {
+  claim identical(self, Supervisor { ..old self, watches: @watches })
+  claim result.size == live.size
+  claim every i in 0..live.size {
+    @is_right(result[i], live[i], activities[i], old @watches, sample)
+  }
+
+  claim if live.all_distinct(stat => stat.id) {
+    every order in result { @is_remembered(order, old @watches, @watches) }
+  }
+
   by_parent = sample.members.group_by(stat => stat.parent)
   var orders = List<Order>(), watches = Map<ProcessId, Watch>()
   for at, stat in live {
-    invariant every order in orders {
-      order.verdict is :leave
-        or not @ledger.has_time_for(:process(order.id, order.name))
-        or @wind_down.stage is :nobody
+    invariant orders.size == at
+    invariant every i in 0..at { orders[i].id == live[i].id }
+    invariant every i in 0..at {
+      @is_right(orders[i], live[i], activities[i], @watches, sample)
+    }
+
+    invariant if live.all_distinct(each => each.id) {
+      every i in 0..at { @is_remembered(orders[i], @watches, watches) }
     }
 
     payer: Payer = :process(stat.id, stat.name)
@@ -84,6 +125,8 @@ pub fn Supervisor.step(edit self, sample: Sample, elapsed: Millis) -> List<Order
       saved: if @saving.is_starting_savers(stat.id) { activities[at].reaped } else { 0 },
     }
 
+    prove seen.children == sample.members.count(each => each.parent == stat.id.pid)
+
     var watch = @watches.get(stat.id) else Watch()
     is_admitted = @wind_down.stage.admits(@ledger.terms.is_saver(payer))
     verdict: Verdict = if is_admitted { watch.judge(seen, @sampling.grace()) } else { :kill }
@@ -93,8 +136,6 @@ pub fn Supervisor.step(edit self, sample: Sample, elapsed: Millis) -> List<Order
   }
 
   @watches = watches
-  @has_stopped_starter =
-    orders.any(order => order.verdict is not :leave and @saving.is_starting_savers(order.id))
   orders
 }
 
@@ -120,5 +161,58 @@ fn Supervisor.standing(self, job: ProcessId, busy: [Stat], overrun_before: Milli
     // A worker may start a saver too, and then it only shows by having to be stopped.
     has_busy_worker: @has_stopped_starter
       or busy.any(stat => not @is_saver(stat) and not @saving.is_starting_savers(stat.id)),
+  }
+}
+
+// Whether a process with this name is killed whatever it does, because its job is being ended.
+spec fn Supervisor.is_doomed(self, name: Text) -> Bool {
+  @wind_down.stage is :nobody
+    or (@wind_down.stage is :only_savers and not @ledger.terms.savers.has(name))
+}
+
+// What the order for a live process has to be, given its watch from the sample before.
+spec fn Supervisor.is_right(
+  self,
+  order: Order,
+  stat: Stat,
+  activity: Activity,
+  earlier: Watches,
+  sample: Sample,
+) -> Bool {
+  watch = earlier.get(stat.id) else Watch()
+  children = max(watch.most_children, sample.members.count(each => each.parent == stat.id.pid))
+  excused = if @saving.credit(stat.id) > 0 { activity.reaped / 2 } else { 0 }
+  is_idle = activity.used == 0 and stat.state is not :running
+  is_only_saving = @saving.credit(stat.id) > 0 and activity.reaped > 0 and activity.used <= excused
+  is_busy = activity.used > excused
+    and watch.streak + activity.used - excused
+      >= stopping.busy_threshold + children * stopping.reaping_time
+
+  if order.id != stat.id or order.name != stat.name { return false }
+  if @is_doomed(stat.name) { return order.verdict is :kill }
+  if @ledger.has_time_for(:process(stat.id, stat.name)) or is_idle or is_only_saving {
+    return order.verdict is :leave
+  }
+
+  match watch.samples_since_warning {
+    none => order.verdict is :warn or (order.verdict is :leave and not is_busy)
+    some(waited) if waited + 1 < @sampling.grace() => order.verdict is :leave
+    some(_) => order.verdict is :kill or (order.verdict is :leave and not is_busy)
+  }
+}
+
+// Whether the next sample will know that this process was warned, and how long ago.
+spec fn Supervisor.is_remembered(self, order: Order, earlier: Watches, later: Watches) -> Bool {
+  before = earlier.get(order.id) else Watch()
+  now = later.get(order.id) else return false
+  if @is_doomed(order.name) { return true }
+  if @ledger.has_time_for(:process(order.id, order.name)) {
+    return now.samples_since_warning is none
+  }
+
+  if order.verdict is :warn { return now.samples_since_warning == 0 }
+  match before.samples_since_warning {
+    none => now.samples_since_warning is none
+    some(waited) => now.samples_since_warning is some(since) and since == waited + 1
   }
 }
