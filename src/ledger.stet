@@ -66,6 +66,12 @@ pub fn Ledger.granted(self) -> Millis { @grants.sum(grant => grant.total()) }
 pub fn Ledger.free(self) -> Millis { @common_free + @reserve_free }
 
 // Granted time counts as left, since it can be taken back.
+pub fn Ledger.left(self) -> Int {
+  claim result == @common_free + @reserve_free + @grants.sum(grant => grant.common + grant.reserve)
+
+  @terms.budget - (@spent - @overrun)
+}
+
 pub fn Ledger.common_left(self) -> Int {
   claim result == @common_free + @grants.sum(grant => grant.common)
 
@@ -91,6 +97,11 @@ pub fn Ledger.settle(edit self, charges: [Charge]) {
 
   // Spent time never comes back.
   claim @common_left() <= (old self).common_left() and @overrun >= old @overrun
+
+  // Only a saver's charge touches the reserve.
+  claim @reserve_spent >= old @reserve_spent
+  claim @reserve_spent == old @reserve_spent
+    or any charge in charges { @terms.is_saver(charge.payer) }
 
   // An overrun is never reported while there's common time to pay with.
   claim @overrun == old @overrun or @common_free == 0

@@ -43,6 +43,17 @@ pub fn Saving.advance(edit self, sample: Sample, new_savers: [Stat], is_idle: Bo
     @credit(id) == 0 or any stat in family { stat.id == id }
   }
 
+  // So nobody earns anything without a new saver, and its own parent always does.
+  claim if new_savers.is_empty() {
+    every id: ProcessId { @credit(id) <= (old self).credit(id) }
+  }
+
+  claim every saver in new_savers {
+    every stat in family {
+      if stat.id.pid == saver.parent { @credit(stat.id) >= patience }
+    }
+  }
+
   starters = ancestors(new_savers, parents_in(sample))
   var samples_left = Map<ProcessId, Int>()
   for stat in [sample.supervisor] + sample.members {
@@ -55,7 +66,7 @@ pub fn Saving.advance(edit self, sample: Sample, new_savers: [Stat], is_idle: Bo
 }
 
 // Returns the parent of each process that was seen, by process ID.
-fn parents_in(sample: Sample) -> Map<Int, Int> {
+pub fn parents_in(sample: Sample) -> Map<Int, Int> {
   spec seen = sample.glimpsed + sample.members
   claim every stat in seen { result.has(stat.id.pid) }
   claim every pid, parent in result {
@@ -66,9 +77,10 @@ fn parents_in(sample: Sample) -> Map<Int, Int> {
 }
 
 // Returns the process IDs of the children's parents, and of the ancestors that `parents` leads to.
-fn ancestors(children: [Stat], parents: Map<Int, Int>) -> Set<Int> {
+pub fn ancestors(children: [Stat], parents: Map<Int, Int>) -> Set<Int> {
   // It has all of them, and no others.
   claim has_ancestors(result, children, parents)
+  claim result.is_empty() == children.is_empty()
   claim every others: Set<Int> {
     if has_ancestors(others, children, parents) {
       every pid in result { others.has(pid) }
@@ -108,7 +120,7 @@ fn ancestors(children: [Stat], parents: Map<Int, Int>) -> Set<Int> {
   found
 }
 
-spec fn has_ancestors(pids: Set<Int>, children: [Stat], parents: Map<Int, Int>) -> Bool {
+pub spec fn has_ancestors(pids: Set<Int>, children: [Stat], parents: Map<Int, Int>) -> Bool {
   (every child in children { pids.has(child.parent) }) and every pid in pids {
     if parents.get(pid) is some(parent) { pids.has(parent) }
   }

@@ -30,6 +30,7 @@ pub type Supervisor {
 }
   // Nobody is killed wholesale while there's common time left.
   claim @wind_down.stage is :everyone or @ledger.common_left() == 0
+  claim @wind_down.excess <= @ledger.overrun
 
 // `own_stat` is this program's, from before the job started.
 pub fn Supervisor.new(terms: Terms, sampling: Sampling, own_stat: Stat) -> Supervisor {
@@ -59,6 +60,52 @@ pub fn Supervisor.step(edit self, sample: Sample, elapsed: Millis) -> List<Order
   claim if sample.has_no_repeats() {
     every order in result { @is_remembered(order, old @watches, @watches) }
   }
+
+  // All that the tally finds is booked.
+  claim last Tally.charges returned charges
+    and @ledger.spent == old @ledger.spent + charges.sum(charge => charge.amount)
+
+  // A saver that's new or was glimpsed counts for a second of work, for all those above it.
+  spec caught = (
+    sample.glimpsed + sample.members.filter(stat => (old @tally).activity(stat).is_new)
+  ).filter(stat => (old self).is_saver(stat))
+  spec above_savers = saving.ancestors(caught, saving.parents_in(sample))
+  claim every stat in [sample.supervisor] + sample.members {
+    @saving.credit(stat.id)
+      == if above_savers.has(stat.id.pid) {
+        @sampling.patience()
+      } else {
+        max(
+          (old @saving).credit(stat.id) - if @ledger.spent == old @ledger.spent { 0 } else { 1 },
+          0,
+        )
+      }
+  }
+
+  // A job that's saving isn't ended while its overrun fits in the reserve, unless workers have been
+  // seen in more than a second's worth of samples. One that isn't saving gets just that second.
+  claim if @is_saving(sample) and @ledger.overrun <= @ledger.terms.reserve and @ledger.left() > 0 {
+    @wind_down.stage == old @wind_down.stage
+  }
+
+  claim if not @is_saving(sample)
+      and @ledger.reserve_spent == 0
+      and @ledger.overrun > old @ledger.overrun {
+    old @wind_down.overrun_samples < @sampling.patience() or @wind_down.stage is not :everyone
+  }
+
+  // A worker is a busy process that neither saves nor starts savers, or one that had to be stopped.
+  spec busy_members = alive.filter(stat => (old @tally).activity(stat).used > 0)
+  claim if @ledger.overrun > old @ledger.overrun
+      and (old @has_stopped_starter
+        or any stat in busy_members { not @is_saver(stat) and @saving.credit(stat.id) == 0 }) {
+    @wind_down.worker_samples == old @wind_down.worker_samples + 1
+  } else {
+    @wind_down.worker_samples == old @wind_down.worker_samples
+  }
+
+  claim @has_stopped_starter
+    == any order in result { order.verdict is not :leave and @saving.credit(order.id) > 0 }
 
   live = sample.members.filter(stat => stat.state is not :finished)
   activities = live.map(stat => @tally.activity(stat))
@@ -155,13 +202,17 @@ fn Supervisor.standing(self, job: ProcessId, busy: [Stat], overrun_before: Milli
     new_overrun: @ledger.overrun - overrun_before,
     reserve: @ledger.terms.reserve,
     has_used_reserve: @ledger.reserve_spent > 0,
-    is_empty: @ledger.spent - @ledger.overrun == @ledger.terms.budget,
+    is_empty: @ledger.left() == 0,
     is_starting_savers: @saving.is_starting_savers(job),
 
     // A worker may start a saver too, and then it only shows by having to be stopped.
     has_busy_worker: @has_stopped_starter
       or busy.any(stat => not @is_saver(stat) and not @saving.is_starting_savers(stat.id)),
   }
+}
+
+spec fn Supervisor.is_saving(self, sample: Sample) -> Bool {
+  @saving.credit(sample.supervisor.id) > 0 and @wind_down.worker_samples <= @sampling.patience()
 }
 
 // Whether a process with this name is killed whatever it does, because its job is being ended.
