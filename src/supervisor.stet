@@ -1,4 +1,6 @@
 // Decides what to do about each sample. It uses no ports, so tests can run whole jobs through it.
+part whole_job
+
 import ./census { Sample }
 import ./ledger { Ledger, Payer, Request, Terms }
 import ./proc { Stat }
@@ -61,7 +63,8 @@ pub fn Supervisor.step(edit self, sample: Sample, elapsed: Millis) -> List<Order
     every order in result { @is_remembered(order, old @watches, @watches) }
   }
 
-  // All that the tally finds is booked.
+  // All that the tally finds is booked, on the same terms.
+  claim @ledger.terms == old @ledger.terms and @sampling == old @sampling
   claim last Tally.charges returned charges
     and @ledger.spent == old @ledger.spent + charges.sum(charge => charge.amount)
 
@@ -82,6 +85,12 @@ pub fn Supervisor.step(edit self, sample: Sample, elapsed: Millis) -> List<Order
       }
   }
 
+  // A sample without any saver earns nothing, and leaves the reserve alone.
+  claim if not has_saver(sample, @ledger.terms) {
+    @ledger.reserve_spent == old @ledger.reserve_spent
+      and every id: ProcessId { @saving.credit(id) <= (old @saving).credit(id) }
+  }
+
   // A job that's saving isn't ended while its overrun fits in the reserve, unless workers have been
   // seen in more than a second's worth of samples. One that isn't saving gets just that second.
   claim if @is_saving(sample) and @ledger.overrun <= @ledger.terms.reserve and @ledger.left() > 0 {
@@ -93,6 +102,15 @@ pub fn Supervisor.step(edit self, sample: Sample, elapsed: Millis) -> List<Order
       and @ledger.overrun > old @ledger.overrun {
     old @wind_down.overrun_samples < @sampling.patience() or @wind_down.stage is not :everyone
   }
+
+  // Any job is ended once its whole budget has been gone for a second, and that's never undone.
+  claim @wind_down.empty_samples
+    == old @wind_down.empty_samples + if @ledger.left() == 0 { 1 } else { 0 }
+  claim if @ledger.left() == 0 and @wind_down.empty_samples > @sampling.patience() {
+    @wind_down.stage is :nobody
+  }
+
+  claim Int(@wind_down.stage) >= Int(old @wind_down.stage)
 
   // A worker is a busy process that neither saves nor starts savers, or one that had to be stopped.
   spec busy_members = alive.filter(stat => (old @tally).activity(stat).used > 0)
@@ -112,6 +130,7 @@ pub fn Supervisor.step(edit self, sample: Sample, elapsed: Millis) -> List<Order
   busy = live.filter(stat => @tally.activity(stat).used > 0)
   newcomers = sample.glimpsed + sample.members.filter(stat => @tally.activity(stat).is_new)
   new_savers = newcomers.filter(stat => @is_saver(stat))
+  prove has_saver(sample, @ledger.terms) or new_savers.is_empty()
   spent_before = @ledger.spent
   overrun_before = @ledger.overrun
   @ledger.settle(@tally.charges(sample))
@@ -209,6 +228,10 @@ fn Supervisor.standing(self, job: ProcessId, busy: [Stat], overrun_before: Milli
     has_busy_worker: @has_stopped_starter
       or busy.any(stat => not @is_saver(stat) and not @saving.is_starting_savers(stat.id)),
   }
+}
+
+spec fn has_saver(sample: Sample, terms: Terms) -> Bool {
+  any stat in sample.glimpsed + sample.members { terms.savers.has(stat.name) }
 }
 
 spec fn Supervisor.is_saving(self, sample: Sample) -> Bool {

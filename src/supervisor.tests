@@ -252,3 +252,16 @@ test "whatever a script keeps starting, the job ends with a bounded overrun" (
     }
   }
 }
+
+test "the claims about a whole job name the very sample at which it's ended" {
+  count = each(10, 11)
+  samples = List.filled_by(count, i => {
+    script = Stat { ..member(10, "sh", 0), reaped: 1100 + i * 100 }
+    (Sample { supervisor: stat_of(supervisor_pid, parent: 1), members: [script] }, Millis(100))
+  })
+
+  terms = Terms { budget: 2000, reserve: 1000, savers: ["save"] }
+  found = course(terms, four_processors, stat_of(supervisor_pid, parent: 1), samples, pace: 100)
+  expect found.overrun_samples == count and found.has_kept_pace and not found.has_seen_saver
+  expect found.last_orders.map(order => order.verdict is :kill) == [count == 11]
+}

@@ -1,0 +1,96 @@
+// How soon a job is ended, over any series of samples. The program doesn't call this. It counts
+// from the books alone, so its claims don't rest on how the supervisor keeps its own counts.
+part of supervisor
+
+pub data Course {
+  spent: Millis = 0,
+  overrun: Millis = 0,
+  overrun_samples: Int = 0,  // those that added to it
+  empty_samples: Int = 0,    // those after which none of the budget was left
+  has_seen_saver: Bool = false,
+  has_kept_pace: Bool = true,  // no sample added more overrun than `pace`
+  last_orders: List<Order> = [],
+}
+
+spec fn Course.is_ended(self) -> Bool {
+  every order in @last_orders { order.verdict is :kill }
+}
+
+pub fn course(
+  terms: Terms,
+  sampling: Sampling,
+  own: Stat,
+  samples: [(Sample, Millis)],
+  pace: Millis,
+) -> Course {
+  spec patience = sampling.patience()
+
+  // A second after the whole budget has gone, everything is killed.
+  claim if result.empty_samples > patience { result.is_ended() }
+
+  // A job that never starts a saver gets a second of overrun.
+  claim if not result.has_seen_saver and result.overrun_samples > patience { result.is_ended() }
+
+  // Whatever a job does, it gets no more overrun than twice the reserve, two seconds and a sample.
+  claim if result.has_kept_pace and result.overrun > 2 * terms.reserve + (2 * patience + 1) * pace {
+    result.is_ended()
+  }
+
+  // But nobody is signaled while it has spent less than its common time.
+  claim if result.spent < terms.budget - terms.reserve {
+    every order in result.last_orders { order.verdict is :leave }
+  }
+
+  var supervisor = Supervisor(terms, sampling, own), so_far = Course {}
+  for (sample, elapsed) in samples {
+    invariant supervisor.ledger.terms == terms and supervisor.sampling == sampling
+    invariant supervisor.ledger.overrun == so_far.overrun
+      and supervisor.ledger.spent == so_far.spent
+    invariant if supervisor.ledger.common_left() > 0 {
+      every order in so_far.last_orders { order.verdict is :leave }
+    }
+
+    invariant if supervisor.wind_down.stage is :nobody { so_far.is_ended() }
+    invariant supervisor.wind_down.empty_samples == so_far.empty_samples
+    invariant so_far.empty_samples <= patience or supervisor.wind_down.stage is :nobody
+    invariant so_far.has_seen_saver or supervisor.is_without_savers(so_far)
+    invariant if so_far.has_kept_pace { supervisor.is_overrun_bounded(pace) }
+
+    so_far.last_orders = supervisor.step(sample, elapsed)
+    added = supervisor.ledger.overrun - so_far.overrun
+    so_far.spent = supervisor.ledger.spent
+    so_far.overrun = supervisor.ledger.overrun
+    if added > 0 { so_far.overrun_samples += 1 }
+    if added > pace { so_far.has_kept_pace = false }
+    if supervisor.ledger.left() == 0 { so_far.empty_samples += 1 }
+    if (sample.glimpsed + sample.members).any(stat => terms.savers.has(stat.name)) {
+      so_far.has_seen_saver = true
+    }
+  }
+
+  so_far
+}
+
+spec fn Supervisor.is_without_savers(self, so_far: Course) -> Bool {
+  @ledger.reserve_spent == 0
+    and (every id: ProcessId { @saving.credit(id) <= 0 })
+    and if @wind_down.stage is :everyone {
+      @wind_down.overrun_samples == so_far.overrun_samples <= @sampling.patience()
+    } else {
+      so_far.is_ended()
+    }
+}
+
+// Each stage excuses its first few samples, and then tolerates the reserve's worth at most.
+spec fn Supervisor.is_overrun_bounded(self, pace: Millis) -> Bool {
+  patience = @sampling.patience()
+  reserve = @ledger.terms.reserve
+  samples = @wind_down.overrun_samples
+  in_stage = if samples <= patience { samples * pace } else { patience * pace + @wind_down.excess }
+  is_tolerated = samples >= 0 and (samples <= patience or @wind_down.excess <= reserve)
+  match @wind_down.stage {
+    :everyone => is_tolerated and @ledger.overrun <= in_stage
+    :only_savers => is_tolerated and @ledger.overrun <= (patience + 1) * pace + reserve + in_stage
+    :nobody => true
+  }
+}
