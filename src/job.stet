@@ -5,14 +5,12 @@ import system
 import tasks
 import unix { Process, SignalKind }
 import ./census { Census, Sample }
-import ./control
-import ./cpu_limit
+import ./enforcer { Enforcer }
 import ./job_clock { JobClock }
 import ./ledger { Terms }
 import ./relay { Relay, has_had_it }
 import ./slices { Sampling, limit_seconds }
-import ./supervisor { Order, Supervisor }
-import ./units { ProcessId }
+import ./supervisor { Supervisor }
 
 const glancing_time = 4ms
 const glance_interval = 500us
@@ -28,8 +26,7 @@ pub type Failure =
 
 pub type Job {
   pub readonly supervisor: Supervisor,
-  pub readonly stopped: Map<ProcessId, Text> = Map(),       // for lack of time
-  pub readonly out_of_reach: Map<ProcessId, Text> = Map(),  // as when they run as another user
+  pub readonly enforcer: Enforcer = Enforcer(),
   census: Census,
   interval: Duration,
   relay: Relay = Relay(),
@@ -86,7 +83,7 @@ pub fn Job.supervise(edit self, signals: SignalQueue) -> Status {
     has_first_ended = @status is none and Exec.has_ended(@first)
     sample = @census.sample()
     now = Clock.monotonic()
-    @carry_out(@supervisor.step(sample, (now - last_sampled).ms()))
+    @enforcer.carry_out(@supervisor.step(sample, (now - last_sampled).ms()))
     last_sampled = now
     for received in requests { @pass_on(received, sample) }
 
@@ -100,41 +97,13 @@ pub fn Job.supervise(edit self, signals: SignalQueue) -> Status {
   }
 }
 
-fn Job.carry_out(edit self, orders: [Order]) {
-  // The signals go first, since the overrun grows until they arrive.
-  for order in orders { @enforce(order) }
-  for order in orders {
-    control.allow(order.id, order.headroom) catch cpu_limit.Refusal(refusal) {
-      if refusal is :denied { @out_of_reach[order.id] = order.name }
-    }
-  }
-}
-
-fn Job.enforce(edit self, order: Order) {
-  kind: SignalKind = match order.verdict {
-    :leave => return
-    :warn => :xcpu
-    :kill => :kill
-  }
-
-  if @send(kind, order.id, order.name) { @stopped[order.id] = order.name }
-}
-
 fn Job.pass_on(edit self, received: SignalKind, sample: Sample) {
   kind = @relay.answer(received, has_first_ended: @status is not none)
   for member in sample.members {
-    if not has_had_it(member, kind, sample.supervisor) { _ = @send(kind, member.id, member.name) }
+    if not has_had_it(member, kind, sample.supervisor) {
+      _ = @enforcer.send(kind, member.id, member.name)
+    }
   }
-}
-
-// Returns whether the signal was delivered.
-fn Job.send(edit self, kind: SignalKind, id: ProcessId, name: Str) -> Bool {
-  control.signal(id, kind) catch refusal {
-    if refusal is :denied { @out_of_reach[id] = name }
-    return false
-  }
-
-  true
 }
 
 // One look at /proc often falls between two short savers, or before one has taken its name. So when

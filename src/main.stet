@@ -76,14 +76,14 @@ fn run(
   var running = Job.start(program, arguments, terms, interval)
   status = running.supervise(signals)
   io.print_error("allowance: {describe(status)}")
-  print_names("stopped for lack of time", running.stopped.values())
-  print_names("not allowed to control", running.out_of_reach.values())
+  print_names("stopped for lack of time", running.enforcer.stopped.values())
+  print_names("not allowed to control", running.enforcer.out_of_reach.values())
   if running.supervisor.tally.undercounted() is some(parent) {
     print_names("may have used more than is shown", ["children of {parent}"])
   }
 
   io.print_error(statement(running.supervisor.ledger))
-  ran_out = running.supervisor.ledger.overrun > 0 or not running.stopped.is_empty()
+  ran_out = running.supervisor.ledger.overrun > 0 or not running.enforcer.stopped.is_empty()
   if ran_out { out_of_time } else { exit_code(status) }
 }
 

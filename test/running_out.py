@@ -1,6 +1,6 @@
 #!/usr/bin/env python3
 """Runs jobs that want more than their budgets."""
-from harness import case, run
+from harness import build, case, finish, run, start
 
 
 @case
@@ -39,3 +39,11 @@ def a_script_that_keeps_starting_workers_is_ended():
 def a_job_that_hangs_after_its_worker_is_stopped_is_ended():
     job = run("-b 300ms", "./sim 60; sleep 1000")
     job.expect(job.code == 124 and "sleep" in job.errors)
+
+
+@case
+def a_process_that_cannot_be_controlled_is_charged_and_named():
+    build("refuse")
+    job = finish(start("-b 100ms", "exec ./sim 0.7", wrapper=["./refuse", "control"]))
+    job.expect(job.code == 124 and "exited with 0" in job.errors and job.spent >= 0.68)
+    job.expect("not allowed to control: sim\n" in job.errors and "stopped" not in job.errors)
