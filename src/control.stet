@@ -7,6 +7,18 @@ import ./units { Millis, ProcessId }
 
 // Moves a process's soft limit to `headroom` beyond what it has used.
 pub fn allow(id: ProcessId, headroom: Millis) {
+  // Only this process is limited, and only if it still had its process ID at the last look.
+  claim before CpuLimit.set_soft(pid, _) {
+    pid == id.pid and last proc.stat(pid) returned some(stat) and stat.id == id
+  }
+
+  // Unless it's refused, the limit is what was asked for, or is set to that.
+  claim if succeeds {
+    last CpuLimit.get(id.pid) returned reading
+      and (reading.soft_seconds == limit_seconds(reading.used_ms, headroom)
+        or CpuLimit.set_soft(id.pid, limit_seconds(reading.used_ms, headroom)) returned _)
+  }
+
   reading = CpuLimit.get(id.pid)
   seconds = limit_seconds(reading.used_ms, headroom)
   if reading.soft_seconds == seconds { return }
@@ -17,6 +29,12 @@ pub fn allow(id: ProcessId, headroom: Millis) {
 }
 
 pub fn signal(id: ProcessId, kind: SignalKind) {
+  claim before ProcessControl.signal_exact(pid, start_time, sent) {
+    pid == id.pid and start_time == id.start_time and sent == kind
+  }
+
+  claim succeeds == ProcessControl.signal_exact returned :done
+
   match ProcessControl.signal_exact(id.pid, id.start_time, kind) {
     :done => {}
     :failed(:missing) => fail Refusal.gone

@@ -5,12 +5,14 @@ import system
 import tasks
 import unix { Process, SignalKind }
 import ./census { Census, Sample }
+import ./control
 import ./enforcer { Enforcer }
 import ./job_clock { JobClock }
 import ./ledger { Terms }
 import ./relay { Relay, has_had_it }
 import ./slices { Sampling, limit_seconds }
 import ./supervisor { Supervisor }
+import ./units { ProcessId }
 
 const glancing_time = 4ms
 const glance_interval = 500us
@@ -73,11 +75,41 @@ fn first_limit(sampling: Sampling) -> exec.ResourceLimit {
 }
 
 pub fn Job.supervise(edit self, signals: SignalQueue) -> Status {
+  // Only the members of the latest sample are limited or signaled.
+  claim before control.allow(id, _) { is_member(id) }
+  claim before control.signal(id, _) { is_member(id) }
+
+  // That's only on an order, or to pass on a request that has arrived.
+  claim never uses control.allow except [Enforcer.carry_out]
+  claim never uses control.signal except [Enforcer.carry_out, Job.pass_on]
+  claim before Job.pass_on(_, request, _) { was_received(request) }
+
+  // Every sample is judged once, and its orders are carried out before the next is taken.
+  claim before Supervisor.step(_, sample, _) {
+    last Census.sample returned latest and identical(sample, latest)
+  }
+
+  claim before Enforcer.carry_out(_, orders) {
+    last Supervisor.step returned given and orders == given
+  }
+
+  claim before Census.sample(_) { has_kept_up() }
+  claim if succeeds { has_kept_up() }
+
+  // It goes on until a sample is empty.
+  claim if succeeds {
+    last Census.sample returned final and final.members.is_empty()
+  }
+
   var last_sampled = Clock.monotonic()
   loop {
     // These are collected first, so that the sample has every process that's older than they are.
     var requests = List<SignalKind>()
-    while signals.next(wait: 0s) is some(received) { requests.push(received) }
+    while signals.next(wait: 0s) is some(received) {
+      invariant every request in requests { was_received(request) }
+
+      requests.push(received)
+    }
 
     // A child of this program is only reaped after a sample has read its final times.
     has_first_ended = @status is none and Exec.has_ended(@first)
@@ -95,6 +127,19 @@ pub fn Job.supervise(edit self, signals: SignalQueue) -> Status {
     is_ending = @status is not none and sample.members.all(stat => stat.state is :finished)
     if not is_ending { @pause() }
   }
+}
+
+spec fn is_member(id: ProcessId) -> Bool {
+  last Census.sample returned sample and any stat in sample.members { stat.id == id }
+}
+
+spec fn was_received(request: SignalKind) -> Bool {
+  any SignalQueue.next returned some(kind) { kind == request }
+}
+
+spec fn has_kept_up() -> Bool {
+  Supervisor.step.calls.size == Census.sample.calls.size
+    and Enforcer.carry_out.calls.size == Census.sample.calls.size
 }
 
 fn Job.pass_on(edit self, received: SignalKind, sample: Sample) {

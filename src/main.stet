@@ -2,6 +2,9 @@ import cli
 import io
 import sockets { SignalQueue }
 import system
+import unix { ProcessControl }
+import ./control
+import ./cpu_limit { CpuLimit }
 import ./job { Job, Status }
 import ./ledger { Terms }
 import ./relay
@@ -42,6 +45,12 @@ const out_of_time: u8 = 124
 const supervisor_failed: u8 = 125
 const not_runnable: u8 = 126
 const not_found: u8 = 127
+
+// Processes are only limited and signaled in these two ways, and only while the job is supervised.
+claim never uses CpuLimit except [control.allow]
+claim never uses ProcessControl except [control.signal]
+claim never uses control.allow except [Job.supervise]
+claim never uses control.signal except [Job.supervise]
 
 fn main() -> u8 {
   options = cli.read<Options>("allowance") catch e { return cli.report(e) }
