@@ -31,7 +31,11 @@ pub data Observation {
   saved: Millis = 0,
 }
 
-pub fn Watch.new() -> Watch { Watch {} }
+pub fn Watch.new() -> Watch {
+  claim result.streak == 0 and result.most_children == 0 and result.samples_since_warning is none
+
+  Watch {}
+}
 
 // `grace` is how many samples a process has between SIGXCPU and SIGKILL.
 pub fn Watch.judge(edit self, seen: Observation, grace: Int) -> Verdict {

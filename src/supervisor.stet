@@ -65,6 +65,8 @@ pub fn Supervisor.step(edit self, sample: Sample, elapsed: Millis) -> List<Order
 
   // All that the tally finds is booked, on the same terms.
   claim @ledger.terms == old @ledger.terms and @sampling == old @sampling
+  claim Tally.charges.calls.size == 1
+  claim before Tally.charges(_, charged) { identical(charged, sample) }
   claim last Tally.charges returned charges
     and @ledger.spent == old @ledger.spent + charges.sum(charge => charge.amount)
 
@@ -101,6 +103,11 @@ pub fn Supervisor.step(edit self, sample: Sample, elapsed: Millis) -> List<Order
       and @ledger.reserve_spent == 0
       and @ledger.overrun > old @ledger.overrun {
     old @wind_down.overrun_samples < @sampling.patience() or @wind_down.stage is not :everyone
+  }
+
+  claim if @wind_down.stage is :everyone {
+    @wind_down.overrun_samples
+      == old @wind_down.overrun_samples + if @ledger.overrun > old @ledger.overrun { 1 } else { 0 }
   }
 
   // Any job is ended once its whole budget has been gone for a second, and that's never undone.
@@ -212,6 +219,8 @@ pub fn Supervisor.is_saving_due(self) -> Bool {
 }
 
 fn Supervisor.is_saver(self, stat: Stat) -> Bool {
+  claim result == @ledger.terms.savers.has(stat.name)
+
   @ledger.terms.is_saver(:process(stat.id, stat.name))
 }
 

@@ -57,6 +57,14 @@ pub fn course(
     invariant if so_far.has_kept_pace { supervisor.is_overrun_bounded(pace) }
 
     so_far.last_orders = supervisor.step(sample, elapsed)
+
+    // Without a saver, nobody is spared once the first stage is over.
+    prove if not so_far.has_seen_saver and not has_saver(sample, terms) {
+      (every stat in sample.members { not terms.savers.has(stat.name) })
+        and not supervisor.is_saving(sample)
+        and (supervisor.wind_down.stage is :everyone or so_far.is_ended())
+    }
+
     added = supervisor.ledger.overrun - so_far.overrun
     so_far.spent = supervisor.ledger.spent
     so_far.overrun = supervisor.ledger.overrun
