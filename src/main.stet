@@ -9,6 +9,7 @@ import ./job { Job, Status }
 import ./ledger { Terms }
 import ./relay
 import ./statement { name_list, statement }
+import ./units { Millis }
 
 // Runs PROGRAM, and shares one budget of processor time among it and all of its descendants.
 data Options {
@@ -92,8 +93,7 @@ fn run(
   }
 
   io.print_error(statement(running.supervisor.ledger))
-  ran_out = running.supervisor.ledger.overrun > 0 or not running.enforcer.stopped.is_empty()
-  if ran_out { out_of_time } else { exit_code(status) }
+  exit_code(status, running.supervisor.ledger.overrun, stopped: running.enforcer.stopped.size)
 }
 
 fn print_names(what: Str, names: [Text]) {
@@ -107,7 +107,8 @@ fn describe(status: Status) -> Text {
   }
 }
 
-fn exit_code(status: Status) -> u8 {
+fn exit_code(status: Status, overrun: Millis, stopped: Size) -> u8 {
+  if overrun > 0 or stopped > 0 { return out_of_time }
   match status {
     :exited(code) => u8(code)
     :killed(signal) => u8(128 + signal)

@@ -22,3 +22,10 @@ test "a wrong command line is refused" with scenarios {
     expect outcome.stderr.contains(mistake.message)
   })
 }
+
+test exit_code {
+  :exited(7), 0, 0  => 7
+  :killed(15), 0, 0 => 143
+  :exited(0), 1, 0  => 124
+  :exited(0), 0, 1  => 124
+}

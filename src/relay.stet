@@ -2,6 +2,7 @@
 // the job has gone, so that the budget still holds and there's a statement.
 import unix { SignalKind }
 import ./proc { Stat }
+import ./units { ProcessId }
 
 pub const requests: List<SignalKind> = [:int, :quit, :term, :hup]
 
@@ -30,4 +31,15 @@ test "only a repeated Ctrl-C kills, and only what the first process left behind"
   expect relay.answer(:int, has_first_ended: false) == :int
   expect relay.answer(:term, has_first_ended: true) == :term
   expect relay.answer(:int, has_first_ended: true) == :kill
+}
+
+test "a request is only left out for those that the terminal has sent it to" {
+  id = ProcessId { pid: 5, start_time: 0 }
+  in_foreground = Stat { id, name: "a", parent: 1, group: 5, foreground_group: 5 }
+  in_background = Stat { ..in_foreground, foreground_group: 4 }
+  other_group = Stat { ..in_foreground, group: 6 }
+
+  expect requests.filter(kind => has_had_it(in_foreground, kind, in_foreground)) == [:int, :quit]
+  expect not requests.any(kind => has_had_it(other_group, kind, in_foreground))
+  expect not requests.any(kind => has_had_it(in_background, kind, in_background))
 }

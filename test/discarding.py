@@ -49,6 +49,12 @@ def they_are_charged_once_and_nobody_else_is():
 
 
 @case
+def nor_is_the_supervisors_own_time():
+    job = run("-b 10s --interval 10ms", "exec ./discard ignore 1 /bin/sleep 3")
+    job.expect(job.code == 0 and job.spent <= 0.02)
+
+
+@case
 def results_are_still_saved_from_the_reserve():
     job = run("-b 3s -r 2s -s save", "./discard ignore 55 ./sim 0.02; ./save 1 && echo saved")
     job.expect(job.output.endswith("saved\n") and job.reserve_users() == ["save"])

@@ -36,6 +36,14 @@ def a_script_that_keeps_starting_workers_is_ended():
 
 
 @case
+def a_chain_of_scripts_that_each_start_the_next_and_exit_is_ended():
+    with open("link.sh", "w") as script:
+        script.write("./sim 0.02; if [ $1 -lt 500 ]; then sh link.sh $(($1+1)) & else echo done; fi")
+    job = run("-b 300ms", "sh link.sh 0")
+    job.expect(job.code == 124 and job.output == "" and job.overrun < 3)
+
+
+@case
 def a_job_that_hangs_after_its_worker_is_stopped_is_ended():
     job = run("-b 300ms", "./sim 60; sleep 1000")
     job.expect(job.code == 124 and "sleep" in job.errors)
