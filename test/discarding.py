@@ -56,5 +56,5 @@ def nor_is_the_supervisors_own_time():
 
 @case
 def results_are_still_saved_from_the_reserve():
-    job = run("-b 3s -r 2s -s save", "./discard ignore 55 ./sim 0.02; ./save 1 && echo saved")
+    job = run("-b 3s -r 2s -s save", "./discard ignore 50 ./sim 0.02; ./save 1 && echo saved")
     job.expect(job.output.endswith("saved\n") and job.reserve_users() == ["save"])
