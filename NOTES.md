@@ -5,7 +5,8 @@
 - **What should happen if a parent discards its children's times, and Linux refuses the job a
   clock?** Rule 5 can then be broken, since short children are hardly charged. The job is run all the
   same, and the statement warns of it. The alternative is to kill a job for ignoring SIGCHLD, which
-  would break rule 4. README.md says how to allow the clock.
+  would break rule 4. README.md says how to allow the clock. The same goes, without a warning, for a
+  parent that discards by `SA_NOCLDWAIT` and whose children are all under 10 ms.
 - **How close is "about the size of the reserve"?** The first second of overrun is excused on top of
   it, so that stopping the workers doesn't eat into the saving. Endless saving therefore overruns by
   the reserve plus about a second on each busy processor, or two if the script is itself a saver.

@@ -76,12 +76,17 @@ catch. `allowance` makes up the rest from a clock for the whole job, by `perf_ev
 **Without that clock, such a job can go far past its budget.** Linux refuses it in most containers,
 and to ordinary users if `sysctl kernel.perf_event_paranoid` is above 2, as it may be on Debian and
 Ubuntu. The statement then says so, as in `may have used more than is shown: children of python3`.
-Set that to 2, or have the parent wait for its children.
+Set that to 2, or have the parent wait for its children. Every job asks for the clock, so a systemd
+unit with a `SystemCallFilter` has to allow that call, or set `SystemCallErrorNumber`.
 
 A parent can also discard times by `SA_NOCLDWAIT`, which /proc doesn't show. That's only noticed
 once a sample has seen one of its children with 10 ms or more, so shorter ones can go uncharged.
 
 ## What's proved
+
+A *second* here is a count of samples: as many as fit in a second, rounded up to an even number.
+
+**The books**
 
 - Spent, granted and free time always add up to the budget plus the overrun, and the accounts add up
   to what's spent. There's no overrun while common time is left.
@@ -89,29 +94,67 @@ once a sample has seen one of its children with 10 ms or more, so shorter ones c
   nobody else's overrun shrinks it.
 - A sample is charged for what the family's totals have beyond the time already counted, or for
   what its processes used themselves if that's more. So time that moves from a child to its parent's
-  totals isn't charged again. Taking consistent samples, and remembering each process's last
-  reading, are only tested.
-- The supervisor never decides to stop a process while there's common time. Nor does it stop a saver
-  while there's reserve, unless it's ending the whole job.
-- The rule for one process warns it if it's busy without time, and kills it if it's still busy after
-  its grace. It leaves alone one that's starting savers, if it has just reaped some children's time
-  and used no more than half as much itself.
-- The rule for a whole job doesn't end one that counts as saving before its overrun is more than the
-  reserve or its budget is gone, and starts to end any job once the overrun is past that and the
-  excused second. Noticing who is starting savers, and how soon other jobs are ended, are only
-  tested.
+  totals isn't charged again. Each process's reading is remembered for the next sample.
+- Once a parent has been seen to discard times, the charges keep up with the job's clock, if it has
+  one. What they took from the clock isn't charged again when it turns up in a parent's totals.
 - No grant is more than was asked for, and common time is only left free if every request was met.
   Turning time into a limit rounds it up by less than a second.
+
+That a sample's totals have each child's time exactly once is only tested.
+
+**Stopping**
+
+- The supervisor never decides to stop a process while there's common time. Nor does it stop a saver
+  while there's reserve, unless it's ending the whole job.
+- A process that's busy without time is warned, and killed if it's busy once its grace is over.
+- Whatever the samples show, every live process in them is ordered killed:
+  - a second after the whole budget has gone;
+  - after a second of samples with an overrun, if no saver has ever been seen;
+  - once the overrun is more than twice the reserve, plus two seconds of samples and one more, each
+    at the most that a sample overran.
+- A job that has seen savers also gets just that second, if it hasn't drawn on the reserve and no
+  longer counts as saving. Then all but its savers are ordered killed.
+- Every sample is judged, and each of its signals and limits is tried before the next sample is
+  taken. The supervisor goes on until a sample is empty, unless it fails.
+
+These are about samples and orders. That samples come on time, and that a signal reaches a process
+before it has handed its work to another, are only tested.
+
+**Saving**
+
+- A new saver counts for a second of samples in which the job used time, for each of its ancestors
+  that was seen, and for nobody else. Catching short savers at all is only tested.
+- A job that counts as saving isn't ended while its overrun fits in the reserve and some of its
+  budget is left, unless workers have been seen in more than a second of samples with an overrun.
+- Until then, a script that's starting savers is left alone in any sample in which it has reaped some
+  children's time, and used no more than half as much itself.
+
+**Other people's processes**
+
+- A process is only taken for a member if /proc showed it as the child of the supervisor or of a
+  member, and no older than that parent. It never is if it was found before the job started.
+- Only a sample's members are charged by name, limited or signaled. A signal is only sent on an
+  order, or to pass on a request to stop.
+- A signal names its process by start time as well as by ID. A limit can't, so it's only set just
+  after /proc has shown that the ID is still the member's.
+
+A stranger's orphan that the supervisor adopts can still pass for a member, as NOTES.md says.
 
 ## What's only tested
 
 - **Against a model of the kernel,** whose processes fork, exit and are reaped between any two reads
-  of /proc: that the charges come to exactly the time used, and that strangers are left out.
-- **By examples and generated jobs:** reading /proc's format, the size of slices, whose row time goes
-  in, the statement, and that a job which keeps starting workers ends with a bounded overrun. Also
-  that a series of savers of any length runs for as long as it fits, and ends if it's endless.
+  of /proc: that the charges come to exactly the time used, even if the first process ignores
+  SIGCHLD, and that every member is found.
+- **By examples and generated jobs:** reading /proc's format, the size of slices, whose row unseen
+  time goes in, the statement, the exit code, and the lists of who was stopped and who couldn't be
+  controlled. Also that a series of savers of any length runs for as long as it fits, and ends if
+  it's endless.
 - **On real processes, by the scripts in test/** (which need Python 3 and `cc`): the limits that the
-  kernel holds, signals, the terminal, orphans, short savers, and families of up to 2,000.
+  kernel holds, signals, the terminal, orphans, short savers, discarded times, and families of up to
+  2,000. Another user's process is played by a filter that refuses the same system calls. The cases
+  that need the job's clock are skipped where Linux refuses it.
 
-Nothing is proved about src/cpu_limit.c, which calls `prlimit`. It runs inside the supervisor, so
-the proofs assume that it behaves. The report on processes that belong to another user isn't tested.
+Nothing is proved about src/cpu_limit.c and src/job_clock.c, which call `prlimit` and
+`perf_event_open`. They run inside the supervisor, so the proofs assume that they behave. The proofs
+don't rule out a panic either: overflow, and a process's time going backward, are checked at run
+time.
