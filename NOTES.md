@@ -3,10 +3,10 @@
 ## Open questions about the spec
 
 - **What should happen if a parent discards its children's times, and Linux refuses the job a
-  clock?** Rule 5 can then be broken, since short children are hardly charged. The job is run all the
-  same, and the statement warns of it. The alternative is to kill a job for ignoring SIGCHLD, which
-  would break rule 4. README.md says how to allow the clock. The same goes, without a warning, for a
-  parent that discards by `SA_NOCLDWAIT` and whose children are all under 10 ms.
+  clock?** Rule 5 can then be broken, since short children are hardly charged. The job is run all
+  the same, and the statement warns of it. The alternative is to kill a job for ignoring SIGCHLD,
+  which would break rule 4. README.md says how to allow the clock. The same goes, without a warning,
+  for a parent that discards by `SA_NOCLDWAIT` and whose children are all under 10 ms.
 - **How close is "about the size of the reserve"?** The first second of overrun is excused on top of
   it, so that stopping the workers doesn't eat into the saving. Endless saving therefore overruns by
   the reserve plus about a second on each busy processor, or two if the script is itself a saver.
@@ -49,9 +49,9 @@
 - A second after the whole budget is gone, whatever is left is killed. While some of the reserve
   remains, an idle job may wait for as long as it likes.
 - The supervisor waits for every descendant, daemons included. Its own time isn't charged.
-- No process that's older than the job is the job's, even if it's the supervisor's child. But if such
-  a child starts a process later and orphans it, that can't be told from the job's own, and is taken
-  for one.
+- No process that's older than the job is the job's, even if it's the supervisor's child. But if
+  such a child starts a process later and orphans it, that can't be told from the job's own, and is
+  taken for one.
 - Hard limits are left alone, and a soft limit that a process sets for itself is replaced.
 - A process that belongs to another user, as under sudo, is charged. If it can't be limited or
   signaled, the statement names it.

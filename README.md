@@ -126,15 +126,15 @@ before it has handed its work to another, are only tested.
   that was seen, and for nobody else. Catching short savers at all is only tested.
 - A job that counts as saving isn't ended while its overrun fits in the reserve and some of its
   budget is left, unless workers have been seen in more than a second of samples with an overrun.
-- Until then, a script that's starting savers is left alone in any sample in which it has reaped some
-  children's time, and used no more than half as much itself.
+- Unless its job is being ended, a script that's starting savers is left alone in any sample in
+  which it has reaped some children's time, and used no more than half as much itself.
 
 **Other people's processes**
 
 - A process is only taken for a member if /proc showed it as the child of the supervisor or of a
   member, and no older than that parent. It never is if it was found before the job started.
-- Only a sample's members are charged by name, limited or signaled. A signal is only sent on an
-  order, or to pass on a request to stop.
+- Charges only name a sample's members, and only they are limited or signaled. A signal is only sent
+  on an order, or to pass on a request to stop.
 - A signal names its process by start time as well as by ID. A limit can't, so it's only set just
   after /proc has shown that the ID is still the member's.
 
@@ -145,8 +145,8 @@ A stranger's orphan that the supervisor adopts can still pass for a member, as N
 - **Against a model of the kernel,** whose processes fork, exit and are reaped between any two reads
   of /proc: that the charges come to exactly the time used, even if the first process ignores
   SIGCHLD, and that every member is found.
-- **By examples and generated jobs:** reading /proc's format, the size of slices, whose row unseen
-  time goes in, the statement, the exit code, and the lists of who was stopped and who couldn't be
+- **By examples and generated jobs:** reading /proc's format, the size of slices, whose row time
+  goes in, the statement, the exit code, and the lists of who was stopped and who couldn't be
   controlled. Also that a series of savers of any length runs for as long as it fits, and ends if
   it's endless.
 - **On real processes, by the scripts in test/** (which need Python 3 and `cc`): the limits that the

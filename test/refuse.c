@@ -1,7 +1,7 @@
 // refuse clock PROGRAM...: runs PROGRAM where Linux refuses perf_event_open, as Debian's and
 // Ubuntu's kernels may for a user who isn't root.
-// refuse control PROGRAM...: runs PROGRAM where it can't limit or signal another process, as if that
-// were another user's.
+// refuse control PROGRAM...: runs PROGRAM where it can't limit or signal another process, as if
+// that were another user's.
 #include <errno.h>
 #include <linux/filter.h>
 #include <linux/seccomp.h>
