@@ -77,6 +77,14 @@ test "a script that keeps starting workers is killed after a second of overrun" 
   expect supervisor.ledger.overrun == 1060
 }
 
+test "it gets no longer because a saver has drawn on the reserve" {
+  var supervisor = supervisor_with(budget: 61_000, reserve: 60_000)
+  _ = supervisor.see([member(11, "save", 1010)])
+  _ = supervisor.see([])
+  expect supervisor.ledger.reserve_spent == 10
+  expect children_until_killed(edit supervisor, "sh", "sim", count: 1000) == 11
+}
+
 test "a script may run a long series of savers" {
   var supervisor = supervisor_with(budget: 61_000, reserve: 60_000)
   expect children_until_killed(edit supervisor, "sh", "save", count: 900) is none

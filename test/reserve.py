@@ -47,3 +47,10 @@ def a_savers_helper_only_gets_the_reserve_if_it_is_named():
 def a_script_can_run_many_savers_in_turn():
     job = run("-b 4s -r 3.7s -s save", "./sim 60; for i in $(seq 15); do ./save 0.15; done; echo saved")
     job.expect(job.output == "saved\n")
+
+
+@case
+def workers_gain_nothing_from_a_saver_that_drew_on_the_reserve():
+    for rest in ["while :; do ./sim 60; done", "while :; do ./sim 60; ./save 0.3; done"]:
+        job = run("-b 11s -r 10s -s save", f"./sim 60; ./save 0.3; {rest}")
+        job.expect(job.code == 124 and job.reserve_users() == ["save"] and job.used_by("sim") < 3)
