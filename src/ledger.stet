@@ -97,6 +97,7 @@ pub fn Ledger.settle(edit self, charges: [Charge]) {
 
   // Spent time never comes back.
   claim @common_left() <= (old self).common_left() and @overrun >= old @overrun
+  claim @overrun - old @overrun <= @spent - old @spent
 
   // Only a saver's charge touches the reserve.
   claim @reserve_spent >= old @reserve_spent

@@ -45,8 +45,12 @@ pub fn Saving.advance(edit self, sample: Sample, new_savers: [Stat], is_idle: Bo
 
   // So nobody earns anything without a new saver, and its own parent always does.
   claim if new_savers.is_empty() {
-    every id: ProcessId { @credit(id) <= (old self).credit(id) }
+    every id: ProcessId {
+      @credit(id) <= max((old self).credit(id) - if is_idle { 0 } else { 1 }, 0)
+    }
   }
+
+  claim every id: ProcessId { @credit(id) <= max(patience, (old self).credit(id)) }
 
   claim every saver in new_savers {
     every stat in family {

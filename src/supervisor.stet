@@ -87,10 +87,19 @@ pub fn Supervisor.step(edit self, sample: Sample, elapsed: Millis) -> List<Order
       }
   }
 
-  // A sample without any saver earns nothing, and leaves the reserve alone.
+  claim every id: ProcessId {
+    @saving.credit(id) <= max(@sampling.patience(), (old @saving).credit(id))
+  }
+
+  // A sample without any saver earns nothing, and leaves the reserve alone. If it overruns, it
+  // uses up some of what was earned.
   claim if not has_saver(sample, @ledger.terms) {
     @ledger.reserve_spent == old @ledger.reserve_spent
       and every id: ProcessId { @saving.credit(id) <= (old @saving).credit(id) }
+  }
+
+  claim if not has_saver(sample, @ledger.terms) and @ledger.overrun > old @ledger.overrun {
+    every id: ProcessId { @saving.credit(id) <= max((old @saving).credit(id) - 1, 0) }
   }
 
   // A job that's saving isn't ended while its overrun fits in the reserve, unless workers have been
@@ -99,9 +108,7 @@ pub fn Supervisor.step(edit self, sample: Sample, elapsed: Millis) -> List<Order
     @wind_down.stage == old @wind_down.stage
   }
 
-  claim if not @is_saving(sample)
-      and @ledger.reserve_spent == 0
-      and @ledger.overrun > old @ledger.overrun {
+  claim if not @is_saving(sample) and @ledger.overrun > old @ledger.overrun {
     old @wind_down.overrun_samples < @sampling.patience() or @wind_down.stage is not :everyone
   }
 

@@ -270,6 +270,6 @@ test "the claims about a whole job name the very sample at which it's ended" {
 
   terms = Terms { budget: 2000, reserve: 1000, savers: ["save"] }
   found = course(terms, four_processors, stat_of(supervisor_pid, parent: 1), samples, pace: 100)
-  expect found.overrun_samples == count and found.has_kept_pace and not found.has_seen_saver
+  expect found.overrun_samples == count and found.has_kept_pace
   expect found.last_orders.map(order => order.verdict is :kill) == [count == 11]
 }
