@@ -42,10 +42,10 @@
   at once. If it's starting savers, half of its finished children's time is taken off that count,
   but can't be saved up for computing later.
 - The first second of samples with an overrun is excused. If the overrun goes on, all but the savers
-  are killed. While the job counts as saving, or once a saver has drawn on the reserve, that waits
-  until the further overrun is more than the reserve. If it goes on for another second and another
-  reserve's worth, the savers are killed. If the job still counted as saving, the overrun was the
-  savers' own, so they get the second but not another reserve's worth.
+  are killed. While the job counts as saving, that waits until the further overrun is more than the
+  reserve. If it goes on for another second and another reserve's worth, the savers are killed. If
+  the job still counted as saving, the overrun was the savers' own, so they get the second but not
+  another reserve's worth.
 - A second after the whole budget is gone, whatever is left is killed. While some of the reserve
   remains, an idle job may wait for as long as it likes.
 - The supervisor waits for every descendant, daemons included. Its own time isn't charged.

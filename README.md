@@ -55,8 +55,8 @@ do, and needn't be named. Samples can't show who owned such short processes, so 
 as overrun, and the reserve stays free. But a job that's saving may overrun by as much as the
 reserve, beyond the first second that any job gets. Then it's stopped.
 
-**A job counts as saving while samples keep catching new savers:** at least one in each second in
-which it uses any time. The limit is that it has to do little else:
+**A job counts as saving while samples keep catching savers** that are new or draw on the reserve:
+at least one in each second in which it uses any time. The limit is that it has to do little else:
 
 - **Savers should be running for at least half of the time,** or each last for an interval. Savers
   of a few milliseconds are then all but sure to be caught. They can be missed if the script sleeps
@@ -109,11 +109,11 @@ That a sample's totals have each child's time exactly once is only tested.
 - A process that's busy without time is warned, and killed if it's busy once its grace is over.
 - Whatever the samples show, every live process in them is ordered killed:
   - a second after the whole budget has gone;
-  - after a second of samples with an overrun, if no saver has ever been seen;
+  - after a second of samples with an overrun, counted from the last one that had a saver;
   - once the overrun is more than twice the reserve, plus two seconds of samples and one more, each
     at the most that a sample overran.
-- A job that has seen savers also gets just that second, if it hasn't drawn on the reserve and no
-  longer counts as saving. Then all but its savers are ordered killed.
+- A job that has savers but doesn't count as saving also gets just one second of samples with an
+  overrun. Then all but its savers are ordered killed.
 - Every sample is judged, and each of its signals and limits is tried before the next sample is
   taken. The supervisor goes on until a sample is empty, unless it fails.
 
@@ -123,7 +123,8 @@ before it has handed its work to another, are only tested.
 **Saving**
 
 - A new saver counts for a second of samples in which the job used time, for each of its ancestors
-  that was seen, and for nobody else. Catching short savers at all is only tested.
+  that was seen, and for nobody else. A draw on the reserve counts as long, for the job alone.
+  Catching short savers at all is only tested.
 - A job that counts as saving isn't ended while its overrun fits in the reserve and some of its
   budget is left, unless workers have been seen in more than a second of samples with an overrun.
 - Unless its job is being ended, a script that's starting savers is left alone in any sample in

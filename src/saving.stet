@@ -1,12 +1,13 @@
 // When a job counts as saving. A short saver's time only shows in its parent's totals, where it
-// can't be told from a worker's. So this goes by whether samples keep catching new savers.
+// can't be told from a worker's. So this goes by whether samples keep catching savers that
+// are new, or that draw on the reserve.
 import ./census { Sample }
 import ./proc { Stat }
 import ./units { ProcessId }
 
 pub type Saving {
   // Those that have lately had a new saver below them, and for how many more samples that counts.
-  // The supervisor stands for the whole job.
+  // The supervisor stands for the whole job, for which a draw on the reserve counts too.
   samples_left: Map<ProcessId, Int> = Map(),
 }
   claim every _, left in @samples_left { left > 0 }
@@ -23,15 +24,23 @@ pub fn Saving.is_starting_savers(self, id: ProcessId) -> Bool {
 pub spec fn Saving.credit(self, id: ProcessId) -> Int { @samples_left.get(id) else 0 }
 
 // A new saver counts for `patience` samples. Those in which the job used no time are left out, so
-// that it may wait between savers.
-pub fn Saving.advance(edit self, sample: Sample, new_savers: [Stat], is_idle: Bool, patience: Int) {
+// that it may wait between savers. A saver that `has_drawn` on the reserve only counts for the job,
+// since the script above it may be starting workers meanwhile.
+pub fn Saving.advance(
+  edit self,
+  sample: Sample,
+  new_savers: [Stat],
+  has_drawn: Bool,
+  is_idle: Bool,
+  patience: Int,
+) {
   spec family = [sample.supervisor] + sample.members
   spec above_savers = ancestors(new_savers, parents_in(sample))
 
   // Everyone above a new saver starts afresh, and the others lose a sample if any time was used.
   claim every stat in family {
     @credit(stat.id)
-      == if above_savers.has(stat.id.pid) {
+      == if above_savers.has(stat.id.pid) or (has_drawn and stat.id == sample.supervisor.id) {
         max(patience, 0)
       } else {
         max((old self).credit(stat.id) - if is_idle { 0 } else { 1 }, 0)
@@ -43,8 +52,8 @@ pub fn Saving.advance(edit self, sample: Sample, new_savers: [Stat], is_idle: Bo
     @credit(id) == 0 or any stat in family { stat.id == id }
   }
 
-  // So nobody earns anything without a new saver, and its own parent always does.
-  claim if new_savers.is_empty() {
+  // So nobody earns anything without a saver, and a new one's own parent always does.
+  claim if new_savers.is_empty() and not has_drawn {
     every id: ProcessId {
       @credit(id) <= max((old self).credit(id) - if is_idle { 0 } else { 1 }, 0)
     }
@@ -62,7 +71,8 @@ pub fn Saving.advance(edit self, sample: Sample, new_savers: [Stat], is_idle: Bo
   var samples_left = Map<ProcessId, Int>()
   for stat in [sample.supervisor] + sample.members {
     remaining = (@samples_left.get(stat.id) else 0) - if is_idle { 0 } else { 1 }
-    left = if starters.has(stat.id.pid) { patience } else { remaining }
+    is_renewed = starters.has(stat.id.pid) or (has_drawn and stat.id == sample.supervisor.id)
+    left = if is_renewed { patience } else { remaining }
     if left > 0 { samples_left[stat.id] = left }
   }
 

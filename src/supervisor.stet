@@ -70,21 +70,25 @@ pub fn Supervisor.step(edit self, sample: Sample, elapsed: Millis) -> List<Order
   claim last Tally.charges returned charges
     and @ledger.spent == old @ledger.spent + charges.sum(charge => charge.amount)
 
-  // A saver that's new or was glimpsed counts for a second of work, for all those above it.
+  // A saver that's new or was glimpsed counts for a second of work, for all those above it. One
+  // that draws on the reserve counts for the job.
   spec caught = (
     sample.glimpsed + sample.members.filter(stat => (old @tally).activity(stat).is_new)
   ).filter(stat => (old self).is_saver(stat))
   spec above_savers = saving.ancestors(caught, saving.parents_in(sample))
   claim every stat in [sample.supervisor] + sample.members {
     @saving.credit(stat.id)
-      == if above_savers.has(stat.id.pid) {
-        @sampling.patience()
-      } else {
-        max(
-          (old @saving).credit(stat.id) - if @ledger.spent == old @ledger.spent { 0 } else { 1 },
-          0,
-        )
-      }
+      == if above_savers.has(stat.id.pid)
+          or (@ledger.reserve_spent > old @ledger.reserve_spent
+            and stat.id == sample.supervisor.id) {
+              @sampling.patience()
+            } else {
+              max(
+                (old @saving).credit(stat.id)
+                  - if @ledger.spent == old @ledger.spent { 0 } else { 1 },
+                0,
+              )
+            }
   }
 
   claim every id: ProcessId {
@@ -147,10 +151,12 @@ pub fn Supervisor.step(edit self, sample: Sample, elapsed: Millis) -> List<Order
   prove has_saver(sample, @ledger.terms) or new_savers.is_empty()
   spent_before = @ledger.spent
   overrun_before = @ledger.overrun
+  reserve_spent_before = @ledger.reserve_spent
   @ledger.settle(@tally.charges(sample))
 
   patience = @sampling.patience()
-  @saving.advance(sample, new_savers, is_idle: @ledger.spent == spent_before, patience)
+  has_drawn = @ledger.reserve_spent > reserve_spent_before
+  @saving.advance(sample, new_savers, has_drawn, is_idle: @ledger.spent == spent_before, patience)
   @wind_down.advance(@standing(sample.supervisor.id, busy, overrun_before), patience)
 
   requests = List.filled_by(live.size, i => Request {
@@ -236,9 +242,8 @@ fn Supervisor.standing(self, job: ProcessId, busy: [Stat], overrun_before: Milli
   Standing {
     new_overrun: @ledger.overrun - overrun_before,
     reserve: @ledger.terms.reserve,
-    has_used_reserve: @ledger.reserve_spent > 0,
     is_empty: @ledger.left() == 0,
-    is_starting_savers: @saving.is_starting_savers(job),
+    has_active_savers: @saving.is_starting_savers(job),
 
     // A worker may start a saver too, and then it only shows by having to be stopped.
     has_busy_worker: @has_stopped_starter

@@ -85,6 +85,15 @@ test "it gets no longer because a saver has drawn on the reserve" {
   expect children_until_killed(edit supervisor, "sh", "sim", count: 1000) == 11
 }
 
+test "a long saver's short helpers may overrun for as long as it draws on the reserve" {
+  var supervisor = supervisor_with(budget: 31_000, reserve: 30_000)
+  for i in 0..100 {
+    saver = Stat { ..member(11, "save", 1000 + i / 5 * 10), parent: 10, reaped: i * 90 }
+    helper = Stat { ..member(20 + i, "cp", 0), parent: 11 }
+    expect supervisor.verdicts([member(10, "sh", 0), saver, helper]) == [:leave, :leave, :leave]
+  }
+}
+
 test "a script may run a long series of savers" {
   var supervisor = supervisor_with(budget: 61_000, reserve: 60_000)
   expect children_until_killed(edit supervisor, "sh", "save", count: 900) is none

@@ -17,10 +17,9 @@ pub type WindDown {
 pub data Standing {
   new_overrun: Millis,
   reserve: Millis,
-  has_used_reserve: Bool,
   is_empty: Bool,
-  is_starting_savers: Bool,
-  has_busy_worker: Bool,  // a process was seen to compute, and not to save or start savers
+  has_active_savers: Bool,  // one has lately started, or drawn on the reserve
+  has_busy_worker: Bool,    // a process was seen to compute, and not to save or start savers
 }
 
 pub fn WindDown.new() -> WindDown { WindDown {} }
@@ -53,14 +52,12 @@ pub fn WindDown.advance(edit self, standing: Standing, patience: Int) {
 
   // Then a job without any budget is ended, and so is one that overruns and isn't saving.
   claim if standing.is_empty and @empty_samples > patience { @stage is :nobody }
-  claim if is_past_patience
-      and not standing.has_used_reserve
-      and (not standing.is_starting_savers or @worker_samples > patience) {
+  claim if is_past_patience and (not standing.has_active_savers or @worker_samples > patience) {
     @stage is not :everyone
   }
 
-  // A job that only starts savers isn't ended while their overrun fits in the reserve.
-  claim if standing.is_starting_savers and @worker_samples <= patience and not standing.is_empty {
+  // A job that only saves isn't ended while their overrun fits in the reserve.
+  claim if standing.has_active_savers and @worker_samples <= patience and not standing.is_empty {
     @stage == old @stage or old @excess + standing.new_overrun > standing.reserve
   }
 
@@ -84,9 +81,8 @@ pub fn WindDown.advance(edit self, standing: Standing, patience: Int) {
 
   // What savers use between samples is overrun, and for short ones that's all of it. So saving gets
   // more room. But a saver whose helpers keep overrunning has to be stopped in the end too.
-  is_only_saving = standing.is_starting_savers and @worker_samples <= patience
-  is_saving = is_only_saving or standing.has_used_reserve or @stage is :only_savers
-  tolerated = if is_saving { standing.reserve } else { 0 }
+  is_only_saving = standing.has_active_savers and @worker_samples <= patience
+  tolerated = if is_only_saving or @stage is :only_savers { standing.reserve } else { 0 }
   if @excess <= tolerated { return }
 
   @stage = if @stage is :everyone { :only_savers } else { :nobody }
