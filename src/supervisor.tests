@@ -99,6 +99,21 @@ test "a script may run a long series of savers" {
   expect children_until_killed(edit supervisor, "sh", "save", count: 900) is none
 }
 
+test "each of them may take more than a second" {
+  var supervisor = supervisor_with(budget: 61_000, reserve: 60_000)
+  var script = Stat { ..member(10, "sh", 0), reaped: 1000 }
+  for i in 0..20 {
+    for sample in 0..15 {
+      saver = Stat { ..member(20 + i, "save", sample * 100), parent: 10 }
+      expect supervisor.verdicts([script, saver]) == [:leave, :leave]
+    }
+
+    script.reaped += 1500
+    script.own += 10
+    expect supervisor.verdicts([script]) == [:leave]
+  }
+}
+
 test "savers that are too short to draw on the reserve may run in turn too" {
   var supervisor = supervisor_with(budget: 31_000, reserve: 30_000)
   for i in 0..50 {

@@ -54,3 +54,20 @@ def workers_gain_nothing_from_a_saver_that_drew_on_the_reserve():
     for rest in ["while :; do ./sim 60; done", "while :; do ./sim 60; ./save 0.3; done"]:
         job = run("-b 11s -r 10s -s save", f"./sim 60; ./save 0.3; {rest}")
         job.expect(job.code == 124 and job.reserve_users() == ["save"] and job.used_by("sim") < 3)
+
+
+@case
+def a_script_can_run_long_savers_in_turn():
+    # The script takes about 20 ms after each saver, and is seen to before it starts the next.
+    with open("driver.py", "w") as driver:
+        driver.write(
+            "import os, time\n"
+            "os.system('./sim 60')\n"
+            "for _ in range(4):\n"
+            "    os.system('./save 1.3')\n"
+            "    end = time.process_time() + 0.018\n"
+            "    while time.process_time() < end: pass\n"
+            "    time.sleep(0.25)\n"
+            "print('saved')\n")
+    job = run("-b 31s -r 30s -s save", "python3 driver.py")
+    job.expect(job.output == "saved\n" and "lack of time: sim\n" in job.errors)
