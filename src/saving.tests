@@ -131,3 +131,30 @@ test "a saver that only waits earns a script's workers nothing" (setup: Setup, s
     sample += 1
   }
 }
+
+type Samples = Int where 1 <= it <= 60
+type Ticks = Int where 0 <= it <= 2
+
+// A saver that runs for some samples. Then the script uses a little time, and waits.
+data Turn { saving: Samples, script: Ticks, waiting: Samples }
+
+test "a script that does little between its savers is spared, however long they and it take" (
+  interval: Interval,
+  turns: List<Turn>,
+) {
+  terms = Terms { budget: 1_000_000_000, reserve: 999_999_000, savers: ["save"] }
+  sampling = Sampling { interval, processors: 4 }
+  var supervisor = Supervisor(terms, sampling, stat_of(supervisor_pid, parent: 1))
+  var script = Stat { ..stat_of(10, parent: supervisor_pid), reaped: 1000 }
+  for at, turn in turns {
+    var saver = Stat { ..stat_of(20, parent: 10, start_time: at), name: "save" }
+    for _ in 0..turn.saving {
+      expect spares(edit supervisor, [script, saver], interval)
+      saver.own += interval
+    }
+
+    script.reaped += saver.own
+    script.own += min(turn.script * tick, saver.own / 2)
+    for _ in 0..turn.waiting { expect spares(edit supervisor, [script], interval) }
+  }
+}
