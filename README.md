@@ -56,14 +56,16 @@ as overrun, and the reserve stays free. But a job that's saving may overrun by a
 reserve, beyond the first second that any job gets. Then it's stopped.
 
 **A job counts as saving while samples keep catching savers** that are new or draw on the reserve:
-at least one in each second in which it uses any time. The limit is that it has to do little else:
+at least one in each second in which anything but a saver uses time. The limit is that it has to do
+little else:
 
 - **Savers should be running for at least half of the time,** or each last for an interval. Savers
   of a few milliseconds are then all but sure to be caught. They can be missed if the script sleeps
   between them, or if they take under a millisecond on a crowded machine. A long `--interval` gives
   fewer chances.
 - **The script may use half as much time as its children do,** from when the first saver is caught.
-  Once it's 30 ms past that, it's stopped like any other busy process.
+  Once it's 30 ms past that, it's stopped like any other busy process. Its share can't be saved up,
+  so it has to take less than 30 ms between one saver and the next.
 - **Other processes may be seen computing in no more than a second's worth of samples,** in all,
   after the common time has gone. Name any helper that takes 10 ms or more. A shorter one, such as
   `mv`, can't be told from the savers around it, and shares their overrun.
@@ -122,9 +124,9 @@ before it has handed its work to another, are only tested.
 
 **Saving**
 
-- A new saver counts for a second of samples in which the job used time, for each of its ancestors
-  that was seen, and for nobody else. A draw on the reserve counts as long, for the job alone.
-  Catching short savers at all is only tested.
+- A new saver counts for a second of samples in which anything but a saver used time, for each of
+  its ancestors that was seen, and for nobody else. A draw on the reserve counts as long, for the
+  job alone. Catching short savers at all is only tested.
 - A job that counts as saving isn't ended while its overrun fits in the reserve and some of its
   budget is left, unless workers have been seen in more than a second of samples with an overrun.
 - Unless its job is being ended, a script that's starting savers is left alone in any sample in

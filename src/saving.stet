@@ -23,27 +23,28 @@ pub fn Saving.is_starting_savers(self, id: ProcessId) -> Bool {
 // For how many more samples of work a process counts as starting savers.
 pub spec fn Saving.credit(self, id: ProcessId) -> Int { @samples_left.get(id) else 0 }
 
-// A new saver counts for `patience` samples. Those in which the job used no time are left out, so
-// that it may wait between savers. A saver that `has_drawn` on the reserve only counts for the job,
-// since the script above it may be starting workers meanwhile.
+// A new saver counts for `patience` samples in which the job `has_worked`, which means that it used
+// time outside its savers. So a script may wait for a saver, or between two. A saver that
+// `has_drawn` on the reserve only counts for the job, since the script above it may be starting
+// workers meanwhile.
 pub fn Saving.advance(
   edit self,
   sample: Sample,
   new_savers: [Stat],
   has_drawn: Bool,
-  is_idle: Bool,
+  has_worked: Bool,
   patience: Int,
 ) {
   spec family = [sample.supervisor] + sample.members
   spec above_savers = ancestors(new_savers, parents_in(sample))
 
-  // Everyone above a new saver starts afresh, and the others lose a sample if any time was used.
+  // Everyone above a new saver starts afresh, and the others lose a sample if any work was done.
   claim every stat in family {
     @credit(stat.id)
       == if above_savers.has(stat.id.pid) or (has_drawn and stat.id == sample.supervisor.id) {
         max(patience, 0)
       } else {
-        max((old self).credit(stat.id) - if is_idle { 0 } else { 1 }, 0)
+        max((old self).credit(stat.id) - if has_worked { 1 } else { 0 }, 0)
       }
   }
 
@@ -55,7 +56,7 @@ pub fn Saving.advance(
   // So nobody earns anything without a saver, and a new one's own parent always does.
   claim if new_savers.is_empty() and not has_drawn {
     every id: ProcessId {
-      @credit(id) <= max((old self).credit(id) - if is_idle { 0 } else { 1 }, 0)
+      @credit(id) <= max((old self).credit(id) - if has_worked { 1 } else { 0 }, 0)
     }
   }
 
@@ -70,7 +71,7 @@ pub fn Saving.advance(
   starters = ancestors(new_savers, parents_in(sample))
   var samples_left = Map<ProcessId, Int>()
   for stat in [sample.supervisor] + sample.members {
-    remaining = (@samples_left.get(stat.id) else 0) - if is_idle { 0 } else { 1 }
+    remaining = (@samples_left.get(stat.id) else 0) - if has_worked { 1 } else { 0 }
     is_renewed = starters.has(stat.id.pid) or (has_drawn and stat.id == sample.supervisor.id)
     left = if is_renewed { patience } else { remaining }
     if left > 0 { samples_left[stat.id] = left }

@@ -67,8 +67,8 @@ pub fn Supervisor.step(edit self, sample: Sample, elapsed: Millis) -> List<Order
   claim @ledger.terms == old @ledger.terms and @sampling == old @sampling
   claim Tally.charges.calls.size == 1
   claim before Tally.charges(_, charged) { identical(charged, sample) }
-  claim last Tally.charges returned charges
-    and @ledger.spent == old @ledger.spent + charges.sum(charge => charge.amount)
+  claim last Tally.charges returned found
+    and @ledger.spent == old @ledger.spent + found.sum(charge => charge.amount)
 
   // A saver that's new or was glimpsed counts for a second of work, for all those above it. One
   // that draws on the reserve counts for the job.
@@ -83,11 +83,7 @@ pub fn Supervisor.step(edit self, sample: Sample, elapsed: Millis) -> List<Order
             and stat.id == sample.supervisor.id) {
               @sampling.patience()
             } else {
-              max(
-                (old @saving).credit(stat.id)
-                  - if @ledger.spent == old @ledger.spent { 0 } else { 1 },
-                0,
-              )
+              max((old @saving).credit(stat.id) - if @was_work_charged() { 1 } else { 0 }, 0)
             }
   }
 
@@ -149,14 +145,23 @@ pub fn Supervisor.step(edit self, sample: Sample, elapsed: Millis) -> List<Order
   newcomers = sample.glimpsed + sample.members.filter(stat => @tally.activity(stat).is_new)
   new_savers = newcomers.filter(stat => @is_saver(stat))
   prove has_saver(sample, @ledger.terms) or new_savers.is_empty()
-  spent_before = @ledger.spent
   overrun_before = @ledger.overrun
   reserve_spent_before = @ledger.reserve_spent
-  @ledger.settle(@tally.charges(sample))
+  charges = @tally.charges(sample)
+  @ledger.settle(charges)
 
   patience = @sampling.patience()
   has_drawn = @ledger.reserve_spent > reserve_spent_before
-  @saving.advance(sample, new_savers, has_drawn, is_idle: @ledger.spent == spent_before, patience)
+  has_worked = charges.any(charge => charge.amount > 0 and not @ledger.terms.is_saver(charge.payer))
+  prove has_worked or has_saver(sample, @ledger.terms) or @ledger.overrun == overrun_before by {
+    prove has_saver(sample, @ledger.terms)
+      or every charge in charges { not @ledger.terms.is_saver(charge.payer) }
+    prove if every charge in charges { charge.amount == 0 } {
+      charges.sum(charge => charge.amount) == 0
+    }
+  }
+
+  @saving.advance(sample, new_savers, has_drawn, has_worked, patience)
   @wind_down.advance(@standing(sample.supervisor.id, busy, overrun_before), patience)
 
   requests = List.filled_by(live.size, i => Request {
@@ -253,6 +258,13 @@ fn Supervisor.standing(self, job: ProcessId, busy: [Stat], overrun_before: Milli
 
 spec fn has_saver(sample: Sample, terms: Terms) -> Bool {
   any stat in sample.glimpsed + sample.members { terms.savers.has(stat.name) }
+}
+
+// Whether the latest sample charged for any time that wasn't a saver's.
+spec fn Supervisor.was_work_charged(self) -> Bool {
+  last Tally.charges returned charges and any charge in charges {
+    charge.amount > 0 and not @ledger.terms.is_saver(charge.payer)
+  }
 }
 
 spec fn Supervisor.is_saving(self, sample: Sample) -> Bool {
