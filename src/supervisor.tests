@@ -176,6 +176,14 @@ test "saving outlasts a worker that's slow to stop" {
   }
 }
 
+test "a script isn't ended because its one worker takes a second to die" {
+  var supervisor = supervisor_with(budget: 31_000, reserve: 30_000)
+  for i in 0..16 {
+    worker = Stat { ..member(11, "sim", 1100 + i * 100), parent: 10 }
+    expect supervisor.verdicts([member(10, "sh", 0), worker])[0] is :leave
+  }
+}
+
 test "a script may wait between two series of savers" {
   var supervisor = supervisor_with(budget: 31_000, reserve: 30_000)
   for i in 0..50 { _ = supervisor.see(script_with("save", i)) }

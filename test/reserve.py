@@ -71,3 +71,12 @@ def a_script_can_run_long_savers_in_turn():
             "print('saved')\n")
     job = run("-b 31s -r 30s -s save", "python3 driver.py")
     job.expect(job.output == "saved\n" and "lack of time: sim\n" in job.errors)
+
+
+@case
+def results_are_saved_after_a_worker_that_takes_a_while_to_die():
+    # Linux charges it for freeing its memory, once it has been killed.
+    worker = "python3 -c 'memory = b\"x\" * 500_000_000\nwhile True: pass'"
+    script = f"(trap '' XCPU; exec {worker}); sleep 1.2; ./save 0.1 && echo saved"
+    job = run("-b 32.7s -r 30s -s save --interval 500ms", script)
+    job.expect(job.output == "saved\n" and "lack of time: python3\n" in job.errors)
