@@ -158,3 +158,37 @@ test "a script that does little between its savers is spared, however long they 
     for _ in 0..turn.waiting { expect spares(edit supervisor, [script], interval) }
   }
 }
+
+// Each worker ignores its warning, and uses time for some more samples once it has been killed.
+test "a script that only waits for its workers gets to save, however long they take to die" (
+  interval: Interval,
+  first: Samples,
+  second: Samples,
+) {
+  terms = Terms { budget: 1_000_000_000, reserve: 999_998_999, savers: ["save"] }
+  sampling = Sampling { interval, processors: 4 }
+  var supervisor = Supervisor(terms, sampling, stat_of(supervisor_pid, parent: 1))
+  var script = stat_of(10, parent: supervisor_pid), killed = Set<Int>()
+  var workers: List<Stat> = [stat_of(20, parent: 10), stat_of(21, parent: 10)]
+  var samples_left = Map.of_pairs([(20, Int(first)), (21, Int(second))])
+  while not workers.is_empty() {
+    for edit worker in workers {
+      worker.own += interval
+      if killed.has(worker.id.pid) { samples_left[worker.id.pid] -= 1 }
+      if samples_left[worker.id.pid] == 0 { script.reaped += worker.own }
+    }
+
+    workers.retain(worker => samples_left[worker.id.pid] > 0)
+    sample = Sample { supervisor: stat_of(supervisor_pid, parent: 1), members: [script] + workers }
+    orders = supervisor.step(sample, interval)
+    expect orders[0].verdict is :leave
+    killed.extend(orders.filter(order => order.verdict is :kill).map(order => order.id.pid))
+  }
+
+  script.reaped += 10
+  expect spares(
+    edit supervisor,
+    [script, Stat { ..stat_of(30, parent: 10), name: "save" }],
+    interval,
+  )
+}
