@@ -46,6 +46,9 @@
   reserve. If it goes on for another second and another reserve's worth, the savers are killed. If
   the job still counted as saving, the overrun was the savers' own, so they get the second but not
   another reserve's worth.
+- A sample that follows a kill isn't part of that first second, if only those that were killed were
+  seen computing, since a large process can take seconds to die. Its overrun counts as further
+  overrun, and is only let off while that fits in the reserve.
 - A second after the whole budget is gone, whatever is left is killed. While some of the reserve
   remains, an idle job may wait for as long as it likes.
 - The supervisor waits for every descendant, daemons included. Its own time isn't charged.

@@ -111,11 +111,12 @@ That a sample's totals have each child's time exactly once is only tested.
 - A process that's busy without time is warned, and killed if it's busy once its grace is over.
 - Whatever the samples show, every live process in them is ordered killed:
   - a second after the whole budget has gone;
-  - after a second of samples with an overrun, counted from the last one that had a saver;
+  - after a second of samples with an overrun, counted from the last one that had a saver. A
+    sample that follows a kill may be left out, since a process takes time to die;
   - once the overrun is more than twice the reserve, plus two seconds of samples and one more, each
     at the most that a sample overran.
-- A job that has savers but doesn't count as saving also gets just one second of samples with an
-  overrun. Then all but its savers are ordered killed.
+- A job that has savers but doesn't count as saving also gets just one second of such samples.
+  Then all but its savers are ordered killed.
 - Every sample is judged, and each of its signals and limits is tried before the next sample is
   taken. The supervisor goes on until a sample is empty, unless it fails.
 

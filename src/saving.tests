@@ -72,14 +72,29 @@ fn spares(edit supervisor: Supervisor, members: List<Stat>, interval: Interval) 
   supervisor.step(sample, interval)[0].verdict is :leave
 }
 
-// Returns the books as they stand when the script is first signaled.
+// Returns the books as they stand when the script is first signaled. If its child is killed, it
+// reaps that one and starts its series again.
 fn run_until_stopped(setup: Setup, script: Script) -> Supervisor {
   var supervisor = setup.supervisor(), sample = 1
-  while spares(edit supervisor, script.members(setup.interval, sample), setup.interval) {
-    sample += 1
-  }
+  var kills = 0, earlier_own: Millis = 0, earlier_reaped: Millis = 0
+  loop {
+    var members = script.members(setup.interval, sample)
+    members[0].own += earlier_own
+    members[0].reaped += earlier_reaped
+    for edit child in members[1..] { child.id.pid += kills }
 
-  supervisor
+    own_stat = stat_of(supervisor_pid, parent: 1)
+    orders = supervisor.step(Sample { supervisor: own_stat, members }, setup.interval)
+    if orders[0].verdict is not :leave { return supervisor }
+
+    sample += 1
+    if orders.get(1)?.verdict == :kill {
+      kills += 1
+      earlier_own = members[0].own
+      earlier_reaped = members[0].reaped + members[1].own
+      sample = 1
+    }
+  }
 }
 
 test "saving that fits isn't cut short, however it's split" (setup: Setup, saves: Saves) {

@@ -28,6 +28,7 @@ pub type Supervisor {
   watches: Watches = Map(),
   saving: Saving = Saving(),
   has_stopped_starter: Bool = false,  // the last sample signaled a process that starts savers
+  killed: Set<ProcessId> = Set(),     // by the last sample's orders
   wind_down: WindDown = WindDown(),
 }
   // Nobody is killed wholesale while there's common time left.
@@ -102,19 +103,26 @@ pub fn Supervisor.step(edit self, sample: Sample, elapsed: Millis) -> List<Order
     every id: ProcessId { @saving.credit(id) <= max((old @saving).credit(id) - 1, 0) }
   }
 
+  // A sample with an overrun counts against the job, unless it's only waiting for the killed to
+  // die.
+  spec busy_members = alive.filter(stat => (old @tally).activity(stat).used > 0)
+  claim every id: ProcessId {
+    @killed.has(id) == any order in result { order.id == id and order.verdict is :kill }
+  }
+
   // A job that's saving isn't ended while its overrun fits in the reserve, unless workers have been
   // seen in more than a second's worth of samples. One that isn't saving gets just that second.
   claim if @is_saving(sample) and @ledger.overrun <= @ledger.terms.reserve and @ledger.left() > 0 {
     @wind_down.stage == old @wind_down.stage
   }
 
-  claim if not @is_saving(sample) and @ledger.overrun > old @ledger.overrun {
+  claim if not @is_saving(sample) and @has_counted(old self, busy_members) {
     old @wind_down.overrun_samples < @sampling.patience() or @wind_down.stage is not :everyone
   }
 
   claim if @wind_down.stage is :everyone {
     @wind_down.overrun_samples
-      == old @wind_down.overrun_samples + if @ledger.overrun > old @ledger.overrun { 1 } else { 0 }
+      == old @wind_down.overrun_samples + if @has_counted(old self, busy_members) { 1 } else { 0 }
   }
 
   // Any job is ended once its whole budget has been gone for a second, and that's never undone.
@@ -127,8 +135,7 @@ pub fn Supervisor.step(edit self, sample: Sample, elapsed: Millis) -> List<Order
   claim Int(@wind_down.stage) >= Int(old @wind_down.stage)
 
   // A worker is a busy process that neither saves nor starts savers, or one that had to be stopped.
-  spec busy_members = alive.filter(stat => (old @tally).activity(stat).used > 0)
-  claim if @ledger.overrun > old @ledger.overrun
+  claim if @has_counted(old self, busy_members)
       and (old @has_stopped_starter
         or any stat in busy_members { not @is_saver(stat) and @saving.credit(stat.id) == 0 }) {
     @wind_down.worker_samples == old @wind_down.worker_samples + 1
@@ -174,6 +181,7 @@ pub fn Supervisor.step(edit self, sample: Sample, elapsed: Millis) -> List<Order
   orders = @orders(sample, live, activities)
   @has_stopped_starter =
     orders.any(order => order.verdict is not :leave and @saving.is_starting_savers(order.id))
+  @killed = Set.of(orders.filter(order => order.verdict is :kill).map(order => order.id))
   orders
 }
 
@@ -249,6 +257,7 @@ fn Supervisor.standing(self, job: ProcessId, busy: [Stat], overrun_before: Milli
     reserve: @ledger.terms.reserve,
     is_empty: @ledger.left() == 0,
     has_active_savers: @saving.is_starting_savers(job),
+    is_only_dying: not @killed.is_empty() and busy.all(stat => @killed.has(stat.id)),
 
     // A worker may start a saver too, and then it only shows by having to be stopped.
     has_busy_worker: @has_stopped_starter
@@ -265,6 +274,16 @@ spec fn Supervisor.was_work_charged(self) -> Bool {
   last Tally.charges returned charges and any charge in charges {
     charge.amount > 0 and not @ledger.terms.is_saver(charge.payer)
   }
+}
+
+// Whether the sample since `earlier` had an overrun that counts against the job.
+spec fn Supervisor.has_counted(self, earlier: Supervisor, busy: [Stat]) -> Bool {
+  added = @ledger.overrun - earlier.ledger.overrun
+  is_dying = earlier.wind_down.stage is :everyone
+    and not earlier.killed.is_empty()
+    and (every stat in busy { earlier.killed.has(stat.id) })
+    and earlier.wind_down.excess + added <= @ledger.terms.reserve
+  added > 0 and not is_dying
 }
 
 spec fn Supervisor.is_saving(self, sample: Sample) -> Bool {

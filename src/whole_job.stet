@@ -5,7 +5,8 @@ part of supervisor
 pub data Course {
   spent: Millis = 0,
   overrun: Millis = 0,
-  overrun_samples: Int = 0,    // those that added to it, since the last that had a saver
+  // Those that added to it, since the last that had a saver. One that follows a kill is left out.
+  overrun_samples: Int = 0,
   empty_samples: Int = 0,      // those after which none of the budget was left
   has_kept_pace: Bool = true,  // no sample added more overrun than `pace`
   last_orders: List<Order> = [],
@@ -52,9 +53,12 @@ pub fn course(
     invariant if supervisor.wind_down.stage is :nobody { so_far.is_ended() }
     invariant supervisor.wind_down.empty_samples == so_far.empty_samples
     invariant so_far.empty_samples <= patience or supervisor.wind_down.stage is :nobody
+    invariant supervisor.killed.is_empty()
+      or so_far.last_orders.any(order => order.verdict is :kill)
     invariant supervisor.is_losing_patience(so_far)
     invariant if so_far.has_kept_pace { supervisor.is_overrun_bounded(pace) }
 
+    follows_kill = so_far.last_orders.any(order => order.verdict is :kill)
     so_far.last_orders = supervisor.step(sample, elapsed)
 
     // Without a saver, nobody is spared once the first stage is over.
@@ -66,7 +70,7 @@ pub fn course(
     added = supervisor.ledger.overrun - so_far.overrun
     so_far.spent = supervisor.ledger.spent
     so_far.overrun = supervisor.ledger.overrun
-    if added > 0 { so_far.overrun_samples += 1 }
+    if added > 0 and not follows_kill { so_far.overrun_samples += 1 }
     if added > pace { so_far.has_kept_pace = false }
     if supervisor.ledger.left() == 0 { so_far.empty_samples += 1 }
     if (sample.glimpsed + sample.members).any(stat => terms.savers.has(stat.name)) {
@@ -94,7 +98,9 @@ spec fn Supervisor.is_overrun_bounded(self, pace: Millis) -> Bool {
   in_stage = if samples <= patience { samples * pace } else { patience * pace + @wind_down.excess }
   is_tolerated = samples >= 0 and (samples <= patience or @wind_down.excess <= reserve)
   match @wind_down.stage {
-    :everyone => is_tolerated and @ledger.overrun <= in_stage
+    :everyone => samples >= 0
+      and @wind_down.excess <= reserve
+      and @ledger.overrun <= min(samples, patience) * pace + @wind_down.excess
     :only_savers => is_tolerated and @ledger.overrun <= (patience + 1) * pace + reserve + in_stage
     :nobody => true
   }

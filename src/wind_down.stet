@@ -7,8 +7,8 @@ pub type Stage = everyone | only_savers | nobody
 
 pub type WindDown {
   pub readonly stage: Stage = :everyone,
-  pub readonly overrun_samples: Int = 0,  // those in this stage that had an overrun
-  pub readonly excess: Millis = 0,        // the overrun, apart from each stage's first few samples'
+  pub readonly overrun_samples: Int = 0,  // those in this stage that had an overrun, and counted
+  pub readonly excess: Millis = 0,        // the overrun, apart from each stage's first few of those
   pub readonly worker_samples: Int = 0,   // those in any stage with an overrun and a busy worker
   pub readonly empty_samples: Int = 0,    // those in which all of the budget was gone
 }
@@ -19,6 +19,7 @@ pub data Standing {
   reserve: Millis,
   is_empty: Bool,
   has_active_savers: Bool,  // one has lately started, or drawn on the reserve
+  is_only_dying: Bool,      // the last sample killed some, and no others were seen to compute
   has_busy_worker: Bool,    // a process was seen to compute, and not to save or start savers
 }
 
@@ -26,7 +27,10 @@ pub fn WindDown.new() -> WindDown { WindDown {} }
 
 // `patience` is how many samples an orderly stop may take.
 pub fn WindDown.advance(edit self, standing: Standing, patience: Int) {
-  spec has_overrun = standing.new_overrun > 0
+  spec is_dying = standing.is_only_dying
+    and old @stage is :everyone
+    and old @excess + standing.new_overrun <= standing.reserve
+  spec has_overrun = standing.new_overrun > 0 and not is_dying
   spec is_past_patience = has_overrun and old @overrun_samples >= patience
 
   // The stage never goes back, and only an empty budget makes it skip one.
@@ -39,7 +43,8 @@ pub fn WindDown.advance(edit self, standing: Standing, patience: Int) {
     == old @worker_samples + if has_overrun and standing.has_busy_worker { 1 } else { 0 }
   claim if @stage is not :nobody and @stage == old @stage {
     @overrun_samples == old @overrun_samples + if has_overrun { 1 } else { 0 }
-      and @excess == old @excess + if is_past_patience { standing.new_overrun } else { 0 }
+      and @excess
+        == old @excess + if is_past_patience or is_dying { standing.new_overrun } else { 0 }
   }
 
   claim if @stage is not :nobody and @stage != old @stage { @overrun_samples == 0 }
@@ -68,12 +73,23 @@ pub fn WindDown.advance(edit self, standing: Standing, patience: Int) {
       or @stage != old @stage
   }
 
+  // A killed process is charged for freeing its memory, which can take seconds. Ending the script
+  // that waits for it would gain nothing, and lose the results.
+  is_spared = standing.is_only_dying
+    and @stage is :everyone
+    and @excess + standing.new_overrun <= standing.reserve
+
   if standing.is_empty {
     @empty_samples += 1
     if @empty_samples > patience { @stage = :nobody }
   }
 
   if standing.new_overrun == 0 { return }
+  if is_spared {
+    @excess += standing.new_overrun
+    return
+  }
+
   @overrun_samples += 1
   if standing.has_busy_worker { @worker_samples += 1 }
   if @overrun_samples <= patience { return }
