@@ -48,6 +48,13 @@ def a_process_that_takes_every_processor_at_once_is_not_cut_off():
 
 
 @case
+def nor_is_one_whose_threads_hold_up_the_supervisor():
+    crowd = 'for i in $(seq 400); do sleep 1000 & crowd="$crowd $!"; done'
+    job = run("-b 1h", f"{crowd}; for i in 1 2 3; do ./sim 3 200; echo $?; done; kill $crowd")
+    job.expect(job.output == "0\n0\n0\n")
+
+
+@case
 def a_lower_hard_limit_is_kept():
     job = run("-b 1h", "ulimit -t 1; exec ./sim 3")
     job.expect(job.code == 137 and job.spent < 2)
