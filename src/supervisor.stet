@@ -64,6 +64,16 @@ pub fn Supervisor.step(edit self, sample: Sample, elapsed: Millis) -> List<Order
     every order in result { @is_remembered(order, old @watches, @watches) }
   }
 
+  // Linux stops a process at its limit, whatever the verdict. So each limit covers the grant, and
+  // two intervals on every processor. If the budget has that much, it covers 4 s more, in case the
+  // next sample is late.
+  claim every i, order in result {
+    order.headroom >= @ledger.grants[i].total()
+      and order.headroom >= 2 * @sampling.interval * @sampling.processors
+      and order.headroom
+        >= min(2 * @sampling.interval * @sampling.processors + 4000, @ledger.left())
+  }
+
   // All that the tally finds is booked, on the same terms.
   claim @ledger.terms == old @ledger.terms and @sampling == old @sampling
   claim Tally.charges.calls.size == 1
