@@ -32,8 +32,9 @@
 - Time whose owner no sample saw never comes from the reserve. That's a child that lived between two
   samples, or a child's last moments. So it can show as overrun while the reserve is still free.
 - A soft limit is the grant rounded up to a whole second, and is never closer than two intervals on
-  every processor (or half a second). That margin isn't on the books. Whatever is used of it is
-  charged at the next sample.
+  every processor (or half a second). It's up to 4 s further off, as far as the whole budget goes,
+  in case a sample is late. That margin isn't on the books. Whatever is used of it is charged at the
+  next sample.
 - Savers use the common time first, and the reserve only after it's gone.
 - A process's time since the last sample goes under the name that it has now, so a worker can become
   a saver by `exec`. A script is named after its file, unless it's started through `env` or as

@@ -37,7 +37,7 @@ run, and 127 one that wasn't found.
 
 Each sample finds the job's processes in /proc, books what they've used, takes back the unused
 grants and makes new ones. A busy process gets about two seconds' worth at its pace, and an idle one
-nothing. Its soft `RLIMIT_CPU` is moved to match, rounded up to a whole second.
+nothing. Its soft `RLIMIT_CPU` is moved to match, with a margin of a few seconds.
 
 When the common time is gone, the busy processes get SIGXCPU, and SIGKILL half a second later if
 they carry on. One that only waits is spared, so a script can go on to start its saver. Savers run
@@ -45,6 +45,10 @@ until the reserve is gone too. NOTES.md has the finer rules.
 
 The overrun is usually an interval or two on each busy processor. Where busy processes far outnumber
 the processors, expect up to some 50 ms for each, or less if the job is started through `nice`.
+
+Linux stops a process at its limit even if there's budget left, and the statement doesn't name it.
+That happens if several hundred busy threads hold up the supervisor, so start such a job through
+`nice`. It also happens within seconds to another user's process, whose limit can't be raised.
 
 It's meant for jobs that cooperate, and isn't a sandbox: any process can take a saver's name.
 
@@ -108,6 +112,8 @@ That a sample's totals have each child's time exactly once is only tested.
 
 - The supervisor never decides to stop a process while there's common time. Nor does it stop a saver
   while there's reserve, unless it's ending the whole job.
+- Each limit that's ordered covers the process's grant or two intervals on every processor, and 4 s
+  more as far as the budget goes.
 - A process that's busy without time is warned, and killed if it's busy once its grace is over.
 - Whatever the samples show, every live process in them is ordered killed:
   - a second after the whole budget has gone;

@@ -51,7 +51,7 @@ pub fn Job.start(program: Setting, arguments: [Text], terms: Terms, interval: Du
     error: :inherit,
     group: :inherit,
     passes_inherited_fds: true,
-    limits: [first_limit(sampling)],
+    limits: [first_limit(sampling, terms)],
   }
 
   JobClock.start()
@@ -64,13 +64,14 @@ pub fn Job.start(program: Setting, arguments: [Text], terms: Terms, interval: Du
 }
 
 // The first process starts with a limit, so that even the children that it forks at once have one.
-fn first_limit(sampling: Sampling) -> exec.ResourceLimit {
+fn first_limit(sampling: Sampling, terms: Terms) -> exec.ResourceLimit {
   hard = match Process.resource_limit(:cpu) {
     :ok(_, inherited) => inherited
     :failed(reason) => fail Failure.cannot_limit(reason)
   }
 
-  soft = min(limit_seconds(used: 0, headroom: sampling.margin()), hard)
+  headroom = sampling.headroom(granted: 0, left: terms.budget)
+  soft = min(limit_seconds(used: 0, headroom), hard)
   exec.ResourceLimit { resource: :cpu, soft, hard }
 }
 

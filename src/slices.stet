@@ -3,6 +3,10 @@ import ./units { Millis }
 
 pub data Sampling { interval: Millis, processors: Int } where interval > 0, processors > 0
 
+// A process with hundreds of busy threads gets that many times the supervisor's share of the
+// processors. This is what 400 of them can use during a sample that takes the supervisor 10ms.
+const leeway = 4000
+
 // How a process has behaved since the last sample.
 pub data Activity {
   is_new: Bool,
@@ -11,7 +15,7 @@ pub data Activity {
 }
 
 // A limit is never closer than this. SIGXCPU is fatal by default, so a process that wakes up and
-// takes every processor has to reach the next sample, even if that's late.
+// takes every processor has to reach the next sample.
 pub fn Sampling.margin(self) -> Millis { max(2 * @interval * @processors, 500) }
 
 // A busy process asks for enough to keep up its pace for a while, and an idle one for nothing.
@@ -25,7 +29,13 @@ pub fn Sampling.slice(self, activity: Activity, elapsed: Millis) -> Millis {
   if activity.is_new { max(at_pace, @margin()) } else { at_pace }
 }
 
-pub fn Sampling.headroom(self, granted: Millis) -> Millis { max(granted, @margin()) }
+// How far off to put a process's limit, when `left` remains of the whole budget. The leeway is for
+// a sample that comes late. Idle processes get it too, since their children start with their
+// limits.
+pub fn Sampling.headroom(self, granted: Millis, left: Int) -> Millis {
+  on_time = max(granted, @margin())
+  left.clamp(on_time, on_time + leeway)
+}
 
 // How many samples a process gets to tidy up after its warning, which is about half a second's.
 pub fn Sampling.grace(self) -> Int {

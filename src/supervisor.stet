@@ -2,7 +2,7 @@
 part whole_job
 
 import ./census { Sample }
-import ./ledger { Ledger, Payer, Request, Terms }
+import ./ledger { Grant, Ledger, Payer, Request, Terms }
 import ./proc { Stat }
 import ./saving { Saving }
 import ./slices { Activity, Sampling }
@@ -64,15 +64,9 @@ pub fn Supervisor.step(edit self, sample: Sample, elapsed: Millis) -> List<Order
     every order in result { @is_remembered(order, old @watches, @watches) }
   }
 
-  // Linux stops a process at its limit, whatever the verdict. So each limit covers the grant, and
-  // two intervals on every processor. If the budget has that much, it covers 4 s more, in case the
-  // next sample is late.
-  claim every i, order in result {
-    order.headroom >= @ledger.grants[i].total()
-      and order.headroom >= 2 * @sampling.interval * @sampling.processors
-      and order.headroom
-        >= min(2 * @sampling.interval * @sampling.processors + 4000, @ledger.left())
-  }
+  // Linux stops a process at its limit, whatever the verdict. So each limit has to last until the
+  // next sample, even if that's late.
+  claim every i, order in result { @has_room(order, @ledger.grants[i]) }
 
   // All that the tally finds is booked, on the same terms.
   claim @ledger.terms == old @ledger.terms and @sampling == old @sampling
@@ -208,15 +202,19 @@ fn Supervisor.orders(
     @is_right(result[i], live[i], activities[i], old @watches, sample)
   }
 
+  claim every i, order in result { @has_room(order, @ledger.grants[i]) }
+
   claim if live.all_distinct(stat => stat.id) {
     every order in result { @is_remembered(order, old @watches, @watches) }
   }
 
+  left = @ledger.left()
   by_parent = sample.members.group_by(stat => stat.parent)
   var orders = List<Order>(), watches = Map<ProcessId, Watch>()
   for at, stat in live {
     invariant orders.size == at
     invariant every i in 0..at { orders[i].id == live[i].id }
+    invariant every i in 0..at { @has_room(orders[i], @ledger.grants[i]) }
     invariant every i in 0..at {
       @is_right(orders[i], live[i], activities[i], @watches, sample)
     }
@@ -240,7 +238,7 @@ fn Supervisor.orders(
     is_admitted = @wind_down.stage.admits(@ledger.terms.is_saver(payer))
     verdict: Verdict = if is_admitted { watch.judge(seen, @sampling.grace()) } else { :kill }
     watches[stat.id] = watch
-    headroom = @sampling.headroom(@ledger.grants[at].total())
+    headroom = @sampling.headroom(@ledger.grants[at].total(), left)
     orders.push(Order { id: stat.id, name: stat.name, headroom, verdict })
   }
 
@@ -335,6 +333,13 @@ spec fn Supervisor.is_right(
     some(waited) if waited + 1 < @sampling.grace() => order.verdict is :leave
     some(_) => order.verdict is :kill or (order.verdict is :leave and not is_busy)
   }
+}
+
+// Whether a limit covers the grant or two intervals on every processor, whichever is more, and 4 s
+// on top as far as the budget goes. It's never much further off than that.
+spec fn Supervisor.has_room(self, order: Order, grant: Grant) -> Bool {
+  on_time = max(grant.common + grant.reserve, 2 * @sampling.interval * @sampling.processors)
+  max(on_time, min(on_time + 4000, @ledger.left())) <= order.headroom <= max(on_time, 500) + 4000
 }
 
 // Whether the next sample will know that this process was warned, and how long ago.

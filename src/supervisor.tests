@@ -24,7 +24,7 @@ test "the busy are topped up by their pace, and the idle give their grants back"
 
   orders = supervisor.see([member(10, "a", 300), member(11, "b", 100), member(12, "c", 0)])
   expect supervisor.grants() == [6000, 2000, 0]
-  expect orders.map(order => order.headroom) == [6000, 2000, 800]
+  expect orders.map(order => order.headroom) == [10_000, 6000, 4800]
 
   _ = supervisor.see([member(10, "a", 300), Stat { ..member(11, "b", 200), state: :finished }])
   expect supervisor.grants() == [0]
@@ -34,8 +34,9 @@ test "the busy are topped up by their pace, and the idle give their grants back"
 test "the last of the budget is shared by pace" {
   var supervisor = supervisor_with(budget: 1000)
   _ = supervisor.see([member(10, "a", 0), member(11, "b", 0)])
-  _ = supervisor.see([member(10, "a", 150), member(11, "b", 50)])
+  orders = supervisor.see([member(10, "a", 150), member(11, "b", 50)])
   expect supervisor.grants() == [600, 200]
+  expect orders.map(order => order.headroom) == [800, 800]
 }
 
 fn Supervisor.verdicts(edit self, members: [Stat]) -> List<Verdict> {

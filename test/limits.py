@@ -8,6 +8,7 @@ import time
 from harness import case, finish, run, start
 
 MARGIN = max(0.5, 0.2 * len(os.sched_getaffinity(0)))
+LEEWAY = 4
 
 
 @case
@@ -29,16 +30,23 @@ def a_busy_process_is_topped_up_and_an_idle_one_is_not():
     job.expect(job.code == 0 and job.spent >= 4.08)
 
     soft = sorted(limit[0] for limit in limits)
-    assert len(soft) >= 3 and soft[-1] <= 4.1 + max(3, MARGIN) + 1, soft
+    assert len(soft) >= 3 and soft[-1] <= 4.1 + max(3, MARGIN) + LEEWAY + 1, soft
     assert {limit[1] for limit in limits} == {before[1]}, limits
-    assert idle_limit <= math.ceil(MARGIN + 0.1), idle_limit
+    assert idle_limit <= math.ceil(MARGIN + LEEWAY + 0.1), idle_limit
     assert resource.getrlimit(resource.RLIMIT_CPU) == before
+
+
+@case
+def the_first_limit_has_leeway_only_as_far_as_the_budget_goes():
+    for budget, headroom in [("1h", MARGIN + LEEWAY), ("100ms", MARGIN)]:
+        job = run(f"-b {budget}", "ulimit -St")
+        job.expect(math.ceil(headroom - 0.001) <= int(job.output) <= math.ceil(headroom + 0.1))
 
 
 @case
 def a_limit_that_a_process_raised_is_lowered_again():
     job = run("-b 1h", "ulimit -St 500; while [ $(ulimit -St) = 500 ]; do sleep 0.1; done; ulimit -St")
-    job.expect(int(job.output) <= math.ceil(MARGIN + 0.5))
+    job.expect(int(job.output) <= math.ceil(MARGIN + LEEWAY + 0.5))
 
 
 @case
@@ -68,4 +76,4 @@ def a_worker_keeps_its_small_limit_if_the_supervisor_is_killed():
     process.communicate()
     soft, _ = resource.prlimit(sim, resource.RLIMIT_CPU)
     os.kill(sim, 9)
-    assert 0 < soft <= max(3, MARGIN) + 2, soft
+    assert 0 < soft <= max(3, MARGIN) + LEEWAY + 2, soft
