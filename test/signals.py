@@ -73,3 +73,22 @@ def a_second_ctrl_c_kills_the_workers_that_ignored_the_first():
     os.write(terminal.master, b"\x03")
     job = terminal.finish()
     job.expect(job.code == 130 and 0 < job.used_by("sim") < 10)
+
+
+def pause(process, seconds):
+    """Does what Ctrl-Z and then fg do to a shell's job."""
+    os.killpg(process.pid, signal.SIGTSTP)
+    _, status = os.waitpid(process.pid, os.WUNTRACED)
+    time.sleep(seconds)
+    os.killpg(process.pid, signal.SIGCONT)
+    assert os.WIFSTOPPED(status) and os.WSTOPSIG(status) == signal.SIGTSTP, status
+
+
+@case
+def a_worker_in_another_process_group_survives_a_pause():
+    script = "timeout 80 sh -c 'echo ready; sleep 0.5; exec ./sim 7 4'"
+    process = start("-b 1h", script, process_group=0)
+    process.stdout.readline()
+    pause(process, 4)
+    job = finish(process)
+    job.expect(job.code == 0 and job.spent >= 6.9)
