@@ -10,19 +10,25 @@ from harness import PROGRAM, Outcome, case, finish, start
 
 
 def default_signals():
-    for number in [signal.SIGINT, signal.SIGHUP]:
+    for number in [signal.SIGINT, signal.SIGHUP, signal.SIGTSTP]:
         signal.signal(number, signal.SIG_DFL)
 
 
-class Terminal:
-    """Runs the supervisor in the foreground of a new terminal."""
+def as_a_shells_job():
+    default_signals()
+    os.setpgrp()
 
-    def __init__(self, *command):
+
+class Terminal:
+    """Runs the supervisor in the foreground of a new terminal, by itself or from a shell."""
+
+    def __init__(self, *command, shell=()):
         self.text = ""
         self.pid, self.master = pty.fork()
         if self.pid == 0:
             default_signals()
-            os.execv(PROGRAM, [PROGRAM, "-b", "30s", *command])
+            arguments = [*shell, PROGRAM, "-b", "30s", *command]
+            os.execvp(arguments[0], arguments)
 
     def wait_for(self, text):
         while text not in self.text:
@@ -75,20 +81,106 @@ def a_second_ctrl_c_kills_the_workers_that_ignored_the_first():
     job.expect(job.code == 130 and 0 < job.used_by("sim") < 10)
 
 
-def pause(process, seconds):
-    """Does what Ctrl-Z and then fg do to a shell's job."""
-    os.killpg(process.pid, signal.SIGTSTP)
+def suspend(process, send=os.killpg):
+    send(process.pid, signal.SIGTSTP)
     _, status = os.waitpid(process.pid, os.WUNTRACED)
-    time.sleep(seconds)
-    os.killpg(process.pid, signal.SIGCONT)
     assert os.WIFSTOPPED(status) and os.WSTOPSIG(status) == signal.SIGTSTP, status
 
 
 @case
 def a_worker_in_another_process_group_survives_a_pause():
     script = "timeout 80 sh -c 'echo ready; sleep 0.5; exec ./sim 7 4'"
-    process = start("-b 1h", script, process_group=0)
+    process = start("-b 1h", script, preexec_fn=as_a_shells_job)
     process.stdout.readline()
-    pause(process, 4)
+    suspend(process)
+    time.sleep(4)
+    os.killpg(process.pid, signal.SIGCONT)
     job = finish(process)
     job.expect(job.code == 0 and job.spent >= 6.9)
+
+
+# Each of these workers adds to the file `beats` for as long as it's there.
+with open("beat.sh", "w") as script:
+    script.write("while [ -e beats ]; do printf . >&3; sleep 0.01; done")
+with open("chain.sh", "w") as script:
+    script.write("printf . >&3; sleep 0.01; if [ -e beats ]; then setsid sh chain.sh & fi")
+WORKERS = ["sh beat.sh", "timeout 80 sh beat.sh", "setsid sh beat.sh", "(setsid sh beat.sh &)",
+           "bash -mc 'sh beat.sh; true' 2>&-", "sh chain.sh"]
+
+
+def beating(workers):
+    open("beats", "w").close()
+    return f"exec 3>> beats; {workers}"
+
+
+def wait_for_a_beat():
+    before, deadline = os.path.getsize("beats"), time.monotonic() + 30
+    while os.path.getsize("beats") == before:
+        assert time.monotonic() < deadline
+        time.sleep(0.01)
+
+
+def is_still():
+    time.sleep(0.2)
+    before = os.path.getsize("beats")
+    time.sleep(0.3)
+    return os.path.getsize("beats") == before
+
+
+@case
+def the_whole_job_rests_while_the_supervisor_does_and_goes_on_with_it():
+    for worker in WORKERS:
+        process = start("-b 1h", beating(worker), preexec_fn=as_a_shells_job)
+        has_rested = []
+        for send in [os.killpg, os.kill]:
+            wait_for_a_beat()
+            suspend(process, send)
+            has_rested.append(is_still())
+            send(process.pid, signal.SIGCONT)
+
+        wait_for_a_beat()
+        os.remove("beats")
+        job = finish(process)
+        job.expect(job.code == 0)
+        assert all(has_rested), (worker, has_rested)
+
+
+@case
+def so_it_does_for_ctrl_z_and_fg():
+    shell = ["bash", "-mc", '"$@"; echo paused; read line; fg', "bash"]
+    terminal = Terminal("sh", "-c", beating("setsid sh beat.sh & sh beat.sh"), shell=shell)
+    wait_for_a_beat()
+    os.write(terminal.master, b"\x1a")
+    terminal.wait_for("paused")
+    has_rested = is_still()
+    os.write(terminal.master, b"\n")
+    wait_for_a_beat()
+    os.remove("beats")
+    job = terminal.finish()
+    job.expect(job.code == 0 and has_rested)
+
+
+@case
+def nothing_is_left_paused_if_no_shell_could_resume_it():
+    terminal = Terminal("sh", "-c", beating("setsid sh beat.sh; true"))
+    wait_for_a_beat()
+    os.write(terminal.master, b"\x1a")
+    time.sleep(0.5)
+    wait_for_a_beat()
+    os.remove("beats")
+    job = terminal.finish()
+    job.expect(job.code == 0)
+
+
+@case
+def nor_if_it_is_resumed_at_once():
+    process = start("-b 1h --interval 1s", beating("setsid sh beat.sh"), preexec_fn=as_a_shells_job)
+    wait_for_a_beat()
+    for number in [signal.SIGTSTP, signal.SIGCONT]:
+        time.sleep(0.1)
+        os.killpg(process.pid, number)
+    time.sleep(1.2)
+    wait_for_a_beat()
+    os.remove("beats")
+    job = finish(process)
+    job.expect(job.code == 0)
