@@ -67,5 +67,9 @@
   statement is still printed. In a terminal's foreground, the last two are taken to have reached the
   supervisor's own process group already. Once the first process has gone, a repeated SIGINT kills
   the rest.
+- Ctrl-Z or SIGTSTP pauses the whole job by the next sample, and it goes on when the supervisor
+  does. Members that the terminal doesn't reach get SIGSTOP and then SIGCONT. If the supervisor is
+  paused in any other way, or a member of its own group ignores Ctrl-Z, whatever keeps running gets
+  SIGXCPU at the limit that it last had.
 - If the supervisor is killed, or can no longer read /proc, there's no statement. The job's first
   process is killed, and each of the others gets SIGXCPU at the limit that it last had.

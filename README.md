@@ -124,7 +124,7 @@ That a sample's totals have each child's time exactly once is only tested.
 - A job that has savers but doesn't count as saving also gets just one second of such samples.
   Then all but its savers are ordered killed.
 - Every sample is judged, and each of its signals and limits is tried before the next sample is
-  taken. The supervisor goes on until a sample is empty, unless it fails.
+  taken. The supervisor goes on until a sample is empty, unless it fails or is suspended.
 
 These are about samples and orders. That samples come on time, and that a signal reaches a process
 before it has handed its work to another, are only tested.
@@ -144,7 +144,7 @@ before it has handed its work to another, are only tested.
 - A process is only taken for a member if /proc showed it as the child of the supervisor or of a
   member, and no older than that parent. It never is if it was found before the job started.
 - Charges only name a sample's members, and only they are limited or signaled. A signal is only sent
-  on an order, or to pass on a request to stop.
+  on an order, to pass on a request to stop, or to pause and resume the job.
 - A signal names its process by start time as well as by ID. A limit can't, so it's only set just
   after /proc has shown that the ID is still the member's.
 

@@ -1,5 +1,5 @@
-// The only code that acts on the job's processes.
-import unix { ProcessControl, SignalKind }
+// The only code that limits or signals a process.
+import unix { Process, ProcessControl, SignalKind }
 import ./cpu_limit { CpuLimit, Refusal }
 import ./proc
 import ./slices { limit_seconds }
@@ -40,4 +40,16 @@ pub fn signal(id: ProcessId, kind: SignalKind) {
     :failed(:missing) => fail Refusal.gone
     :failed(_) => fail Refusal.denied
   }
+}
+
+// Suspends this program as Ctrl-Z does, and returns once it's resumed. Call it where SIGTSTP isn't
+// caught. Unlike SIGSTOP, that's dropped if no shell is there to resume it.
+pub fn suspend_self() {
+  claim before ProcessControl.signal(target, kind) {
+    kind is :tstp and last Process.pid returned own and target == own
+  }
+
+  // A container's first process can't be suspended.
+  pid = Process.pid()
+  if pid > 1 { _ = ProcessControl.signal(pid, :tstp) }
 }

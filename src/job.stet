@@ -16,6 +16,7 @@ import ./units { ProcessId }
 
 const glancing_time = 4ms
 const glance_interval = 500us
+const settling_time = 10ms  // for a process to finish a fork, and take its SIGSTOP
 
 // How the job's first process ended.
 pub type Status = exited(Int) | killed(Int)
@@ -32,6 +33,7 @@ pub type Job {
   census: Census,
   interval: Duration,
   relay: Relay = Relay(),
+  held: Set<ProcessId> = Set(),  // sent SIGSTOP, for as long as this program is suspended
   first: Child,
   status: Status? = none,  // set once `first` has been reaped
 }
@@ -43,8 +45,7 @@ pub fn Job.start(program: Setting, arguments: [Text], terms: Terms, interval: Du
   sampling = Sampling { interval: interval.ms(), processors: Process.cpu_count() }
   supervisor = Supervisor(terms, sampling, census.sample().supervisor)
 
-  // The job shares this program's process group, so that it can use the terminal, and Ctrl-Z
-  // pauses the two together.
+  // The job shares this program's process group, so that it can use the terminal.
   options = exec.Start {
     input: :inherit,
     output: :inherit,
@@ -75,15 +76,18 @@ fn first_limit(sampling: Sampling, terms: Terms) -> exec.ResourceLimit {
   exec.ResourceLimit { resource: :cpu, soft, hard }
 }
 
-pub fn Job.supervise(edit self, signals: SignalQueue) -> Status {
+// Returns none if this program is to be suspended, once the job has come to rest. The next call has
+// it go on.
+pub fn Job.supervise(edit self, signals: SignalQueue, suspensions: SignalQueue) -> Status? {
   // Only the members of the latest sample are limited or signaled.
   claim before control.allow(id, _) { is_member(id) }
   claim before control.signal(id, _) { is_member(id) }
 
   // That's only on an order, or to pass on a request that has arrived.
   claim never uses control.allow except [Enforcer.carry_out]
-  claim never uses control.signal except [Enforcer.carry_out, Job.pass_on]
+  claim never uses control.signal except [Enforcer.carry_out, Job.pass_on, Job.hold, Job.release]
   claim before Job.pass_on(_, request, _) { was_received(request) }
+  claim before Job.hold(_, _) { was_received(:tstp) }
 
   // Every sample is judged once, and its orders are carried out before the next is taken.
   claim before Supervisor.step(_, sample, _) {
@@ -97,13 +101,23 @@ pub fn Job.supervise(edit self, signals: SignalQueue) -> Status {
   claim before Census.sample(_) { has_kept_up() }
   claim if succeeds { has_kept_up() }
 
-  // It goes on until a sample is empty.
-  claim if succeeds {
+  // It goes on until a sample is empty, or it's asked to suspend.
+  claim if succeeds and result is not none {
     last Census.sample returned final and final.members.is_empty()
   }
 
-  var last_sampled = Clock.monotonic()
+  claim if succeeds and result is none { last Job.hold returned true }
+
+  var last_sampled = Clock.monotonic(), is_suspending = false
   loop {
+    invariant if is_suspending { was_received(:tstp) }
+
+    while suspensions.next(wait: 0s) is some(received) {
+      invariant if is_suspending { was_received(:tstp) }
+
+      is_suspending = received is :tstp
+    }
+
     // These are collected first, so that the sample has every process that's older than they are.
     var requests = List<SignalKind>()
     while signals.next(wait: 0s) is some(received) {
@@ -125,6 +139,14 @@ pub fn Job.supervise(edit self, signals: SignalQueue) -> Status {
 
     @reap_orphans(sample)
     if has_first_ended { @status = reap(@first) }
+
+    if is_suspending {
+      if @hold(sample) { return none }
+      _ = tasks.sleep(settling_time)
+      continue
+    }
+
+    @release(sample)
     is_ending = @status is not none and sample.members.all(stat => stat.state is :finished)
     if not is_ending { @pause() }
   }
@@ -150,6 +172,33 @@ fn Job.pass_on(edit self, received: SignalKind, sample: Sample) {
       _ = @enforcer.send(kind, member.id, member.name)
     }
   }
+}
+
+// Pauses the members that Ctrl-Z doesn't reach, and returns whether they were all at rest already.
+// A new one may have forked since the sample, even if it has gone by now.
+fn Job.hold(edit self, sample: Sample) -> Bool {
+  claim before control.signal(_, kind) { kind is :stop }
+
+  var is_at_rest = true
+  for member in sample.members {
+    if has_had_it(member, :tstp, sample.supervisor) { continue }
+    is_sent = @enforcer.send(:stop, member.id, member.name)
+    if not @held.has(member.id) or (is_sent and member.state is :running) { is_at_rest = false }
+    @held.add(member.id)
+  }
+
+  is_at_rest
+}
+
+// Children go first, so that a shell doesn't wake to find its command stopped.
+fn Job.release(edit self, sample: Sample) {
+  claim before control.signal(_, kind) { kind is :cont }
+
+  for member in reverse sample.members {
+    if @held.has(member.id) { _ = @enforcer.send(:cont, member.id, member.name) }
+  }
+
+  @held.clear()
 }
 
 // One look at /proc often falls between two short savers, or before one has taken its name. So when

@@ -47,9 +47,10 @@ const supervisor_failed: u8 = 125
 const not_runnable: u8 = 126
 const not_found: u8 = 127
 
-// Processes are only limited and signaled in these two ways, and only while the job is supervised.
+// Other processes are only limited and signaled in these two ways, and only while the job is
+// supervised.
 claim never uses CpuLimit except [control.allow]
-claim never uses ProcessControl except [control.signal]
+claim never uses ProcessControl except [control.signal, control.suspend_self]
 claim never uses control.allow except [Job.supervise]
 claim never uses control.signal except [Job.supervise]
 
@@ -84,7 +85,7 @@ fn run(
   signals: SignalQueue,
 ) -> u8 {
   var running = Job.start(program, arguments, terms, interval)
-  status = running.supervise(signals)
+  status = supervise_to_end(edit running, signals)
   io.print_error("allowance: {describe(status)}")
   print_names("stopped for lack of time", running.enforcer.stopped.values())
   print_names("not allowed to control", running.enforcer.out_of_reach.values())
@@ -94,6 +95,17 @@ fn run(
 
   io.print_error(statement(running.supervisor.ledger))
   exit_code(status, running.supervisor.ledger.overrun, stopped: running.enforcer.stopped.size)
+}
+
+fn supervise_to_end(edit running: Job, signals: SignalQueue) -> Status {
+  loop {
+    ending = sockets.receive_signals(
+      relay.suspensions,
+      suspensions => running.supervise(signals, suspensions),
+    )
+    if ending is some(status) { return status }
+    control.suspend_self()
+  }
 }
 
 fn print_names(what: Str, names: [Text]) {

@@ -6,6 +6,9 @@ import ./units { ProcessId }
 
 pub const requests: List<SignalKind> = [:int, :quit, :term, :hup]
 
+// The job has to rest while the supervisor is suspended, since nobody raises its limits then.
+pub const suspensions: List<SignalKind> = [:tstp, :cont]
+
 pub type Relay { was_interrupted: Bool = false }
 
 pub fn Relay.new() -> Relay { Relay {} }
@@ -18,11 +21,11 @@ pub fn Relay.answer(edit self, received: SignalKind, has_first_ended: Bool) -> S
   if is_repeat and has_first_ended { :kill } else { :int }
 }
 
-// The terminal sends Ctrl-C to its whole foreground group, and a second one would cut a cleanup
-// short.
+// The terminal sends Ctrl-C and Ctrl-Z to its whole foreground group, and a second signal would cut
+// a cleanup short.
 pub fn has_had_it(member: Stat, kind: SignalKind, supervisor: Stat) -> Bool {
   is_in_foreground = supervisor.group == supervisor.foreground_group
-  kind is :int | :quit and is_in_foreground and member.group == supervisor.group
+  kind is :int | :quit | :tstp and is_in_foreground and member.group == supervisor.group
 }
 
 test "only a repeated Ctrl-C kills, and only what the first process left behind" {
