@@ -20,6 +20,7 @@ pub shared type FakeKernel {
   pub others: List<Stat> = [stat_of(1, parent: 0)],
   pub supervisor: Stat = stat_of(supervisor_pid, parent: 1),
   subreapers: Set<Int> = Set(),
+  pub with_nocldwait: Set<Int> = Set(),  // these discard times too, and /proc doesn't show it
   forks: Int = 0,
   pub computed: Millis = 0,     // all the time that the job has really used
   pub clock_lead: Millis? = 0,  // how far the job's clock is ahead of that, if it has one
@@ -92,7 +93,8 @@ pub fn FakeKernel.finish_reaping(edit self, at: Int) {
   if @job[at].state is :waiting or @job[at].parent == supervisor_pid { return }
   child = @job.remove(at)
   edit parent = @job[@position_of(child.parent)]
-  if not parent.ignores_sigchld { parent.reaped += child.own + child.reaped }
+  is_discarded = parent.ignores_sigchld or @with_nocldwait.has(parent.id.pid)
+  if not is_discarded { parent.reaped += child.own + child.reaped }
 }
 
 // Has the supervisor wait for its finished children.

@@ -91,6 +91,13 @@ test "children that no sample saw are charged by the clock if their times are di
   expect observer.tally.undercounted() is none
 }
 
+test "so they are if /proc never shows that their parent discards times" {
+  Proc.with_nocldwait.add(100)
+  var observer = Observer()
+  for _ in 0..300 { observer.sample_after(short_worker) }
+  expect observer.charged == Map.of_pairs([("children of p5", 6000)])
+}
+
 test "without a clock, their parent is reported" {
   Proc.job[0].ignores_sigchld = true
   Proc.clock_lead = none

@@ -41,6 +41,23 @@ def short_workers_are_ended_once_the_budget_has_gone():
         job.expect(job.code == 124 and job.output == "" and job.free == 0 and job.overrun < 2)
 
 
+def stolen_time():
+    """What the whole machine has lost to interrupts and to a hypervisor."""
+    with open("/proc/stat") as file:
+        return sum(map(int, file.readline().split()[6:9])) / 100
+
+
+@case
+def so_are_those_that_are_too_short_to_show_in_any_sample():
+    # A virtual machine loses far less time if the job keeps to one processor.
+    before, processor = stolen_time(), min(os.sched_getaffinity(0))
+    job = run("-b 1s", f"taskset -c {processor} ./discard flag 2500 ./sim 0.004")
+
+    # They'd take 10 s, and the clock's lead is only believed beyond a second and what was stolen.
+    is_ended = job.code == 124 and job.output == "" and job.free == 0
+    job.expect(is_ended or stolen_time() - before > 6)
+
+
 @case
 def they_are_charged_once_and_nobody_else_is():
     with subprocess.Popen(["./sim", "1"]):
