@@ -185,3 +185,16 @@ test "they do so too if the first process discards its children's times" (
   observer.sample_after([])
   expect observer.total() == Proc.computed
 }
+
+// The first process computes, and then has a worker that no sample sees.
+data Round { own_ticks: u8, worker_ticks: u8, is_discarded: Bool }
+
+test "however times are discarded, little more than a second goes uncharged" (rounds: List<Round>) {
+  var observer = Observer()
+  for round in rounds {
+    Proc.with_nocldwait = if round.is_discarded { Set.of([100]) } else { Set() }
+    work: List<Event> = [:compute(0, round.own_ticks), :fork(0), :compute(1, round.worker_ticks)]
+    observer.sample_after(work + [:exit(1), :finish_reaping(1)])
+    expect Proc.computed - 1040 <= observer.total() <= Proc.computed
+  }
+}
