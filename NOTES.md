@@ -63,6 +63,9 @@
   clock wherever that's ahead of /proc. The difference goes under the first such parent's children,
   or under the supervisor's if the parent used `SA_NOCLDWAIT`. It may be over by /proc's rounding of
   20 ms for each live process, and by time that a hypervisor took from the job.
+- The clock's lead over /proc only counts as discarded time once it's more than a second, plus 40 ms
+  for each process. What interrupts and a hypervisor took from the whole machine is taken off first,
+  so on a crowded virtual machine it may be noticed late, or never.
 - SIGTERM, SIGHUP, SIGINT and SIGQUIT are passed on to each process in the next sample, and the
   statement is still printed. In a terminal's foreground, the last two are taken to have reached the
   supervisor's own process group already. Once the first process has gone, a repeated SIGINT kills

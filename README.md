@@ -85,8 +85,9 @@ Ubuntu. The statement then says so, as in `may have used more than is shown: chi
 Set that to 2, or have the parent wait for its children. Every job asks for the clock, so a systemd
 unit with a `SystemCallFilter` has to allow that call, or set `SystemCallErrorNumber`.
 
-A parent can also discard times by `SA_NOCLDWAIT`, which /proc doesn't show. That's only noticed
-once a sample has seen one of its children with 10 ms or more, so shorter ones can go uncharged.
+A parent can also discard times by `SA_NOCLDWAIT`, which /proc doesn't show. That's noticed when a
+child's time goes missing between two samples, or when the clock is about a second ahead of /proc.
+Without the clock, children of under 10 ms go uncharged, and there's no warning.
 
 ## What's proved
 

@@ -18,6 +18,10 @@ pub data Sample {
   glimpsed: List<Stat> = [],
 
   clock: Millis? = none,  // the job's clock as the sample began, if it has one
+
+  // The most that the clock can have gained on /proc since the last sample, through interrupts and
+  // a hypervisor.
+  stolen: Millis = 0,
 }
 
 pub spec fn Sample.has_no_repeats(self) -> Bool {
@@ -32,6 +36,7 @@ pub type Census {
   known: List<ProcessId> = [],  // those that the last sample found, ancestors first
   listed: Set<Int> = Set(),     // all that the last sample looked for
   glimpsed: List<Stat> = [],
+  stolen: Millis? = none,  // the machine's total, as of the last sample
 }
   claim every id in @known { not @outsiders.has(id) }
 
@@ -43,7 +48,8 @@ pub fn Census.new(supervisor: Int) -> Census {
     last read_each returned machine and every stat in machine { result.outsiders.has(stat.id) }
   }
 
-  Census { supervisor, outsiders: Set.of(read_each(proc.pids()).map(stat => stat.id)) }
+  outsiders = Set.of(read_each(proc.pids()).map(stat => stat.id))
+  Census { supervisor, outsiders, stolen: proc.stolen() }
 }
 
 pub fn Census.sample(edit self) -> Sample {
@@ -96,7 +102,16 @@ pub fn Census.sample(edit self) -> Sample {
 
   @known = found
   @listed = pids
-  Sample { supervisor, members, is_exact, glimpsed: replace(edit @glimpsed, []), clock }
+
+  // If /proc doesn't say what was stolen, all of the clock's time may have been.
+  stolen = if clock is some(reading) { @newly_stolen() else reading } else { 0 }
+  Sample { supervisor, members, is_exact, glimpsed: replace(edit @glimpsed, []), clock, stolen }
+}
+
+// Some kernels let the total go backward.
+fn Census.newly_stolen(edit self) -> Millis? {
+  earlier = replace(edit @stolen, proc.stolen())
+  Millis.of((try @stolen) - (try earlier))
 }
 
 // A sample reads the whole machine before it reads a member, which takes longer than some savers

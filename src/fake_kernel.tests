@@ -23,7 +23,8 @@ pub shared type FakeKernel {
   pub with_nocldwait: Set<Int> = Set(),  // these discard times too, and /proc doesn't show it
   forks: Int = 0,
   pub computed: Millis = 0,     // all the time that the job has really used
-  pub clock_lead: Millis? = 0,  // how far the job's clock is ahead of that, if it has one
+  pub clock_lead: Millis? = 0,  // how far the job's clock is ahead of that, through stolen time
+  pub shows_stolen: Bool = true,
 
   // Each read of /proc is preceded by the next of these.
   pub upcoming: Deque<List<Event>> = Deque(),
@@ -125,6 +126,10 @@ pub FakeKernel is Proc {
   fn stat(edit self, pid: Int) -> Proc.stat {
     machine = @next_read()
     :ok(copy machine.first_where(stat => stat.id.pid == pid))
+  }
+
+  fn stolen(self) -> Proc.stolen {
+    :ok(if @shows_stolen { @clock_lead } else { none })
   }
 }
 

@@ -5,13 +5,25 @@ import ./units { Millis }
 pub type Meter {
   pub readonly reached: Millis = 0,  // the reading of the clock that has been paid for
   pub readonly ahead: Millis = 0,    // what has been charged beyond all that /proc has shown
+
+  // While /proc is trusted, the most that the clock should read.
+  pub readonly explained: Millis = 0,
 }
 
 pub fn Meter.new() -> Meter { Meter {} }
 
-// The clock drifts from /proc, and may include time that a hypervisor took. So it's ignored for as
-// long as /proc can be trusted.
-pub fn Meter.skip_to(edit self, reading: Millis) { @reached = reading }
+// The clock includes time that interrupts and a hypervisor took, so it's only followed for as long
+// as /proc can be trusted. Since the last sample, the whole machine has had `stolen` taken, and
+// /proc has `shown` this much of the job's time. That was read after the clock, and may be ahead.
+pub fn Meter.follow(edit self, reading: Millis, stolen: Millis, shown: Millis) {
+  @explained = min(@explained + stolen, reading) + shown
+  @reached = min(@explained, reading)
+}
+
+// How much of the clock's time neither of those accounts for.
+pub fn Meter.unexplained(self, reading: Millis, stolen: Millis, shown: Millis) -> Int {
+  reading - @explained - stolen - shown
+}
 
 // Since the last sample, /proc has shown `own` for live processes and `unseen` in their parents'
 // totals. Returns how much to charge beside `own`.
@@ -32,4 +44,16 @@ test "nor is time that the clock shows late, and what it misses is still charged
   var meter = Meter()
   expect meter.correct(reading: 0, own: 10, unseen: 90) == 90
   expect meter.correct(reading: 100, own: 0, unseen: 0) == 0
+}
+
+test "a sample that's held up after reading the clock leaves nothing unexplained" {
+  var meter = Meter()
+  meter.follow(reading: 400, stolen: 0, shown: 4400)
+  expect meter.unexplained(reading: 4800, stolen: 0, shown: 400) == 0
+}
+
+test "what was stolen from other jobs long ago doesn't hide discarded time" {
+  var meter = Meter()
+  meter.follow(reading: 100, stolen: 9000, shown: 100)
+  expect meter.unexplained(reading: 2200, stolen: 0, shown: 0) == 2000
 }

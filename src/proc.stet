@@ -34,6 +34,7 @@ pub fn Stat.total(self) -> Millis { @own + @reaped }
 pub port Proc {
   pids() readonly within forever -> ok(List<Int>) | failed(io.Error)
   stat(pid: Int) readonly within forever -> ok(Stat?) | failed(io.Error)
+  stolen() readonly within forever -> Millis?
 }
 
 // Lists every process, in no particular order.
@@ -54,6 +55,18 @@ pub fn stat(pid: Int) -> Stat? {
   }
 }
 
+// All the time that interrupts and a hypervisor have taken from the machine, if /proc says.
+pub fn stolen() -> Millis? {
+  :ok(total) = Proc.stolen() else return none
+  total
+}
+
+// Reads the columns irq, softirq and steal from the first line of /proc/stat.
+fn parse_stolen(text: [u8]) -> Millis? {
+  ["cpu", _, _, _, _, _, irq, softirq, steal, ..] = text.cut('\n').0.words().list() else return none
+  parse_time([irq, softirq, steal])
+}
+
 // Returns none if the line isn't in the format of proc_pid_stat(5).
 pub fn parse_stat(line: [u8]) -> Stat? {
   // A process chooses its own name, which may hold spaces and parentheses.
@@ -69,8 +82,8 @@ pub fn parse_stat(line: [u8]) -> Stat? {
     group: try fields[2].to_int(),
     foreground_group: try fields[5].to_int(),
     state: state_of(fields[0][0], threads: try fields[17].to_int()),
-    own: try parse_time(user: fields[11], kernel: fields[12]),
-    reaped: try parse_time(user: fields[13], kernel: fields[14]),
+    own: try parse_time(fields[11..13]),
+    reaped: try parse_time(fields[13..15]),
     ignores_sigchld: ((try fields[30].to_int()) & sigchld_bit) != 0,
   }
 }
@@ -83,8 +96,10 @@ fn state_of(letter: u8, threads: Int) -> State {
   if letter == 'Z' and threads == 1 { :finished } else { :waiting }
 }
 
-fn parse_time(user: [u8], kernel: [u8]) -> Millis? {
-  ticks = try (try user.to_int()).checked_add(try kernel.to_int())
+// Adds up columns that count ticks.
+fn parse_time(columns: [[u8]]) -> Millis? {
+  var ticks = 0
+  for column in columns { ticks = try ticks.checked_add(try column.to_int()) }
   Millis.of(try ticks.checked_mul(tick))
 }
 
@@ -104,6 +119,11 @@ ProcFolder is Proc {
     first_look = look_up(pid)
     is_plain = first_look is :ok(some(found)) and found.state is not :being_reaped
     if is_plain { first_look } else { look_up(pid) }
+  }
+
+  fn stolen(self) -> Proc.stolen {
+    text = io.read("/proc/stat") catch _ { return :ok(none) }
+    :ok(parse_stolen(text))
   }
 }
 

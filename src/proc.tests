@@ -41,6 +41,11 @@ test "a damaged line doesn't crash the parser" (position: u8, new_byte: u8?) {
   _ = parse_stat(damaged)
 }
 
+expect parse_stolen("cpu  52973 3038 9497 160478 244 1 745 25353 0 0\ncpu0 1 2 3 4 5 6 7 8")
+  == 260_990
+
+expect parse_stolen("cpu  1 2 3 4\ncpu0 1 2 3 4") is none
+
 fn disk_with_processes() -> FakeDisk {
   var disk = FakeDisk.new()
   disk.files["/proc/42/stat"] = line("sim").into_bytes()

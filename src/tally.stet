@@ -8,9 +8,14 @@
 import ./census { Sample }
 import ./ledger { Charge }
 import ./meter { Meter }
-import ./proc { Stat }
+import ./proc { Stat, tick }
 import ./slices { Activity }
 import ./units { Millis, ProcessId }
+
+// How far the clock may lead /proc before that's put down to discarded times. On top of it, each
+// member has four times that /proc rounds down.
+const tolerated_lead = 1000
+const rounding = 4 * tick
 
 pub type Tally {
   members: Map<ProcessId, Stat> = Map(),  // as of the last sample
@@ -47,13 +52,19 @@ pub fn Tally.charges(edit self, sample: Sample) -> List<Charge> {
   }
 
   claim if @discarder is none and sample.clock is some(reading) {
-    @meter.reached == reading and @meter.ahead == old @meter.ahead
+    @meter.explained == min(old @meter.explained + sample.stolen, reading) + charged
+      and @meter.reached == min(@meter.explained, reading)
+      and @meter.ahead == old @meter.ahead
   }
 
   claim (@discarder is not none)
     == (old @discarder is not none
       or sample.members.any(stat => stat.ignores_sigchld)
-      or (sample.is_exact and in_totals < old @counted + seen))
+      or (sample.is_exact and in_totals < old @counted + seen)
+      or (sample.is_exact
+        and sample.clock is some(reading)
+        and reading
+          > old @meter.explained + sample.stolen + shown + 1000 + 40 * sample.members.size))
 
   // Each member pays for its own time under its own name, and no other process pays anything.
   claim result.size >= sample.members.size
@@ -81,12 +92,13 @@ pub fn Tally.charges(edit self, sample: Sample) -> List<Charge> {
   totals = sample.supervisor.reaped + sample.members.sum(stat => stat.own + stat.reaped)
   own_time = own.sum(charge => charge.amount)
   counted = @counted + own_time
+  unseen = max(totals - counted, 0)
   if @discarder is none {
-    @discarder = find_discarder(sample, is_short: totals < counted)
+    is_short = totals < counted or @is_behind_clock(sample, shown: own_time + unseen)
+    @discarder = find_discarder(sample, is_short)
   }
 
-  unseen = max(totals - counted, 0)
-  due = @by_clock(sample.clock, own_time, unseen)
+  due = @by_clock(sample, own_time, unseen)
   var others = divide_unseen(min(unseen, due), @surpluses(sample), sample.supervisor.name)
   if @discarder is some(parent) and due > unseen {
     others.push(Charge { payer: :children_of(parent), amount: due - unseen })
@@ -130,16 +142,22 @@ fn Tally.last_own(self, id: ProcessId) -> Millis {
 
 fn Tally.last_reaped(self, id: ProcessId) -> Millis { @members.get(id)?.reaped else 0 }
 
+fn Tally.is_behind_clock(self, sample: Sample, shown: Millis) -> Bool {
+  reading = sample.clock else return false
+  @meter.unexplained(reading, sample.stolen, shown)
+    > tolerated_lead + rounding * sample.members.size
+}
+
 // Returns what to charge in place of the `unseen` time that /proc has in parents' totals.
-fn Tally.by_clock(edit self, clock: Millis?, own: Millis, unseen: Millis) -> Millis {
-  reading = clock else return unseen
+fn Tally.by_clock(edit self, sample: Sample, own: Millis, unseen: Millis) -> Millis {
+  reading = sample.clock else return unseen
   if @discarder is not none { return @meter.correct(reading, own, unseen) }
-  @meter.skip_to(reading)
+  @meter.follow(reading, sample.stolen, shown: own + unseen)
   unseen
 }
 
 // A parent can also discard by SA_NOCLDWAIT, which /proc doesn't show. That's only noticed when the
-// totals fall short of the count, and goes under the supervisor's name.
+// totals fall short of the count or of the clock, and goes under the supervisor's name.
 fn find_discarder(sample: Sample, is_short: Bool) -> Text? {
   if sample.members.first_where(stat => stat.ignores_sigchld) is some(parent) { return parent.name }
   if sample.is_exact and is_short { sample.supervisor.name } else { none }

@@ -117,6 +117,14 @@ test "the clock's drift isn't charged while every parent collects its children's
   expect observer.total() == 40
 }
 
+test "nor is it if /proc doesn't say what was stolen" {
+  Proc.shows_stolen = false
+  var observer = Observer()
+  Proc.clock_lead = 5000
+  observer.sample_after(short_worker)
+  expect observer.total() == 20 and observer.tally.discarder is none
+}
+
 test "what the supervisor had reaped before the job isn't charged" {
   Proc.supervisor.reaped = 9000
   var observer = Observer()
