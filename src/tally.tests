@@ -125,6 +125,25 @@ test "nor is it if /proc doesn't say what was stolen" {
   expect observer.total() == 20 and observer.tally.discarder is none
 }
 
+test "a child that no sample saw isn't taken for discarded, between whichever reads it's reaped" {
+  var observer = Observer()
+  observer.sample_after([])
+  for _ in 0..each(0..14) { Proc.upcoming.push_back([]) }
+  Proc.upcoming.push_back([:finish_reaping(1)])
+  observer.sample_after([:fork(0), :compute(1, 200), :exit(1)])
+  observer.sample_after([])
+  expect observer.total() == 2000 and observer.tally.discarder is none
+}
+
+test "time used during the last sample before the clock takes over is charged once" {
+  var observer = Observer()
+  Proc.upcoming.push_back([:compute(0, 3)])
+  observer.sample_after([])
+  Proc.job[0].ignores_sigchld = true
+  observer.sample_after([])
+  expect observer.total() == 30
+}
+
 test "what the supervisor had reaped before the job isn't charged" {
   Proc.supervisor.reaped = 9000
   var observer = Observer()
