@@ -196,11 +196,17 @@ test "whatever happens between reads, the charges come to exactly the time that 
   expect observer.tally.discarder is none
 }
 
-test "they do so too if the first process discards its children's times" (
+test "they do so too if the first process discards its children's times, from whenever it likes" (
+  ticks_before: List<u8>,
   events: List<List<Event>>,
 ) {
-  Proc.job[0].ignores_sigchld = true
   var observer = Observer()
+  for ticks in ticks_before {
+    Proc.upcoming.push_back([:compute(0, ticks)])
+    observer.sample_after([])
+  }
+
+  Proc.job[0].ignores_sigchld = true
   observer.sample_after([:fork(0), :fork(1), :compute(1, 7), :compute(2, 5)])
   for batch in events { Proc.upcoming.push_back(batch) }
   while Proc.upcoming.size > 0 {
