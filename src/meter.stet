@@ -6,7 +6,8 @@ pub type Meter {
   pub readonly reached: Millis = 0,  // the reading of the clock that has been paid for
   pub readonly ahead: Millis = 0,    // what has been charged beyond all that /proc has shown
 
-  // While /proc is trusted, the most that the clock should read.
+  // While /proc is trusted, the clock's last reading, and the most that it should have been.
+  pub readonly last_reading: Millis = 0,
   pub readonly explained: Millis = 0,
 }
 
@@ -17,12 +18,14 @@ pub fn Meter.new() -> Meter { Meter {} }
 // /proc has `shown` this much of the job's time. That was read after the clock, and may be ahead.
 pub fn Meter.follow(edit self, reading: Millis, stolen: Millis, shown: Millis) {
   @explained = min(@explained + stolen, reading) + shown
-  @reached = min(@explained, reading)
+  @reached = max(min(@explained, reading), min(@reached, reading) + shown)
+  @last_reading = reading
 }
 
-// How much of the clock's time neither of those accounts for.
-pub fn Meter.unexplained(self, reading: Millis, stolen: Millis, shown: Millis) -> Int {
-  reading - @explained - stolen - shown
+// How much of the last reading those still don't account for. The newest can't be judged yet, since
+// a new child that's reaped in the middle of a sample only shows in the next.
+pub fn Meter.unexplained(self, stolen: Millis, shown: Millis) -> Int {
+  @last_reading - @explained - stolen - shown
 }
 
 // Since the last sample, /proc has shown `own` for live processes and `unseen` in their parents'
@@ -49,11 +52,13 @@ test "nor is time that the clock shows late, and what it misses is still charged
 test "a sample that's held up after reading the clock leaves nothing unexplained" {
   var meter = Meter()
   meter.follow(reading: 400, stolen: 0, shown: 4400)
-  expect meter.unexplained(reading: 4800, stolen: 0, shown: 400) == 0
+  meter.follow(reading: 4800, stolen: 0, shown: 400)
+  expect meter.unexplained(stolen: 0, shown: 0) == 0
 }
 
 test "what was stolen from other jobs long ago doesn't hide discarded time" {
   var meter = Meter()
   meter.follow(reading: 100, stolen: 9000, shown: 100)
-  expect meter.unexplained(reading: 2200, stolen: 0, shown: 0) == 2000
+  meter.follow(reading: 2200, stolen: 0, shown: 0)
+  expect meter.unexplained(stolen: 0, shown: 0) == 2000
 }

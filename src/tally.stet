@@ -53,7 +53,9 @@ pub fn Tally.charges(edit self, sample: Sample) -> List<Charge> {
 
   claim if @discarder is none and sample.clock is some(reading) {
     @meter.explained == min(old @meter.explained + sample.stolen, reading) + charged
-      and @meter.reached == min(@meter.explained, reading)
+      and @meter.reached
+        == max(min(@meter.explained, reading), min(old @meter.reached, reading) + charged)
+      and @meter.last_reading == reading
       and @meter.ahead == old @meter.ahead
   }
 
@@ -62,8 +64,7 @@ pub fn Tally.charges(edit self, sample: Sample) -> List<Charge> {
       or sample.members.any(stat => stat.ignores_sigchld)
       or (sample.is_exact and in_totals < old @counted + seen)
       or (sample.is_exact
-        and sample.clock is some(reading)
-        and reading
+        and old @meter.last_reading
           > old @meter.explained + sample.stolen + shown + 1000 + 40 * sample.members.size))
 
   // Each member pays for its own time under its own name, and no other process pays anything.
@@ -143,9 +144,7 @@ fn Tally.last_own(self, id: ProcessId) -> Millis {
 fn Tally.last_reaped(self, id: ProcessId) -> Millis { @members.get(id)?.reaped else 0 }
 
 fn Tally.is_behind_clock(self, sample: Sample, shown: Millis) -> Bool {
-  reading = sample.clock else return false
-  @meter.unexplained(reading, sample.stolen, shown)
-    > tolerated_lead + rounding * sample.members.size
+  @meter.unexplained(sample.stolen, shown) > tolerated_lead + rounding * sample.members.size
 }
 
 // Returns what to charge in place of the `unseen` time that /proc has in parents' totals.

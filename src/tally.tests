@@ -228,6 +228,7 @@ test "however times are discarded, little more than a second goes uncharged" (ro
     Proc.with_nocldwait = if round.is_discarded { Set.of([100]) } else { Set() }
     work: List<Event> = [:compute(0, round.own_ticks), :fork(0), :compute(1, round.worker_ticks)]
     observer.sample_after(work + [:exit(1), :finish_reaping(1)])
+    observer.sample_after([])
     expect Proc.computed - 1040 <= observer.total() <= Proc.computed
   }
 }
