@@ -25,6 +25,7 @@ pub shared type FakeKernel {
   pub computed: Millis = 0,     // all the time that the job has really used
   pub clock_lead: Millis? = 0,  // how far the job's clock is ahead of that, through stolen time
   pub shows_stolen: Bool = true,
+  pub upcoming_theft: Millis = 0,  // stolen at the next read of /proc
 
   // Each read of /proc is preceded by the next of these.
   pub upcoming: Deque<List<Event>> = Deque(),
@@ -113,6 +114,7 @@ fn FakeKernel.position_of(self, pid: Int) -> Int {
 }
 
 fn FakeKernel.next_read(edit self) -> List<Stat> {
+  if edit @clock_lead is some(lead) { lead += replace(edit @upcoming_theft, 0) }
   if @upcoming.pop_front() is some(events) {
     for event in events { @apply(event) }
   }

@@ -117,6 +117,13 @@ test "the clock's drift isn't charged while every parent collects its children's
   expect observer.total() == 40
 }
 
+test "nor is it if the machine is paused in the middle of a sample" {
+  var observer = Observer()
+  Proc.upcoming_theft = 5000
+  for _ in 0..4 { observer.sample_after(short_worker) }
+  expect observer.total() == 80 and observer.tally.discarder is none
+}
+
 test "nor is it if /proc doesn't say what was stolen" {
   Proc.shows_stolen = false
   var observer = Observer()
