@@ -66,6 +66,8 @@ pub fn Census.sample(edit self) -> Sample {
     last Census.family_in returned family and every id in @known { family.has(id) }
   }
 
+  // This comes first, so that no time is put down as stolen before the clock has counted it.
+  newly_stolen = @newly_stolen()
   clock = JobClock.read()
   var pids = Set.of(proc.pids())
   pids.extend(@known.map(id => id.pid))
@@ -104,7 +106,7 @@ pub fn Census.sample(edit self) -> Sample {
   @listed = pids
 
   // If /proc doesn't say what was stolen, all of the clock's time may have been.
-  stolen = if clock is some(reading) { @newly_stolen() else reading } else { 0 }
+  stolen = newly_stolen else clock else 0
   Sample { supervisor, members, is_exact, glimpsed: replace(edit @glimpsed, []), clock, stolen }
 }
 
