@@ -7,6 +7,18 @@
   the same, and the statement warns of it. The alternative is to kill a job for ignoring SIGCHLD,
   which would break rule 4. README.md says how to allow the clock. The same goes, without a warning,
   for a parent that discards by `SA_NOCLDWAIT` and whose children are all under 10 ms.
+- **May Linux stop a process whose limit couldn't be raised in time?** It breaks rule 4. Another
+  user's process keeps the limit of a few seconds that it inherited, and several hundred busy
+  threads can hold a sample up until they reach theirs. Starting every job through `nice` would all
+  but cure the second. Only limits as large as the whole budget would cure both, and those aren't
+  slices.
+- **Should the supervisor run in a fresh process?** If it's started with children, as by `sh -c
+  'monitor & exec allowance ...'`, and one of them later starts a process and orphans it, that is
+  charged and stopped with the job. It breaks rule 6. A fresh process would have no such children,
+  but every signal would have to be passed on once more.
+- **Should a job that fits its budget exit with 124?** It does if a saver finishes after the common
+  time has gone, since the saver's last moments show as overrun. The alternative is to keep 124 for
+  a job that had a process stopped, or spent more than its whole budget.
 - **How close is "about the size of the reserve"?** The first second of overrun is excused on top of
   it, so that stopping the workers doesn't eat into the saving. Endless saving therefore overruns by
   the reserve plus about a second on each busy processor, or two if the script is itself a saver.
@@ -53,9 +65,9 @@
 - A second after the whole budget is gone, whatever is left is killed. While some of the reserve
   remains, an idle job may wait for as long as it likes.
 - The supervisor waits for every descendant, daemons included. Its own time isn't charged.
-- No process that's older than the job is the job's, even if it's the supervisor's child. But if
-  such a child starts a process later and orphans it, that can't be told from the job's own, and is
-  taken for one.
+- No process that's older than the job is the job's, even if it's the supervisor's child.
+- Linux updates the processor clock of a process with a limit only at each timer tick, so `clock()`
+  in a job moves in steps of a few milliseconds.
 - Hard limits are left alone, and a soft limit that a process sets for itself is replaced.
 - A process that belongs to another user, as under sudo, is charged. If it can't be limited or
   signaled, the statement names it.

@@ -113,8 +113,8 @@ That a sample's totals have each child's time exactly once is only tested.
 
 - The supervisor never decides to stop a process while there's common time. Nor does it stop a saver
   while there's reserve, unless it's ending the whole job.
-- Each limit that's ordered covers the process's grant or two intervals on every processor, and 4 s
-  more as far as the budget goes.
+- Each limit that a sample orders covers the process's grant, and two intervals on every processor.
+  It covers 4 s more than the larger of those, as far as the budget goes.
 - A process that's busy without time is warned, and killed if it's busy once its grace is over.
 - Whatever the samples show, every live process in them is ordered killed:
   - a second after the whole budget has gone;
@@ -122,13 +122,13 @@ That a sample's totals have each child's time exactly once is only tested.
     sample that follows a kill may be left out, since a process takes time to die;
   - once the overrun is more than twice the reserve, plus two seconds of samples and one more, each
     at the most that a sample overran.
-- A job that has savers but doesn't count as saving also gets just one second of such samples.
-  Then all but its savers are ordered killed.
+- A job that has savers also gets just a second of samples with an overrun, unless it counts as
+  saving. Then all but its savers are ordered killed.
 - Every sample is judged, and each of its signals and limits is tried before the next sample is
   taken. The supervisor goes on until a sample is empty, unless it fails or is suspended.
 
-These are about samples and orders. That samples come on time, and that a signal reaches a process
-before it has handed its work to another, are only tested.
+These are about samples and orders. That samples come on time, that a signal reaches a process
+before it has handed its work to another, and that Ctrl-Z pauses all of a job, are only tested.
 
 **Saving**
 
@@ -155,11 +155,11 @@ A stranger's orphan that the supervisor adopts can still pass for a member, as N
 
 - **Against a model of the kernel,** whose processes fork, exit and are reaped between any two reads
   of /proc: that the charges come to exactly the time used, even if the first process ignores
-  SIGCHLD, and that every member is found.
+  SIGCHLD, that discarded times are noticed, and that every member is found.
 - **By examples and generated jobs:** reading /proc's format, the size of slices, whose row time
   goes in, the statement, the exit code, and the lists of who was stopped and who couldn't be
   controlled. Also that a series of savers of any length runs for as long as it fits, and ends if
-  it's endless.
+  it's endless, and that a script outlasts workers that are slow to die.
 - **On real processes, by the scripts in test/** (which need Python 3 and `cc`): the limits that the
   kernel holds, signals, the terminal, orphans, short savers, discarded times, and families of up to
   2,000. Another user's process is played by a filter that refuses the same system calls. The cases
