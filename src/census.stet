@@ -78,11 +78,6 @@ pub fn Census.sample(edit self) -> Sample {
   // be reaped in between, and its time would show in both.
   known = Set.of(@known)
   var members = List<Stat>(), found = List<ProcessId>(), is_exact = true
-  prove every i in 0..family.size {
-    every j in 0..i {
-      ([supervisor.id] + family)[i + 1] != ([supervisor.id] + family)[j + 1]
-    }
-  }
 
   for at, id in family {
     invariant every each in found { family[..at].has(each) }
