@@ -146,6 +146,25 @@ def the_whole_job_rests_while_the_supervisor_does_and_goes_on_with_it():
 
 
 @case
+def so_it_does_from_the_jobs_first_moment():
+    # On a busy machine, the job may run before the supervisor has come back from starting it.
+    with subprocess.Popen(["./sim", "60", "12"]) as load:
+        states = ""
+        for _ in range(30):
+            script = "timeout 80 sh -c 'echo $$; exec sleep 60'"
+            process = start("-b 1h", script, preexec_fn=as_a_shells_job)
+            worker = int(process.stdout.readline())
+            suspend(process)
+            with open(f"/proc/{worker}/stat") as stat:
+                states += stat.read().split()[2]
+            os.kill(worker, signal.SIGKILL)
+            os.killpg(process.pid, signal.SIGCONT)
+            finish(process)
+        load.kill()
+    assert set(states) <= set("TD"), states
+
+
+@case
 def so_it_does_for_ctrl_z_and_fg():
     shell = ["bash", "-mc", '"$@"; echo paused; read line; fg', "bash"]
     terminal = Terminal("sh", "-c", beating("setsid sh beat.sh & sh beat.sh"), shell=shell)
