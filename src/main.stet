@@ -84,28 +84,36 @@ fn run(
   interval: Duration,
   signals: SignalQueue,
 ) -> u8 {
-  var running = Job.start(program, arguments, terms, interval)
-  status = supervise_to_end(edit running, signals)
-  io.print_error("allowance: {describe(status)}")
-  print_names("stopped for lack of time", running.enforcer.stopped.values())
-  print_names("not allowed to control", running.enforcer.out_of_reach.values())
-  if running.supervisor.tally.undercounted() is some(parent) {
-    print_names("may have used more than is shown", ["children of {parent}"])
-  }
+  // SIGTSTP is caught from before the job starts, except while the job is held.
+  var ending: Status? = none
+  var running = sockets.receive_signals(relay.suspensions, suspensions => {
+    var started = Job.start(program, arguments, terms, interval)
+    ending = started.supervise(signals, suspensions)
+    started
+  })
 
-  io.print_error(statement(running.supervisor.ledger))
-  exit_code(status, running.supervisor.ledger.overrun, stopped: running.enforcer.stopped.size)
-}
-
-fn supervise_to_end(edit running: Job, signals: SignalQueue) -> Status {
-  loop {
+  while ending is none {
+    control.suspend_self()
     ending = sockets.receive_signals(
       relay.suspensions,
       suspensions => running.supervise(signals, suspensions),
     )
-    if ending is some(status) { return status }
-    control.suspend_self()
   }
+
+  report(running, ending else panic("the loop goes on until the job has ended"))
+}
+
+// Prints the statement, and returns the exit code.
+fn report(ended: Job, status: Status) -> u8 {
+  io.print_error("allowance: {describe(status)}")
+  print_names("stopped for lack of time", ended.enforcer.stopped.values())
+  print_names("not allowed to control", ended.enforcer.out_of_reach.values())
+  if ended.supervisor.tally.undercounted() is some(parent) {
+    print_names("may have used more than is shown", ["children of {parent}"])
+  }
+
+  io.print_error(statement(ended.supervisor.ledger))
+  exit_code(status, ended.supervisor.ledger.overrun, stopped: ended.enforcer.stopped.size)
 }
 
 fn print_names(what: Str, names: [Text]) {

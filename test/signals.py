@@ -145,6 +145,16 @@ def the_whole_job_rests_while_the_supervisor_does_and_goes_on_with_it():
         assert all(has_rested), (worker, has_rested)
 
 
+def resting_state(pid):
+    """Returns T if the process comes to rest paused, and S if it's only asleep."""
+    while True:
+        with open(f"/proc/{pid}/stat") as stat:
+            state = stat.read().split()[2]
+        if state not in "RD":
+            return state
+        time.sleep(0.01)
+
+
 @case
 def so_it_does_from_the_jobs_first_moment():
     # On a busy machine, the job may run before the supervisor has come back from starting it.
@@ -155,13 +165,12 @@ def so_it_does_from_the_jobs_first_moment():
             process = start("-b 1h", script, preexec_fn=as_a_shells_job)
             worker = int(process.stdout.readline())
             suspend(process)
-            with open(f"/proc/{worker}/stat") as stat:
-                states += stat.read().split()[2]
+            states += resting_state(worker)
             os.kill(worker, signal.SIGKILL)
             os.killpg(process.pid, signal.SIGCONT)
             finish(process)
         load.kill()
-    assert set(states) <= set("TD"), states
+    assert set(states) == {"T"}, states
 
 
 @case
