@@ -105,6 +105,19 @@ fn run(
 
 // Prints the statement, and returns the exit code.
 fn report(ended: Job, status: Status) -> u8 {
+  spec books = ended.supervisor.ledger
+  spec has_fitted = ended.enforcer.stopped.is_empty() and books.spent <= books.terms.budget
+
+  // A job that fits is never taken for one that ran out of time, nor the other way round.
+  claim match status {
+    _ if not has_fitted => result == 124
+    :exited(code) => result == code
+    :killed(signal) => result == 128 + signal
+  }
+
+  // Those are the books that the user is shown.
+  claim before statement(shown) { identical(shown, books) }
+
   io.print_error("allowance: {describe(status)}")
   print_names("stopped for lack of time", ended.enforcer.stopped.values())
   print_names("not allowed to control", ended.enforcer.out_of_reach.values())

@@ -8,6 +8,7 @@ from decimal import Decimal
 PROGRAM = os.environ["PROGRAM"]
 BALANCE = re.compile(
     r"^Spent (\S+) \+ granted (\S+) \+ free (\S+) = budget (\S+) \+ overrun (\S+)$", re.M)
+ENDING = re.compile(r"allowance: the job (exited with|was ended by signal) (\d+)$", re.M)
 ROW = re.compile(r"^(\S.*?) +([\d.]+) +([\d.]+|-) +([\d.]+|-)$", re.M)
 
 
@@ -22,7 +23,7 @@ os.link("sim", "save")
 
 
 class Outcome:
-    """A finished run. Making one checks that its statement balances."""
+    """A finished run. Making one checks that its statement balances, and explains its exit code."""
 
     def __init__(self, code, output, errors):
         self.code, self.output, self.errors = code, output, errors
@@ -37,6 +38,11 @@ class Outcome:
             for label, *cells in ROW.findall(errors)]
         assert sum(row[1] for row in self.rows) == spent, errors
         assert sum(row[3] for row in self.rows) == overrun, errors
+
+        [(how, number)] = ENDING.findall(errors)
+        own_code = int(number) + (0 if how == "exited with" else 128)
+        has_fitted = spent <= budget and "stopped for lack of time" not in errors
+        self.expect(code == (own_code if has_fitted else 124))
 
     def used_by(self, name):
         return float(sum(row[1] for row in self.rows if row[0].startswith(name + ",")))
