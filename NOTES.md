@@ -16,9 +16,6 @@
   'monitor & exec allowance ...'`, and one of them later starts a process and orphans it, that is
   charged and stopped with the job. It breaks rule 6. A fresh process would have no such children,
   but every signal would have to be passed on once more.
-- **Should a job that fits its budget exit with 124?** It does if a saver finishes after the common
-  time has gone, since the saver's last moments show as overrun. The alternative is to keep 124 for
-  a job that had a process stopped, or spent more than its whole budget.
 - **How close is "about the size of the reserve"?** The first second of overrun is excused on top of
   it, so that stopping the workers doesn't eat into the saving. Endless saving therefore overruns by
   the reserve plus about a second on each busy processor, or two if the script is itself a saver.
@@ -37,6 +34,8 @@
 6. Processes outside my job are never charged, limited or signaled.
 7. Saving that fits in the reserve isn't cut short because it's split among many short savers,
    within the limit that README.md gives.
+8. If nothing was stopped and no more than the budget was spent, I get my job's own exit code.
+   Otherwise I get 124.
 
 ## Other rules
 
@@ -54,6 +53,8 @@
 - A process without time counts as busy once it has used 30 ms, plus 1 ms for each child it has had
   at once. If it's starting savers, half of its finished children's time is taken off that count,
   but can't be saved up for computing later.
+- A process counts as stopped for lack of time once the supervisor has sent it SIGXCPU or SIGKILL
+  for that, even if it ignores the warning and finishes within its grace.
 - The first second of samples with an overrun is excused. If the overrun goes on, all but the savers
   are killed. While the job counts as saving, that waits until the further overrun is more than the
   reserve. If it goes on for another second and another reserve's worth, the savers are killed. If

@@ -29,9 +29,10 @@ When the last process has gone, it prints a statement like this on standard erro
 | `-s`, `--saver NAME` | A process that saves results, as `ps -o comm` names it. Repeat it for each one, helpers included |
 | `--interval TIME` | The time between samples, from `10ms` to `1s`. It's `100ms` by default |
 
-It exits with 124 if the job overran or had a process stopped, and otherwise as the job's first
-process did. 2 is a wrong command line, 125 a failure of the supervisor, 126 a program that can't be
-run, and 127 one that wasn't found.
+It exits with 124 if a process was stopped for lack of time, or if Spent is more than the whole
+budget. Otherwise it exits as the job's first process did, even if there's an overrun. 2 is a wrong
+command line, 125 a failure of the supervisor, 126 a program that can't be run, and 127 one that
+wasn't found.
 
 ## How it works
 
@@ -130,6 +131,11 @@ That a sample's totals have each child's time exactly once is only tested.
 These are about samples and orders. That samples come on time, that a signal reaches a process
 before it has handed its work to another, and that Ctrl-Z pauses all of a job, are only tested.
 
+**The exit code**
+
+- Once the job has ended, the code is 124 if the books have more spent than the budget or anyone is
+  listed as stopped, and otherwise the first process's own. Making that list is only tested.
+
 **Saving**
 
 - A new saver counts for a second of samples in which anything but a saver used time, for each of
@@ -157,9 +163,9 @@ A stranger's orphan that the supervisor adopts can still pass for a member, as N
   of /proc: that the charges come to exactly the time used, even if the first process ignores
   SIGCHLD, that discarded times are noticed, and that every member is found.
 - **By examples and generated jobs:** reading /proc's format, the size of slices, whose row time
-  goes in, the statement, the exit code, and the lists of who was stopped and who couldn't be
-  controlled. Also that a series of savers of any length runs for as long as it fits, and ends if
-  it's endless, and that a script outlasts workers that are slow to die.
+  goes in, the statement, and the lists of who was stopped and who couldn't be controlled. Also that
+  a series of savers of any length runs for as long as it fits, and ends if it's endless, and that a
+  script outlasts workers that are slow to die.
 - **On real processes, by the scripts in test/** (which need Python 3 and `cc`): the limits that the
   kernel holds, signals, the terminal, orphans, short savers, discarded times, and families of up to
   2,000. Another user's process is played by a filter that refuses the same system calls. The cases

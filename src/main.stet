@@ -125,8 +125,9 @@ fn report(ended: Job, status: Status) -> u8 {
     print_names("may have used more than is shown", ["children of {parent}"])
   }
 
-  io.print_error(statement(ended.supervisor.ledger))
-  exit_code(status, ended.supervisor.ledger.overrun, stopped: ended.enforcer.stopped.size)
+  ledger = ended.supervisor.ledger
+  io.print_error(statement(ledger))
+  exit_code(status, ledger.spent, ledger.terms.budget, stopped: ended.enforcer.stopped.size)
 }
 
 fn print_names(what: Str, names: [Text]) {
@@ -140,8 +141,9 @@ fn describe(status: Status) -> Text {
   }
 }
 
-fn exit_code(status: Status, overrun: Millis, stopped: Size) -> u8 {
-  if overrun > 0 or stopped > 0 { return out_of_time }
+// An overrun alone doesn't count, since there can be one while the reserve is still free.
+fn exit_code(status: Status, spent: Millis, budget: Millis, stopped: Size) -> u8 {
+  if spent > budget or stopped > 0 { return out_of_time }
   match status {
     :exited(code) => u8(code)
     :killed(signal) => u8(128 + signal)

@@ -24,8 +24,9 @@ test "a wrong command line is refused" with scenarios {
 }
 
 test exit_code {
-  :exited(7), 0, 0  => 7
-  :killed(15), 0, 0 => 143
-  :exited(0), 1, 0  => 124
-  :exited(0), 0, 1  => 124
+  :exited(7), 0, 1000, 0    => 7
+  :killed(15), 0, 1000, 0   => 143
+  :exited(7), 1000, 1000, 0 => 7
+  :exited(0), 1001, 1000, 0 => 124
+  :exited(0), 0, 1000, 1    => 124
 }
