@@ -41,10 +41,11 @@ def short_workers_are_ended_once_the_budget_has_gone():
         job.expect(job.code == 124 and job.output == "" and job.free == 0 and job.overrun < 2)
 
 
-def stolen_time():
-    """What the whole machine has lost to interrupts and to a hypervisor."""
+def stolen_time(processor=""):
+    """What one processor, or else the whole machine, has lost to interrupts and to a hypervisor."""
     with open("/proc/stat") as file:
-        return sum(map(int, file.readline().split()[6:9])) / 100
+        [row] = [line.split() for line in file if line.startswith(f"cpu{processor} ")]
+    return sum(map(int, row[6:9])) / 100
 
 
 @case
@@ -60,9 +61,14 @@ def so_are_those_that_are_too_short_to_show_in_any_sample():
 
 @case
 def they_are_charged_once_and_nobody_else_is():
+    # The clock counts what's stolen from the job too. Keeping to one processor shows how much that is.
+    processor = max(os.sched_getaffinity(0))
+    script = "./sim 0.5; ./discard ignore 50 ./sim 0.02; ./sim 0.5; true"
     with subprocess.Popen(["./sim", "1"]):
-        job = run("-b 10s", "./sim 0.5; ./discard ignore 50 ./sim 0.02; ./sim 0.5; true")
-    job.expect(job.code == 0 and 1.95 <= job.spent <= 2.4 and WARNING not in job.errors)
+        before = stolen_time(processor)
+        job = run("-b 10s", f"exec taskset -c {processor} sh -c '{script}'")
+        stolen = stolen_time(processor) - before
+    job.expect(job.code == 0 and 1.95 <= job.spent <= 2.4 + stolen and WARNING not in job.errors)
 
 
 @case
