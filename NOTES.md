@@ -2,25 +2,10 @@
 
 ## Open questions about the spec
 
-- **What should happen if a parent discards its children's times, and Linux refuses the job a
-  clock?** Rule 5 can then be broken, since short children are hardly charged. The job is run all
-  the same, and the statement warns of it. The alternative is to kill a job for ignoring SIGCHLD,
-  which would break rule 4. README.md says how to allow the clock. The same goes, without a warning,
-  for a parent that discards by `SA_NOCLDWAIT` and whose children are all under 10 ms.
-- **May Linux stop a process whose limit couldn't be raised in time?** It breaks rule 4. Another
-  user's process keeps the limit of a few seconds that it inherited, and several hundred busy
-  threads can hold a sample up until they reach theirs. Starting every job through `nice` would all
-  but cure the second. Only limits as large as the whole budget would cure both, and those aren't
-  slices.
 - **Should the supervisor run in a fresh process?** If it's started with children, as by `sh -c
   'monitor & exec allowance ...'`, and one of them later starts a process and orphans it, that is
   charged and stopped with the job. It breaks rule 6. A fresh process would have no such children,
   but every signal would have to be passed on once more.
-- **How close is "about the size of the reserve"?** The first second of overrun is excused on top of
-  it, so that stopping the workers doesn't eat into the saving. Endless saving therefore overruns by
-  the reserve plus about a second on each busy processor, or two if the script is itself a saver.
-- **What if one script starts short savers while another keeps starting workers?** Ending the
-  workers promptly wins, and the saving script is killed with them unless it's named.
 
 ## Rules that must always hold
 
@@ -28,12 +13,18 @@
 2. A finished child's time is counted once, even after it appears in its parent's totals.
 3. The reserve goes only to the processes that I named for saving results, and an overrun by the
    others doesn't shrink it.
-4. No process is stopped while there's time left that it may use. The one exception is a saver in a
-   job that keeps overrunning, where the next rule wins.
-5. A job that has run out of time doesn't get to keep computing.
+4. No process is stopped while there's time left that it may use. One exception is a saver in a job
+   that keeps overrunning, where the next rule wins. The other is that Linux may stop a process
+   whose limit couldn't be raised in time: another user's process, one with several hundred busy
+   threads, or one whose supervisor was frozen. Limits stay small slices all the same.
+5. A job that has run out of time doesn't get to keep computing. The exception is a parent that
+   discards its children's times where Linux refuses the job a clock. That runs all the same, with
+   the warning that README.md describes.
 6. Processes outside my job are never charged, limited or signaled.
 7. Saving that fits in the reserve isn't cut short because it's split among many short savers,
-   within the limit that README.md gives.
+   within the limit that README.md gives. Endless saving stops at the reserve plus about a second on
+   each busy processor, or two if the script is itself a saver. If one script keeps starting workers
+   while another starts short savers, ending the job wins.
 8. If nothing was stopped and no more than the budget was spent, I get my job's own exit code.
    Otherwise I get 124.
 

@@ -49,7 +49,8 @@ the processors, expect up to some 50 ms for each, or less if the job is started 
 
 Linux stops a process at its limit even if there's budget left, and the statement doesn't name it.
 That happens if several hundred busy threads hold up the supervisor, so start such a job through
-`nice`. It also happens within seconds to another user's process, whose limit can't be raised.
+`nice`. It also happens within seconds to another user's process, whose limit can't be raised, and
+to any busy process if the supervisor is frozen, as by SIGSTOP.
 
 It's meant for jobs that cooperate, and isn't a sandbox: any process can take a saver's name.
 
@@ -58,7 +59,8 @@ It's meant for jobs that cooperate, and isn't a sandbox: any process can take a 
 A script may run many short savers in turn, as `for f in parts/*; do gzip $f; done` and `find -exec`
 do, and needn't be named. Samples can't show who owned such short processes, so their time is listed
 as overrun, and the reserve stays free. But a job that's saving may overrun by as much as the
-reserve, beyond the first second that any job gets. Then it's stopped.
+reserve, beyond the first second that any job gets. So endless saving is stopped at the reserve plus
+about a second on each busy processor, or two if the script is itself a saver.
 
 **A job counts as saving while samples keep catching savers** that are new or draw on the reserve:
 at least one in each second in which anything but a saver uses time. The limit is that it has to do
@@ -73,7 +75,8 @@ little else:
   so it has to take less than 30 ms between one saver and the next.
 - **Other processes may be seen computing in no more than a second's worth of samples,** in all,
   after the common time has gone. Name any helper that takes 10 ms or more. A shorter one, such as
-  `mv`, can't be told from the savers around it, and shares their overrun.
+  `mv`, can't be told from the savers around it, and shares their overrun. So if another script
+  keeps starting workers, the job is ended, and the saving script is killed too unless it's named.
 
 ## Parents that ignore SIGCHLD
 
@@ -82,9 +85,10 @@ catch. `allowance` makes up the rest from a clock for the whole job, by `perf_ev
 
 **Without that clock, such a job can go far past its budget.** Linux refuses it in most containers,
 and to ordinary users if `sysctl kernel.perf_event_paranoid` is above 2, as it may be on Debian and
-Ubuntu. The statement then says so, as in `may have used more than is shown: children of python3`.
-Set that to 2, or have the parent wait for its children. Every job asks for the clock, so a systemd
-unit with a `SystemCallFilter` has to allow that call, or set `SystemCallErrorNumber`.
+Ubuntu. The job runs all the same, and the statement has a warning such as `may have used more than
+is shown: children of python3`. Set that to 2, or have the parent wait for its children. Every job
+asks for the clock, so a systemd unit with a `SystemCallFilter` has to allow that call, or set
+`SystemCallErrorNumber`.
 
 A parent can also discard times by `SA_NOCLDWAIT`, which /proc doesn't show. That's noticed when a
 child's time goes missing between two samples, or when the clock is about a second ahead of /proc.
