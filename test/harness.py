@@ -6,6 +6,11 @@ import subprocess
 from decimal import Decimal
 
 PROGRAM = os.environ["PROGRAM"]
+LAUNCHER = []  # what `start` runs the program through, for all of a script's cases
+
+# Leaves the program with a child of its own, which goes when the program has.
+WITH_OUTSIDER = ["sh", "-c", 'tail --pid=$$ -f /dev/null > /dev/null 2>&1 & exec "$@"', "sh"]
+
 BALANCE = re.compile(
     r"^Spent (\S+) \+ granted (\S+) \+ free (\S+) = budget (\S+) \+ overrun (\S+)$", re.M)
 ENDING = re.compile(r"allowance: the job (exited with|was ended by signal) (\d+)$", re.M)
@@ -56,8 +61,8 @@ class Outcome:
 
 def start(options, script, wrapper=(), **more):
     return subprocess.Popen(
-        [*wrapper, PROGRAM, *options.split(), "sh", "-c", script], text=True, stdin=subprocess.PIPE,
-        stdout=subprocess.PIPE, stderr=subprocess.PIPE, **more)
+        [*LAUNCHER, *wrapper, PROGRAM, *options.split(), "sh", "-c", script], text=True,
+        stdin=subprocess.PIPE, stdout=subprocess.PIPE, stderr=subprocess.PIPE, **more)
 
 
 def finish(process, typed=None):

@@ -1,8 +1,11 @@
 #!/usr/bin/env python3
 """Starts the program from shells that leave it with children of their own."""
+import os
 import subprocess
+import tempfile
+import time
 
-from harness import PROGRAM, Outcome, case
+from harness import PROGRAM, WITH_OUTSIDER, Outcome, case, finish, start
 
 
 def run_in_shell(script, shell="sh"):
@@ -48,3 +51,85 @@ def a_request_to_stop_reaches_the_job_and_not_the_outsider():
     started = '(sleep 3; echo outsider over) & exec "$0" -b 5s sh job.sh'
     job = run_in_shell(f"({started}) & while [ ! -e ready ]; do sleep 0.1; done; kill $!; wait $!")
     job.expect(job.code == 7 and job.output == "got TERM\noutsider over\n")
+
+
+# An outsider computes under a saver's name, and then waits until the program has exited. It writes
+# down the signals that it got, and whether its limit was moved.
+with open("outsider.sh", "w") as script:
+    script.write("""
+        exec > /dev/null 2>&1
+        for name in TERM XCPU CONT; do trap "echo $name >> log" $name; done
+        limit=$(ulimit -St)
+        ../save 0.1 || echo stopped >> log
+        echo >> ready
+        until [ -e over ] || [ ! -e log ]; do sleep 0.1; done
+        [ "$(ulimit -St)" = "$limit" ] || echo limited >> log
+        echo >> finished""")
+
+# A monitor starts an outsider in each of these ways, both before the job and during it.
+BIRTHS = ["{} &", "({} &)", "setsid -f {}", "timeout 80 {} &", "(sleep 0.3; {} &) &"]
+with open("monitor.sh", "w") as script:
+    births = "".join(birth.format("sh ../outsider.sh") + "\n" for birth in BIRTHS)
+    script.write(f"{births} until [ -e begun ]; do sleep 0.05; done; {births}")
+
+MONITOR = "sh ../monitor.sh > /dev/null 2>&1"
+SUBREAPER = "import ctypes, os, sys; ctypes.CDLL(None).prctl(36, 1); os.execvp('sh', sys.argv[1:])"
+LAUNCHERS = [
+    ["sh", "-c", f'{MONITOR} & exec "$@"', "sh"],
+    ["bash", "-c", f'exec "$@" 3> >({MONITOR})', "bash"],
+    ["python3", "-c", SUBREAPER, "sh", "-c", f'({MONITOR} &); exec "$@"', "sh"],
+]
+
+
+def wait_for_every_outsider(path):
+    deadline = time.monotonic() + 30
+    while not os.path.exists(path) or os.path.getsize(path) < 2 * len(BIRTHS):
+        assert time.monotonic() < deadline, path
+        time.sleep(0.05)
+
+
+@case
+def no_outsider_is_touched_however_it_was_started_and_however_the_job_ends():
+    endings = [("exit 3", 3, []), ("kill $PPID; exec sleep 60", 143, []),
+               ("(setsid ../sim 60 &)", 124, ["sim"])]
+    for launcher in LAUNCHERS:
+        for ending, code, stopped in endings:
+            with tempfile.TemporaryDirectory(dir=".") as folder:
+                open(f"{folder}/log", "w").close()
+                script = f": > begun; read line; {ending}"
+                process = start("-b 1300ms -r 1s -s save", script, launcher, cwd=folder)
+                wait_for_every_outsider(f"{folder}/ready")
+                job = finish(process, "\n")
+                job.expect(job.code == code and job.used_by("save") == 0)
+                job.expect(job.spent - job.used_by("sim") <= (0.5 if stopped else 0.02))
+                job.expect(job.errors.count("stopped") == len(stopped))
+                job.expect(all(f"lack of time: {name}\n" in job.errors for name in stopped))
+
+                open(f"{folder}/over", "w").close()
+                wait_for_every_outsider(f"{folder}/finished")
+                with open(f"{folder}/log") as log:
+                    assert log.read() == "", (launcher, ending)
+
+
+@case
+def the_job_inherits_the_same_with_an_outsider_as_without():
+    # The processor limit is left out, since each sample may move it.
+    look = """
+        printf '%s|' "$@"; cat; cat <&3; ls /proc/$$/fd; env; umask
+        grep -v 'cpu time' /proc/$$/limits; cat /proc/$PPID/comm; cut -d ' ' -f 5-7,19 /proc/$$/stat
+        exec grep '^Sig[BI]' /proc/$$/status"""
+    for setup in [":", "trap '' HUP INT QUIT", "ulimit -Sn 100; umask 77", "exec <&-"]:
+        outer = ["bash", "-c", f'{setup}; exec "$@" 3<<< three 4< /dev/null 40< /dev/null', "bash"]
+        job = [PROGRAM, "-b", "1h", "sh", "-c", look, "sh", "", "-b", "a b", b"\xff"]
+        plain, beside = (
+            subprocess.run([*launcher, *outer, *job], input=b"typed", capture_output=True, timeout=60)
+            for launcher in [["sh", "-c", 'exec "$@"', "sh"], WITH_OUTSIDER])
+        assert plain.stdout.startswith(b"|-b|a b|\xff|") and b"three" in plain.stdout, plain.stderr
+        difference = set(plain.stdout.splitlines()) ^ set(beside.stdout.splitlines())
+        assert plain.stdout == beside.stdout and plain.returncode == beside.returncode, difference
+
+
+@case
+def a_program_that_cannot_start_is_reported_once():
+    result = subprocess.run([*WITH_OUTSIDER, PROGRAM, "-b", "1s", "./missing"], capture_output=True)
+    assert (result.returncode, result.stderr) == (127, b"allowance: ./missing: no such program\n")

@@ -6,11 +6,11 @@ import signal
 import subprocess
 import time
 
-from harness import PROGRAM, Outcome, case, finish, start
+from harness import LAUNCHER, PROGRAM, Outcome, case, finish, start
 
 
 def default_signals():
-    for number in [signal.SIGINT, signal.SIGHUP, signal.SIGTSTP]:
+    for number in [signal.SIGINT, signal.SIGHUP, signal.SIGQUIT, signal.SIGTSTP]:
         signal.signal(number, signal.SIG_DFL)
 
 
@@ -27,7 +27,7 @@ class Terminal:
         self.pid, self.master = pty.fork()
         if self.pid == 0:
             default_signals()
-            arguments = [*shell, PROGRAM, "-b", "30s", *command]
+            arguments = [*shell, *LAUNCHER, PROGRAM, "-b", "30s", *command]
             os.execvp(arguments[0], arguments)
 
     def wait_for(self, text):
@@ -54,6 +54,38 @@ def a_request_to_stop_reaches_the_whole_family_and_only_the_family():
         was_spared = stranger.poll() is None
         stranger.kill()
     assert was_spared
+
+
+# Prints the number of each signal that it gets, until its input ends.
+with open("listen.py", "w") as script:
+    script.write(
+        "import os, signal, sys\n"
+        "for number in [1, 2, 3, 15]: signal.signal(number, lambda n, _: os.write(1, b'%d\\n' % n))\n"
+        "print(os.getppid(), flush=True)\n"
+        "sys.stdin.read()\n")
+
+
+@case
+def each_request_is_passed_on_once_wherever_it_was_sent():
+    process = start("-b 30s", "exec setsid python3 listen.py", preexec_fn=as_a_shells_job)
+    parent = int(process.stdout.readline())
+    for target in [-process.pid, process.pid, parent]:
+        for number in [signal.SIGTERM, signal.SIGHUP, signal.SIGINT, signal.SIGQUIT] * 2:
+            os.kill(target, number)
+            assert int(process.stdout.readline()) == number
+        time.sleep(2)
+    job = finish(process)
+    job.expect(job.code == 0 and job.output == "")
+
+
+@case
+def a_signal_that_ends_the_supervisor_ends_the_first_process_with_no_statement():
+    for number in [signal.SIGKILL, signal.SIGUSR1]:
+        for is_sent_to_parent in [False, True]:
+            process = start("-b 30s", "echo $PPID; exec sleep 100")
+            parent = int(process.stdout.readline())
+            os.kill(parent if is_sent_to_parent else process.pid, number)
+            assert process.communicate(timeout=30) == ("", "") and process.returncode == -number
 
 
 @case
