@@ -2,10 +2,7 @@
 
 ## Open questions about the spec
 
-- **Should the supervisor run in a fresh process?** If it's started with children, as by `sh -c
-  'monitor & exec allowance ...'`, and one of them later starts a process and orphans it, that is
-  charged and stopped with the job. It breaks rule 6. A fresh process would have no such children,
-  but every signal would have to be passed on once more.
+None.
 
 ## Rules that must always hold
 
@@ -20,13 +17,15 @@
 5. A job that has run out of time doesn't get to keep computing. The exception is a parent that
    discards its children's times where Linux refuses the job a clock. That runs all the same, with
    the warning that README.md describes.
-6. Processes outside my job are never charged, limited or signaled.
+6. Processes outside my job are never charged, limited, signaled, waited for or listed, however
+   allowance was started. Only the job's first process and its descendants are the job's.
 7. Saving that fits in the reserve isn't cut short because it's split among many short savers,
    within the limit that README.md gives. Endless saving stops at the reserve plus about a second on
    each busy processor, or two if the script is itself a saver. If one script keeps starting workers
    while another starts short savers, ending the job wins.
 8. If nothing was stopped and no more than the budget was spent, I get my job's own exit code.
    Otherwise I get 124.
+9. Every descendant of my job is charged once and stopped when time runs out, orphans included.
 
 ## Other rules
 
@@ -57,7 +56,9 @@
 - A second after the whole budget is gone, whatever is left is killed. While some of the reserve
   remains, an idle job may wait for as long as it likes.
 - The supervisor waits for every descendant, daemons included. Its own time isn't charged.
-- No process that's older than the job is the job's, even if it's the supervisor's child.
+- With a front, a request to stop may be sent to the front, the supervisor or both. If each gets the
+  same signal within about a second, it's passed on once. If either is killed, both end by a signal.
+  SIGSTOP to the front alone doesn't freeze the supervisor.
 - Linux updates the processor clock of a process with a limit only at each timer tick, so `clock()`
   in a job moves in steps of a few milliseconds.
 - Hard limits are left alone, and a soft limit that a process sets for itself is replaced.

@@ -52,6 +52,12 @@ That happens if several hundred busy threads hold up the supervisor, so start su
 `nice`. It also happens within seconds to another user's process, whose limit can't be raised, and
 to any busy process if the supervisor is frozen, as by SIGSTOP.
 
+Only the job's first process and its descendants are the job's. If `allowance` is started with
+children of its own, as by `monitor & exec allowance ...` or `2> >(tee log)`, or as a container's
+first process, it could be handed other people's orphans. So it runs the supervisor in a second
+process, and stays in *front* of that. You signal it and wait for it as usual. The variable
+`ALLOWANCE_FRONT_PIPE` is reserved for those two.
+
 It's meant for jobs that cooperate, and isn't a sandbox: any process can take a saver's name.
 
 ## Saving one file at a time
@@ -152,6 +158,8 @@ before it has handed its work to another, and that Ctrl-Z pauses all of a job, a
 
 **Other people's processes**
 
+- Orphans are only adopted by a process that Linux has said has no children, that hasn't started one
+  since, and that isn't a container's first. So it has no descendants but the job.
 - A process is only taken for a member if /proc showed it as the child of the supervisor or of a
   member, and no older than that parent. It never is if it was found before the job started.
 - Charges only name a sample's members, and only they are limited or signaled. A signal is only sent
@@ -159,7 +167,8 @@ before it has handed its work to another, and that Ctrl-Z pauses all of a job, a
 - A signal names its process by start time as well as by ID. A limit can't, so it's only set just
   after /proc has shown that the ID is still the member's.
 
-A stranger's orphan that the supervisor adopts can still pass for a member, as NOTES.md says.
+A front signals nobody but its supervisor and itself. That it passes on each signal once, and ends
+as the supervisor did, is only tested. It hasn't been tried as a container's first process.
 
 ## What's only tested
 
@@ -171,11 +180,11 @@ A stranger's orphan that the supervisor adopts can still pass for a member, as N
   a series of savers of any length runs for as long as it fits, and ends if it's endless, and that a
   script outlasts workers that are slow to die.
 - **On real processes, by the scripts in test/** (which need Python 3 and `cc`): the limits that the
-  kernel holds, signals, the terminal, orphans, short savers, discarded times, and families of up to
-  2,000. Another user's process is played by a filter that refuses the same system calls. The cases
-  that need the job's clock are skipped where Linux refuses it.
+  kernel holds, signals, the terminal, orphans, outsiders, short savers, discarded times, and
+  families of up to 2,000. Another user's process is played by a filter that refuses the same system
+  calls. The cases that need the job's clock are skipped where Linux refuses it.
 
-Nothing is proved about src/cpu_limit.c and src/job_clock.c, which call `prlimit` and
-`perf_event_open`. They run inside the supervisor, so the proofs assume that they behave. The proofs
-don't rule out a panic either: overflow, and a process's time going backward, are checked at run
-time.
+Nothing is proved about the C files in src/, which call `prlimit`, `perf_event_open` and `waitid`,
+and keep the front's pipe. They run inside the program, so the proofs assume that they behave. The
+proofs don't rule out a panic either: overflow, and a process's time going backward, are checked at
+run time.

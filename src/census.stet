@@ -40,9 +40,8 @@ pub type Census {
 }
   claim every id in @known { not @outsiders.has(id) }
 
-// Call this before the job starts. A shell can leave the supervisor with children that aren't the
-// job's, as in `allowance ... 2> >(tee log)`, and it adopts their orphans too. So whatever is
-// running already is an outsider.
+// Call this before the job starts. Whatever is running already is an outsider, whoever /proc later
+// says its parent is.
 pub fn Census.new(supervisor: Int) -> Census {
   claim if succeeds {
     last read_each returned machine and every stat in machine { result.outsiders.has(stat.id) }

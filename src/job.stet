@@ -7,9 +7,10 @@ import unix { Process, SignalKind }
 import ./census { Census, Sample }
 import ./control
 import ./enforcer { Enforcer }
+import ./front
 import ./job_clock { JobClock }
 import ./ledger { Terms }
-import ./relay { Relay, has_had_it }
+import ./relay { Inbox, Relay, has_had_it }
 import ./slices { Sampling, limit_seconds }
 import ./supervisor { Supervisor }
 import ./units { ProcessId }
@@ -18,8 +19,16 @@ const glancing_time = 4ms
 const glance_interval = 500us
 const settling_time = 10ms  // for a process to finish a fork, and take its SIGSTOP
 
-// How the job's first process ended.
+// How a process ended.
 pub type Status = exited(Int) | killed(Int)
+
+// As a shell reports it.
+pub fn Status.code(self) -> u8 {
+  match self {
+    :exited(code) => u8(code)
+    :killed(signal) => u8(128 + signal)
+  }
+}
 
 pub type Failure =
   | not_found
@@ -32,6 +41,7 @@ pub type Job {
   pub readonly enforcer: Enforcer = Enforcer(),
   census: Census,
   interval: Duration,
+  inbox: Inbox,
   relay: Relay = Relay(),
   held: Set<ProcessId> = Set(),  // sent SIGSTOP, for as long as this program is suspended
   first: Child,
@@ -52,12 +62,19 @@ pub fn Job.start(program: Setting, arguments: [Text], terms: Terms, interval: Du
     error: :inherit,
     group: :inherit,
     passes_inherited_fds: true,
+    settings: [exec.unset("ALLOWANCE_FRONT_PIPE")],
     limits: [first_limit(sampling, terms)],
   }
 
   JobClock.start()
   match take exec.start(exec.any_program(program, arguments), options) {
-    :started(first) => Job { supervisor, census, interval, first }
+    :started(first) => Job {
+      supervisor,
+      census,
+      interval,
+      inbox: Inbox(sampling.patience()),
+      first,
+    }
     :failed(:missing) => fail Failure.not_found
     :failed(reason) => fail Failure.not_runnable("{reason}")
     :not_runnable => fail Failure.not_runnable("it's neither a binary nor a script with a #! line")
@@ -123,8 +140,16 @@ pub fn Job.supervise(edit self, signals: SignalQueue, suspensions: SignalQueue) 
     while signals.next(wait: 0s) is some(received) {
       invariant every request in requests { was_received(request) }
 
-      requests.push(received)
+      if @inbox.is_new(received, :direct) { requests.push(received) }
     }
+
+    while front.next_request() is some(received) {
+      invariant every request in requests { was_received(request) }
+
+      if @inbox.is_new(received, :through_front) { requests.push(received) }
+    }
+
+    @inbox.advance()
 
     // A child of this program is only reaped after a sample has read its final times.
     has_first_ended = @status is none and Exec.has_ended(@first)
@@ -157,7 +182,8 @@ spec fn is_member(id: ProcessId) -> Bool {
 }
 
 spec fn was_received(request: SignalKind) -> Bool {
-  any SignalQueue.next returned some(kind) { kind == request }
+  (any SignalQueue.next returned some(kind) { kind == request })
+    or any front.next_request returned some(kind) { kind == request }
 }
 
 spec fn has_kept_up() -> Bool {

@@ -1,12 +1,15 @@
 import cli
+import exec { Exec }
 import io
-import sockets { SignalQueue }
+import sockets { SignalQueue, Signals }
 import system
-import unix { ProcessControl }
+import unix { Process, ProcessControl, SignalKind }
 import ./control
 import ./cpu_limit { CpuLimit }
+import ./front
 import ./job { Job, Status }
 import ./ledger { Terms }
+import ./own_children { OwnChildren }
 import ./relay
 import ./statement { name_list, statement }
 import ./units { Millis }
@@ -48,11 +51,21 @@ const not_runnable: u8 = 126
 const not_found: u8 = 127
 
 // Other processes are only limited and signaled in these two ways, and only while the job is
-// supervised.
+// supervised. Apart from that, a front signals its supervisor.
 claim never uses CpuLimit except [control.allow]
 claim never uses ProcessControl except [control.signal, control.suspend_self]
 claim never uses control.allow except [Job.supervise]
 claim never uses control.signal except [Job.supervise]
+claim never uses Exec.signal except [front.run]
+
+// Only a process with no children yet adopts orphans, and never a container's first. So all that it
+// adopts are the job's.
+claim before Exec.adopt_orphans() {
+  last OwnChildren.exist returned false
+    and last Process.pid returned own
+    and own != 1
+    and Exec.spawn never called
+}
 
 fn main() -> u8 {
   options = cli.read<Options>("allowance") catch e { return cli.report(e) }
@@ -64,6 +77,8 @@ fn main() -> u8 {
 
   program = options.program.setting()
   sockets.receive_signals(relay.requests, signals => {
+    if front.is_needed() { return end_as(front.run(signals)) }
+    front.connect()
     run(program, options.arguments.texts(), terms, options.interval, signals)
   }) catch e {
     match e {
@@ -72,6 +87,7 @@ fn main() -> u8 {
       job.Failure(:cannot_adopt(why)) =>
         complain(supervisor_failed, "can't adopt the job's orphans: {why}")
       job.Failure(:cannot_limit(why)) => complain(supervisor_failed, "can't limit the job: {why}")
+      front.Failure { why } => complain(supervisor_failed, "can't start a fresh supervisor: {why}")
       io.Error(why) => complain(supervisor_failed, "can't follow the job: {why}")
     }
   }
@@ -101,6 +117,15 @@ fn run(
   }
 
   report(running, ending else panic("the loop goes on until the job has ended"))
+}
+
+// A front ends just as its supervisor did.
+fn end_as(status: Status) -> u8 {
+  if status is :killed(signal) and SignalKind.of_number(signal) is some(kind) {
+    Signals.exit_with_signal(kind)
+  }
+
+  status.code()
 }
 
 // Prints the statement, and returns the exit code.
@@ -143,11 +168,7 @@ fn describe(status: Status) -> Text {
 
 // An overrun alone doesn't count, since there can be one while the reserve is still free.
 fn exit_code(status: Status, spent: Millis, budget: Millis, stopped: Size) -> u8 {
-  if spent > budget or stopped > 0 { return out_of_time }
-  match status {
-    :exited(code) => u8(code)
-    :killed(signal) => u8(128 + signal)
-  }
+  if spent > budget or stopped > 0 { out_of_time } else { status.code() }
 }
 
 fn complain(code: u8, message: Str) -> u8 {

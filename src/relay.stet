@@ -9,6 +9,39 @@ pub const requests: List<SignalKind> = [:int, :quit, :term, :hup]
 // The job has to rest while the supervisor is suspended, since nobody raises its limits then.
 pub const suspensions: List<SignalKind> = [:tstp, :cont]
 
+// A request to the whole process group reaches a supervisor twice if it has a front: directly, and
+// through the front. This pairs those up, since a second signal would cut a cleanup short.
+pub type Inbox {
+  patience: Int,                 // for how many samples a request's twin is expected
+  unpaired: List<Arrival> = [],  // oldest first
+}
+
+pub type Route = direct | through_front
+
+data Arrival { kind: SignalKind, route: Route, samples_left: Int }
+
+pub fn Inbox.new(patience: Int) -> Inbox { Inbox { patience } }
+
+pub fn Inbox.is_new(edit self, kind: SignalKind, route: Route) -> Bool {
+  // A request is only dropped if one like it has lately come the other way, and only once for each.
+  claim result == not (old @unpaired).any(each => each.kind == kind and each.route != route)
+  claim @unpaired.size == old @unpaired.size + if result { 1 } else { -1 }
+
+  if @unpaired.find_where(each => each.kind == kind and each.route != route) is some(twin) {
+    _ = @unpaired.remove(twin)
+    return false
+  }
+
+  @unpaired.push(Arrival { kind, route, samples_left: @patience })
+  true
+}
+
+// Call this once for each sample, after its requests.
+pub fn Inbox.advance(edit self) {
+  @unpaired.retain(arrival => arrival.samples_left > 0)
+  for edit arrival in @unpaired { arrival.samples_left -= 1 }
+}
+
 pub type Relay { was_interrupted: Bool = false }
 
 pub fn Relay.new() -> Relay { Relay {} }
@@ -26,6 +59,29 @@ pub fn Relay.answer(edit self, received: SignalKind, has_first_ended: Bool) -> S
 pub fn has_had_it(member: Stat, kind: SignalKind, supervisor: Stat) -> Bool {
   is_in_foreground = supervisor.group == supervisor.foreground_group
   kind is :int | :quit | :tstp and is_in_foreground and member.group == supervisor.group
+}
+
+test "each request counts once, whether it was sent to the supervisor, its front or both" (
+  sent: List<(Route, Bool)>,
+) {
+  var inbox = Inbox(patience: 2), count = 0
+  for (route, is_to_both) in sent {
+    if inbox.is_new(:term, route) { count += 1 }
+    for _ in 0..2 { inbox.advance() }
+    other: Route = if route is :direct { :through_front } else { :direct }
+    if is_to_both and inbox.is_new(:term, other) { count += 1 }
+    inbox.advance()
+  }
+
+  expect count == sent.size
+}
+
+test "a twin only hides one request, of its own kind" {
+  var inbox = Inbox(patience: 2)
+  expect inbox.is_new(:int, :direct) and inbox.is_new(:int, :direct)
+  expect inbox.is_new(:term, :through_front)
+  expect not inbox.is_new(:int, :through_front) and not inbox.is_new(:int, :through_front)
+  expect inbox.is_new(:int, :through_front)
 }
 
 test "only a repeated Ctrl-C kills, and only what the first process left behind" {
