@@ -59,21 +59,23 @@ def a_request_to_stop_reaches_the_whole_family_and_only_the_family():
 # Prints the number of each signal that it gets, until its input ends.
 with open("listen.py", "w") as script:
     script.write(
-        "import os, signal, sys\n"
-        "for number in [1, 2, 3, 15]: signal.signal(number, lambda n, _: os.write(1, b'%d\\n' % n))\n"
+        "import os, select, signal\n"
+        "for n in [1, 2, 3, 15]: signal.signal(n, lambda got, _: os.write(1, b'%d\\n' % got))\n"
         "print(os.getppid(), flush=True)\n"
-        "sys.stdin.read()\n")
+        "while not select.select([0], [], [], 0.05)[0]: pass\n")
 
 
 @case
 def each_request_is_passed_on_once_wherever_it_was_sent():
     process = start("-b 30s", "exec setsid python3 listen.py", preexec_fn=as_a_shells_job)
     parent = int(process.stdout.readline())
-    for target in [-process.pid, process.pid, parent]:
+
+    # A front and its supervisor take the same signal for one request, for a second of samples.
+    for target, pause in [(-process.pid, 0.5), (process.pid, 5), (parent, 0.5)]:
         for number in [signal.SIGTERM, signal.SIGHUP, signal.SIGINT, signal.SIGQUIT] * 2:
             os.kill(target, number)
             assert int(process.stdout.readline()) == number
-        time.sleep(2)
+        time.sleep(pause)
     job = finish(process)
     job.expect(job.code == 0 and job.output == "")
 
