@@ -6,10 +6,11 @@ None.
 
 ## Rules that must always hold
 
-1. Spent, granted and free seconds always equal the budget plus the reported overrun.
+1. Spent, granted and free seconds always equal the budget plus the reported overrun, across the
+   work and the final command.
 2. A finished child's time is counted once, even after it appears in its parent's totals.
-3. The reserve goes only to the processes that I named for saving results, and an overrun by the
-   others doesn't shrink it.
+3. The reserve goes only to the processes that I named for saving results and to the final command's
+   family, and an overrun by the others doesn't shrink it.
 4. No process is stopped while there's time left that it may use. One exception is a saver in a job
    that keeps overrunning, where the next rule wins. The other is that Linux may stop a process
    whose limit couldn't be raised in time: another user's process, one with several hundred busy
@@ -18,20 +19,27 @@ None.
    discards its children's times where Linux refuses the job a clock. That runs all the same, with
    the warning that README.md describes.
 6. Processes outside my job are never charged, limited, signaled, waited for or listed, however
-   allowance was started. Only the job's first process and its descendants are the job's.
+   allowance was started. Only the job's first process, the final command and their descendants are
+   the job's.
 7. Saving that fits in the reserve isn't cut short because it's split among many short savers,
    within the limit that README.md gives. Endless saving stops at the reserve plus about a second on
    each busy processor, or two if the script is itself a saver. If one script keeps starting workers
    while another starts short savers, ending the job wins.
-8. If nothing was stopped and no more than the budget was spent, I get my job's own exit code.
-   Otherwise I get 124.
+8. I get 124 if anything was stopped, more than the budget was spent, or no time was left to run my
+   final command. Otherwise I get the work's own exit code, or the final command's if that's 0.
 9. Every descendant of my job is charged once and stopped when time runs out, orphans included.
+10. If the work started, time is left and allowance lives, my final command runs exactly once, and
+    never while any of the work is alive.
+11. Its family can use all of the time that's left, however much the work overran, and doesn't keep
+    computing beyond that. None of the work's time is booked to it, beyond what Linux rounds off.
 
 ## Other rules
 
 - A saver's helpers get the reserve only if they're named. If `save.sh` runs `gzip`, name both.
-- Time whose owner no sample saw never comes from the reserve. That's a child that lived between two
-  samples, or a child's last moments. So it can show as overrun while the reserve is still free.
+  The final command's need no names.
+- In the work, time whose owner no sample saw never comes from the reserve. That's a child that
+  lived between two samples, or a child's last moments. So it can show as overrun while the reserve
+  is still free.
 - A soft limit is the grant rounded up to a whole second, and is never closer than two intervals on
   every processor (or half a second). It's up to 4 s further off, as far as the whole budget goes,
   in case a sample is late. That margin isn't on the books. Whatever is used of it is charged at the
@@ -53,8 +61,9 @@ None.
 - A sample that follows a kill isn't part of that first second, if only those that were killed were
   seen computing, since a large process can take seconds to die. Its overrun counts as further
   overrun, and is only let off while that fits in the reserve.
-- A second after the whole budget is gone, whatever is left is killed. While some of the reserve
-  remains, an idle job may wait for as long as it likes.
+- A second after the whole budget is gone, whatever is left is killed. If no saver is named, the
+  work is killed a second after the common time is gone. Otherwise, while some of the reserve
+  remains, idle work may wait for as long as it likes, and the final command waits for it.
 - The supervisor waits for every descendant, daemons included. Its own time isn't charged.
 - With a front, a request to stop may be sent to the front, the supervisor or both. If each gets the
   same signal within about a second, it's passed on once. If either is killed, both end by a signal.
@@ -64,10 +73,11 @@ None.
 - Hard limits are left alone, and a soft limit that a process sets for itself is replaced.
 - A process that belongs to another user, as under sudo, is charged. If it can't be limited or
   signaled, the statement names it.
-- Once a parent has been seen to discard its children's times, the rest of the job is charged by its
-  clock wherever that's ahead of /proc. The difference goes under the first such parent's children,
-  or under the supervisor's if the parent used `SA_NOCLDWAIT`. It may be over by /proc's rounding of
-  20 ms for each live process, and by time that a hypervisor took from the job.
+- Once a parent has been seen to discard its children's times, the rest of the work is charged by
+  its clock wherever that's ahead of /proc. The difference goes under the first such parent's
+  children, or under the supervisor's if the parent used `SA_NOCLDWAIT`. It may be over by /proc's
+  rounding of 20 ms for each live process, and by time that a hypervisor took from the job. The
+  final command starts afresh, with a clock of its own.
 - The clock's lead over /proc only counts as discarded time once it's more than a second, plus 40 ms
   for each process. What interrupts and a hypervisor took from the whole machine is taken off first,
   so on a crowded virtual machine it may be noticed late, or never.
@@ -81,3 +91,12 @@ None.
   SIGXCPU at the limit that it last had.
 - If the supervisor is killed, or can no longer read /proc, there's no statement. The job's first
   process is killed, and each of the others gets SIGXCPU at the limit that it last had.
+  The final command isn't started, or dies as the first process would.
+- A request to stop that came before the final command started isn't passed on to it, and doesn't
+  make a later SIGINT a repeated one. A request to a front has come once the front has passed it on.
+  Ctrl-Z as the work ends puts the final command off until the job is resumed.
+- The final command gets the terminal and the open files as the work left them. Input that the work
+  read is gone, and the terminal's modes and foreground group aren't put back.
+- If the final command's family used no time that Linux shows, the statement has no row for it.
+- If Linux can't start `/bin/sh`, the statement says that the final command wasn't run, and why. That
+  counts as its exiting with 126.
