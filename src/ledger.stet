@@ -8,6 +8,7 @@ pub data Terms { budget: Millis, reserve: Millis, savers: List<Text> } where res
 pub type Payer =
   | process(ProcessId, Text)  // a process, under the name that it had when it was sampled
   | children_of(Text)         // time that no sample saw until it was in this parent's totals
+  | final_command             // and all of its descendants, seen or not
 
 pub data Charge { payer: Payer, amount: Millis }
 
@@ -43,14 +44,18 @@ pub type Ledger {
   claim @overrun == @accounts.values().sum(each => each.overrun)
   claim @reserve_spent == @accounts.values().sum(each => each.reserve)
 
-  // All of the reserve is either still there or with a process that was named as a saver.
+  // All of the reserve is either still there, or with a named saver or the final command.
   claim @reserve_spent + @grants.sum(each => each.reserve) + @reserve_free == @terms.reserve
-  claim every grant in @grants {
-    grant.reserve == 0 or (grant.payer is :process(_, name) and @terms.savers.has(name))
+  claim every grant in @grants { grant.reserve == 0 or may_use_reserve(grant.payer, @terms) }
+  claim every payer, account in @accounts { account.reserve == 0 or may_use_reserve(payer, @terms) }
+
+spec fn may_use_reserve(payer: Payer, terms: Terms) -> Bool {
+  match payer {
+    :process(_, name) => terms.savers.has(name)
+    :children_of(_) => false
+    :final_command => true
   }
-  claim every payer, account in @accounts {
-    account.reserve == 0 or (payer is :process(_, name) and @terms.savers.has(name))
-  }
+}
 
 pub fn Ledger.new(terms: Terms) -> Ledger {
   claim result.terms == terms and result.spent == 0 and result.overrun == 0
@@ -59,7 +64,7 @@ pub fn Ledger.new(terms: Terms) -> Ledger {
 }
 
 pub fn Terms.is_saver(self, payer: Payer) -> Bool {
-  payer is :process(_, name) and @savers.has(name)
+  payer is :final_command or (payer is :process(_, name) and @savers.has(name))
 }
 
 pub fn Ledger.granted(self) -> Millis { @grants.sum(grant => grant.total()) }
@@ -82,9 +87,7 @@ pub fn Ledger.common_left(self) -> Int {
 pub fn Ledger.has_time_for(self, payer: Payer) -> Bool {
   claim result
     == (@common_free + @grants.sum(grant => grant.common) > 0
-      or (payer is :process(_, name)
-        and @terms.savers.has(name)
-        and @reserve_spent < @terms.reserve))
+      or (may_use_reserve(payer, @terms) and @reserve_spent < @terms.reserve))
 
   @common_left() > 0 or (@terms.is_saver(payer) and @reserve_spent < @terms.reserve)
 }
@@ -160,6 +163,31 @@ pub fn Ledger.grant(edit self, requests: [Request]) {
   @grants = grants
   @common_free -= common.sum()
   @reserve_free -= reserve.sum()
+}
+
+// The final command is supervised as a job of its own, with all the time that's left and no
+// reserve. So it doesn't matter what its processes are called, or whether any sample sees them.
+pub fn Ledger.final_terms(self) -> Terms {
+  claim result.budget == @terms.budget - @spent + @overrun and result.reserve == 0
+
+  Terms { budget: @left(), reserve: 0, savers: [] }
+}
+
+// Books all that the final command's family has used.
+pub fn Ledger.settle_final(edit self, used: Millis) {
+  claim @terms == old @terms and @grants.is_empty() and @spent == old @spent + used
+
+  // It uses the common time and then the reserve, and adds no overrun until both are gone.
+  claim @common_left() == max((old self).common_left() - used, 0)
+  claim @overrun == old @overrun + max(used - (old self).left(), 0)
+
+  // That's all in one account, and the work's stay as they were.
+  claim every payer: Payer {
+    payer is :final_command or @accounts.get(payer) == (old @accounts).get(payer)
+  }
+
+  @take_back_grants()
+  @book(Charge { payer: :final_command, amount: used })
 }
 
 fn Ledger.take_back_grants(edit self) {

@@ -62,3 +62,21 @@ test "one process's unused grant pays for another's excess" {
   ledger.spend(sim, 7000)
   expect (ledger.granted(), ledger.free(), ledger.overrun) == (0, 3000, 0)
 }
+
+test "the final command uses the common time, then the reserve, and then overruns" {
+  var ledger = new_ledger()
+  ledger.spend(sim, 7000)
+  expect ledger.final_terms().budget == 3000
+  ledger.settle_final(3100)
+  expect ledger.accounts[:final_command] == Account { common: 1000, reserve: 2000, overrun: 100 }
+}
+
+test "it has all that the savers left of the reserve, however much the work overran" {
+  var ledger = new_ledger()
+  ledger.spend(sim, 50_000)
+  ledger.spend(save, 500)
+  expect ledger.final_terms().budget == 1500
+  ledger.settle_final(1500)
+  expect ledger.accounts[:final_command] == Account { reserve: 1500 }
+  expect (ledger.free(), ledger.overrun) == (0, 42_000)
+}

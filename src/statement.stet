@@ -41,6 +41,7 @@ fn sections(ledger: Ledger) -> List<Section> {
       :process(id, name) => by_name.get_or_insert(name, []).push((id.pid, account))
       :children_of(name) =>
         found.push(Section { total: Row { label: "children of {name}, between samples", account } })
+      :final_command => found.push(Section { total: Row { label: "final command", account } })
     }
   }
 

@@ -33,6 +33,18 @@ test "the biggest users come first, and a crowd with one name is summed up" {
     """
 }
 
+test "the final command has one row, even if a worker took its name" {
+  var ledger = Ledger(Terms { budget: 3000, reserve: 2000, savers: [] })
+  ledger.settle([used("final command", 9, 900)])
+  ledger.settle_final(1500)
+  expect statement(ledger) == """
+    Used by               Seconds  From reserve  Overrun
+    final command           1.500         1.400        -
+    final command, pid 9    0.900             -        -
+    Spent 2.400 + granted 0.000 + free 0.600 = budget 3.000 + overrun 0.000
+    """
+}
+
 test "a process's name can't add a line or control the terminal" {
   text = statement_after([used("a\nSpent\u{1b}[2J", 9, 10)])
   expect text.lines().size == 3

@@ -21,6 +21,7 @@ fn Observer.sample_after(edit self, events: [Event]) {
     name = match charge.payer {
       :process(_, own_name) => "{own_name}"
       :children_of(parent) => "children of {parent}"
+      :final_command => panic("a tally only knows processes")
     }
 
     if charge.amount > 0 { @charged.get_or_insert(name, 0) += charge.amount }
