@@ -84,6 +84,11 @@ pub fn Ledger.common_left(self) -> Int {
   @terms.budget - @terms.reserve - common_spent
 }
 
+// Without a named saver, all of the reserve is kept for the final command.
+pub fn Ledger.left_for_work(self) -> Int {
+  if @terms.savers.is_empty() { @common_left() } else { @left() }
+}
+
 pub fn Ledger.has_time_for(self, payer: Payer) -> Bool {
   claim result
     == (@common_free + @grants.sum(grant => grant.common) > 0

@@ -116,7 +116,7 @@ pub fn Supervisor.step(edit self, sample: Sample, elapsed: Millis) -> List<Order
 
   // A job that's saving isn't ended while its overrun fits in the reserve, unless workers have been
   // seen in more than a second's worth of samples. One that isn't saving gets just that second.
-  claim if @is_saving(sample) and @ledger.overrun <= @ledger.terms.reserve and @ledger.left() > 0 {
+  claim if @is_saving(sample) and @ledger.overrun <= @ledger.terms.reserve and not @has_run_out() {
     @wind_down.stage == old @wind_down.stage
   }
 
@@ -129,10 +129,10 @@ pub fn Supervisor.step(edit self, sample: Sample, elapsed: Millis) -> List<Order
       == old @wind_down.overrun_samples + if @has_counted(old self, busy_members) { 1 } else { 0 }
   }
 
-  // Any job is ended once its whole budget has been gone for a second, and that's never undone.
+  // Any job is ended once all that it may use has been gone for a second, and that's never undone.
   claim @wind_down.empty_samples
-    == old @wind_down.empty_samples + if @ledger.left() == 0 { 1 } else { 0 }
-  claim if @ledger.left() == 0 and @wind_down.empty_samples > @sampling.patience() {
+    == old @wind_down.empty_samples + if @has_run_out() { 1 } else { 0 }
+  claim if @has_run_out() and @wind_down.empty_samples > @sampling.patience() {
     @wind_down.stage is :nobody
   }
 
@@ -246,10 +246,10 @@ fn Supervisor.orders(
   orders
 }
 
-// Whether the common time has gone or may go within two samples, while there's reserve to save
-// with.
+// Whether the common time has gone or may go within two samples, while there's reserve for a named
+// saver.
 pub fn Supervisor.is_saving_due(self) -> Bool {
-  @ledger.common_left() <= @sampling.margin() and @ledger.reserve_spent < @ledger.terms.reserve
+  @ledger.common_left() <= @sampling.margin() and @ledger.left_for_work() > @ledger.common_left()
 }
 
 fn Supervisor.is_saver(self, stat: Stat) -> Bool {
@@ -263,7 +263,7 @@ fn Supervisor.standing(self, job: ProcessId, busy: [Stat], overrun_before: Milli
   Standing {
     new_overrun: @ledger.overrun - overrun_before,
     reserve: @ledger.terms.reserve,
-    is_empty: @ledger.left() == 0,
+    is_empty: @ledger.left_for_work() == 0,
     has_active_savers: @saving.is_starting_savers(job),
     is_only_dying: not @killed.is_empty() and busy.all(stat => @killed.has(stat.id)),
 
@@ -275,6 +275,11 @@ fn Supervisor.standing(self, job: ProcessId, busy: [Stat], overrun_before: Milli
 
 spec fn has_saver(sample: Sample, terms: Terms) -> Bool {
   any stat in sample.glimpsed + sample.members { terms.savers.has(stat.name) }
+}
+
+// Whether the whole budget has gone, or the common time has and no saver is named.
+spec fn Supervisor.has_run_out(self) -> Bool {
+  @ledger.left() == 0 or (@ledger.common_left() == 0 and @ledger.terms.savers.is_empty())
 }
 
 // Whether the latest sample charged for any time that wasn't a saver's.

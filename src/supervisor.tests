@@ -261,6 +261,20 @@ test "they may wait for as long as some of the reserve is left" {
   for _ in 0..100 { expect supervisor.verdicts(family) == [:leave] }
 }
 
+test "but not if no saver is named, since all of that is the final command's" {
+  terms = Terms { budget: 2000, reserve: 1000, savers: [] }
+  var supervisor = Supervisor(terms, four_processors, stat_of(supervisor_pid, parent: 1))
+  shell = member(10, "sh", 0)
+  for _ in 0..100 {
+    expect supervisor.verdicts([shell, member(11, "sim", 990)]) == [:leave, :leave]
+  }
+
+  family = [shell, Stat { ..member(11, "sim", 1000), state: :finished }]
+  for _ in 0..10 { expect supervisor.verdicts(family) == [:leave] }
+  expect supervisor.verdicts(family) == [:kill]
+  expect supervisor.ledger.left() == 1000 and not supervisor.is_saving_due()
+}
+
 type Name = sim | save
 type Burst = Int where 1 <= it <= 10
 

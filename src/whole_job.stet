@@ -7,7 +7,7 @@ pub data Course {
   overrun: Millis = 0,
   // Those that added to it, since the last that had a saver. One that follows a kill is left out.
   overrun_samples: Int = 0,
-  empty_samples: Int = 0,      // those after which none of the budget was left
+  empty_samples: Int = 0,      // those after which no time was left that it may use
   has_kept_pace: Bool = true,  // no sample added more overrun than `pace`
   last_orders: List<Order> = [],
 }
@@ -25,7 +25,8 @@ pub fn course(
 ) -> Course {
   spec patience = sampling.patience()
 
-  // A second after the whole budget has gone, everything is killed.
+  // A second after the whole budget has gone, everything is killed. If no saver is named, that's a
+  // second after the common time has.
   claim if result.empty_samples > patience { result.is_ended() }
 
   // Without a saver, a job gets a second of overrun, whatever its savers did before.
@@ -72,7 +73,8 @@ pub fn course(
     so_far.overrun = supervisor.ledger.overrun
     if added > 0 and not follows_kill { so_far.overrun_samples += 1 }
     if added > pace { so_far.has_kept_pace = false }
-    if supervisor.ledger.left() == 0 { so_far.empty_samples += 1 }
+    is_reserve_unusable = terms.savers.is_empty() and supervisor.ledger.common_left() == 0
+    if supervisor.ledger.left() == 0 or is_reserve_unusable { so_far.empty_samples += 1 }
     if (sample.glimpsed + sample.members).any(stat => terms.savers.has(stat.name)) {
       so_far.overrun_samples = 0
     }

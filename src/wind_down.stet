@@ -10,14 +10,14 @@ pub type WindDown {
   pub readonly overrun_samples: Int = 0,  // those in this stage that had an overrun, and counted
   pub readonly excess: Millis = 0,        // the overrun, apart from each stage's first few of those
   pub readonly worker_samples: Int = 0,   // those in any stage with an overrun and a busy worker
-  pub readonly empty_samples: Int = 0,    // those in which all of the budget was gone
+  pub readonly empty_samples: Int = 0,    // those in which all that it may use was gone
 }
 
 // The books after a sample, and what the job is doing.
 pub data Standing {
   new_overrun: Millis,
   reserve: Millis,
-  is_empty: Bool,
+  is_empty: Bool,           // none of its processes may use any more
   has_active_savers: Bool,  // one has lately started, or drawn on the reserve
   is_only_dying: Bool,      // the last sample killed some, and no others were seen to compute
   has_busy_worker: Bool,    // a process was seen to compute, and not to save or start savers
