@@ -9,10 +9,10 @@ import ./cpu_limit { CpuLimit }
 import ./front
 import ./job { Job, Status }
 import ./ledger { Terms }
+import ./outcome { Outcome }
 import ./own_children { OwnChildren }
 import ./relay
 import ./statement { name_list, statement }
-import ./units { Millis }
 
 // Runs PROGRAM, and shares one budget of processor time among it and all of its descendants.
 data Options {
@@ -45,7 +45,6 @@ type SaverName = Text
     "is too long: Linux only keeps a name's first 15 bytes, so give those"
 
 // These are the exit codes of timeout(1).
-const out_of_time: u8 = 124
 const supervisor_failed: u8 = 125
 const not_runnable: u8 = 126
 const not_found: u8 = 127
@@ -100,10 +99,16 @@ fn run(
   interval: Duration,
   signals: SignalQueue,
 ) -> u8 {
+  (work, status) = see_through(signals, () => Job.start(program, arguments, terms, interval))
+  report(Outcome.of(work, status))
+}
+
+// Starts a job, and supervises it until its last process has gone.
+fn see_through<E>(signals: SignalQueue, start: fn() -> Job fails E) -> (Job, Status) {
   // SIGTSTP is caught from before the job starts, except while the job is held.
   var ending: Status? = none
   var running = sockets.receive_signals(relay.suspensions, suspensions => {
-    var started = Job.start(program, arguments, terms, interval)
+    var started = start()
     ending = started.supervise(signals, suspensions)
     started
   })
@@ -116,7 +121,7 @@ fn run(
     )
   }
 
-  report(running, ending else panic("the loop goes on until the job has ended"))
+  (running, ending else panic("the loop goes on until the job has ended"))
 }
 
 // A front ends just as its supervisor did.
@@ -129,12 +134,12 @@ fn end_as(status: Status) -> u8 {
 }
 
 // Prints the statement, and returns the exit code.
-fn report(ended: Job, status: Status) -> u8 {
-  spec books = ended.supervisor.ledger
-  spec has_fitted = ended.enforcer.stopped.is_empty() and books.spent <= books.terms.budget
+fn report(ended: Outcome) -> u8 {
+  spec books = ended.ledger
+  spec has_fitted = ended.stopped.is_empty() and books.spent <= books.terms.budget
 
   // A job that fits is never taken for one that ran out of time, nor the other way round.
-  claim match status {
+  claim match ended.status {
     _ if not has_fitted => result == 124
     :exited(code) => result == code
     :killed(signal) => result == 128 + signal
@@ -143,16 +148,15 @@ fn report(ended: Job, status: Status) -> u8 {
   // Those are the books that the user is shown.
   claim before statement(shown) { identical(shown, books) }
 
-  io.print_error("allowance: {describe(status)}")
-  print_names("stopped for lack of time", ended.enforcer.stopped.values())
-  print_names("not allowed to control", ended.enforcer.out_of_reach.values())
-  if ended.supervisor.tally.undercounted() is some(parent) {
-    print_names("may have used more than is shown", ["children of {parent}"])
-  }
-
-  ledger = ended.supervisor.ledger
-  io.print_error(statement(ledger))
-  exit_code(status, ledger.spent, ledger.terms.budget, stopped: ended.enforcer.stopped.size)
+  io.print_error("allowance: {describe(ended.status)}")
+  print_names("stopped for lack of time", ended.stopped)
+  print_names("not allowed to control", ended.out_of_reach)
+  print_names(
+    "may have used more than is shown",
+    ended.undercounted.map(parent => "children of {parent}"),
+  )
+  io.print_error(statement(ended.ledger))
+  ended.exit_code()
 }
 
 fn print_names(what: Str, names: [Text]) {
@@ -164,11 +168,6 @@ fn describe(status: Status) -> Text {
     :exited(code) => "the job exited with {code}"
     :killed(signal) => "the job was ended by signal {signal}"
   }
-}
-
-// An overrun alone doesn't count, since there can be one while the reserve is still free.
-fn exit_code(status: Status, spent: Millis, budget: Millis, stopped: Size) -> u8 {
-  if spent > budget or stopped > 0 { out_of_time } else { status.code() }
 }
 
 fn complain(code: u8, message: Str) -> u8 {

@@ -22,11 +22,3 @@ test "a wrong command line is refused" with scenarios {
     expect outcome.stderr.contains(mistake.message)
   })
 }
-
-test exit_code {
-  :exited(7), 0, 1000, 0    => 7
-  :killed(15), 0, 1000, 0   => 143
-  :exited(7), 1000, 1000, 0 => 7
-  :exited(0), 1001, 1000, 0 => 124
-  :exited(0), 0, 1000, 1    => 124
-}
