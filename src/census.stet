@@ -70,7 +70,7 @@ pub fn Census.sample(edit self) -> Sample {
   clock = JobClock.read()
   var pids = Set.of(proc.pids())
   pids.extend(@known.map(id => id.pid))
-  supervisor = proc.stat(@supervisor) else fail io.error("/proc/{@supervisor}/stat", :missing)
+  supervisor = @own_stat()
   family = @family_in(read_each(pids.keys()), supervisor.id)
 
   // Now that the order is known, read them again. If a child were read before its parent, it could
@@ -102,6 +102,10 @@ pub fn Census.sample(edit self) -> Sample {
   // If /proc doesn't say what was stolen, all of the clock's time may have been.
   stolen = newly_stolen else clock else 0
   Sample { supervisor, members, is_exact, glimpsed: replace(edit @glimpsed, []), clock, stolen }
+}
+
+pub fn Census.own_stat(self) -> Stat {
+  proc.stat(@supervisor) else fail io.error("/proc/{@supervisor}/stat", :missing)
 }
 
 // Some kernels let the total go backward.

@@ -54,7 +54,28 @@ pub fn Job.start(program: Setting, arguments: [Text], terms: Terms, interval: Du
   var census = Census(Process.pid())
   sampling = Sampling { interval: interval.ms(), processors: Process.cpu_count() }
   supervisor = Supervisor(terms, sampling, census.sample().supervisor)
+  first = start_first(exec.any_program(program, arguments), [], sampling, terms)
+  Job { supervisor, census, interval, inbox: Inbox(sampling.patience()), first }
+}
 
+// Call this once the work has gone. The final command is a job of its own, so nothing that the work
+// did counts against it.
+pub fn Job.start_final(edit self, command: Text, exit_code: u8) -> Job {
+  terms = @supervisor.ledger.final_terms()
+  sampling = @supervisor.sampling
+  supervisor = Supervisor(terms, sampling, @census.own_stat())
+  shell = exec.any_program("/bin/sh", ["-c", command])
+  told = exec.Variable { name: "ALLOWANCE_EXIT", value: "{exit_code}" }
+  first = start_first(shell, [told], sampling, terms)
+  Job { supervisor, census: @census, interval: @interval, inbox: @inbox, first }
+}
+
+fn start_first(
+  command: exec.Command,
+  variables: [exec.Variable],
+  sampling: Sampling,
+  terms: Terms,
+) -> Child {
   // The job shares this program's process group, so that it can use the terminal.
   options = exec.Start {
     input: :inherit,
@@ -62,19 +83,14 @@ pub fn Job.start(program: Setting, arguments: [Text], terms: Terms, interval: Du
     error: :inherit,
     group: :inherit,
     passes_inherited_fds: true,
+    env: copy variables,
     settings: [exec.unset("ALLOWANCE_FRONT_PIPE")],
     limits: [first_limit(sampling, terms)],
   }
 
   JobClock.start()
-  match take exec.start(exec.any_program(program, arguments), options) {
-    :started(first) => Job {
-      supervisor,
-      census,
-      interval,
-      inbox: Inbox(sampling.patience()),
-      first,
-    }
+  match take exec.start(command, options) {
+    :started(first) => first
     :failed(:missing) => fail Failure.not_found
     :failed(reason) => fail Failure.not_runnable("{reason}")
     :not_runnable => fail Failure.not_runnable("it's neither a binary nor a script with a #! line")

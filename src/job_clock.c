@@ -21,7 +21,9 @@ static void job_clock_start(void) {
       .exclude_kernel = 1,
       .exclude_hv = 1,
   };
+  int earlier = counter;
   counter = syscall(SYS_perf_event_open, &event, 0, -1, -1, PERF_FLAG_FD_CLOEXEC);
+  if (earlier >= 0) close(earlier);
 }
 
 static IntOrNone job_clock_read(void) {

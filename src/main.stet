@@ -9,27 +9,30 @@ import ./cpu_limit { CpuLimit }
 import ./front
 import ./job { Job, Status }
 import ./ledger { Terms }
-import ./outcome { Outcome }
+import ./outcome { Final, Outcome, not_runnable }
 import ./own_children { OwnChildren }
 import ./relay
 import ./statement { name_list, statement }
 
 // Runs PROGRAM, and shares one budget of processor time among it and all of its descendants.
 data Options {
-  budget: Amount,              // processor time for the whole job, such as 90s or 2h
-  reserve: Amount?,            // the part of the budget that only savers may use
-  savers: List<SaverName>,     // a process that saves results, as `ps -o comm` names it
-  interval: Interval = 100ms,  // time between samples
+  budget: Amount,               // processor time for the whole job, such as 90s or 2h
+  reserve: Amount?,             // the part of the budget that's kept for saving results
+  savers: List<SaverName>,      // a process that saves results, as `ps -o comm` names it
+  final_command: FinalCommand,  // a shell command that saves results once the work has gone
+  interval: Interval = 100ms,   // time between samples
   program: cli.Setting,
   arguments: cli.Rest,
 }
   where (reserve else 0s).ms() < budget.ms(), "--reserve has to be less than --budget",
-    (reserve is none) == savers.is_empty(), "--reserve and --saver have to be given together"
+    (reserve is none) == (savers.is_empty() and final_command.is_empty()),
+    "--reserve and its users (--saver, --finally or both) have to be given together"
 
 Options is cli.Cli {
   budget as "-b --budget TIME",
   reserve as "-r --reserve TIME",
   savers as "-s --saver NAME",
+  final_command as "-f --finally COMMAND",
   interval as "--interval TIME",
   program as "PROGRAM",
   arguments as "ARGUMENT"
@@ -44,9 +47,12 @@ type SaverName = Text
     system.raw_name_bytes(it).size <= 15,
     "is too long: Linux only keeps a name's first 15 bytes, so give those"
 
+// It's a list so that a second one is refused, and doesn't replace the first.
+type FinalCommand = List<Text>
+  where it.size <= 1, "can only be given once", not it.has(""), "can't be empty"
+
 // These are the exit codes of timeout(1).
 const supervisor_failed: u8 = 125
-const not_runnable: u8 = 126
 const not_found: u8 = 127
 
 // Other processes are only limited and signaled in these two ways, and only while the job is
@@ -67,7 +73,7 @@ claim before Exec.adopt_orphans() {
 }
 
 fn main() -> u8 {
-  options = cli.read<Options>("allowance") catch e { return cli.report(e) }
+  options = cli.read<Options>("allowance", prints_help: false) catch e { return explain(e) }
   terms = Terms {
     budget: options.budget.ms(),
     reserve: options.reserve?.ms() else 0,
@@ -78,7 +84,8 @@ fn main() -> u8 {
   sockets.receive_signals(relay.requests, signals => {
     if front.is_needed() { return end_as(front.run(signals)) }
     front.connect()
-    run(program, options.arguments.texts(), terms, options.interval, signals)
+    arguments = options.arguments.texts()
+    report(run(program, arguments, options.final_command.first(), terms, options.interval, signals))
   }) catch e {
     match e {
       job.Failure(:not_found) => complain(not_found, "{program}: no such program")
@@ -92,19 +99,53 @@ fn main() -> u8 {
   }
 }
 
+// std/cli's help says of any list that it can be repeated.
+fn explain(problem: cli.Error) -> u8 {
+  if problem.reason is not :help { return cli.report(problem) }
+  for line in problem.help.map(each => "{each}") {
+    is_final = line.contains("--finally")
+    Console.print(if is_final { line.trim_suffix(" (can be repeated)") } else { line })
+  }
+
+  0
+}
+
 fn run(
   program: Setting,
   arguments: [Text],
+  final_command: Str?,
   terms: Terms,
   interval: Duration,
   signals: SignalQueue,
-) -> u8 {
-  (work, status) = see_through(signals, () => Job.start(program, arguments, terms, interval))
-  report(Outcome.of(work, status))
+) -> Outcome {
+  var (work, status) = see_through(signals, () => Job.start(program, arguments, terms, interval))
+  var outcome = Outcome.of(work, status)
+  command = final_command else return outcome
+  if outcome.ledger.left() == 0 { return Outcome { ..outcome, final: :no_time } }
+
+  code = outcome.exit_code()
+  (final, final_status) = see_through(
+    signals,
+    () => work.start_final(command, code),
+  ) catch job.Failure(failure) {
+    why: Text = match failure {
+      :not_found => "/bin/sh: no such program"
+      :not_runnable(reason) => "/bin/sh can't be run: {reason}"
+      :cannot_adopt(_) | :cannot_limit(_) => fail failure
+    }
+
+    return Outcome { ..outcome, final: :not_runnable(why) }
+  }
+
+  outcome.add_final(Outcome.of(final, final_status))
+  outcome
 }
 
 // Starts a job, and supervises it until its last process has gone.
-fn see_through<E>(signals: SignalQueue, start: fn() -> Job fails E) -> (Job, Status) {
+fn see_through(
+  signals: SignalQueue,
+  start: fn() -> Job fails job.Failure | io.Error,
+) -> (Job, Status) {
   // SIGTSTP is caught from before the job starts, except while the job is held.
   var ending: Status? = none
   var running = sockets.receive_signals(relay.suspensions, suspensions => {
@@ -136,11 +177,18 @@ fn end_as(status: Status) -> u8 {
 // Prints the statement, and returns the exit code.
 fn report(ended: Outcome) -> u8 {
   spec books = ended.ledger
-  spec has_fitted = ended.stopped.is_empty() and books.spent <= books.terms.budget
+  spec has_fitted =
+    ended.stopped.is_empty() and books.spent <= books.terms.budget and ended.final != :no_time
 
   // A job that fits is never taken for one that ran out of time, nor the other way round.
   claim match ended.status {
     _ if not has_fitted => result == 124
+    :exited(0) => match ended.final {
+      some(:ended(:exited(code))) => result == code
+      some(:ended(:killed(signal))) => result == 128 + signal
+      some(_) => result == 126
+      none => result == 0
+    }
     :exited(code) => result == code
     :killed(signal) => result == 128 + signal
   }
@@ -148,7 +196,11 @@ fn report(ended: Outcome) -> u8 {
   // Those are the books that the user is shown.
   claim before statement(shown) { identical(shown, books) }
 
-  io.print_error("allowance: {describe(ended.status)}")
+  io.print_error("allowance: the job {describe(ended.status)}")
+  if ended.final is some(final) {
+    io.print_error("allowance: the final command {describe_final(final)}")
+  }
+
   print_names("stopped for lack of time", ended.stopped)
   print_names("not allowed to control", ended.out_of_reach)
   print_names(
@@ -165,8 +217,16 @@ fn print_names(what: Str, names: [Text]) {
 
 fn describe(status: Status) -> Text {
   match status {
-    :exited(code) => "the job exited with {code}"
-    :killed(signal) => "the job was ended by signal {signal}"
+    :exited(code) => "exited with {code}"
+    :killed(signal) => "was ended by signal {signal}"
+  }
+}
+
+fn describe_final(final: Final) -> Text {
+  match final {
+    :ended(status) => describe(status)
+    :no_time => "wasn't run: no time was left"
+    :not_runnable(why) => "wasn't run: {why}"
   }
 }
 

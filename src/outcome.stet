@@ -4,9 +4,14 @@ import ./ledger { Ledger }
 
 // As in timeout(1).
 const out_of_time: u8 = 124
+pub const not_runnable: u8 = 126
+
+// What became of the final command.
+pub type Final = ended(Status) | no_time | not_runnable(Text)
 
 pub data Outcome {
-  status: Status,  // of the first process
+  status: Status,  // of the work's first process
+  final: Final? = none,
   ledger: Ledger,
   stopped: List<Text>,       // for lack of time
   out_of_reach: List<Text>,  // couldn't be limited or signaled
@@ -26,8 +31,30 @@ pub fn Outcome.of(ended: Job, status: Status) -> Outcome {
   }
 }
 
+// Adds the final command's outcome, as a job of its own, to the work's.
+pub fn Outcome.add_final(edit self, final: Outcome) {
+  claim @status == old @status and @final == :ended(final.status)
+  claim @ledger.terms == old @ledger.terms
+    and @ledger.spent == old @ledger.spent + final.ledger.spent
+  claim @ledger.overrun == old @ledger.overrun + max(final.ledger.spent - (old @ledger).left(), 0)
+  claim @stopped == old @stopped + final.stopped
+
+  @final = :ended(final.status)
+  @ledger.settle_final(final.ledger.spent)
+  @stopped += final.stopped
+  @out_of_reach += final.out_of_reach
+  @undercounted += final.undercounted
+}
+
 // An overrun alone doesn't count, since there can be one while the reserve is still free.
 pub fn Outcome.exit_code(self) -> u8 {
   if @ledger.spent > @ledger.terms.budget or not @stopped.is_empty() { return out_of_time }
-  @status.code()
+  final_code: u8 = match @final {
+    none => 0
+    some(:no_time) => return out_of_time
+    some(:not_runnable(_)) => not_runnable
+    some(:ended(status)) => status.code()
+  }
+
+  if @status.code() == 0 { final_code } else { @status.code() }
 }

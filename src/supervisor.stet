@@ -24,7 +24,7 @@ type Watches = Map<ProcessId, Watch>
 pub type Supervisor {
   pub readonly ledger: Ledger,
   pub readonly tally: Tally,
-  sampling: Sampling,
+  pub readonly sampling: Sampling,
   watches: Watches = Map(),
   saving: Saving = Saving(),
   has_stopped_starter: Bool = false,  // the last sample signaled a process that starts savers

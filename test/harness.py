@@ -2,6 +2,7 @@
 import os
 import re
 import resource
+import shlex
 import subprocess
 from decimal import Decimal
 
@@ -14,6 +15,9 @@ WITH_OUTSIDER = ["sh", "-c", 'tail --pid=$$ -f /dev/null > /dev/null 2>&1 & exec
 BALANCE = re.compile(
     r"^Spent (\S+) \+ granted (\S+) \+ free (\S+) = budget (\S+) \+ overrun (\S+)$", re.M)
 ENDING = re.compile(r"allowance: the job (exited with|was ended by signal) (\d+)$", re.M)
+FINAL_ENDING = re.compile(
+    r"allowance: the job .*\nallowance: the final command "
+    r"(?:(exited with|was ended by signal) (\d+)|wasn't run: (.*))$", re.M)
 ROW = re.compile(r"^(\S.*?) +([\d.]+) +([\d.]+|-) +([\d.]+|-)$", re.M)
 
 
@@ -25,6 +29,10 @@ def build(name, program=None):
 # The jobs go by processor time and not by the clock, so a busy machine doesn't change the results.
 build("burn", "sim")
 os.link("sim", "save")
+
+
+def shell_code(how, number):
+    return int(number) + (0 if how == "exited with" else 128)
 
 
 class Outcome:
@@ -44,13 +52,16 @@ class Outcome:
         assert sum(row[1] for row in self.rows) == spent, errors
         assert sum(row[3] for row in self.rows) == overrun, errors
 
-        [(how, number)] = ENDING.findall(errors)
-        own_code = int(number) + (0 if how == "exited with" else 128)
+        [ending] = ENDING.findall(errors)
+        own_code = shell_code(*ending)
         has_fitted = spent <= budget and "stopped for lack of time" not in errors
+        for how, number, why_not in FINAL_ENDING.findall(errors):
+            has_fitted = has_fitted and why_not != "no time was left"
+            own_code = own_code or (126 if why_not else shell_code(how, number))
         self.expect(code == (own_code if has_fitted else 124))
 
     def used_by(self, name):
-        return float(sum(row[1] for row in self.rows if row[0].startswith(name + ",")))
+        return float(sum(row[1] for row in self.rows if row[0].split(",")[0] == name))
 
     def reserve_users(self):
         return [row[0].split(",")[0] for row in self.rows if row[2] > 0]
@@ -61,7 +72,7 @@ class Outcome:
 
 def start(options, script, wrapper=(), **more):
     return subprocess.Popen(
-        [*LAUNCHER, *wrapper, PROGRAM, *options.split(), "sh", "-c", script], text=True,
+        [*LAUNCHER, *wrapper, PROGRAM, *shlex.split(options), "sh", "-c", script], text=True,
         stdin=subprocess.PIPE, stdout=subprocess.PIPE, stderr=subprocess.PIPE, **more)
 
 
