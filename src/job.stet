@@ -46,6 +46,9 @@ pub type Job {
   held: Set<ProcessId> = Set(),  // sent SIGSTOP, for as long as this program is suspended
   first: Child,
   status: Status? = none,  // set once `first` has been reaped
+
+  // It ended before a request to suspend could be met.
+  pub readonly owes_suspension: Bool = false,
 }
 
 pub fn Job.start(program: Setting, arguments: [Text], terms: Terms, interval: Duration) -> Job {
@@ -60,14 +63,18 @@ pub fn Job.start(program: Setting, arguments: [Text], terms: Terms, interval: Du
 
 // Call this once the work has gone. The final command is a job of its own, so nothing that the work
 // did counts against it.
-pub fn Job.start_final(edit self, command: Text, exit_code: u8) -> Job {
+pub fn Job.start_final(self, command: Text, exit_code: u8, signals: SignalQueue) -> Job {
   terms = @supervisor.ledger.final_terms()
   sampling = @supervisor.sampling
   supervisor = Supervisor(terms, sampling, @census.own_stat())
   shell = exec.any_program("/bin/sh", ["-c", command])
   told = exec.Variable { name: "ALLOWANCE_EXIT", value: "{exit_code}" }
+
+  // Any request so far was for the work, and so is its twin if that's still on its way.
+  var inbox = @inbox
+  _ = collect_requests(edit inbox, signals)
   first = start_first(shell, [told], sampling, terms)
-  Job { supervisor, census: @census, interval: @interval, inbox: @inbox, first }
+  Job { supervisor, census: @census, interval: @interval, inbox, first }
 }
 
 fn start_first(
@@ -145,27 +152,10 @@ pub fn Job.supervise(edit self, signals: SignalQueue, suspensions: SignalQueue) 
   loop {
     invariant if is_suspending { was_received(:tstp) }
 
-    while suspensions.next(wait: 0s) is some(received) {
-      invariant if is_suspending { was_received(:tstp) }
-
-      is_suspending = received is :tstp
-    }
+    is_suspending = is_asked_to_suspend(suspensions, was_asked: is_suspending)
 
     // These are collected first, so that the sample has every process that's older than they are.
-    var requests = List<SignalKind>()
-    while signals.next(wait: 0s) is some(received) {
-      invariant every request in requests { was_received(request) }
-
-      if @inbox.is_new(received, :direct) { requests.push(received) }
-    }
-
-    while front.next_request() is some(received) {
-      invariant every request in requests { was_received(request) }
-
-      if @inbox.is_new(received, :through_front) { requests.push(received) }
-    }
-
-    @inbox.advance()
+    requests = collect_requests(edit @inbox, signals)
 
     // A child of this program is only reaped after a sample has read its final times.
     has_first_ended = @status is none and Exec.has_ended(@first)
@@ -176,7 +166,10 @@ pub fn Job.supervise(edit self, signals: SignalQueue, suspensions: SignalQueue) 
     for received in requests { @pass_on(received, sample) }
 
     // Any descendant would have an ancestor among this program's children, which can't be missed.
-    if sample.members.is_empty() and @status is some(status) { return status }
+    if sample.members.is_empty() and @status is some(status) {
+      @owes_suspension = is_asked_to_suspend(suspensions, was_asked: is_suspending)
+      return status
+    }
 
     @reap_orphans(sample)
     if has_first_ended { @status = reap(@first) }
@@ -189,8 +182,42 @@ pub fn Job.supervise(edit self, signals: SignalQueue, suspensions: SignalQueue) 
 
     @release(sample)
     is_ending = @status is not none and sample.members.all(stat => stat.state is :finished)
-    if not is_ending { @pause() }
+    if is_ending { continue }
+    @inbox.advance()
+    @pause()
   }
+}
+
+fn is_asked_to_suspend(suspensions: SignalQueue, was_asked: Bool) -> Bool {
+  claim if result { was_asked or was_received(:tstp) }
+
+  var is_asked = was_asked
+  while suspensions.next(wait: 0s) is some(received) {
+    invariant if is_asked { was_asked or was_received(:tstp) }
+
+    is_asked = received is :tstp
+  }
+
+  is_asked
+}
+
+fn collect_requests(edit inbox: Inbox, signals: SignalQueue) -> List<SignalKind> {
+  claim every request in result { was_received(request) }
+
+  var requests = List<SignalKind>()
+  while signals.next(wait: 0s) is some(received) {
+    invariant every request in requests { was_received(request) }
+
+    if inbox.is_new(received, :direct) { requests.push(received) }
+  }
+
+  while front.next_request() is some(received) {
+    invariant every request in requests { was_received(request) }
+
+    if inbox.is_new(received, :through_front) { requests.push(received) }
+  }
+
+  requests
 }
 
 spec fn is_member(id: ProcessId) -> Bool {

@@ -118,15 +118,16 @@ fn run(
   interval: Duration,
   signals: SignalQueue,
 ) -> Outcome {
-  var (work, status) = see_through(signals, () => Job.start(program, arguments, terms, interval))
+  (work, status) = see_through(signals, () => Job.start(program, arguments, terms, interval))
   var outcome = Outcome.of(work, status)
   command = final_command else return outcome
   if outcome.ledger.left() == 0 { return Outcome { ..outcome, final: :no_time } }
 
+  if work.owes_suspension { control.suspend_self() }
   code = outcome.exit_code()
   (final, final_status) = see_through(
     signals,
-    () => work.start_final(command, code),
+    () => work.start_final(command, code, signals),
   ) catch job.Failure(failure) {
     why: Text = match failure {
       :not_found => "/bin/sh: no such program"

@@ -36,7 +36,8 @@ pub fn Inbox.is_new(edit self, kind: SignalKind, route: Route) -> Bool {
   true
 }
 
-// Call this once for each sample, after its requests.
+// Call this once for each pause between samples. Those that come straight after another, as a job
+// ends, would leave a twin no time.
 pub fn Inbox.advance(edit self) {
   @unpaired.retain(arrival => arrival.samples_left > 0)
   for edit arrival in @unpaired { arrival.samples_left -= 1 }

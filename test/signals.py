@@ -246,3 +246,93 @@ def nor_if_it_is_resumed_at_once():
     os.remove("beats")
     job = finish(process)
     job.expect(job.code == 0)
+
+
+WITH_FINAL = "-b 1h -r 1m --finally"
+SAVING = "'echo started; sleep 1.5; echo saw $ALLOWANCE_EXIT; exit 5'"
+
+
+@case
+def a_request_that_stopped_the_work_is_not_passed_on_to_the_final_command():
+    job = finish(start(f"{WITH_FINAL} {SAVING}", "kill $PPID; exec sleep 5"))
+    job.expect(job.code == 143 and job.output == "started\nsaw 143\n")
+    job.expect("the final command exited with 5\n" in job.errors)
+
+
+@case
+def nor_is_a_fronts_late_copy_of_it():
+    options = f"--interval 1s {WITH_FINAL} {SAVING}"
+    process = start(options, "echo $PPID; exec sleep 60", preexec_fn=as_a_shells_job)
+    if int(process.stdout.readline()) != process.pid:
+        process.send_signal(signal.SIGSTOP)
+    os.killpg(process.pid, signal.SIGTERM)
+    assert process.stdout.readline() == "started\n"
+    time.sleep(0.1)
+    process.send_signal(signal.SIGCONT)
+    job = finish(process)
+    job.expect(job.code == 143 and job.output == "saw 143\n")
+
+
+@case
+def ctrl_z_as_the_work_ends_puts_it_off_and_a_request_meanwhile_is_not_for_it():
+    # The orphan has gone by the next sample.
+    options = f"--interval 1s {WITH_FINAL} ': > started; sleep 1.5; echo saved'"
+    process = start(options, "(sleep 0.3; kill -TSTP $PPID) &", preexec_fn=as_a_shells_job)
+    assert os.WIFSTOPPED(os.waitpid(process.pid, os.WUNTRACED)[1])
+    time.sleep(0.2)
+    has_started = os.path.exists("started")
+    for number in [signal.SIGTERM, signal.SIGCONT]:
+        os.killpg(process.pid, number)
+    job = finish(process)
+    job.expect(job.code == 0 and job.output == "saved\n" and not has_started)
+
+
+@case
+def a_later_request_reaches_its_whole_family():
+    process = start(f"{WITH_FINAL} 'setsid ./sim 60 & echo ready; wait'", "true")
+    process.stdout.readline()
+    process.terminate()
+    job = finish(process)
+    job.expect(job.code == 143 and job.spent < 5)
+
+    job = finish(start(f"{WITH_FINAL} 'kill $PPID; exec sleep 60'", "true"))
+    job.expect("the final command was ended by signal 15\n" in job.errors)
+
+
+@case
+def ctrl_c_stops_the_work_and_the_first_one_after_that_kills_nothing():
+    saving = "read line; (sleep 0.5; echo orphaned; sleep 1; echo saved $line) &"
+    terminal = Terminal("-r", "10s", "-f", saving, "sh", "-c", "echo ready; exec sleep 60")
+    terminal.wait_for("ready")
+    os.write(terminal.master, b"\x03")
+    terminal.wait_for("^C")
+    os.write(terminal.master, b"typed\n")
+    terminal.wait_for("orphaned")
+    os.write(terminal.master, b"\x03")
+    job = terminal.finish()
+    job.expect(job.code == 130 and "saved typed\n" in job.errors)
+
+
+@case
+def ctrl_z_pauses_the_final_command():
+    saving = beating("setsid sh beat.sh & sh beat.sh")
+    process = start(f"{WITH_FINAL} '{saving}'", "true", preexec_fn=as_a_shells_job)
+    wait_for_a_beat()
+    suspend(process)
+    has_rested = is_still()
+    os.killpg(process.pid, signal.SIGCONT)
+    wait_for_a_beat()
+    os.remove("beats")
+    job = finish(process)
+    job.expect(job.code == 0 and has_rested)
+
+
+@case
+def it_dies_with_the_supervisor_or_is_never_started():
+    waiting = "echo $PPID; exec sleep 100"
+    for work in [waiting, "true"]:
+        for is_sent_to_parent in [False, True]:
+            process = start(f"{WITH_FINAL} '{waiting}'", work)
+            parent = int(process.stdout.readline())
+            os.kill(parent if is_sent_to_parent else process.pid, signal.SIGKILL)
+            assert process.communicate(timeout=30) == ("", "") and process.returncode == -9
