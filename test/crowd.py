@@ -10,6 +10,12 @@ def thousands_of_sleepers_are_followed():
 
 
 @case
+def so_they_are_in_the_final_command():
+    job = run("-b 1m -r 59.9s -f 'for i in $(seq 2000); do sleep 3 & done'", "true")
+    job.expect(job.code == 0 and job.overrun == 0 and job.reserve_users() == ["final command"])
+
+
+@case
 def results_are_saved_after_a_hundred_workers_are_stopped():
     script = "for i in $(seq 100); do nice ./sim 60 & done; wait; ./save 0.5 && echo saved"
     job = run("-b 7s -r 1s -s save", script)

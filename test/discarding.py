@@ -22,6 +22,14 @@ def without_a_clock_the_statement_says_that_it_may_be_short():
 
 
 @case
+def so_it_does_for_either_the_work_or_the_final_command():
+    discarding = "./discard ignore 20 ./sim 0.02"
+    for work, saving in [(discarding, "true"), ("true", discarding)]:
+        job = run_without_clock(f"-b 5s -r 1s -f '{saving}'", work)
+        job.expect(job.output == "done\n" and f"{WARNING}: children of discard\n" in job.errors)
+
+
+@case
 def other_jobs_do_not_need_the_clock():
     job = run_without_clock("-b 5s", "for i in $(seq 20); do ./sim 0.02; done")
     job.expect(job.code == 0 and job.spent >= 0.38 and WARNING not in job.errors)
@@ -81,3 +89,19 @@ def nor_is_the_supervisors_own_time():
 def results_are_still_saved_from_the_reserve():
     job = run("-b 3s -r 2s -s save", "./discard ignore 50 ./sim 0.02; ./save 1 && echo saved")
     job.expect(job.output.endswith("saved\n") and job.reserve_users() == ["save"])
+
+
+@case
+def the_final_command_is_not_charged_for_what_the_work_discarded():
+    # With the flag, that's too little to be noticed until the final command has the clock take over.
+    for how in ["ignore", "flag"]:
+        saving = "./discard ignore 1 /bin/sleep 0.5"
+        job = run(f"-b 10s -r 5s -f '{saving}'", f"./discard {how} 200 ./sim 0.003")
+        job.expect(job.code == 0 and job.used_by("final command") <= 0.1)
+
+
+@case
+def its_own_discarded_times_come_from_the_reserve_and_end_with_it():
+    job = run("-b 1100ms -r 1s -f './discard ignore 6000 ./sim 0.001'", "./sim 0.2")
+    job.expect(job.code == 124 and job.output == "" and job.free == 0 and job.overrun < 2)
+    job.expect(job.reserve_users() == ["final command"])

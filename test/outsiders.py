@@ -133,3 +133,12 @@ def the_job_inherits_the_same_with_an_outsider_as_without():
 def a_program_that_cannot_start_is_reported_once():
     result = subprocess.run([*WITH_OUTSIDER, PROGRAM, "-b", "1s", "./missing"], capture_output=True)
     assert (result.returncode, result.stderr) == (127, b"allowance: ./missing: no such program\n")
+
+
+@case
+def an_outsider_neither_holds_up_the_final_command_nor_joins_its_family():
+    monitor = "sleep 0.2; (sleep 3; echo over) & sleep 0.6; (./sim 1 && echo spared) &"
+    saving = "echo saving; sleep 1"
+    job = run_in_shell(f'({monitor}) & exec "$0" -b 500ms -r 400ms -f "{saving}" sleep 0.5')
+    job.expect(job.code == 0 and job.spent <= 0.02)
+    job.expect(job.output.startswith("saving\n") and "spared\n" in job.output)
