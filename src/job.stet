@@ -64,6 +64,17 @@ pub fn Job.start(program: Setting, arguments: [Text], terms: Terms, interval: Du
 // Call this once the work has gone. The final command is a job of its own, so nothing that the work
 // did counts against it.
 pub fn Job.start_final(self, command: Text, exit_code: u8, signals: SignalQueue) -> Job {
+  // It may use all that's left, however much the work overran.
+  spec books = @supervisor.ledger
+  claim if succeeds {
+    result.supervisor.ledger.common_left() == books.terms.budget - books.spent + books.overrun
+      and result.supervisor.ledger.terms.reserve == 0
+      and result.supervisor.ledger.spent == 0
+  }
+
+  claim exec.start.calls.size <= 1
+  claim if succeeds { exec.start returned :started(_) }
+
   terms = @supervisor.ledger.final_terms()
   sampling = @supervisor.sampling
   supervisor = Supervisor(terms, sampling, @census.own_stat())

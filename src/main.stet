@@ -4,6 +4,7 @@ import io
 import sockets { SignalQueue, Signals }
 import system
 import unix { Process, ProcessControl, SignalKind }
+import ./census { Census }
 import ./control
 import ./cpu_limit { CpuLimit }
 import ./front
@@ -118,6 +119,25 @@ fn run(
   interval: Duration,
   signals: SignalQueue,
 ) -> Outcome {
+  // The final command starts at most once, after a sample has shown that all of the work has gone.
+  claim Job.start_final.calls.size <= 1
+  claim before Job.start_final(ended, given, _, _) {
+    last Census.sample returned sample
+      and sample.members.is_empty()
+      and ended.supervisor.ledger.left() > 0
+      and final_command == given
+  }
+
+  // It's only left out if no time is left, and it's waited for too.
+  claim if succeeds { (result.final is none) == (final_command is none) }
+  claim if succeeds and final_command is not none {
+    Job.start_final called or (result.final == :no_time and result.ledger.left() == 0)
+  }
+
+  claim if succeeds and result.final is some(:ended(_)) {
+    last Census.sample returned sample and sample.members.is_empty()
+  }
+
   (work, status) = see_through(signals, () => Job.start(program, arguments, terms, interval))
   var outcome = Outcome.of(work, status)
   command = final_command else return outcome
@@ -156,6 +176,10 @@ fn see_through(
   })
 
   while ending is none {
+    invariant if ending is not none {
+      last Census.sample returned sample and sample.members.is_empty()
+    }
+
     control.suspend_self()
     ending = sockets.receive_signals(
       relay.suspensions,

@@ -56,5 +56,5 @@ pub fn Outcome.exit_code(self) -> u8 {
     some(:ended(status)) => status.code()
   }
 
-  if @status.code() == 0 { final_code } else { @status.code() }
+  if @status is :exited(0) { final_code } else { @status.code() }
 }
