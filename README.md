@@ -1,7 +1,7 @@
 # allowance
 
 Linux limits the processor time of single processes. `allowance` gives one budget to a job and all
-of its descendants, and holds back a reserve for the processes that save its results.
+of its descendants, and holds back a reserve for saving its results.
 
 Build it with `stet release -o out/allowance`, which needs a C compiler, and keep the folder
 `allowance.foreign` beside the program. It doesn't need root. In this example `yes` stands in for a
@@ -25,14 +25,43 @@ When the last process has gone, it prints a statement like this on standard erro
 | Option | Meaning |
 |-|-|
 | `-b`, `--budget TIME` | Processor time for the whole job, such as `90s` or `2h` |
-| `-r`, `--reserve TIME` | The part of the budget that only savers may use. The rest is *common time* |
+| `-r`, `--reserve TIME` | The part of the budget that only savers and the final command may use. The rest is *common time* |
 | `-s`, `--saver NAME` | A process that saves results, as `ps -o comm` names it. Repeat it for each one, helpers included |
+| `-f`, `--finally COMMAND` | The *final command*, a shell command that saves results however the job ended. There can only be one |
 | `--interval TIME` | The time between samples, from `10ms` to `1s`. It's `100ms` by default |
 
-It exits with 124 if a process was stopped for lack of time, or if Spent is more than the whole
-budget. Otherwise it exits as the job's first process did, even if there's an overrun. 2 is a wrong
-command line, 125 a failure of the supervisor, 126 a program that can't be run, and 127 one that
-wasn't found.
+`--reserve` goes with `--saver`, `--finally` or both.
+
+It exits with 124 if a process was stopped for lack of time, if Spent is more than the whole budget,
+or if no time was left to run the final command. Otherwise it exits as the job's first process did,
+even if there's an overrun, or as the final command did if that's 0. 2 is a wrong command line, 125
+a failure of the supervisor, 126 a program that can't be run, and 127 one that wasn't found.
+
+## The final command
+
+A named saver only helps if your script lives to start it. With `--finally`, allowance starts it:
+
+    out/allowance -b 2h -r 1m --finally 'tar czf out.tgz results' ./sweep.sh
+
+The *work* is the job's first process and its descendants. The final command starts once, when the
+last of those has gone, whether the work succeeded, failed, ran out of time or was asked to stop. It
+isn't run if the work couldn't be started, or if neither common time nor reserve is left.
+
+- **It's run by `/bin/sh -c`,** with the folder, environment, terminal and open files that the work
+  started with. `ALLOWANCE_EXIT` holds the code that allowance would have exited with, so that you
+  can mark partial results.
+- **It and all of its descendants may use all the time that's left,** common time first, however
+  much the work overran. They needn't be named, and may be as short as you like. Once that time is
+  gone, they're stopped like any job without budget.
+- **If no saver is named,** what's left of the work is killed a second after the common time has
+  gone, idle or not. If one is, it draws on the reserve first, and idle work may wait for it.
+- **A request to stop** only reaches the final command if it comes after that has started. So one
+  Ctrl-C stops the work and saves its results. If allowance is killed, nothing is saved.
+
+The statement has all of its family's time in one row, `final command`, and says how it ended:
+
+    allowance: the job was ended by signal 9
+    allowance: the final command exited with 0
 
 ## How it works
 
@@ -52,7 +81,7 @@ That happens if several hundred busy threads hold up the supervisor, so start su
 `nice`. It also happens within seconds to another user's process, whose limit can't be raised, and
 to any busy process if the supervisor is frozen, as by SIGSTOP.
 
-Only the job's first process and its descendants are the job's. If `allowance` is started with
+Only the work and the final command's family are the job's. If `allowance` is started with
 children of its own, as by `monitor & exec allowance ...` or `2> >(tee log)`, or as a container's
 first process, it could be handed other people's orphans. So it runs the supervisor in a second
 process, and stays in *front* of that. You signal it and wait for it as usual. The variable
@@ -108,8 +137,8 @@ A *second* here is a count of samples: as many as fit in a second, rounded up to
 
 - Spent, granted and free time always add up to the budget plus the overrun, and the accounts add up
   to what's spent. There's no overrun while common time is left.
-- All of the reserve is either free, or granted to or spent by a process with a saver's name. So
-  nobody else's overrun shrinks it.
+- All of the reserve is either free, or granted to or spent by a process with a saver's name or the
+  final command. So nobody else's overrun shrinks it.
 - A sample is charged for what the family's totals have beyond the time already counted, or for
   what its processes used themselves if that's more. So time that moves from a child to its parent's
   totals isn't charged again. Each process's reading is remembered for the next sample.
@@ -128,7 +157,7 @@ That a sample's totals have each child's time exactly once is only tested.
   It covers 4 s more than the larger of those, as far as the budget goes.
 - A process that's busy without time is warned, and killed if it's busy once its grace is over.
 - Whatever the samples show, every live process in them is ordered killed:
-  - a second after the whole budget has gone;
+  - a second after the whole budget has gone, or the common time if no saver is named;
   - after a second of samples with an overrun, counted from the last one that had a saver. A
     sample that follows a kill may be left out, since a process takes time to die;
   - once the overrun is more than twice the reserve, plus two seconds of samples and one more, each
@@ -143,8 +172,22 @@ before it has handed its work to another, and that Ctrl-Z pauses all of a job, a
 
 **The exit code**
 
-- Once the job has ended, the code is 124 if the books have more spent than the budget or anyone is
-  listed as stopped, and otherwise the first process's own. Making that list is only tested.
+- Once the job has ended, the code is 124 if the books have more spent than the budget, anyone is
+  listed as stopped, or no time was left for the final command. Otherwise it's the first process's
+  own, or the final command's if that's 0. Making that list is only tested.
+
+**The final command**
+
+- It's started at most once, and only after a sample has shown none of the work, with time left.
+  Unless the supervisor fails, starting it is only skipped if no time is left. If it's reported as
+  ended, the last sample showed none of its family.
+- It's supervised as a new job whose common time is all that was left, whatever the work overran. So
+  what's proved about stopping holds for it too.
+- What's booked to it comes from the common time and then the reserve, is only overrun beyond both,
+  and leaves the work's accounts as they were.
+
+That an empty sample means that all of the work has gone, that just its own family's time is booked
+to it, what it inherits, `ALLOWANCE_EXIT`, and which signals reach it, are only tested.
 
 **Saving**
 
@@ -180,9 +223,9 @@ as the supervisor did, is only tested. It hasn't been tried as a container's fir
   a series of savers of any length runs for as long as it fits, and ends if it's endless, and that a
   script outlasts workers that are slow to die.
 - **On real processes, by the scripts in test/** (which need Python 3 and `cc`): the limits that the
-  kernel holds, signals, the terminal, orphans, outsiders, short savers, discarded times, and
-  families of up to 2,000. Another user's process is played by a filter that refuses the same system
-  calls. The cases that need the job's clock are skipped where Linux refuses it.
+  kernel holds, signals, the terminal, orphans, outsiders, short savers, discarded times, the final
+  command, and families of up to 2,000. Another user's process is played by a filter that refuses
+  the same system calls. The cases that need the job's clock are skipped where Linux refuses it.
 
 Nothing is proved about the C files in src/, which call `prlimit`, `perf_event_open` and `waitid`,
 and keep the front's pipe. They run inside the program, so the proofs assume that they behave. The

@@ -1,4 +1,5 @@
-// Starts the job, and samples it until its last process has gone.
+// Starts a job, and samples it until its last process has gone. The work is one job, and the final
+// command is another.
 import exec { Child, Exec }
 import sockets { SignalQueue }
 import system
