@@ -204,11 +204,7 @@ fn is_asked_to_suspend(suspensions: SignalQueue, was_asked: Bool) -> Bool {
   claim if result { was_asked or was_received(:tstp) }
 
   var is_asked = was_asked
-  while suspensions.next(wait: 0s) is some(received) {
-    invariant if is_asked { was_asked or was_received(:tstp) }
-
-    is_asked = received is :tstp
-  }
+  while suspensions.next(wait: 0s) is some(received) { is_asked = received is :tstp }
 
   is_asked
 }
@@ -218,14 +214,10 @@ fn collect_requests(edit inbox: Inbox, signals: SignalQueue) -> List<SignalKind>
 
   var requests = List<SignalKind>()
   while signals.next(wait: 0s) is some(received) {
-    invariant every request in requests { was_received(request) }
-
     if inbox.is_new(received, :direct) { requests.push(received) }
   }
 
   while front.next_request() is some(received) {
-    invariant every request in requests { was_received(request) }
-
     if inbox.is_new(received, :through_front) { requests.push(received) }
   }
 
