@@ -2,7 +2,10 @@
 
 ## Open questions about the spec
 
-None.
+- Should allowance take the terminal back for the final command? Work that takes the foreground, as
+  an interactive shell does, and is then killed, leaves the final command in the background. It can
+  still write, but Ctrl-C doesn't reach it, and reading the terminal suspends the job until `fg`.
+  For now it's left so, as a script would leave it.
 
 ## Rules that must always hold
 
@@ -98,5 +101,5 @@ None.
 - The final command gets the terminal and the open files as the work left them. Input that the work
   read is gone, and the terminal's modes and foreground group aren't put back.
 - If the final command's family used no time that Linux shows, the statement has no row for it.
-- If Linux can't start `/bin/sh`, the statement says that the final command wasn't run, and why. That
-  counts as its exiting with 126.
+- If Linux can't start `/bin/sh`, the statement says that the final command wasn't run, and why.
+  That counts as its exiting with 126.
