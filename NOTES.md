@@ -2,10 +2,11 @@
 
 ## Open questions about the spec
 
-- Should allowance take the terminal back for the final command? Work that takes the foreground, as
-  an interactive shell does, and is then killed, leaves the final command in the background. It can
-  still write, but Ctrl-C doesn't reach it, and reading the terminal suspends the job until `fg`.
-  For now it's left so, as a script would leave it.
+- Should a bash script that traps both EXIT and USR1 get notice? With an EXIT trap alone, bash
+  catches SIGUSR1 only to run that trap and die, and Linux shows the two scripts alike. Rule 4 wins
+  for now, so neither is sent it. The programs that they start still are.
+- Should the statement say that the work was given notice if none of it was listening? It does for
+  now, since the ticket only leaves notice out if the work has gone.
 
 ## Rules that must always hold
 
@@ -35,6 +36,10 @@
     never while any of the work is alive.
 11. Its family can use all of the time that's left, however much the work overran, and doesn't keep
     computing beyond that. None of the work's time is booked to it, beyond what Linux rounds off.
+12. A simulation that's listening for notice when it falls due gets it exactly once. SIGUSR1 ends a
+    process that isn't, so rule 4 wins where Linux doesn't show which it is. README.md has those
+    cases.
+13. Notice never comes while more than `--notice` of the common time is unspent.
 
 ## Other rules
 
@@ -99,7 +104,11 @@
   make a later SIGINT a repeated one. A request to a front has come once the front has passed it on.
   Ctrl-Z as the work ends puts the final command off until the job is resumed.
 - The final command gets the terminal and the open files as the work left them. Input that the work
-  read is gone, and the terminal's modes and foreground group aren't put back.
+  read is gone, and the terminal's modes aren't put back.
 - If the final command's family used no time that Linux shows, the statement has no row for it.
 - If Linux can't start `/bin/sh`, the statement says that the final command wasn't run, and why.
   That counts as its exiting with 126.
+- Notice goes to every listener in the work, savers included, and parents before their children. One
+  that only starts to listen afterward gets none. One that's paused hears it when it's resumed.
+- If the sample that brings notice also finds the common time gone, the notice is sent just before
+  SIGXCPU.

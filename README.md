@@ -57,6 +57,9 @@ isn't run if the work couldn't be started, or if neither common time nor reserve
   gone, idle or not. If one is, it draws on the reserve first, and idle work may wait for it.
 - **A request to stop** only reaches the final command if it comes after that has started. So one
   Ctrl-C stops the work and saves its results. If allowance is killed, nothing is saved.
+- **Allowance doesn't take the terminal's foreground back for it.** Work that takes the foreground,
+  as an interactive shell does, and is then killed, leaves it in the background. It can still write,
+  but Ctrl-C doesn't reach it, and reading the terminal suspends the job until `fg`.
 
 The statement has all of its family's time in one row, `final command`, and says how it ended:
 
