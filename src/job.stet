@@ -11,6 +11,7 @@ import ./enforcer { Enforcer }
 import ./front
 import ./job_clock { JobClock }
 import ./ledger { Terms }
+import ./listening
 import ./relay { Inbox, Relay, has_had_it }
 import ./slices { Sampling, limit_seconds }
 import ./supervisor { Supervisor }
@@ -47,6 +48,7 @@ pub type Job {
   held: Set<ProcessId> = Set(),  // sent SIGSTOP, for as long as this program is suspended
   first: Child,
   status: Status? = none,  // set once `first` has been reaped
+  pub readonly has_given_notice: Bool = false,
 
   // It ended before a request to suspend could be met.
   pub readonly owes_suspension: Bool = false,
@@ -135,9 +137,15 @@ pub fn Job.supervise(edit self, signals: SignalQueue, suspensions: SignalQueue) 
   claim before control.allow(id, _) { is_member(id) }
   claim before control.signal(id, _) { is_member(id) }
 
-  // That's only on an order, or to pass on a request that has arrived.
+  // That's only on an order, to give notice, or to pass on a request that has arrived.
   claim never uses control.allow except [Enforcer.carry_out]
-  claim never uses control.signal except [Enforcer.carry_out, Job.pass_on, Job.hold, Job.release]
+  claim never uses control.signal except [
+    Enforcer.carry_out,
+    Job.give_notice_if_due,
+    Job.pass_on,
+    Job.hold,
+    Job.release,
+  ]
   claim before Job.pass_on(_, request, _) { was_received(request) }
   claim before Job.hold(_, _) { was_received(:tstp) }
 
@@ -173,7 +181,9 @@ pub fn Job.supervise(edit self, signals: SignalQueue, suspensions: SignalQueue) 
     has_first_ended = @status is none and Exec.has_ended(@first)
     sample = @census.sample()
     now = Clock.monotonic()
-    @enforcer.carry_out(@supervisor.step(sample, (now - last_sampled).ms()))
+    orders = @supervisor.step(sample, (now - last_sampled).ms())
+    @give_notice_if_due(sample)  // This comes first, since SIGXCPU may end a listener.
+    @enforcer.carry_out(orders)
     last_sampled = now
     for received in requests { @pass_on(received, sample) }
 
@@ -236,6 +246,17 @@ spec fn was_received(request: SignalKind) -> Bool {
 spec fn has_kept_up() -> Bool {
   Supervisor.step.calls.size == Census.sample.calls.size
     and Enforcer.carry_out.calls.size == Census.sample.calls.size
+}
+
+fn Job.give_notice_if_due(edit self, sample: Sample) {
+  if @has_given_notice or not @supervisor.ledger.is_notice_due() { return }
+  live = sample.members.filter(stat => stat.state is not :finished)
+  if live.is_empty() { return }
+
+  @has_given_notice = true
+  for member in live {
+    if listening.is_listening(member.id.pid) { _ = @enforcer.send(:usr1, member.id, member.name) }
+  }
 }
 
 fn Job.pass_on(edit self, received: SignalKind, sample: Sample) {

@@ -3,7 +3,12 @@
 import ./shares { share }
 import ./units { Millis, ProcessId }
 
-pub data Terms { budget: Millis, reserve: Millis, savers: List<Text> } where reserve <= budget
+pub data Terms {
+  budget: Millis,
+  reserve: Millis,
+  savers: List<Text>,
+  notice: Millis? = none,  // the job is given notice once this much common time is left, or less
+} where reserve <= budget
 
 pub type Payer =
   | process(ProcessId, Text)  // a process, under the name that it had when it was sampled
@@ -88,6 +93,8 @@ pub fn Ledger.common_left(self) -> Int {
 pub fn Ledger.left_for_work(self) -> Int {
   if @terms.savers.is_empty() { @common_left() } else { @left() }
 }
+
+pub fn Ledger.is_notice_due(self) -> Bool { @terms.notice is some(time) and @common_left() <= time }
 
 pub fn Ledger.has_time_for(self, payer: Payer) -> Bool {
   claim result

@@ -80,3 +80,12 @@ test "it has all that the savers left of the reserve, however much the work over
   expect ledger.accounts[:final_command] == Account { reserve: 1500 }
   expect (ledger.free(), ledger.overrun) == (0, 42_000)
 }
+
+test "notice is due by the common time that's unspent, granted or not" {
+  var ledger = Ledger(Terms { budget: 3000, reserve: 1000, savers: [], notice: 500 })
+  ledger.spend(sim, 1499)
+  ledger.grant([Request { payer: sim, amount: 2000 }])
+  expect ledger.common_free == 0 and not ledger.is_notice_due()
+  ledger.spend(sim, 1)
+  expect ledger.is_notice_due()
+}

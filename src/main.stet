@@ -21,19 +21,23 @@ data Options {
   reserve: Amount?,             // the part of the budget that's kept for saving results
   savers: List<SaverName>,      // a process that saves results, as `ps -o comm` names it
   final_command: FinalCommand,  // a shell command that saves results once the work has gone
+  notice: Amount?,              // send listeners SIGUSR1 when this much common time is left
   interval: Interval = 100ms,   // time between samples
   program: cli.Setting,
   arguments: cli.Rest,
 }
   where (reserve else 0s).ms() < budget.ms(), "--reserve has to be less than --budget",
     (reserve is none) == (savers.is_empty() and final_command.is_empty()),
-    "--reserve and its users (--saver, --finally or both) have to be given together"
+    "--reserve and its users (--saver, --finally or both) have to be given together",
+    (notice?.ms() else 0) < budget.ms() - (reserve?.ms() else 0),
+    "--notice has to be less than the common time, which is --budget less any --reserve"
 
 Options is cli.Cli {
   budget as "-b --budget TIME",
   reserve as "-r --reserve TIME",
   savers as "-s --saver NAME",
   final_command as "-f --finally COMMAND",
+  notice as "--notice TIME",
   interval as "--interval TIME",
   program as "PROGRAM",
   arguments as "ARGUMENT"
@@ -79,6 +83,7 @@ fn main() -> u8 {
     budget: options.budget.ms(),
     reserve: options.reserve?.ms() else 0,
     savers: options.savers.map(name => "{name}"),
+    notice: options.notice?.ms(),
   }
 
   program = options.program.setting()
@@ -232,6 +237,7 @@ fn report(ended: Outcome) -> u8 {
     "may have used more than is shown",
     ended.undercounted.map(parent => "children of {parent}"),
   )
+  if ended.was_given_notice { io.print_error("allowance: the work was given notice") }
   io.print_error(statement(ended.ledger))
   ended.exit_code()
 }

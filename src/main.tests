@@ -15,6 +15,10 @@ table Mistake  | arguments: Str                            | message: Str {
   second_final | "-b 2s -r 1s -f save --finally save true" | "can only be given once"
   saver_path   | "-b 2s -r 1s -s ./save true"              | "without its folder"
   long_saver   | "-b 2s -r 1s -s save_all_results true"    | "first 15 bytes"
+  empty_notice | "-b 1s --notice 0s true"                  | "--notice: has to be at least 1ms"
+  tiny_notice  | "-b 1s --notice 999us true"               | "--notice: has to be at least 1ms"
+  whole_notice | "-b 1s --notice 1s true"                  | "--notice has to be less than the common"
+  long_notice  | "-b 10s -r 4s -f save --notice 6s true"   | "--notice has to be less than the common"
 }
 
 test "a wrong command line is refused" with scenarios {

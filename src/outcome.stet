@@ -16,6 +16,7 @@ pub data Outcome {
   stopped: List<Text>,       // for lack of time
   out_of_reach: List<Text>,  // couldn't be limited or signaled
   undercounted: List<Text>,  // parents whose children may have used more than was charged
+  was_given_notice: Bool = false,
 }
 
 pub fn Outcome.of(ended: Job, status: Status) -> Outcome {
@@ -28,6 +29,7 @@ pub fn Outcome.of(ended: Job, status: Status) -> Outcome {
     stopped: ended.enforcer.stopped.values(),
     out_of_reach: ended.enforcer.out_of_reach.values(),
     undercounted: if ended.supervisor.tally.undercounted() is some(parent) { [parent] } else { [] },
+    was_given_notice: ended.has_given_notice,
   }
 }
 

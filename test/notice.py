@@ -1,0 +1,108 @@
+#!/usr/bin/env python3
+"""Checks when notice comes, who gets it, and what's said about it."""
+import shlex
+
+from harness import WITH_OUTSIDER, case, finish, run, start
+
+GIVEN = "allowance: the work was given notice\nUsed by"
+AFTER_HALF_A_SECOND = "-b 30s --notice 29500ms"
+
+# Computes until it hears, and then for long enough to hear again.
+with open("sim.sh", "w") as script:
+    script.write("""
+        n=0; trap 'n=$((n+1))' USR1
+        while [ $n = 0 ]; do :; done
+        ./sim 0.4; echo "saved after $n"
+        """)
+
+
+@case
+def a_simulation_hears_it_once():
+    for wrapper in [[], WITH_OUTSIDER]:
+        job = finish(start(AFTER_HALF_A_SECOND, "exec sh sim.sh", wrapper))
+        job.expect(job.code == 0 and job.output == "saved after 1\n" and GIVEN in job.errors)
+        job.expect(job.used_by("sh") >= 0.49 and job.spent >= 0.88)
+
+
+@case
+def so_does_an_orphan_in_a_session_of_its_own():
+    job = run("-b 30s --notice 28500ms", "trap : USR1; (setsid sh sim.sh &); sh sim.sh")
+    job.expect(job.code == 0 and job.output == "saved after 1\n" * 2 and GIVEN in job.errors)
+
+
+@case
+def so_do_the_idle_and_the_paused():
+    script = """
+        sh -c 'trap "echo idle" USR1; sleep 60 & wait; kill $!' &
+        sh -c 'trap "echo paused" USR1; kill -STOP $$' &
+        sh sim.sh; kill -CONT $!; wait"""
+    job = run(AFTER_HALF_A_SECOND, script)
+    job.expect(job.code == 0 and job.output == "idle\nsaved after 1\npaused\n")
+
+
+@case
+def a_process_that_starts_later_does_not():
+    late = """sh -c 'trap "echo late notice" USR1; ./sim 0.4; echo second over'"""
+    job = run(AFTER_HALF_A_SECOND, f"trap 'echo script heard' USR1; sh sim.sh; {late}")
+    job.expect(job.code == 0 and job.output == "saved after 1\nscript heard\nsecond over\n")
+    job.expect(GIVEN in job.errors)
+
+
+@case
+def those_that_are_not_listening_carry_on():
+    job = run(AFTER_HALF_A_SECOND, "timeout 60 sh sim.sh | cat; echo script over $?")
+    job.expect(job.code == 0 and job.output == "saved after 1\nscript over 0\n")
+
+    job = run(AFTER_HALF_A_SECOND, "./sim 1 && echo over")
+    job.expect(job.code == 0 and job.output == "over\n" and GIVEN in job.errors)
+
+
+@case
+def so_does_a_bash_script_that_cleans_up_on_exit():
+    script = "trap 'echo cleaned up' EXIT; sh sim.sh; echo script over"
+    job = run(AFTER_HALF_A_SECOND, f"exec bash -c {shlex.quote(script)}")
+    job.expect(job.code == 0 and job.output == "saved after 1\nscript over\ncleaned up\n")
+
+
+@case
+def time_that_is_only_granted_is_unspent():
+    job = run("-b 2s --notice 1s", "trap 'echo notice' USR1; ./sim 0.8; sleep 1.5; echo done")
+    job.expect(job.code == 0 and job.output == "done\n")
+    job.expect("the job exited with 0\nUsed by" in job.errors)
+
+
+@case
+def there_is_none_if_the_work_has_gone_by_that_sample():
+    job = run("-b 30s --notice 29990ms --interval 1s", "sleep 0.2; exec ./sim 0.05")
+    job.expect(job.spent > 0.01 and "the job exited with 0\nUsed by" in job.errors)
+
+
+@case
+def it_goes_by_the_common_time_and_leaves_the_exit_code_alone():
+    options = "-b 32s -r 30s --notice 1500ms -f 'echo saw $ALLOWANCE_EXIT'"
+    job = run(options, "trap 'echo notice; exit 3' USR1; while :; do :; done")
+    job.expect(job.code == 3 and job.output == "notice\nsaw 3\n")
+    job.expect(f"the final command exited with 0\n{GIVEN}" in job.errors)
+
+
+@case
+def work_that_carries_on_is_stopped_as_usual():
+    job = run("-b 1500ms --notice 1s", "trap 'echo notice' USR1; while :; do :; done")
+    job.expect(job.code == 124 and job.output == "notice\n" and job.spent < 2)
+    job.expect(f"stopped for lack of time: sh\n{GIVEN}" in job.errors)
+
+
+@case
+def it_is_heard_even_if_the_same_sample_finds_the_time_gone():
+    script = "trap 'echo notice' USR1; trap 'echo warning; exit' XCPU; while :; do :; done"
+    job = run("-b 500ms --notice 1ms", script)
+    job.expect(job.code == 124 and job.output == "notice\nwarning\n")
+
+
+@case
+def the_final_command_never_gets_it():
+    saving = "trap 'echo notice' USR1; ./sim 1; echo saved"
+    for budget in ["-b 30500ms -r 30s --notice 200ms", "-b 3s -r 200ms --notice 2500ms"]:
+        job = run(f"{budget} -f {shlex.quote(saving)}", "true")
+        job.expect(job.code == 0 and job.output == "saved\n")
+        job.expect("the final command exited with 0\nUsed by" in job.errors)
