@@ -110,5 +110,7 @@
   That counts as its exiting with 126.
 - Notice goes to every listener in the work, savers included, and parents before their children. One
   that only starts to listen afterward gets none. One that's paused hears it when it's resumed.
+- A process that has only just been forked may be about to exec, and lose its parent's handler. So
+  its notice waits for the first sample by which it has exec'd, gone to sleep or used 10 ms.
 - If the sample that brings notice also finds the common time gone, the notice is sent just before
   SIGXCPU.

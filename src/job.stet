@@ -12,6 +12,7 @@ import ./front
 import ./job_clock { JobClock }
 import ./ledger { Terms }
 import ./listening
+import ./notice { Notice }
 import ./relay { Inbox, Relay, has_had_it }
 import ./slices { Sampling, limit_seconds }
 import ./supervisor { Supervisor }
@@ -41,6 +42,7 @@ pub type Failure =
 pub type Job {
   pub readonly supervisor: Supervisor,
   pub readonly enforcer: Enforcer = Enforcer(),
+  pub readonly notice: Notice = Notice(),
   census: Census,
   interval: Duration,
   inbox: Inbox,
@@ -48,7 +50,6 @@ pub type Job {
   held: Set<ProcessId> = Set(),  // sent SIGSTOP, for as long as this program is suspended
   first: Child,
   status: Status? = none,  // set once `first` has been reaped
-  pub readonly has_given_notice: Bool = false,
 
   // It ended before a request to suspend could be met.
   pub readonly owes_suspension: Bool = false,
@@ -249,12 +250,7 @@ spec fn has_kept_up() -> Bool {
 }
 
 fn Job.give_notice_if_due(edit self, sample: Sample) {
-  if @has_given_notice or not @supervisor.ledger.is_notice_due() { return }
-  live = sample.members.filter(stat => stat.state is not :finished)
-  if live.is_empty() { return }
-
-  @has_given_notice = true
-  for member in live {
+  for member in @notice.advance(@supervisor.ledger, sample) {
     if listening.is_listening(member.id.pid) { _ = @enforcer.send(:usr1, member.id, member.name) }
   }
 }

@@ -29,7 +29,7 @@ pub fn Outcome.of(ended: Job, status: Status) -> Outcome {
     stopped: ended.enforcer.stopped.values(),
     out_of_reach: ended.enforcer.out_of_reach.values(),
     undercounted: if ended.supervisor.tally.undercounted() is some(parent) { [parent] } else { [] },
-    was_given_notice: ended.has_given_notice,
+    was_given_notice: ended.notice.is_given,
   }
 }
 

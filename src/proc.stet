@@ -10,6 +10,9 @@ pub const tick = 10
 // SIGCHLD is signal 17.
 const sigchld_bit = 1 << 16
 
+// Linux's PF_FORKNOEXEC, which a process has from its fork until its first exec.
+const only_forked_bit = 0x40
+
 pub type State =
   | running       // on a processor, or waiting for one
   | waiting       // asleep or paused
@@ -27,6 +30,9 @@ pub data Stat {
   own: Millis = 0,  // used by all of its threads
   reaped: Millis = 0,  // used by the finished children that it has waited for, and by theirs
   ignores_sigchld: Bool = false,  // so Linux discards its children's times as they finish
+
+  // It has been forked, and has yet to exec, go to sleep or use any time that shows.
+  is_fresh_fork: Bool = false,
 }
 
 pub fn Stat.total(self) -> Millis { @own + @reaped }
@@ -75,6 +81,8 @@ pub fn parse_stat(line: [u8]) -> Stat? {
   fields = (try after_name).words().list()
   if fields.size < 31 { return none }
 
+  own = try parse_time(fields[11..13])
+  is_only_forked = ((try fields[6].to_int()) & only_forked_bit) != 0
   Stat {
     id: ProcessId { pid: try pid.trim().to_int(), start_time: try fields[19].to_int() },
     name: system.decode_file_name(name),
@@ -82,9 +90,10 @@ pub fn parse_stat(line: [u8]) -> Stat? {
     group: try fields[2].to_int(),
     foreground_group: try fields[5].to_int(),
     state: state_of(fields[0][0], threads: try fields[17].to_int()),
-    own: try parse_time(fields[11..13]),
+    own,
     reaped: try parse_time(fields[13..15]),
     ignores_sigchld: ((try fields[30].to_int()) & sigchld_bit) != 0,
+    is_fresh_fork: is_only_forked and own == 0 and fields[0][0] is 'R' | 'D',
   }
 }
 

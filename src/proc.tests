@@ -34,6 +34,19 @@ test "ignoring SIGCHLD is told from blocking it, catching it and ignoring the ot
   expect parse_stat(line("a", ignored: 0x7ffe_ffff))?.ignores_sigchld == false
 }
 
+test "a fork is fresh until it execs, sleeps or uses time" {
+  (state, flags, times, is_fresh) = each(
+    ("R", "4194368", "0 0", true),
+    ("D", "4194368", "0 0", true),
+    ("S", "4194368", "0 0", false),
+    ("R", "4194304", "0 0", false),
+    ("R", "4194368", "0 1", false),
+  )
+
+  changed = line("a", state).replace("4194304", flags).replace("150 25", times)
+  expect parse_stat(changed)?.is_fresh_fork == is_fresh
+}
+
 test "a damaged line doesn't crash the parser" (position: u8, new_byte: u8?) {
   var damaged = line("sim").into_bytes()
   index = Int(position) % damaged.size

@@ -65,6 +65,20 @@ def so_does_a_bash_script_that_cleans_up_on_exit():
 
 
 @case
+def so_do_the_commands_that_a_listener_is_just_starting():
+    # Each has its shell's handler until its exec, which takes longer on a crowded machine.
+    script = """
+        rm -f over; trap 'sleep 0.05; : > over' USR1
+        for i in $(seq 12); do
+          (trap : USR1; while [ ! -e over ]; do /bin/true || echo killed; done) &
+        done
+        wait; true"""
+    for _ in range(40):
+        job = run("-b 30s --notice 29700ms --interval 20ms", script)
+        job.expect(job.code == 0 and job.output == "")
+
+
+@case
 def time_that_is_only_granted_is_unspent():
     job = run("-b 2s --notice 1s", "trap 'echo notice' USR1; ./sim 0.8; sleep 1.5; echo done")
     job.expect(job.code == 0 and job.output == "done\n")
@@ -94,9 +108,13 @@ def work_that_carries_on_is_stopped_as_usual():
 
 @case
 def it_is_heard_even_if_the_same_sample_finds_the_time_gone():
-    script = "trap 'echo notice' USR1; trap 'echo warning; exit' XCPU; while :; do :; done"
+    # Dash may run one trap in the middle of another, so these only count.
+    script = """
+        n=0; w=0; trap 'n=$((n+1))' USR1; trap 'w=1' XCPU
+        while [ $w = 0 ]; do :; done; echo "warned after $n"
+        """
     job = run("-b 500ms --notice 1ms", script)
-    job.expect(job.code == 124 and job.output == "notice\nwarning\n")
+    job.expect(job.code == 124 and job.output == "warned after 1\n")
 
 
 @case
