@@ -16,6 +16,16 @@ def so_they_are_in_the_final_command():
 
 
 @case
+def thousands_are_given_notice_once():
+    listener = "n=0; trap 'n=$((n+1))' USR1; sleep 60 & wait; sleep 1; kill $!; echo $n"
+    script = f"""
+        for i in $(seq 1000); do ({listener}) & done
+        sleep 1; ./sim 60 4 & trap "kill $!" USR1; wait; wait"""
+    job = run("-b 1m --notice 52s", script)
+    job.expect(job.code == 0 and job.output == "1\n" * 1000)
+
+
+@case
 def results_are_saved_after_a_hundred_workers_are_stopped():
     script = "for i in $(seq 100); do nice ./sim 60 & done; wait; ./save 0.5 && echo saved"
     job = run("-b 7s -r 1s -s save", script)

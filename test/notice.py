@@ -2,10 +2,12 @@
 """Checks when notice comes, who gets it, and what's said about it."""
 import shlex
 
-from harness import WITH_OUTSIDER, case, finish, run, start
+from harness import WITH_OUTSIDER, build, case, finish, run, start
 
 GIVEN = "allowance: the work was given notice\nUsed by"
 AFTER_HALF_A_SECOND = "-b 30s --notice 29500ms"
+
+build("listen")
 
 # Computes until it hears, and then for long enough to hear again.
 with open("sim.sh", "w") as script:
@@ -41,6 +43,13 @@ def so_do_the_idle_and_the_paused():
 
 
 @case
+def so_do_those_that_take_it_without_a_handler():
+    for way in ["sigwait", "thread", "signalfd", "poll"]:
+        job = run(AFTER_HALF_A_SECOND, f"timeout -s KILL 30 ./listen {way} & ./sim 0.6; wait")
+        job.expect(job.code == 0 and job.output == "heard 1\n")
+
+
+@case
 def a_process_that_starts_later_does_not():
     late = """sh -c 'trap "echo late notice" USR1; ./sim 0.4; echo second over'"""
     job = run(AFTER_HALF_A_SECOND, f"trap 'echo script heard' USR1; sh sim.sh; {late}")
@@ -55,6 +64,23 @@ def those_that_are_not_listening_carry_on():
 
     job = run(AFTER_HALF_A_SECOND, "./sim 1 && echo over")
     job.expect(job.code == 0 and job.output == "over\n" and GIVEN in job.errors)
+
+
+@case
+def so_does_one_that_waits_for_another_signal():
+    job = run(AFTER_HALF_A_SECOND, "./listen other & sh sim.sh; kill -ALRM $!; wait $!")
+    job.expect(job.code == 0 and job.output == "saved after 1\nheard 1\n")
+
+
+@case
+def so_do_scripts_that_block_every_signal_as_they_start_a_command():
+    script = """
+        for i in $(seq 20); do
+          (while [ ! -e finished ]; do /bin/true; done; echo over) &
+        done
+        trap ': > finished' USR1; wait; wait"""
+    job = run("-b 30s --notice 29s", script)
+    job.expect(job.code == 0 and job.output == "over\n" * 20)
 
 
 @case
