@@ -76,6 +76,8 @@ pub fn Job.start_final(self, command: Text, exit_code: u8, signals: SignalQueue)
       and result.supervisor.ledger.spent == 0
   }
 
+  claim if succeeds { result.supervisor.ledger.terms.notice is none }
+
   claim exec.start.calls.size <= 1
   claim if succeeds { exec.start returned :started(_) }
 
@@ -158,6 +160,16 @@ pub fn Job.supervise(edit self, signals: SignalQueue, suspensions: SignalQueue) 
   claim before Enforcer.carry_out(_, orders) {
     last Supervisor.step returned given and orders == given
   }
+
+  // Notice is considered once in between, and isn't forgotten while the job is suspended.
+  claim before Job.give_notice_if_due(_, sample) {
+    last Census.sample returned latest
+      and identical(sample, latest)
+      and Supervisor.step.calls.size == Census.sample.calls.size
+      and Enforcer.carry_out.calls.size == Job.give_notice_if_due.calls.size
+  }
+
+  claim if old @notice.is_given { @notice.is_given }
 
   claim before Census.sample(_) { has_kept_up() }
   claim if succeeds { has_kept_up() }
@@ -246,10 +258,41 @@ spec fn was_received(request: SignalKind) -> Bool {
 
 spec fn has_kept_up() -> Bool {
   Supervisor.step.calls.size == Census.sample.calls.size
+    and Job.give_notice_if_due.calls.size == Census.sample.calls.size
     and Enforcer.carry_out.calls.size == Census.sample.calls.size
 }
 
 fn Job.give_notice_if_due(edit self, sample: Sample) {
+  // It never comes while more of the common time is unspent than the user asked for.
+  spec books = (old @supervisor).ledger
+  claim before control.signal(_, kind) {
+    kind is :usr1
+      and books.terms.notice is some(time)
+      and books.terms.budget - books.terms.reserve - books.spent <= time
+  }
+
+  // It would end a process that isn't listening, so each has just been seen to be.
+  claim before control.signal(id, _) { last listening.is_listening(id.pid) returned true }
+
+  // Of those whose turn it is, every listener is sent it once. Nobody else is.
+  claim Notice.advance.calls.size == 1
+  claim before Notice.advance(kept, ledger, seen) {
+    identical(kept, old @notice) and identical(ledger, books) and identical(seen, sample)
+  }
+
+  claim before control.signal(id, _) {
+    last Notice.advance returned turns and any stat in turns { stat.id == id }
+  }
+
+  claim before control.signal(id, _) {
+    if sample.has_no_repeats() { control.signal(id, _) never called }
+  }
+
+  claim last Notice.advance returned turns and every stat in turns {
+    control.signal(stat.id, SignalKind.usr1) called
+      or listening.is_listening(stat.id.pid) returned false
+  }
+
   for member in @notice.advance(@supervisor.ledger, sample) {
     if listening.is_listening(member.id.pid) { _ = @enforcer.send(:usr1, member.id, member.name) }
   }

@@ -8,20 +8,60 @@ pub type Notice {
   pub readonly is_given: Bool = false,
   owed: Set<ProcessId> = Set(),  // were there when it fell due, and haven't had their turn yet
 }
+  claim @is_given or @owed.is_empty()
 
 pub fn Notice.new() -> Notice { Notice {} }
 
 // Returns the members to tell now, if they're listening. `ledger` has this sample's charges.
 pub fn Notice.advance(edit self, ledger: Ledger, sample: Sample) -> List<Stat> {
+  spec unspent = ledger.common_free + ledger.grants.sum(grant => grant.common)
+  spec is_due = ledger.terms.notice is some(time) and unspent <= time
+
+  // It's given by the first sample that finds it due with any of the work alive, and never sooner.
+  claim @is_given
+    == (old @is_given or (is_due and any stat in sample.members { stat.state is not :finished }))
+  claim is_due or result.is_empty()
+
+  // Each of those members has its turn now, or as soon as it's no fresh fork. Nobody else has one.
+  claim every stat in result { sample.members.has(stat) and (old self).may_tell(stat.id) }
+  claim every stat in sample.members {
+    if is_due and stat.state is not :finished and (old self).may_tell(stat.id) {
+      if stat.is_fresh_fork { @may_tell(stat.id) } else { result.has(stat) }
+    }
+  }
+
+  // Nobody has two turns, and a process that starts later has none.
+  claim if sample.has_no_repeats() {
+    result.all_distinct(stat => stat.id) and every stat in result { not @may_tell(stat.id) }
+  }
+
+  claim every id: ProcessId { (old self).may_tell(id) or not @may_tell(id) }
+  claim if @is_given and not old @is_given {
+    every id: ProcessId {
+      not @may_tell(id) or any stat in sample.members { stat.id == id }
+    }
+  }
+
   if not ledger.is_notice_due() { return [] }
   turns = sample.members.filter(stat => {
     stat.state is not :finished and (not @is_given or @owed.has(stat.id))
   })
+
+  prove every stat in turns { @may_tell(stat.id) }
+  prove if sample.has_no_repeats() {
+    sample.members.all_distinct(stat => stat.id) and turns.all_distinct(stat => stat.id)
+  }
 
   if not turns.is_empty() { @is_given = true }
 
   // A fresh fork may only have its parent's handler for a moment. If it's in the middle of an exec,
   // the signal would end the new program, so it waits for a later sample.
   @owed = Set.of(turns.filter(stat => stat.is_fresh_fork).map(stat => stat.id))
+  prove every id in @owed {
+    any stat in turns { stat.id == id and stat.is_fresh_fork }
+  }
+
   turns.filter(stat => not stat.is_fresh_fork)
 }
+
+spec fn Notice.may_tell(self, id: ProcessId) -> Bool { not @is_given or @owed.has(id) }

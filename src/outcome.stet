@@ -22,6 +22,7 @@ pub data Outcome {
 pub fn Outcome.of(ended: Job, status: Status) -> Outcome {
   claim result.status == status and identical(result.ledger, ended.supervisor.ledger)
   claim result.stopped.is_empty() == ended.enforcer.stopped.is_empty()
+  claim result.was_given_notice == ended.notice.is_given
 
   Outcome {
     status,
@@ -40,6 +41,7 @@ pub fn Outcome.add_final(edit self, final: Outcome) {
     and @ledger.spent == old @ledger.spent + final.ledger.spent
   claim @ledger.overrun == old @ledger.overrun + max(final.ledger.spent - (old @ledger).left(), 0)
   claim @stopped == old @stopped + final.stopped
+  claim @was_given_notice == old @was_given_notice
 
   @final = :ended(final.status)
   @ledger.settle_final(final.ledger.spent)
