@@ -8,6 +8,9 @@
 - Should a process get notice if its only thread is in `sigwait`, and blocks nothing else? Linux
   doesn't show which signals it's waiting for, and SIGUSR1 ends it if that isn't one. Rule 4 wins
   for now, so it isn't sent any.
+- Is it right that a process that blocks SIGUSR1, but not every signal, counts as polling for it? It
+  does for now, since that's the usual reason, and the signal does nothing while it's blocked. But
+  if the process later unblocks it with no handler, the notice ends it.
 - Should the statement say that the work was given notice if none of it was listening? It does for
   now, since the ticket only leaves notice out if the work has gone.
 
@@ -113,8 +116,6 @@
   That counts as its exiting with 126.
 - Notice goes to every listener in the work, savers included, and parents before their children. One
   that only starts to listen afterward gets none. One that's paused hears it when it's resumed.
-- A process that blocks SIGUSR1, but not every signal, is taken to be polling for it. If it then
-  unblocks it with no handler, the notice ends it.
 - A process that has only just been forked may be about to exec, and lose its parent's handler. So
   its notice waits for the first sample by which it has exec'd, gone to sleep or used 10 ms.
 - If the sample that brings notice also finds the common time gone, the notice is sent just before

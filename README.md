@@ -28,6 +28,7 @@ When the last process has gone, it prints a statement like this on standard erro
 | `-r`, `--reserve TIME` | The part of the budget that only savers and the final command may use. The rest is *common time* |
 | `-s`, `--saver NAME` | A process that saves results, as `ps -o comm` names it. Repeat it for each one, helpers included |
 | `-f`, `--finally COMMAND` | The *final command*, a shell command that saves results however the job ended. There can only be one |
+| `--notice TIME` | Send SIGUSR1 to the job's listeners when this much common time is left. It's at least `1ms`, and less than the common time |
 | `--interval TIME` | The time between samples, from `10ms` to `1s`. It's `100ms` by default |
 
 `--reserve` goes with `--saver`, `--finally` or both.
@@ -65,6 +66,36 @@ The statement has all of its family's time in one row, `final command`, and says
 
     allowance: the job was ended by signal 9
     allowance: the final command exited with 0
+
+## Notice
+
+SIGXCPU leaves half a second, which may be too little for a checkpoint. To hear sooner:
+
+    out/allowance -b 2h -r 1m --notice 30s -f 'tar czf out.tgz results' ./sweep.sh
+
+At the first sample that finds 30 s or less of the common time unspent, granted or not, each process
+of the work that's *listening* for SIGUSR1 is sent it, wherever it is in the family. That happens
+once in a run. A process that starts later gets none, and nor does the final command's family.
+
+Notice buys no time, and doesn't change the exit code. It's in processor time for the whole family,
+so allow for every simulation's checkpoint, for whatever else keeps computing, and for an interval
+on each processor, or more if busy threads hold up the supervisor (see below). Unless the work had
+gone by that sample, the statement has this line, whether or not anyone was listening:
+
+    allowance: the work was given notice
+
+**SIGUSR1 ends a process that isn't listening,** so those aren't sent it, and your scripts and their
+helpers needn't trap it. A process is listening if it has a handler for the signal, or blocks it in
+every thread and collects it by polling, from a `signalfd` or in a thread that calls `sigwait`. A
+handler is the surest way, since Linux doesn't show everything:
+
+- **A bash script with an EXIT trap gets no notice,** even if it traps USR1 too. Without that second
+  trap the signal would end it, and the two look the same. What it starts still gets notice.
+- **Nor does a lone thread in `sigwait`,** unless it blocks every signal. One that keeps going in
+  and out of `sigtimedwait` can be missed too, and so can one that blocks every signal and polls.
+- **Any handler counts,** whatever it's for. `dd` prints its progress, for example. If a launcher
+  such as `mpirun` passes the signal on, its children hear it from there as well.
+- **A process that stops listening just as it's sent,** as by `exec`, is ended by it.
 
 ## How it works
 
@@ -192,6 +223,20 @@ before it has handed its work to another, and that Ctrl-Z pauses all of a job, a
 That an empty sample means that all of the work has gone, that just its own family's time is booked
 to it, what it inherits, `ALLOWANCE_EXIT`, and which signals reach it, are only tested.
 
+**Notice**
+
+- It's never sent while the books have more than `--notice` of the common time unspent, granted or
+  not. Without the option, and in the final command's job, it never falls due.
+- It's given by the first sample that finds it due and has a live member, before that sample's
+  orders are carried out.
+- Each of those members gets one turn, and nobody else gets any. One that has only just been forked
+  gets its turn in a later sample.
+- In its turn, a process is sent SIGUSR1 once if it has just been found to be listening, and
+  otherwise not at all.
+
+Telling who's listening or has only just been forked, that the signal arrives, and the statement's
+line, are only tested.
+
 **Saving**
 
 - A new saver counts for a second of samples in which anything but a saver used time, for each of
@@ -209,7 +254,7 @@ to it, what it inherits, `ALLOWANCE_EXIT`, and which signals reach it, are only 
 - A process is only taken for a member if /proc showed it as the child of the supervisor or of a
   member, and no older than that parent. It never is if it was found before the job started.
 - Charges only name a sample's members, and only they are limited or signaled. A signal is only sent
-  on an order, to pass on a request to stop, or to pause and resume the job.
+  on an order, to give notice, to pass on a request to stop, or to pause and resume the job.
 - A signal names its process by start time as well as by ID. A limit can't, so it's only set just
   after /proc has shown that the ID is still the member's.
 
@@ -227,8 +272,9 @@ as the supervisor did, is only tested. It hasn't been tried as a container's fir
   script outlasts workers that are slow to die.
 - **On real processes, by the scripts in test/** (which need Python 3 and `cc`): the limits that the
   kernel holds, signals, the terminal, orphans, outsiders, short savers, discarded times, the final
-  command, and families of up to 2,000. Another user's process is played by a filter that refuses
-  the same system calls. The cases that need the job's clock are skipped where Linux refuses it.
+  command, notice, and families of up to 2,000. Another user's process is played by a filter that
+  refuses the same system calls. The cases that need the job's clock are skipped where Linux refuses
+  it.
 
 Nothing is proved about the C files in src/, which call `prlimit`, `perf_event_open` and `waitid`,
 and keep the front's pipe. They run inside the program, so the proofs assume that they behave. The
