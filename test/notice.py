@@ -75,10 +75,11 @@ def so_does_one_that_waits_for_another_signal():
 @case
 def so_do_scripts_that_block_every_signal_as_they_start_a_command():
     script = """
+        trap ': > finished' USR1
         for i in $(seq 20); do
           (while [ ! -e finished ]; do /bin/true; done; echo over) &
         done
-        trap ': > finished' USR1; wait; wait"""
+        wait; wait"""
     job = run("-b 30s --notice 29s", script)
     job.expect(job.code == 0 and job.output == "over\n" * 20)
 
