@@ -165,6 +165,13 @@ Without the clock, children of under 10 ms go uncharged, and there's no warning.
 
 ## What's proved
 
+These rules are about the books, and about what the supervisor decides from each sample. Reading the
+command line and /proc is only tested, and so is taking samples on time.
+
+**The books can lag behind the time that's really used.** /proc rounds off up to 20 ms of each
+process's time, which is only charged once the process has been waited for. So a job that leaves
+thousands of short children unwaited for can miss its notice, and go far past its budget.
+
 A *second* here is a count of samples: as many as fit in a second, rounded up to an even number.
 
 **The books**
@@ -173,9 +180,9 @@ A *second* here is a count of samples: as many as fit in a second, rounded up to
   to what's spent. There's no overrun while common time is left.
 - All of the reserve is either free, or granted to or spent by a process with a saver's name or the
   final command. So nobody else's overrun shrinks it.
-- A sample is charged for what the family's totals have beyond the time already counted, or for
-  what its processes used themselves if that's more. So time that moves from a child to its parent's
-  totals isn't charged again. Each process's reading is remembered for the next sample.
+- Time that moves from a finished child to its parent's totals isn't charged again. Each sample
+  charges what the whole family's totals have gained, and at least what its processes were seen to
+  use themselves.
 - Once a parent has been seen to discard times, the charges keep up with the job's clock, if it has
   one. What they took from the clock isn't charged again when it turns up in a parent's totals.
 - No grant is more than was asked for, and common time is only left free if every request was met.
@@ -185,36 +192,39 @@ That a sample's totals have each child's time exactly once is only tested.
 
 **Stopping**
 
-- The supervisor never decides to stop a process while there's common time. Nor does it stop a saver
-  while there's reserve, unless it's ending the whole job.
-- Each limit that a sample orders covers the process's grant, and two intervals on every processor.
-  It covers 4 s more than the larger of those, as far as the budget goes.
+- The supervisor never stops a process for lack of time while there's common time. Nor does it stop
+  a saver while there's reserve, unless it's ending the whole job. Linux may still stop one at its
+  limit, and notice may end one by mistake.
+- Each limit that a sample orders leaves room for the process's grant, or for two intervals on every
+  processor if that's more. It leaves another 4 s for a late sample, as far as the budget goes.
 - A process that's busy without time is warned, and killed if it's busy once its grace is over.
-- Whatever the samples show, every live process in them is ordered killed:
+- Every live process in a sample is ordered killed, busy or not, no later than:
   - a second after the whole budget has gone, or the common time if no saver is named;
   - after a second of samples with an overrun, counted from the last one that had a saver. A
     sample that follows a kill may be left out, since a process takes time to die;
-  - once the overrun is more than twice the reserve, plus two seconds of samples and one more, each
-    at the most that a sample overran.
-- A job that has savers also gets just a second of samples with an overrun, unless it counts as
-  saving. Then all but its savers are ordered killed.
+  - once the overrun passes twice the reserve, plus what the job would overrun in two seconds and an
+    interval at the pace of its worst sample.
+- Having savers isn't enough to excuse an overrun. If the job doesn't count as saving, all but its
+  savers are ordered killed after a second of samples with one.
 - Every sample is judged, and each of its signals and limits is tried before the next sample is
   taken. The supervisor goes on until a sample is empty, unless it fails or is suspended.
 
-These are about samples and orders. That samples come on time, that a signal reaches a process
-before it has handed its work to another, and that Ctrl-Z pauses all of a job, are only tested.
+That a signal reaches a process before it has handed its work to another, and that Ctrl-Z pauses all
+of a job, are only tested.
 
 **The exit code**
 
 - Once the job has ended, the code is 124 if the books have more spent than the budget, anyone is
   listed as stopped, or no time was left for the final command. Otherwise it's the first process's
-  own, or the final command's if that's 0. Making that list is only tested.
+  own, or the final command's if that's 0.
+
+Making that list, and collecting those two processes' codes, are only tested.
 
 **The final command**
 
 - It's started at most once, and only after a sample has shown none of the work, with time left.
-  Unless the supervisor fails, starting it is only skipped if no time is left. If it's reported as
-  ended, the last sample showed none of its family.
+  Unless allowance fails or is killed, starting it is only skipped if no time is left. If it's
+  reported as ended, the last sample showed none of its family.
 - It's supervised as a new job whose common time is all that was left, whatever the work overran. So
   what's proved about stopping holds for it too.
 - What's booked to it comes from the common time and then the reserve, is only overrun beyond both,
@@ -227,39 +237,47 @@ to it, what it inherits, `ALLOWANCE_EXIT`, and which signals reach it, are only 
 
 - It's never sent while the books have more than `--notice` of the common time unspent, granted or
   not. Without the option, and in the final command's job, it never falls due.
-- It's given by the first sample that finds it due and has a live member, before that sample's
-  orders are carried out.
-- Each of those members gets one turn, and nobody else gets any. One that has only just been forked
-  gets its turn in a later sample.
-- In its turn, a process is sent SIGUSR1 once if it has just been found to be listening, and
-  otherwise not at all.
+- It's given by the first sample that finds it due while any of the work is alive, before that
+  sample stops anyone.
+- Each live process in that sample is sent SIGUSR1 once if it seems to be listening, and nobody else
+  is sent it. One that has only just been forked is left for a later sample.
 
-Telling who's listening or has only just been forked, that the signal arrives, and the statement's
-line, are only tested.
+**It isn't proved that every listener hears it, or that it harms nobody.** Telling who's listening
+is only tested, and is known to miss some listeners and to kill some processes that aren't, such as
+another `allowance` inside the job. REVIEWS.md has the cases. Spotting a new fork, that the signal
+arrives, and the statement's line, are only tested too.
 
 **Saving**
 
-- A new saver counts for a second of samples in which anything but a saver used time, for each of
-  its ancestors that was seen, and for nobody else. A draw on the reserve counts as long, for the
-  job alone. Catching short savers at all is only tested.
-- A job that counts as saving isn't ended while its overrun fits in the reserve and some of its
-  budget is left, unless workers have been seen in more than a second of samples with an overrun.
+- When a sample catches a new saver and traces it to the job, the job counts as saving. The scripts
+  seen above that saver, and no others, count as starting savers. Both last for a second of samples
+  in which anything but a saver uses time. A draw on the reserve does the same for the job alone.
+- The supervisor doesn't start to end a job that counts as saving while its overrun fits in the
+  reserve and some of its budget is left. The exception is a job whose workers have been seen
+  computing in more than a second of samples with an overrun.
 - Unless its job is being ended, a script that's starting savers is left alone in any sample in
-  which it has reaped some children's time, and used no more than half as much itself.
+  which it has collected some finished children's time, and used no more than half as much itself.
+
+Catching short savers at all is only tested.
 
 **Other people's processes**
 
 - Orphans are only adopted by a process that Linux has said has no children, that hasn't started one
   since, and that isn't a container's first. So it has no descendants but the job.
-- A process is only taken for a member if /proc showed it as the child of the supervisor or of a
-  member, and no older than that parent. It never is if it was found before the job started.
-- Charges only name a sample's members, and only they are limited or signaled. A signal is only sent
-  on an order, to give notice, to pass on a request to stop, or to pause and resume the job.
+- A process is only taken for a *member* of the job if /proc showed it as the child of the
+  supervisor or of a member, and no older than that parent. It never is if it was found before the
+  job started.
+- Charges only name a sample's members, and only they are limited or signaled. The supervisor only
+  signals one to stop it for lack of time, to give notice, to pass on a request to stop, or to pause
+  and resume the job.
 - A signal names its process by start time as well as by ID. A limit can't, so it's only set just
   after /proc has shown that the ID is still the member's.
 
 A front signals nobody but its supervisor and itself. That it passes on each signal once, and ends
 as the supervisor did, is only tested. It hasn't been tried as a container's first process.
+
+The proofs don't cover a signal that ends allowance itself, such as SIGUSR1 or SIGUSR2. That's
+passed on to the job's first process, which is killed if it's still there 2 s later.
 
 ## What's only tested
 
