@@ -116,3 +116,85 @@ README.md or NOTES.md allows each of these, or is silent. I tried them, and each
   stopped at 5 s of 30 s. Its script went on, so the exit code was 0, and nothing was said. A
   process that can't be controlled also stops at 5 s, but it's named.
 - **Should the job get the whole environment?** Variables that begin with `STET_` are removed.
+
+## 2027-01-09, second review, at 39a98e0
+
+The code is the same, so I looked where the review above didn't, and left its bugs alone. `sim` and
+the machine are as above.
+
+These were right: the job's arguments, `PATH`, limits and environment; closed standard files; a
+deleted folder; an ignored SIGHUP; 70,000 orphans with 256 files allowed; an orphan that gets the
+first process's ID; a paused first process; a script that keeps starting itself again; `gdb` and
+`strace` inside the job; the charges for threads that `exec` or keep switching; 20,000 short savers
+in turn, and savers under `xargs -P2`; and SIGTERM to the group just before the final command, 160
+times on a busy machine. Allowance crashes under `ulimit -s 256`, which I don't count, and runs with
+1024. I didn't try a second user or a container either.
+
+### Bugs, worst first
+
+**5. One Ctrl-C reaches the job twice under `xargs` or `flock`, and its checkpoint is lost.** At an
+interactive shell, run `flock lock allowance -b 30s python3 ck.py`, and press Ctrl-C once:
+
+    import time
+    try:
+        while time.process_time() < 20: pass
+    except KeyboardInterrupt:
+        time.sleep(1)
+        print("checkpoint written")
+
+- Right: `checkpoint written`, as with `flock` alone or allowance alone. The job was in the
+  terminal's foreground, so NOTES.md says that SIGINT isn't passed on to it again.
+- Seen, 5 times of 5: a second `KeyboardInterrupt` during the checkpoint, and `the job was ended by
+  signal 2`. The same goes for `echo 1 | xargs allowance ...`. Under `sh`, `bash` or `make` it's
+  right.
+
+**6. Endless saving can use nearly twice the reserve.** Each `gzip` here takes about 90 ms:
+
+    allowance -b 31s -r 30s -s gzip \
+      sh -c 'seq 300000 > data; ./sim 9; while :; do gzip -c data > data.gz; done'
+
+- Right: stopped with about 32 s spent. Rule 7 and README.md say that endless saving stops at the
+  reserve plus about a second on each busy processor, and only one is busy.
+- Seen, 3 times of 3: about 48 s, as in `Spent 47.820 + granted 0.000 + free 13.900 = budget 31.000
+  + overrun 30.720`. The savers took 16 s from the reserve and 30 s more as overrun.
+- With `-b 11s -r 10s`, and a copy of `sim` as the saver, it should stop at about 12 s. Savers of
+  5 ms did. Those of 30 ms spent 13.0 s, of 100 ms 19.7 s, and of 300 ms 16.1 s.
+
+**7. If an orphan dies while a debugger holds it, the rest of the job goes unsupervised.** This
+attaches `gdb` to a stuck worker, kills the worker, and leaves `gdb` at its prompt:
+
+    allowance -b 60s sh -c '(sleep 100 & echo $! > pid); ./sim 9; echo "sim: $?"' &
+    sleep 0.5; (sleep 2; kill -9 $(cat pid); sleep 12) | gdb -q -p $(cat pid); wait
+
+- Right: `sim: 0`, by rule 4, since nobody froze the supervisor. That's the answer without `gdb`,
+  or if the process that it holds is the job's first.
+- Seen, 4 times of 4: SIGXCPU ends `sim`, which has nothing to do with the orphan, with 51 s free.
+  The statement names nobody as stopped, and the job exits with 0. It books over 6 s of `sim`'s time
+  to `children of sh, between samples`.
+
+**8. `kill -TSTP` to allowance in the foreground doesn't pause the job, which then dies.** Run
+`allowance -b 30s ./sim 9` at an interactive shell. After a second, send SIGTSTP to allowance from
+another terminal. Wait 8 s, and type `fg`.
+
+- Right: `sim` pauses, goes on after `fg` and exits with 0, as it does with Ctrl-Z. NOTES.md says
+  that "Ctrl-Z or SIGTSTP pauses the whole job".
+- Seen, 3 times of 3: the shell says `Stopped`, but `sim` computes on until its limit ends it. The
+  statement has `the job was ended by signal 24`, with over 22 s free, and the exit code is 152.
+
+### For the owner to decide
+
+- **Should Ctrl-C still save the results when the output goes to `tee`?** It ends `tee` too, so a
+  final command dies as soon as it prints. With `-f 'echo saving; tar czf out.tgz results'` and
+  `2>&1 | tee log`, there was no archive and no statement, 3 times of 3. README.md says that one
+  Ctrl-C saves the results, and could point to `tee -i`.
+- **Should a waiting script be killed because its workers are only lightly busy?** 16 workers each
+  computed for 20 ms every 0.5 to 0.8 s, under a script that ran `wait; gzip`, with `-s gzip`. They
+  weren't stopped within the first second of overrun, so the script was killed with them, 3 times
+  of 3. Nothing was saved, for an overrun of 0.6 s and with all 30 s of the reserve free. NOTES.md
+  allows that, but README.md says that a script that only waits is spared.
+- **Should Ctrl-C end a shell's loop of jobs?** Allowance exits with 130, and doesn't end by the
+  signal. So bash goes on to the next job of `for i in 1 2 3; do allowance ...; done`, each with a
+  fresh budget. Without allowance, the loop ends.
+- **Should running out of time dump core?** SIGXCPU does that by default. Under
+  `ulimit -c unlimited`, stopping `sim` left a `core` in the job's folder. A large simulation's
+  could fill the disk just before its results are saved.
