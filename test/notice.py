@@ -5,6 +5,7 @@ import shlex
 from harness import WITH_OUTSIDER, build, case, finish, run, start
 
 GIVEN = "allowance: the work was given notice\nUsed by"
+UNHEARD = "allowance: notice was due, but nothing was listening\nUsed by"
 AFTER_HALF_A_SECOND = "-b 30s --notice 29500ms"
 
 build("listen")
@@ -73,6 +74,30 @@ def so_does_one_that_waits_for_another_signal():
 
 
 @case
+def so_do_those_that_block_it_for_a_while_or_in_their_workers():
+    with open("threads.py", "w") as script:
+        script.write(
+            "import os, signal as s, threading, time\n"
+            "def work():\n"
+            "    while time.process_time() < 1.5: pass\n"
+            "    print('results saved', flush=True); os.kill(os.getpid(), s.SIGTERM)\n"
+            "s.pthread_sigmask(s.SIG_BLOCK, s.valid_signals())\n"
+            "threading.Thread(target=work).start()\n"
+            "s.pthread_sigmask(s.SIG_SETMASK, {s.SIGINT, s.SIGTERM})\n"
+            "s.sigwait({s.SIGINT, s.SIGTERM})\n")
+    with open("crit.py", "w") as script:
+        script.write(
+            "import signal as s, time\n"
+            "held = {s.SIGUSR1, s.SIGTERM, s.SIGINT}\n"
+            "s.pthread_sigmask(s.SIG_BLOCK, held)\n"
+            "while time.process_time() < 1.5: pass\n"
+            "s.pthread_sigmask(s.SIG_UNBLOCK, held)\n"
+            "print('lived')\n")
+    job = run(AFTER_HALF_A_SECOND, "python3 threads.py & python3 crit.py > out; wait; cat out")
+    job.expect(job.code == 0 and job.output == "results saved\nlived\n" and UNHEARD in job.errors)
+
+
+@case
 def so_do_scripts_that_block_every_signal_as_they_start_a_command():
     script = """
         trap ': > finished' USR1
@@ -86,9 +111,10 @@ def so_do_scripts_that_block_every_signal_as_they_start_a_command():
 
 @case
 def so_does_a_bash_script_that_cleans_up_on_exit():
-    script = "trap 'echo cleaned up' EXIT; sh sim.sh; echo script over"
-    job = run(AFTER_HALF_A_SECOND, f"exec bash -c {shlex.quote(script)}")
-    job.expect(job.code == 0 and job.output == "saved after 1\nscript over\ncleaned up\n")
+    for other_traps in ["", "trap '' ABRT;"]:
+        script = f"trap 'echo cleaned up' EXIT; {other_traps} sh sim.sh; echo script over"
+        job = run(AFTER_HALF_A_SECOND, f"exec bash -c {shlex.quote(script)}")
+        job.expect(job.code == 0 and job.output == "saved after 1\nscript over\ncleaned up\n")
 
 
 @case
