@@ -42,6 +42,25 @@ test "a process that ignores the signal, or has gone, isn't listening" {
   expect not is_listening(42) and not is_listening(43)
 }
 
+// Only a handler is sure to keep the signal from ending a process, whatever its threads do next.
+test "a process is only listening if it has a handler, whatever it blocks, ignores or waits for" (
+  caught: u32,
+  ignored: u32,
+  blocked: u32,
+) {
+  is_usr1_blocked = each(true, false)
+  thread = status(
+    caught: Int(caught).hex(16),
+    ignored: Int(ignored).hex(16),
+    blocked: (Int(blocked) | if is_usr1_blocked { 0x200 } else { 0 }).hex(16),
+  )
+
+  Fs.files["/proc/42/status"] = thread
+  Fs.files["/proc/42/task/42/status"] = thread
+  Fs.files["/proc/42/task/42/wchan"] = copy each("0", "do_sigtimedwait").bytes
+  if is_listening(42) { expect (caught & 0x200) != 0 }
+}
+
 table Thread     | blocked: Str       | asleep_in: Str | state: Str = "S (sleeping)" {
   plain          | no_signals         | "do_wait"
   polls          | only_usr1          | "0"
