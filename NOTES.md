@@ -2,17 +2,7 @@
 
 ## Open questions about the spec
 
-- Should a bash script that traps both EXIT and USR1 get notice? With an EXIT trap alone, bash
-  catches SIGUSR1 only to run that trap and die, and Linux shows the two scripts alike. Rule 4 wins
-  for now, so neither is sent it. The programs that they start still are.
-- Should a process get notice if its only thread is in `sigwait`, and blocks nothing else? Linux
-  doesn't show which signals it's waiting for, and SIGUSR1 ends it if that isn't one. Rule 4 wins
-  for now, so it isn't sent any.
-- Is it right that a process that blocks SIGUSR1, but not every signal, counts as polling for it? It
-  does for now, since that's the usual reason, and the signal does nothing while it's blocked. But
-  if the process later unblocks it with no handler, the notice ends it.
-- Should the statement say that the work was given notice if none of it was listening? It does for
-  now, since the ticket only leaves notice out if the work has gone.
+None.
 
 ## Rules that must always hold
 
@@ -42,9 +32,9 @@
     never while any of the work is alive.
 11. Its family can use all of the time that's left, however much the work overran, and doesn't keep
     computing beyond that. None of the work's time is booked to it, beyond what Linux rounds off.
-12. A simulation that's listening for notice when it falls due gets it exactly once. SIGUSR1 ends a
-    process that isn't, so rule 4 wins where Linux doesn't show which it is. README.md has those
-    cases.
+12. A process that's listening for notice when it falls due gets it exactly once. It's listening
+    only if it has a handler for SIGUSR1, and isn't a bash script that looks as if it has an EXIT
+    trap. Notice is never sent to a process with no handler for it.
 13. Notice never comes while more than `--notice` of the common time is unspent.
 
 ## Other rules

@@ -84,18 +84,23 @@ gone by that sample, the statement has this line, whether or not anyone was list
 
     allowance: the work was given notice
 
-**SIGUSR1 ends a process that isn't listening,** so those aren't sent it, and your scripts and their
-helpers needn't trap it. A process is listening if it has a handler for the signal, or blocks it in
-every thread and collects it by polling, from a `signalfd` or in a thread that calls `sigwait`. A
-handler is the surest way, since Linux doesn't show everything:
+**A process is listening only if it has a handler for SIGUSR1.** The signal could end any other, so
+those aren't sent it, and your scripts and their helpers needn't trap it. A program that blocks it,
+and collects it by `sigwait`, `signalfd` or polling, has to set a handler too. The rule has limits:
 
-- **A bash script with an EXIT trap gets no notice,** even if it traps USR1 too. Without that second
-  trap the signal would end it, and the two look the same. What it starts still gets notice.
-- **Nor does a lone thread in `sigwait`,** unless it blocks every signal. One that keeps going in
-  and out of `sigtimedwait` can be missed too, and so can one that blocks every signal and polls.
-- **Any handler counts,** whatever it's for. `dd` prints its progress, for example. If a launcher
-  such as `mpirun` passes the signal on, its children hear it from there as well.
-- **A process that stops listening just as it's sent,** as by `exec`, is ended by it.
+- **Any handler counts, whatever it's for.** Notice kills a program under `valgrind`, unless that
+  program has a handler of its own. `node` opens its debugger's port to every user of the machine,
+  unless its script handles the signal. `make` starts to print its debugging output, and `xargs`
+  runs one more command at a time. `dd` prints its progress, and `perf stat` stops measuring. Leave
+  out `--notice` if that would hurt, or use a shell's loop in place of `xargs`. If a launcher such
+  as `mpirun` passes the signal on, its children hear it from there as well.
+- **A bash script that looks as if it has an EXIT trap gets no notice,** even if it traps USR1 too.
+  Without that second trap the signal would end it, and the two look the same. A script also looks
+  like that once it has had an EXIT trap, or has used `read -t` or `trap -p`. What it starts still
+  gets notice, so listen there, or use `sh`.
+- **Nor does a program that catches the same signals as such a script:** SIGILL, SIGTRAP, SIGBUS,
+  SIGFPE, SIGSEGV, SIGSYS and SIGVTALRM, but not SIGPROF. Have it catch that one too.
+- **A process that drops its handler just as it's sent,** as by `exec`, is ended by it.
 
 ## How it works
 
@@ -243,9 +248,8 @@ to it, what it inherits, `ALLOWANCE_EXIT`, and which signals reach it, are only 
   is sent it. One that has only just been forked is left for a later sample.
 
 **It isn't proved that every listener hears it, or that it harms nobody.** Telling who's listening
-is only tested, and is known to miss some listeners and to kill some processes that aren't, such as
-another `allowance` inside the job. REVIEWS.md has the cases. Spotting a new fork, that the signal
-arrives, and the statement's line, are only tested too.
+is only tested, and has the limits given above. Spotting a new fork, that the signal arrives, and
+the statement's line, are only tested too.
 
 **Saving**
 

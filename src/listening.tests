@@ -11,10 +11,9 @@ fn status(
   caught: Str = no_signals,
   ignored: Str = no_signals,
   blocked: Str = no_signals,
-  state: Str = "S (sleeping)",
 ) -> List<u8> {
   concat([
-    "Name:\tSigCgt: 200\nState:\t{state}\nSigBlk:\t{blocked}\n",
+    "Name:\tSigCgt: 200\nState:\tS (sleeping)\nSigBlk:\t{blocked}\n",
     "SigIgn:\t{ignored}\nSigCgt:\t{caught}\n",
   ])
 }
@@ -26,6 +25,7 @@ table Program        | caught: Str        | listens: Bool {
   script_with_trap   | "0000000000010202" | true
   timeout            | "0000000000016007" | false
   bash_with_cleanup  | "0000000043817ef9" | false
+  bash_ignoring_abrt | "0000000043817ed9" | false
   fortran_simulation | "0000000041800efc" | true
   catching_all       | "fffffffe7ffbfeff" | true
 }
@@ -38,7 +38,6 @@ test "a handler counts, unless it's only there for bash's EXIT trap" {
 
 test "a process that ignores the signal, or has gone, isn't listening" {
   Fs.files["/proc/42/status"] = status(ignored: only_usr1)
-  Fs.files["/proc/42/task/42/status"] = status(ignored: only_usr1)
   expect not is_listening(42) and not is_listening(43)
 }
 
@@ -61,46 +60,7 @@ test "a process is only listening if it has a handler, whatever it blocks, ignor
   if is_listening(42) { expect (caught & 0x200) != 0 }
 }
 
-table Thread     | blocked: Str       | asleep_in: Str | state: Str = "S (sleeping)" {
-  plain          | no_signals         | "do_wait"
-  polls          | only_usr1          | "0"
-  blocks_all     | all_signals        | "kernel_clone"
-  waits          | no_signals         | "do_sigtimedwait"
-  waits_for_usr1 | "fffffffe7ffbfcff" | "do_sigtimedwait.isra.0"
-  waits_for_term | "fffffffe7ffbbeff" | "do_sigtimedwait"
-  spares_usr1    | "fffffffe7ffbfcff" | "do_wait"
-  exited         | no_signals         | "0"            | "Z (zombie)"
-}
-
-fn listens_without_handler(threads: [Thread], signalfd: Str?) -> Bool {
-  Fs.files["/proc/42/status"] = status()
-  for i, thread in threads {
-    Fs.files["/proc/42/task/{42 + i}/status"] = status(blocked: thread.blocked, state: thread.state)
-    Fs.files["/proc/42/task/{42 + i}/wchan"] = copy thread.asleep_in.bytes
-  }
-
-  Fs.files["/proc/42/fdinfo/0"] = concat(["pos:\t0\n"])
-  if signalfd is some(mask) {
-    Fs.files["/proc/42/fdinfo/3"] = concat(["pos:\t0\nsigmask:\t{mask}\n"])
-  }
-
-  is_listening(42)
-}
-
-test listens_without_handler {
-  [:polls], none                    => true
-  [:waits_for_usr1], none           => true
-  [:polls, :waits], none            => true
-  [:blocks_all, :waits], none       => true
-  [:exited, :polls], none           => true
-  [:blocks_all], only_usr1          => true
-  [:plain], none                    => false
-  [:blocks_all], none               => false
-  [:waits], none                    => false
-  [:waits_for_term], none           => false
-  [:spares_usr1], none              => false
-  [:waits_for_usr1, :plain], none   => false
-  [:plain, :polls], none            => false
-  [:plain], only_usr1               => false
-  [:blocks_all], "0000000000004000" => false
+test "a handler counts even while the signal is blocked" {
+  Fs.files["/proc/42/status"] = status(caught: only_usr1, blocked: each(only_usr1, all_signals))
+  expect is_listening(42)
 }

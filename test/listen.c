@@ -1,4 +1,5 @@
-// listen WAY: takes SIGUSR1 in that way with no handler, and then says how many times it came.
+// listen WAY: takes SIGUSR1 in that way, and then says how many times it came. Its handler is only
+// there to ask for notice.
 // With "other" it waits for SIGALRM, and SIGUSR1 would end it.
 #include <pthread.h>
 #include <signal.h>
@@ -15,6 +16,8 @@ static void *await(void *unused) {
   return unused;
 }
 
+static void never_called(int number) {}
+
 int main(int count, char **arguments) {
   if (count < 2) return 2;
   const char *way = arguments[1];
@@ -22,6 +25,7 @@ int main(int count, char **arguments) {
   sigfillset(&all);
   sigemptyset(&wanted);
   sigaddset(&wanted, strcmp(way, "other") == 0 ? SIGALRM : SIGUSR1);
+  if (strcmp(way, "other") != 0) signal(SIGUSR1, never_called);
   int is_selective = strcmp(way, "poll") == 0 || strcmp(way, "other") == 0;
   sigprocmask(SIG_BLOCK, is_selective ? &wanted : &all, NULL);
 

@@ -44,10 +44,21 @@ def so_do_the_idle_and_the_paused():
 
 
 @case
-def so_do_those_that_take_it_without_a_handler():
+def so_do_those_that_have_a_handler_but_block_it_and_collect_it():
     for way in ["sigwait", "thread", "signalfd", "poll"]:
         job = run(AFTER_HALF_A_SECOND, f"timeout -s KILL 30 ./listen {way} & ./sim 0.6; wait")
         job.expect(job.code == 0 and job.output == "heard 1\n")
+
+    with open("waiter.py", "w") as script:
+        script.write(
+            "import signal as s, subprocess\n"
+            "s.signal(s.SIGUSR1, lambda *_: None)\n"
+            "busy = subprocess.Popen(['sh', '-c', 'while :; do :; done'])\n"
+            "s.pthread_sigmask(s.SIG_BLOCK, {s.SIGUSR1})\n"
+            "print('heard' if s.sigtimedwait({s.SIGUSR1}, 30) else 'missed')\n"
+            "busy.kill(); busy.wait()\n")
+    job = run("-b 30s --notice 29s", "exec python3 waiter.py")
+    job.expect(job.code == 0 and job.output == "heard\n" and GIVEN in job.errors)
 
 
 @case
