@@ -80,9 +80,10 @@ once in a run. A process that starts later gets none, and nor does the final com
 Notice buys no time, and doesn't change the exit code. It's in processor time for the whole family,
 so allow for every simulation's checkpoint, for whatever else keeps computing, and for an interval
 on each processor, or more if busy threads hold up the supervisor (see below). Unless the work had
-gone by that sample, the statement has this line, whether or not anyone was listening:
+gone by that sample, the statement has one of these lines, the second if nobody was sent it:
 
     allowance: the work was given notice
+    allowance: notice was due, but nothing was listening
 
 **A process is listening only if it has a handler for SIGUSR1.** The signal could end any other, so
 those aren't sent it, and your scripts and their helpers needn't trap it. A program that blocks it,

@@ -237,7 +237,12 @@ fn report(ended: Outcome) -> u8 {
     "may have used more than is shown",
     ended.undercounted.map(parent => "children of {parent}"),
   )
-  if ended.was_given_notice { io.print_error("allowance: the work was given notice") }
+  if ended.notice.was_sent {
+    io.print_error("allowance: the work was given notice")
+  } else if ended.notice.has_fallen_due {
+    io.print_error("allowance: notice was due, but nothing was listening")
+  }
+
   io.print_error(statement(ended.ledger))
   ended.exit_code()
 }

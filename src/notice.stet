@@ -5,10 +5,11 @@ import ./proc { Stat }
 import ./units { ProcessId }
 
 pub type Notice {
-  pub readonly is_given: Bool = false,
+  pub readonly has_fallen_due: Bool = false,
+  pub readonly was_sent: Bool = false,  // to anyone
   owed: Set<ProcessId> = Set(),  // were there when it fell due, and haven't had their turn yet
 }
-  claim @is_given or @owed.is_empty()
+  claim @has_fallen_due or @owed.is_empty()
 
 pub fn Notice.new() -> Notice { Notice {} }
 
@@ -17,10 +18,13 @@ pub fn Notice.advance(edit self, ledger: Ledger, sample: Sample) -> List<Stat> {
   spec unspent = ledger.common_free + ledger.grants.sum(grant => grant.common)
   spec is_due = ledger.terms.notice is some(time) and unspent <= time
 
-  // It's given by the first sample that finds it due with any of the work alive, and never sooner.
-  claim @is_given
-    == (old @is_given or (is_due and any stat in sample.members { stat.state is not :finished }))
+  // It's settled by the first sample that finds it due with any of the work alive, and never
+  // sooner.
+  claim @has_fallen_due
+    == (old @has_fallen_due
+      or (is_due and any stat in sample.members { stat.state is not :finished }))
   claim is_due or result.is_empty()
+  claim @was_sent == old @was_sent
 
   // Each of those members has its turn now, or as soon as it's no fresh fork. Nobody else has one.
   claim every stat in result { sample.members.has(stat) and (old self).may_tell(stat.id) }
@@ -36,7 +40,7 @@ pub fn Notice.advance(edit self, ledger: Ledger, sample: Sample) -> List<Stat> {
   }
 
   claim every id: ProcessId { (old self).may_tell(id) or not @may_tell(id) }
-  claim if @is_given and not old @is_given {
+  claim if @has_fallen_due and not old @has_fallen_due {
     every id: ProcessId {
       not @may_tell(id) or any stat in sample.members { stat.id == id }
     }
@@ -44,7 +48,7 @@ pub fn Notice.advance(edit self, ledger: Ledger, sample: Sample) -> List<Stat> {
 
   if not ledger.is_notice_due() { return [] }
   turns = sample.members.filter(stat => {
-    stat.state is not :finished and (not @is_given or @owed.has(stat.id))
+    stat.state is not :finished and (not @has_fallen_due or @owed.has(stat.id))
   })
 
   prove every stat in turns { @may_tell(stat.id) }
@@ -52,7 +56,7 @@ pub fn Notice.advance(edit self, ledger: Ledger, sample: Sample) -> List<Stat> {
     sample.members.all_distinct(stat => stat.id) and turns.all_distinct(stat => stat.id)
   }
 
-  if not turns.is_empty() { @is_given = true }
+  if not turns.is_empty() { @has_fallen_due = true }
 
   // A fresh fork may only have its parent's handler for a moment. If it's in the middle of an exec,
   // the signal would end the new program, so it waits for a later sample.
@@ -64,4 +68,6 @@ pub fn Notice.advance(edit self, ledger: Ledger, sample: Sample) -> List<Stat> {
   turns.filter(stat => not stat.is_fresh_fork)
 }
 
-spec fn Notice.may_tell(self, id: ProcessId) -> Bool { not @is_given or @owed.has(id) }
+pub fn Notice.mark_sent(edit self) { @was_sent = true }
+
+spec fn Notice.may_tell(self, id: ProcessId) -> Bool { not @has_fallen_due or @owed.has(id) }

@@ -1,6 +1,7 @@
 // How the job ended, and the exit code that follows from that.
 import ./job { Job, Status }
 import ./ledger { Ledger }
+import ./notice { Notice }
 
 // As in timeout(1).
 const out_of_time: u8 = 124
@@ -16,13 +17,13 @@ pub data Outcome {
   stopped: List<Text>,       // for lack of time
   out_of_reach: List<Text>,  // couldn't be limited or signaled
   undercounted: List<Text>,  // parents whose children may have used more than was charged
-  was_given_notice: Bool = false,
+  notice: Notice = Notice(),
 }
 
 pub fn Outcome.of(ended: Job, status: Status) -> Outcome {
   claim result.status == status and identical(result.ledger, ended.supervisor.ledger)
   claim result.stopped.is_empty() == ended.enforcer.stopped.is_empty()
-  claim result.was_given_notice == ended.notice.is_given
+  claim identical(result.notice, ended.notice)
 
   Outcome {
     status,
@@ -30,7 +31,7 @@ pub fn Outcome.of(ended: Job, status: Status) -> Outcome {
     stopped: ended.enforcer.stopped.values(),
     out_of_reach: ended.enforcer.out_of_reach.values(),
     undercounted: if ended.supervisor.tally.undercounted() is some(parent) { [parent] } else { [] },
-    was_given_notice: ended.notice.is_given,
+    notice: ended.notice,
   }
 }
 
@@ -41,7 +42,7 @@ pub fn Outcome.add_final(edit self, final: Outcome) {
     and @ledger.spent == old @ledger.spent + final.ledger.spent
   claim @ledger.overrun == old @ledger.overrun + max(final.ledger.spent - (old @ledger).left(), 0)
   claim @stopped == old @stopped + final.stopped
-  claim @was_given_notice == old @was_given_notice
+  claim identical(@notice, old @notice)
 
   @final = :ended(final.status)
   @ledger.settle_final(final.ledger.spent)

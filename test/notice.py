@@ -75,7 +75,7 @@ def those_that_are_not_listening_carry_on():
     job.expect(job.code == 0 and job.output == "saved after 1\nscript over 0\n")
 
     job = run(AFTER_HALF_A_SECOND, "./sim 1 && echo over")
-    job.expect(job.code == 0 and job.output == "over\n" and GIVEN in job.errors)
+    job.expect(job.code == 0 and job.output == "over\n" and UNHEARD in job.errors)
 
 
 @case
@@ -153,6 +153,13 @@ def time_that_is_only_granted_is_unspent():
 def there_is_none_if_the_work_has_gone_by_that_sample():
     job = run("-b 30s --notice 29990ms --interval 1s", "sleep 0.2; exec ./sim 0.05")
     job.expect(job.spent > 0.01 and "the job exited with 0\nUsed by" in job.errors)
+
+
+@case
+def it_was_not_given_if_the_only_listener_could_not_be_sent_it():
+    build("refuse")
+    job = finish(start(AFTER_HALF_A_SECOND, "trap : USR1; ./sim 1; true", ["./refuse", "control"]))
+    job.expect(job.code == 0 and "not allowed to control" in job.errors and UNHEARD in job.errors)
 
 
 @case
