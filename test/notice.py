@@ -1,8 +1,9 @@
 #!/usr/bin/env python3
 """Checks when notice comes, who gets it, and what's said about it."""
 import shlex
+import subprocess
 
-from harness import WITH_OUTSIDER, build, case, finish, run, start
+from harness import PROGRAM, WITH_OUTSIDER, build, case, finish, run, start
 
 GIVEN = "allowance: the work was given notice\nUsed by"
 UNHEARD = "allowance: notice was due, but nothing was listening\nUsed by"
@@ -140,6 +141,16 @@ def so_do_the_commands_that_a_listener_is_just_starting():
     for _ in range(40):
         job = run("-b 30s --notice 29700ms --interval 20ms", script)
         job.expect(job.code == 0 and job.output == "")
+
+
+@case
+def so_does_an_allowance_inside_the_job():
+    for launcher in [[], WITH_OUTSIDER]:
+        inner = [*launcher, PROGRAM, "-b", "10s", "-r", "2s", "-f", "echo saved", "sh", "sim.sh"]
+        result = subprocess.run(
+            [PROGRAM, *AFTER_HALF_A_SECOND.split(), *inner], capture_output=True, text=True, timeout=60)
+        assert result.returncode == 0 and result.stdout == "saved after 1\nsaved\n", result
+        assert "the final command exited with 0\n" in result.stderr, result
 
 
 @case

@@ -314,6 +314,21 @@ def ctrl_c_stops_the_work_and_the_first_one_after_that_kills_nothing():
 
 
 @case
+def sigusr1_and_sigusr2_are_not_passed_on_and_the_results_are_saved():
+    script = "trap 'echo passed on' USR1 USR2; kill -USR1 $PPID; kill -USR2 $PPID; sleep 1; echo over"
+    job = finish(start(f"{WITH_FINAL} 'echo saved'", script))
+    job.expect(job.code == 0 and job.output == "over\nsaved\n")
+    job.expect("the final command exited with 0\n" in job.errors)
+
+
+@case
+def so_they_are_if_a_script_signals_its_whole_group():
+    script = "trap 'echo heard' USR1; kill -USR1 0; sleep 1; echo over"
+    job = finish(start(f"{WITH_FINAL} 'echo saved'", script, preexec_fn=as_a_shells_job))
+    job.expect(job.code == 0 and job.output == "heard\nover\nsaved\n")
+
+
+@case
 def ctrl_z_pauses_the_final_command():
     saving = beating("setsid sh beat.sh & sh beat.sh")
     process = start(f"{WITH_FINAL} '{saving}'", "true", preexec_fn=as_a_shells_job)
