@@ -1,5 +1,7 @@
 #!/usr/bin/env python3
 """Interrupts the supervisor, by kill and from a terminal."""
+import contextlib
+import itertools
 import os
 import pty
 import signal
@@ -326,6 +328,42 @@ def so_they_are_if_a_script_signals_its_whole_group():
     script = "trap 'echo heard' USR1; kill -USR1 0; sleep 1; echo over"
     job = finish(start(f"{WITH_FINAL} 'echo saved'", script, preexec_fn=as_a_shells_job))
     job.expect(job.code == 0 and job.output == "heard\nover\nsaved\n")
+
+
+USER_SIGNALS = [signal.SIGUSR1, signal.SIGUSR2]
+
+# Prints its parent, and then how it has each of those signals. Either would end it, or be pending.
+with open("inherited.py", "w") as script:
+    script.write(
+        "import os, signal as s, time\n"
+        "both, blocked = {s.SIGUSR1, s.SIGUSR2}, s.pthread_sigmask(s.SIG_BLOCK, [])\n"
+        "s.pthread_sigmask(s.SIG_BLOCK, both)\n"
+        "print(os.getppid(), flush=True); time.sleep(0.3)\n"
+        "print(*[s.getsignal(n).name for n in sorted(both)], len(blocked), len(s.sigpending()))\n")
+
+
+@case
+def neither_changes_anything_whenever_it_comes_and_however_the_program_was_started():
+    for ignored in [[], USER_SIGNALS[:1], USER_SIGNALS]:
+        for blocked in [[], USER_SIGNALS]:
+            def prepare():
+                for number in USER_SIGNALS:
+                    signal.signal(number, signal.SIG_IGN if number in ignored else signal.SIG_DFL)
+                signal.pthread_sigmask(signal.SIG_SETMASK, blocked)
+
+            command = "exec python3 inherited.py"
+            process = start(f"{WITH_FINAL} '{command}'", command, preexec_fn=prepare)
+            targets = [os.pidfd_open(pid) for pid in [process.pid, int(process.stdout.readline())]]
+            deadline = time.monotonic() + 60
+            while process.poll() is None and time.monotonic() < deadline:
+                for target, number in itertools.product(targets, USER_SIGNALS):
+                    with contextlib.suppress(ProcessLookupError):
+                        signal.pidfd_send_signal(target, number)
+                time.sleep(0.0001)
+
+            job = finish(process)
+            ways = " ".join("SIG_IGN" if number in ignored else "SIG_DFL" for number in USER_SIGNALS)
+            job.expect(job.code == 0 and job.output.splitlines()[::2] == [f"{ways} 0 0"] * 2)
 
 
 @case
