@@ -36,6 +36,8 @@ None.
     only if it has a handler for SIGUSR1, and isn't a bash script that looks as if it has an EXIT
     trap. Notice is never sent to a process with no handler for it.
 13. Notice never comes while more than `--notice` of the common time is unspent.
+14. Neither notice nor any other SIGUSR1 or SIGUSR2 ends allowance, once it's running. It passes
+    neither on.
 
 ## Other rules
 

@@ -103,6 +103,10 @@ and collects it by `sigwait`, `signalfd` or polling, has to set a handler too. T
   SIGFPE, SIGSEGV, SIGSYS and SIGVTALRM, but not SIGPROF. Have it catch that one too.
 - **A process that drops its handler just as it's sent,** as by `exec`, is ended by it.
 
+Allowance itself carries on after SIGUSR1 or SIGUSR2, and passes neither on. So a script may run
+`kill -USR1 0`, and a job may have another allowance inside it. The work and the final command
+ignore either signal only if allowance was started ignoring it.
+
 ## How it works
 
 Each sample finds the job's processes in /proc, books what they've used, takes back the unused
@@ -281,8 +285,8 @@ Catching short savers at all is only tested.
 A front signals nobody but its supervisor and itself. That it passes on each signal once, and ends
 as the supervisor did, is only tested. It hasn't been tried as a container's first process.
 
-The proofs don't cover a signal that ends allowance itself, such as SIGUSR1 or SIGUSR2. That's
-passed on to the job's first process, which is killed if it's still there 2 s later.
+The proofs don't cover a signal that ends allowance itself, such as SIGALRM. That SIGUSR1 and
+SIGUSR2 don't is only tested.
 
 ## What's only tested
 

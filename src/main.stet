@@ -3,6 +3,7 @@ import exec { Exec }
 import io
 import sockets { SignalQueue, Signals }
 import system
+import tasks
 import unix { Process, ProcessControl, SignalKind }
 import ./census { Census }
 import ./control
@@ -78,6 +79,11 @@ claim before Exec.adopt_orphans() {
 }
 
 fn main() -> u8 {
+  // It exits from in there, so that a last signal can't take the place of its exit code.
+  sockets.receive_signals(relay.dropped, _ => tasks.quit(run_command_line()))
+}
+
+fn run_command_line() -> u8 {
   options = cli.read<Options>("allowance", prints_help: false) catch e { return explain(e) }
   terms = Terms {
     budget: options.budget.ms(),

@@ -6,6 +6,10 @@ import ./units { ProcessId }
 
 pub const requests: List<SignalKind> = [:int, :quit, :term, :hup]
 
+// These are the job's own business, though `kill -USR1 0` sends one here too. They're caught and
+// never read, since the job would inherit ignoring them.
+pub const dropped: List<SignalKind> = [:usr1, :usr2]
+
 // The job has to rest while the supervisor is suspended, since nobody raises its limits then.
 pub const suspensions: List<SignalKind> = [:tstp, :cont]
 

@@ -84,7 +84,7 @@ def each_request_is_passed_on_once_wherever_it_was_sent():
 
 @case
 def a_signal_that_ends_the_supervisor_ends_the_first_process_with_no_statement():
-    for number in [signal.SIGKILL, signal.SIGUSR1]:
+    for number in [signal.SIGKILL, signal.SIGALRM]:
         for is_sent_to_parent in [False, True]:
             process = start("-b 30s", "echo $PPID; exec sleep 100")
             parent = int(process.stdout.readline())
