@@ -1,5 +1,5 @@
 import ./census { Census }
-import ./fake_kernel { Event, kernel_with_job, supervisor_pid }
+import ./fake_kernel { Event, kernel_with_job, stat_of, supervisor_pid }
 import ./job_clock { JobClock }
 import ./proc { Proc }
 
@@ -239,4 +239,71 @@ test "however times are discarded, little more than a second goes uncharged" (ro
     observer.sample_after([])
     expect Proc.computed - 1040 <= observer.total() <= Proc.computed
   }
+}
+
+type Brief = Int where 0 <= it <= 25
+type Fate = collected | left | asleep
+
+// A child of the first process that uses `own` milliseconds, after its own child has used some.
+data Run { own: Brief, grandchild: Brief, fate: Fate }
+
+// A job that makes such runs, whose times /proc rounds down.
+type Driver {
+  tally: Tally = Tally(stat_of(supervisor_pid, parent: 1)),
+  children: List<(Int, Run)> = [],
+  started: Int = 0,
+  collected: Millis = 0,
+  used: Millis = 0,
+  charged: Millis = 0,
+}
+
+fn Driver.start(edit self, run: Run) {
+  @started += 1
+  @used += run.own + run.grandchild
+  if run.fate is :collected {
+    @collected += run.own + run.grandchild
+  } else {
+    @children.push((100 + @started, run))
+  }
+}
+
+fn Driver.collect_all(edit self) {
+  @collected = @used
+  @children.clear()
+}
+
+fn Driver.sample(edit self) {
+  first = Stat { ..stat_of(100, parent: supervisor_pid), reaped: @collected / tick * tick }
+  children = @children.map(((pid, run)) => Stat {
+    ..stat_of(pid, parent: 100),
+    state: if run.fate is :left { :finished } else { :waiting },
+    own: run.own / tick * tick,
+    reaped: run.grandchild / tick * tick,
+  })
+
+  sample = Sample {
+    supervisor: stat_of(supervisor_pid, parent: 1),
+    members: [first] + children,
+    clock: @used,
+  }
+
+  @charged += @tally.charges(sample).sum(charge => charge.amount)
+}
+
+test "however many children's times are rounded off, the charges keep up, and count them once" (
+  first: Run,
+  others: List<Run>,
+) {
+  var driver = Driver {}
+  runs = [first] + others
+  for round in 0..10 {
+    for i in 0..30 { driver.start(runs[(30 * round + i) % runs.size]) }
+    for _ in 0..2 { driver.sample() }
+    expect driver.used - 500 <= driver.charged <= driver.used
+  }
+
+  driver.collect_all()
+  driver.sample()
+  expect driver.used - tick < driver.charged <= driver.used
+  expect driver.tally.discarder is none
 }
