@@ -15,7 +15,7 @@ pub fn Meter.new() -> Meter { Meter {} }
 
 // The clock includes time that interrupts and a hypervisor took, so it's only followed for as long
 // as /proc can be trusted. Since the last sample, the whole machine has had `stolen` taken, and
-// /proc has `shown` this much of the job's time. That was read after the clock, and may be ahead.
+// the job has been charged `shown`. /proc was read after the clock, so that may be ahead.
 pub fn Meter.follow(edit self, reading: Millis, stolen: Millis, shown: Millis) {
   @explained = min(@explained + stolen, reading) + shown
   @reached = max(min(@explained, reading), min(@reached, reading) + shown)
@@ -26,6 +26,14 @@ pub fn Meter.follow(edit self, reading: Millis, stolen: Millis, shown: Millis) {
 // a new child that's reaped in the middle of a sample only shows in the next.
 pub fn Meter.unexplained(self, stolen: Millis, shown: Millis) -> Int {
   @last_reading - @explained - stolen - shown
+}
+
+// While /proc is trusted, returns how much to charge in place of the `unseen` time that it has
+// newly shown in parents' totals. That's at least what's `overdue` by the clock.
+pub fn Meter.make_up(edit self, unseen: Millis, overdue: Int) -> Millis {
+  due = max(max(unseen - @ahead, overdue), 0)
+  @ahead += due - unseen
+  due
 }
 
 // Since the last sample, /proc has shown `own` for live processes and `unseen` in their parents'

@@ -5,6 +5,7 @@
 // for as far as the whole family's totals go beyond what has been counted.
 //
 // A parent that ignores SIGCHLD gets no such totals. Then the job's clock makes up the difference.
+// It also makes up for what /proc rounds off, which adds up in children that aren't waited for.
 import ./census { Sample }
 import ./ledger { Charge }
 import ./meter { Meter }
@@ -16,6 +17,9 @@ import ./units { Millis, ProcessId }
 // member has four times that /proc rounds down.
 const tolerated_lead = 1000
 const rounding = 4 * tick
+
+// Any lead beyond this is charged meanwhile. Less is what a few dozen live processes have in hand.
+const uncharged_lead = 500
 
 pub type Tally {
   members: Map<ProcessId, Stat> = Map(),  // as of the last sample
@@ -40,15 +44,24 @@ pub fn Tally.charges(edit self, sample: Sample) -> List<Charge> {
   // The charges bring the count up to the family's totals. They only go past those for time that
   // live processes were seen to use themselves, so moving time into a parent's totals costs
   // nothing.
-  claim if @discarder is none or sample.clock is none { charged == shown }
   claim @counted == if sample.is_exact { in_totals } else { old @counted + shown }
 
-  // Once a parent discards times, they also keep up with the job's clock. What they've taken from
-  // the clock isn't charged again when /proc shows it in a parent's totals.
+  // What's charged before /proc shows it isn't charged again when it's in a parent's totals.
+  claim @meter.ahead == old @meter.ahead + charged - shown
+
+  // However many members there are, the charges come within half a second of the clock's last
+  // reading, less what was stolen.
+  claim if @discarder is none or sample.clock is none {
+    charged == max(
+      max(shown - old @meter.ahead, seen),
+      old @meter.last_reading - old @meter.explained - sample.stolen - 500,
+    )
+  }
+
+  // Once a parent discards times, they keep right up with it.
   claim if @discarder is not none and sample.clock is some(reading) {
     charged == max(max(shown - old @meter.ahead, reading - old @meter.reached), seen)
       and @meter.reached == old @meter.reached + charged
-      and @meter.ahead == old @meter.ahead + charged - shown
   }
 
   claim if @discarder is none and sample.clock is some(reading) {
@@ -56,7 +69,6 @@ pub fn Tally.charges(edit self, sample: Sample) -> List<Charge> {
       and @meter.reached
         == max(min(@meter.explained, reading), min(old @meter.reached, reading) + charged)
       and @meter.last_reading == reading
-      and @meter.ahead == old @meter.ahead
   }
 
   claim (@discarder is not none)
@@ -64,7 +76,7 @@ pub fn Tally.charges(edit self, sample: Sample) -> List<Charge> {
       or sample.members.any(stat => stat.ignores_sigchld)
       or (sample.is_exact and in_totals < old @counted + seen)
       or (sample.is_exact
-        and old @meter.last_reading
+        and old @meter.last_reading + old @meter.ahead
           > old @meter.explained + sample.stolen + shown + 1000 + 40 * sample.members.size))
 
   // Each member pays for its own time under its own name, and no other process pays anything.
@@ -101,7 +113,8 @@ pub fn Tally.charges(edit self, sample: Sample) -> List<Charge> {
 
   due = @by_clock(sample, own_time, unseen)
   var others = divide_unseen(min(unseen, due), @surpluses(sample), sample.supervisor.name)
-  if @discarder is some(parent) and due > unseen {
+  if due > unseen {
+    parent = @discarder else largest_parent(sample)
     others.push(Charge { payer: :children_of(parent), amount: due - unseen })
   }
 
@@ -144,15 +157,27 @@ fn Tally.last_own(self, id: ProcessId) -> Millis {
 fn Tally.last_reaped(self, id: ProcessId) -> Millis { @members.get(id)?.reaped else 0 }
 
 fn Tally.is_behind_clock(self, sample: Sample, shown: Millis) -> Bool {
-  @meter.unexplained(sample.stolen, shown) > tolerated_lead + rounding * sample.members.size
+  lead = @meter.ahead + @meter.unexplained(sample.stolen, shown)
+  lead > tolerated_lead + rounding * sample.members.size
 }
 
 // Returns what to charge in place of the `unseen` time that /proc has in parents' totals.
 fn Tally.by_clock(edit self, sample: Sample, own: Millis, unseen: Millis) -> Millis {
-  reading = sample.clock else return unseen
-  if @discarder is not none { return @meter.correct(reading, own, unseen) }
-  @meter.follow(reading, sample.stolen, shown: own + unseen)
-  unseen
+  if @discarder is not none and sample.clock is some(reading) {
+    return @meter.correct(reading, own, unseen)
+  }
+
+  due = @meter.make_up(unseen, overdue: @meter.unexplained(sample.stolen, own) - uncharged_lead)
+  if sample.clock is some(reading) { @meter.follow(reading, sample.stolen, shown: own + due) }
+  due
+}
+
+// The name of the parent with the most children, whose times have had the most rounded off.
+fn largest_parent(sample: Sample) -> Text {
+  by_parent = sample.members.group_by(stat => stat.parent)
+  parents = [sample.supervisor] + sample.members.filter(stat => by_parent.has(stat.id.pid))
+  largest = parents.max_by(stat => by_parent.get(stat.id.pid)?.size else 0)
+  largest?.name else panic("the supervisor is among them")
 }
 
 // A parent can also discard by SA_NOCLDWAIT, which /proc doesn't show. That's only noticed when the
