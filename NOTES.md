@@ -15,9 +15,10 @@ None.
    that keeps overrunning, where the next rule wins. The other is that Linux may stop a process
    whose limit couldn't be raised in time: another user's process, one with several hundred busy
    threads, or one whose supervisor was frozen. Limits stay small slices all the same.
-5. A job that has run out of time doesn't get to keep computing. The exception is a parent that
-   discards its children's times where Linux refuses the job a clock. That runs all the same, with
-   the warning that README.md describes.
+5. A job that has run out of time doesn't get to keep computing, whether or not it collects its
+   children. The exception is time that only the job's clock shows, where Linux refuses it one: that
+   of discarded children, and what /proc rounds off from idle processes and from uncollected
+   children's own children. Such a job runs all the same, as README.md describes.
 6. Processes outside my job are never charged, limited, signaled, waited for or listed, however
    allowance was started. Only the job's first process, the final command and their descendants are
    the job's.
@@ -84,6 +85,9 @@ None.
   children, or under the supervisor's if the parent used `SA_NOCLDWAIT`. It may be over by /proc's
   rounding of 20 ms for each live process, and by time that a hypervisor took from the job. The
   final command starts afresh, with a clock of its own.
+- What /proc rounds off is charged in advance for finished children that haven't been collected, and
+  wherever the job's clock leads the charges by more than half a second. It goes under the children
+  of the parent that has the most, and never comes from the work's reserve.
 - The clock's lead over /proc only counts as discarded time once it's more than a second, plus 40 ms
   for each process. What interrupts and a hypervisor took from the whole machine is taken off first,
   so on a crowded virtual machine it may be noticed late, or never.

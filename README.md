@@ -173,14 +173,27 @@ A parent can also discard times by `SA_NOCLDWAIT`, which /proc doesn't show. Tha
 child's time goes missing between two samples, or when the clock is about a second ahead of /proc.
 Without the clock, children of under 10 ms go uncharged, and there's no warning.
 
+## Children that aren't collected
+
+/proc rounds off up to 20 ms of each process's time, so a short child shows nothing there until its
+parent waits for it. A finished child's own time is read exactly instead, with or without the job's
+clock. So a driver that never collects its children gets notice on time, and is stopped within about
+a second of when it would be otherwise. That second stretches with the samples, to two if there are
+10,000 such children.
+
+**Two kinds of short process are only seen by the job's clock:** those that stay alive and idle, and
+those that an uncollected child has itself waited for. Thousands of them can take a job far past its
+budget where Linux refuses the clock, with no warning. Even with it, half a second goes uncharged
+until they're collected, and so does the time that a process takes to exit. With Python children of
+6 ms, a job spent 18 s of 12 s. Have the driver wait for its children.
+
 ## What's proved
 
 These rules are about the books, and about what the supervisor decides from each sample. Reading the
 command line and /proc is only tested, and so is taking samples on time.
 
-**The books can lag behind the time that's really used.** /proc rounds off up to 20 ms of each
-process's time, which is only charged once the process has been waited for. So a job that leaves
-thousands of short children unwaited for can miss its notice, and go far past its budget.
+**The books can lag behind the time that's really used,** in the ways that the last two sections
+give.
 
 A *second* here is a count of samples: as many as fit in a second, rounded up to an even number.
 
@@ -191,10 +204,12 @@ A *second* here is a count of samples: as many as fit in a second, rounded up to
 - All of the reserve is either free, or granted to or spent by a process with a saver's name or the
   final command. So nobody else's overrun shrinks it.
 - Time that moves from a finished child to its parent's totals isn't charged again. Each sample
-  charges what the whole family's totals have gained, and at least what its processes were seen to
-  use themselves.
-- Once a parent has been seen to discard times, the charges keep up with the job's clock, if it has
-  one. What they took from the clock isn't charged again when it turns up in a parent's totals.
+  charges what the whole family's totals have gained beyond what was charged in advance, and at
+  least what its processes were seen to use themselves.
+- The charges take in what /proc rounds off from finished children that haven't been collected. They
+  come within half a second of the job's clock at the sample before, less what was stolen from the
+  machine. Once a parent has been seen to discard times, they keep right up with that clock instead,
+  if the job has one. None of that is charged again when it turns up in a parent's totals.
 - No grant is more than was asked for, and common time is only left free if every request was met.
   Turning time into a limit rounds it up by less than a second.
 
@@ -298,12 +313,12 @@ SIGUSR2 don't is only tested.
   a series of savers of any length runs for as long as it fits, and ends if it's endless, and that a
   script outlasts workers that are slow to die.
 - **On real processes, by the scripts in test/** (which need Python 3 and `cc`): the limits that the
-  kernel holds, signals, the terminal, orphans, outsiders, short savers, discarded times, the final
-  command, notice, and families of up to 2,000. Another user's process is played by a filter that
-  refuses the same system calls. The cases that need the job's clock are skipped where Linux refuses
-  it.
+  kernel holds, signals, the terminal, orphans, outsiders, short savers, discarded times,
+  uncollected children, the final command, notice, and families of up to 2,000. Another user's
+  process is played by a filter that refuses the same system calls. The cases that need the job's
+  clock are skipped where Linux refuses it.
 
-Nothing is proved about the C files in src/, which call `prlimit`, `perf_event_open` and `waitid`,
-and keep the front's pipe. They run inside the program, so the proofs assume that they behave. The
-proofs don't rule out a panic either: overflow, and a process's time going backward, are checked at
-run time.
+Nothing is proved about the C files in src/, which call `prlimit`, `perf_event_open`,
+`clock_gettime` and `waitid`, and keep the front's pipe. They run inside the program, so the proofs
+assume that they behave. The proofs don't rule out a panic either: overflow, and a process's time
+going backward, are checked at run time.

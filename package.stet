@@ -12,6 +12,7 @@ foreign src/cpu_limit trusted
 
 // Nor can it count the time of this program's children.
 foreign src/job_clock trusted
+foreign src/exact_time trusted
 
 // Nor can it ask whether this program has any, or leave a file open for one.
 foreign src/own_children trusted

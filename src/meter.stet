@@ -29,9 +29,10 @@ pub fn Meter.unexplained(self, stolen: Millis, shown: Millis) -> Int {
 }
 
 // While /proc is trusted, returns how much to charge in place of the `unseen` time that it has
-// newly shown in parents' totals. That's at least what's `overdue` by the clock.
-pub fn Meter.make_up(edit self, unseen: Millis, overdue: Int) -> Millis {
-  due = max(max(unseen - @ahead, overdue), 0)
+// newly shown in parents' totals. That takes in all that's `hidden` in children that they have yet
+// to collect, and is at least what's `overdue` by the clock.
+pub fn Meter.make_up(edit self, unseen: Millis, hidden: Millis, overdue: Int) -> Millis {
+  due = max(max(unseen + hidden - @ahead, overdue), 0)
   @ahead += due - unseen
   due
 }

@@ -2,7 +2,8 @@
 import io
 import system
 import unix { FileInfo }
-import ./units { Millis, ProcessId }
+import ./exact_time { ExactTime }
+import ./units { Micros, Millis, ProcessId }
 
 // /proc counts processor time in hundredths of a second (USER_HZ), whatever the kernel's own rate.
 pub const tick = 10
@@ -29,6 +30,7 @@ pub data Stat {
   state: State = :waiting,
   own: Millis = 0,  // used by all of its threads
   reaped: Millis = 0,  // used by the finished children that it has waited for, and by theirs
+  rounded_off: Micros = 0,  // what `own` leaves out, once it has finished
   ignores_sigchld: Bool = false,  // so Linux discards its children's times as they finish
 
   // It has been forked, and has yet to exec, go to sleep or use any time that shows.
@@ -145,6 +147,15 @@ fn look_up(pid: Int) -> Proc.stat {
     return if went_away or e.reason is :missing | :denied { :ok(none) } else { :failed(e) }
   }
 
-  found = parse_stat(line) else return :failed(io.error(path, :invalid))
+  var found = parse_stat(line) else return :failed(io.error(path, :invalid))
+  if found.state is :finished { found.rounded_off = rounded_off(found) }
   :ok(found)
+}
+
+// User and system time each lose less than a tick. Any other answer is for a process that has been
+// reaped since `finished` was read, and whose process ID may be another's.
+fn rounded_off(finished: Stat) -> Micros {
+  exact = ExactTime.used_by(finished.id.pid) else return 0
+  rest = exact - 1000 * finished.own
+  if 0 <= rest < 2 * 1000 * tick { rest } else { 0 }
 }

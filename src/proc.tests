@@ -74,3 +74,13 @@ test "a missing process is none, and an unreadable one is a failure"
   expect stat(44) is none
   expect stat(43) fails io.Error { reason: :invalid, .. }
 }
+
+test "only a finished process has its exact time read, and only a likely answer is believed"
+    with Fs, Disk, FileInfo, FileControl = disk_with_processes() {
+  expect stat(42)?.rounded_off == 0 and ExactTime.used_by never called
+
+  (exact, rest) = each((1_756_400, 6400), (1_769_999, 19_999), (1_770_000, 0), (300, 0))
+  Fs.files["/proc/42/stat"] = line("sim", "Z").into_bytes()
+  ExactTime.used_by.answer_next(Size(exact))
+  expect stat(42)?.rounded_off == rest
+}

@@ -5,7 +5,9 @@
 // for as far as the whole family's totals go beyond what has been counted.
 //
 // A parent that ignores SIGCHLD gets no such totals. Then the job's clock makes up the difference.
-// It also makes up for what /proc rounds off, which adds up in children that aren't waited for.
+//
+// /proc rounds times down, which adds up in children that their parent doesn't collect. Their own
+// times are known exactly once they've finished, and the clock makes up for the rest.
 import ./census { Sample }
 import ./ledger { Charge }
 import ./meter { Meter }
@@ -39,6 +41,8 @@ pub fn Tally.charges(edit self, sample: Sample) -> List<Charge> {
   spec in_totals = sample.supervisor.reaped + sample.members.sum(stat => stat.own + stat.reaped)
   spec seen = sample.members.sum(stat => stat.own - (old self).last_own(stat.id))
   spec shown = max(in_totals - old @counted, seen)
+  spec further_down = sample.members.filter(stat => stat.parent != sample.supervisor.id.pid)
+  spec hidden = further_down.sum(stat => stat.rounded_off) / 1000
   spec charged = result.sum(charge => charge.amount)
 
   // The charges bring the count up to the family's totals. They only go past those for time that
@@ -49,11 +53,12 @@ pub fn Tally.charges(edit self, sample: Sample) -> List<Charge> {
   // What's charged before /proc shows it isn't charged again when it's in a parent's totals.
   claim @meter.ahead == old @meter.ahead + charged - shown
 
-  // However many members there are, the charges come within half a second of the clock's last
-  // reading, less what was stolen.
+  // However many members there are, the charges take in the exact times of those that haven't been
+  // collected. They also come within half a second of the clock's last reading, less what was
+  // stolen.
   claim if @discarder is none or sample.clock is none {
     charged == max(
-      max(shown - old @meter.ahead, seen),
+      max(shown + hidden - old @meter.ahead, seen),
       old @meter.last_reading - old @meter.explained - sample.stolen - 500,
     )
   }
@@ -167,9 +172,16 @@ fn Tally.by_clock(edit self, sample: Sample, own: Millis, unseen: Millis) -> Mil
     return @meter.correct(reading, own, unseen)
   }
 
-  due = @meter.make_up(unseen, overdue: @meter.unexplained(sample.stolen, own) - uncharged_lead)
+  overdue = @meter.unexplained(sample.stolen, own) - uncharged_lead
+  due = @meter.make_up(unseen, hidden_in_uncollected(sample), overdue)
   if sample.clock is some(reading) { @meter.follow(reading, sample.stolen, shown: own + due) }
   due
+}
+
+// The supervisor's own children are left out, since it collects them at once.
+fn hidden_in_uncollected(sample: Sample) -> Millis {
+  left = sample.members.filter(stat => stat.parent != sample.supervisor.id.pid)
+  left.sum(stat => stat.rounded_off) / 1000
 }
 
 // The name of the parent with the most children, whose times have had the most rounded off.

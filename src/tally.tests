@@ -249,6 +249,7 @@ data Run { own: Brief, grandchild: Brief, fate: Fate }
 
 // A job that makes such runs, whose times /proc rounds down.
 type Driver {
+  has_clock: Bool = true,
   tally: Tally = Tally(stat_of(supervisor_pid, parent: 1)),
   children: List<(Int, Run)> = [],
   started: Int = 0,
@@ -279,12 +280,13 @@ fn Driver.sample(edit self) {
     state: if run.fate is :left { :finished } else { :waiting },
     own: run.own / tick * tick,
     reaped: run.grandchild / tick * tick,
+    rounded_off: if run.fate is :left { run.own % tick * 1000 } else { 0 },
   })
 
   sample = Sample {
     supervisor: stat_of(supervisor_pid, parent: 1),
     members: [first] + children,
-    clock: @used,
+    clock: if @has_clock { @used } else { none },
   }
 
   @charged += @tally.charges(sample).sum(charge => charge.amount)
@@ -306,4 +308,19 @@ test "however many children's times are rounded off, the charges keep up, and co
   driver.sample()
   expect driver.used - tick < driver.charged <= driver.used
   expect driver.tally.discarder is none
+}
+
+test "finished children's own times are charged at once, even without a clock" (
+  rounds: List<(List<(Brief, Bool)>, Bool)>,
+) {
+  var driver = Driver { has_clock: each(true, false) }
+  for (runs, is_all_collected) in rounds {
+    for (own, is_left) in runs {
+      driver.start(Run { own, grandchild: 0, fate: if is_left { :left } else { :collected } })
+    }
+
+    if is_all_collected { driver.collect_all() }
+    driver.sample()
+    expect driver.used - tick < driver.charged <= driver.used
+  }
 }

@@ -4,7 +4,7 @@ import os
 import subprocess
 import sys
 
-from harness import build, case, finish, run, start
+from harness import build, case, finish, run, start, stolen_time
 
 build("discard")
 build("refuse")
@@ -47,13 +47,6 @@ def short_workers_are_ended_once_the_budget_has_gone():
                          ("flag", "120 ./sim 0.05")]:
         job = run("-b 2s", f"./discard {how} {workers}")
         job.expect(job.code == 124 and job.output == "" and job.free == 0 and job.overrun < 2)
-
-
-def stolen_time(processor=""):
-    """What one processor, or else the whole machine, has lost to interrupts and to a hypervisor."""
-    with open("/proc/stat") as file:
-        [row] = [line.split() for line in file if line.startswith(f"cpu{processor} ")]
-    return sum(map(int, row[6:9])) / 100
 
 
 @case

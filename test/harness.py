@@ -94,6 +94,13 @@ def children_time():
     return usage.ru_utime + usage.ru_stime
 
 
+def stolen_time(processor=""):
+    """What one processor, or else the whole machine, has lost to interrupts and to a hypervisor."""
+    with open("/proc/stat") as file:
+        [row] = [line.split() for line in file if line.startswith(f"cpu{processor} ")]
+    return sum(map(int, row[6:9])) / 100
+
+
 def case(test):
     print(test.__name__, flush=True)
     test()
