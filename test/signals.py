@@ -106,6 +106,39 @@ def ctrl_c_arrives_once():
     job.expect(job.code == 0 and "got 1\n" in job.errors)
 
 
+# Computes until it's interrupted, and then takes a while to write its checkpoint.
+with open("checkpoint.py", "w") as script:
+    script.write(
+        "import time\n"
+        "try:\n"
+        "    print('ready', flush=True)\n"
+        "    while time.process_time() < 20: pass\n"
+        "except KeyboardInterrupt:\n"
+        "    time.sleep(1); print('checkpoint written')\n")
+
+
+def from_a_prompt(line, *command):
+    """The shell runs `line`, which has the program in "$@", and keeps the terminal afterward."""
+    return Terminal(*command, shell=["bash", "-mc", f"trap : INT; {line}; read line", "bash"])
+
+
+def leave_prompt(terminal):
+    terminal.wait_for("+ overrun 0.000\n")
+    os.write(terminal.master, b"\n")
+    os.waitpid(terminal.pid, 0)
+    os.close(terminal.master)
+
+
+@case
+def so_it_does_under_a_launcher_that_it_ends():
+    for launcher in ["flock lock", "echo 1 | xargs"]:
+        terminal = from_a_prompt(f'{launcher} "$@"', "python3", "checkpoint.py")
+        terminal.wait_for("ready")
+        os.write(terminal.master, b"\x03")
+        leave_prompt(terminal)
+        assert "checkpoint written\nallowance: the job exited with 0\n" in terminal.text, terminal.text
+
+
 @case
 def a_second_ctrl_c_kills_the_workers_that_ignored_the_first():
     terminal = Terminal("sh", "-c", "(echo ready; exec ./sim 60) & wait")
