@@ -93,8 +93,9 @@ None.
   so on a crowded virtual machine it may be noticed late, or never.
 - SIGTERM, SIGHUP, SIGINT and SIGQUIT are passed on to each process in the next sample, and the
   statement is still printed. In a terminal's foreground, the last two are taken to have reached the
-  supervisor's own process group already. Once the first process has gone, a repeated SIGINT kills
-  the rest.
+  supervisor's own process group already. So they are for an interval and another 100 ms of samples
+  after one last found it there, unless it has been suspended since. Once the first process has
+  gone, a repeated SIGINT kills the rest.
 - Ctrl-Z or SIGTSTP pauses the whole job by the next sample, and it goes on when the supervisor
   does. Members that the terminal doesn't reach get SIGSTOP and then SIGCONT. If the supervisor is
   paused in any other way, or a member of its own group ignores Ctrl-Z, whatever keeps running gets

@@ -13,7 +13,7 @@ import ./job_clock { JobClock }
 import ./ledger { Terms }
 import ./listening
 import ./notice { Notice }
-import ./relay { Inbox, Relay, has_had_it }
+import ./relay { Foreground, Inbox, Relay, is_reached_by_ctrl_z }
 import ./slices { Sampling, limit_seconds }
 import ./supervisor { Supervisor }
 import ./units { ProcessId }
@@ -46,6 +46,7 @@ pub type Job {
   census: Census,
   interval: Duration,
   inbox: Inbox,
+  foreground: Foreground,
   relay: Relay = Relay(),
   held: Set<ProcessId> = Set(),  // sent SIGSTOP, for as long as this program is suspended
   first: Child,
@@ -60,9 +61,11 @@ pub fn Job.start(program: Setting, arguments: [Text], terms: Terms, interval: Du
   if Exec.adopt_orphans() is :failed(reason) { fail Failure.cannot_adopt(reason) }
   var census = Census(Process.pid())
   sampling = Sampling { interval: interval.ms(), processors: Process.cpu_count() }
-  supervisor = Supervisor(terms, sampling, census.sample().supervisor)
+  own_stat = census.sample().supervisor
+  supervisor = Supervisor(terms, sampling, own_stat)
+  foreground = Foreground(own_stat, interval)
   first = start_first(exec.any_program(program, arguments), [], sampling, terms)
-  Job { supervisor, census, interval, inbox: Inbox(sampling.patience()), first }
+  Job { supervisor, census, interval, inbox: Inbox(sampling.patience()), foreground, first }
 }
 
 // Call this once the work has gone. The final command is a job of its own, so nothing that the work
@@ -83,7 +86,9 @@ pub fn Job.start_final(self, command: Text, exit_code: u8, signals: SignalQueue)
 
   terms = @supervisor.ledger.final_terms()
   sampling = @supervisor.sampling
-  supervisor = Supervisor(terms, sampling, @census.own_stat())
+  own_stat = @census.own_stat()
+  supervisor = Supervisor(terms, sampling, own_stat)
+  foreground = Foreground(own_stat, @interval)
   shell = exec.any_program("/bin/sh", ["-c", command])
   told = exec.Variable { name: "ALLOWANCE_EXIT", value: "{exit_code}" }
 
@@ -91,7 +96,7 @@ pub fn Job.start_final(self, command: Text, exit_code: u8, signals: SignalQueue)
   var inbox = @inbox
   _ = collect_requests(edit inbox, signals)
   first = start_first(shell, [told], sampling, terms)
-  Job { supervisor, census: @census, interval: @interval, inbox, first }
+  Job { supervisor, census: @census, interval: @interval, inbox, foreground, first }
 }
 
 fn start_first(
@@ -198,6 +203,7 @@ pub fn Job.supervise(edit self, signals: SignalQueue, suspensions: SignalQueue) 
     @give_notice_if_due(sample)  // This comes first, since SIGXCPU may end a listener.
     @enforcer.carry_out(orders)
     last_sampled = now
+    @foreground.note(sample.supervisor)
     for received in requests { @pass_on(received, sample) }
 
     // Any descendant would have an ancestor among this program's children, which can't be missed.
@@ -210,7 +216,11 @@ pub fn Job.supervise(edit self, signals: SignalQueue, suspensions: SignalQueue) 
     if has_first_ended { @status = reap(@first) }
 
     if is_suspending {
-      if @hold(sample) { return none }
+      if @hold(sample) {
+        @foreground.forget()
+        return none
+      }
+
       _ = tasks.sleep(settling_time)
       continue
     }
@@ -219,6 +229,7 @@ pub fn Job.supervise(edit self, signals: SignalQueue, suspensions: SignalQueue) 
     is_ending = @status is not none and sample.members.all(stat => stat.state is :finished)
     if is_ending { continue }
     @inbox.advance()
+    @foreground.advance()
     @pause()
   }
 }
@@ -305,7 +316,7 @@ fn Job.give_notice_if_due(edit self, sample: Sample) {
 fn Job.pass_on(edit self, received: SignalKind, sample: Sample) {
   kind = @relay.answer(received, has_first_ended: @status is not none)
   for member in sample.members {
-    if not has_had_it(member, kind, sample.supervisor) {
+    if not @foreground.has_reached(member, kind, sample.supervisor) {
       _ = @enforcer.send(kind, member.id, member.name)
     }
   }
@@ -318,7 +329,7 @@ fn Job.hold(edit self, sample: Sample) -> Bool {
 
   var is_at_rest = true
   for member in sample.members {
-    if has_had_it(member, :tstp, sample.supervisor) { continue }
+    if is_reached_by_ctrl_z(member, sample.supervisor) { continue }
     is_sent = @enforcer.send(:stop, member.id, member.name)
     if not @held.has(member.id) or (is_sent and member.state is :running) { is_at_rest = false }
     @held.add(member.id)

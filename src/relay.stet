@@ -59,12 +59,47 @@ pub fn Relay.answer(edit self, received: SignalKind, has_first_ended: Bool) -> S
   if is_repeat and has_first_ended { :kill } else { :int }
 }
 
-// The terminal sends Ctrl-C and Ctrl-Z to its whole foreground group, and a second signal would cut
-// a cleanup short.
-pub fn has_had_it(member: Stat, kind: SignalKind, supervisor: Stat) -> Bool {
-  is_in_foreground = supervisor.group == supervisor.foreground_group
-  kind is :int | :quit | :tstp and is_in_foreground and member.group == supervisor.group
+// Whether the supervisor has lately been in its terminal's foreground. A key may end a launcher
+// such as flock, and then the shell takes the terminal back before a sample finds the request.
+pub type Foreground {
+  memory: Size,  // in pauses between samples
+  pauses_since: Size? = none,
 }
+
+// A key that's pressed as a sample begins shows in that one, and its request only in the next. So
+// it remembers for one pause more than the 100ms that a signal may take on a busy machine.
+pub fn Foreground.new(supervisor: Stat, interval: Duration) -> Foreground {
+  var foreground = Foreground { memory: Size(1 + 100.ceil_div(interval.ms())) }
+  foreground.note(supervisor)
+  foreground
+}
+
+pub fn Foreground.note(edit self, supervisor: Stat) {
+  if is_in_foreground(supervisor) { @pauses_since = 0 }
+}
+
+// Call this once for each pause between samples.
+pub fn Foreground.advance(edit self) {
+  if @pauses_since is some(pauses) {
+    @pauses_since = if pauses < @memory { pauses + 1 } else { none }
+  }
+}
+
+// A job that has been suspended may be resumed in the background.
+pub fn Foreground.forget(edit self) { @pauses_since = none }
+
+// The terminal sends Ctrl-C and Ctrl-\ to its whole foreground group, and a second signal would cut
+// a cleanup short.
+pub fn Foreground.has_reached(self, member: Stat, kind: SignalKind, supervisor: Stat) -> Bool {
+  kind is :int | :quit and @pauses_since is not none and member.group == supervisor.group
+}
+
+// Ctrl-Z goes to that group too. Pausing a member twice does no harm, so this needs no memory.
+pub fn is_reached_by_ctrl_z(member: Stat, supervisor: Stat) -> Bool {
+  is_in_foreground(supervisor) and member.group == supervisor.group
+}
+
+fn is_in_foreground(stat: Stat) -> Bool { stat.group == stat.foreground_group }
 
 test "each request counts once, whether it was sent to the supervisor, its front or both" (
   sent: List<(Route, Bool)>,
@@ -103,7 +138,16 @@ test "a request is only left out for those that the terminal has sent it to" {
   in_background = Stat { ..in_foreground, foreground_group: 4 }
   other_group = Stat { ..in_foreground, group: 6 }
 
-  expect requests.filter(kind => has_had_it(in_foreground, kind, in_foreground)) == [:int, :quit]
-  expect not requests.any(kind => has_had_it(other_group, kind, in_foreground))
-  expect not requests.any(kind => has_had_it(in_background, kind, in_background))
+  var lately = Foreground(in_foreground, 100ms)
+  for _ in 0..=2 {
+    left_out = requests.filter(kind => lately.has_reached(in_background, kind, in_background))
+    expect left_out == [:int, :quit]
+    expect not requests.any(kind => lately.has_reached(other_group, kind, in_background))
+    lately.advance()
+    lately.note(in_background)
+  }
+
+  for foreground in [lately, Foreground(in_background, 100ms)] {
+    expect not requests.any(kind => foreground.has_reached(in_background, kind, in_background))
+  }
 }
