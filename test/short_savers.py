@@ -91,3 +91,33 @@ def a_script_that_runs_a_saver_after_each_worker_is_ended():
 def saving_within_the_common_time_has_no_overrun():
     job = run("-b 60s -r 30s -s gzip", f"seq 20000 > data; {series(300)}")
     job.expect(job.code == 0 and job.output == "saved 300\n" and job.overrun == 0)
+
+
+# series.py COUNT SECONDS: uses up the common time, and then runs savers in turn.
+with open("series.py", "w") as script:
+    script.write("""
+import os, signal, subprocess, sys, time
+subprocess.run(["sh", "-c", "while :; do :; done"])
+for _ in range(int(sys.argv[1])):
+    if os.fork() == 0:
+        with open("/proc/self/comm", "w") as name: name.write("save")
+        while time.process_time() < float(sys.argv[2]): pass
+        os._exit(0)
+    os.wait()
+print("all saved")
+""")
+
+FOUR_SECONDS = "-b 4500ms -r 4s -s save"
+
+
+@case
+def savers_that_last_about_an_interval_get_the_reserve_once():
+    job = run(FOUR_SECONDS, "exec python3 ../series.py 70 0.09")
+    job.expect(job.code == 124 and job.output == "" and "stopped for lack of time" in job.errors)
+    job.expect(4.5 <= job.spent < 6.2)
+
+
+@case
+def and_finish_if_they_fit():
+    job = run(FOUR_SECONDS, "exec python3 ../series.py 36 0.09")
+    job.expect(job.code == 124 and job.output == "all saved\n" and "exited with 0\n" in job.errors)
