@@ -102,17 +102,87 @@ test "saving that fits isn't cut short, however it's split" (setup: Setup, saves
   expect books.spent >= setup.common + setup.reserve
 }
 
-test "endless saving is stopped once it has overrun by about the reserve" (
+test "endless saving is stopped once it has drawn and overrun about the reserve, in all" (
   setup: Setup,
   saves: Saves,
 ) {
   books = run_until_stopped(setup, saves.script(setup)).ledger
-  expect books.overrun <= setup.reserve + setup.excused()
+  expect books.reserve_spent + books.overrun <= setup.reserve + setup.excused()
 }
 
 test "naming the script doesn't double that" (setup: Setup, saves: Saves) {
   books = run_until_stopped(setup, Script { ..saves.script(setup), name: "save.sh" }).ledger
-  expect books.overrun <= setup.reserve + 2 * setup.excused()
+  expect books.reserve_spent + books.overrun <= setup.reserve + 2 * setup.excused()
+}
+
+type Length = Int where 5 <= it <= 3000
+type Repeats = Int where 1 <= it <= 200
+type Few = Int where 0 <= it <= 4
+
+// Savers of one length in milliseconds, which run in turn.
+data Stretch { length: Length, repeats: Repeats }
+
+// Workers that start at some sample, ignore their warning, and take some more samples to die.
+data Intrusion { workers: Few, first_sample: u8, dying: Few }
+
+// A script runs these stretches of savers, and then one that never ends. Returns what the savers
+// had used when it or one of them was first signaled, and what they used in all.
+fn saved_until_stopped(
+  reserve: Millis,
+  script_name: Text,
+  stretches: [Stretch],
+  intrusion: Intrusion,
+) -> (Int, Int) {
+  own_stat = stat_of(supervisor_pid, parent: 1)
+  terms = Terms { budget: reserve + 10, reserve, savers: ["save", "save.sh"] }
+  var supervisor = Supervisor(terms, Sampling { interval: 100, processors: 4 }, own_stat)
+  var lengths = stretches.flat_map(stretch => List.filled(stretch.repeats, stretch.length))
+  lengths.reverse()
+
+  var script = Stat { ..stat_of(10, parent: supervisor_pid), name: script_name, reaped: 10 }
+  var saver = Stat { ..stat_of(20, parent: 10), name: "save" }
+  var workers = List<Stat>(), kills = 0, saved = 0, uncut: Int? = none
+  loop {
+    saved += 100
+    saver.own += 100
+    while lengths.last() is some(length) and length <= saver.own {
+      if script.state is :finished { return (uncut else saved, saved - saver.own + length) }
+      script.reaped += length
+      saver.own -= length
+      saver.id.start_time += 1
+      _ = lengths.pop()
+    }
+
+    if saved / 100 == intrusion.first_sample {
+      workers = List.filled_by(intrusion.workers, i => stat_of(30 + i, parent: 10))
+    }
+
+    if kills > intrusion.dying { script.reaped += workers.take().sum(worker => worker.own) }
+    for edit worker in workers { worker.own += 100 }
+
+    sample = Sample { supervisor: own_stat, members: [script, saver] + workers }
+    for order in supervisor.step(sample, 100).filter(each => each.verdict is not :leave) {
+      if order.id.pid == 30 and order.verdict is :kill { kills += 1 }
+      if order.id == saver.id { return (uncut else saved, saved) }
+      if order.id == script.id {
+        uncut = saved
+        script.state = :finished
+      }
+    }
+  }
+}
+
+test "savers of any mix of lengths get the reserve and about a second, whatever workers overrun" (
+  more: Amount,
+  stretches: List<Stretch>,
+  intrusion: Intrusion,
+) {
+  (name, margin) = each(("sh", 1000), ("save.sh", 2000))
+
+  // A job whose workers overrun by more than the reserve is ended for that.
+  reserve = 100 * intrusion.workers * (6 + intrusion.dying) + more
+  (uncut, in_all) = saved_until_stopped(reserve, name, stretches, intrusion)
+  expect reserve <= uncut and in_all <= reserve + margin + 300
 }
 
 test "a script that only starts workers gets about a second" (setup: Setup, saves: Saves) {
