@@ -12,9 +12,10 @@ None.
 3. The reserve goes only to the processes that I named for saving results and to the final command's
    family, and an overrun by the others doesn't shrink it.
 4. No process is stopped while there's time left that it may use. One exception is a saver in a job
-   that keeps overrunning, where the next rule wins. The other is that Linux may stop a process
-   whose limit couldn't be raised in time: another user's process, one with several hundred busy
-   threads, or one whose supervisor was frozen. Limits stay small slices all the same.
+   that keeps overrunning, or whose series has had its share, where rules 5 and 7 win. The other is
+   that Linux may stop a process whose limit couldn't be raised in time: another user's process, one
+   with several hundred busy threads, or one whose supervisor was frozen. Limits stay small slices
+   all the same.
 5. A job that has run out of time doesn't get to keep computing, whether or not it collects its
    children. The exception is time that only the job's clock shows, where Linux refuses it one: that
    of discarded children, and what /proc rounds off from idle processes and from uncollected
@@ -23,9 +24,10 @@ None.
    allowance was started. Only the job's first process, the final command and their descendants are
    the job's.
 7. Saving that fits in the reserve isn't cut short because it's split among many short savers,
-   within the limit that README.md gives. Endless saving stops at the reserve plus about a second on
-   each busy processor, or two if the script is itself a saver. If one script keeps starting workers
-   while another starts short savers, ending the job wins.
+   within the limit that README.md gives. However long each saver lasts, what a series draws on the
+   reserve and what it overruns together stop at the reserve plus about a second on each busy
+   processor, or two if the script is itself a saver. If one script keeps starting workers while
+   another starts short savers, ending the job wins.
 8. I get 124 if anything was stopped, more than the budget was spent, or no time was left to run my
    final command. Otherwise I get the work's own exit code, or the final command's if that's 0.
 9. Every descendant of my job is charged once and stopped when time runs out, orphans included.
@@ -60,11 +62,18 @@ None.
   but can't be saved up for computing later.
 - A process counts as stopped for lack of time once the supervisor has sent it SIGXCPU or SIGKILL
   for that, even if it ignores the warning and finishes within its grace.
-- The first second of samples with an overrun is excused. If the overrun goes on, all but the savers
-  are killed. While the job counts as saving, that waits until the further overrun is more than the
-  reserve. If it goes on for another second and another reserve's worth, the savers are killed. If
-  the job still counted as saving, the overrun was the savers' own, so they get the second but not
-  another reserve's worth.
+- A series of savers is going on while a sample has a new saver, or a live process that counts as
+  starting savers. The overrun is then the series', except what workers were seen to use. Those are
+  the processes that neither save nor start savers, and any that has been warned.
+- The first second of samples in which a series overruns is excused. Once the rest and all the draws
+  on the reserve are more than the reserve, all but the savers are killed. The savers are killed at
+  the next sample, or within a second if they keep starting each other. Neither gets SIGXCPU first.
+  The final command still gets all that the statement would show as free.
+- The first second of samples with any overrun is excused. If the overrun goes on, all but the
+  savers are killed. While the job counts as saving, that waits until the further overrun of either
+  the series or the others is more than the reserve. If it goes on for another second, and for what
+  the series has left of another reserve's worth, the savers are killed. If the job still counted as
+  saving, they only get the second.
 - A sample that follows a kill isn't part of that first second, if only those that were killed were
   seen computing, since a large process can take seconds to die. Its overrun counts as further
   overrun, and is only let off while that fits in the reserve.

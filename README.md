@@ -136,10 +136,12 @@ It's meant for jobs that cooperate, and isn't a sandbox: any process can take a 
 ## Saving one file at a time
 
 A script may run many short savers in turn, as `for f in parts/*; do gzip $f; done` and `find -exec`
-do, and needn't be named. Samples can't show who owned such short processes, so their time is listed
-as overrun, and the reserve stays free. But a job that's saving may overrun by as much as the
-reserve, beyond the first second that any job gets. So endless saving is stopped at the reserve plus
-about a second on each busy processor, or two if the script is itself a saver.
+do, and needn't be named. What samples see of each saver comes from the reserve. They can't show who
+owned the rest, so that's listed as overrun, and the statement shows that much of the reserve as
+free. But the two are added up: a series of savers gets the reserve's worth in all, however long
+each one lasts, beyond its first second of overrun. So endless saving is stopped at the reserve plus
+about a second on each busy processor, or two if the script is itself a saver. What other processes
+are seen to overrun isn't taken from that.
 
 **A job counts as saving while samples keep catching savers** that are new or draw on the reserve:
 at least one in each second in which anything but a saver uses time. The limit is that it has to do
@@ -276,13 +278,19 @@ the statement's line, are only tested too.
 - When a sample catches a new saver and traces it to the job, the job counts as saving. The scripts
   seen above that saver, and no others, count as starting savers. Both last for a second of samples
   in which anything but a saver uses time. A draw on the reserve does the same for the job alone.
-- The supervisor doesn't start to end a job that counts as saving while its overrun fits in the
-  reserve and some of its budget is left. The exception is a job whose workers have been seen
-  computing in more than a second of samples with an overrun.
+- The supervisor doesn't start to end a job that counts as saving while its overrun and its draws on
+  the reserve together fit in the reserve, and some of its budget is left. The exception is a job
+  whose workers have been seen computing in more than a second of samples with an overrun.
+- While savers are being started, the overrun is counted as their series', after its first second of
+  samples. At most what processes other than savers were seen to use is left out. At other times
+  none of it is counted.
+- Once that count and the draws on the reserve come to more than the reserve, all but the savers are
+  ordered killed. So are they, as soon as none is being started, and within a second in any case.
 - Unless its job is being ended, a script that's starting savers is left alone in any sample in
   which it has collected some finished children's time, and used no more than half as much itself.
 
-Catching short savers at all is only tested.
+Catching short savers at all is only tested. So is that a series isn't counted for what workers were
+seen to use.
 
 **Other people's processes**
 

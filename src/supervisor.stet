@@ -5,11 +5,12 @@ import ./census { Sample }
 import ./ledger { Grant, Ledger, Payer, Request, Terms }
 import ./proc { Stat }
 import ./saving { Saving }
+import ./series { Progress, Series }
 import ./slices { Activity, Sampling }
 import ./stopping { Observation, Verdict, Watch }
 import ./tally { Tally }
 import ./units { Millis, ProcessId }
-import ./wind_down { Standing, WindDown }
+import ./wind_down { Stage, Standing, WindDown }
 
 // What to do to one live process.
 pub data Order {
@@ -30,10 +31,17 @@ pub type Supervisor {
   has_stopped_starter: Bool = false,  // the last sample signaled a process that starts savers
   killed: Set<ProcessId> = Set(),     // by the last sample's orders
   wind_down: WindDown = WindDown(),
+  series: Series = Series(),
 }
   // Nobody is killed wholesale while there's common time left.
   claim @wind_down.stage is :everyone or @ledger.common_left() == 0
   claim @wind_down.excess <= @ledger.overrun
+  claim @series.overrun == 0 or @ledger.common_left() == 0
+  claim @series.overrun <= @ledger.overrun
+
+  // A series of savers is ended just when what it has drawn and overrun is more than the reserve.
+  claim (@series.stage is :everyone)
+    == (@ledger.reserve_spent + @series.overrun <= @ledger.terms.reserve)
 
 // `own_stat` is this program's, from before the job started.
 pub fn Supervisor.new(terms: Terms, sampling: Sampling, own_stat: Stat) -> Supervisor {
@@ -46,7 +54,7 @@ pub fn Supervisor.step(edit self, sample: Sample, elapsed: Millis) -> List<Order
   claim every order in result {
     order.verdict is :leave
       or not @ledger.has_time_for(:process(order.id, order.name))
-      or @wind_down.stage is :nobody
+      or @stage() is :nobody
   }
 
   // That's never before the common time has gone.
@@ -114,10 +122,29 @@ pub fn Supervisor.step(edit self, sample: Sample, elapsed: Millis) -> List<Order
     @killed.has(id) == any order in result { order.id == id and order.verdict is :kill }
   }
 
-  // A job that's saving isn't ended while its overrun fits in the reserve, unless workers have been
-  // seen in more than a second's worth of samples. One that isn't saving gets just that second.
+  // A job that's saving isn't ended while its draws and overrun fit in the reserve, unless workers
+  // have been seen in more than a second's worth of samples. One that isn't saving gets just that
+  // second.
   claim if @is_saving(sample) and @ledger.overrun <= @ledger.terms.reserve and not @has_run_out() {
     @wind_down.stage == old @wind_down.stage
+      and (@ledger.reserve_spent + @ledger.overrun > @ledger.terms.reserve
+        or @series.stage is :everyone)
+  }
+
+  // While savers are being started, the overrun is their series', apart from what the others were
+  // seen to use. Otherwise none of it is, so a lone saver's helpers don't shrink its reserve.
+  spec by_others = sample.members.sum(stat => {
+    if (old self).is_saver(stat) { 0 } else { (old @tally).activity(stat).used }
+  })
+
+  claim if @is_series_going(old self, sample)
+      and old @series.overrun_samples >= @sampling.patience() {
+    @series.overrun - old @series.overrun >= @ledger.overrun - old @ledger.overrun - by_others
+  }
+
+  claim @is_series_going(old self, sample) or @series.overrun == old @series.overrun
+  claim if @series.stage is not :everyone and not @is_series_going(old self, sample) {
+    @series.stage is :nobody
   }
 
   claim if not @is_saving(sample) and @has_counted(old self, busy_members) {
@@ -153,6 +180,7 @@ pub fn Supervisor.step(edit self, sample: Sample, elapsed: Millis) -> List<Order
   live = sample.members.filter(stat => stat.state is not :finished)
   activities = live.map(stat => @tally.activity(stat))
   busy = live.filter(stat => @tally.activity(stat).used > 0)
+  uses = sample.members.map(stat => @tally.activity(stat))
   newcomers = sample.glimpsed + sample.members.filter(stat => @tally.activity(stat).is_new)
   new_savers = newcomers.filter(stat => @is_saver(stat))
   prove has_saver(sample, @ledger.terms) or new_savers.is_empty()
@@ -173,7 +201,10 @@ pub fn Supervisor.step(edit self, sample: Sample, elapsed: Millis) -> List<Order
   }
 
   @saving.advance(sample, new_savers, has_drawn, has_worked, patience)
-  @wind_down.advance(@standing(sample.supervisor.id, busy, overrun_before), patience)
+  progress = @progress(sample.members, uses, new_overrun: @ledger.overrun - overrun_before)
+  @series.advance(progress, patience)
+  standing = @standing(sample.supervisor.id, busy, overrun_before, progress.new_overrun)
+  @wind_down.advance(standing, patience)
 
   requests = List.filled_by(live.size, i => Request {
     payer: :process(live[i].id, live[i].name),
@@ -235,7 +266,7 @@ fn Supervisor.orders(
     prove seen.children == sample.members.count(each => each.parent == stat.id.pid)
 
     var watch = @watches.get(stat.id) else Watch()
-    is_admitted = @wind_down.stage.admits(@ledger.terms.is_saver(payer))
+    is_admitted = @stage().admits(@ledger.terms.is_saver(payer))
     verdict: Verdict = if is_admitted { watch.judge(seen, @sampling.grace()) } else { :kill }
     watches[stat.id] = watch
     headroom = @sampling.headroom(@ledger.grants[at].total(), left)
@@ -258,10 +289,41 @@ fn Supervisor.is_saver(self, stat: Stat) -> Bool {
   @ledger.terms.is_saver(:process(stat.id, stat.name))
 }
 
+fn Supervisor.stage(self) -> Stage {
+  if Int(@series.stage) > Int(@wind_down.stage) { @series.stage } else { @wind_down.stage }
+}
+
+// `uses` has each member's activity. No sample saw who used most of a series' overrun, so that's
+// taken to be whatever no worker was seen to use.
+fn Supervisor.progress(self, members: [Stat], uses: [Activity], new_overrun: Millis) -> Progress {
+  var is_going = false, work: Millis = 0
+  for at, stat in members {
+    is_starter = stat.state is not :finished and @saving.is_starting_savers(stat.id)
+    if is_starter or (@is_saver(stat) and uses[at].is_new) { is_going = true }
+
+    // A worker may start savers too, and then it shows by having been warned.
+    is_warned = @watches.get(stat.id) is some(watch) and watch.samples_since_warning is not none
+    if not @is_saver(stat) and (is_warned or not is_starter) { work += uses[at].used }
+  }
+
+  Progress {
+    is_going,
+    new_overrun: if is_going { max(new_overrun - work, 0) } else { 0 },
+    reserve_left: @ledger.terms.reserve - @ledger.reserve_spent,
+  }
+}
+
 // `job` is the supervisor's own ID, and `busy` has the members that used time in this sample.
-fn Supervisor.standing(self, job: ProcessId, busy: [Stat], overrun_before: Millis) -> Standing {
+fn Supervisor.standing(
+  self,
+  job: ProcessId,
+  busy: [Stat],
+  overrun_before: Millis,
+  series_overrun: Millis,
+) -> Standing {
   Standing {
     new_overrun: @ledger.overrun - overrun_before,
+    series_overrun,
     reserve: @ledger.terms.reserve,
     is_empty: @ledger.left_for_work() == 0,
     has_active_savers: @saving.is_starting_savers(job),
@@ -295,7 +357,7 @@ spec fn Supervisor.has_counted(self, earlier: Supervisor, busy: [Stat]) -> Bool 
   is_dying = earlier.wind_down.stage is :everyone
     and not earlier.killed.is_empty()
     and (every stat in busy { earlier.killed.has(stat.id) })
-    and earlier.wind_down.excess + added <= @ledger.terms.reserve
+    and earlier.wind_down.excess - earlier.wind_down.series_excess + added <= @ledger.terms.reserve
   added > 0 and not is_dying
 }
 
@@ -303,10 +365,18 @@ spec fn Supervisor.is_saving(self, sample: Sample) -> Bool {
   @saving.credit(sample.supervisor.id) > 0 and @wind_down.worker_samples <= @sampling.patience()
 }
 
+// Whether the sample since `earlier` has a new saver, or a live process that's starting savers.
+spec fn Supervisor.is_series_going(self, earlier: Supervisor, sample: Sample) -> Bool {
+  any stat in sample.members {
+    (@ledger.terms.savers.has(stat.name) and earlier.tally.activity(stat).is_new)
+      or (stat.state is not :finished and @saving.credit(stat.id) > 0)
+  }
+}
+
 // Whether a process with this name is killed whatever it does, because its job is being ended.
 spec fn Supervisor.is_doomed(self, name: Text) -> Bool {
-  @wind_down.stage is :nobody
-    or (@wind_down.stage is :only_savers and not @ledger.terms.savers.has(name))
+  stages = [@wind_down.stage, @series.stage]
+  stages.has(:nobody) or (stages.has(:only_savers) and not @ledger.terms.savers.has(name))
 }
 
 // What the order for a live process has to be, given its watch from the sample before.

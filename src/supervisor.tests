@@ -95,9 +95,37 @@ test "a long saver's short helpers may overrun for as long as it draws on the re
   }
 }
 
-test "a script may run a long series of savers" {
+test "a script may run savers until they've used the common time, the reserve and the margin" {
   var supervisor = supervisor_with(budget: 61_000, reserve: 60_000)
-  expect children_until_killed(edit supervisor, "sh", "save", count: 900) is none
+  expect children_until_killed(edit supervisor, "sh", "save", count: 900) == 615
+}
+
+test "a lone saver gets all of the reserve, whatever overruns before it or unseen beside it" {
+  var supervisor = supervisor_with(budget: 6000, reserve: 5000)
+  for i in 0..8 {
+    _ = supervisor.see([member(10, "sh", 0), member(11, "sim", 1100 + i * 100)])
+  }
+
+  for i in 0..=50 {
+    script = Stat { ..member(10, "sh", 0), reaped: 1800 + i * 50 }
+    saver = Stat { ..member(12, "save", i * 100), parent: 10 }
+    expect supervisor.verdicts([script, saver]) == [:leave, if i < 50 { :leave } else { :warn }]
+  }
+}
+
+test "savers that each start the next and exit are a series too" {
+  var supervisor = supervisor_with(budget: 6000, reserve: 5000), count = 0
+  loop {
+    sample = Sample {
+      supervisor: Stat { ..stat_of(supervisor_pid, parent: 1), reaped: 1000 + count * 100 },
+      members: [member(20 + count, "save", 50)],
+    }
+
+    if supervisor.step(sample, 100)[0].verdict is not :leave { break }
+    count += 1
+  }
+
+  expect 6000 <= supervisor.ledger.spent <= 8000
 }
 
 test "each of them may take more than a second" {
