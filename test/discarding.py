@@ -4,7 +4,7 @@ import os
 import subprocess
 import sys
 
-from harness import build, case, finish, run, start, stolen_time
+from harness import build, case, finish, has_clock, run, start, stolen_time
 
 build("discard")
 build("refuse")
@@ -35,7 +35,7 @@ def other_jobs_do_not_need_the_clock():
     job.expect(job.code == 0 and job.spent >= 0.38 and WARNING not in job.errors)
 
 
-if subprocess.run(["./discard", "can-count"]).returncode != 0:
+if not has_clock():
     with open(os.environ["SKIP_FILE"], "w") as reason:
         reason.write("Linux refuses perf_event_open here, so a job has no clock")
     sys.exit()

@@ -94,6 +94,11 @@ def children_time():
     return usage.ru_utime + usage.ru_stime
 
 
+def has_clock():
+    build("discard")
+    return subprocess.run(["./discard", "can-count"]).returncode == 0
+
+
 def stolen_time(processor=""):
     """What one processor, or else the whole machine, has lost to interrupts and to a hypervisor."""
     with open("/proc/stat") as file:

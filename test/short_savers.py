@@ -3,7 +3,7 @@
 import re
 import tempfile
 
-from harness import case, finish, start
+from harness import case, finish, has_clock, start
 
 AMPLE = "-b 31s -r 30s -s gzip"
 OUT_OF_TIME = "seq 20000 > data; yes > /dev/null"
@@ -93,17 +93,21 @@ def saving_within_the_common_time_has_no_overrun():
     job.expect(job.code == 0 and job.output == "saved 300\n" and job.overrun == 0)
 
 
-# series.py COUNT SECONDS: uses up the common time, and then runs savers in turn.
+# series.py COUNT SECONDS [HOW]: uses up the common time, and then runs savers in turn. HOW is
+# "ignore" to ignore SIGCHLD, or "leave" never to collect them.
 with open("series.py", "w") as script:
     script.write("""
 import os, signal, subprocess, sys, time
 subprocess.run(["sh", "-c", "while :; do :; done"])
+if sys.argv[3:] == ["ignore"]: signal.signal(signal.SIGCHLD, signal.SIG_IGN)
 for _ in range(int(sys.argv[1])):
-    if os.fork() == 0:
+    saver = os.fork()
+    if saver == 0:
         with open("/proc/self/comm", "w") as name: name.write("save")
         while time.process_time() < float(sys.argv[2]): pass
         os._exit(0)
-    os.wait()
+    try: os.waitid(os.P_PID, saver, os.WEXITED | (os.WNOWAIT if sys.argv[3:] == ["leave"] else 0))
+    except ChildProcessError: pass
 print("all saved")
 """)
 
@@ -120,4 +124,22 @@ def savers_that_last_about_an_interval_get_the_reserve_once():
 @case
 def and_finish_if_they_fit():
     job = run(FOUR_SECONDS, "exec python3 ../series.py 36 0.09")
+    job.expect(job.code == 124 and job.output == "all saved\n" and "exited with 0\n" in job.errors)
+
+
+@case
+def so_they_do_if_the_script_ignores_sigchld():
+    if not has_clock():
+        return print("skipped, since Linux refuses perf_event_open here")
+
+    job = run("-b 10500ms -r 10s -s save", "exec python3 ../series.py 400 0.008 ignore")
+    job.expect(job.code == 124 and job.output == "all saved\n" and "exited with 0\n" in job.errors)
+
+    job = run("-b 1500ms -r 1s -s save", "exec python3 ../series.py 2000 0.008 ignore")
+    job.expect(job.output == "" and 1.5 <= job.spent < 3.5)
+
+
+@case
+def or_never_collects_them():
+    job = run("-b 10500ms -r 10s -s save", "exec python3 ../series.py 200 0.008 leave")
     job.expect(job.code == 124 and job.output == "all saved\n" and "exited with 0\n" in job.errors)

@@ -1,10 +1,7 @@
 #!/usr/bin/env python3
 """Runs drivers whose children are too short to show in /proc, and aren't collected."""
-import subprocess
+from harness import build, case, children_time, finish, has_clock, run, start, stolen_time
 
-from harness import build, case, children_time, finish, run, start, stolen_time
-
-build("discard")
 build("refuse")
 
 # runs.py COUNT HOW: runs children of 6 ms in turn, and only waits for each to close its pipe. They
@@ -62,7 +59,7 @@ def they_are_not_charged_again_when_they_are_collected():
 
 @case
 def the_clock_stops_one_whose_children_sleep_or_have_children_of_their_own():
-    if subprocess.run(["./discard", "can-count"]).returncode != 0:
+    if not has_clock():
         return print("skipped, since Linux refuses perf_event_open here")
 
     # They'd take 15 s, and the clock's lead is only believed beyond what was stolen.
