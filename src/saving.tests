@@ -30,16 +30,17 @@ data Script {
   child_name: Text = "save",
   own: Int,
   child: Int,
+  ignores_sigchld: Bool = false,
   caught_every: Int = 1,  // if children are shorter than an interval, the other samples miss them
 }
 
 // A script that does little but start savers, which take from 150us to 2s each. Samples catch them
 // as seldom as README.md allows, or more often.
-data Saves { own: Micros, factor: Factor, misses: u8 }
+data Saves { own: Micros, factor: Factor, misses: u8, ignores_sigchld: Bool }
 
 fn Saves.script(self, setup: Setup) -> Script {
   caught_every = 1 + Int(@misses) % (1000 / setup.interval)
-  Script { own: @own, child: @own * @factor, caught_every }
+  Script { own: @own, child: @own * @factor, ignores_sigchld: @ignores_sigchld, caught_every }
 }
 
 // /proc rounds user and system time down separately.
@@ -58,7 +59,8 @@ fn Script.members(self, interval: Interval, sample: Int) -> List<Stat> {
     ..stat_of(10, parent: supervisor_pid),
     name: @name,
     own: shown(done * @own + starting),
-    reaped: shown(done * @child),
+    reaped: if @ignores_sigchld { 0 } else { shown(done * @child) },
+    ignores_sigchld: @ignores_sigchld,
   }
 
   if round < interval * 1000 and (sample - 1) % @caught_every != 0 { return [script] }
@@ -76,7 +78,7 @@ fn spares(edit supervisor: Supervisor, members: List<Stat>, interval: Interval) 
 // reaps that one and starts its series again.
 fn run_until_stopped(setup: Setup, script: Script) -> Supervisor {
   var supervisor = setup.supervisor(), sample = 1
-  var kills = 0, earlier_own: Millis = 0, earlier_reaped: Millis = 0
+  var clock: Millis = 0, kills = 0, earlier_own: Millis = 0, earlier_reaped: Millis = 0
   loop {
     var members = script.members(setup.interval, sample)
     members[0].own += earlier_own
@@ -84,14 +86,15 @@ fn run_until_stopped(setup: Setup, script: Script) -> Supervisor {
     for edit child in members[1..] { child.id.pid += kills }
 
     own_stat = stat_of(supervisor_pid, parent: 1)
-    orders = supervisor.step(Sample { supervisor: own_stat, members }, setup.interval)
+    clock += setup.interval
+    orders = supervisor.step(Sample { supervisor: own_stat, members, clock }, setup.interval)
     if orders[0].verdict is not :leave { return supervisor }
 
     sample += 1
     if orders.get(1)?.verdict == :kill {
       kills += 1
       earlier_own = members[0].own
-      earlier_reaped = members[0].reaped + members[1].own
+      if not script.ignores_sigchld { earlier_reaped = members[0].reaped + members[1].own }
       sample = 1
     }
   }
@@ -196,13 +199,15 @@ test "a script that computes is stopped at once, whatever savers it starts" (
   setup: Setup,
   saver: Micros,
   factor: Factor,
+  ignores_sigchld: Bool,
 ) {
-  books = run_until_stopped(setup, Script { own: saver * factor, child: saver }).ledger
+  script = Script { own: saver * factor, child: saver, ignores_sigchld }
+  books = run_until_stopped(setup, script).ledger
   expect books.spent <= setup.common + setup.interval + 10 * tick
 }
 
 test "a saver that only waits earns a script's workers nothing" (setup: Setup, saves: Saves) {
-  script = Script { ..saves.script(setup), child_name: "sim" }
+  script = Script { ..saves.script(setup), child_name: "sim", ignores_sigchld: false }
   waiting = Stat { ..stat_of(30, parent: 10), name: "save" }
 
   // The saver starts two seconds before the common time runs out.

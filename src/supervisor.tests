@@ -161,6 +161,17 @@ test "a script isn't stopped for the time that it takes to start its savers" {
   }
 }
 
+test "nor is one that leaves them uncollected, though its parent has no such excuse" {
+  var supervisor = supervisor_with(budget: 30_100, reserve: 30_000), savers = List<Stat>()
+  for i in 0..20 {
+    savers.push(Stat { ..member(20 + i, "save", 90), parent: 11, state: :finished })
+    script = Stat { ..member(11, "sh", i * 10), parent: 10 }
+    [above, own] = supervisor.verdicts([member(10, "sh", min(i, 4) * 10), script] + savers)
+      else panic("two are alive")
+    expect own is :leave and above == if i == 4 { Verdict.warn } else { :leave }
+  }
+}
+
 // A script that has used `own`, and a new child of its that's too young to have used anything.
 fn script_with(child: Str, sample: Int, own: Millis = 0) -> List<Stat> {
   script = Stat { ..member(10, "sh", own), reaped: 1000 + sample * 100 }
