@@ -59,7 +59,8 @@ None.
   `python3 save.py`, when it's named after its interpreter.
 - A process without time counts as busy once it has used 30 ms, plus 1 ms for each child it has had
   at once. If it's starting savers, half of its finished children's time is taken off that count,
-  but can't be saved up for computing later.
+  but can't be saved up for computing later. Children that weren't collected count for every parent
+  that has an uncollected child, or may have discarded them.
 - A process counts as stopped for lack of time once the supervisor has sent it SIGXCPU or SIGKILL
   for that, even if it ignores the warning and finishes within its grace.
 - A series of savers is going on while a sample has a new saver, or a live process that counts as

@@ -153,7 +153,9 @@ little else:
   fewer chances.
 - **The script may use half as much time as its children do,** from when the first saver is caught.
   Once it's 30 ms past that, it's stopped like any other busy process. Its share can't be saved up,
-  so it has to take less than 30 ms between one saver and the next.
+  so it has to take less than 30 ms between one saver and the next. A script that ignores SIGCHLD
+  needs the job's clock for this (see below), and one that uses `SA_NOCLDWAIT` only gets its share
+  once that has been noticed. Either can wait for its savers instead.
 - **Other processes may be seen computing in no more than a second's worth of samples,** in all,
   after the common time has gone. Name any helper that takes 10 ms or more. A shorter one, such as
   `mv`, can't be told from the savers around it, and shares their overrun. So if another script
@@ -287,10 +289,10 @@ the statement's line, are only tested too.
 - Once that count and the draws on the reserve come to more than the reserve, all but the savers are
   ordered killed. So are they, as soon as none is being started, and within a second in any case.
 - Unless its job is being ended, a script that's starting savers is left alone in any sample in
-  which it has collected some finished children's time, and used no more than half as much itself.
+  which it's credited with finished children's time, and has used no more than half as much itself.
 
-Catching short savers at all is only tested. So is that a series isn't counted for what workers were
-seen to use.
+Catching short savers at all is only tested. So are crediting a script with children that it didn't
+collect, and that what workers were seen to use is really left out of a series.
 
 **Other people's processes**
 

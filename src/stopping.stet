@@ -27,7 +27,7 @@ pub data Observation {
   is_running: Bool,
   children: Size = 0,
 
-  // If it's starting savers, the time of the children that it has reaped since the last sample.
+  // If it's starting savers, the time of its children that have finished since the last sample.
   saved: Millis = 0,
 }
 

@@ -255,12 +255,13 @@ fn Supervisor.orders(
     }
 
     payer: Payer = :process(stat.id, stat.name)
+    finished = activities[at].reaped + @tally.uncollected_by(stat)
     seen = Observation {
       has_time: @ledger.has_time_for(payer),
       used: activities[at].used,
       is_running: stat.state is :running,
       children: by_parent.get(stat.id.pid)?.size else 0,
-      saved: if @saving.is_starting_savers(stat.id) { activities[at].reaped } else { 0 },
+      saved: if @saving.is_starting_savers(stat.id) { finished } else { 0 },
     }
 
     prove seen.children == sample.members.count(each => each.parent == stat.id.pid)
@@ -390,9 +391,10 @@ spec fn Supervisor.is_right(
 ) -> Bool {
   watch = earlier.get(stat.id) else Watch()
   children = max(watch.most_children, sample.members.count(each => each.parent == stat.id.pid))
-  excused = if @saving.credit(stat.id) > 0 { activity.reaped / 2 } else { 0 }
+  finished = activity.reaped + @tally.uncollected_by(stat)
+  excused = if @saving.credit(stat.id) > 0 { finished / 2 } else { 0 }
   is_idle = activity.used == 0 and stat.state is not :running
-  is_only_saving = @saving.credit(stat.id) > 0 and activity.reaped > 0 and activity.used <= excused
+  is_only_saving = @saving.credit(stat.id) > 0 and finished > 0 and activity.used <= excused
   is_busy = activity.used > excused
     and watch.streak + activity.used - excused
       >= stopping.busy_threshold + children * stopping.reaping_time

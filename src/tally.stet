@@ -33,6 +33,7 @@ pub type Tally {
   discarder: Text? = none,
   meter: Meter = Meter(),
   has_clock: Bool = false,
+  uncollected: Map<Int, Millis> = Map(),  // by the parent's process ID
 }
 
 pub fn Tally.new(supervisor: Stat) -> Tally { Tally { counted: supervisor.reaped } }
@@ -127,6 +128,7 @@ pub fn Tally.charges(edit self, sample: Sample) -> List<Charge> {
   // them, as when its parent ignores SIGCHLD. Its time stays charged, but waiting for it to turn up
   // would hide that much of other children's time.
   @counted = if sample.is_exact { totals } else { max(totals, counted) }
+  @uncollected = @find_uncollected(sample, charged: own_time + due)
   @members = Map.of(sample.members, stat => (stat.id, stat))
   @has_clock = sample.clock is not none
   own + others
@@ -136,6 +138,9 @@ pub fn Tally.charges(edit self, sample: Sample) -> List<Charge> {
 pub fn Tally.undercounted(self) -> Text? {
   if @has_clock { none } else { @discarder }
 }
+
+// The time of a member's children that finished by the last sample, and didn't reach its totals.
+pub fn Tally.uncollected_by(self, stat: Stat) -> Millis { @uncollected.get(stat.id.pid) else 0 }
 
 // Ask this before the sample that `stat` is from has been charged.
 pub fn Tally.activity(self, stat: Stat) -> Activity {
@@ -197,6 +202,25 @@ fn largest_parent(sample: Sample) -> Text {
 fn find_discarder(sample: Sample, is_short: Bool) -> Text? {
   if sample.members.first_where(stat => stat.ignores_sigchld) is some(parent) { return parent.name }
   if sample.is_exact and is_short { sample.supervisor.name } else { none }
+}
+
+// Whatever was charged, and isn't in a live member's times, is a child's that was discarded or has
+// yet to be collected. /proc doesn't say whose, so it counts for each parent that it could be.
+fn Tally.find_uncollected(self, sample: Sample, charged: Millis) -> Map<Int, Millis> {
+  amount: Millis =
+    max(charged - (held_by_live(sample.members) - held_by_live(@members.values())), 0)
+  var parents = sample.members.filter(stat => stat.state is :finished).map(stat => stat.parent)
+  is_any_seen = sample.members.any(stat => stat.ignores_sigchld)
+  for stat in sample.members {
+    may_discard = if is_any_seen { stat.ignores_sigchld } else { @discarder is not none }
+    if may_discard { parents.push(stat.id.pid) }
+  }
+
+  Map.of(parents, pid => (pid, amount))
+}
+
+fn held_by_live(members: [Stat]) -> Millis {
+  members.filter(stat => stat.state is not :finished).sum(stat => stat.total())
 }
 
 // Returns how far each parent's totals have grown beyond what its departed children were seen with.
