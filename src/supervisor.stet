@@ -20,6 +20,8 @@ pub data Order {
   verdict: Verdict,
 }
 
+data Use { id: ProcessId, amount: Millis }
+
 type Watches = Map<ProcessId, Watch>
 
 pub type Supervisor {
@@ -39,9 +41,9 @@ pub type Supervisor {
   claim @series.overrun == 0 or @ledger.common_left() == 0
   claim @series.overrun <= @ledger.overrun
 
-  // A series of savers is ended just when what it has drawn and overrun is more than the reserve.
-  claim (@series.stage is :everyone)
-    == (@ledger.reserve_spent + @series.overrun <= @ledger.terms.reserve)
+  // A series of savers is only ended once what it has drawn and overrun is more than the reserve.
+  claim @series.stage is :everyone
+    or @ledger.reserve_spent + @series.overrun > @ledger.terms.reserve
 
 // `own_stat` is this program's, from before the job started.
 pub fn Supervisor.new(terms: Terms, sampling: Sampling, own_stat: Stat) -> Supervisor {
@@ -122,6 +124,8 @@ pub fn Supervisor.step(edit self, sample: Sample, elapsed: Millis) -> List<Order
     @killed.has(id) == any order in result { order.id == id and order.verdict is :kill }
   }
 
+  claim @killed.is_empty() or result.any(order => order.verdict is :kill)
+
   // A job that's saving isn't ended while its draws and overrun fit in the reserve, unless workers
   // have been seen in more than a second's worth of samples. One that isn't saving gets just that
   // second.
@@ -133,18 +137,23 @@ pub fn Supervisor.step(edit self, sample: Sample, elapsed: Millis) -> List<Order
 
   // While savers are being started, the overrun is their series', apart from what the others were
   // seen to use. Otherwise none of it is, so a lone saver's helpers don't shrink its reserve.
-  spec by_others = sample.members.sum(stat => {
-    if (old self).is_saver(stat) { 0 } else { (old @tally).activity(stat).used }
-  })
-
+  spec by_others = sample.members
+    .filter(stat => not (old self).is_saver(stat))
+    .sum(stat => (old @tally).activity(stat).used)
   claim if @is_series_going(old self, sample)
       and old @series.overrun_samples >= @sampling.patience() {
     @series.overrun - old @series.overrun >= @ledger.overrun - old @ledger.overrun - by_others
   }
 
   claim @is_series_going(old self, sample) or @series.overrun == old @series.overrun
-  claim if @series.stage is not :everyone and not @is_series_going(old self, sample) {
-    @series.stage is :nobody
+
+  // The series is ended once that and the draws are more than the reserve. Its savers get a second
+  // at most, and only while they're still being started.
+  claim if @ledger.reserve_spent + @series.overrun > @ledger.terms.reserve {
+    @series.samples_past == old @series.samples_past + 1
+      and @series.stage is not :everyone
+      and (@series.stage is :nobody
+        or (@is_series_going(old self, sample) and @series.samples_past <= @sampling.patience()))
   }
 
   claim if not @is_saving(sample) and @has_counted(old self, busy_members) {
@@ -164,6 +173,11 @@ pub fn Supervisor.step(edit self, sample: Sample, elapsed: Millis) -> List<Order
   }
 
   claim Int(@wind_down.stage) >= Int(old @wind_down.stage)
+  claim every pace: Millis {
+    if (old self).is_overrun_bounded(pace) and @ledger.overrun - old @ledger.overrun <= pace {
+      @is_overrun_bounded(pace)
+    }
+  }
 
   // A worker is a busy process that neither saves nor starts savers, or one that had to be stopped.
   claim if @has_counted(old self, busy_members)
@@ -180,7 +194,10 @@ pub fn Supervisor.step(edit self, sample: Sample, elapsed: Millis) -> List<Order
   live = sample.members.filter(stat => stat.state is not :finished)
   activities = live.map(stat => @tally.activity(stat))
   busy = live.filter(stat => @tally.activity(stat).used > 0)
-  uses = sample.members.map(stat => @tally.activity(stat))
+  prove busy == busy_members and live == alive
+  prove if sample.has_no_repeats() { live.all_distinct(stat => stat.id) }
+  by_non_savers = @uses_by_others(sample)
+  has_new_saver = sample.members.any(stat => @is_saver(stat) and @tally.activity(stat).is_new)
   newcomers = sample.glimpsed + sample.members.filter(stat => @tally.activity(stat).is_new)
   new_savers = newcomers.filter(stat => @is_saver(stat))
   prove has_saver(sample, @ledger.terms) or new_savers.is_empty()
@@ -201,9 +218,15 @@ pub fn Supervisor.step(edit self, sample: Sample, elapsed: Millis) -> List<Order
   }
 
   @saving.advance(sample, new_savers, has_drawn, has_worked, patience)
-  progress = @progress(sample.members, uses, new_overrun: @ledger.overrun - overrun_before)
+  is_going = has_new_saver or live.any(stat => @saving.is_starting_savers(stat.id))
+  progress = @progress(is_going, by_non_savers, new_overrun: @ledger.overrun - overrun_before)
   @series.advance(progress, patience)
   standing = @standing(sample.supervisor.id, busy, overrun_before, progress.new_overrun)
+  prove standing.is_only_dying
+    == (not (old @killed).is_empty() and every stat in busy_members { (old @killed).has(stat.id) })
+  prove standing.has_busy_worker
+    == (old @has_stopped_starter
+      or any stat in busy_members { not @is_saver(stat) and @saving.credit(stat.id) == 0 })
   @wind_down.advance(standing, patience)
 
   requests = List.filled_by(live.size, i => Request {
@@ -213,11 +236,22 @@ pub fn Supervisor.step(edit self, sample: Sample, elapsed: Millis) -> List<Order
 
   @ledger.grant(requests)
 
+  prove @stage() is :everyone or @ledger.common_left() == 0
   orders = @orders(sample, live, activities)
   @has_stopped_starter =
     orders.any(order => order.verdict is not :leave and @saving.is_starting_savers(order.id))
-  @killed = Set.of(orders.filter(order => order.verdict is :kill).map(order => order.id))
+  @killed = killed_by(orders)
   orders
+}
+
+fn killed_by(orders: [Order]) -> Set<ProcessId> {
+  claim every id: ProcessId {
+    result.has(id) == any order in orders { order.id == id and order.verdict is :kill }
+  }
+
+  claim result.is_empty() or orders.any(order => order.verdict is :kill)
+
+  Set.of(orders.filter(order => order.verdict is :kill).map(order => order.id))
 }
 
 // Call this once the books are up to date, with a grant for each live member.
@@ -231,6 +265,12 @@ fn Supervisor.orders(
   claim result.size == live.size
   claim every i in 0..live.size {
     @is_right(result[i], live[i], activities[i], old @watches, sample)
+  }
+
+  claim every order in result {
+    order.verdict is :leave
+      or not @ledger.has_time_for(:process(order.id, order.name))
+      or @is_doomed(order.name)
   }
 
   claim every i, order in result { @has_room(order, @ledger.grants[i]) }
@@ -294,24 +334,34 @@ fn Supervisor.stage(self) -> Stage {
   if Int(@series.stage) > Int(@wind_down.stage) { @series.stage } else { @wind_down.stage }
 }
 
-// `uses` has each member's activity. No sample saw who used most of a series' overrun, so that's
-// taken to be whatever no worker was seen to use.
-fn Supervisor.progress(self, members: [Stat], uses: [Activity], new_overrun: Millis) -> Progress {
-  var is_going = false, work: Millis = 0
-  for at, stat in members {
-    is_starter = stat.state is not :finished and @saving.is_starting_savers(stat.id)
-    if is_starter or (@is_saver(stat) and uses[at].is_new) { is_going = true }
+// What each member that isn't a saver has used. Ask this before the sample has been charged.
+fn Supervisor.uses_by_others(self, sample: Sample) -> List<Use> {
+  others = sample.members.filter(stat => not @is_saver(stat))
+  others.map(stat => Use { id: stat.id, amount: @tally.activity(stat).used })
+}
 
-    // A worker may start savers too, and then it shows by having been warned.
-    is_warned = @watches.get(stat.id) is some(watch) and watch.samples_since_warning is not none
-    if not @is_saver(stat) and (is_warned or not is_starter) { work += uses[at].used }
+// No sample saw who used most of a series' overrun, so that's taken to be whatever no worker was
+// seen to use.
+fn Supervisor.progress(self, is_going: Bool, uses: [Use], new_overrun: Millis) -> Progress {
+  claim result.is_going == is_going and result.new_overrun <= if is_going { new_overrun } else { 0 }
+  claim if is_going {
+    result.new_overrun >= new_overrun - uses.sum(use => use.amount)
   }
 
+  claim result.reserve_left == @ledger.terms.reserve - @ledger.reserve_spent
+
+  work = uses.sum(use => if @is_worker(use.id) { use.amount } else { 0 })
   Progress {
     is_going,
     new_overrun: if is_going { max(new_overrun - work, 0) } else { 0 },
     reserve_left: @ledger.terms.reserve - @ledger.reserve_spent,
   }
+}
+
+// A worker may start savers too, and then it shows by having been warned.
+fn Supervisor.is_worker(self, id: ProcessId) -> Bool {
+  not @saving.is_starting_savers(id)
+    or (@watches.get(id) is some(watch) and watch.samples_since_warning is not none)
 }
 
 // `job` is the supervisor's own ID, and `busy` has the members that used time in this sample.
@@ -376,8 +426,10 @@ spec fn Supervisor.is_series_going(self, earlier: Supervisor, sample: Sample) ->
 
 // Whether a process with this name is killed whatever it does, because its job is being ended.
 spec fn Supervisor.is_doomed(self, name: Text) -> Bool {
-  stages = [@wind_down.stage, @series.stage]
-  stages.has(:nobody) or (stages.has(:only_savers) and not @ledger.terms.savers.has(name))
+  @wind_down.stage is :nobody
+    or @series.stage is :nobody
+    or ((@wind_down.stage is :only_savers or @series.stage is :only_savers)
+      and not @ledger.terms.savers.has(name))
 }
 
 // What the order for a live process has to be, given its watch from the sample before.

@@ -92,21 +92,6 @@ spec fn Supervisor.is_losing_patience(self, so_far: Course) -> Bool {
     and every id: ProcessId { @saving.credit(id) <= left }
 }
 
-// Each stage excuses its first few samples. Beyond those, a series of savers gets the reserve's
-// worth at most, and so do the others in the first stage. The second has what the series left.
 spec fn Supervisor.is_overrun_bounded(self, pace: Millis) -> Bool {
-  patience = @sampling.patience()
-  reserve = @ledger.terms.reserve
-  samples = @wind_down.overrun_samples
-  excess = @wind_down.excess
-  by_series = @wind_down.series_excess
-  in_stage = min(samples, patience) * pace + min(excess, reserve)
-  is_tolerated = samples >= 0 and (samples <= patience or excess <= reserve)
-  match @wind_down.stage {
-    :everyone => samples >= 0
-      and max(by_series, excess - by_series) <= reserve
-      and @ledger.overrun <= min(samples, patience) * pace + excess
-    :only_savers => is_tolerated and @ledger.overrun <= (patience + 1) * pace + reserve + in_stage
-    :nobody => true
-  }
+  @wind_down.explains(@ledger.overrun, pace, @ledger.terms.reserve, @sampling.patience())
 }

@@ -80,6 +80,14 @@ pub fn WindDown.advance(edit self, standing: Standing, patience: Int) {
     judged <= standing.reserve or @stage is :nobody or @stage != old @stage
   }
 
+  claim every overrun: Int, pace: Int {
+    if patience >= 0
+        and standing.new_overrun <= pace
+        and (old self).explains(overrun, pace, standing.reserve, patience) {
+      @explains(overrun + standing.new_overrun, pace, standing.reserve, patience)
+    }
+  }
+
   // A killed process is charged for freeing its memory, which can take seconds. Ending the script
   // that waits for it would gain nothing, and lose the results.
   is_spared = standing.is_only_dying
@@ -120,6 +128,22 @@ pub fn WindDown.advance(edit self, standing: Standing, patience: Int) {
 
   // The savers start afresh if the overrun may have been the workers', but not if it was their own.
   if not is_only_saving { @excess = @series_excess }
+}
+
+// Whether a job can have this `overrun`, if no sample added more than `pace`. Each stage excuses
+// its first few samples. Beyond those, a series of savers gets the reserve's worth at most, and so
+// do the others in the first stage. The second has what the series left.
+pub spec fn WindDown.explains(self, overrun: Int, pace: Int, reserve: Int, patience: Int) -> Bool {
+  excused = min(@overrun_samples, patience) * pace
+  match @stage {
+    :everyone => @overrun_samples >= 0
+      and max(@series_excess, @excess - @series_excess) <= reserve
+      and overrun <= excused + @excess
+    :only_savers => @overrun_samples >= 0
+      and (@overrun_samples <= patience or @excess <= reserve)
+      and overrun <= (patience + 1) * pace + reserve + excused + min(@excess, reserve)
+    :nobody => true
+  }
 }
 
 pub table Stage.admits(self, is_saver: Bool) -> Bool {
