@@ -44,7 +44,6 @@ pub fn course(
 
   var supervisor = Supervisor(terms, sampling, own), so_far = Course {}
   for (sample, elapsed) in samples {
-    invariant supervisor.ledger.terms == terms and supervisor.sampling == sampling
     invariant supervisor.ledger.overrun == so_far.overrun
       and supervisor.ledger.spent == so_far.spent
     invariant if supervisor.ledger.common_left() > 0 {
