@@ -109,7 +109,8 @@ None.
 - Ctrl-Z or SIGTSTP pauses the whole job by the next sample, and it goes on when the supervisor
   does. Members that the terminal doesn't reach get SIGSTOP and then SIGCONT. If the supervisor is
   paused in any other way, or a member of its own group ignores Ctrl-Z, whatever keeps running gets
-  SIGXCPU at the limit that it last had.
+  SIGXCPU at the limit that it last had. SIGTSTP to the supervisor alone is such a way if it's in a
+  terminal's foreground, or has been resumed and has yet to run.
 - If the supervisor is killed, or can no longer read /proc, there's no statement. The job's first
   process is killed, and each of the others gets SIGXCPU at the limit that it last had.
   The final command isn't started, or dies as the first process would.

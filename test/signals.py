@@ -3,6 +3,7 @@
 import contextlib
 import itertools
 import os
+import pathlib
 import pty
 import re
 import signal
@@ -267,13 +268,26 @@ def is_still():
     return os.path.getsize("beats") == before
 
 
+def wait_until_asleep(pids):
+    def states():
+        files = [file for pid in pids for file in pathlib.Path(f"/proc/{pid}/task").glob("*/stat")]
+        return {file.read_text().split()[2] for file in files}
+
+    while states() != {"S"}:
+        time.sleep(0.01)
+
+
 @case
 def the_whole_job_rests_while_the_supervisor_does_and_goes_on_with_it():
     for worker in WORKERS:
-        process = start("-b 1h", beating(worker), preexec_fn=as_a_shells_job)
+        process = start("-b 1h", f"echo $PPID; {beating(worker)}", preexec_fn=as_a_shells_job)
+        supervisor = int(process.stdout.readline())
         has_rested = []
         for send in [os.killpg, os.kill]:
             wait_for_a_beat()
+
+            # A worker may wake first, and the program only catches SIGTSTP again once it has run.
+            wait_until_asleep([process.pid, supervisor])
             suspend(process, send)
             has_rested.append(is_still())
             send(process.pid, signal.SIGCONT)
