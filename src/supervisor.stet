@@ -145,6 +145,11 @@ pub fn Supervisor.step(edit self, sample: Sample, elapsed: Millis) -> List<Order
     @series.overrun - old @series.overrun >= @ledger.overrun - old @ledger.overrun - by_others
   }
 
+  claim if @is_series_going(old self, sample)
+      and @ledger.overrun - old @ledger.overrun > by_others {
+    @series.overrun_samples == old @series.overrun_samples + 1
+  }
+
   claim @is_series_going(old self, sample) or @series.overrun == old @series.overrun
 
   // The series is ended once that and the draws are more than the reserve. Its savers get a second
@@ -196,7 +201,7 @@ pub fn Supervisor.step(edit self, sample: Sample, elapsed: Millis) -> List<Order
   busy = live.filter(stat => @tally.activity(stat).used > 0)
   prove busy == busy_members and live == alive
   prove if sample.has_no_repeats() { live.all_distinct(stat => stat.id) }
-  by_non_savers = @uses_by_others(sample)
+  uses = @uses_by_others(sample)
   has_new_saver = sample.members.any(stat => @is_saver(stat) and @tally.activity(stat).is_new)
   newcomers = sample.glimpsed + sample.members.filter(stat => @tally.activity(stat).is_new)
   new_savers = newcomers.filter(stat => @is_saver(stat))
@@ -219,7 +224,7 @@ pub fn Supervisor.step(edit self, sample: Sample, elapsed: Millis) -> List<Order
 
   @saving.advance(sample, new_savers, has_drawn, has_worked, patience)
   is_going = has_new_saver or live.any(stat => @saving.is_starting_savers(stat.id))
-  progress = @progress(is_going, by_non_savers, new_overrun: @ledger.overrun - overrun_before)
+  progress = @progress(is_going, uses, new_overrun: @ledger.overrun - overrun_before)
   @series.advance(progress, patience)
   standing = @standing(sample.supervisor.id, busy, overrun_before, progress.new_overrun)
   prove standing.is_only_dying

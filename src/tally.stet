@@ -20,7 +20,7 @@ import ./units { Millis, ProcessId }
 const tolerated_lead = 1000
 const rounding = 4 * tick
 
-// Any lead beyond this is charged meanwhile. Less is what a few dozen live processes have in hand.
+// Any lead beyond this is charged meanwhile. /proc rounds that much off a few dozen live processes.
 const uncharged_lead = 500
 
 pub type Tally {
@@ -46,9 +46,8 @@ pub fn Tally.charges(edit self, sample: Sample) -> List<Charge> {
   spec hidden = further_down.sum(stat => stat.rounded_off) / 1000
   spec charged = result.sum(charge => charge.amount)
 
-  // The charges bring the count up to the family's totals. They only go past those for time that
-  // live processes were seen to use themselves, so moving time into a parent's totals costs
-  // nothing.
+  // The count comes up to the family's totals. It only goes past those for time that live processes
+  // were seen to use themselves, so moving time into a parent's totals costs nothing.
   claim @counted == if sample.is_exact { in_totals } else { old @counted + shown }
 
   // What's charged before /proc shows it isn't charged again when it's in a parent's totals.
@@ -117,7 +116,7 @@ pub fn Tally.charges(edit self, sample: Sample) -> List<Charge> {
     @discarder = find_discarder(sample, is_short)
   }
 
-  due = @by_clock(sample, own_time, unseen)
+  due = @due_for_unseen(sample, own_time, unseen)
   var others = divide_unseen(min(unseen, due), @surpluses(sample), sample.supervisor.name)
   if due > unseen {
     parent = @discarder else largest_parent(sample)
@@ -172,7 +171,7 @@ fn Tally.is_behind_clock(self, sample: Sample, shown: Millis) -> Bool {
 }
 
 // Returns what to charge in place of the `unseen` time that /proc has in parents' totals.
-fn Tally.by_clock(edit self, sample: Sample, own: Millis, unseen: Millis) -> Millis {
+fn Tally.due_for_unseen(edit self, sample: Sample, own: Millis, unseen: Millis) -> Millis {
   if @discarder is not none and sample.clock is some(reading) {
     return @meter.correct(reading, own, unseen)
   }
