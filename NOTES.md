@@ -2,7 +2,9 @@
 
 ## Open questions about the spec
 
-None.
+- Should the final command get the part of the reserve that a series of savers used as overrun? The
+  books show that as free, so it does for now, by rule 11. Together the two can then use up to twice
+  the reserve.
 
 ## Rules that must always hold
 

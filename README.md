@@ -114,8 +114,9 @@ grants and makes new ones. A busy process gets about two seconds' worth at its p
 nothing. Its soft `RLIMIT_CPU` is moved to match, with a margin of a few seconds.
 
 When the common time is gone, the busy processes get SIGXCPU, and SIGKILL half a second later if
-they carry on. One that only waits is spared, so a script can go on to start its saver. Savers run
-until the reserve is gone too. NOTES.md has the finer rules.
+they carry on. One that only waits is spared, unless the overrun goes on for over a second, so a
+script can go on to start its saver. Savers run until the reserve is gone too. NOTES.md has the
+finer rules.
 
 The overrun is usually an interval or two on each busy processor. Where busy processes far outnumber
 the processors, expect up to some 50 ms for each, or less if the job is started through `nice`.
@@ -171,7 +172,8 @@ and to ordinary users if `sysctl kernel.perf_event_paranoid` is above 2, as it m
 Ubuntu. The job runs all the same, and the statement has a warning such as `may have used more than
 is shown: children of python3`. Set that to 2, or have the parent wait for its children. Every job
 asks for the clock, so a systemd unit with a `SystemCallFilter` has to allow that call, or set
-`SystemCallErrorNumber`.
+`SystemCallErrorNumber`. The clock misses the end of each child's exit, which for Python is about a
+millisecond.
 
 A parent can also discard times by `SA_NOCLDWAIT`, which /proc doesn't show. That's noticed when a
 child's time goes missing between two samples, or when the clock is about a second ahead of /proc.
@@ -191,13 +193,33 @@ budget where Linux refuses the clock, with no warning. Even with it, half a seco
 until they're collected, and so does the time that a process takes to exit. With Python children of
 6 ms, a job spent 18 s of 12 s. Have the driver wait for its children.
 
+## Known limits
+
+These are besides those given above.
+
+| What happens | A way around it |
+|-|-|
+| Ctrl-C also ends a `tee` that the output is piped to, so a final command dies as soon as it prints | Use `tee -i` |
+| Ctrl-C doesn't end a shell's loop of jobs, since allowance exits with 130 | Write `allowance ... \|\| break` |
+| Under `flock` or `xargs`, Ctrl-C comes twice if it's within an interval of bringing a running job to the foreground | Wait a moment after `fg` |
+| `timeout` signals the whole group, and allowance then passes that on too. It can kill a saver that a TERM trap has just started | Use `--finally` |
+| In a terminal's foreground, and for two intervals afterward, `kill -INT` or `-QUIT` to allowance alone doesn't reach its own process group | Use the key, or `kill -TERM` |
+| `kill -TSTP` to allowance alone, in the foreground or just as it's resumed, doesn't pause the job. Linux then stops that at its limit | Use Ctrl-Z, or signal the process group |
+| If an orphan dies while a debugger holds it, nothing is supervised until the debugger lets go. Linux stops busy processes at their limits meanwhile | Detach before you kill it |
+| Workers that are only lightly busy can take over a second to stop, and then the script that waits for them is killed too | Use `--finally` |
+| A script that sleeps between short savers can be killed with the reserve free | Use `--finally`, or one long saver |
+| With a saver named, an idle helper holds up the final command for as long as it lives | Have the script end its helpers, or name no saver |
+| SIGXCPU dumps core, which could fill the disk before the results are saved | Run `ulimit -c 0` first |
+| SIGUSR1 or SIGUSR2 ends allowance in its first milliseconds, before the job has started | Start it with them ignored, if the job sets its own handlers |
+| Variables that begin with `STET_` don't reach the job | Set them inside it, as by `env` |
+
 ## What's proved
 
 These rules are about the books, and about what the supervisor decides from each sample. Reading the
 command line and /proc is only tested, and so is taking samples on time.
 
-**The books can lag behind the time that's really used,** in the ways that the last two sections
-give.
+**The books can lag behind the time that's really used,** for children that are discarded or
+aren't collected, as described above.
 
 A *second* here is a count of samples: as many as fit in a second, rounded up to an even number.
 
@@ -206,7 +228,7 @@ A *second* here is a count of samples: as many as fit in a second, rounded up to
 - Spent, granted and free time always add up to the budget plus the overrun, and the accounts add up
   to what's spent. There's no overrun while common time is left.
 - All of the reserve is either free, or granted to or spent by a process with a saver's name or the
-  final command. So nobody else's overrun shrinks it.
+  final command. So nobody else's overrun shrinks it on the books.
 - Time that moves from a finished child to its parent's totals isn't charged again. Each sample
   charges what the whole family's totals have gained beyond what was charged in advance, and at
   least what its processes were seen to use themselves.
@@ -217,7 +239,8 @@ A *second* here is a count of samples: as many as fit in a second, rounded up to
 - No grant is more than was asked for, and common time is only left free if every request was met.
   Turning time into a limit rounds it up by less than a second.
 
-That a sample's totals have each child's time exactly once is only tested.
+That a sample's totals have each child's time exactly once, and reading what was rounded off, are
+only tested.
 
 **Stopping**
 
@@ -238,8 +261,8 @@ That a sample's totals have each child's time exactly once is only tested.
 - Every sample is judged, and each of its signals and limits is tried before the next sample is
   taken. The supervisor goes on until a sample is empty, unless it fails or is suspended.
 
-That a signal reaches a process before it has handed its work to another, and that Ctrl-Z pauses all
-of a job, are only tested.
+That a signal reaches a process before it has handed its work to another, that Ctrl-C reaches each
+one once, and that Ctrl-Z pauses all of a job, are only tested.
 
 **The exit code**
 
@@ -320,8 +343,8 @@ SIGUSR2 don't is only tested.
   SIGCHLD, that discarded times are noticed, and that every member is found.
 - **By examples and generated jobs:** reading /proc's format, the size of slices, whose row time
   goes in, the statement, and the lists of who was stopped and who couldn't be controlled. Also that
-  a series of savers of any length runs for as long as it fits, and ends if it's endless, and that a
-  script outlasts workers that are slow to die.
+  a series of savers of any lengths runs for as long as it fits, and ends within its margin if it's
+  endless, and that a script outlasts workers that are slow to die.
 - **On real processes, by the scripts in test/** (which need Python 3 and `cc`): the limits that the
   kernel holds, signals, the terminal, orphans, outsiders, short savers, discarded times,
   uncollected children, the final command, notice, and families of up to 2,000. Another user's
