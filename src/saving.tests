@@ -188,6 +188,12 @@ test "savers of any mix of lengths get the reserve and about a second, whatever 
   expect reserve <= uncut and in_all <= reserve + margin + 300
 }
 
+test "what savers overrun while workers are dying isn't put down to the workers" {
+  intrusion = Intrusion { workers: 3, first_sample: 17, dying: 3 }
+  (uncut, _) = saved_until_stopped(2710, "sh", [Stretch { length: 15, repeats: 160 }], intrusion)
+  expect uncut >= 2710
+}
+
 test "a script that only starts workers gets about a second" (setup: Setup, saves: Saves) {
   script = Script { ..saves.script(setup), child_name: "sim" }
   books = run_until_stopped(setup, script).ledger

@@ -50,8 +50,14 @@ pub fn WindDown.advance(edit self, standing: Standing, patience: Int) {
         == old @excess + if is_past_patience or is_dying { standing.new_overrun } else { 0 }
   }
 
+  spec by_series = old @series_excess + standing.series_overrun
   claim @series_excess
-    == old @series_excess + if is_past_patience { standing.series_overrun } else { 0 }
+    == if is_past_patience or (is_dying and by_series <= standing.reserve) {
+      by_series
+    } else {
+      old @series_excess
+    }
+
   claim if @stage is not :nobody and @stage != old @stage { @overrun_samples == 0 }
   claim @excess <= old @excess + standing.new_overrun
 
@@ -69,7 +75,6 @@ pub fn WindDown.advance(edit self, standing: Standing, patience: Int) {
   // A job that only saves isn't ended while its overrun fits in the reserve. In the first stage, a
   // series of savers and the others are judged apart, so that neither takes from the other.
   spec reached = old @excess + standing.new_overrun
-  spec by_series = old @series_excess + standing.series_overrun
   spec judged = if old @stage is :everyone { max(by_series, reached - by_series) } else { reached }
   claim if standing.has_active_savers and @worker_samples <= patience and not standing.is_empty {
     @stage == old @stage or judged > standing.reserve
@@ -102,6 +107,10 @@ pub fn WindDown.advance(edit self, standing: Standing, patience: Int) {
   if standing.new_overrun == 0 { return }
   if is_spared {
     @excess += standing.new_overrun
+
+    // Savers may be running meanwhile. Theirs isn't held against the dying, while it fits.
+    by_savers = @series_excess + standing.series_overrun
+    if by_savers <= standing.reserve { @series_excess = by_savers }
     return
   }
 
