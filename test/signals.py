@@ -4,54 +4,17 @@ import contextlib
 import itertools
 import os
 import pathlib
-import pty
-import re
 import signal
 import subprocess
 import time
 
-from harness import LAUNCHER, PROGRAM, Outcome, case, finish, start
-
-
-def default_signals():
-    for number in [signal.SIGINT, signal.SIGHUP, signal.SIGQUIT, signal.SIGTSTP]:
-        signal.signal(number, signal.SIG_DFL)
+from harness import case, finish, start
+from terminal import Terminal, default_signals, resting_state
 
 
 def as_a_shells_job():
     default_signals()
     os.setpgrp()
-
-
-class Terminal:
-    """Runs the supervisor in the foreground of a new terminal, by itself or from a shell."""
-
-    def __init__(self, *command, shell=()):
-        self.text = ""
-        self.pid, self.master = pty.fork()
-        if self.pid == 0:
-            default_signals()
-            arguments = [*shell, *LAUNCHER, PROGRAM, "-b", "30s", *command]
-            os.execvp(arguments[0], arguments)
-
-    def wait_for(self, text):
-        while text not in self.text:
-            self.text += os.read(self.master, 4096).decode().replace("\r", "")
-
-    def finish(self):
-        self.wait_for("+ overrun 0.000\n")
-        _, status = os.waitpid(self.pid, 0)
-        return Outcome(os.waitstatus_to_exitcode(status), "", self.text)
-
-
-def resting_state(pid):
-    """Returns T if the process comes to rest paused, and S if it's only asleep."""
-    while True:
-        with open(f"/proc/{pid}/stat") as stat:
-            state = stat.read().split()[2]
-        if state not in "RD":
-            return state
-        time.sleep(0.01)
 
 
 @case
@@ -116,99 +79,6 @@ def ctrl_c_arrives_once():
     os.write(terminal.master, b"\n")
     job = terminal.finish()
     job.expect(job.code == 0 and "got 1\n" in job.errors)
-
-
-# Computes until it's interrupted, and then takes a while to write its checkpoint.
-with open("checkpoint.py", "w") as script:
-    script.write(
-        "import time\n"
-        "try:\n"
-        "    print('ready', flush=True)\n"
-        "    while time.process_time() < 20: pass\n"
-        "except KeyboardInterrupt:\n"
-        "    time.sleep(1); print('checkpoint written')\n")
-
-
-def from_a_prompt(line, *command):
-    """The shell runs `line`, which has the program in "$@", and keeps the terminal afterward."""
-    return Terminal(*command, shell=["bash", "-mc", f"trap : INT; {line}; read line", "bash"])
-
-
-def leave_prompt(terminal):
-    terminal.wait_for("+ overrun 0.000\n")
-    os.write(terminal.master, b"\n")
-    os.waitpid(terminal.pid, 0)
-    os.close(terminal.master)
-
-
-@case
-def so_it_does_under_a_launcher_that_it_ends():
-    for launcher in ["flock lock", "echo 1 | xargs"]:
-        terminal = from_a_prompt(f'{launcher} "$@"', "python3", "checkpoint.py")
-        terminal.wait_for("ready")
-        os.write(terminal.master, b"\x03")
-        leave_prompt(terminal)
-        assert "checkpoint written\nallowance: the job exited with 0\n" in terminal.text, terminal.text
-
-
-# One process stays in the supervisor's group, and one leaves the terminal. Each says what it gets.
-with open("pair.py", "w") as script:
-    script.write(
-        "import os, signal, time\n"
-        "supervisor, name = os.getppid(), b'near'\n"
-        "if os.fork() == 0: name = b'far'; os.setsid()\n"
-        "for n in [2, 3]: signal.signal(n, lambda got, _: os.write(1, b'%s got %d\\n' % (name, got)))\n"
-        "os.write(1, b'%s is below %d.\\n' % (name, supervisor))\n"
-        "while not os.path.exists('over'): time.sleep(0.01)\n")
-
-
-def start_pair(line, interval="100ms"):
-    terminal = from_a_prompt(line, "--interval", interval, "python3", "pair.py")
-    terminal.wait_for("near is below")
-    terminal.wait_for("far is below")
-    terminal.wait_for(".\n")
-    return terminal, int(re.search(r"below (\d+)", terminal.text)[1])
-
-
-def expect_each_got(terminal, numbers):
-    terminal.wait_for(f"far got {numbers[-1]}")
-    time.sleep(0.1)
-    open("over", "w").close()
-    leave_prompt(terminal)
-    os.remove("over")
-    for name in ["near", "far"]:
-        assert re.findall(rf"{name} got (\d)", terminal.text) == [str(n) for n in numbers], terminal.text
-
-
-@case
-def every_member_hears_a_key_once_whatever_becomes_of_the_launcher():
-    for launcher in ["", "flock lock", "echo 1 | xargs", """sh -c '"$@"; true' sh"""]:
-        for key, number in [(b"\x03", 2), (b"\x1c", 3)]:
-            for interval in ["10ms", "300ms"]:
-                terminal, _ = start_pair(f'ulimit -c 0; {launcher} "$@"', interval)
-                os.write(terminal.master, key)
-                expect_each_got(terminal, [number])
-
-
-@case
-def and_a_request_once_the_job_has_left_the_foreground():
-    for launcher in ["", "flock lock"]:
-        terminal, supervisor = start_pair(f'{launcher} "$@"; read line; bg; echo resumed')
-        os.write(terminal.master, b"\x1a")
-        group = subprocess.check_output(["pgrep", "-g", str(os.getpgid(supervisor))]).split()
-        while any(resting_state(int(pid)) != "T" for pid in group):
-            time.sleep(0.01)
-        os.write(terminal.master, b"\n")
-        terminal.wait_for("resumed")
-        os.kill(supervisor, signal.SIGINT)
-        expect_each_got(terminal, [2])
-
-    terminal, supervisor = start_pair('flock lock "$@"')
-    os.write(terminal.master, b"\x03")
-    terminal.wait_for("far got 2")
-    time.sleep(2)
-    os.kill(supervisor, signal.SIGQUIT)
-    expect_each_got(terminal, [2, 3])
 
 
 @case
