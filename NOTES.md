@@ -1,11 +1,5 @@
 # Notes
 
-## Open questions about the spec
-
-- Should the final command get the part of the reserve that a series of savers used as overrun? The
-  books show that as free, so it does for now, by rule 11. Together the two can then use up to twice
-  the reserve.
-
 ## Rules that must always hold
 
 1. Spent, granted and free seconds always equal the budget plus the reported overrun, across the
@@ -35,8 +29,9 @@
 9. Every descendant of my job is charged once and stopped when time runs out, orphans included.
 10. If the work started, time is left and allowance lives, my final command runs exactly once, and
     never while any of the work is alive.
-11. Its family can use all of the time that's left, however much the work overran, and doesn't keep
-    computing beyond that. None of the work's time is booked to it, beyond what Linux rounds off.
+11. Its family can use all of the time that the statement would show as free, however much the work
+    or a series of savers overran, and doesn't keep computing beyond that. None of the work's time
+    is booked to it, beyond what Linux rounds off.
 12. A process that's listening for notice when it falls due gets it exactly once. It's listening
     only if it has a handler for SIGUSR1, and isn't a bash script that looks as if it has an EXIT
     trap. Notice is never sent to a process with no handler for it.
