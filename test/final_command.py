@@ -47,6 +47,22 @@ def the_works_exit_code_comes_first():
 
 
 @case
+def the_final_command_sees_124_if_the_work_ignored_its_warning():
+    job = run("-b 30500ms -r 30s -f 'echo saw $ALLOWANCE_EXIT'", "trap '' XCPU; while :; do :; done")
+    job.expect(job.code == 124 and job.output == "saw 124\n")
+    job.expect("allowance: the job was ended by signal 9\n"
+               "allowance: the final command exited with 0\n"
+               "allowance: stopped for lack of time: sh\n" in job.errors)
+
+
+@case
+def the_final_command_sees_137_if_linux_killed_the_work_at_its_hard_limit():
+    job = run(f"{PLENTY} -f 'echo saw $ALLOWANCE_EXIT'", "ulimit -t 1; while :; do :; done")
+    job.expect(job.code == 137 and job.output == "saw 137\n")
+    job.expect("ended by signal 9\nallowance: the final command exited with 0\nUsed by" in job.errors)
+
+
+@case
 def idle_work_is_killed_if_no_saver_is_named():
     script = "sleep 6 & yes > /dev/null; wait; echo not reached"
     job = run("-b 30500ms -r 30s -f 'echo saved'", script)
@@ -71,10 +87,16 @@ def it_is_not_run_once_a_saver_has_used_all_of_the_reserve():
 
 @case
 def nor_if_the_work_could_not_be_started():
-    command = [PROGRAM, *PLENTY.split(), "-f", "echo saved", "./missing"]
-    result = subprocess.run(command, capture_output=True)
+    command = [PROGRAM, *PLENTY.split(), "-f", "echo saved"]
+    result = subprocess.run([*command, "./missing"], capture_output=True)
     assert (result.returncode, result.stdout) == (127, b""), result
     assert result.stderr == b"allowance: ./missing: no such program\n", result
+
+    with open("notes", "w") as notes:
+        notes.write("This is no program.\n")
+    result = subprocess.run([*command, "./notes"], capture_output=True)
+    assert (result.returncode, result.stdout) == (126, b""), result
+    assert b"./notes can't be run" in result.stderr, result
 
 
 @case

@@ -50,6 +50,14 @@ def it_has_all_of_the_reserve_however_the_work_was_ended():
 
 
 @case
+def the_final_command_runs_after_a_series_of_savers_has_overrun_by_the_reserve():
+    work = "seq 20000 > data; yes > /dev/null; while :; do gzip -c data > data.gz; done"
+    job = run("-b 1500ms -r 1s -s gzip -f 'echo saw $ALLOWANCE_EXIT'", work)
+    job.expect(job.code == 124 and job.output == "saw 124\n")
+    job.expect("ended by signal 9\nallowance: the final command exited with 0\n" in job.errors)
+
+
+@case
 def its_limit_is_raised_for_as_long_as_it_has_time():
     job = run("-b 1h -r 59m59.9s -f './sim 8 4 && echo saved'", "./sim 60")
     job.expect(job.output == "saved\n" and "lack of time: sim\n" in job.errors)

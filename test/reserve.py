@@ -44,6 +44,14 @@ def a_savers_helper_only_gets_the_reserve_if_it_is_named():
 
 
 @case
+def a_busy_helper_that_is_not_named_is_warned_and_its_saver_is_spared():
+    script = 'yes > /dev/null; timeout 5 cksum /dev/zero; echo "helper ended with $?"'
+    job = run("-b 30500ms -r 30s -s timeout", script)
+    job.expect(job.code == 124 and job.output == "helper ended with 152\n")
+    job.expect("stopped for lack of time: yes, cksum\n" in job.errors)
+
+
+@case
 def a_script_can_run_many_savers_in_turn():
     job = run("-b 4s -r 3.7s -s save", "./sim 60; for i in $(seq 15); do ./save 0.15; done; echo saved")
     job.expect(job.output == "saved\n")

@@ -23,6 +23,13 @@ def a_worker_that_ignores_the_warning_is_killed():
 
 
 @case
+def a_worker_that_heeds_the_warning_still_counts_as_stopped():
+    job = run("-b 500ms", "trap 'echo checkpoint; exit 0' XCPU; while :; do :; done")
+    job.expect(job.code == 124 and job.output == "checkpoint\n")
+    job.expect("the job exited with 0\nallowance: stopped for lack of time: sh\n" in job.errors)
+
+
+@case
 def an_orphan_in_its_own_session_is_stopped():
     job = run("-b 500ms", "setsid ./sim 60 &")
     job.expect(job.code == 124 and job.overrun < 1)
