@@ -1,5 +1,5 @@
-// The books of one job. The budget has two parts: the reserve, which only savers may use, and the
-// common time, which anyone may.
+// The books of one job. The budget has two parts: the reserve, which only savers and the final
+// command may use, and the common time, which anyone may.
 import ./shares { share }
 import ./units { Millis, ProcessId }
 
@@ -68,8 +68,12 @@ pub fn Ledger.new(terms: Terms) -> Ledger {
   Ledger { terms, common_free: terms.budget - terms.reserve, reserve_free: terms.reserve }
 }
 
-pub fn Terms.is_saver(self, payer: Payer) -> Bool {
-  payer is :final_command or (payer is :process(_, name) and @savers.has(name))
+pub fn Terms.is_saver(self, name: Text) -> Bool { @savers.has(name) }
+
+pub fn Terms.opens_reserve_to(self, payer: Payer) -> Bool {
+  claim result == may_use_reserve(payer, self)
+
+  payer is :final_command or (payer is :process(_, name) and @is_saver(name))
 }
 
 pub fn Ledger.granted(self) -> Millis { @grants.sum(grant => grant.total()) }
@@ -101,7 +105,7 @@ pub fn Ledger.has_time_for(self, payer: Payer) -> Bool {
     == (@common_free + @grants.sum(grant => grant.common) > 0
       or (may_use_reserve(payer, @terms) and @reserve_spent < @terms.reserve))
 
-  @common_left() > 0 or (@terms.is_saver(payer) and @reserve_spent < @terms.reserve)
+  @common_left() > 0 or (@terms.opens_reserve_to(payer) and @reserve_spent < @terms.reserve)
 }
 
 // Takes back every grant, and books the time that was used since the last sample. So a process that
@@ -114,10 +118,10 @@ pub fn Ledger.settle(edit self, charges: [Charge]) {
   claim @common_left() <= (old self).common_left() and @overrun >= old @overrun
   claim @overrun - old @overrun <= @spent - old @spent
 
-  // Only a saver's charge touches the reserve.
+  // Only the charges of those who may use the reserve touch it.
   claim @reserve_spent >= old @reserve_spent
   claim @reserve_spent == old @reserve_spent
-    or any charge in charges { @terms.is_saver(charge.payer) }
+    or any charge in charges { may_use_reserve(charge.payer, @terms) }
 
   // An overrun is never reported while there's common time to pay with.
   claim @overrun == old @overrun or @common_free == 0
@@ -125,7 +129,7 @@ pub fn Ledger.settle(edit self, charges: [Charge]) {
   @take_back_grants()
 
   // Savers come last, since they can fall back on the reserve where the others would overrun.
-  in_order = charges.sorted_by(charge => @terms.is_saver(charge.payer))
+  in_order = charges.sorted_by(charge => @terms.opens_reserve_to(charge.payer))
   for charge in in_order { @book(charge) }
 }
 
@@ -146,7 +150,7 @@ pub fn Ledger.grant(edit self, requests: [Request]) {
   @take_back_grants()
   common = share(@common_free, requests.map(request => request.amount))
   shortfalls = List.filled_by(requests.size, i => {
-    shortfall: Millis = if @terms.is_saver(requests[i].payer) {
+    shortfall: Millis = if @terms.opens_reserve_to(requests[i].payer) {
       requests[i].amount - common[i]
     } else {
       0
@@ -213,7 +217,7 @@ fn Ledger.book(edit self, charge: Charge) {
 
   // Savers use the common time first too, so that early checkpoints leave the reserve whole.
   common = min(charge.amount, @common_free)
-  usable_reserve = if @terms.is_saver(charge.payer) { @reserve_free } else { 0 }
+  usable_reserve = if @terms.opens_reserve_to(charge.payer) { @reserve_free } else { 0 }
   reserve = min(charge.amount - common, usable_reserve)
   overrun = charge.amount - common - reserve
 

@@ -213,10 +213,11 @@ pub fn Supervisor.step(edit self, sample: Sample, elapsed: Millis) -> List<Order
 
   patience = @sampling.patience()
   has_drawn = @ledger.reserve_spent > reserve_spent_before
-  has_worked = charges.any(charge => charge.amount > 0 and not @ledger.terms.is_saver(charge.payer))
+  has_worked =
+    charges.any(charge => charge.amount > 0 and not @ledger.terms.opens_reserve_to(charge.payer))
   prove has_worked or has_saver(sample, @ledger.terms) or @ledger.overrun == overrun_before by {
     prove has_saver(sample, @ledger.terms)
-      or every charge in charges { not @ledger.terms.is_saver(charge.payer) }
+      or every charge in charges { not @ledger.terms.opens_reserve_to(charge.payer) }
     prove if every charge in charges { charge.amount == 0 } {
       charges.sum(charge => charge.amount) == 0
     }
@@ -312,7 +313,7 @@ fn Supervisor.orders(
     prove seen.children == sample.members.count(each => each.parent == stat.id.pid)
 
     var watch = @watches.get(stat.id) else Watch()
-    is_admitted = @stage().admits(@ledger.terms.is_saver(payer))
+    is_admitted = @stage().admits(@is_saver(stat))
     verdict: Verdict = if is_admitted { watch.judge(seen, @sampling.grace()) } else { :kill }
     watches[stat.id] = watch
     headroom = @sampling.headroom(@ledger.grants[at].total(), left)
@@ -332,7 +333,7 @@ pub fn Supervisor.is_saving_due(self) -> Bool {
 fn Supervisor.is_saver(self, stat: Stat) -> Bool {
   claim result == @ledger.terms.savers.has(stat.name)
 
-  @ledger.terms.is_saver(:process(stat.id, stat.name))
+  @ledger.terms.is_saver(stat.name)
 }
 
 fn Supervisor.stage(self) -> Stage {
@@ -403,7 +404,7 @@ spec fn Supervisor.has_run_out(self) -> Bool {
 // Whether the latest sample charged for any time that wasn't a saver's.
 spec fn Supervisor.was_work_charged(self) -> Bool {
   last Tally.charges returned charges and any charge in charges {
-    charge.amount > 0 and not @ledger.terms.is_saver(charge.payer)
+    charge.amount > 0 and not @ledger.terms.opens_reserve_to(charge.payer)
   }
 }
 
