@@ -5,12 +5,11 @@ import ./census { Sample }
 import ./ledger { Grant, Ledger, Payer, Request, Terms }
 import ./proc { Stat }
 import ./saving { Saving }
-import ./series { Progress, Series }
 import ./slices { Activity, Sampling }
 import ./stopping { Observation, Verdict, Watch }
 import ./tally { Tally }
 import ./units { Millis, ProcessId }
-import ./wind_down { Stage, Standing, WindDown }
+import ./wind_down { Overrun, Stage, Standing, WindDown }
 
 // What to do to one live process.
 pub data Order {
@@ -33,17 +32,18 @@ pub type Supervisor {
   has_stopped_starter: Bool = false,  // the last sample signaled a process that starts savers
   killed: Set<ProcessId> = Set(),     // by the last sample's orders
   wind_down: WindDown = WindDown(),
-  series: Series = Series(),
 }
   // Nobody is killed wholesale while there's common time left.
   claim @wind_down.stage is :everyone or @ledger.common_left() == 0
-  claim @wind_down.excess <= @ledger.overrun
-  claim @series.overrun == 0 or @ledger.common_left() == 0
-  claim @series.overrun <= @ledger.overrun
+
+  // The wind-down only counts overrun that's on the books.
+  claim @wind_down.overrunning.excess.by_series + @wind_down.overrunning.excess.by_others
+    <= @ledger.overrun
+  claim @wind_down.series.overrun <= @ledger.overrun
+  claim @wind_down.series.overrun == 0 or @ledger.common_left() == 0
 
   // A series of savers is only ended once what it has drawn and overrun is more than the reserve.
-  claim @series.stage is :everyone
-    or @ledger.reserve_spent + @series.overrun > @ledger.terms.reserve
+  claim @wind_down.series.samples_past == 0 or @is_series_past_reserve()
 
 // `own_stat` is this program's, from before the job started.
 pub fn Supervisor.new(terms: Terms, sampling: Sampling, own_stat: Stat) -> Supervisor {
@@ -56,7 +56,7 @@ pub fn Supervisor.step(edit self, sample: Sample, elapsed: Millis) -> List<Order
   claim every order in result {
     order.verdict is :leave
       or not @ledger.has_time_for(:process(order.id, order.name))
-      or @stage() is :nobody
+      or @wind_down.stage is :nobody
   }
 
   // That's never before the common time has gone.
@@ -130,9 +130,9 @@ pub fn Supervisor.step(edit self, sample: Sample, elapsed: Millis) -> List<Order
   // have been seen in more than a second's worth of samples. One that isn't saving gets just that
   // second.
   claim if @is_saving(sample) and @ledger.overrun <= @ledger.terms.reserve and not @has_run_out() {
-    @wind_down.stage == old @wind_down.stage
-      and (@ledger.reserve_spent + @ledger.overrun > @ledger.terms.reserve
-        or @series.stage is :everyone)
+    @wind_down.overrunning.round == old @wind_down.overrunning.round
+      and (@wind_down.stage == old @wind_down.stage
+        or @wind_down.stage == @stage_for_series(old self, sample))
   }
 
   // While savers are being started, the overrun is their series', apart from what the others were
@@ -141,33 +141,36 @@ pub fn Supervisor.step(edit self, sample: Sample, elapsed: Millis) -> List<Order
     .filter(stat => not (old self).is_saver(stat))
     .sum(stat => (old @tally).activity(stat).used)
   claim if @is_series_going(old self, sample)
-      and old @series.overrun_samples >= @sampling.patience() {
-    @series.overrun - old @series.overrun >= @ledger.overrun - old @ledger.overrun - by_others
+      and old @wind_down.series.overrun_samples >= @sampling.patience() {
+    @wind_down.series.overrun - old @wind_down.series.overrun
+      >= @ledger.overrun - old @ledger.overrun - by_others
   }
 
   claim if @is_series_going(old self, sample)
       and @ledger.overrun - old @ledger.overrun > by_others {
-    @series.overrun_samples == old @series.overrun_samples + 1
+    @wind_down.series.overrun_samples == old @wind_down.series.overrun_samples + 1
   }
 
-  claim @is_series_going(old self, sample) or @series.overrun == old @series.overrun
+  claim @is_series_going(old self, sample)
+    or @wind_down.series.overrun == old @wind_down.series.overrun
 
   // The series is ended once that and the draws are more than the reserve. Its savers get a second
   // at most, and only while they're still being started.
-  claim if @ledger.reserve_spent + @series.overrun > @ledger.terms.reserve {
-    @series.samples_past == old @series.samples_past + 1
-      and @series.stage is not :everyone
-      and (@series.stage is :nobody
-        or (@is_series_going(old self, sample) and @series.samples_past <= @sampling.patience()))
+  claim if @is_series_past_reserve() {
+    @wind_down.series.samples_past == old @wind_down.series.samples_past + 1
   }
+
+  claim Int(@wind_down.stage) >= Int(@stage_for_series(old self, sample))
 
   claim if not @is_saving(sample) and @has_counted(old self, busy_members) {
-    old @wind_down.overrun_samples < @sampling.patience() or @wind_down.stage is not :everyone
+    old @wind_down.overrunning.samples < @sampling.patience()
+      or @wind_down.overrunning.round is :second
   }
 
-  claim if @wind_down.stage is :everyone {
-    @wind_down.overrun_samples
-      == old @wind_down.overrun_samples + if @has_counted(old self, busy_members) { 1 } else { 0 }
+  claim if @wind_down.overrunning.round is :first {
+    @wind_down.overrunning.samples
+      == old @wind_down.overrunning.samples
+        + if @has_counted(old self, busy_members) { 1 } else { 0 }
   }
 
   // Any job is ended once all that it may use has been gone for a second, and that's never undone.
@@ -188,9 +191,9 @@ pub fn Supervisor.step(edit self, sample: Sample, elapsed: Millis) -> List<Order
   claim if @has_counted(old self, busy_members)
       and (old @has_stopped_starter
         or any stat in busy_members { not @is_saver(stat) and @saving.credit(stat.id) == 0 }) {
-    @wind_down.worker_samples == old @wind_down.worker_samples + 1
+    @wind_down.overrunning.worker_samples == old @wind_down.overrunning.worker_samples + 1
   } else {
-    @wind_down.worker_samples == old @wind_down.worker_samples
+    @wind_down.overrunning.worker_samples == old @wind_down.overrunning.worker_samples
   }
 
   claim @has_stopped_starter
@@ -225,12 +228,11 @@ pub fn Supervisor.step(edit self, sample: Sample, elapsed: Millis) -> List<Order
 
   @saving.advance(sample, new_savers, has_drawn, has_worked, patience)
   is_going = has_new_saver or live.any(stat => @saving.is_starting_savers(stat.id))
-  progress = @progress(is_going, uses, new_overrun: @ledger.overrun - overrun_before)
-  @series.advance(progress, patience)
-  standing = @standing(sample.supervisor.id, busy, overrun_before, progress.new_overrun)
+  overrun = @divide_overrun(@ledger.overrun - overrun_before, is_going, uses)
+  standing = @standing(sample.supervisor.id, busy, overrun, is_going)
   prove standing.is_only_dying
     == (not (old @killed).is_empty() and every stat in busy_members { (old @killed).has(stat.id) })
-  prove standing.has_busy_worker
+  prove standing.is_still_working
     == (old @has_stopped_starter
       or any stat in busy_members { not @is_saver(stat) and @saving.credit(stat.id) == 0 })
   @wind_down.advance(standing, patience)
@@ -242,7 +244,7 @@ pub fn Supervisor.step(edit self, sample: Sample, elapsed: Millis) -> List<Order
 
   @ledger.grant(requests)
 
-  prove @stage() is :everyone or @ledger.common_left() == 0
+  prove @wind_down.stage is :everyone or @ledger.common_left() == 0
   orders = @orders(sample, live, activities)
   @has_stopped_starter =
     orders.any(order => order.verdict is not :leave and @saving.is_starting_savers(order.id))
@@ -313,7 +315,7 @@ fn Supervisor.orders(
     prove seen.children == sample.members.count(each => each.parent == stat.id.pid)
 
     var watch = @watches.get(stat.id) else Watch()
-    is_admitted = @stage().admits(@is_saver(stat))
+    is_admitted = @wind_down.stage.admits(@is_saver(stat))
     verdict: Verdict = if is_admitted { watch.judge(seen, @sampling.grace()) } else { :kill }
     watches[stat.id] = watch
     headroom = @sampling.headroom(@ledger.grants[at].total(), left)
@@ -336,10 +338,6 @@ fn Supervisor.is_saver(self, stat: Stat) -> Bool {
   @ledger.terms.is_saver(stat.name)
 }
 
-fn Supervisor.stage(self) -> Stage {
-  if Int(@series.stage) > Int(@wind_down.stage) { @series.stage } else { @wind_down.stage }
-}
-
 // What each member that isn't a saver has used. Ask this before the sample has been charged.
 fn Supervisor.uses_by_others(self, sample: Sample) -> List<Use> {
   others = sample.members.filter(stat => not @is_saver(stat))
@@ -348,20 +346,10 @@ fn Supervisor.uses_by_others(self, sample: Sample) -> List<Use> {
 
 // No sample saw who used most of a series' overrun, so that's taken to be whatever no worker was
 // seen to use.
-fn Supervisor.progress(self, is_going: Bool, uses: [Use], new_overrun: Millis) -> Progress {
-  claim result.is_going == is_going and result.new_overrun <= if is_going { new_overrun } else { 0 }
-  claim if is_going {
-    result.new_overrun >= new_overrun - uses.sum(use => use.amount)
-  }
-
-  claim result.reserve_left == @ledger.terms.reserve - @ledger.reserve_spent
-
+fn Supervisor.divide_overrun(self, added: Millis, is_series_going: Bool, uses: [Use]) -> Overrun {
   work = uses.sum(use => if @is_worker(use.id) { use.amount } else { 0 })
-  Progress {
-    is_going,
-    new_overrun: if is_going { max(new_overrun - work, 0) } else { 0 },
-    reserve_left: @ledger.terms.reserve - @ledger.reserve_spent,
-  }
+  by_series = if is_series_going { max(added - work, 0) } else { 0 }
+  Overrun { by_series, by_others: added - by_series }
 }
 
 // A worker may start savers too, and then it shows by having been warned.
@@ -375,19 +363,20 @@ fn Supervisor.standing(
   self,
   job: ProcessId,
   busy: [Stat],
-  overrun_before: Millis,
-  series_overrun: Millis,
+  overrun: Overrun,
+  is_series_going: Bool,
 ) -> Standing {
   Standing {
-    new_overrun: @ledger.overrun - overrun_before,
-    series_overrun,
+    overrun,
     reserve: @ledger.terms.reserve,
+    reserve_left: @ledger.terms.reserve - @ledger.reserve_spent,
+    is_series_going,
     is_empty: @ledger.left_for_work() == 0,
     has_active_savers: @saving.is_starting_savers(job),
     is_only_dying: not @killed.is_empty() and busy.all(stat => @killed.has(stat.id)),
 
     // A worker may start a saver too, and then it only shows by having to be stopped.
-    has_busy_worker: @has_stopped_starter
+    is_still_working: @has_stopped_starter
       or busy.any(stat => not @is_saver(stat) and not @saving.is_starting_savers(stat.id)),
   }
 }
@@ -411,15 +400,16 @@ spec fn Supervisor.was_work_charged(self) -> Bool {
 // Whether the sample since `earlier` had an overrun that counts against the job.
 spec fn Supervisor.has_counted(self, earlier: Supervisor, busy: [Stat]) -> Bool {
   added = @ledger.overrun - earlier.ledger.overrun
-  is_dying = earlier.wind_down.stage is :everyone
+  is_dying = earlier.wind_down.overrunning.round is :first
     and not earlier.killed.is_empty()
     and (every stat in busy { earlier.killed.has(stat.id) })
-    and earlier.wind_down.excess - earlier.wind_down.series_excess + added <= @ledger.terms.reserve
+    and earlier.wind_down.overrunning.excess.by_others + added <= @ledger.terms.reserve
   added > 0 and not is_dying
 }
 
 spec fn Supervisor.is_saving(self, sample: Sample) -> Bool {
-  @saving.credit(sample.supervisor.id) > 0 and @wind_down.worker_samples <= @sampling.patience()
+  @saving.credit(sample.supervisor.id) > 0
+    and @wind_down.overrunning.worker_samples <= @sampling.patience()
 }
 
 // Whether the sample since `earlier` has a new saver, or a live process that's starting savers.
@@ -430,12 +420,23 @@ spec fn Supervisor.is_series_going(self, earlier: Supervisor, sample: Sample) ->
   }
 }
 
+// Whether what a series of savers has drawn and overrun is more than the reserve.
+spec fn Supervisor.is_series_past_reserve(self) -> Bool {
+  @ledger.reserve_spent + @wind_down.series.overrun > @ledger.terms.reserve
+}
+
+// How far the job has to be ended for its series of savers. Once that's past the reserve, its
+// savers get a second at most, and only while they're still being started.
+spec fn Supervisor.stage_for_series(self, earlier: Supervisor, sample: Sample) -> Stage {
+  if not @is_series_past_reserve() { return :everyone }
+  is_in_time = @wind_down.series.samples_past <= @sampling.patience()
+  if is_in_time and @is_series_going(earlier, sample) { :only_savers } else { :nobody }
+}
+
 // Whether a process with this name is killed whatever it does, because its job is being ended.
 spec fn Supervisor.is_doomed(self, name: Text) -> Bool {
   @wind_down.stage is :nobody
-    or @series.stage is :nobody
-    or ((@wind_down.stage is :only_savers or @series.stage is :only_savers)
-      and not @ledger.terms.savers.has(name))
+    or (@wind_down.stage is :only_savers and not @ledger.terms.savers.has(name))
 }
 
 // What the order for a live process has to be, given its watch from the sample before.

@@ -86,11 +86,17 @@ pub fn course(
 spec fn Supervisor.is_losing_patience(self, so_far: Course) -> Bool {
   left = @sampling.patience() - so_far.overrun_samples
   if @wind_down.stage is not :everyone { return so_far.overrun_samples == 0 or so_far.is_ended() }
-  0 <= so_far.overrun_samples <= @wind_down.overrun_samples
+  0 <= so_far.overrun_samples <= @wind_down.overrunning.samples
     and left >= 0
     and every id: ProcessId { @saving.credit(id) <= left }
 }
 
 spec fn Supervisor.is_overrun_bounded(self, pace: Millis) -> Bool {
-  @wind_down.explains(@ledger.overrun, pace, @ledger.terms.reserve, @sampling.patience())
+  @wind_down.stage is :nobody
+    or @wind_down.overrunning.explains(
+      @ledger.overrun,
+      pace,
+      @ledger.terms.reserve,
+      @sampling.patience(),
+    )
 }
