@@ -19,7 +19,24 @@ pub data Order {
   verdict: Verdict,
 }
 
-data Use { id: ProcessId, amount: Millis }
+// What the members have done since the last sample.
+data Changes {
+  live: List<Stat>,
+  activities: List<Activity>,  // one for each of those
+  busy: List<Stat>,            // those of them that have used time
+  other_uses: List<Use>,       // one for each member that isn't a saver, live or not
+  new_savers: List<Stat>,      // members, and those that were only glimpsed
+  is_new_saver_present: Bool,  // among the members
+}
+
+data Use { stat: Stat, amount: Millis }
+
+// What one sample has added to the books.
+data Booked {
+  overrun: Millis,
+  has_drawn: Bool,   // on the reserve
+  has_worked: Bool,  // some of the time wasn't a saver's
+}
 
 type Watches = Map<ProcessId, Watch>
 
@@ -87,9 +104,10 @@ pub fn Supervisor.step(edit self, sample: Sample, elapsed: Millis) -> List<Order
 
   // A saver that's new or was glimpsed counts for a second of work, for all those above it. One
   // that draws on the reserve counts for the job.
-  spec caught = (
-    sample.glimpsed + sample.members.filter(stat => (old @tally).activity(stat).is_new)
-  ).filter(stat => (old self).is_saver(stat))
+  spec caught = sample.glimpsed.filter(stat => (old @ledger).terms.savers.has(stat.name))
+    + sample.members.filter(
+      stat => (old @ledger).terms.savers.has(stat.name) and (old @tally).activity(stat).is_new
+    )
   spec above_savers = saving.ancestors(caught, saving.parents_in(sample))
   claim every stat in [sample.supervisor] + sample.members {
     @saving.credit(stat.id)
@@ -138,7 +156,7 @@ pub fn Supervisor.step(edit self, sample: Sample, elapsed: Millis) -> List<Order
   // While savers are being started, the overrun is their series', apart from what the others were
   // seen to use. Otherwise none of it is, so a lone saver's helpers don't shrink its reserve.
   spec by_others = sample.members
-    .filter(stat => not (old self).is_saver(stat))
+    .filter(stat => not (old @ledger).terms.savers.has(stat.name))
     .sum(stat => (old @tally).activity(stat).used)
   claim if @is_series_going(old self, sample)
       and old @wind_down.series.overrun_samples >= @sampling.patience() {
@@ -187,10 +205,11 @@ pub fn Supervisor.step(edit self, sample: Sample, elapsed: Millis) -> List<Order
     }
   }
 
-  // A worker is a busy process that neither saves nor starts savers, or one that had to be stopped.
+  // The job is still working if a worker is busy, or if a starter of savers had to be stopped.
   claim if @has_counted(old self, busy_members)
-      and (old @has_stopped_starter
-        or any stat in busy_members { not @is_saver(stat) and @saving.credit(stat.id) == 0 }) {
+      and (old @has_stopped_starter or any stat in busy_members {
+        not @ledger.terms.savers.has(stat.name) and @saving.credit(stat.id) == 0
+      }) {
     @wind_down.overrunning.worker_samples == old @wind_down.overrunning.worker_samples + 1
   } else {
     @wind_down.overrunning.worker_samples == old @wind_down.overrunning.worker_samples
@@ -199,23 +218,69 @@ pub fn Supervisor.step(edit self, sample: Sample, elapsed: Millis) -> List<Order
   claim @has_stopped_starter
     == any order in result { order.verdict is not :leave and @saving.credit(order.id) > 0 }
 
+  changes = @changes_in(sample)
+  prove changes.busy == busy_members and changes.live == alive
+  prove if sample.has_no_repeats() { changes.live.all_distinct(stat => stat.id) }
+  booked = @book(sample)
+
+  patience = @sampling.patience()
+  prove has_saver(sample, @ledger.terms) or changes.new_savers.is_empty()
+  @saving.advance(sample, changes.new_savers, booked.has_drawn, booked.has_worked, patience)
+
+  standing = @standing(sample.supervisor.id, changes, booked.overrun)
+  prove standing.is_series_going == @is_series_going(old self, sample)
+  prove standing.is_only_dying
+    == (not (old @killed).is_empty() and every stat in busy_members { (old @killed).has(stat.id) })
+  prove standing.is_still_working
+    == (old @has_stopped_starter or any stat in busy_members {
+      not @ledger.terms.savers.has(stat.name) and @saving.credit(stat.id) == 0
+    })
+
+  @wind_down.advance(standing, patience)
+
+  @ledger.grant(@requests(changes, elapsed))
+  prove @wind_down.stage is :everyone or @ledger.common_left() == 0
+  orders = @orders(sample, changes.live, changes.activities)
+  @has_stopped_starter =
+    orders.any(order => order.verdict is not :leave and @saving.is_starting_savers(order.id))
+  @killed = killed_by(orders)
+  orders
+}
+
+// Whether the common time has gone or may go within two samples, while there's reserve for a named
+// saver.
+pub fn Supervisor.is_saving_due(self) -> Bool {
+  @ledger.common_left() <= @sampling.margin() and @ledger.left_for_work() > @ledger.common_left()
+}
+
+fn Supervisor.is_saver(self, stat: Stat) -> Bool { @ledger.terms.is_saver(stat.name) }
+
+// A worker is a process that neither saves nor starts savers.
+fn Supervisor.is_worker(self, stat: Stat) -> Bool {
+  not @is_saver(stat) and not @saving.is_starting_savers(stat.id)
+}
+
+// Ask this before the sample has been booked.
+fn Supervisor.changes_in(self, sample: Sample) -> Changes {
   live = sample.members.filter(stat => stat.state is not :finished)
-  activities = live.map(stat => @tally.activity(stat))
-  busy = live.filter(stat => @tally.activity(stat).used > 0)
-  prove busy == busy_members and live == alive
-  prove if sample.has_no_repeats() { live.all_distinct(stat => stat.id) }
-  uses = @uses_by_others(sample)
-  has_new_saver = sample.members.any(stat => @is_saver(stat) and @tally.activity(stat).is_new)
-  newcomers = sample.glimpsed + sample.members.filter(stat => @tally.activity(stat).is_new)
-  new_savers = newcomers.filter(stat => @is_saver(stat))
-  prove has_saver(sample, @ledger.terms) or new_savers.is_empty()
+  others = sample.members.filter(stat => not @is_saver(stat))
+  arrivals = sample.members.filter(stat => @is_saver(stat) and @tally.activity(stat).is_new)
+  Changes {
+    activities: live.map(stat => @tally.activity(stat)),
+    busy: live.filter(stat => @tally.activity(stat).used > 0),
+    other_uses: others.map(stat => Use { stat, amount: @tally.activity(stat).used }),
+    new_savers: sample.glimpsed.filter(stat => @is_saver(stat)) + arrivals,
+    is_new_saver_present: not arrivals.is_empty(),
+    live,
+  }
+}
+
+fn Supervisor.book(edit self, sample: Sample) -> Booked {
   overrun_before = @ledger.overrun
   reserve_spent_before = @ledger.reserve_spent
   charges = @tally.charges(sample)
   @ledger.settle(charges)
 
-  patience = @sampling.patience()
-  has_drawn = @ledger.reserve_spent > reserve_spent_before
   has_worked =
     charges.any(charge => charge.amount > 0 and not @ledger.terms.opens_reserve_to(charge.payer))
   prove has_worked or has_saver(sample, @ledger.terms) or @ledger.overrun == overrun_before by {
@@ -226,30 +291,52 @@ pub fn Supervisor.step(edit self, sample: Sample, elapsed: Millis) -> List<Order
     }
   }
 
-  @saving.advance(sample, new_savers, has_drawn, has_worked, patience)
-  is_going = has_new_saver or live.any(stat => @saving.is_starting_savers(stat.id))
-  overrun = @divide_overrun(@ledger.overrun - overrun_before, is_going, uses)
-  standing = @standing(sample.supervisor.id, busy, overrun, is_going)
-  prove standing.is_only_dying
-    == (not (old @killed).is_empty() and every stat in busy_members { (old @killed).has(stat.id) })
-  prove standing.is_still_working
-    == (old @has_stopped_starter
-      or any stat in busy_members { not @is_saver(stat) and @saving.credit(stat.id) == 0 })
-  @wind_down.advance(standing, patience)
+  Booked {
+    overrun: @ledger.overrun - overrun_before,
+    has_drawn: @ledger.reserve_spent > reserve_spent_before,
+    has_worked,
+  }
+}
 
-  requests = List.filled_by(live.size, i => Request {
-    payer: :process(live[i].id, live[i].name),
-    amount: @sampling.slice(activities[i], elapsed),
+// `job` is the supervisor's own ID, and `overrun` is what this sample added.
+fn Supervisor.standing(self, job: ProcessId, changes: Changes, overrun: Millis) -> Standing {
+  is_series_going =
+    changes.is_new_saver_present or changes.live.any(stat => @saving.is_starting_savers(stat.id))
+
+  // No sample saw who used most of a series' overrun, so that's taken to be all that isn't known to
+  // be anyone else's.
+  by_series = if is_series_going { max(overrun - @used_outside_series(changes), 0) } else { 0 }
+
+  Standing {
+    overrun: Overrun { by_series, by_others: overrun - by_series },
+    reserve: @ledger.terms.reserve,
+    reserve_left: @ledger.terms.reserve - @ledger.reserve_spent,
+    is_empty: @ledger.left_for_work() == 0,
+    is_series_going,
+    has_active_savers: @saving.is_starting_savers(job),
+    is_only_dying: not @killed.is_empty() and changes.busy.all(stat => @killed.has(stat.id)),
+
+    // A process that computes may start savers too, and then it only shows by having to be stopped.
+    is_still_working: changes.busy.any(stat => @is_worker(stat)) or @has_stopped_starter,
+  }
+}
+
+// What workers were seen to use, and starters of savers that have been warned for computing.
+fn Supervisor.used_outside_series(self, changes: Changes) -> Millis {
+  changes.other_uses.sum(use => {
+    if @is_worker(use.stat) or @was_warned(use.stat.id) { use.amount } else { 0 }
   })
+}
 
-  @ledger.grant(requests)
+fn Supervisor.was_warned(self, id: ProcessId) -> Bool {
+  @watches.get(id) is some(watch) and watch.samples_since_warning is not none
+}
 
-  prove @wind_down.stage is :everyone or @ledger.common_left() == 0
-  orders = @orders(sample, live, activities)
-  @has_stopped_starter =
-    orders.any(order => order.verdict is not :leave and @saving.is_starting_savers(order.id))
-  @killed = killed_by(orders)
-  orders
+fn Supervisor.requests(self, changes: Changes, elapsed: Millis) -> List<Request> {
+  List.filled_by(changes.live.size, i => Request {
+    payer: :process(changes.live[i].id, changes.live[i].name),
+    amount: @sampling.slice(changes.activities[i], elapsed),
+  })
 }
 
 fn killed_by(orders: [Order]) -> Set<ProcessId> {
@@ -324,61 +411,6 @@ fn Supervisor.orders(
 
   @watches = watches
   orders
-}
-
-// Whether the common time has gone or may go within two samples, while there's reserve for a named
-// saver.
-pub fn Supervisor.is_saving_due(self) -> Bool {
-  @ledger.common_left() <= @sampling.margin() and @ledger.left_for_work() > @ledger.common_left()
-}
-
-fn Supervisor.is_saver(self, stat: Stat) -> Bool {
-  claim result == @ledger.terms.savers.has(stat.name)
-
-  @ledger.terms.is_saver(stat.name)
-}
-
-// What each member that isn't a saver has used. Ask this before the sample has been charged.
-fn Supervisor.uses_by_others(self, sample: Sample) -> List<Use> {
-  others = sample.members.filter(stat => not @is_saver(stat))
-  others.map(stat => Use { id: stat.id, amount: @tally.activity(stat).used })
-}
-
-// No sample saw who used most of a series' overrun, so that's taken to be whatever no worker was
-// seen to use.
-fn Supervisor.divide_overrun(self, added: Millis, is_series_going: Bool, uses: [Use]) -> Overrun {
-  work = uses.sum(use => if @is_worker(use.id) { use.amount } else { 0 })
-  by_series = if is_series_going { max(added - work, 0) } else { 0 }
-  Overrun { by_series, by_others: added - by_series }
-}
-
-// A worker may start savers too, and then it shows by having been warned.
-fn Supervisor.is_worker(self, id: ProcessId) -> Bool {
-  not @saving.is_starting_savers(id)
-    or (@watches.get(id) is some(watch) and watch.samples_since_warning is not none)
-}
-
-// `job` is the supervisor's own ID, and `busy` has the members that used time in this sample.
-fn Supervisor.standing(
-  self,
-  job: ProcessId,
-  busy: [Stat],
-  overrun: Overrun,
-  is_series_going: Bool,
-) -> Standing {
-  Standing {
-    overrun,
-    reserve: @ledger.terms.reserve,
-    reserve_left: @ledger.terms.reserve - @ledger.reserve_spent,
-    is_series_going,
-    is_empty: @ledger.left_for_work() == 0,
-    has_active_savers: @saving.is_starting_savers(job),
-    is_only_dying: not @killed.is_empty() and busy.all(stat => @killed.has(stat.id)),
-
-    // A worker may start a saver too, and then it only shows by having to be stopped.
-    is_still_working: @has_stopped_starter
-      or busy.any(stat => not @is_saver(stat) and not @saving.is_starting_savers(stat.id)),
-  }
 }
 
 spec fn has_saver(sample: Sample, terms: Terms) -> Bool {
