@@ -1,5 +1,7 @@
 // Decides what to do about each sample. It uses no ports, so tests can run whole jobs through it.
-part whole_job
+//
+// step_rules.stet spells out what `step` claims, and whole_job.stet draws the conclusions.
+part step_rules, whole_job
 
 import ./census { Sample }
 import ./ledger { Grant, Ledger, Payer, Request, Terms }
@@ -69,157 +71,45 @@ pub fn Supervisor.new(terms: Terms, sampling: Sampling, own_stat: Stat) -> Super
 
 // `elapsed` is the time on the clock since the last sample.
 pub fn Supervisor.step(edit self, sample: Sample, elapsed: Millis) -> List<Order> {
+  spec earlier = old self
+  spec alive = sample.members.filter(stat => stat.state is not :finished)
+
   // No process is stopped while there's time that it may use, unless the whole job is being ended.
+  // That's never before the common time has gone.
   claim every order in result {
     order.verdict is :leave
       or not @ledger.has_time_for(:process(order.id, order.name))
-      or @wind_down.stage is :nobody
+      or (@wind_down.stage is :nobody and @ledger.common_left() == 0)
   }
 
-  // That's never before the common time has gone.
-  claim @ledger.common_left() == 0 or every order in result { order.verdict is :leave }
-
-  // Each live member gets one order, and nobody else gets any. A busy one without time is warned,
-  // and killed once its grace is over. If the job is being ended, it's killed whatever it does.
-  spec alive = sample.members.filter(stat => stat.state is not :finished)
+  // Each live member gets one order, and nobody else gets any.
   claim result.size == alive.size
-  claim every i in 0..alive.size {
-    @is_right(result[i], alive[i], (old @tally).activity(alive[i]), old @watches, sample)
+  claim every i, stat in alive {
+    @is_right(result[i], stat, earlier.tally.activity(stat), earlier.watches, sample)
   }
 
-  claim if sample.has_no_repeats() {
-    every order in result { @is_remembered(order, old @watches, @watches) }
-  }
-
-  // Linux stops a process at its limit, whatever the verdict. So each limit has to last until the
-  // next sample, even if that's late.
   claim every i, order in result { @has_room(order, @ledger.grants[i]) }
+  claim @remembers(earlier, sample, result)
 
   // All that the tally finds is booked, on the same terms.
-  claim @ledger.terms == old @ledger.terms and @sampling == old @sampling
+  claim @ledger.terms == earlier.ledger.terms and @sampling == earlier.sampling
   claim Tally.charges.calls.size == 1
   claim before Tally.charges(_, charged) { identical(charged, sample) }
   claim last Tally.charges returned found
-    and @ledger.spent == old @ledger.spent + found.sum(charge => charge.amount)
+    and @ledger.spent == earlier.ledger.spent + found.sum(charge => charge.amount)
 
-  // A saver that's new or was glimpsed counts for a second of work, for all those above it. One
-  // that draws on the reserve counts for the job.
-  spec caught = sample.glimpsed.filter(stat => (old @ledger).terms.savers.has(stat.name))
-    + sample.members.filter(
-      stat => (old @ledger).terms.savers.has(stat.name) and (old @tally).activity(stat).is_new
-    )
-  spec above_savers = saving.ancestors(caught, saving.parents_in(sample))
-  claim every stat in [sample.supervisor] + sample.members {
-    @saving.credit(stat.id)
-      == if above_savers.has(stat.id.pid)
-          or (@ledger.reserve_spent > old @ledger.reserve_spent
-            and stat.id == sample.supervisor.id) {
-              @sampling.patience()
-            } else {
-              max((old @saving).credit(stat.id) - if @was_work_charged() { 1 } else { 0 }, 0)
-            }
-  }
-
-  claim every id: ProcessId {
-    @saving.credit(id) <= max(@sampling.patience(), (old @saving).credit(id))
-  }
-
-  // A sample without any saver earns nothing, and leaves the reserve alone. If it overruns, it
-  // uses up some of what was earned.
-  claim if not has_saver(sample, @ledger.terms) {
-    @ledger.reserve_spent == old @ledger.reserve_spent
-      and every id: ProcessId { @saving.credit(id) <= (old @saving).credit(id) }
-  }
-
-  claim if not has_saver(sample, @ledger.terms) and @ledger.overrun > old @ledger.overrun {
-    every id: ProcessId { @saving.credit(id) <= max((old @saving).credit(id) - 1, 0) }
-  }
-
-  // A sample with an overrun counts against the job, unless it's only waiting for the killed to
-  // die.
-  spec busy_members = alive.filter(stat => (old @tally).activity(stat).used > 0)
-  claim every id: ProcessId {
-    @killed.has(id) == any order in result { order.id == id and order.verdict is :kill }
-  }
-
-  claim @killed.is_empty() or result.any(order => order.verdict is :kill)
-
-  // A job that's saving isn't ended while its draws and overrun fit in the reserve, unless workers
-  // have been seen in more than a second's worth of samples. One that isn't saving gets just that
-  // second.
-  claim if @is_saving(sample) and @ledger.overrun <= @ledger.terms.reserve and not @has_run_out() {
-    @wind_down.overrunning.round == old @wind_down.overrunning.round
-      and (@wind_down.stage == old @wind_down.stage
-        or @wind_down.stage == @stage_for_series(old self, sample))
-  }
-
-  // While savers are being started, the overrun is their series', apart from what the others were
-  // seen to use. Otherwise none of it is, so a lone saver's helpers don't shrink its reserve.
-  spec by_others = sample.members
-    .filter(stat => not (old @ledger).terms.savers.has(stat.name))
-    .sum(stat => (old @tally).activity(stat).used)
-  claim if @is_series_going(old self, sample)
-      and old @wind_down.series.overrun_samples >= @sampling.patience() {
-    @wind_down.series.overrun - old @wind_down.series.overrun
-      >= @ledger.overrun - old @ledger.overrun - by_others
-  }
-
-  claim if @is_series_going(old self, sample)
-      and @ledger.overrun - old @ledger.overrun > by_others {
-    @wind_down.series.overrun_samples == old @wind_down.series.overrun_samples + 1
-  }
-
-  claim @is_series_going(old self, sample)
-    or @wind_down.series.overrun == old @wind_down.series.overrun
-
-  // The series is ended once that and the draws are more than the reserve. Its savers get a second
-  // at most, and only while they're still being started.
-  claim if @is_series_past_reserve() {
-    @wind_down.series.samples_past == old @wind_down.series.samples_past + 1
-  }
-
-  claim Int(@wind_down.stage) >= Int(@stage_for_series(old self, sample))
-
-  claim if not @is_saving(sample) and @has_counted(old self, busy_members) {
-    old @wind_down.overrunning.samples < @sampling.patience()
-      or @wind_down.overrunning.round is :second
-  }
-
-  claim if @wind_down.overrunning.round is :first {
-    @wind_down.overrunning.samples
-      == old @wind_down.overrunning.samples
-        + if @has_counted(old self, busy_members) { 1 } else { 0 }
-  }
-
-  // Any job is ended once all that it may use has been gone for a second, and that's never undone.
-  claim @wind_down.empty_samples
-    == old @wind_down.empty_samples + if @has_run_out() { 1 } else { 0 }
-  claim if @has_run_out() and @wind_down.empty_samples > @sampling.patience() {
-    @wind_down.stage is :nobody
-  }
-
-  claim Int(@wind_down.stage) >= Int(old @wind_down.stage)
-  claim every pace: Millis {
-    if (old self).is_overrun_bounded(pace) and @ledger.overrun - old @ledger.overrun <= pace {
-      @is_overrun_bounded(pace)
-    }
-  }
-
-  // The job is still working if a worker is busy, or if a starter of savers had to be stopped.
-  claim if @has_counted(old self, busy_members)
-      and (old @has_stopped_starter or any stat in busy_members {
-        not @ledger.terms.savers.has(stat.name) and @saving.credit(stat.id) == 0
-      }) {
-    @wind_down.overrunning.worker_samples == old @wind_down.overrunning.worker_samples + 1
-  } else {
-    @wind_down.overrunning.worker_samples == old @wind_down.overrunning.worker_samples
-  }
-
-  claim @has_stopped_starter
-    == any order in result { order.verdict is not :leave and @saving.credit(order.id) > 0 }
+  // These say who counts as saving, and when the whole job is ended.
+  spec above_savers = saving.ancestors(earlier.savers_caught(sample), saving.parents_in(sample))
+  claim @has_credited(earlier, sample, above_savers)
+  claim @earns_nothing_without_savers(earlier, sample)
+  claim @holds_series_to_reserve(earlier, sample)
+  claim @counts_overrun(earlier, sample)
+  claim @spares_saving(earlier, sample)
+  claim @ends_in_time(earlier)
 
   changes = @changes_in(sample)
-  prove changes.busy == busy_members and changes.live == alive
+  prove changes.live == alive and changes.busy == earlier.busy_members(sample)
+  prove changes.new_savers == earlier.savers_caught(sample)
   prove if sample.has_no_repeats() { changes.live.all_distinct(stat => stat.id) }
   booked = @book(sample)
 
@@ -228,14 +118,9 @@ pub fn Supervisor.step(edit self, sample: Sample, elapsed: Millis) -> List<Order
   @saving.advance(sample, changes.new_savers, booked.has_drawn, booked.has_worked, patience)
 
   standing = @standing(sample.supervisor.id, changes, booked.overrun)
-  prove standing.is_series_going == @is_series_going(old self, sample)
-  prove standing.is_only_dying
-    == (not (old @killed).is_empty() and every stat in busy_members { (old @killed).has(stat.id) })
-  prove standing.is_still_working
-    == (old @has_stopped_starter or any stat in busy_members {
-      not @ledger.terms.savers.has(stat.name) and @saving.credit(stat.id) == 0
-    })
-
+  prove standing.is_series_going == @is_series_going(earlier, sample)
+  prove standing.is_only_dying == earlier.is_only_dying(sample)
+  prove standing.is_still_working == @is_still_working(earlier, sample)
   @wind_down.advance(standing, patience)
 
   @ledger.grant(@requests(changes, elapsed))
@@ -344,8 +229,6 @@ fn killed_by(orders: [Order]) -> Set<ProcessId> {
     result.has(id) == any order in orders { order.id == id and order.verdict is :kill }
   }
 
-  claim result.is_empty() or orders.any(order => order.verdict is :kill)
-
   Set.of(orders.filter(order => order.verdict is :kill).map(order => order.id))
 }
 
@@ -411,117 +294,4 @@ fn Supervisor.orders(
 
   @watches = watches
   orders
-}
-
-spec fn has_saver(sample: Sample, terms: Terms) -> Bool {
-  any stat in sample.glimpsed + sample.members { terms.savers.has(stat.name) }
-}
-
-// Whether the whole budget has gone, or the common time has and no saver is named.
-spec fn Supervisor.has_run_out(self) -> Bool {
-  @ledger.left() == 0 or (@ledger.common_left() == 0 and @ledger.terms.savers.is_empty())
-}
-
-// Whether the latest sample charged for any time that wasn't a saver's.
-spec fn Supervisor.was_work_charged(self) -> Bool {
-  last Tally.charges returned charges and any charge in charges {
-    charge.amount > 0 and not @ledger.terms.opens_reserve_to(charge.payer)
-  }
-}
-
-// Whether the sample since `earlier` had an overrun that counts against the job.
-spec fn Supervisor.has_counted(self, earlier: Supervisor, busy: [Stat]) -> Bool {
-  added = @ledger.overrun - earlier.ledger.overrun
-  is_dying = earlier.wind_down.overrunning.round is :first
-    and not earlier.killed.is_empty()
-    and (every stat in busy { earlier.killed.has(stat.id) })
-    and earlier.wind_down.overrunning.excess.by_others + added <= @ledger.terms.reserve
-  added > 0 and not is_dying
-}
-
-spec fn Supervisor.is_saving(self, sample: Sample) -> Bool {
-  @saving.credit(sample.supervisor.id) > 0
-    and @wind_down.overrunning.worker_samples <= @sampling.patience()
-}
-
-// Whether the sample since `earlier` has a new saver, or a live process that's starting savers.
-spec fn Supervisor.is_series_going(self, earlier: Supervisor, sample: Sample) -> Bool {
-  any stat in sample.members {
-    (@ledger.terms.savers.has(stat.name) and earlier.tally.activity(stat).is_new)
-      or (stat.state is not :finished and @saving.credit(stat.id) > 0)
-  }
-}
-
-// Whether what a series of savers has drawn and overrun is more than the reserve.
-spec fn Supervisor.is_series_past_reserve(self) -> Bool {
-  @ledger.reserve_spent + @wind_down.series.overrun > @ledger.terms.reserve
-}
-
-// How far the job has to be ended for its series of savers. Once that's past the reserve, its
-// savers get a second at most, and only while they're still being started.
-spec fn Supervisor.stage_for_series(self, earlier: Supervisor, sample: Sample) -> Stage {
-  if not @is_series_past_reserve() { return :everyone }
-  is_in_time = @wind_down.series.samples_past <= @sampling.patience()
-  if is_in_time and @is_series_going(earlier, sample) { :only_savers } else { :nobody }
-}
-
-// Whether a process with this name is killed whatever it does, because its job is being ended.
-spec fn Supervisor.is_doomed(self, name: Text) -> Bool {
-  @wind_down.stage is :nobody
-    or (@wind_down.stage is :only_savers and not @ledger.terms.savers.has(name))
-}
-
-// What the order for a live process has to be, given its watch from the sample before.
-spec fn Supervisor.is_right(
-  self,
-  order: Order,
-  stat: Stat,
-  activity: Activity,
-  earlier: Watches,
-  sample: Sample,
-) -> Bool {
-  watch = earlier.get(stat.id) else Watch()
-  children = max(watch.most_children, sample.members.count(each => each.parent == stat.id.pid))
-  finished = activity.reaped + @tally.uncollected_by(stat)
-  excused = if @saving.credit(stat.id) > 0 { finished / 2 } else { 0 }
-  is_idle = activity.used == 0 and stat.state is not :running
-  is_only_saving = @saving.credit(stat.id) > 0 and finished > 0 and activity.used <= excused
-  is_busy = activity.used > excused
-    and watch.streak + activity.used - excused
-      >= stopping.busy_threshold + children * stopping.reaping_time
-
-  if order.id != stat.id or order.name != stat.name { return false }
-  if @is_doomed(stat.name) { return order.verdict is :kill }
-  if @ledger.has_time_for(:process(stat.id, stat.name)) or is_idle or is_only_saving {
-    return order.verdict is :leave
-  }
-
-  match watch.samples_since_warning {
-    none => order.verdict is :warn or (order.verdict is :leave and not is_busy)
-    some(waited) if waited + 1 < @sampling.grace() => order.verdict is :leave
-    some(_) => order.verdict is :kill or (order.verdict is :leave and not is_busy)
-  }
-}
-
-// Whether a limit covers the grant or two intervals on every processor, whichever is more, and 4 s
-// on top as far as the budget goes. It's never much further off than that.
-spec fn Supervisor.has_room(self, order: Order, grant: Grant) -> Bool {
-  on_time = max(grant.common + grant.reserve, 2 * @sampling.interval * @sampling.processors)
-  max(on_time, min(on_time + 4000, @ledger.left())) <= order.headroom <= max(on_time, 500) + 4000
-}
-
-// Whether the next sample will know that this process was warned, and how long ago.
-spec fn Supervisor.is_remembered(self, order: Order, earlier: Watches, later: Watches) -> Bool {
-  before = earlier.get(order.id) else Watch()
-  now = later.get(order.id) else return false
-  if @is_doomed(order.name) { return true }
-  if @ledger.has_time_for(:process(order.id, order.name)) {
-    return now.samples_since_warning is none
-  }
-
-  if order.verdict is :warn { return now.samples_since_warning == 0 }
-  match before.samples_since_warning {
-    none => now.samples_since_warning is none
-    some(waited) => now.samples_since_warning is some(since) and since == waited + 1
-  }
 }

@@ -157,6 +157,12 @@ pub fn Tally.activity(self, stat: Stat) -> Activity {
   }
 }
 
+pub spec fn Tally.has_seen(self, stat: Stat) -> Bool { @members.has(stat.id) }
+
+pub spec fn Tally.newly_used(self, stat: Stat) -> Int {
+  stat.own - if @members.get(stat.id) is some(last) { last.own } else { 0 }
+}
+
 fn Tally.last_own(self, id: ProcessId) -> Millis {
   claim result == if @members.get(id) is some(last) { last.own } else { 0 }
 
