@@ -30,7 +30,11 @@ pub fn Outcome.of(ended: Job, status: Status) -> Outcome {
     ledger: ended.supervisor.ledger,
     stopped: ended.enforcer.stopped.values(),
     out_of_reach: ended.enforcer.out_of_reach.values(),
-    undercounted: if ended.supervisor.tally.undercounted() is some(parent) { [parent] } else { [] },
+    undercounted: if ended.supervisor.tally.meter.undercounted() is some(parent) {
+      [parent]
+    } else {
+      []
+    },
     notice: ended.notice,
   }
 }

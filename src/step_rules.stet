@@ -16,7 +16,7 @@ spec fn Supervisor.is_right(
 ) -> Bool {
   watch = earlier.get(stat.id) else Watch()
   children = max(watch.most_children, sample.members.count(each => each.parent == stat.id.pid))
-  finished = activity.reaped + @tally.uncollected_by(stat)
+  finished = activity.reaped + @excuses.outside_totals(stat)
   excused = if @saving.credit(stat.id) > 0 { finished / 2 } else { 0 }
   is_idle = activity.used == 0 and stat.state is not :running
   is_only_saving = @saving.credit(stat.id) > 0 and finished > 0 and activity.used <= excused

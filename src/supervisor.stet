@@ -4,6 +4,7 @@
 part step_rules, whole_job
 
 import ./census { Sample }
+import ./excuses { Excuses }
 import ./ledger { Grant, Ledger, Payer, Request, Terms }
 import ./proc { Stat }
 import ./saving { Saving }
@@ -48,6 +49,7 @@ pub type Supervisor {
   pub readonly sampling: Sampling,
   watches: Watches = Map(),
   saving: Saving = Saving(),
+  excuses: Excuses = Excuses(),
   has_stopped_starter: Bool = false,  // the last sample signaled a process that starts savers
   killed: Set<ProcessId> = Set(),     // by the last sample's orders
   wind_down: WindDown = WindDown(),
@@ -165,6 +167,7 @@ fn Supervisor.book(edit self, sample: Sample) -> Booked {
   reserve_spent_before = @ledger.reserve_spent
   charges = @tally.charges(sample)
   @ledger.settle(charges)
+  @excuses.advance(sample, charges.sum(charge => charge.amount), @tally.meter.discarder is not none)
 
   has_worked =
     charges.any(charge => charge.amount > 0 and not @ledger.terms.opens_reserve_to(charge.payer))
@@ -273,7 +276,7 @@ fn Supervisor.orders(
     }
 
     payer: Payer = :process(stat.id, stat.name)
-    finished = activities[at].reaped + @tally.uncollected_by(stat)
+    finished = activities[at].reaped + @excuses.outside_totals(stat)
     seen = Observation {
       has_time: @ledger.has_time_for(payer),
       used: activities[at].used,

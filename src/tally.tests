@@ -1,7 +1,7 @@
 import ./census { Census }
 import ./fake_kernel { Event, kernel_with_job, stat_of, supervisor_pid }
 import ./job_clock { JobClock }
-import ./proc { Proc }
+import ./proc { Proc, tick }
 
 with Proc, JobClock = kernel_with_job()
 
@@ -71,7 +71,7 @@ test "a child that nobody waits for stays charged, and doesn't hide later childr
 test "a parent that discards its children's times is noticed, whether or not /proc says so" {
   var observer = Observer()
   observer.sample_after([:fork(0), :compute(1, 200)])
-  expect observer.tally.discarder is none
+  expect observer.tally.meter.discarder is none
 
   is_shown = each(true, false)
   Proc.job[0].ignores_sigchld = is_shown
@@ -79,7 +79,7 @@ test "a parent that discards its children's times is noticed, whether or not /pr
   observer.sample_after([])
   observer.sample_after([:exit(0)])
   observer.sample_after([])
-  expect observer.tally.discarder == if is_shown { "p100" } else { "p5" }
+  expect observer.tally.meter.discarder == if is_shown { "p100" } else { "p5" }
 }
 
 const short_worker: List<Event> = [:fork(0), :compute(1, 2), :exit(1), :finish_reaping(1)]
@@ -89,7 +89,7 @@ test "children that no sample saw are charged by the clock if their times are di
   var observer = Observer()
   for _ in 0..300 { observer.sample_after(short_worker) }
   expect observer.charged == Map.of_pairs([("children of p100", 6000)])
-  expect observer.tally.undercounted() is none
+  expect observer.tally.meter.undercounted() is none
 }
 
 test "so they are if /proc never shows that their parent discards times" {
@@ -104,7 +104,7 @@ test "without a clock, their parent is reported" {
   Proc.clock_lead = none
   var observer = Observer()
   observer.sample_after(short_worker)
-  expect observer.tally.undercounted() == "p100"
+  expect observer.tally.meter.undercounted() == "p100"
 }
 
 test "the clock's drift isn't charged while every parent collects its children's times" {
@@ -122,7 +122,7 @@ test "nor is it if the machine is paused in the middle of a sample" {
   var observer = Observer()
   Proc.upcoming_theft = 5000
   for _ in 0..4 { observer.sample_after(short_worker) }
-  expect observer.total() == 80 and observer.tally.discarder is none
+  expect observer.total() == 80 and observer.tally.meter.discarder is none
 }
 
 test "nor is it if /proc doesn't say what was stolen" {
@@ -130,7 +130,7 @@ test "nor is it if /proc doesn't say what was stolen" {
   var observer = Observer()
   Proc.clock_lead = 5000
   observer.sample_after(short_worker)
-  expect observer.total() == 20 and observer.tally.discarder is none
+  expect observer.total() == 20 and observer.tally.meter.discarder is none
 }
 
 test "a child that no sample saw isn't taken for discarded, between whichever reads it's reaped" {
@@ -140,7 +140,7 @@ test "a child that no sample saw isn't taken for discarded, between whichever re
   Proc.upcoming.push_back([:finish_reaping(1)])
   observer.sample_after([:fork(0), :compute(1, 200), :exit(1)])
   observer.sample_after([])
-  expect observer.total() == 2000 and observer.tally.discarder is none
+  expect observer.total() == 2000 and observer.tally.meter.discarder is none
 }
 
 test "time used during the last sample before the clock takes over is charged once" {
@@ -201,7 +201,7 @@ test "whatever happens between reads, the charges come to exactly the time that 
 
   observer.sample_after([])
   expect observer.total() == Proc.computed
-  expect observer.tally.discarder is none
+  expect observer.tally.meter.discarder is none
 }
 
 test "they do so too if the first process discards its children's times, from whenever it likes" (
@@ -307,7 +307,7 @@ test "however many children's times are rounded off, the charges keep up, and co
   driver.collect_all()
   driver.sample()
   expect driver.used - tick < driver.charged <= driver.used
-  expect driver.tally.discarder is none
+  expect driver.tally.meter.discarder is none
 }
 
 test "finished children's own times are charged at once, even without a clock" (
