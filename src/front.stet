@@ -8,10 +8,13 @@ import system
 import tasks
 import unix { Process, SignalKind }
 import ./control
-import ./job { Status }
 import ./own_children { OwnChildren }
 import ./relay
 import ./request_pipe { RequestPipe }
+import ./status { Status }
+
+// Tells a supervisor which of its files is its front's pipe. The job doesn't inherit it.
+pub const pipe_variable = "ALLOWANCE_FRONT_PIPE"
 
 pub data Failure { why: Text }
 
@@ -47,7 +50,7 @@ pub fn run(signals: SignalQueue) -> Status {
 // It shares this process's group, terminal and files, and is killed if this process is.
 fn start_supervisor() -> Child {
   // Otherwise each copy would start another.
-  if Env.get("ALLOWANCE_FRONT_PIPE") is not none { fail Failure { why: "it has children too" } }
+  if Env.get(pipe_variable) is not none { fail Failure { why: "it has children too" } }
 
   :ok(program) = Process.program_path() else fail Failure { why: "its file wasn't found" }
   pipe = RequestPipe.open() else fail Failure { why: "too many files are open" }
@@ -57,7 +60,7 @@ fn start_supervisor() -> Child {
     error: :inherit,
     group: :inherit,
     passes_inherited_fds: true,
-    env: [exec.Variable { name: "ALLOWANCE_FRONT_PIPE", value: "{pipe}" }],
+    env: [exec.Variable { name: pipe_variable, value: "{pipe}" }],
   }
 
   arguments = Env.args().map(argument => "{argument}")
@@ -88,12 +91,12 @@ fn follow(supervisor: Child, signals: SignalQueue, suspensions: SignalQueue) -> 
 
 // Has a supervisor listen to its front, if it has one.
 pub fn connect() {
-  pipe = Env.get("ALLOWANCE_FRONT_PIPE") else return
+  pipe = Env.get(pipe_variable) else return
   is_attached = pipe.to_int() is some(number)
     and i32.of(number) is some(descriptor)
     and RequestPipe.attach(descriptor)
   if not is_attached {
-    fail Failure { why: "ALLOWANCE_FRONT_PIPE isn't its front's pipe" }
+    fail Failure { why: "{pipe_variable} isn't its front's pipe" }
   }
 }
 

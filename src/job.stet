@@ -15,23 +15,13 @@ import ./listening
 import ./notice { Notice }
 import ./relay { Foreground, Inbox, Relay, is_reached_by_ctrl_z }
 import ./slices { Sampling, limit_seconds }
+import ./status { Status }
 import ./supervisor { Supervisor }
 import ./units { ProcessId }
 
 const glancing_time = 4ms
 const glance_interval = 500us
 const settling_time = 10ms  // for a process to finish a fork, and take its SIGSTOP
-
-// How a process ended.
-pub type Status = exited(Int) | killed(Int)
-
-// As a shell reports it.
-pub fn Status.code(self) -> u8 {
-  match self {
-    :exited(code) => u8(code)
-    :killed(signal) => u8(128 + signal)
-  }
-}
 
 pub type Failure =
   | not_found
@@ -113,7 +103,7 @@ fn start_first(
     group: :inherit,
     passes_inherited_fds: true,
     env: copy variables,
-    settings: [exec.unset("ALLOWANCE_FRONT_PIPE")],
+    settings: [exec.unset(front.pipe_variable)],
     limits: [first_limit(sampling, terms)],
   }
 

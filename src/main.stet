@@ -9,12 +9,13 @@ import ./census { Census }
 import ./control
 import ./cpu_limit { CpuLimit }
 import ./front
-import ./job { Job, Status }
+import ./job { Job }
 import ./ledger { Terms }
-import ./outcome { Final, Outcome, not_runnable }
+import ./outcome { Final, Outcome }
 import ./own_children { OwnChildren }
 import ./relay
 import ./statement { name_list, statement }
+import ./status { OwnExit, Status }
 
 // Runs PROGRAM, and shares one budget of processor time among it and all of its descendants.
 data Options {
@@ -57,10 +58,6 @@ type SaverName = Text
 type FinalCommand = List<Text>
   where it.size <= 1, "can only be given once", not it.has(""), "can't be empty"
 
-// These are the exit codes of timeout(1).
-const supervisor_failed: u8 = 125
-const not_found: u8 = 127
-
 // Other processes are only limited and signaled in these two ways, and only while the job is
 // supervised. Apart from that, a front signals its supervisor.
 claim never uses CpuLimit except [control.allow]
@@ -100,13 +97,13 @@ fn run_command_line() -> u8 {
     report(run(program, arguments, options.final_command.first(), terms, options.interval, signals))
   }) catch e {
     match e {
-      job.Failure(:not_found) => complain(not_found, "{program}: no such program")
-      job.Failure(:not_runnable(why)) => complain(not_runnable, "{program} can't be run: {why}")
+      job.Failure(:not_found) => complain(:not_found, "{program}: no such program")
+      job.Failure(:not_runnable(why)) => complain(:not_runnable, "{program} can't be run: {why}")
       job.Failure(:cannot_adopt(why)) =>
-        complain(supervisor_failed, "can't adopt the job's orphans: {why}")
-      job.Failure(:cannot_limit(why)) => complain(supervisor_failed, "can't limit the job: {why}")
-      front.Failure { why } => complain(supervisor_failed, "can't start a fresh supervisor: {why}")
-      io.Error(why) => complain(supervisor_failed, "can't follow the job: {why}")
+        complain(:supervisor_failed, "can't adopt the job's orphans: {why}")
+      job.Failure(:cannot_limit(why)) => complain(:supervisor_failed, "can't limit the job: {why}")
+      front.Failure { why } => complain(:supervisor_failed, "can't start a fresh supervisor: {why}")
+      io.Error(why) => complain(:supervisor_failed, "can't follow the job: {why}")
     }
   }
 }
@@ -272,6 +269,6 @@ fn describe_final(final: Final) -> Text {
   }
 }
 
-fn complain(code: u8, message: Str) -> u8 {
-  io.report(code, "allowance: {system.unquoted_line(message)}")
+fn complain(exit: OwnExit, message: Str) -> u8 {
+  io.report(exit.code, "allowance: {system.unquoted_line(message)}")
 }

@@ -1,11 +1,8 @@
 // How the job ended, and the exit code that follows from that.
-import ./job { Job, Status }
+import ./job { Job }
 import ./ledger { Ledger }
 import ./notice { Notice }
-
-// As in timeout(1).
-const out_of_time: u8 = 124
-pub const not_runnable: u8 = 126
+import ./status { OwnExit, Status }
 
 // What became of the final command.
 pub type Final = ended(Status) | no_time | not_runnable(Text)
@@ -57,11 +54,14 @@ pub fn Outcome.add_final(edit self, final: Outcome) {
 
 // An overrun alone doesn't count, since there can be one while the reserve is still free.
 pub fn Outcome.exit_code(self) -> u8 {
-  if @ledger.spent > @ledger.terms.budget or not @stopped.is_empty() { return out_of_time }
+  if @ledger.spent > @ledger.terms.budget or not @stopped.is_empty() {
+    return OwnExit.out_of_time.code
+  }
+
   final_code: u8 = match @final {
     none => 0
-    some(:no_time) => return out_of_time
-    some(:not_runnable(_)) => not_runnable
+    some(:no_time) => return OwnExit.out_of_time.code
+    some(:not_runnable(_)) => OwnExit.not_runnable.code
     some(:ended(status)) => status.code()
   }
 
