@@ -4,7 +4,7 @@ stet 55 sha384:26ddffcae810c9e652173bd82c143449b901fbec22662ef3d37be99e9c436ea6b
 limits src/main.stet
   may read /proc
   may run anything
-  only src/job, src/front may use exec.any_program
+  only src/children, src/front may use exec.any_program
   only src/control may use src/cpu_limit.CpuLimit
 
 // A sandboxed library can't reach other processes' limits, which is all that this one is for.

@@ -2,19 +2,18 @@
 // command is another.
 import exec { Child, Exec }
 import sockets { SignalQueue }
-import system
 import tasks
 import unix { Process, SignalKind }
 import ./census { Census, Sample }
+import ./children
 import ./control
 import ./enforcer { Enforcer }
 import ./front
-import ./job_clock { JobClock }
 import ./ledger { Terms }
 import ./listening
 import ./notice { Notice }
 import ./relay { Foreground, Inbox, Relay, is_reached_by_ctrl_z }
-import ./slices { Sampling, limit_seconds }
+import ./slices { Sampling }
 import ./status { Status }
 import ./supervisor { Supervisor }
 import ./units { ProcessId }
@@ -22,12 +21,6 @@ import ./units { ProcessId }
 const glancing_time = 4ms
 const glance_interval = 500us
 const settling_time = 10ms  // for a process to finish a fork, and take its SIGSTOP
-
-pub type Failure =
-  | not_found
-  | not_runnable(Text)
-  | cannot_adopt(system.FsError)
-  | cannot_limit(system.FsError)
 
 pub type Job {
   pub readonly supervisor: Supervisor,
@@ -47,14 +40,13 @@ pub type Job {
 }
 
 pub fn Job.start(program: Setting, arguments: [Text], terms: Terms, interval: Duration) -> Job {
-  // Otherwise an orphan would go to init, and leave the family and its budget.
-  if Exec.adopt_orphans() is :failed(reason) { fail Failure.cannot_adopt(reason) }
+  children.adopt_orphans()
   var census = Census(Process.pid())
   sampling = Sampling { interval: interval.ms(), processors: Process.cpu_count() }
   own_stat = census.sample().supervisor
   supervisor = Supervisor(terms, sampling, own_stat)
   foreground = Foreground(own_stat, interval)
-  first = start_first(exec.any_program(program, arguments), [], sampling, terms)
+  first = children.start_work(program, arguments, sampling, terms)
   Job { supervisor, census, interval, inbox: Inbox(sampling.patience()), foreground, first }
 }
 
@@ -79,53 +71,12 @@ pub fn Job.start_final(self, command: Text, exit_code: u8, signals: SignalQueue)
   own_stat = @census.own_stat()
   supervisor = Supervisor(terms, sampling, own_stat)
   foreground = Foreground(own_stat, @interval)
-  shell = exec.any_program("/bin/sh", ["-c", command])
-  told = exec.Variable { name: "ALLOWANCE_EXIT", value: "{exit_code}" }
 
   // Any request so far was for the work, and so is its twin if that's still on its way.
   var inbox = @inbox
   _ = collect_requests(edit inbox, signals)
-  first = start_first(shell, [told], sampling, terms)
+  first = children.start_final(command, exit_code, sampling, terms)
   Job { supervisor, census: @census, interval: @interval, inbox, foreground, first }
-}
-
-fn start_first(
-  command: exec.Command,
-  variables: [exec.Variable],
-  sampling: Sampling,
-  terms: Terms,
-) -> Child {
-  // The job shares this program's process group, so that it can use the terminal.
-  options = exec.Start {
-    input: :inherit,
-    output: :inherit,
-    error: :inherit,
-    group: :inherit,
-    passes_inherited_fds: true,
-    env: copy variables,
-    settings: [exec.unset(front.pipe_variable)],
-    limits: [first_limit(sampling, terms)],
-  }
-
-  JobClock.start()
-  match take exec.start(command, options) {
-    :started(first) => first
-    :failed(:missing) => fail Failure.not_found
-    :failed(reason) => fail Failure.not_runnable("{reason}")
-    :not_runnable => fail Failure.not_runnable("it's neither a binary nor a script with a #! line")
-  }
-}
-
-// The first process starts with a limit, so that even the children that it forks at once have one.
-fn first_limit(sampling: Sampling, terms: Terms) -> exec.ResourceLimit {
-  hard = match Process.resource_limit(:cpu) {
-    :ok(_, inherited) => inherited
-    :failed(reason) => fail Failure.cannot_limit(reason)
-  }
-
-  headroom = sampling.headroom(granted: 0, left: terms.budget)
-  soft = min(limit_seconds(used: 0, headroom), hard)
-  exec.ResourceLimit { resource: :cpu, soft, hard }
 }
 
 // Returns none if this program is to be suspended, once the job has come to rest. The next call has
@@ -202,8 +153,8 @@ pub fn Job.supervise(edit self, signals: SignalQueue, suspensions: SignalQueue) 
       return status
     }
 
-    @reap_orphans(sample)
-    if has_first_ended { @status = reap(@first) }
+    children.reap_orphans(sample, @first)
+    if has_first_ended { @status = children.reap(@first) }
 
     if is_suspending {
       if @hold(sample) {
@@ -357,25 +308,5 @@ fn Job.wait(self, limit: Duration) {
     _ = tasks.limit_waits(limit, () => Exec.wait_without_reaping(@first))
   } else {
     _ = tasks.sleep(limit)
-  }
-}
-
-fn Job.reap_orphans(self, sample: Sample) {
-  for stat in sample.members {
-    is_orphan = stat.parent == sample.supervisor.id.pid and stat.id.pid != Exec.pid(@first)
-    if not is_orphan or stat.state is not :finished { continue }
-    match take Exec.take_adopted(stat.id.pid) {
-      :ok(orphan) => _ = reap(orphan)
-      :failed(:missing | :busy) => {}  // It's still a member, so the next sample tries again.
-      :failed(reason) => fail Failure.cannot_adopt(reason)
-    }
-  }
-}
-
-fn reap(child: Child) -> Status {
-  match exec.wait_for_end(child) {
-    :exited(code) => :exited(code)
-    :killed(signal) => :killed(signal)
-    :gone | :timed_out => panic("the child has ended, and is only waited for once")
   }
 }

@@ -6,6 +6,7 @@ import system
 import tasks
 import unix { Process, ProcessControl, SignalKind }
 import ./census { Census }
+import ./children
 import ./control
 import ./cpu_limit { CpuLimit }
 import ./front
@@ -97,11 +98,13 @@ fn run_command_line() -> u8 {
     report(run(program, arguments, options.final_command.first(), terms, options.interval, signals))
   }) catch e {
     match e {
-      job.Failure(:not_found) => complain(:not_found, "{program}: no such program")
-      job.Failure(:not_runnable(why)) => complain(:not_runnable, "{program} can't be run: {why}")
-      job.Failure(:cannot_adopt(why)) =>
+      children.Failure(:not_found) => complain(:not_found, "{program}: no such program")
+      children.Failure(:not_runnable(why)) =>
+        complain(:not_runnable, "{program} can't be run: {why}")
+      children.Failure(:cannot_adopt(why)) =>
         complain(:supervisor_failed, "can't adopt the job's orphans: {why}")
-      job.Failure(:cannot_limit(why)) => complain(:supervisor_failed, "can't limit the job: {why}")
+      children.Failure(:cannot_limit(why)) =>
+        complain(:supervisor_failed, "can't limit the job: {why}")
       front.Failure { why } => complain(:supervisor_failed, "can't start a fresh supervisor: {why}")
       io.Error(why) => complain(:supervisor_failed, "can't follow the job: {why}")
     }
@@ -156,7 +159,7 @@ fn run(
   (final, final_status) = see_through(
     signals,
     () => work.start_final(command, code, signals),
-  ) catch job.Failure(failure) {
+  ) catch children.Failure(failure) {
     why: Text = match failure {
       :not_found => "/bin/sh: no such program"
       :not_runnable(reason) => "/bin/sh can't be run: {reason}"
@@ -173,7 +176,7 @@ fn run(
 // Starts a job, and supervises it until its last process has gone.
 fn see_through(
   signals: SignalQueue,
-  start: fn() -> Job fails job.Failure | io.Error,
+  start: fn() -> Job fails children.Failure | io.Error,
 ) -> (Job, Status) {
   // SIGTSTP is caught from before the job starts, except while the job is held.
   var ending: Status? = none
