@@ -8,11 +8,10 @@ import ./census { Census, Sample }
 import ./children
 import ./control
 import ./enforcer { Enforcer }
-import ./front
 import ./ledger { Terms }
 import ./listening
 import ./notice { Notice }
-import ./relay { Foreground, Inbox, Relay, is_reached_by_ctrl_z }
+import ./relay { Relay, is_reached_by_ctrl_z, was_received }
 import ./slices { Sampling }
 import ./status { Status }
 import ./supervisor { Supervisor }
@@ -28,9 +27,7 @@ pub type Job {
   pub readonly notice: Notice = Notice(),
   census: Census,
   interval: Duration,
-  inbox: Inbox,
-  foreground: Foreground,
-  relay: Relay = Relay(),
+  relay: Relay,
   held: Set<ProcessId> = Set(),  // sent SIGSTOP, for as long as this program is suspended
   first: Child,
   status: Status? = none,  // set once `first` has been reaped
@@ -45,9 +42,9 @@ pub fn Job.start(program: Setting, arguments: [Text], terms: Terms, interval: Du
   sampling = Sampling { interval: interval.ms(), processors: Process.cpu_count() }
   own_stat = census.sample().supervisor
   supervisor = Supervisor(terms, sampling, own_stat)
-  foreground = Foreground(own_stat, interval)
+  relay = Relay(own_stat, interval, sampling.patience())
   first = children.start_work(program, arguments, sampling, terms)
-  Job { supervisor, census, interval, inbox: Inbox(sampling.patience()), foreground, first }
+  Job { supervisor, census, interval, relay, first }
 }
 
 // Call this once the work has gone. The final command is a job of its own, so nothing that the work
@@ -70,13 +67,9 @@ pub fn Job.start_final(self, command: Text, exit_code: u8, signals: SignalQueue)
   sampling = @supervisor.sampling
   own_stat = @census.own_stat()
   supervisor = Supervisor(terms, sampling, own_stat)
-  foreground = Foreground(own_stat, @interval)
-
-  // Any request so far was for the work, and so is its twin if that's still on its way.
-  var inbox = @inbox
-  _ = collect_requests(edit inbox, signals)
+  relay = @relay.for_final_command(own_stat, @interval, signals)
   first = children.start_final(command, exit_code, sampling, terms)
-  Job { supervisor, census: @census, interval: @interval, inbox, foreground, first }
+  Job { supervisor, census: @census, interval: @interval, relay, first }
 }
 
 // Returns none if this program is to be suspended, once the job has come to rest. The next call has
@@ -91,11 +84,14 @@ pub fn Job.supervise(edit self, signals: SignalQueue, suspensions: SignalQueue) 
   claim never uses control.signal except [
     Enforcer.carry_out,
     Job.give_notice_if_due,
-    Job.pass_on,
+    Relay.pass_on,
     Job.hold,
     Job.release,
   ]
-  claim before Job.pass_on(_, request, _) { was_received(request) }
+  claim before Relay.pass_on(_, arrived, _, _, _) {
+    every request in arrived { was_received(request) }
+  }
+
   claim before Job.hold(_, _) { was_received(:tstp) }
 
   // Every sample is judged once, and its orders are carried out before the next is taken.
@@ -134,7 +130,7 @@ pub fn Job.supervise(edit self, signals: SignalQueue, suspensions: SignalQueue) 
     is_suspending = is_asked_to_suspend(suspensions, was_asked: is_suspending)
 
     // These are collected first, so that the sample has every process that's older than they are.
-    requests = collect_requests(edit @inbox, signals)
+    requests = @relay.collect(signals)
 
     // A child of this program is only reaped after a sample has read its final times.
     has_first_ended = @status is none and Exec.has_ended(@first)
@@ -144,8 +140,7 @@ pub fn Job.supervise(edit self, signals: SignalQueue, suspensions: SignalQueue) 
     @give_notice_if_due(sample)  // This comes first, since SIGXCPU may end a listener.
     @enforcer.carry_out(orders)
     last_sampled = now
-    @foreground.note(sample.supervisor)
-    for received in requests { @pass_on(received, sample) }
+    @relay.pass_on(requests, sample, has_first_ended: @status is not none, edit @enforcer)
 
     // Any descendant would have an ancestor among this program's children, which can't be missed.
     if sample.members.is_empty() and @status is some(status) {
@@ -158,7 +153,7 @@ pub fn Job.supervise(edit self, signals: SignalQueue, suspensions: SignalQueue) 
 
     if is_suspending {
       if @hold(sample) {
-        @foreground.forget()
+        @relay.note_suspension()
         return none
       }
 
@@ -169,8 +164,7 @@ pub fn Job.supervise(edit self, signals: SignalQueue, suspensions: SignalQueue) 
     @release(sample)
     is_ending = @status is not none and sample.members.all(stat => stat.state is :finished)
     if is_ending { continue }
-    @inbox.advance()
-    @foreground.advance()
+    @relay.advance()
     @pause()
   }
 }
@@ -184,28 +178,8 @@ fn is_asked_to_suspend(suspensions: SignalQueue, was_asked: Bool) -> Bool {
   is_asked
 }
 
-fn collect_requests(edit inbox: Inbox, signals: SignalQueue) -> List<SignalKind> {
-  claim every request in result { was_received(request) }
-
-  var requests = List<SignalKind>()
-  while signals.next(wait: 0s) is some(received) {
-    if inbox.is_new(received, :direct) { requests.push(received) }
-  }
-
-  while front.next_request() is some(received) {
-    if inbox.is_new(received, :through_front) { requests.push(received) }
-  }
-
-  requests
-}
-
 spec fn is_member(id: ProcessId) -> Bool {
   last Census.sample returned sample and any stat in sample.members { stat.id == id }
-}
-
-spec fn was_received(request: SignalKind) -> Bool {
-  (any SignalQueue.next returned some(kind) { kind == request })
-    or any front.next_request returned some(kind) { kind == request }
 }
 
 spec fn has_kept_up() -> Bool {
@@ -251,15 +225,6 @@ fn Job.give_notice_if_due(edit self, sample: Sample) {
   for member in @notice.advance(@supervisor.ledger, sample) {
     if not listening.is_listening(member.id.pid) { continue }
     if @enforcer.send(:usr1, member.id, member.name) { @notice.mark_sent() }
-  }
-}
-
-fn Job.pass_on(edit self, received: SignalKind, sample: Sample) {
-  kind = @relay.answer(received, has_first_ended: @status is not none)
-  for member in sample.members {
-    if not @foreground.has_reached(member, kind, sample.supervisor) {
-      _ = @enforcer.send(kind, member.id, member.name)
-    }
   }
 }
 
