@@ -7,11 +7,10 @@ import sockets { SignalQueue }
 import system
 import tasks
 import unix { Process, SignalKind }
-import ./control
 import ./own_children { OwnChildren }
-import ./relay
 import ./request_pipe { RequestPipe }
 import ./status { Status }
+import ./suspension
 
 // Tells a supervisor which of its files is its front's pipe. The job doesn't inherit it.
 pub const pipe_variable = "ALLOWANCE_FRONT_PIPE"
@@ -29,22 +28,15 @@ pub fn run(signals: SignalQueue) -> Status {
   claim never uses Exec.take_adopted
   claim never uses Exec.signal_adopted
 
-  var ending: Status? = none
-  supervisor = sockets.receive_signals(relay.suspensions, suspensions => {
-    started = start_supervisor()
-    ending = follow(started, signals, suspensions)
-    started
-  })
-
-  while ending is none {
-    control.suspend_self()
-    ending = sockets.receive_signals(relay.suspensions, suspensions => {
-      _ = Exec.signal(supervisor, :cont, group: false)
+  (_, status) = suspension.see_through(
+    start_supervisor,
+    (edit supervisor, suspensions, is_resumed) => {
+      if is_resumed { _ = Exec.signal(supervisor, :cont, group: false) }
       follow(supervisor, signals, suspensions)
-    })
-  }
+    },
+  )
 
-  ending else panic("the loop goes on until the supervisor has ended")
+  status
 }
 
 // It shares this process's group, terminal and files, and is killed if this process is.
@@ -74,15 +66,15 @@ fn start_supervisor() -> Child {
 // Returns none if the supervisor has suspended itself, which it does once the job is at rest.
 fn follow(supervisor: Child, signals: SignalQueue, suspensions: SignalQueue) -> Status? {
   loop {
-    (change, request, suspension) =
+    (change, request, stop_or_go) =
       tasks.race(() => Exec.wait(supervisor), () => signals.next(), () => suspensions.next())
     if request is some(kind) { _ = RequestPipe.send(u8(kind.number)) }
-    if suspension is some(kind) { _ = Exec.signal(supervisor, kind, group: false) }
+    if stop_or_go is some(kind) { _ = Exec.signal(supervisor, kind, group: false) }
 
     match change {
       :exited(code) => return :exited(code)
       :killed(signal) => return :killed(signal)
-      :stopped(signal) if signal == SignalKind.tstp.number and suspension != :cont => return none
+      :stopped(signal) if signal == SignalKind.tstp.number and stop_or_go != :cont => return none
       :stopped(_) | :canceled | :timed_out => {}
       :closed | :malformed => panic("the supervisor is only waited for until it has ended")
     }

@@ -11,10 +11,11 @@ import ./enforcer { Enforcer }
 import ./ledger { Terms }
 import ./listening
 import ./notice { Notice }
-import ./relay { Relay, is_reached_by_ctrl_z, was_received }
+import ./relay { Relay, was_received }
 import ./slices { Sampling }
 import ./status { Status }
 import ./supervisor { Supervisor }
+import ./suspension { Held }
 import ./units { ProcessId }
 
 const glancing_time = 4ms
@@ -28,7 +29,7 @@ pub type Job {
   census: Census,
   interval: Duration,
   relay: Relay,
-  held: Set<ProcessId> = Set(),  // sent SIGSTOP, for as long as this program is suspended
+  held: Held = Held(),
   first: Child,
   status: Status? = none,  // set once `first` has been reaped
 
@@ -85,14 +86,14 @@ pub fn Job.supervise(edit self, signals: SignalQueue, suspensions: SignalQueue) 
     Enforcer.carry_out,
     Job.give_notice_if_due,
     Relay.pass_on,
-    Job.hold,
-    Job.release,
+    Held.hold,
+    Held.release,
   ]
   claim before Relay.pass_on(_, arrived, _, _, _) {
     every request in arrived { was_received(request) }
   }
 
-  claim before Job.hold(_, _) { was_received(:tstp) }
+  claim before Held.hold(_, _, _) { suspension.was_sigtstp_received() }
 
   // Every sample is judged once, and its orders are carried out before the next is taken.
   claim before Supervisor.step(_, sample, _) {
@@ -121,13 +122,13 @@ pub fn Job.supervise(edit self, signals: SignalQueue, suspensions: SignalQueue) 
     last Census.sample returned final and final.members.is_empty()
   }
 
-  claim if succeeds and result is none { last Job.hold returned true }
+  claim if succeeds and result is none { last Held.hold returned true }
 
   var last_sampled = Clock.monotonic(), is_suspending = false
   loop {
-    invariant if is_suspending { was_received(:tstp) }
+    invariant if is_suspending { suspension.was_sigtstp_received() }
 
-    is_suspending = is_asked_to_suspend(suspensions, was_asked: is_suspending)
+    is_suspending = suspension.is_asked_for(suspensions, was_asked: is_suspending)
 
     // These are collected first, so that the sample has every process that's older than they are.
     requests = @relay.collect(signals)
@@ -144,7 +145,7 @@ pub fn Job.supervise(edit self, signals: SignalQueue, suspensions: SignalQueue) 
 
     // Any descendant would have an ancestor among this program's children, which can't be missed.
     if sample.members.is_empty() and @status is some(status) {
-      @owes_suspension = is_asked_to_suspend(suspensions, was_asked: is_suspending)
+      @owes_suspension = suspension.is_asked_for(suspensions, was_asked: is_suspending)
       return status
     }
 
@@ -152,7 +153,7 @@ pub fn Job.supervise(edit self, signals: SignalQueue, suspensions: SignalQueue) 
     if has_first_ended { @status = children.reap(@first) }
 
     if is_suspending {
-      if @hold(sample) {
+      if @held.hold(sample, edit @enforcer) {
         @relay.note_suspension()
         return none
       }
@@ -161,21 +162,12 @@ pub fn Job.supervise(edit self, signals: SignalQueue, suspensions: SignalQueue) 
       continue
     }
 
-    @release(sample)
+    @held.release(sample, edit @enforcer)
     is_ending = @status is not none and sample.members.all(stat => stat.state is :finished)
     if is_ending { continue }
     @relay.advance()
-    @pause()
+    @wait_for_next_sample()
   }
-}
-
-fn is_asked_to_suspend(suspensions: SignalQueue, was_asked: Bool) -> Bool {
-  claim if result { was_asked or was_received(:tstp) }
-
-  var is_asked = was_asked
-  while suspensions.next(wait: 0s) is some(received) { is_asked = received is :tstp }
-
-  is_asked
 }
 
 spec fn is_member(id: ProcessId) -> Bool {
@@ -228,36 +220,9 @@ fn Job.give_notice_if_due(edit self, sample: Sample) {
   }
 }
 
-// Pauses the members that Ctrl-Z doesn't reach, and returns whether they were all at rest already.
-// A new one may have forked since the sample, even if it has gone by now.
-fn Job.hold(edit self, sample: Sample) -> Bool {
-  claim before control.signal(_, kind) { kind is :stop }
-
-  var is_at_rest = true
-  for member in sample.members {
-    if is_reached_by_ctrl_z(member, sample.supervisor) { continue }
-    is_sent = @enforcer.send(:stop, member.id, member.name)
-    if not @held.has(member.id) or (is_sent and member.state is :running) { is_at_rest = false }
-    @held.add(member.id)
-  }
-
-  is_at_rest
-}
-
-// Children go first, so that a shell doesn't wake to find its command stopped.
-fn Job.release(edit self, sample: Sample) {
-  claim before control.signal(_, kind) { kind is :cont }
-
-  for member in reverse sample.members {
-    if @held.has(member.id) { _ = @enforcer.send(:cont, member.id, member.name) }
-  }
-
-  @held.clear()
-}
-
 // One look at /proc often falls between two short savers, or before one has taken its name. So when
-// that matters, the pause ends with several glances.
-fn Job.pause(edit self) {
+// that matters, the wait ends with several glances.
+fn Job.wait_for_next_sample(edit self) {
   if not @supervisor.is_saving_due() { return @wait(@interval) }
 
   @wait(@interval - glancing_time)

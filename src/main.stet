@@ -17,6 +17,7 @@ import ./own_children { OwnChildren }
 import ./relay
 import ./statement { name_list, statement }
 import ./status { OwnExit, Status }
+import ./suspension
 
 // Runs PROGRAM, and shares one budget of processor time among it and all of its descendants.
 data Options {
@@ -178,27 +179,10 @@ fn see_through(
   signals: SignalQueue,
   start: fn() -> Job fails children.Failure | io.Error,
 ) -> (Job, Status) {
-  // SIGTSTP is caught from before the job starts, except while the job is held.
-  var ending: Status? = none
-  var running = sockets.receive_signals(relay.suspensions, suspensions => {
-    var started = start()
-    ending = started.supervise(signals, suspensions)
-    started
-  })
-
-  while ending is none {
-    invariant if ending is not none {
-      last Census.sample returned sample and sample.members.is_empty()
-    }
-
-    control.suspend_self()
-    ending = sockets.receive_signals(
-      relay.suspensions,
-      suspensions => running.supervise(signals, suspensions),
-    )
-  }
-
-  (running, ending else panic("the loop goes on until the job has ended"))
+  suspension.see_through(
+    start,
+    (edit running, suspensions, _) => running.supervise(signals, suspensions),
+  )
 }
 
 // A front ends just as its supervisor did.

@@ -38,6 +38,7 @@ pub data Stat {
 }
 
 pub fn Stat.total(self) -> Millis { @own + @reaped }
+pub fn Stat.is_in_foreground(self) -> Bool { @group == @foreground_group }
 
 pub port Proc {
   pids() readonly within forever -> ok(List<Int>) | failed(io.Error)

@@ -13,9 +13,6 @@ pub const requests: List<SignalKind> = [:int, :quit, :term, :hup]
 // never read, since the job would inherit ignoring them.
 pub const dropped: List<SignalKind> = [:usr1, :usr2]
 
-// The job has to rest while the supervisor is suspended, since nobody raises its limits then.
-pub const suspensions: List<SignalKind> = [:tstp, :cont]
-
 // Passes each request on to each member once, however many ways it came by.
 pub type Relay { inbox: Inbox, foreground: Foreground, was_interrupted: Bool = false }
 
@@ -78,7 +75,7 @@ pub fn Relay.pass_on(
   }
 }
 
-// Call this once for each pause between samples. Those that come straight after another, as a job
+// Call this once for each wait between samples. Those that come straight after another, as a job
 // ends, would leave a signal no time to arrive.
 pub fn Relay.advance(edit self) {
   @inbox.advance()
@@ -86,7 +83,7 @@ pub fn Relay.advance(edit self) {
 }
 
 // A job that has been suspended may be resumed in the background.
-pub fn Relay.note_suspension(edit self) { @foreground.pauses_since = none }
+pub fn Relay.note_suspension(edit self) { @foreground.waits_since = none }
 
 // Returns the signal to pass on. A script's background workers ignore Ctrl-C, so if they're all
 // that's left, pressing it again kills them.
@@ -131,12 +128,12 @@ fn Inbox.advance(edit self) {
 // Whether the supervisor has lately been in its terminal's foreground. A key may end a launcher
 // such as flock, and then the shell takes the terminal back before a sample finds the request.
 type Foreground {
-  memory: Size,  // in pauses between samples
-  pauses_since: Size? = none,
+  memory: Size,  // in waits between samples
+  waits_since: Size? = none,
 }
 
 // A key that's pressed as a sample begins shows in that one, and its request only in the next. So
-// it remembers for one pause more than the 100ms that a signal may take on a busy machine.
+// it remembers for one wait more than the 100ms that a signal may take on a busy machine.
 fn Foreground.new(supervisor: Stat, interval: Duration) -> Foreground {
   var foreground = Foreground { memory: Size(1 + 100.ceil_div(interval.ms())) }
   foreground.note(supervisor)
@@ -144,24 +141,17 @@ fn Foreground.new(supervisor: Stat, interval: Duration) -> Foreground {
 }
 
 fn Foreground.note(edit self, supervisor: Stat) {
-  if is_in_foreground(supervisor) { @pauses_since = 0 }
+  if supervisor.is_in_foreground() { @waits_since = 0 }
 }
 
 fn Foreground.advance(edit self) {
-  if @pauses_since is some(pauses) {
-    @pauses_since = if pauses < @memory { pauses + 1 } else { none }
+  if @waits_since is some(waits) {
+    @waits_since = if waits < @memory { waits + 1 } else { none }
   }
 }
 
 // The terminal sends Ctrl-C and Ctrl-\ to its whole foreground group, and a second signal would cut
 // a cleanup short.
 fn Foreground.has_reached(self, member: Stat, kind: SignalKind, supervisor: Stat) -> Bool {
-  kind is :int | :quit and @pauses_since is not none and member.group == supervisor.group
+  kind is :int | :quit and @waits_since is not none and member.group == supervisor.group
 }
-
-// Ctrl-Z goes to that group too. Pausing a member twice does no harm, so this needs no memory.
-pub fn is_reached_by_ctrl_z(member: Stat, supervisor: Stat) -> Bool {
-  is_in_foreground(supervisor) and member.group == supervisor.group
-}
-
-fn is_in_foreground(stat: Stat) -> Bool { stat.group == stat.foreground_group }
