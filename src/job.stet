@@ -112,7 +112,7 @@ pub fn Job.supervise(edit self, signals: SignalQueue, suspensions: SignalQueue) 
       and Enforcer.carry_out.calls.size == Job.give_notice_if_due.calls.size
   }
 
-  claim if old @notice.has_fallen_due { @notice.has_fallen_due }
+  claim if (old @notice).has_fallen_due() { @notice.has_fallen_due() }
 
   claim before Census.sample(_) { has_kept_up() }
   claim if succeeds { has_kept_up() }
@@ -211,12 +211,13 @@ fn Job.give_notice_if_due(edit self, sample: Sample) {
       or listening.is_listening(stat.id.pid) returned false
   }
 
-  // It only counts as sent if Linux took it for someone.
-  claim @notice.was_sent == (old @notice.was_sent or control.signal returned _)
+  // It only counts as given if Linux took it for someone.
+  claim (@notice.delivery is :given)
+    == (old @notice.delivery is :given or control.signal returned _)
 
   for member in @notice.advance(@supervisor.ledger, sample) {
     if not listening.is_listening(member.id.pid) { continue }
-    if @enforcer.send(:usr1, member.id, member.name) { @notice.mark_sent() }
+    if @enforcer.send(:usr1, member.id, member.name) { @notice.mark_given() }
   }
 }
 

@@ -227,10 +227,10 @@ fn report(ended: Outcome) -> u8 {
     "may have used more than is shown",
     ended.undercounted.map(parent => "children of {parent}"),
   )
-  if ended.notice.was_sent {
-    io.print_error("allowance: the work was given notice")
-  } else if ended.notice.has_fallen_due {
-    io.print_error("allowance: notice was due, but nothing was listening")
+  match ended.notice {
+    :not_due => {}
+    :unheard => io.print_error("allowance: notice was due, but nothing was listening")
+    :given => io.print_error("allowance: the work was given notice")
   }
 
   io.print_error(statement(ended.ledger))

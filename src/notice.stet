@@ -4,14 +4,18 @@ import ./ledger { Ledger }
 import ./proc { Stat }
 import ./units { ProcessId }
 
+// What has become of notice. It's `given` once anyone has been sent it.
+pub type Delivery = not_due | unheard | given
+
 pub type Notice {
-  pub readonly has_fallen_due: Bool = false,
-  pub readonly was_sent: Bool = false,  // to anyone
+  pub readonly delivery: Delivery = :not_due,
   owed: Set<ProcessId> = Set(),  // were there when it fell due, and haven't had their turn yet
 }
-  claim @has_fallen_due or @owed.is_empty()
+  claim @delivery is not :not_due or @owed.is_empty()
 
 pub fn Notice.new() -> Notice { Notice {} }
+
+pub fn Notice.has_fallen_due(self) -> Bool { @delivery is not :not_due }
 
 // Returns the members to tell now, if they're listening. `ledger` has this sample's charges.
 pub fn Notice.advance(edit self, ledger: Ledger, sample: Sample) -> List<Stat> {
@@ -20,11 +24,11 @@ pub fn Notice.advance(edit self, ledger: Ledger, sample: Sample) -> List<Stat> {
 
   // It's settled by the first sample that finds it due with any of the work alive, and never
   // sooner.
-  claim @has_fallen_due
-    == (old @has_fallen_due
+  claim @has_fallen_due()
+    == ((old self).has_fallen_due()
       or (is_due and any stat in sample.members { stat.state is not :finished }))
   claim is_due or result.is_empty()
-  claim @was_sent == old @was_sent
+  claim (@delivery is :given) == (old @delivery is :given)
 
   // Each of those members has its turn now, or as soon as it's no fresh fork. Nobody else has one.
   claim every stat in result { sample.members.has(stat) and (old self).may_tell(stat.id) }
@@ -40,7 +44,7 @@ pub fn Notice.advance(edit self, ledger: Ledger, sample: Sample) -> List<Stat> {
   }
 
   claim every id: ProcessId { (old self).may_tell(id) or not @may_tell(id) }
-  claim if @has_fallen_due and not old @has_fallen_due {
+  claim if @has_fallen_due() and not (old self).has_fallen_due() {
     every id: ProcessId {
       not @may_tell(id) or any stat in sample.members { stat.id == id }
     }
@@ -48,7 +52,7 @@ pub fn Notice.advance(edit self, ledger: Ledger, sample: Sample) -> List<Stat> {
 
   if not ledger.is_notice_due() { return [] }
   turns = sample.members.filter(stat => {
-    stat.state is not :finished and (not @has_fallen_due or @owed.has(stat.id))
+    stat.state is not :finished and (not @has_fallen_due() or @owed.has(stat.id))
   })
 
   prove every stat in turns { @may_tell(stat.id) }
@@ -56,7 +60,7 @@ pub fn Notice.advance(edit self, ledger: Ledger, sample: Sample) -> List<Stat> {
     sample.members.all_distinct(stat => stat.id) and turns.all_distinct(stat => stat.id)
   }
 
-  if not turns.is_empty() { @has_fallen_due = true }
+  if not turns.is_empty() and @delivery is :not_due { @delivery = :unheard }
 
   // A fresh fork may only have its parent's handler for a moment. If it's in the middle of an exec,
   // the signal would end the new program, so it waits for a later sample.
@@ -68,6 +72,6 @@ pub fn Notice.advance(edit self, ledger: Ledger, sample: Sample) -> List<Stat> {
   turns.filter(stat => not stat.is_fresh_fork)
 }
 
-pub fn Notice.mark_sent(edit self) { @was_sent = true }
+pub fn Notice.mark_given(edit self) { @delivery = :given }
 
-spec fn Notice.may_tell(self, id: ProcessId) -> Bool { not @has_fallen_due or @owed.has(id) }
+spec fn Notice.may_tell(self, id: ProcessId) -> Bool { not @has_fallen_due() or @owed.has(id) }

@@ -1,7 +1,7 @@
 // How the job ended, and the exit code that follows from that.
 import ./job { Job }
 import ./ledger { Ledger }
-import ./notice { Notice }
+import ./notice { Delivery }
 import ./status { OwnExit, Status }
 
 // What became of the final command.
@@ -14,13 +14,13 @@ pub data Outcome {
   stopped: List<Text>,       // for lack of time
   out_of_reach: List<Text>,  // couldn't be limited or signaled
   undercounted: List<Text>,  // parents whose children may have used more than was charged
-  notice: Notice = Notice(),
+  notice: Delivery = :not_due,
 }
 
 pub fn Outcome.of(ended: Job, status: Status) -> Outcome {
   claim result.status == status and identical(result.ledger, ended.supervisor.ledger)
   claim result.stopped.is_empty() == ended.enforcer.stopped.is_empty()
-  claim identical(result.notice, ended.notice)
+  claim result.notice == ended.notice.delivery
 
   Outcome {
     status,
@@ -32,7 +32,7 @@ pub fn Outcome.of(ended: Job, status: Status) -> Outcome {
     } else {
       []
     },
-    notice: ended.notice,
+    notice: ended.notice.delivery,
   }
 }
 
@@ -43,7 +43,7 @@ pub fn Outcome.add_final(edit self, final: Outcome) {
     and @ledger.spent == old @ledger.spent + final.ledger.spent
   claim @ledger.overrun == old @ledger.overrun + max(final.ledger.spent - (old @ledger).left(), 0)
   claim @stopped == old @stopped + final.stopped
-  claim identical(@notice, old @notice)
+  claim @notice == old @notice
 
   @final = :ended(final.status)
   @ledger.settle_final(final.ledger.spent)
