@@ -126,6 +126,7 @@ pub fn Job.supervise(edit self, signals: SignalQueue, suspensions: SignalQueue) 
 
   var last_sampled = Clock.monotonic(), is_suspending = false
   loop {
+    invariant if (old @notice).has_fallen_due() { @notice.delivery is not :not_due }
     invariant if is_suspending { suspension.was_sigtstp_received() }
 
     is_suspending = suspension.is_asked_for(suspensions, was_asked: is_suspending)

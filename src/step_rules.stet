@@ -145,10 +145,7 @@ spec fn Supervisor.is_saving(self, sample: Sample) -> Bool {
 spec fn Supervisor.holds_series_to_reserve(self, earlier: Supervisor, sample: Sample) -> Bool {
   was = earlier.wind_down.series
   now = @wind_down.series
-  by_others = sample.members
-    .filter(stat => not earlier.ledger.terms.savers.has(stat.name))
-    .sum(stat => earlier.tally.newly_used(stat))
-  least = @ledger.overrun - earlier.ledger.overrun - by_others
+  least = @ledger.overrun - earlier.ledger.overrun - earlier.used_by_others(sample)
   is_counted = if @is_series_going(earlier, sample) {
     (least <= 0 or now.overrun_samples == was.overrun_samples + 1)
       and (was.overrun_samples < @sampling.patience() or now.overrun >= was.overrun + least)
@@ -159,6 +156,11 @@ spec fn Supervisor.holds_series_to_reserve(self, earlier: Supervisor, sample: Sa
   is_counted
     and (not @is_series_past_reserve() or now.samples_past == was.samples_past + 1)
     and Int(@wind_down.stage) >= Int(@stage_for_series(earlier, sample))
+}
+
+spec fn Supervisor.used_by_others(self, sample: Sample) -> Int {
+  others = sample.members.filter(stat => not @ledger.terms.savers.has(stat.name))
+  others.sum(stat => @tally.newly_used(stat))
 }
 
 // Whether the sample has a new saver, or a live process that's starting savers.

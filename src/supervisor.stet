@@ -110,20 +110,31 @@ pub fn Supervisor.step(edit self, sample: Sample, elapsed: Millis) -> List<Order
   claim @ends_in_time(earlier)
 
   changes = @changes_in(sample)
-  prove changes.live == alive and changes.busy == earlier.busy_members(sample)
-  prove changes.new_savers == earlier.savers_caught(sample)
-  prove if sample.has_no_repeats() { changes.live.all_distinct(stat => stat.id) }
   booked = @book(sample)
 
   patience = @sampling.patience()
-  prove has_saver(sample, @ledger.terms) or changes.new_savers.is_empty()
+  prove has_saver(sample, @ledger.terms)
+    or (not booked.has_drawn and (booked.has_worked or booked.overrun == 0))
   @saving.advance(sample, changes.new_savers, booked.has_drawn, booked.has_worked, patience)
 
   standing = @standing(sample.supervisor.id, changes, booked.overrun)
+  prove (any stat in changes.live { @saving.credit(stat.id) > 0 })
+    == any stat in sample.members { stat.state is not :finished and @saving.credit(stat.id) > 0 }
   prove standing.is_series_going == @is_series_going(earlier, sample)
   prove standing.is_only_dying == earlier.is_only_dying(sample)
   prove standing.is_still_working == @is_still_working(earlier, sample)
+  prove @ledger.common_left() == 0 or (booked.overrun == 0 and not standing.is_empty)
+  prove identical(@wind_down, earlier.wind_down)
+  prove booked.overrun == @ledger.overrun - earlier.ledger.overrun
+  prove @ledger.common_left() <= earlier.ledger.common_left()
+  prove @ledger.common_left() == 0
+    or (@wind_down.stage is :everyone and @wind_down.series.overrun == 0)
+  prove @ledger.common_left() == 0
+    or (standing.overrun.by_series == 0 and standing.overrun.by_others == 0)
   @wind_down.advance(standing, patience)
+  prove Int(@wind_down.stage) >= Int(earlier.wind_down.stage)
+  prove @ledger.common_left() == 0 or @wind_down.series.overrun == 0
+  prove @ledger.common_left() == 0 or @wind_down.stage is :everyone
 
   @ledger.grant(@requests(changes, elapsed))
   prove @wind_down.stage is :everyone or @ledger.common_left() == 0
@@ -149,6 +160,17 @@ fn Supervisor.is_worker(self, stat: Stat) -> Bool {
 
 // Ask this before the sample has been booked.
 fn Supervisor.changes_in(self, sample: Sample) -> Changes {
+  claim result.live == sample.members.filter(stat => stat.state is not :finished)
+  claim if sample.has_no_repeats() { result.live.all_distinct(stat => stat.id) }
+  claim result.activities == result.live.map(stat => @tally.activity(stat))
+  claim result.busy == @busy_members(sample) and result.new_savers == @savers_caught(sample)
+  claim has_saver(sample, @ledger.terms) or result.new_savers.is_empty()
+  claim result.is_new_saver_present == any stat in sample.members {
+    @ledger.terms.savers.has(stat.name) and not @tally.has_seen(stat)
+  }
+
+  claim result.other_uses.sum(use => use.amount) == @used_by_others(sample)
+
   live = sample.members.filter(stat => stat.state is not :finished)
   others = sample.members.filter(stat => not @is_saver(stat))
   arrivals = sample.members.filter(stat => @is_saver(stat) and @tally.activity(stat).is_new)
@@ -179,6 +201,7 @@ fn Supervisor.book(edit self, sample: Sample) -> Booked {
     }
   }
 
+  prove has_saver(sample, @ledger.terms) or @ledger.reserve_spent == reserve_spent_before
   Booked {
     overrun: @ledger.overrun - overrun_before,
     has_drawn: @ledger.reserve_spent > reserve_spent_before,
@@ -188,6 +211,19 @@ fn Supervisor.book(edit self, sample: Sample) -> Booked {
 
 // `job` is the supervisor's own ID, and `overrun` is what this sample added.
 fn Supervisor.standing(self, job: ProcessId, changes: Changes, overrun: Millis) -> Standing {
+  claim result.reserve == @ledger.terms.reserve
+  claim result.reserve_left == @ledger.terms.reserve - @ledger.reserve_spent
+  claim result.is_empty == @has_run_out()
+  claim result.has_active_savers == (@saving.credit(job) > 0)
+  claim result.is_series_going
+    == (changes.is_new_saver_present or any stat in changes.live { @saving.credit(stat.id) > 0 })
+  claim result.overrun.by_series + result.overrun.by_others == overrun
+  claim if result.is_series_going {
+    result.overrun.by_series >= overrun - changes.other_uses.sum(use => use.amount)
+  } else {
+    result.overrun.by_series == 0
+  }
+
   is_series_going =
     changes.is_new_saver_present or changes.live.any(stat => @saving.is_starting_savers(stat.id))
 

@@ -26,10 +26,11 @@ pub fn see_through<T: Owned, E>(
     started
   })
 
+  if ending is some(status) { return (running, status) }
   loop {
-    if ending is some(status) { return (running, status) }
     control.suspend_self()
     ending = sockets.receive_signals(caught, suspensions => follow(edit running, suspensions, true))
+    if ending is some(status) { return (running, status) }
   }
 }
 

@@ -67,6 +67,7 @@ pub fn Tally.charges(edit self, sample: Sample) -> List<Charge> {
 
   totals = sample.supervisor.reaped + sample.members.sum(stat => stat.own + stat.reaped)
   own_time = own.sum(charge => charge.amount)
+  prove own_time == seen
   counted = @counted + own_time
   gain = Gain { own: own_time, unseen: max(totals - counted, 0), is_short: totals < counted }
   due = @meter.charge(sample, gain)

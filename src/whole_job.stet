@@ -61,6 +61,8 @@ pub fn course(
     follows_kill = so_far.last_orders.any(order => order.verdict is :kill)
     so_far.last_orders = supervisor.step(sample, elapsed)
 
+    prove if supervisor.killed.keys().first() is some(id) { supervisor.killed.has(id) }
+
     // Without a saver, nobody is spared once the first stage is over.
     prove if not has_saver(sample, terms) {
       (every stat in sample.members { not terms.savers.has(stat.name) })
