@@ -1,42 +1,39 @@
 // Whole jobs in which a script starts one child after another, as /proc would show them.
 import ./census { Sample }
+import ./fake_job { sample_of, show, spares, supervisor_with }
 import ./fake_kernel { stat_of, supervisor_pid }
-import ./ledger { Terms }
 import ./proc { Stat, tick }
-import ./slices { Sampling }
 import ./supervisor { Supervisor }
-import ./units { Millis }
+import ./units { Micros, Millis }
 
 type Interval = Int where 10 <= it <= 1000
 type Amount = Int where 10 <= it <= 8000
-type Micros = Int where 50 <= it <= 5000
+type Brief = Micros where 50 <= it <= 5000
 type Factor = Int where 3 <= it <= 400
 
 data Setup { interval: Interval, common: Amount, reserve: Amount }
 
 fn Setup.supervisor(self) -> Supervisor {
-  terms = Terms { budget: @common + @reserve, reserve: @reserve, savers: ["save", "save.sh"] }
-  sampling = Sampling { interval: @interval, processors: 4 }
-  Supervisor(terms, sampling, stat_of(supervisor_pid, parent: 1))
+  supervisor_with(budget: @common + @reserve, reserve: @reserve, interval: @interval)
 }
 
 // The most that a job on one processor can overrun by in the second's worth of samples that's
 // excused, and in one at each end. Each may also hold the two ticks that /proc rounded off earlier.
 fn Setup.excused(self) -> Millis { (2 * 500.ceil_div(@interval) + 2) * (@interval + 2 * tick) }
 
-// The script uses `own` microseconds and then its child uses `child`, over and over.
+// The script uses `own` and then its child uses `child`, over and over.
 data Script {
   name: Text = "sh",
   child_name: Text = "save",
-  own: Int,
-  child: Int,
+  own: Micros,
+  child: Micros,
   ignores_sigchld: Bool = false,
   caught_every: Int = 1,  // if children are shorter than an interval, the other samples miss them
 }
 
 // A script that does little but start savers, which take from 150us to 2s each. Samples catch them
 // as seldom as README.md allows, or more often.
-data Saves { own: Micros, factor: Factor, misses: u8, ignores_sigchld: Bool }
+data Saves { own: Brief, factor: Factor, misses: u8, ignores_sigchld: Bool }
 
 fn Saves.script(self, setup: Setup) -> Script {
   caught_every = 1 + Int(@misses) % (1000 / setup.interval)
@@ -68,12 +65,6 @@ fn Script.members(self, interval: Interval, sample: Int) -> List<Stat> {
   [script, Stat { ..child, name: @child_name, own: shown(clock % round - starting) }]
 }
 
-// Returns whether the first of these members is left alone.
-fn spares(edit supervisor: Supervisor, members: List<Stat>, interval: Interval) -> Bool {
-  sample = Sample { supervisor: stat_of(supervisor_pid, parent: 1), members }
-  supervisor.step(sample, interval)[0].verdict is :leave
-}
-
 // Returns the books as they stand when the script is first signaled. If its child is killed, it
 // reaps that one and starts its series again.
 fn run_until_stopped(setup: Setup, script: Script) -> Supervisor {
@@ -85,9 +76,8 @@ fn run_until_stopped(setup: Setup, script: Script) -> Supervisor {
     members[0].reaped += earlier_reaped
     for edit child in members[1..] { child.id.pid += kills }
 
-    own_stat = stat_of(supervisor_pid, parent: 1)
     clock += setup.interval
-    orders = supervisor.step(Sample { supervisor: own_stat, members, clock }, setup.interval)
+    orders = supervisor.step(Sample { ..sample_of(members), clock }, setup.interval)
     if orders[0].verdict is not :leave { return supervisor }
 
     sample += 1
@@ -136,9 +126,7 @@ fn saved_until_stopped(
   stretches: [Stretch],
   intrusion: Intrusion,
 ) -> (Int, Int) {
-  own_stat = stat_of(supervisor_pid, parent: 1)
-  terms = Terms { budget: reserve + 10, reserve, savers: ["save", "save.sh"] }
-  var supervisor = Supervisor(terms, Sampling { interval: 100, processors: 4 }, own_stat)
+  var supervisor = supervisor_with(budget: reserve + 10, reserve)
   var lengths = stretches.flat_map(stretch => List.filled(stretch.repeats, stretch.length))
   lengths.reverse()
 
@@ -163,8 +151,8 @@ fn saved_until_stopped(
     if kills > intrusion.dying { script.reaped += workers.take().sum(worker => worker.own) }
     for edit worker in workers { worker.own += 100 }
 
-    sample = Sample { supervisor: own_stat, members: [script, saver] + workers }
-    for order in supervisor.step(sample, 100).filter(each => each.verdict is not :leave) {
+    orders = show(edit supervisor, [script, saver] + workers)
+    for order in orders.filter(each => each.verdict is not :leave) {
       if order.id.pid == 30 and order.verdict is :kill { kills += 1 }
       if order.id == saver.id { return (uncut else saved, saved) }
       if order.id == script.id {
@@ -203,7 +191,7 @@ test "a script that only starts workers gets about a second" (setup: Setup, save
 
 test "a script that computes is stopped at once, whatever savers it starts" (
   setup: Setup,
-  saver: Micros,
+  saver: Brief,
   factor: Factor,
   ignores_sigchld: Bool,
 ) {
@@ -221,8 +209,8 @@ test "a saver that only waits earns a script's workers nothing" (setup: Setup, s
   var with_saver = late.supervisor(), without = late.supervisor(), sample = 1
   loop {
     members = script.members(late.interval, sample)
-    is_spared = spares(edit without, members, late.interval)
-    expect spares(edit with_saver, members + [waiting], late.interval) == is_spared
+    is_spared = spares(edit without, members)
+    expect spares(edit with_saver, members + [waiting]) == is_spared
     if not is_spared { break }
     sample += 1
   }
@@ -238,20 +226,18 @@ test "a script that does little between its savers is spared, however long they 
   interval: Interval,
   turns: List<Turn>,
 ) {
-  terms = Terms { budget: 1_000_000_000, reserve: 999_999_000, savers: ["save"] }
-  sampling = Sampling { interval, processors: 4 }
-  var supervisor = Supervisor(terms, sampling, stat_of(supervisor_pid, parent: 1))
+  var supervisor = supervisor_with(budget: 1_000_000_000, reserve: 999_999_000, interval)
   var script = Stat { ..stat_of(10, parent: supervisor_pid), reaped: 1000 }
   for at, turn in turns {
     var saver = Stat { ..stat_of(20, parent: 10, start_time: at), name: "save" }
     for _ in 0..turn.saving {
-      expect spares(edit supervisor, [script, saver], interval)
+      expect spares(edit supervisor, [script, saver])
       saver.own += interval
     }
 
     script.reaped += saver.own
     script.own += min(turn.script * tick, saver.own / 2)
-    for _ in 0..turn.waiting { expect spares(edit supervisor, [script], interval) }
+    for _ in 0..turn.waiting { expect spares(edit supervisor, [script]) }
   }
 }
 
@@ -261,9 +247,7 @@ test "a script that only waits for its workers gets to save, however long they t
   first: Samples,
   second: Samples,
 ) {
-  terms = Terms { budget: 1_000_000_000, reserve: 999_998_999, savers: ["save"] }
-  sampling = Sampling { interval, processors: 4 }
-  var supervisor = Supervisor(terms, sampling, stat_of(supervisor_pid, parent: 1))
+  var supervisor = supervisor_with(budget: 1_000_000_000, reserve: 999_998_999, interval)
   var script = stat_of(10, parent: supervisor_pid), killed = Set<Int>()
   var workers: List<Stat> = [stat_of(20, parent: 10), stat_of(21, parent: 10)]
   var samples_left = Map.of_pairs([(20, Int(first)), (21, Int(second))])
@@ -275,16 +259,11 @@ test "a script that only waits for its workers gets to save, however long they t
     }
 
     workers.retain(worker => samples_left[worker.id.pid] > 0)
-    sample = Sample { supervisor: stat_of(supervisor_pid, parent: 1), members: [script] + workers }
-    orders = supervisor.step(sample, interval)
+    orders = show(edit supervisor, [script] + workers)
     expect orders[0].verdict is :leave
     killed.extend(orders.filter(order => order.verdict is :kill).map(order => order.id.pid))
   }
 
   script.reaped += 10
-  expect spares(
-    edit supervisor,
-    [script, Stat { ..stat_of(30, parent: 10), name: "save" }],
-    interval,
-  )
+  expect spares(edit supervisor, [script, Stat { ..stat_of(30, parent: 10), name: "save" }])
 }

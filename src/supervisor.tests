@@ -1,62 +1,46 @@
-import ./fake_kernel { stat_of, supervisor_pid }
-
-const four_processors = Sampling { interval: 100, processors: 4 }
-
-fn supervisor_with(budget: Millis, reserve: Millis = 0) -> Supervisor {
-  terms = Terms { budget, reserve, savers: ["save"] }
-  Supervisor(terms, four_processors, stat_of(supervisor_pid, parent: 1))
-}
-
-fn member(pid: Int, name: Str, own: Millis) -> Stat {
-  Stat { ..stat_of(pid, parent: supervisor_pid), name, own }
-}
-
-fn Supervisor.see(edit self, members: [Stat]) -> List<Order> {
-  @step(Sample { supervisor: stat_of(supervisor_pid, parent: 1), members: copy members }, 100)
-}
+import ./fake_job { member, own_stat, sample_of, show, supervisor_with, verdicts }
 
 fn Supervisor.grants(self) -> List<Int> { @ledger.grants.map(grant => Int(grant.total())) }
 
 test "the busy are topped up by their pace, and the idle give their grants back" {
   var supervisor = supervisor_with(budget: 60_000)
-  _ = supervisor.see([member(10, "a", 0), member(11, "b", 0), member(12, "c", 0)])
+  _ = show(edit supervisor, [member(10, "a", 0), member(11, "b", 0), member(12, "c", 0)])
   expect supervisor.grants() == [800, 800, 800]
 
-  orders = supervisor.see([member(10, "a", 300), member(11, "b", 100), member(12, "c", 0)])
+  orders = show(edit supervisor, [member(10, "a", 300), member(11, "b", 100), member(12, "c", 0)])
   expect supervisor.grants() == [6000, 2000, 0]
   expect orders.map(order => order.headroom) == [10_000, 6000, 4800]
 
-  _ = supervisor.see([member(10, "a", 300), Stat { ..member(11, "b", 200), state: :finished }])
+  _ = show(edit supervisor, [
+    member(10, "a", 300),
+    Stat { ..member(11, "b", 200), state: :finished },
+  ])
   expect supervisor.grants() == [0]
   expect supervisor.ledger.free() == 59_500
 }
 
 test "the last of the budget is shared by pace" {
   var supervisor = supervisor_with(budget: 1000)
-  _ = supervisor.see([member(10, "a", 0), member(11, "b", 0)])
-  orders = supervisor.see([member(10, "a", 150), member(11, "b", 50)])
+  _ = show(edit supervisor, [member(10, "a", 0), member(11, "b", 0)])
+  orders = show(edit supervisor, [member(10, "a", 150), member(11, "b", 50)])
   expect supervisor.grants() == [600, 200]
   expect orders.map(order => order.headroom) == [800, 800]
-}
-
-fn Supervisor.verdicts(edit self, members: [Stat]) -> List<Verdict> {
-  @see(members).map(order => order.verdict)
 }
 
 test "the worker is stopped when the common time is spent, and the saver when the reserve is" {
   var supervisor = supervisor_with(budget: 3000, reserve: 1000)
   shell = member(10, "sh", 0)
-  expect supervisor.verdicts([shell, member(11, "sim", 1990)]) == [:leave, :leave]
-  expect supervisor.verdicts([shell, member(11, "sim", 2090)]) == [:leave, :warn]
-  expect supervisor.verdicts([shell, member(12, "save", 990)]) == [:leave, :leave]
-  expect supervisor.verdicts([shell, member(12, "save", 1000)]) == [:leave, :warn]
+  expect verdicts(edit supervisor, [shell, member(11, "sim", 1990)]) == [:leave, :leave]
+  expect verdicts(edit supervisor, [shell, member(11, "sim", 2090)]) == [:leave, :warn]
+  expect verdicts(edit supervisor, [shell, member(12, "save", 990)]) == [:leave, :leave]
+  expect verdicts(edit supervisor, [shell, member(12, "save", 1000)]) == [:leave, :warn]
 }
 
 test "a warned process that becomes a saver is left alone" {
   var supervisor = supervisor_with(budget: 3000, reserve: 2000)
-  expect supervisor.verdicts([member(11, "sim", 1000)]) == [:warn]
+  expect verdicts(edit supervisor, [member(11, "sim", 1000)]) == [:warn]
   for i in 1..20 {
-    expect supervisor.verdicts([member(11, "save", 1000 + i * 100)]) == [:leave]
+    expect verdicts(edit supervisor, [member(11, "save", 1000 + i * 100)]) == [:leave]
   }
 }
 
@@ -66,7 +50,7 @@ fn children_until_killed(edit supervisor: Supervisor, parent: Str, name: Str, co
   for i in 0..count {
     script = Stat { ..member(10, parent, 0), reaped: i * 100 }
     child = Stat { ..member(20 + i, name, 60), parent: 10 }
-    if supervisor.verdicts([script, child])[0] is :kill { return i + 1 }
+    if verdicts(edit supervisor, [script, child])[0] is :kill { return i + 1 }
   }
 
   none
@@ -80,8 +64,8 @@ test "a script that keeps starting workers is killed after a second of overrun" 
 
 test "it gets no longer because a saver has drawn on the reserve" {
   var supervisor = supervisor_with(budget: 61_000, reserve: 60_000)
-  _ = supervisor.see([member(11, "save", 1010)])
-  _ = supervisor.see([])
+  _ = show(edit supervisor, [member(11, "save", 1010)])
+  _ = show(edit supervisor, [])
   expect supervisor.ledger.reserve_spent == 10
   expect children_until_killed(edit supervisor, "sh", "sim", count: 1000) == 11
 }
@@ -91,7 +75,8 @@ test "a long saver's short helpers may overrun for as long as it draws on the re
   for i in 0..100 {
     saver = Stat { ..member(11, "save", 1000 + i / 5 * 10), parent: 10, reaped: i * 90 }
     helper = Stat { ..member(20 + i, "cp", 0), parent: 11 }
-    expect supervisor.verdicts([member(10, "sh", 0), saver, helper]) == [:leave, :leave, :leave]
+    expect verdicts(edit supervisor, [member(10, "sh", 0), saver, helper])
+      == [:leave, :leave, :leave]
   }
 }
 
@@ -103,13 +88,14 @@ test "a script may run savers until they've used the common time, the reserve an
 test "a lone saver gets all of the reserve, whatever overruns before it or unseen beside it" {
   var supervisor = supervisor_with(budget: 6000, reserve: 5000)
   for i in 0..8 {
-    _ = supervisor.see([member(10, "sh", 0), member(11, "sim", 1100 + i * 100)])
+    _ = show(edit supervisor, [member(10, "sh", 0), member(11, "sim", 1100 + i * 100)])
   }
 
   for i in 0..=50 {
     script = Stat { ..member(10, "sh", 0), reaped: 1800 + i * 50 }
     saver = Stat { ..member(12, "save", i * 100), parent: 10 }
-    expect supervisor.verdicts([script, saver]) == [:leave, if i < 50 { :leave } else { :warn }]
+    expect verdicts(edit supervisor, [script, saver])
+      == [:leave, if i < 50 { :leave } else { :warn }]
   }
 }
 
@@ -117,7 +103,7 @@ test "savers that each start the next and exit are a series too" {
   var supervisor = supervisor_with(budget: 6000, reserve: 5000), count = 0
   loop {
     sample = Sample {
-      supervisor: Stat { ..stat_of(supervisor_pid, parent: 1), reaped: 1000 + count * 100 },
+      supervisor: Stat { ..own_stat(), reaped: 1000 + count * 100 },
       members: [member(20 + count, "save", 50)],
     }
 
@@ -134,12 +120,12 @@ test "each of them may take more than a second" {
   for i in 0..20 {
     for sample in 0..15 {
       saver = Stat { ..member(20 + i, "save", sample * 100), parent: 10 }
-      expect supervisor.verdicts([script, saver]) == [:leave, :leave]
+      expect verdicts(edit supervisor, [script, saver]) == [:leave, :leave]
     }
 
     script.reaped += 1500
     script.own += 10
-    expect supervisor.verdicts([script]) == [:leave]
+    expect verdicts(edit supervisor, [script]) == [:leave]
   }
 }
 
@@ -148,7 +134,7 @@ test "savers that are too short to draw on the reserve may run in turn too" {
   for i in 0..50 {
     script = Stat { ..member(10, "sh", 0), reaped: 1000 + i * 100 }
     saver = Stat { ..member(20 + i, "save", 0), parent: 10 }
-    expect supervisor.verdicts([script, saver]) == [:leave, :leave]
+    expect verdicts(edit supervisor, [script, saver]) == [:leave, :leave]
   }
 }
 
@@ -157,7 +143,7 @@ test "a script isn't stopped for the time that it takes to start its savers" {
   for i in 0..50 {
     script = Stat { ..member(10, "sh", i * 10), reaped: 1000 + i * 90 }
     saver = Stat { ..member(20 + i, "save", 10), parent: 10 }
-    expect supervisor.verdicts([script, saver]) == [:leave, :leave]
+    expect verdicts(edit supervisor, [script, saver]) == [:leave, :leave]
   }
 }
 
@@ -166,7 +152,7 @@ test "nor is one that leaves them uncollected, though its parent has no such exc
   for i in 0..20 {
     savers.push(Stat { ..member(20 + i, "save", 90), parent: 11, state: :finished })
     script = Stat { ..member(11, "sh", i * 10), parent: 10 }
-    [above, own] = supervisor.verdicts([member(10, "sh", min(i, 4) * 10), script] + savers)
+    [above, own] = verdicts(edit supervisor, [member(10, "sh", min(i, 4) * 10), script] + savers)
       else panic("two are alive")
     expect own is :leave and above == if i == 4 { Verdict.warn } else { :leave }
   }
@@ -182,10 +168,10 @@ test "a script that turns from savers to workers has a second more" {
   var supervisor = supervisor_with(budget: 31_000, reserve: 30_000)
   for i in 0..59 {
     name = if i < 50 { "save" } else { "sim" }
-    expect supervisor.verdicts(script_with(name, i))[0] is :leave
+    expect verdicts(edit supervisor, script_with(name, i))[0] is :leave
   }
 
-  expect supervisor.verdicts(script_with("sim", 59))[0] is :kill
+  expect verdicts(edit supervisor, script_with("sim", 59))[0] is :kill
 }
 
 test "a script that keeps starting workers gains nothing by starting savers too" {
@@ -193,7 +179,7 @@ test "a script that keeps starting workers gains nothing by starting savers too"
   for i in 0..=10 {
     worker = Stat { ..member(100 + i, "sim", 10), parent: 10 }
     expected: Verdict = if i < 10 { :leave } else { :kill }
-    expect supervisor.verdicts(script_with("save", i) + [worker])[0] == expected
+    expect verdicts(edit supervisor, script_with("save", i) + [worker])[0] == expected
   }
 }
 
@@ -204,7 +190,7 @@ test "nor does one whose workers each start a saver" {
     worker = Stat { ..member(100 + i, "sim", 100), parent: 10 }
     script = Stat { ..member(10, "sh", 0), reaped: 1000 + i * 100 }
     expected: Verdict = if i < 11 { :leave } else { :kill }
-    expect supervisor.verdicts([script, worker, saver])[0] == expected
+    expect verdicts(edit supervisor, [script, worker, saver])[0] == expected
   }
 }
 
@@ -212,7 +198,7 @@ test "saving outlasts a worker that's slow to stop" {
   var supervisor = supervisor_with(budget: 31_000, reserve: 30_000)
   for i in 0..50 {
     workers = if i < 10 { [member(11, "sim", (i + 1) * 100)] } else { List<Stat>() }
-    expect supervisor.verdicts(script_with("save", i) + workers)[0] is :leave
+    expect verdicts(edit supervisor, script_with("save", i) + workers)[0] is :leave
   }
 }
 
@@ -220,21 +206,21 @@ test "a script isn't ended because its one worker takes a second to die" {
   var supervisor = supervisor_with(budget: 31_000, reserve: 30_000)
   for i in 0..16 {
     worker = Stat { ..member(11, "sim", 1100 + i * 100), parent: 10 }
-    expect supervisor.verdicts([member(10, "sh", 0), worker])[0] is :leave
+    expect verdicts(edit supervisor, [member(10, "sh", 0), worker])[0] is :leave
   }
 }
 
 test "a script may wait between two series of savers" {
   var supervisor = supervisor_with(budget: 31_000, reserve: 30_000)
-  for i in 0..50 { _ = supervisor.see(script_with("save", i)) }
-  for _ in 0..100 { _ = supervisor.see(script_with("sleep", 50)) }
-  expect supervisor.verdicts(script_with("sh", 51)) == [:leave, :leave]
+  for i in 0..50 { _ = show(edit supervisor, script_with("save", i)) }
+  for _ in 0..100 { _ = show(edit supervisor, script_with("sleep", 50)) }
+  expect verdicts(edit supervisor, script_with("sh", 51)) == [:leave, :leave]
 }
 
 test "a script that has been saving is stopped as soon as it computes" {
   var supervisor = supervisor_with(budget: 31_000, reserve: 30_000)
-  for i in 0..50 { _ = supervisor.see(script_with("save", i)) }
-  expect supervisor.verdicts(script_with("save", 50, own: 100))[0] is :warn
+  for i in 0..50 { _ = show(edit supervisor, script_with("save", i)) }
+  expect verdicts(edit supervisor, script_with("save", 50, own: 100))[0] is :warn
 }
 
 test "one script's savers don't excuse another script's own time" {
@@ -242,7 +228,7 @@ test "one script's savers don't excuse another script's own time" {
   for i in 0..=3 {
     other = Stat { ..member(11, "sh", i * 10), reaped: i * 90 }
     expected: Verdict = if i < 3 { :leave } else { :warn }
-    expect supervisor.verdicts([other] + script_with("save", i)) == [expected, :leave, :leave]
+    expect verdicts(edit supervisor, [other] + script_with("save", i)) == [expected, :leave, :leave]
   }
 }
 
@@ -251,7 +237,7 @@ test "a script may start its savers through another program" {
   for i in 0..50 {
     saver = Stat { ..member(200 + i, "save", 0), parent: 20 + i }
     family = script_with("timeout", i, own: i * 10) + [saver]
-    expect supervisor.verdicts(family) == [:leave, :leave, :leave]
+    expect verdicts(edit supervisor, family) == [:leave, :leave, :leave]
   }
 }
 
@@ -262,7 +248,7 @@ test "a saver that was only glimpsed counts, unless it's a stranger's" {
   for i in 0..50 {
     helper = Stat { ..member(100 + i, "timeout", 0), parent: if is_ours { 10 } else { 1 } }
     sample = Sample {
-      supervisor: stat_of(supervisor_pid, parent: 1),
+      supervisor: own_stat(),
       members: [Stat { ..member(10, "sh", i * 10), reaped: 1000 + i * 90 }],
       glimpsed: [Stat { ..member(200 + i, "save", 0), parent: 100 + i }, helper],
     }
@@ -277,7 +263,7 @@ test "a saver that was only glimpsed counts, unless it's a stranger's" {
 test "saving is due from shortly before the common time has gone, until the reserve has" {
   var supervisor = supervisor_with(budget: 3000, reserve: 1000)
   for (used, is_due) in [(1190, false), (1200, true), (2990, true), (3000, false)] {
-    _ = supervisor.see([member(10, "save", used)])
+    _ = show(edit supervisor, [member(10, "save", used)])
     expect supervisor.is_saving_due() == is_due
   }
 }
@@ -290,27 +276,26 @@ test "a saver that keeps starting workers is killed once they've overrun by the 
 test "those that only wait are killed once the whole budget has been gone for a second" {
   var supervisor = supervisor_with(budget: 1000)
   family = [member(10, "sh", 0), Stat { ..member(11, "sim", 1000), state: :finished }]
-  for _ in 0..10 { expect supervisor.verdicts(family) == [:leave] }
-  expect supervisor.verdicts(family) == [:kill]
+  for _ in 0..10 { expect verdicts(edit supervisor, family) == [:leave] }
+  expect verdicts(edit supervisor, family) == [:kill]
 }
 
 test "they may wait for as long as some of the reserve is left" {
   var supervisor = supervisor_with(budget: 2000, reserve: 1000)
   family = [member(10, "sh", 0), Stat { ..member(11, "sim", 1100), state: :finished }]
-  for _ in 0..100 { expect supervisor.verdicts(family) == [:leave] }
+  for _ in 0..100 { expect verdicts(edit supervisor, family) == [:leave] }
 }
 
 test "but not if no saver is named, since all of that is the final command's" {
-  terms = Terms { budget: 2000, reserve: 1000, savers: [] }
-  var supervisor = Supervisor(terms, four_processors, stat_of(supervisor_pid, parent: 1))
+  var supervisor = supervisor_with(budget: 2000, reserve: 1000, savers: [])
   shell = member(10, "sh", 0)
   for _ in 0..100 {
-    expect supervisor.verdicts([shell, member(11, "sim", 990)]) == [:leave, :leave]
+    expect verdicts(edit supervisor, [shell, member(11, "sim", 990)]) == [:leave, :leave]
   }
 
   family = [shell, Stat { ..member(11, "sim", 1000), state: :finished }]
-  for _ in 0..10 { expect supervisor.verdicts(family) == [:leave] }
-  expect supervisor.verdicts(family) == [:kill]
+  for _ in 0..10 { expect verdicts(edit supervisor, family) == [:leave] }
+  expect verdicts(edit supervisor, family) == [:kill]
   expect supervisor.ledger.left() == 1000 and not supervisor.is_saving_due()
 }
 
@@ -331,14 +316,14 @@ test "whatever a script keeps starting, the job ends with a bounded overrun" (
     List.filled_by(2, i => Stat { ..member(20 + i, hydras[i].name.name, 0), parent: 10 })
   loop {
     for i, hydra in hydras { children[i].own += hydra.ticks_per_sample * 10 }
-    verdicts = supervisor.verdicts([script] + children)
+    given = verdicts(edit supervisor, [script] + children)
 
     // That's two stages, each with the reserve and 11 samples of up to 200ms.
     expect supervisor.ledger.overrun <= 2 * (1000 + 11 * 200)
-    if verdicts[0] is :kill { break }
+    if given[0] is :kill { break }
 
     for i, hydra in hydras {
-      if verdicts[i + 1] is :kill or children[i].own >= Int(hydra.lifetime) * 10 {
+      if given[i + 1] is :kill or children[i].own >= Int(hydra.lifetime) * 10 {
         script.reaped += children[i].own
         children[i].own = 0
         children[i].id.start_time += 1
@@ -351,11 +336,11 @@ test "the claims about a whole job name the very sample at which it's ended" {
   count = each(10, 11)
   samples = List.filled_by(count, i => {
     script = Stat { ..member(10, "sh", 0), reaped: 1100 + i * 100 }
-    (Sample { supervisor: stat_of(supervisor_pid, parent: 1), members: [script] }, Millis(100))
+    (sample_of([script]), Millis(100))
   })
 
   terms = Terms { budget: 2000, reserve: 1000, savers: ["save"] }
-  found = course(terms, four_processors, stat_of(supervisor_pid, parent: 1), samples, pace: 100)
+  found = course(terms, Sampling { interval: 100, processors: 4 }, own_stat(), samples, pace: 100)
   expect found.overrun_samples == count and found.has_kept_pace
   expect found.last_orders.map(order => order.verdict is :kill) == [count == 11]
 }
