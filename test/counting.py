@@ -2,7 +2,7 @@
 """Runs jobs that stay within their budgets, and checks what they're charged."""
 import subprocess
 
-from harness import PROGRAM, Outcome, case, children_time, run
+from harness import PROGRAM, case, children_time, run
 
 
 @case
@@ -48,23 +48,3 @@ def a_child_that_nobody_waits_for_is_counted():
     ignoring = "import signal, subprocess; signal.signal(17, signal.SIG_IGN)"
     job = run("-b 5s", f"python3 -c '{ignoring}; subprocess.run([\"./sim\", \"1\"])'")
     job.expect(0.8 <= job.used_by("sim") <= 1.01)
-
-
-@case
-def a_child_from_before_the_job_is_not_charged_or_waited_for():
-    # The shell's child runs until the supervisor has exited.
-    script = f"(./sim 0.5; while kill -0 $$; do sleep 0.1; done) >/dev/null 2>&1 & exec '{PROGRAM}' -b 5s sleep 1"
-    result = subprocess.run(["sh", "-c", script], capture_output=True, text=True, timeout=60)
-    job = Outcome(result.returncode, result.stdout, result.stderr)
-    job.expect(job.code == 0 and job.spent <= 0.02)
-
-
-@case
-def nor_is_its_orphan_which_is_not_stopped_either():
-    # The inner shell starts sim before the job, and exits once the job has begun.
-    inner = "(./sim 1 && echo spared) & touch ready; until [ -e begun ]; do sleep 0.05; done"
-    script = (f"sh -c '{inner}' & until [ -e ready ]; do sleep 0.05; done; "
-              f"exec '{PROGRAM}' -b 200ms sh -c 'touch begun; sleep 1'")
-    result = subprocess.run(["sh", "-c", script], capture_output=True, text=True, timeout=60)
-    job = Outcome(result.returncode, result.stdout, result.stderr)
-    job.expect(job.code == 0 and job.output == "spared\n" and job.spent <= 0.02)

@@ -2,9 +2,8 @@
 """Runs parents whose children's times never reach /proc."""
 import os
 import subprocess
-import sys
 
-from harness import build, case, finish, has_clock, run, start, stolen_time
+from harness import build, case, case_with_clock, run, stolen_time
 
 build("discard")
 build("refuse")
@@ -12,7 +11,7 @@ WARNING = "may have used more than is shown"
 
 
 def run_without_clock(options, script):
-    return finish(start(options, script, wrapper=["./refuse", "clock"]))
+    return run(options, script, wrapper=["./refuse", "clock"])
 
 
 @case
@@ -35,13 +34,7 @@ def other_jobs_do_not_need_the_clock():
     job.expect(job.code == 0 and job.spent >= 0.38 and WARNING not in job.errors)
 
 
-if not has_clock():
-    with open(os.environ["SKIP_FILE"], "w") as reason:
-        reason.write("Linux refuses perf_event_open here, so a job has no clock")
-    sys.exit()
-
-
-@case
+@case_with_clock
 def short_workers_are_ended_once_the_budget_has_gone():
     for how, workers in [("ignore", "300 ./sim 0.02"), ("ignore", "6000 ./sim 0.001"),
                          ("flag", "120 ./sim 0.05")]:
@@ -49,7 +42,7 @@ def short_workers_are_ended_once_the_budget_has_gone():
         job.expect(job.code == 124 and job.output == "" and job.free == 0 and job.overrun < 2)
 
 
-@case
+@case_with_clock
 def so_are_those_that_are_too_short_to_show_in_any_sample():
     # A virtual machine loses far less time if the job keeps to one processor.
     before, processor = stolen_time(), min(os.sched_getaffinity(0))
@@ -60,7 +53,7 @@ def so_are_those_that_are_too_short_to_show_in_any_sample():
     job.expect(is_ended or stolen_time() - before > 6)
 
 
-@case
+@case_with_clock
 def they_are_charged_once_and_nobody_else_is():
     # The clock counts what's stolen from the job too. Keeping to one processor shows how much that is.
     processor = max(os.sched_getaffinity(0))
@@ -72,19 +65,19 @@ def they_are_charged_once_and_nobody_else_is():
     job.expect(job.code == 0 and 1.95 <= job.spent <= 2.4 + stolen and WARNING not in job.errors)
 
 
-@case
+@case_with_clock
 def nor_is_the_supervisors_own_time():
     job = run("-b 10s --interval 10ms", "exec ./discard ignore 1 /bin/sleep 3")
     job.expect(job.code == 0 and job.spent <= 0.02)
 
 
-@case
+@case_with_clock
 def results_are_still_saved_from_the_reserve():
     job = run("-b 3s -r 2s -s save", "./discard ignore 50 ./sim 0.02; ./save 1 && echo saved")
     job.expect(job.output.endswith("saved\n") and job.reserve_users() == ["save"])
 
 
-@case
+@case_with_clock
 def the_final_command_is_not_charged_for_what_the_work_discarded():
     # With the flag, that's too little to be noticed until the final command has the clock take over.
     for how in ["ignore", "flag"]:
@@ -93,7 +86,7 @@ def the_final_command_is_not_charged_for_what_the_work_discarded():
         job.expect(job.code == 0 and job.used_by("final command") <= 0.1)
 
 
-@case
+@case_with_clock
 def its_own_discarded_times_come_from_the_reserve_and_end_with_it():
     job = run("-b 1100ms -r 1s -f './discard ignore 6000 ./sim 0.001'", "./sim 0.2")
     job.expect(job.code == 124 and job.output == "" and job.free == 0 and job.overrun < 2)

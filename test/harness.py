@@ -84,19 +84,14 @@ def finish(process, typed=None):
     return Outcome(process.returncode, output, errors)
 
 
-def run(options, script, typed=None):
-    return finish(start(options, script), typed)
+def run(options, script, wrapper=(), typed=None):
+    return finish(start(options, script, wrapper), typed)
 
 
 def children_time():
     """The kernel's own count for all that this script has waited for."""
     usage = resource.getrusage(resource.RUSAGE_CHILDREN)
     return usage.ru_utime + usage.ru_stime
-
-
-def has_clock():
-    build("discard")
-    return subprocess.run(["./discard", "can-count"]).returncode == 0
 
 
 def stolen_time(processor=""):
@@ -109,3 +104,14 @@ def stolen_time(processor=""):
 def case(test):
     print(test.__name__, flush=True)
     test()
+
+
+def case_with_clock(test):
+    """A case that needs the job's clock. If Linux refuses that, the script is reported as skipped,
+    though its other cases still run."""
+    build("discard")
+    if subprocess.run(["./discard", "can-count"]).returncode == 0:
+        return case(test)
+
+    with open(os.environ["SKIP_FILE"], "a") as reason:
+        reason.write(f"{test.__name__} needs perf_event_open, which Linux refuses here\n")

@@ -3,7 +3,7 @@
 import shlex
 import subprocess
 
-from harness import PROGRAM, WITH_OUTSIDER, build, case, finish, run, start
+from harness import PROGRAM, WITH_OUTSIDER, build, case, run
 
 GIVEN = "allowance: the work was given notice\nUsed by"
 UNHEARD = "allowance: notice was due, but nothing was listening\nUsed by"
@@ -23,7 +23,7 @@ with open("sim.sh", "w") as script:
 @case
 def a_simulation_hears_it_once():
     for wrapper in [[], WITH_OUTSIDER]:
-        job = finish(start(AFTER_HALF_A_SECOND, "exec sh sim.sh", wrapper))
+        job = run(AFTER_HALF_A_SECOND, "exec sh sim.sh", wrapper)
         job.expect(job.code == 0 and job.output == "saved after 1\n" and GIVEN in job.errors)
         job.expect(job.used_by("sh") >= 0.49 and job.spent >= 0.88)
 
@@ -169,7 +169,7 @@ def there_is_none_if_the_work_has_gone_by_that_sample():
 @case
 def it_was_not_given_if_the_only_listener_could_not_be_sent_it():
     build("refuse")
-    job = finish(start(AFTER_HALF_A_SECOND, "trap : USR1; ./sim 1; true", ["./refuse", "control"]))
+    job = run(AFTER_HALF_A_SECOND, "trap : USR1; ./sim 1; true", ["./refuse", "control"])
     job.expect(job.code == 0 and "not allowed to control" in job.errors and UNHEARD in job.errors)
 
 

@@ -16,6 +16,23 @@ def run_in_shell(script, shell="sh"):
 
 
 @case
+def a_child_from_before_the_job_is_not_charged_or_waited_for():
+    # The shell's child runs until the supervisor has exited.
+    child = "./sim 0.5; while kill -0 $$; do sleep 0.1; done"
+    job = run_in_shell(f'({child}) >/dev/null 2>&1 & exec "$0" -b 5s sleep 1')
+    job.expect(job.code == 0 and job.spent <= 0.02)
+
+
+@case
+def an_orphan_from_before_the_job_is_not_charged_or_stopped():
+    # The inner shell starts sim before the job, and exits once the job has begun.
+    inner = "(./sim 1 && echo spared) & touch forked; until [ -e begun ]; do sleep 0.05; done"
+    job = run_in_shell(f"sh -c '{inner}' & until [ -e forked ]; do sleep 0.05; done; "
+                       """exec "$0" -b 200ms sh -c 'touch begun; sleep 1'""")
+    job.expect(job.code == 0 and job.output == "spared\n" and job.spent <= 0.02)
+
+
+@case
 def a_worker_that_a_monitor_leaves_behind_is_not_charged_or_stopped():
     monitor = 'sleep 0.5; (timeout 2 yes > /dev/null; echo "outsider ended with $?") &'
     job = run_in_shell(f'({monitor}) & exec "$0" -b 500ms sleep 3')

@@ -1,6 +1,6 @@
 #!/usr/bin/env python3
 """Runs jobs that want more than their budgets."""
-from harness import build, case, finish, run, start
+from harness import build, case, run
 
 
 @case
@@ -59,6 +59,6 @@ def a_job_that_hangs_after_its_worker_is_stopped_is_ended():
 @case
 def a_process_that_cannot_be_controlled_is_charged_and_named():
     build("refuse")
-    job = finish(start("-b 100ms", "exec ./sim 0.7", wrapper=["./refuse", "control"]))
+    job = run("-b 100ms", "exec ./sim 0.7", wrapper=["./refuse", "control"])
     job.expect(job.code == 124 and "exited with 0" in job.errors and job.spent >= 0.68)
     job.expect("not allowed to control: sim\n" in job.errors and "stopped" not in job.errors)

@@ -1,17 +1,11 @@
 #!/usr/bin/env python3
 """Runs scripts that save one file at a time, and scripts that only look as if they do."""
 import re
-import tempfile
 
-from harness import case, finish, has_clock, start
+from harness import case, case_with_clock, run
 
 AMPLE = "-b 31s -r 30s -s gzip"
 OUT_OF_TIME = "seq 20000 > data; yes > /dev/null"
-
-
-def run(options, script):
-    with tempfile.TemporaryDirectory(dir=".") as folder:
-        return finish(start(options, script, cwd=folder))
 
 
 def series(count):
@@ -32,7 +26,8 @@ def a_loop_of_short_savers_runs_to_its_end():
 
 @case
 def find_runs_a_saver_for_every_file():
-    job = run(AMPLE, "seq 8000000 | split -a 3 -l 20000 - part; yes > /dev/null; "
+    job = run(AMPLE, "mkdir parts; cd parts; "
+              "seq 8000000 | split -a 3 -l 20000 - part; yes > /dev/null; "
               "find . -name 'part???' -exec gzip {} ';'; set -- *.gz; echo saved $#")
     expect_saved(job, 400)
 
@@ -82,7 +77,7 @@ def a_script_that_computes_between_savers_is_stopped():
 
 @case
 def a_script_that_runs_a_saver_after_each_worker_is_ended():
-    script = f"{OUT_OF_TIME}; while :; do ../sim 0.04; gzip -c data > data.gz; done"
+    script = f"{OUT_OF_TIME}; while :; do ./sim 0.04; gzip -c data > data.gz; done"
     job = run(f"{AMPLE} --interval 20ms", script)
     job.expect(job.code == 124 and job.overrun < 5)
 
@@ -116,30 +111,27 @@ FOUR_SECONDS = "-b 4500ms -r 4s -s save"
 
 @case
 def savers_that_last_about_an_interval_get_the_reserve_once():
-    job = run(FOUR_SECONDS, "exec python3 ../series.py 70 0.09")
+    job = run(FOUR_SECONDS, "exec python3 series.py 70 0.09")
     job.expect(job.code == 124 and job.output == "" and "stopped for lack of time" in job.errors)
     job.expect(4.5 <= job.spent < 6.2)
 
 
 @case
 def and_finish_if_they_fit():
-    job = run(FOUR_SECONDS, "exec python3 ../series.py 36 0.09")
+    job = run(FOUR_SECONDS, "exec python3 series.py 36 0.09")
     job.expect(job.code == 124 and job.output == "all saved\n" and "exited with 0\n" in job.errors)
 
 
-@case
+@case_with_clock
 def so_they_do_if_the_script_ignores_sigchld():
-    if not has_clock():
-        return print("skipped, since Linux refuses perf_event_open here")
-
-    job = run("-b 10500ms -r 10s -s save", "exec python3 ../series.py 400 0.008 ignore")
+    job = run("-b 10500ms -r 10s -s save", "exec python3 series.py 400 0.008 ignore")
     job.expect(job.code == 124 and job.output == "all saved\n" and "exited with 0\n" in job.errors)
 
-    job = run("-b 1500ms -r 1s -s save", "exec python3 ../series.py 2000 0.008 ignore")
+    job = run("-b 1500ms -r 1s -s save", "exec python3 series.py 2000 0.008 ignore")
     job.expect(job.output == "" and 1.5 <= job.spent < 3.5)
 
 
 @case
 def or_never_collects_them():
-    job = run("-b 10500ms -r 10s -s save", "exec python3 ../series.py 200 0.008 leave")
+    job = run("-b 10500ms -r 10s -s save", "exec python3 series.py 200 0.008 leave")
     job.expect(job.code == 124 and job.output == "all saved\n" and "exited with 0\n" in job.errors)

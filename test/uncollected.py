@@ -1,6 +1,6 @@
 #!/usr/bin/env python3
 """Runs drivers whose children are too short to show in /proc, and aren't collected."""
-from harness import build, case, children_time, finish, has_clock, run, start, stolen_time
+from harness import build, case, case_with_clock, children_time, run, stolen_time
 
 build("refuse")
 
@@ -34,7 +34,7 @@ def expect_stopped(job, output):
 @case
 def the_driver_gets_notice_and_is_stopped():
     for wrapper in WRAPPERS:
-        job = finish(start("-b 3s --notice 2s", "exec python3 runs.py 1000 exit", wrapper))
+        job = run("-b 3s --notice 2s", "exec python3 runs.py 1000 exit", wrapper)
         expect_stopped(job, "notice\n")
         job.expect(job.overrun < 2 and job.used_by("children of python3") > 2)
 
@@ -42,7 +42,7 @@ def the_driver_gets_notice_and_is_stopped():
 @case
 def so_is_a_final_command():
     for wrapper in WRAPPERS:
-        job = finish(start("-b 1100ms -r 1s -f 'exec python3 runs.py 1000 exit'", "true", wrapper))
+        job = run("-b 1100ms -r 1s -f 'exec python3 runs.py 1000 exit'", "true", wrapper)
         expect_stopped(job, "")
         job.expect(job.overrun < 2)
 
@@ -57,11 +57,8 @@ def they_are_not_charged_again_when_they_are_collected():
         job.expect(job.code == 0 and 1.2 <= job.spent <= children_time() - before)
 
 
-@case
+@case_with_clock
 def the_clock_stops_one_whose_children_sleep_or_have_children_of_their_own():
-    if not has_clock():
-        return print("skipped, since Linux refuses perf_event_open here")
-
     # They'd take 15 s, and the clock's lead is only believed beyond what was stolen.
     for how in ["sleep", "nest"]:
         before = stolen_time()
