@@ -12,6 +12,9 @@ LAUNCHER = []  # what `start` runs the program through, for all of a script's ca
 # Leaves the program with a child of its own, which goes when the program has.
 WITH_OUTSIDER = ["sh", "-c", 'tail --pid=$$ -f /dev/null > /dev/null 2>&1 & exec "$@"', "sh"]
 
+# Options with plenty of time, for a final command to follow.
+WITH_FINAL = "-b 1h -r 1m --finally"
+
 BALANCE = re.compile(
     r"^Spent (\S+) \+ granted (\S+) \+ free (\S+) = budget (\S+) \+ overrun (\S+)$", re.M)
 ENDING = re.compile(r"allowance: the job (exited with|was ended by signal) (\d+)$", re.M)

@@ -1,7 +1,10 @@
 #!/usr/bin/env python3
-"""Runs the cases in signals.py again, with a program that has a child from before the job."""
+"""Runs the scripts about signals again, with a program that has a child from before the job."""
 import harness
 
 harness.LAUNCHER += harness.WITH_OUTSIDER
 
-import signals
+import stop_requests
+import pausing
+import final_signals
+import user_signals

@@ -12,6 +12,11 @@ def default_signals():
         signal.signal(number, signal.SIG_DFL)
 
 
+def as_a_shells_job():
+    default_signals()
+    os.setpgrp()
+
+
 class Terminal:
     """Runs the supervisor in the foreground of a new terminal, by itself or from a shell."""
 
