@@ -24,7 +24,7 @@ test "strangers, and children from before the job, aren't members" {
   expect census.sample().pids() == [100]
 }
 
-test "nor is an older process that the supervisor adopts from one of those" {
+test "an older process that the supervisor adopts from an outsider isn't a member" {
   job = Proc.job.take()
   Proc.others += [stat_of(7, parent: supervisor_pid), stat_of(8, parent: 7)]
   var census = Census(supervisor_pid)

@@ -71,7 +71,7 @@ test "the final command uses the common time, then the reserve, and then overrun
   expect ledger.accounts[:final_command] == Account { common: 1000, reserve: 2000, overrun: 100 }
 }
 
-test "it has all that the savers left of the reserve, however much the work overran" {
+test "the final command has all that savers left of the reserve, however much the work overran" {
   var ledger = new_ledger()
   ledger.spend(sim, 50_000)
   ledger.spend(save, 500)

@@ -92,14 +92,14 @@ test "children that no sample saw are charged by the clock if their times are di
   expect observer.tally.meter.undercounted() is none
 }
 
-test "so they are if /proc never shows that their parent discards times" {
+test "discarded children are charged by the clock even if /proc never shows the discarding" {
   Proc.with_nocldwait.add(100)
   var observer = Observer()
   for _ in 0..300 { observer.sample_after(short_worker) }
   expect observer.charged == Map.of_pairs([("children of p5", 6000)])
 }
 
-test "without a clock, their parent is reported" {
+test "without a clock, a parent that discards times is reported" {
   Proc.job[0].ignores_sigchld = true
   Proc.clock_lead = none
   var observer = Observer()
@@ -118,14 +118,14 @@ test "the clock's drift isn't charged while every parent collects its children's
   expect observer.total() == 40
 }
 
-test "nor is it if the machine is paused in the middle of a sample" {
+test "the clock's drift isn't charged if the machine is paused in the middle of a sample" {
   var observer = Observer()
   Proc.upcoming_theft = 5000
   for _ in 0..4 { observer.sample_after(short_worker) }
   expect observer.total() == 80 and observer.tally.meter.discarder is none
 }
 
-test "nor is it if /proc doesn't say what was stolen" {
+test "the clock's drift isn't charged if /proc doesn't say what was stolen" {
   Proc.shows_stolen = false
   var observer = Observer()
   Proc.clock_lead = 5000
@@ -204,7 +204,7 @@ test "whatever happens between reads, the charges come to exactly the time that 
   expect observer.tally.meter.discarder is none
 }
 
-test "they do so too if the first process discards its children's times, from whenever it likes" (
+test "the charges are exact if the first process discards times, from whenever it likes" (
   ticks_before: List<u8>,
   events: List<List<Event>>,
 ) {

@@ -10,13 +10,13 @@ def thousands_of_sleepers_are_followed():
 
 
 @case
-def so_they_are_in_the_final_command():
+def thousands_of_sleepers_are_followed_in_the_final_command():
     job = run("-b 1m -r 59.9s -f 'for i in $(seq 2000); do sleep 3 & done'", "true")
     job.expect(job.code == 0 and job.overrun == 0 and job.reserve_users() == ["final command"])
 
 
 @case
-def thousands_are_given_notice_once():
+def a_thousand_listeners_are_each_given_notice_once():
     listener = "n=0; trap 'n=$((n+1))' USR1; sleep 60 & wait; sleep 1; kill $!; echo $n"
     script = f"""
         for i in $(seq 1000); do ({listener}) & done

@@ -15,7 +15,7 @@ def a_job_that_fits_keeps_its_exit_code_though_its_saver_ends_in_an_overrun():
 
 
 @case
-def so_it_does_if_a_worker_ran_up_the_overrun():
+def a_job_that_fits_keeps_its_exit_code_though_a_worker_overran():
     job = run("-b 30010ms -r 30s -s gzip --interval 1s", COUNTING)
     job.expect(job.code == 0 and job.output == "done\n" and job.free == 30 and job.overrun > 0)
 

@@ -23,7 +23,7 @@ def results_are_saved_after_a_sweep_that_never_ends():
 
 
 @case
-def it_waits_for_the_works_orphans_and_reads_the_same_input():
+def the_final_command_waits_for_the_works_orphans_and_reads_the_same_input():
     reading = 'read line; echo "$line $ALLOWANCE_EXIT"; exit 5'
     job = run(f"{PLENTY} {final(reading)}", "(sleep 1; echo orphan) & echo work", typed="saw\n")
     job.expect(job.code == 5 and job.output == "work\norphan\nsaw 0\n")
@@ -31,7 +31,7 @@ def it_waits_for_the_works_orphans_and_reads_the_same_input():
 
 
 @case
-def it_runs_once_after_a_chain_of_orphans_that_each_start_the_next():
+def the_final_command_runs_once_after_a_chain_of_orphans_that_each_start_the_next():
     with open("link.sh", "w") as script:
         script.write("if [ $1 -lt 500 ]; then setsid sh link.sh $(($1+1)) & else echo last; fi")
     job = run(f"{PLENTY} --interval 10ms -f 'echo saved'", "sh link.sh 0")
@@ -71,7 +71,7 @@ def idle_work_is_killed_if_no_saver_is_named():
 
 
 @case
-def but_may_wait_for_one_that_is():
+def idle_work_may_wait_if_a_saver_is_named():
     script = "./sim 60; sleep 2; ./save 0.3 && echo checkpoint"
     job = run("-b 30500ms -r 30s -s save -f './sim 0.2 && echo saved'", script)
     job.expect(job.output == "checkpoint\nsaved\n")
@@ -79,14 +79,14 @@ def but_may_wait_for_one_that_is():
 
 
 @case
-def it_is_not_run_once_a_saver_has_used_all_of_the_reserve():
+def the_final_command_is_not_run_once_a_saver_has_used_all_of_the_reserve():
     job = run("-b 1s -r 500ms -s yes -f 'echo saved'", "yes > /dev/null")
     job.expect(job.code == 124 and job.output == "")
     job.expect("the final command wasn't run: no time was left\n" in job.errors)
 
 
 @case
-def nor_if_the_work_could_not_be_started():
+def the_final_command_is_not_run_if_the_work_could_not_be_started():
     command = [PROGRAM, *PLENTY.split(), "-f", "echo saved"]
     result = subprocess.run([*command, "./missing"], capture_output=True)
     assert (result.returncode, result.stdout) == (127, b""), result
@@ -100,7 +100,7 @@ def nor_if_the_work_could_not_be_started():
 
 
 @case
-def there_is_a_statement_even_if_its_shell_cannot_be_started():
+def there_is_a_statement_even_if_the_final_commands_shell_cannot_be_started():
     # The work leaves the supervisor too small a stack limit to pass this environment on.
     os.environ.update(A="a" * 100_000, B="b" * 100_000)
     job = run(f"{PLENTY} -f 'echo saved'", "prlimit --pid $PPID --stack=500000:")
@@ -109,7 +109,7 @@ def there_is_a_statement_even_if_its_shell_cannot_be_started():
 
 
 @case
-def it_inherits_what_the_work_did():
+def the_final_command_inherits_what_the_work_did():
     # The processor limit is left out, since each sample may move it.
     look = b"""
         echo \xff; pwd; echo three >&3; ls /proc/$$/fd; env | grep -v ^ALLOWANCE_EXIT= | sort; umask

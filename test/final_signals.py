@@ -18,7 +18,7 @@ def a_request_that_stopped_the_work_is_not_passed_on_to_the_final_command():
 
 
 @case
-def nor_is_a_fronts_late_copy_of_it():
+def a_fronts_late_copy_of_a_request_is_not_passed_on_to_the_final_command():
     options = f"--interval 1s {WITH_FINAL} {SAVING}"
     process = start(options, "echo $PPID; exec sleep 60", preexec_fn=as_a_shells_job)
     if int(process.stdout.readline()) != process.pid:
@@ -32,7 +32,7 @@ def nor_is_a_fronts_late_copy_of_it():
 
 
 @case
-def a_later_request_reaches_its_whole_family():
+def a_request_that_comes_during_the_final_command_reaches_its_whole_family():
     process = start(f"{WITH_FINAL} 'setsid ./sim 60 & echo ready; wait'", "true")
     process.stdout.readline()
     process.terminate()
@@ -44,7 +44,7 @@ def a_later_request_reaches_its_whole_family():
 
 
 @case
-def ctrl_c_stops_the_work_and_the_first_one_after_that_kills_nothing():
+def ctrl_c_for_the_work_does_not_make_one_for_the_final_command_a_repeat():
     saving = "read line; (sleep 0.5; echo orphaned; sleep 1; echo saved $line) &"
     terminal = Terminal("-r", "10s", "-f", saving, "sh", "-c", "echo ready; exec sleep 60")
     terminal.wait_for("ready")
@@ -58,7 +58,7 @@ def ctrl_c_stops_the_work_and_the_first_one_after_that_kills_nothing():
 
 
 @case
-def it_dies_with_the_supervisor_or_is_never_started():
+def the_final_command_dies_with_the_supervisor_or_is_never_started():
     waiting = "echo $PPID; exec sleep 100"
     for work in [waiting, "true"]:
         for is_sent_to_parent in [False, True]:

@@ -10,7 +10,7 @@ def final_row(job):
 
 
 @case
-def short_helpers_and_orphans_add_no_overrun():
+def the_final_commands_short_helpers_and_orphans_add_no_overrun():
     with open("save.sh", "w") as script:
         script.write(
             "i=0\n"
@@ -23,7 +23,7 @@ def short_helpers_and_orphans_add_no_overrun():
 
 
 @case
-def its_family_is_charged_once_and_uses_the_common_time_first():
+def the_final_commands_family_is_charged_once_and_uses_the_common_time_first():
     saving = "./save 0.3; (setsid ./sim 0.5 &); for i in $(seq 40); do ./sim 0.01; done"
     job = run(f"-b 11s -r 10s -s save -f '{saving}'", "./sim 0.5")
     used, from_reserve, _ = final_row(job)
@@ -33,13 +33,13 @@ def its_family_is_charged_once_and_uses_the_common_time_first():
 
 
 @case
-def none_of_the_works_last_moments_are_booked_to_it():
+def none_of_the_works_last_moments_are_booked_to_the_final_command():
     job = run("-b 60s -r 30s --interval 1s -f true", "sleep 0.2; (./sim 0.3 &); ./sim 0.3; true")
     job.expect(job.code == 0 and job.spent >= 0.58 and job.used_by("final command") <= 0.02)
 
 
 @case
-def it_has_all_of_the_reserve_however_the_work_was_ended():
+def the_final_command_has_all_of_the_reserve_however_the_work_was_ended():
     stubborn = "trap '' XCPU; for i in 1 2 3; do ./sim 60 & done; wait"
     for saver in ["", "-s save"]:
         for work in [stubborn, "while :; do ./sim 60; done", "while :; do ./sim 0.002; done"]:
@@ -58,13 +58,13 @@ def the_final_command_runs_after_a_series_of_savers_has_overrun_by_the_reserve()
 
 
 @case
-def its_limit_is_raised_for_as_long_as_it_has_time():
+def the_final_commands_limit_is_raised_for_as_long_as_it_has_time():
     job = run("-b 1h -r 59m59.9s -f './sim 8 4 && echo saved'", "./sim 60")
     job.expect(job.output == "saved\n" and "lack of time: sim\n" in job.errors)
 
 
 @case
-def it_is_stopped_once_all_of_the_time_has_gone():
+def the_final_command_is_stopped_once_all_of_the_time_has_gone():
     saving = 'echo "saw $ALLOWANCE_EXIT"; yes > /dev/null; sleep 5; echo not reached'
     job = run(f"-b 1500ms -r 1s -f '{saving}'", "true")
     job.expect(job.code == 124 and job.output == "saw 0\n" and job.free == 0)
@@ -72,7 +72,7 @@ def it_is_stopped_once_all_of_the_time_has_gone():
 
 
 @case
-def whatever_it_keeps_starting():
+def the_final_command_is_stopped_whatever_it_keeps_starting():
     for saving in ["while :; do ./save 0.002; done", 'trap "" XCPU; while :; do ./save 60; done',
                    "setsid ./sim 60 &"]:
         job = run(f"-b 500ms -r 400ms -s save -f '{saving}'", "true")

@@ -82,7 +82,7 @@ def every_member_hears_a_key_once_whatever_becomes_of_the_launcher():
 
 
 @case
-def and_a_request_once_the_job_has_left_the_foreground():
+def every_member_hears_a_request_once_after_the_job_has_left_the_foreground():
     for launcher in ["", "flock lock"]:
         terminal, supervisor = start_pair(f'{launcher} "$@"; read line; bg; echo resumed')
         os.write(terminal.master, b"\x1a")

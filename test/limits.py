@@ -56,7 +56,7 @@ def a_process_that_takes_every_processor_at_once_is_not_cut_off():
 
 
 @case
-def nor_is_one_whose_threads_hold_up_the_supervisor():
+def a_process_whose_threads_hold_up_the_supervisor_is_not_cut_off():
     crowd = 'for i in $(seq 400); do sleep 1000 & crowd="$crowd $!"; done'
     job = run("-b 1h", f"{crowd}; for i in 1 2 3; do ./sim 3 200; echo $?; done; kill $crowd")
     job.expect(job.output == "0\n0\n0\n")

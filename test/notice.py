@@ -21,7 +21,7 @@ with open("sim.sh", "w") as script:
 
 
 @case
-def a_simulation_hears_it_once():
+def a_simulation_hears_notice_once():
     for wrapper in [[], WITH_OUTSIDER]:
         job = run(AFTER_HALF_A_SECOND, "exec sh sim.sh", wrapper)
         job.expect(job.code == 0 and job.output == "saved after 1\n" and GIVEN in job.errors)
@@ -29,13 +29,13 @@ def a_simulation_hears_it_once():
 
 
 @case
-def so_does_an_orphan_in_a_session_of_its_own():
+def an_orphan_in_a_session_of_its_own_hears_notice():
     job = run("-b 30s --notice 28500ms", "trap : USR1; (setsid sh sim.sh &); sh sim.sh")
     job.expect(job.code == 0 and job.output == "saved after 1\n" * 2 and GIVEN in job.errors)
 
 
 @case
-def so_do_the_idle_and_the_paused():
+def idle_and_paused_listeners_hear_notice():
     script = """
         sh -c 'trap "echo idle" USR1; sleep 60 & wait; kill $!' &
         sh -c 'trap "echo paused" USR1; kill -STOP $$' &
@@ -45,7 +45,7 @@ def so_do_the_idle_and_the_paused():
 
 
 @case
-def so_do_those_that_have_a_handler_but_block_it_and_collect_it():
+def listeners_that_block_the_signal_and_collect_it_hear_notice():
     for way in ["sigwait", "thread", "signalfd", "poll"]:
         job = run(AFTER_HALF_A_SECOND, f"timeout -s KILL 30 ./listen {way} & ./sim 0.6; wait")
         job.expect(job.code == 0 and job.output == "heard 1\n")
@@ -63,7 +63,7 @@ def so_do_those_that_have_a_handler_but_block_it_and_collect_it():
 
 
 @case
-def a_process_that_starts_later_does_not():
+def a_process_that_starts_later_gets_no_notice():
     late = """sh -c 'trap "echo late notice" USR1; ./sim 0.4; echo second over'"""
     job = run(AFTER_HALF_A_SECOND, f"trap 'echo script heard' USR1; sh sim.sh; {late}")
     job.expect(job.code == 0 and job.output == "saved after 1\nscript heard\nsecond over\n")
@@ -71,7 +71,7 @@ def a_process_that_starts_later_does_not():
 
 
 @case
-def those_that_are_not_listening_carry_on():
+def processes_that_are_not_listening_survive_notice():
     job = run(AFTER_HALF_A_SECOND, "timeout 60 sh sim.sh | cat; echo script over $?")
     job.expect(job.code == 0 and job.output == "saved after 1\nscript over 0\n")
 
@@ -80,13 +80,13 @@ def those_that_are_not_listening_carry_on():
 
 
 @case
-def so_does_one_that_waits_for_another_signal():
+def a_process_that_waits_for_another_signal_survives_notice():
     job = run(AFTER_HALF_A_SECOND, "./listen other & sh sim.sh; kill -ALRM $!; wait $!")
     job.expect(job.code == 0 and job.output == "saved after 1\nheard 1\n")
 
 
 @case
-def so_do_those_that_block_it_for_a_while_or_in_their_workers():
+def processes_that_only_block_the_signal_survive_notice():
     with open("threads.py", "w") as script:
         script.write(
             "import os, signal as s, threading, time\n"
@@ -110,7 +110,7 @@ def so_do_those_that_block_it_for_a_while_or_in_their_workers():
 
 
 @case
-def so_do_scripts_that_block_every_signal_as_they_start_a_command():
+def scripts_that_block_every_signal_as_they_start_a_command_survive_notice():
     script = """
         trap ': > finished' USR1
         for i in $(seq 20); do
@@ -122,7 +122,7 @@ def so_do_scripts_that_block_every_signal_as_they_start_a_command():
 
 
 @case
-def so_does_a_bash_script_that_cleans_up_on_exit():
+def a_bash_script_that_cleans_up_on_exit_survives_notice():
     for other_traps in ["", "trap '' ABRT;"]:
         script = f"trap 'echo cleaned up' EXIT; {other_traps} sh sim.sh; echo script over"
         job = run(AFTER_HALF_A_SECOND, f"exec bash -c {shlex.quote(script)}")
@@ -130,7 +130,7 @@ def so_does_a_bash_script_that_cleans_up_on_exit():
 
 
 @case
-def so_do_the_commands_that_a_listener_is_just_starting():
+def commands_that_a_listener_is_just_starting_survive_notice():
     # Each has its shell's handler until its exec, which takes longer on a crowded machine.
     script = """
         rm -f over; trap 'sleep 0.05; : > over' USR1
@@ -144,7 +144,7 @@ def so_do_the_commands_that_a_listener_is_just_starting():
 
 
 @case
-def so_does_an_allowance_inside_the_job():
+def an_allowance_inside_the_job_survives_notice():
     for launcher in [[], WITH_OUTSIDER]:
         inner = [*launcher, PROGRAM, "-b", "10s", "-r", "2s", "-f", "echo saved", "sh", "sim.sh"]
         result = subprocess.run(
@@ -154,27 +154,27 @@ def so_does_an_allowance_inside_the_job():
 
 
 @case
-def time_that_is_only_granted_is_unspent():
+def time_that_is_only_granted_does_not_bring_notice():
     job = run("-b 2s --notice 1s", "trap 'echo notice' USR1; ./sim 0.8; sleep 1.5; echo done")
     job.expect(job.code == 0 and job.output == "done\n")
     job.expect("the job exited with 0\nUsed by" in job.errors)
 
 
 @case
-def there_is_none_if_the_work_has_gone_by_that_sample():
+def there_is_no_notice_if_the_work_has_gone_when_it_falls_due():
     job = run("-b 30s --notice 29990ms --interval 1s", "sleep 0.2; exec ./sim 0.05")
     job.expect(job.spent > 0.01 and "the job exited with 0\nUsed by" in job.errors)
 
 
 @case
-def it_was_not_given_if_the_only_listener_could_not_be_sent_it():
+def notice_was_not_given_if_the_only_listener_could_not_be_sent_it():
     build("refuse")
     job = run(AFTER_HALF_A_SECOND, "trap : USR1; ./sim 1; true", ["./refuse", "control"])
     job.expect(job.code == 0 and "not allowed to control" in job.errors and UNHEARD in job.errors)
 
 
 @case
-def it_goes_by_the_common_time_and_leaves_the_exit_code_alone():
+def notice_goes_by_the_common_time_and_leaves_the_exit_code_alone():
     options = "-b 32s -r 30s --notice 1500ms -f 'echo saw $ALLOWANCE_EXIT'"
     job = run(options, "trap 'echo notice; exit 3' USR1; while :; do :; done")
     job.expect(job.code == 3 and job.output == "notice\nsaw 3\n")
@@ -182,14 +182,14 @@ def it_goes_by_the_common_time_and_leaves_the_exit_code_alone():
 
 
 @case
-def work_that_carries_on_is_stopped_as_usual():
+def work_that_carries_on_after_notice_is_stopped_as_usual():
     job = run("-b 1500ms --notice 1s", "trap 'echo notice' USR1; while :; do :; done")
     job.expect(job.code == 124 and job.output == "notice\n" and job.spent < 2)
     job.expect(f"stopped for lack of time: sh\n{GIVEN}" in job.errors)
 
 
 @case
-def it_is_heard_even_if_the_same_sample_finds_the_time_gone():
+def notice_is_heard_even_if_the_same_sample_finds_the_time_gone():
     # Dash may run one trap in the middle of another, so these only count.
     script = """
         n=0; w=0; trap 'n=$((n+1))' USR1; trap 'w=1' XCPU
@@ -200,7 +200,7 @@ def it_is_heard_even_if_the_same_sample_finds_the_time_gone():
 
 
 @case
-def the_final_command_never_gets_it():
+def the_final_command_never_gets_notice():
     saving = "trap 'echo notice' USR1; ./sim 1; echo saved"
     for budget in ["-b 30500ms -r 30s --notice 200ms", "-b 3s -r 200ms --notice 2500ms"]:
         job = run(f"{budget} -f {shlex.quote(saving)}", "true")

@@ -41,14 +41,14 @@ def a_worker_that_a_monitor_leaves_behind_is_not_charged_or_stopped():
 
 
 @case
-def nor_is_one_from_a_process_substitution():
+def a_worker_that_a_process_substitution_leaves_behind_is_not_charged_or_stopped():
     logger = "sleep 0.5; (./sim 1 && echo spared) &"
     job = run_in_shell(f'exec "$0" -b 500ms sleep 2 > >({logger})', shell="bash")
     job.expect(job.code == 0 and job.output == "spared\n" and job.spent <= 0.02)
 
 
 @case
-def an_idle_process_that_it_leaves_behind_is_not_waited_for():
+def an_idle_process_that_a_monitor_leaves_behind_is_not_waited_for():
     monitor = "sleep 0.5; (sleep 4; echo outsider over) &"
     job = run_in_shell(f'( ({monitor}) & exec "$0" -b 1s sleep 1); echo job over')
     job.expect(job.code == 0 and job.output == "job over\noutsider over\n")

@@ -87,7 +87,7 @@ def the_whole_job_rests_while_the_supervisor_does_and_goes_on_with_it():
 
 
 @case
-def so_it_does_from_the_jobs_first_moment():
+def the_job_rests_even_if_it_is_suspended_in_its_first_moment():
     # On a busy machine, the job may run before the supervisor has come back from starting it.
     with subprocess.Popen(["./sim", "60", "12"]) as load:
         states = ""
@@ -105,7 +105,7 @@ def so_it_does_from_the_jobs_first_moment():
 
 
 @case
-def so_it_does_for_ctrl_z_and_fg():
+def the_job_rests_from_ctrl_z_until_fg():
     shell = ["bash", "-mc", '"$@"; echo paused; read line; fg', "bash"]
     terminal = Terminal("sh", "-c", beating("setsid sh beat.sh & sh beat.sh"), shell=shell)
     wait_for_a_beat()
@@ -132,7 +132,7 @@ def nothing_is_left_paused_if_no_shell_could_resume_it():
 
 
 @case
-def nor_if_it_is_resumed_at_once():
+def nothing_is_left_paused_if_the_job_is_resumed_at_once():
     process = start("-b 1h --interval 1s", beating("setsid sh beat.sh"), preexec_fn=as_a_shells_job)
     wait_for_a_beat()
     for number in [signal.SIGTSTP, signal.SIGCONT]:
@@ -160,7 +160,7 @@ def ctrl_z_pauses_the_final_command():
 
 
 @case
-def ctrl_z_as_the_work_ends_puts_it_off_and_a_request_meanwhile_is_not_for_it():
+def ctrl_z_as_the_work_ends_puts_off_the_final_command_which_gets_no_earlier_request():
     # The orphan has gone by the next sample.
     options = f"--interval 1s {WITH_FINAL} ': > started; sleep 1.5; echo saved'"
     process = start(options, "(sleep 0.3; kill -TSTP $PPID) &", preexec_fn=as_a_shells_job)

@@ -55,7 +55,7 @@ def a_script_that_turns_from_savers_to_workers_is_ended():
 
 
 @case
-def endless_saving_is_stopped_once_it_has_overrun_by_the_reserve():
+def endless_saving_is_stopped_once_it_has_drawn_and_overrun_about_the_reserve():
     job = run("-b 1500ms -r 1s -s gzip", f"{OUT_OF_TIME}; {series(100000)}")
     job.expect(job.code == 124 and job.output == "" and "stopped for lack of time" in job.errors)
     job.expect(1 < job.overrun < 3)
@@ -117,13 +117,13 @@ def savers_that_last_about_an_interval_get_the_reserve_once():
 
 
 @case
-def and_finish_if_they_fit():
+def savers_that_last_about_an_interval_finish_if_they_fit():
     job = run(FOUR_SECONDS, "exec python3 series.py 36 0.09")
     job.expect(job.code == 124 and job.output == "all saved\n" and "exited with 0\n" in job.errors)
 
 
 @case_with_clock
-def so_they_do_if_the_script_ignores_sigchld():
+def a_script_that_ignores_sigchld_saves_for_as_long_as_that_fits():
     job = run("-b 10500ms -r 10s -s save", "exec python3 series.py 400 0.008 ignore")
     job.expect(job.code == 124 and job.output == "all saved\n" and "exited with 0\n" in job.errors)
 
@@ -132,6 +132,6 @@ def so_they_do_if_the_script_ignores_sigchld():
 
 
 @case
-def or_never_collects_them():
+def a_script_that_never_collects_its_savers_finishes_if_they_fit():
     job = run("-b 10500ms -r 10s -s save", "exec python3 series.py 200 0.008 leave")
     job.expect(job.code == 124 and job.output == "all saved\n" and "exited with 0\n" in job.errors)

@@ -32,7 +32,7 @@ def expect_stopped(job, output):
 
 
 @case
-def the_driver_gets_notice_and_is_stopped():
+def a_driver_that_never_collects_gets_notice_and_is_stopped():
     for wrapper in WRAPPERS:
         job = run("-b 3s --notice 2s", "exec python3 runs.py 1000 exit", wrapper)
         expect_stopped(job, "notice\n")
@@ -40,7 +40,7 @@ def the_driver_gets_notice_and_is_stopped():
 
 
 @case
-def so_is_a_final_command():
+def a_final_command_that_never_collects_is_stopped():
     for wrapper in WRAPPERS:
         job = run("-b 1100ms -r 1s -f 'exec python3 runs.py 1000 exit'", "true", wrapper)
         expect_stopped(job, "")
@@ -48,7 +48,7 @@ def so_is_a_final_command():
 
 
 @case
-def they_are_not_charged_again_when_they_are_collected():
+def children_that_are_collected_late_are_not_charged_again():
     for how in ["collect", "exit"]:
         before = children_time()
         job = run("-b 30s", f"python3 runs.py 200 {how}; sleep 0.3")
@@ -58,7 +58,7 @@ def they_are_not_charged_again_when_they_are_collected():
 
 
 @case_with_clock
-def the_clock_stops_one_whose_children_sleep_or_have_children_of_their_own():
+def the_clock_stops_a_driver_whose_children_sleep_or_have_children_of_their_own():
     # They'd take 15 s, and the clock's lead is only believed beyond what was stolen.
     for how in ["sleep", "nest"]:
         before = stolen_time()

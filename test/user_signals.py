@@ -19,7 +19,7 @@ def sigusr1_and_sigusr2_are_not_passed_on_and_the_results_are_saved():
 
 
 @case
-def so_they_are_if_a_script_signals_its_whole_group():
+def the_results_are_saved_if_a_script_sends_sigusr1_to_its_whole_group():
     script = "trap 'echo heard' USR1; kill -USR1 0; sleep 1; echo over"
     job = finish(start(f"{WITH_FINAL} 'echo saved'", script, preexec_fn=as_a_shells_job))
     job.expect(job.code == 0 and job.output == "heard\nover\nsaved\n")
@@ -38,7 +38,7 @@ with open("inherited.py", "w") as script:
 
 
 @case
-def neither_changes_anything_whenever_it_comes_and_however_the_program_was_started():
+def user_signals_change_nothing_whenever_they_come_and_however_the_program_was_started():
     for ignored in [[], USER_SIGNALS[:1], USER_SIGNALS]:
         for blocked in [[], USER_SIGNALS]:
             def prepare():
