@@ -1,4 +1,4 @@
-// The only code that limits or signals a process.
+// The only code that limits or signals a member of the job, or suspends this program.
 import unix { Process, ProcessControl, SignalKind }
 import ./cpu_limit { CpuLimit, Refusal }
 import ./proc

@@ -80,7 +80,8 @@ pub fn Job.supervise(edit self, signals: SignalQueue, suspensions: SignalQueue) 
   claim before control.allow(id, _) { is_member(id) }
   claim before control.signal(id, _) { is_member(id) }
 
-  // That's only on an order, to give notice, or to pass on a request that has arrived.
+  // That's only on an order, to give notice, to pass on a request that has arrived, or to pause and
+  // resume the job.
   claim never uses control.allow except [Enforcer.carry_out]
   claim never uses control.signal except [
     Enforcer.carry_out,
@@ -135,7 +136,7 @@ pub fn Job.supervise(edit self, signals: SignalQueue, suspensions: SignalQueue) 
     requests = @relay.collect(signals)
 
     // A child of this program is only reaped after a sample has read its final times.
-    has_first_ended = @status is none and Exec.has_ended(@first)
+    can_reap_first = @status is none and Exec.has_ended(@first)
     sample = @census.sample()
     now = Clock.monotonic()
     orders = @supervisor.step(sample, (now - last_sampled).ms())
@@ -151,7 +152,7 @@ pub fn Job.supervise(edit self, signals: SignalQueue, suspensions: SignalQueue) 
     }
 
     children.reap_orphans(sample, @first)
-    if has_first_ended { @status = children.reap(@first) }
+    if can_reap_first { @status = children.reap(@first) }
 
     if is_suspending {
       if @held.hold(sample, edit @enforcer) {

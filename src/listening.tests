@@ -55,6 +55,9 @@ test "a process is only listening if it has a handler, whatever it blocks, ignor
   )
 
   Fs.files["/proc/42/status"] = thread
+
+  // The program doesn't read these, and mustn't go by them. It once took a thread that blocks the
+  // signal, or is in sigwait, for a listener, and notice killed simulations that weren't.
   Fs.files["/proc/42/task/42/status"] = thread
   Fs.files["/proc/42/task/42/wchan"] = copy each("0", "do_sigtimedwait").bytes
   if is_listening(42) { expect (caught & 0x200) != 0 }

@@ -150,14 +150,14 @@ fn run(
     last Census.sample returned sample and sample.members.is_empty()
   }
 
-  (work, status) = see_through(signals, () => Job.start(program, arguments, terms, interval))
+  (work, status) = run_job(signals, () => Job.start(program, arguments, terms, interval))
   var outcome = Outcome.of(work, status)
   command = final_command else return outcome
   if outcome.ledger.left() == 0 { return Outcome { ..outcome, final: :no_time } }
 
   if work.owes_suspension { control.suspend_self() }
   code = outcome.exit_code()
-  (final, final_status) = see_through(
+  (final, final_status) = run_job(
     signals,
     () => work.start_final(command, code, signals),
   ) catch children.Failure(failure) {
@@ -175,7 +175,7 @@ fn run(
 }
 
 // Starts a job, and supervises it until its last process has gone.
-fn see_through(
+fn run_job(
   signals: SignalQueue,
   start: fn() -> Job fails children.Failure | io.Error,
 ) -> (Job, Status) {

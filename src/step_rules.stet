@@ -192,11 +192,11 @@ spec fn Supervisor.counts_overrun(self, earlier: Supervisor, sample: Sample) -> 
   was = earlier.wind_down.overrunning
   now = @wind_down.overrunning
   has_counted = @has_counted(earlier, sample)
-  has_worked = has_counted and @is_still_working(earlier, sample)
+  is_working = has_counted and @is_still_working(earlier, sample)
   is_out_of_patience =
     has_counted and not @is_saving(sample) and was.samples >= @sampling.patience()
 
-  now.worker_samples == was.worker_samples + (if has_worked { 1 } else { 0 })
+  now.worker_samples == was.worker_samples + (if is_working { 1 } else { 0 })
     and (now.round is :second
       or (not is_out_of_patience and now.samples == was.samples + if has_counted { 1 } else { 0 }))
 }

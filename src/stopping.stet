@@ -1,4 +1,4 @@
-// When to stop a process that has no time left. One that only waits is spared, because it may be
+// When to stop one process that has no time left. One that only waits is spared, because it may be
 // the script that starts the saver once the simulation has been stopped. So is one that does little
 // but start savers.
 import ./proc { tick }

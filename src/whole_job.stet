@@ -5,7 +5,9 @@ part of supervisor
 pub data Course {
   spent: Millis = 0,
   overrun: Millis = 0,
-  // Those that added to it, since the last that had a saver. One that follows a kill is left out.
+
+  // The samples that added to the overrun, since the last that had a saver. One that follows a kill
+  // is left out.
   overrun_samples: Int = 0,
   empty_samples: Int = 0,      // those after which no time was left that it may use
   has_kept_pace: Bool = true,  // no sample added more overrun than `pace`
@@ -63,7 +65,7 @@ pub fn course(
 
     prove if supervisor.killed.keys().first() is some(id) { supervisor.killed.has(id) }
 
-    // Without a saver, nobody is spared once the first stage is over.
+    // Without a saver, nobody is spared once the job is being ended.
     prove if not has_saver(sample, terms) {
       (every stat in sample.members { not terms.savers.has(stat.name) })
         and (supervisor.wind_down.stage is :everyone or so_far.is_ended())
