@@ -127,6 +127,7 @@ pub fn Job.supervise(edit self, signals: SignalQueue, suspensions: SignalQueue) 
 
   var last_sampled = Clock.monotonic(), is_suspending = false
   loop {
+    // The proof finds this by itself, but only by a long search.
     invariant if (old @notice).has_fallen_due() { @notice.delivery is not :not_due }
     invariant if is_suspending { suspension.was_sigtstp_received() }
 

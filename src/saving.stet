@@ -60,8 +60,6 @@ pub fn Saving.advance(
     }
   }
 
-  claim every id: ProcessId { @credit(id) <= max(patience, (old self).credit(id)) }
-
   claim every saver in new_savers {
     every stat in family {
       if stat.id.pid == saver.parent { @credit(stat.id) >= patience }

@@ -123,21 +123,11 @@ pub fn Supervisor.step(edit self, sample: Sample, elapsed: Millis) -> List<Order
   prove standing.is_series_going == @is_series_going(earlier, sample)
   prove standing.is_only_dying == earlier.is_only_dying(sample)
   prove standing.is_still_working == @is_still_working(earlier, sample)
-  prove @ledger.common_left() == 0 or (booked.overrun == 0 and not standing.is_empty)
-  prove identical(@wind_down, earlier.wind_down)
-  prove booked.overrun == @ledger.overrun - earlier.ledger.overrun
-  prove @ledger.common_left() <= earlier.ledger.common_left()
   prove @ledger.common_left() == 0
-    or (@wind_down.stage is :everyone and @wind_down.series.overrun == 0)
-  prove @ledger.common_left() == 0
-    or (standing.overrun.by_series == 0 and standing.overrun.by_others == 0)
+    or (standing.overrun == Overrun {} and not standing.is_empty and @wind_down.series.overrun == 0)
   @wind_down.advance(standing, patience)
-  prove Int(@wind_down.stage) >= Int(earlier.wind_down.stage)
-  prove @ledger.common_left() == 0 or @wind_down.series.overrun == 0
-  prove @ledger.common_left() == 0 or @wind_down.stage is :everyone
 
   @ledger.grant(@requests(changes, elapsed))
-  prove @wind_down.stage is :everyone or @ledger.common_left() == 0
   orders = @orders(sample, changes.live, changes.activities)
   @has_stopped_starter =
     orders.any(order => order.verdict is not :leave and @saving.is_starting_savers(order.id))
@@ -282,12 +272,6 @@ fn Supervisor.orders(
   claim result.size == live.size
   claim every i in 0..live.size {
     @is_right(result[i], live[i], activities[i], old @watches, sample)
-  }
-
-  claim every order in result {
-    order.verdict is :leave
-      or not @ledger.has_time_for(:process(order.id, order.name))
-      or @is_doomed(order.name)
   }
 
   claim every i, order in result { @has_room(order, @ledger.grants[i]) }

@@ -69,6 +69,11 @@ pub fn WindDown.advance(edit self, standing: Standing, patience: Int) {
         max(Int(old @stage), max(Int(by_series), Int(by_overrun)))
       }
 
+  // A job that has time left and doesn't overrun is left as it is.
+  claim if standing.overrun == Overrun {} and not standing.is_empty and old @series.overrun == 0 {
+    @stage == old @stage and @series.overrun == 0
+  }
+
   for_series = @series.advance(standing, patience)
   for_overrun = @overrunning.advance(standing, patience)
 
