@@ -15,8 +15,6 @@ pub type Notice {
 
 pub fn Notice.new() -> Notice { Notice {} }
 
-pub fn Notice.has_fallen_due(self) -> Bool { @delivery is not :not_due }
-
 // Returns the members to tell now, if they're listening. `ledger` has this sample's charges.
 pub fn Notice.advance(edit self, ledger: Ledger, sample: Sample) -> List<Stat> {
   spec unspent = ledger.common_free + ledger.grants.sum(grant => grant.common)
@@ -52,7 +50,7 @@ pub fn Notice.advance(edit self, ledger: Ledger, sample: Sample) -> List<Stat> {
 
   if not ledger.is_notice_due() { return [] }
   turns = sample.members.filter(stat => {
-    stat.state is not :finished and (not @has_fallen_due() or @owed.has(stat.id))
+    stat.state is not :finished and (@delivery is :not_due or @owed.has(stat.id))
   })
 
   prove every stat in turns { @may_tell(stat.id) }
@@ -73,5 +71,7 @@ pub fn Notice.advance(edit self, ledger: Ledger, sample: Sample) -> List<Stat> {
 }
 
 pub fn Notice.mark_given(edit self) { @delivery = :given }
+
+pub spec fn Notice.has_fallen_due(self) -> Bool { @delivery is not :not_due }
 
 spec fn Notice.may_tell(self, id: ProcessId) -> Bool { not @has_fallen_due() or @owed.has(id) }

@@ -15,15 +15,15 @@ fn Notice.told(edit self, spent: Millis, members: [Stat]) -> List<Int> {
 test "those that are alive when it falls due are told once, and nobody later" {
   var notice = Notice()
   family = [member(10), member(11), Stat { ..member(12), state: :finished }]
-  expect notice.told(999, family) == [] and not notice.has_fallen_due()
-  expect notice.told(each(1000, 9000), family) == [10, 11] and notice.has_fallen_due()
-  expect notice.told(9000, family + [member(13)]) == [] and notice.has_fallen_due()
+  expect notice.told(999, family) == [] and notice.delivery is :not_due
+  expect notice.told(each(1000, 9000), family) == [10, 11] and notice.delivery is :unheard
+  expect notice.told(9000, family + [member(13)]) == [] and notice.delivery is :unheard
 }
 
 test "there's no notice if the work has gone" {
   var notice = Notice()
   expect notice.told(1000, [Stat { ..member(10), state: :finished }]) == []
-  expect notice.told(1000, []) == [] and not notice.has_fallen_due()
+  expect notice.told(1000, []) == [] and notice.delivery is :not_due
 }
 
 test "a fresh fork is told once it has settled, and a successor with its process ID isn't" {
