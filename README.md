@@ -1,357 +1,243 @@
 # allowance
 
-Linux limits the processor time of single processes. `allowance` gives one budget to a job and all
-of its descendants, and holds back a reserve for saving its results.
+Linux only limits the processor time of single processes. `allowance` gives one budget to a job and
+all of its descendants, stops them when it has been spent, and holds back a reserve for saving their
+results. It's meant for jobs that cooperate, such as a team's simulations, and isn't a sandbox.
 
-Build it with `stet release -o out/allowance`, which needs a C compiler, and keep the folder
-`allowance.foreign` beside the program. It doesn't need root. In this example `yes` stands in for a
-simulation:
+## Running a job
+
+Build it as below, which needs a C compiler, and keep the folder `allowance.foreign` beside the
+program. It doesn't need root.
+
+    stet release -o out/allowance
+
+In this example, two copies of `yes` stand in for simulations. The job gets three seconds, and one
+of those is kept for `gzip`:
 
     out/allowance --budget 3s --reserve 1s --saver gzip \
-      sh -c 'seq 3000000 > results; yes > /dev/null & yes > /dev/null; wait; gzip -f results'
+      sh -c 'seq 1000000 > results; yes > /dev/null & yes > /dev/null; wait; gzip -f results'
 
-When the last process has gone, it prints a statement like this on standard error:
+Both are stopped once they have used two seconds between them. The script is spared, since it only
+waits, and goes on to write `results.gz`.
+
+| Option | Meaning |
+|-|-|
+| `-b`, `--budget TIME` | This is the processor time for the whole job, such as `90s` or `2h`. |
+| `-r`, `--reserve TIME` | Only savers and the final command may use this part of the budget. The rest is *common time*. It goes with `--saver`, `--finally` or both. |
+| `-s`, `--saver NAME` | A *saver* is a process that saves results, named as `ps -o comm` shows it. Repeat this for each one, and for its helpers. |
+| `-f`, `--finally COMMAND` | The *final command* is a shell command that saves results however the job ended. There can only be one. |
+| `--notice TIME` | The job is sent SIGUSR1 when this much common time is left. It's at least `1ms`, and less than the common time. |
+| `--interval TIME` | This is the time between samples, from `10ms` to `1s`. It's `100ms` by default. |
+
+At each *sample*, allowance finds the job's processes in /proc and books what they have used. It
+grants each busy one about two seconds' worth at its pace, takes back what the idle ones had, and
+moves their soft limits to match. When the common time is gone, the busy processes get SIGXCPU, and
+SIGKILL half a second later if they carry on. Savers run until the reserve is gone too. A job that
+goes on overrunning for more than a second is ended as a whole. NOTES.md has the finer rules.
+
+Ctrl-C and `kill` reach the whole job, and Ctrl-Z pauses it. Allowance carries on after SIGUSR1 or
+SIGUSR2 and passes neither on, so a script may run `kill -USR1 0`.
+
+## Reading the statement
+
+When the last process has gone, allowance prints a statement like this on standard error:
 
     allowance: the job exited with 0
     allowance: stopped for lack of time: yes (2)
     Used by                          Seconds  From reserve  Overrun
-    yes, 2 processes                   2.140             -    0.160
-      pid 25422                        1.070             -    0.060
-      pid 25423                        1.070             -    0.100
-    gzip, pid 25424                    0.490         0.490        -
-    children of sh, between samples    0.110             -    0.090
-    Spent 2.740 + granted 0.000 + free 0.510 = budget 3.000 + overrun 0.250
+    yes, 2 processes                   2.180             -    0.180
+      pid 31827                        1.090             -    0.080
+      pid 31828                        1.090             -    0.100
+    gzip, pid 31829                    0.190         0.190        -
+    children of sh, between samples    0.140             -    0.140
+    Spent 2.510 + granted 0.000 + free 0.810 = budget 3.000 + overrun 0.320
 
-| Option | Meaning |
-|-|-|
-| `-b`, `--budget TIME` | Processor time for the whole job, such as `90s` or `2h` |
-| `-r`, `--reserve TIME` | The part of the budget that only savers and the final command may use. The rest is *common time* |
-| `-s`, `--saver NAME` | A process that saves results, as `ps -o comm` names it. Repeat it for each one, helpers included |
-| `-f`, `--finally COMMAND` | The *final command*, a shell command that saves results however the job ended. There can only be one |
-| `--notice TIME` | Send SIGUSR1 to the job's listeners when this much common time is left. It's at least `1ms`, and less than the common time |
-| `--interval TIME` | The time between samples, from `10ms` to `1s`. It's `100ms` by default |
+- **Seconds** is all the processor time that a row used. A dash means none. Processes that share a
+  name are added up, and the five largest are listed below their total.
+- **From reserve** is the part of those seconds that came from the reserve.
+- **Overrun** is the part that was used when there was no time left for it, usually just before a
+  sample noticed. Expect an interval or two on each busy processor. It isn't taken from the reserve.
+  Whatever is in neither of these two columns came from the common time.
+- **`children of sh, between samples`** is time that `sh`'s children used without a sample seeing
+  it: the whole of a short command, and the last moments of a longer one. Linux only shows it in the
+  parent's totals, so it goes under the parent's name. It never comes from the reserve.
+- **`children of allowance, between samples`** is the same for allowance's own children, which are
+  the job's first process and its orphans. Time that can't be traced to a parent goes here too.
 
-`--reserve` goes with `--saver`, `--finally` or both.
+The last line always balances. Granted time has all been taken back by then, and free time is what
+was never spent.
 
-It exits with 124 if a process was stopped for lack of time, if Spent is more than the whole budget,
-or if no time was left to run the final command. Otherwise it exits as the job's first process did,
-even if there's an overrun, or as the final command did if that's 0. 2 is a wrong command line, 125
-a failure of the supervisor, 126 a program that can't be run, and 127 one that wasn't found.
+Allowance exits with 124 if a process was stopped for lack of time, if Spent is more than the whole
+budget, or if no time was left to run the final command. Otherwise it exits as the job's first
+process did, even if there's an overrun, or as the final command did if the first exited with 0. The
+code is 2 for a wrong command line, 125 if allowance itself failed, 126 if the program can't be run,
+and 127 if it wasn't found.
 
-## The final command
+## Saving results
+
+### With a final command
 
 A named saver only helps if your script lives to start it. With `--finally`, allowance starts it:
 
-    out/allowance -b 2h -r 1m --finally 'tar czf out.tgz results' ./sweep.sh
+    out/allowance --budget 3s --reserve 1s --finally 'gzip -f results' \
+      sh -c 'seq 1000000 > results; yes > /dev/null'
 
 The *work* is the job's first process and its descendants. The final command starts once, when the
 last of those has gone, whether the work succeeded, failed, ran out of time or was asked to stop. It
-isn't run if the work couldn't be started, or if neither common time nor reserve is left.
+isn't run if the work couldn't be started, if no time is left, or if allowance is killed.
 
-- **It's run by `/bin/sh -c`,** with the folder, environment, terminal and open files that the work
+- It's run by `/bin/sh -c`, with the folder, environment, terminal and open files that the work
   started with. `ALLOWANCE_EXIT` holds the code that allowance would have exited with, so that you
   can mark partial results.
-- **It and all of its descendants may use all the time that's left,** common time first, however
-  much the work overran. They needn't be named, and may be as short as you like. Once that time is
-  gone, they're stopped like any job without budget.
-- **If no saver is named,** what's left of the work is killed a second after the common time has
-  gone, idle or not. If one is, it draws on the reserve first, and idle work may wait for it.
-- **A request to stop** only reaches the final command if it comes after that has started. So one
-  Ctrl-C stops the work and saves its results. If allowance is killed, nothing is saved.
-- **Allowance doesn't take the terminal's foreground back for it.** Work that takes the foreground,
-  as an interactive shell does, and is then killed, leaves it in the background. It can still write,
-  but Ctrl-C doesn't reach it, and reading the terminal suspends the job until `fg`.
+- It and its descendants needn't be named. They may use all that the statement would show as free,
+  however much the work overran, and are stopped once that's gone. They share one row, `final
+  command`, and the statement says how it ended.
+- If no saver is named, what's left of the work is killed a second after the common time has gone.
+  If one is, it draws on the reserve first, and idle work may wait for it.
+- A request to stop only reaches it if it has already started. So one Ctrl-C stops the work and
+  saves its results.
 
-The statement has all of its family's time in one row, `final command`, and says how it ended:
+### One file at a time
 
-    allowance: the job was ended by signal 9
-    allowance: the final command exited with 0
+A script may run a *series* of short savers, as `for f in parts/*; do gzip $f; done` does, and
+needn't be named itself. What samples see of each saver comes from the reserve, and the rest is
+listed as overrun. The two are added up, so endless saving is stopped at the reserve plus about a
+second on each busy processor, or two if the script is itself a saver.
 
-## Notice
+The part that was listed as overrun still shows as free, and the final command gets it. **So a
+series of savers and the final command together can use about twice the reserve.**
 
-SIGXCPU leaves half a second, which may be too little for a checkpoint. To hear sooner:
+### After notice
 
-    out/allowance -b 2h -r 1m --notice 30s -f 'tar czf out.tgz results' ./sweep.sh
+SIGXCPU leaves half a second, which may be too little for a checkpoint. This job hears sooner:
 
-At the first sample that finds 30 s or less of the common time unspent, granted or not, each process
-of the work that's *listening* for SIGUSR1 is sent it, wherever it is in the family. That happens
-once in a run. A process that starts later gets none, and nor does the final command's family.
+    out/allowance --budget 3s --notice 1s \
+      sh -c 'trap "echo checkpoint; exit" USR1; while :; do :; done'
 
-Notice buys no time, and doesn't change the exit code. It's in processor time for the whole family,
-so allow for every simulation's checkpoint, for whatever else keeps computing, and for an interval
-on each processor, or more if busy threads hold up the supervisor (see below). Unless the work had
-gone by that sample, the statement has one of these lines, the second if nobody was sent it:
+At the first sample that finds no more than that much common time unspent, each process of the work
+that has a handler for SIGUSR1 is sent it, once. The signal could end any other, so those aren't
+sent it, and nor are later processes or the final command. The statement then says `the work was
+given notice`, or `notice was due, but nothing was listening`.
 
-    allowance: the work was given notice
-    allowance: notice was due, but nothing was listening
+Notice buys no time, and doesn't change the exit code. It's in processor time for the whole job, so
+allow for every simulation's checkpoint, for whatever else keeps computing, and for an interval on
+each processor.
 
-**A process is listening only if it has a handler for SIGUSR1.** The signal could end any other, so
-those aren't sent it, and your scripts and their helpers needn't trap it. A program that blocks it,
-and collects it by `sigwait`, `signalfd` or polling, has to set a handler too. The rule has limits:
+## Limits
 
-- **Any handler counts, whatever it's for.** Notice kills a program under `valgrind`, unless that
-  program has a handler of its own. `node` opens its debugger's port to every user of the machine,
-  unless its script handles the signal. `make` starts to print its debugging output, and `xargs`
-  runs one more command at a time. `dd` prints its progress, and `perf stat` stops measuring. Leave
-  out `--notice` if that would hurt, or use a shell's loop in place of `xargs`. If a launcher such
-  as `mpirun` passes the signal on, its children hear it from there as well.
-- **A bash script that looks as if it has an EXIT trap gets no notice,** even if it traps USR1 too.
-  Without that second trap the signal would end it, and the two look the same. A script also looks
-  like that once it has had an EXIT trap, or has used `read -t` or `trap -p`. What it starts still
-  gets notice, so listen there, or use `sh`.
-- **Nor does a program that catches the same signals as such a script:** SIGILL, SIGTRAP, SIGBUS,
-  SIGFPE, SIGSEGV, SIGSYS and SIGVTALRM, but not SIGPROF. Have it catch that one too.
-- **A process that drops its handler just as it's sent,** as by `exec`, is ended by it.
+### Counting time
 
-Allowance itself carries on after SIGUSR1 or SIGUSR2, and passes neither on. So a script may run
-`kill -USR1 0`, and a job may have another allowance inside it. The work and the final command
-ignore either signal only if allowance was started ignoring it.
-
-## How it works
-
-Each sample finds the job's processes in /proc, books what they've used, takes back the unused
-grants and makes new ones. A busy process gets about two seconds' worth at its pace, and an idle one
-nothing. Its soft `RLIMIT_CPU` is moved to match, with a margin of a few seconds.
-
-When the common time is gone, the busy processes get SIGXCPU, and SIGKILL half a second later if
-they carry on. One that only waits is spared, unless the overrun goes on for over a second, so a
-script can go on to start its saver. Savers run until the reserve is gone too. NOTES.md has the
-finer rules.
-
-The overrun is usually an interval or two on each busy processor. Where busy processes far outnumber
-the processors, expect up to some 50 ms for each, or less if the job is started through `nice`.
-
-Linux stops a process at its limit even if there's budget left, and the statement doesn't name it.
-That happens if several hundred busy threads hold up the supervisor, so start such a job through
-`nice`. It also happens within seconds to another user's process, whose limit can't be raised, and
-to any busy process if the supervisor is frozen, as by SIGSTOP.
-
-Only the work and the final command's family are the job's. If `allowance` is started with
-children of its own, as by `monitor & exec allowance ...` or `2> >(tee log)`, or as a container's
-first process, it could be handed other people's orphans. So it runs the supervisor in a second
-process, and stays in *front* of that. You signal it and wait for it as usual. The variable
-`ALLOWANCE_FRONT_PIPE` is reserved for those two.
-
-It's meant for jobs that cooperate, and isn't a sandbox: any process can take a saver's name.
-
-## Saving one file at a time
-
-A script may run many short savers in turn, as `for f in parts/*; do gzip $f; done` and `find -exec`
-do, and needn't be named. What samples see of each saver comes from the reserve. They can't show who
-owned the rest, so that's listed as overrun, and the statement shows that much of the reserve as
-free. But the two are added up: a series of savers gets the reserve's worth in all, however long
-each one lasts, beyond its first second of overrun. So endless saving is stopped at the reserve plus
-about a second on each busy processor, or two if the script is itself a saver. What other processes
-are seen to overrun isn't taken from that.
-
-**A job counts as saving while samples keep catching savers** that are new or draw on the reserve:
-at least one in each second in which anything but a saver uses time. The limit is that it has to do
-little else:
-
-- **Savers should be running for at least half of the time,** or each last for an interval. Savers
-  of a few milliseconds are then all but sure to be caught. They can be missed if the script sleeps
-  between them, or if they take under a millisecond on a crowded machine. A long `--interval` gives
-  fewer chances.
-- **The script may use half as much time as its children do,** from when the first saver is caught.
-  Once it's 30 ms past that, it's stopped like any other busy process. Its share can't be saved up,
-  so it has to take less than 30 ms between one saver and the next. A script that ignores SIGCHLD
-  needs the job's clock for this (see below), and one that uses `SA_NOCLDWAIT` only gets its share
-  once that has been noticed. Either can wait for its savers instead.
-- **Other processes may be seen computing in no more than a second's worth of samples,** in all,
-  after the common time has gone. Name any helper that takes 10 ms or more. A shorter one, such as
-  `mv`, can't be told from the savers around it, and shares their overrun. So if another script
-  keeps starting workers, the job is ended, and the saving script is killed too unless it's named.
-
-## Parents that ignore SIGCHLD
-
-Linux discards the times of such a parent's children, so /proc only shows what a sample happens to
-catch. `allowance` makes up the rest from a clock for the whole job, by `perf_event_open`.
-
-**Without that clock, such a job can go far past its budget.** Linux refuses it in most containers,
-and to ordinary users if `sysctl kernel.perf_event_paranoid` is above 2, as it may be on Debian and
-Ubuntu. The job runs all the same, and the statement has a warning such as `may have used more than
-is shown: children of python3`. Set that to 2, or have the parent wait for its children. Every job
-asks for the clock, so a systemd unit with a `SystemCallFilter` has to allow that call, or set
-`SystemCallErrorNumber`. The clock misses the end of each child's exit, which for Python is about a
-millisecond.
-
-A parent can also discard times by `SA_NOCLDWAIT`, which /proc doesn't show. That's noticed when a
-child's time goes missing between two samples, or when the clock is about a second ahead of /proc.
-Without the clock, children of under 10 ms go uncharged, and there's no warning.
-
-## Children that aren't collected
-
-/proc rounds off up to 20 ms of each process's time, so a short child shows nothing there until its
-parent waits for it. A finished child's own time is read exactly instead, with or without the job's
-clock. So a driver that never collects its children gets notice on time, and is stopped within about
-a second of when it would be otherwise. That second stretches with the samples, to two if there are
-10,000 such children.
-
-**Two kinds of short process are only seen by the job's clock:** those that stay alive and idle, and
-those that an uncollected child has itself waited for. Thousands of them can take a job far past its
-budget where Linux refuses the clock, with no warning. Even with it, half a second goes uncharged
-until they're collected, and so does the time that a process takes to exit. With Python children of
-6 ms, a job spent 18 s of 12 s. Have the driver wait for its children.
-
-## Known limits
-
-These are besides those given above.
+Allowance makes up for what /proc leaves out by a *clock* for the whole job, from `perf_event_open`.
+Linux refuses that in most containers, and to ordinary users if `sysctl kernel.perf_event_paranoid`
+is above 2, as it may be on Debian and Ubuntu. The job then runs without it.
 
 | What happens | A way around it |
 |-|-|
-| Ctrl-C also ends a `tee` that the output is piped to, so a final command dies as soon as it prints | Use `tee -i` |
-| Ctrl-C doesn't end a shell's loop of jobs, since allowance exits with 130 | Write `allowance ... \|\| break` |
-| Under `flock` or `xargs`, Ctrl-C comes twice if it's within an interval of bringing a running job to the foreground | Wait a moment after `fg` |
-| `timeout` signals the whole group, and allowance then passes that on too. It can kill a saver that a TERM trap has just started | Use `--finally` |
-| In a terminal's foreground, and for two intervals afterward, `kill -INT` or `-QUIT` to allowance alone doesn't reach its own process group | Use the key, or `kill -TERM` |
-| `kill -TSTP` to allowance alone, in the foreground or just as it's resumed, doesn't pause the job. Linux then stops that at its limit | Use Ctrl-Z, or signal the process group |
-| If an orphan dies while a debugger holds it, nothing is supervised until the debugger lets go. Linux stops busy processes at their limits meanwhile | Detach before you kill it |
-| Workers that are only lightly busy can take over a second to stop, and then the script that waits for them is killed too | Use `--finally` |
-| A script that sleeps between short savers can be killed with the reserve free | Use `--finally`, or one long saver |
-| With a saver named, an idle helper holds up the final command for as long as it lives | Have the script end its helpers, or name no saver |
-| SIGXCPU dumps core, which could fill the disk before the results are saved | Run `ulimit -c 0` first |
-| SIGUSR1 or SIGUSR2 ends allowance in its first milliseconds, before the job has started | Start it with them ignored, if the job sets its own handlers |
-| Variables that begin with `STET_` don't reach the job | Set them inside it, as by `env` |
+| Linux discards the times of children whose parent ignores SIGCHLD or uses `SA_NOCLDWAIT`. **Without the clock, such a job can go far past its budget.** The statement warns that it `may have used more than is shown`, except for children of under 10 ms with `SA_NOCLDWAIT`. | Set that sysctl to 2, or have the parent wait for its children. |
+| With the clock, `SA_NOCLDWAIT` may only be noticed after a second, and the end of each child's exit is missed. That's about a millisecond for Python. | Have the parent wait for its children. |
+| Short children show only on the clock if they stay alive and idle, or if their parent has finished and isn't collected. **Without the clock, thousands of them can take a job far past its budget, with no warning.** With it, half a second and their exits go uncharged until they're collected. One such job spent 18 s of 12 s. | Have the driver wait for its children. |
+| A driver that never collects its children is stopped up to a second late, or two seconds if there are 10,000. | Have it collect them. |
+| Every job asks for the clock, so a systemd unit's `SystemCallFilter` can kill allowance. | Allow that call, or set `SystemCallErrorNumber`. |
+
+### Stopping
+
+| What happens | A way around it |
+|-|-|
+| If busy processes far outnumber the processors, each can overrun by some 50 ms. | Start the job through `nice`. |
+| If several hundred busy threads hold up allowance, notice comes late. Linux may also stop a process at its limit with budget left, and the statement doesn't name it. | Start the job through `nice`. |
+| Linux does the same to any busy process while allowance is frozen, as by SIGSTOP. | Pause the job with Ctrl-Z. |
+| If an orphan dies while a debugger holds it, allowance is frozen until the debugger lets go. | Detach before you kill it. |
+| Another user's process can't be controlled, so Linux stops it within seconds. The statement lists it as `not allowed to control`. | Run all of the job as one user. |
+| Workers that are only lightly busy, or on a crowded machine, can take over a second to stop. The script that waits for them is then killed too. | Use `--finally`. |
+| SIGXCPU dumps core, which could fill the disk before the results are saved. | Run `ulimit -c 0` first. |
+
+### Saving
+
+| What happens | A way around it |
+|-|-|
+| Any process can take a saver's name, and use the reserve. | Name no saver, and use `--finally`. |
+| A series only goes on while a sample catches a saver in each second of other work. Savers can be missed if the script sleeps between them, if they take under a millisecond on a crowded machine, or if `--interval` is long. The script is then killed with the reserve free. | Keep savers running for half of the time, have each last an interval, or use `--finally`. |
+| A series' script is stopped once it has used 30 ms more than half of its children's time. It can't save that share up, so it has under 30 ms between one saver and the next. | Name the script as a saver. |
+| A script that ignores SIGCHLD only gets that share with the clock, and one that uses `SA_NOCLDWAIT` only once that has been noticed. | Have it wait for its savers. |
+| A job is ended if other processes are seen computing beside its savers in more than a second's worth of samples, after the common time has gone. Its saving script is killed too. A helper of under 10 ms, such as `mv`, only shares the savers' overrun. | Name the script and its longer helpers, and stop starting workers. |
+| With a saver named, an idle helper holds up the final command for as long as it lives. | Have the script end its helpers, or name no saver. |
+| Ctrl-C also ends a `tee` that the output is piped to, so the final command dies as soon as it prints. | Use `tee -i`. |
+| If the work takes the terminal's foreground, as an interactive shell does, and is killed, the final command runs in the background. Ctrl-C doesn't reach it, and reading the terminal suspends it. | Type `fg`, or don't have it read the terminal. |
+
+### Notice
+
+| What happens | A way around it |
+|-|-|
+| Any handler counts, whatever it's for. Notice kills a program under `valgrind`, and has `node` open its debugger's port to every user. `make` prints its debugging output, `xargs` runs one more command at a time, `dd` prints its progress, and `perf stat` stops measuring. | Give the program under `valgrind` or the `node` script its own handler, use a shell's loop for `xargs`, or leave out `--notice`. |
+| If a launcher such as `mpirun` passes the signal on, its children hear it twice. | Have them ignore the second. |
+| A program that only blocks the signal, and collects it by `sigwait`, `signalfd` or polling, gets no notice. | Set a handler too. |
+| A bash script gets no notice if it has had an EXIT trap, or has used `read -t` or `trap -p`, even if it traps USR1. It looks like one that the signal would end. | Listen in what it starts, or use `sh`. |
+| A program gets no notice if it catches SIGILL, SIGTRAP, SIGBUS, SIGFPE, SIGSEGV, SIGSYS and SIGVTALRM but not SIGPROF, since it looks like such a script. | Have it catch SIGPROF too. |
+| A process that drops its handler just as notice is sent, as by `exec`, is ended by it. | Set the handler after the last `exec`. |
+
+### Signals and the environment
+
+| What happens | A way around it |
+|-|-|
+| Ctrl-C doesn't end a shell's loop of jobs, since allowance exits with 130. | Write `allowance ... \|\| break`. |
+| Under `flock` or `xargs`, Ctrl-C comes twice if it's within an interval of bringing a running job to the foreground. | Wait a moment after `fg`. |
+| `timeout` signals the whole group, and allowance passes that on again. It can kill a saver that a TERM trap has just started. | Use `--finally`. |
+| In a terminal's foreground, and for two intervals afterward, `kill -INT` or `-QUIT` to allowance alone doesn't reach its own process group. | Use the key, or `kill -TERM`. |
+| `kill -TSTP` to allowance alone, in the foreground or just as it's resumed, freezes allowance and doesn't pause the job. | Use Ctrl-Z, or signal the process group. |
+| SIGUSR1 or SIGUSR2 ends allowance in its first milliseconds, before the job has started. | Start it with them ignored, if the job sets its own handlers. |
+| Variables that begin with `STET_` don't reach the job, and `ALLOWANCE_FRONT_PIPE` is allowance's own. | Set them inside the job, as by `env`. |
+| Allowance crashes if its stack is limited to 256 KB. | Allow it 1 MB, and set a lower `ulimit -s` inside the job. |
 
 ## What's proved
 
-These rules are about the books, and about what the supervisor decides from each sample. Reading the
-command line and /proc is only tested, and so is taking samples on time.
+The proofs are about the books, and about what allowance decides from the samples that it's given.
+The books can lag behind the time that's really used, as the limits above say. A *second* here is a
+count of samples: as many as fit in one, rounded up to an even number.
 
-**The books can lag behind the time that's really used,** for children that are discarded or
-aren't collected, as described above.
+- **The books balance.** Spent, granted and free time add up to the budget plus the overrun, and
+  there's no overrun while common time is left.
+- **The reserve** is only granted or booked to a process with a saver's name, or to the final
+  command.
+- **Time is charged once.** What moves from a finished child to its parent's totals isn't charged
+  again, and nor is what was charged in advance. That a sample has each child's time exactly once is
+  only tested.
+- **Nobody is stopped early.** Allowance orders no process stopped while there's common time, and no
+  saver while there's reserve, unless it's ending the whole job. Each limit that it orders covers
+  the process's grant. Linux may still stop a process at its limit, and notice may end one.
+- **Nobody goes on for good.** A process that's busy without time is warned, and is ordered killed
+  if it's busy after its grace. So is every process, a second after the whole budget has gone, or
+  the common time if no saver is named. That also happens once the overrun passes twice the reserve,
+  plus two seconds and an interval at the job's worst pace.
+- **Saving gets the reserve's worth.** While samples keep catching savers, and nothing else has been
+  seen computing in more than a second of samples with an overrun, allowance doesn't start to end a
+  job that has some budget left, and whose overrun and draws on the reserve together fit in the
+  reserve. It does end one once a series' draws and counted overrun are more than that. Catching
+  short savers, and leaving workers' overrun out of that count, are only tested.
+- **The exit code** of a job that has ended follows the rule above. Listing who was stopped, and
+  collecting the codes of the first process and the final command, are only tested.
+- **The final command** is started at most once, only after a sample has shown none of the work, and
+  with all the time that's left. Unless allowance fails or is killed, it's only skipped if there's
+  none. That an empty sample means that the work has gone is only tested.
+- **Notice** is never sent early, and only to a process that has just seemed to be listening.
+  Telling who's listening, and that each listener hears it exactly once, are only tested.
+- **Only the job's processes** are charged by name, limited or signaled by the supervisor. Those are
+  the ones that /proc showed as its descendants, and that weren't there before the job.
 
-A *second* here is a count of samples: as many as fit in a second, rounded up to an even number.
-
-**The books**
-
-- Spent, granted and free time always add up to the budget plus the overrun, and the accounts add up
-  to what's spent. There's no overrun while common time is left.
-- All of the reserve is either free, or granted to or spent by a process with a saver's name or the
-  final command. So nobody else's overrun shrinks it on the books.
-- Time that moves from a finished child to its parent's totals isn't charged again. Each sample
-  charges what the whole family's totals have gained beyond what was charged in advance, and at
-  least what its processes were seen to use themselves.
-- The charges take in what /proc rounds off from finished children that haven't been collected. They
-  come within half a second of the job's clock at the sample before, less what was stolen from the
-  machine. Once a parent has been seen to discard times, they keep right up with that clock instead,
-  if the job has one. None of that is charged again when it turns up in a parent's totals.
-- No grant is more than was asked for, and common time is only left free if every request was met.
-  Turning time into a limit rounds it up by less than a second.
-
-That a sample's totals have each child's time exactly once, and reading what was rounded off, are
-only tested.
-
-**Stopping**
-
-- The supervisor never stops a process for lack of time while there's common time. Nor does it stop
-  a saver while there's reserve, unless it's ending the whole job. Linux may still stop one at its
-  limit, and notice may end one by mistake.
-- Each limit that a sample orders leaves room for the process's grant, or for two intervals on every
-  processor if that's more. It leaves another 4 s for a late sample, as far as the budget goes.
-- A process that's busy without time is warned, and killed if it's busy once its grace is over.
-- Every live process in a sample is ordered killed, busy or not, no later than:
-  - a second after the whole budget has gone, or the common time if no saver is named;
-  - after a second of samples with an overrun, counted from the last one that had a saver. A
-    sample that follows a kill may be left out, since a process takes time to die;
-  - once the overrun passes twice the reserve, plus what the job would overrun in two seconds and an
-    interval at the pace of its worst sample.
-- Having savers isn't enough to excuse an overrun. If the job doesn't count as saving, all but its
-  savers are ordered killed after a second of samples with one.
-- Every sample is judged, and each of its signals and limits is tried before the next sample is
-  taken. The supervisor goes on until a sample is empty, unless it fails or is suspended.
-
-That a signal reaches a process before it has handed its work to another, that Ctrl-C reaches each
-one once, and that Ctrl-Z pauses all of a job, are only tested.
-
-**The exit code**
-
-- Once the job has ended, the code is 124 if the books have more spent than the budget, anyone is
-  listed as stopped, or no time was left for the final command. Otherwise it's the first process's
-  own, or the final command's if that's 0.
-
-Making that list, and collecting those two processes' codes, are only tested.
-
-**The final command**
-
-- It's started at most once, and only after a sample has shown none of the work, with time left.
-  Unless allowance fails or is killed, starting it is only skipped if no time is left. If it's
-  reported as ended, the last sample showed none of its family.
-- It's supervised as a new job whose common time is all that was left, whatever the work overran. So
-  what's proved about stopping holds for it too.
-- What's booked to it comes from the common time and then the reserve, is only overrun beyond both,
-  and leaves the work's accounts as they were.
-
-That an empty sample means that all of the work has gone, that just its own family's time is booked
-to it, what it inherits, `ALLOWANCE_EXIT`, and which signals reach it, are only tested.
-
-**Notice**
-
-- It's never sent while the books have more than `--notice` of the common time unspent, granted or
-  not. Without the option, and in the final command's job, it never falls due.
-- It's given by the first sample that finds it due while any of the work is alive, before that
-  sample stops anyone.
-- Each live process in that sample is sent SIGUSR1 once if it seems to be listening, and nobody else
-  is sent it. One that has only just been forked is left for a later sample.
-
-**It isn't proved that every listener hears it, or that it harms nobody.** Telling who's listening
-is only tested, and has the limits given above. Spotting a new fork, that the signal arrives, and
-the statement's line, are only tested too.
-
-**Saving**
-
-- When a sample catches a new saver and traces it to the job, the job counts as saving. The scripts
-  seen above that saver, and no others, count as starting savers. Both last for a second of samples
-  in which anything but a saver uses time. A draw on the reserve does the same for the job alone.
-- The supervisor doesn't start to end a job that counts as saving while its overrun and its draws on
-  the reserve together fit in the reserve, and some of its budget is left. The exception is a job
-  whose workers have been seen computing in more than a second of samples with an overrun.
-- While savers are being started, the overrun is counted as their series', after its first second of
-  samples. At most what processes other than savers were seen to use is left out. At other times
-  none of it is counted.
-- Once that count and the draws on the reserve come to more than the reserve, all but the savers are
-  ordered killed. So are they, as soon as none is being started, and within a second in any case.
-- Unless its job is being ended, a script that's starting savers is left alone in any sample in
-  which it's credited with finished children's time, and has used no more than half as much itself.
-
-Catching short savers at all is only tested. So are crediting a script with children that it didn't
-collect, and that what workers were seen to use is really left out of a series.
-
-**Other people's processes**
-
-- Orphans are only adopted by a process that Linux has said has no children, that hasn't started one
-  since, and that isn't a container's first. So it has no descendants but the job.
-- A process is only taken for a *member* of the job if /proc showed it as the child of the
-  supervisor or of a member, and no older than that parent. It never is if it was found before the
-  job started.
-- Charges only name a sample's members, and only they are limited or signaled. The supervisor only
-  signals one to stop it for lack of time, to give notice, to pass on a request to stop, or to pause
-  and resume the job.
-- A signal names its process by start time as well as by ID. A limit can't, so it's only set just
-  after /proc has shown that the ID is still the member's.
-
-A front signals nobody but its supervisor and itself. That it passes on each signal once, and ends
-as the supervisor did, is only tested. It hasn't been tried as a container's first process.
-
-The proofs don't cover a signal that ends allowance itself, such as SIGALRM. That SIGUSR1 and
-SIGUSR2 don't is only tested.
+The proofs assume that the C files in src/ behave, and they don't rule out a panic or a signal that
+ends allowance. Overflow, and a process's time going backward, are checked at run time.
 
 ## What's only tested
 
-- **Against a model of the kernel,** whose processes fork, exit and are reaped between any two reads
-  of /proc: that the charges come to exactly the time used, even if the first process ignores
-  SIGCHLD, that discarded times are noticed, and that every member is found.
-- **By examples and generated jobs:** reading /proc's format, the size of slices, whose row time
-  goes in, the statement, and the lists of who was stopped and who couldn't be controlled. Also that
-  a series of savers of any lengths runs for as long as it fits, and ends within its margin if it's
-  endless, and that a script outlasts workers that are slow to die.
-- **On real processes, by the scripts in test/** (which need Python 3 and `cc`): the limits that the
-  kernel holds, signals, the terminal, orphans, outsiders, short savers, discarded times,
-  uncollected children, the final command, notice, and families of up to 2,000. Another user's
-  process is played by a filter that refuses the same system calls. The cases that need the job's
-  clock are skipped where Linux refuses it.
+Everything else is only tested, in three ways. `stet test --scripts` runs them all.
 
-Nothing is proved about the C files in src/, which call `prlimit`, `perf_event_open`,
-`clock_gettime` and `waitid`, and keep the front's pipe. They run inside the program, so the proofs
-assume that they behave. The proofs don't rule out a panic either: overflow, and a process's time
-going backward, are checked at run time.
+- **A model of the kernel** has processes fork, exit and be reaped between any two reads of /proc.
+  It checks that every process is found, and that the charges come to exactly the time used.
+- **Examples and generated jobs** check the command line, reading /proc, the size of grants, whose
+  row time goes in, the statement, and that a series of savers runs for as long as it fits.
+- **The scripts in test/** run real jobs of up to 2,000 processes, and need Python 3 and `cc`. They
+  check the limits that Linux holds, that signals arrive, Ctrl-C and Ctrl-Z, what the final command
+  inherits, and that other people's processes are left alone. Cases that need the clock are skipped
+  where Linux refuses it.
+
+Another user's process is played by a filter that refuses the same system calls. Allowance hasn't
+been tried as a container's first process.
