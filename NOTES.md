@@ -78,6 +78,8 @@
 - When a sample catches a new saver, the processes above it count as *starting savers*, and the job
   as *saving*. A draw on the reserve does the same for the job alone. Both last for a second of
   samples in which anything but a saver uses time. A *worker* neither saves nor starts savers.
+  The job stops counting as saving for good after more than a second of samples with an overrun in
+  which a worker was busy, or a starter of savers had just had to be stopped.
 - A *series* is going on while a sample has a new saver, or a live process that's starting savers.
   The overrun is then the series', except what was seen to be used by workers, or by starters of
   savers that have been warned.

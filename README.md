@@ -208,11 +208,10 @@ count of samples: as many as fit in one, rounded up to an even number.
   if it's busy after its grace. So is every process, a second after the whole budget has gone, or
   the common time if no saver is named. That also happens once the overrun passes twice the reserve,
   plus two seconds and an interval at the job's worst pace.
-- **Saving gets the reserve's worth.** While samples keep catching savers, and nothing else has been
-  seen computing in more than a second of samples with an overrun, allowance doesn't start to end a
-  job that has some budget left, and whose overrun and draws on the reserve together fit in the
-  reserve. It does end one once a series' draws and counted overrun are more than that. Catching
-  short savers, and leaving workers' overrun out of that count, are only tested.
+- **Saving gets the reserve's worth.** Allowance doesn't start to end a job that counts as saving
+  (see NOTES.md) while it has some budget left, and its overrun and its draws on the reserve
+  together fit in the reserve. It does end one once a series' draws and counted overrun are more
+  than that. Catching short savers, and leaving workers' overrun out of that count, are only tested.
 - **The exit code** of a job that has ended follows the rule above. Listing who was stopped, and
   collecting the codes of the first process and the final command, are only tested.
 - **The final command** is started at most once, only after a sample has shown none of the work, and
